@@ -1,0 +1,88 @@
+// What insurance pays. This is the plain statement of the rules, one loss at a time.
+
+// A trillion dollars. It keeps a year's total well inside 64 bits.
+pub const max_dollars = 1_000_000_000_000
+
+pub type Dollars = Int where 0 <= it <= max_dollars
+
+// The position of a kind of loss in the model's list.
+pub type Cause = Size
+
+pub data Layer {
+  name: Text,
+  deductible: Dollars,
+  event_limit: Dollars,
+  yearly_cap: Dollars,
+  premium: Dollars = 0,
+  excluded: List<Cause> = [],
+}
+
+// Layers pay in this order, from the lowest deductible up.
+pub data Program { name: Text, layers: List<Layer> }
+  where every i in 1..layers.size { layers[i - 1].deductible <= layers[i].deductible }
+
+// One year of a program, with what each of its layers has paid so far.
+pub type Coverage { pub readonly program: read Program, pub readonly paid: List<Dollars> }
+  claim @paid.size == @program.layers.size
+  // No layer pays past its yearly cap.
+  claim every i in 0..@paid.size { @paid[i] <= @program.layers[i].yearly_cap }
+
+pub fn Coverage.new(program: Program) -> Coverage {
+  claim result.program == program
+  claim every paid in result.paid { paid == 0 }
+
+  Coverage { program, paid: List.filled(program.layers.size, 0) }
+}
+
+// Whether a layer's terms allow this payment for one loss.
+spec fn is_allowed(layer: Layer, cause: Cause, loss: Int, payment: Int) -> Bool {
+  0 <= payment <= layer.event_limit
+    and payment <= max(loss - layer.deductible, 0)
+    and (payment == 0 or not layer.excluded.has(cause))
+}
+
+// Whether a layer would have paid more for a loss, had there been more to pay.
+spec fn has_room(layer: Layer, cause: Cause, paid_before: Int, paid_after: Int) -> Bool {
+  not layer.excluded.has(cause)
+    and paid_after - paid_before < layer.event_limit
+    and paid_after < layer.yearly_cap
+}
+
+// Claims a loss from each layer in turn, and returns the part that the bank retains.
+pub fn Coverage.settle(edit self, cause: Cause, loss: Dollars) -> Dollars {
+  claim never panics
+  claim @program == old @program
+
+  // The loss splits exactly into what's insured and what's retained.
+  claim @paid.sum() - (old @paid).sum() + result == loss
+
+  claim every i in 0..@paid.size {
+    is_allowed(@program.layers[i], cause, loss, @paid[i] - (old @paid)[i])
+  }
+
+  // While a layer has room, the bank keeps no more than that layer's deductible.
+  claim every i in 0..@paid.size {
+    if has_room(@program.layers[i], cause, (old @paid)[i], @paid[i]) {
+      result <= @program.layers[i].deductible
+    }
+  }
+
+  // Each dollar of the loss below `reached` has been paid, or is under the deductibles to come.
+  var retained = loss, reached: Dollars = 0
+  for i, layer in @program.layers {
+    invariant every later in i..@paid.size {
+      retained - (loss - reached) <= @program.layers[later].deductible
+    }
+
+    if layer.excluded.has(cause) { continue }
+    start = max(reached, layer.deductible)
+    if loss <= start { continue }
+
+    payment = min(loss - start, min(layer.event_limit, layer.yearly_cap - @paid[i]))
+    @paid[i] += payment
+    retained -= payment
+    reached = start + payment
+  }
+
+  retained
+}
