@@ -1,0 +1,82 @@
+// How large a loss is.
+//
+// A draw is the chance that a loss would be larger, from 2^-52 up to 1. A table holds the size at
+// 64 evenly spaced knots in each doubling of that chance, so it's as fine far out in the tail as it
+// is at the median. Between knots the size is a straight line. That needs only integers, so a
+// vector lane gets the same dollars as a plain run.
+import math { tau }
+import ./coverage { Dollars }
+
+pub const chance_bits = 52
+pub const knot_bits = 6
+pub const fraction_bits = 22  // With 40 bits of dollars, a product fits in an Int.
+pub const knot_count = (chance_bits << knot_bits) + 1
+
+pub type Shape = lognormal | pareto
+
+// Half of all losses are above `median`, and one in 100 is above `one_in_100`. A loss that would be
+// above `largest` costs `largest`.
+pub data Severity { shape: Shape, median: Dollars, one_in_100: Dollars, largest: Dollars }
+  where 1 <= median <= one_in_100 <= largest
+
+// The sizes at the knots, from the rarest loss down to the smallest.
+pub type Curve { pub readonly knots: List<Dollars> } where knots.size == knot_count
+
+fn knot_chance(knot: Size) -> F64 {
+  steps = 1 << knot_bits
+
+  // At a chance of 1, a lognormal loss is 0 however large its median. This stand-in gives the
+  // smallest losses about their true average.
+  if knot == knot_count - 1 { return 1.0 - 1.0 / 1024.0 }
+  F64(steps + knot % steps).ldexp(knot / steps - chance_bits - knot_bits)
+}
+
+// Returns the z that a standard normal exceeds with this chance, by Newton's method on the log of
+// the tail. That's concave, so the method converges from anywhere.
+fn normal_score(chance: F64) -> F64 {
+  var z = (-2.0 * chance.ln()).sqrt()
+  for _ in 0..16 {
+    tail = 0.5 * (z / F64(2).sqrt()).erfc()
+    density = (-0.5 * z * z).exp() / tau.sqrt()
+    z += (tail / chance).ln() * tail / density
+  }
+
+  z
+}
+
+const normal_scores: List<F64> = List.filled_by(knot_count, knot => normal_score(knot_chance(knot)))
+const normal_score_of_1_in_100 = normal_score(0.01)
+
+// Where a knot's size lies on a log scale that has the median at 0 and the 1-in-100 loss at 1.
+fn Shape.score(self, knot: Size) -> F64 {
+  match self {
+    :lognormal => normal_scores[knot] / normal_score_of_1_in_100
+    :pareto => (2.0 * knot_chance(knot)).ln() / F64(0.02).ln()
+  }
+}
+
+pub fn Curve.new(severity: Severity) -> Curve {
+  median = F64(severity.median)
+  spread = F64(severity.one_in_100) / median
+  knots: List<Dollars> = List.filled_by(knot_count, knot => {
+    size = median * spread.pow(severity.shape.score(knot))
+    size.round().to_int_clamped(0, severity.largest)
+  })
+
+  Curve { knots }
+}
+
+// Returns the loss for 64 random bits. Smaller numbers give larger losses.
+pub fn Curve.size(self, random_bits: u64) -> Dollars {
+  chance = (random_bits >> (64 - chance_bits)) | 1
+  doubling = chance.bit_width() - 1
+
+  // The bits below the leading one choose a knot, and then how far it is to the next.
+  mantissa = (chance << (chance_bits - doubling)) - (1 << chance_bits)
+  position = Int(mantissa >> (chance_bits - knot_bits - fraction_bits))
+  knot = (doubling << knot_bits) + (position >> fraction_bits)
+  fraction = position % (1 << fraction_bits)
+
+  drop = (@knots[knot] - @knots[knot + 1]) * fraction
+  @knots[knot] - ((drop + (1 << (fraction_bits - 1))) >> fraction_bits)
+}
