@@ -1,0 +1,97 @@
+// The committee's model: the kinds of loss, and the insurance programs to compare.
+import json { Json }
+import ./coverage { Cause, Dollars, Layer, Program }
+import ./frequencies { Rate, max_events_per_year }
+import ./sizes { Severity, Shape }
+
+pub data Kind { name: Text, per_year: Rate, severity: Severity }
+
+// The first program is always the one with no insurance.
+pub data Model { kinds: List<Kind>, programs: List<Program> }
+
+pub data Invalid { reason: Text }
+
+pub fn Model.events_per_year(self) -> F64 { @kinds.sum(kind => kind.per_year) }
+
+// These are the records of the model's file.
+data ModelEntry is Json { losses: List<LossEntry>, programs: List<ProgramEntry> }
+
+data LossEntry is Json {
+  name: Name,
+  per_year: Rate,
+  shape: Shape = :lognormal,
+  median: Dollars,
+  one_in_100: Dollars,
+  largest: Dollars,
+} where 1 <= median <= one_in_100 <= largest, "must have 1 <= median <= one_in_100 <= largest"
+
+data ProgramEntry is Json { name: Name, layers: List<LayerEntry> }
+
+data LayerEntry is Json {
+  name: Name,
+  deductible: Dollars,
+  event_limit: Dollars,
+  yearly_cap: Dollars,
+  premium: Dollars = 0,
+  excludes: List<Name> = [],
+}
+
+type Name = Text where is_printable(it), "can't be blank or have control characters"
+
+fn is_printable(name: Str) -> Bool {
+  not name.is_blank() and name.char_list().all(c => not c.is_unsafe_to_print() and c >= ' ')
+}
+
+// Returns the position of each name. `plural` says what they name, for the message.
+fn index_names(names: [Text], plural: Str) -> Map<Text, Size> {
+  var positions = Map<Text, Size>()
+  for position, name in names {
+    if positions.has(name) { fail Invalid { reason: "two {plural} are named \"{name}\"" } }
+    positions[name] = position
+  }
+
+  positions
+}
+
+fn LossEntry.kind(self) -> Kind {
+  severity = Severity { shape: @shape, median: @median, one_in_100: @one_in_100, largest: @largest }
+  Kind { name: @name, per_year: @per_year, severity }
+}
+
+fn LayerEntry.layer(self, causes: Map<Text, Cause>) -> Layer {
+  // A misspelled exclusion would quietly widen the coverage, so it's refused.
+  excluded: List<Cause> = @excludes.map(name => causes.get(name) else fail Invalid {
+    reason: "layer \"{@name}\" excludes \"{name}\", which isn't one of the losses",
+  })
+
+  Layer {
+    name: @name,
+    deductible: @deductible,
+    event_limit: @event_limit,
+    yearly_cap: @yearly_cap,
+    premium: @premium,
+    excluded,
+  }
+}
+
+fn ProgramEntry.program(self, causes: Map<Text, Cause>) -> Program {
+  _ = index_names(@layers.map(entry => entry.name), "layers of \"{@name}\"")
+  layers = @layers.map(entry => entry.layer(causes))
+  Program { name: @name, layers: layers.sorted_by(layer => layer.deductible) }
+}
+
+pub fn parse(source: [u8]) -> Model {
+  file = json.decode_strict<ModelEntry>(source) catch e { fail Invalid { reason: "{e}" } }
+  causes = index_names(file.losses.map(entry => entry.name), "losses")
+
+  var programs: List<Program> = [Program { name: "No insurance", layers: [] }]
+  for entry in file.programs { programs.push(entry.program(causes)) }
+  _ = index_names(programs.map(program => program.name), "programs")
+
+  model = Model { kinds: file.losses.map(entry => entry.kind()), programs }
+  if not (0.0 < model.events_per_year() <= F64(max_events_per_year)) {
+    fail Invalid { reason: "the losses' per_year must add up to above 0, and at most 1,000,000" }
+  }
+
+  model
+}

@@ -1,0 +1,71 @@
+const example: [u8] = embed "../examples/bank.json"
+const small: Str = embed "../test/small.json"
+
+test "a model is read, with its layers in the order that they pay" {
+  outage = Severity { shape: :lognormal, median: 10, one_in_100: 50, largest: 90 }
+  suit = Severity { shape: :pareto, median: 40, one_in_100: 400, largest: 5000 }
+  low = Layer { name: "low", deductible: 5, event_limit: 25, yearly_cap: 75, premium: 3 }
+  top = Layer { name: "top", deductible: 30, event_limit: 40, yearly_cap: 60, excluded: [1] }
+  expect parse(small) == Model {
+    kinds: [
+      Kind { name: "outage", per_year: 2.0, severity: outage },
+      Kind { name: "suit", per_year: 0.5, severity: suit },
+    ],
+    programs: [
+      Program { name: "No insurance", layers: [] },
+      Program { name: "A", layers: [low, top] },
+    ],
+  }
+}
+
+test "layers with the same deductible stay as they were listed" {
+  layers = parse(small.replace(`"deductible": 5`, `"deductible": 30`)).programs[1].layers
+  expect layers.map(layer => layer.name) == ["top", "low"]
+}
+
+// Returns why the small model is refused after this edit.
+fn refusal(from: Str, to: Str) -> Text {
+  _ = parse(small.replace(from, to)) catch e { return e.reason }
+  "accepted"
+}
+
+test "a mistake in a model is refused, with its place" {
+  expect refusal(`"excludes"`, `"exclude"`)
+    == `"programs[0].layers[0]": line 9: exclude isn't allowed here. Did you mean excludes?`
+  expect refusal(": 5,", each(": -5,", ": 1000000000001,"))
+    == `"programs[0].layers[1].deductible": must be 0 to 1000000000000`
+  expect refusal(": 5,", ": 5.5,") == `"programs[0].layers[1].deductible": must be a whole number`
+  expect refusal(`"yearly_cap": 75, `, "") == `"programs[0].layers[1].yearly_cap": is needed`
+  expect refusal(": 90", ": 49") == `"losses[0]": must have 1 <= median <= one_in_100 <= largest`
+  expect refusal("0.5", each("-1", `"NaN"`)) == `"losses[1].per_year": must be from 0 to 1,000,000`
+  expect refusal("pareto", "normal") == `"losses[1].shape": must be lognormal or pareto`
+  expect refusal("top", each(" ", `a\nb`, `a\u001bb`))
+    == `"programs[0].layers[0].name": can't be blank or have control characters`
+}
+
+test "names have to be distinct, and an exclusion has to name a loss" {
+  expect refusal(`["suit"]`, `["suits"]`)
+    == `layer "top" excludes "suits", which isn't one of the losses`
+  expect refusal(`"outage"`, `"suit"`) == `two losses are named "suit"`
+  expect refusal(`"top"`, `"low"`) == `two layers of "A" are named "low"`
+  expect refusal(`"A"`, `"No insurance"`) == `two programs are named "No insurance"`
+}
+
+test "there have to be some losses, and not too many" {
+  expect parse(small.replace("0.5", "0").replace(": 2,", ": 0,")) fails Invalid {
+    reason: bad_total,
+  }
+
+  expect refusal("0.5", "999999") == bad_total
+  expect refusal("0.5", "999998") == "accepted"
+  expect parse(`{"losses": [], "programs": []}`) fails Invalid { reason: bad_total }
+}
+
+const bad_total = "the losses' per_year must add up to above 0, and at most 1,000,000"
+
+test "a damaged model is read or refused, and never panics" (position: u16, new_byte: u8?) {
+  var source = copy example
+  at = Int(position) % source.size
+  if new_byte is some(byte) { source[at] = byte } else { source.truncate(at) }
+  _ = parse(source) catch _ { return }
+}
