@@ -1,12 +1,11 @@
-const example: [u8] = embed "../examples/bank.json"
-const small: Str = embed "../test/small.json"
+import ./samples { bank_json, small_json }
 
 test "a model is read, with its layers in the order that they pay" {
   outage = Severity { shape: :lognormal, median: 10, one_in_100: 50, largest: 90 }
   suit = Severity { shape: :pareto, median: 40, one_in_100: 400, largest: 5000 }
   low = Layer { name: "low", deductible: 5, event_limit: 25, yearly_cap: 75, premium: 3 }
   top = Layer { name: "top", deductible: 30, event_limit: 40, yearly_cap: 60, excluded: [1] }
-  expect parse(small) == Model {
+  expect parse(small_json) == Model {
     kinds: [
       Kind { name: "outage", per_year: 2.0, severity: outage },
       Kind { name: "suit", per_year: 0.5, severity: suit },
@@ -19,13 +18,13 @@ test "a model is read, with its layers in the order that they pay" {
 }
 
 test "layers with the same deductible stay as they were listed" {
-  layers = parse(small.replace(`"deductible": 5`, `"deductible": 30`)).programs[1].layers
+  layers = parse(small_json.replace(`"deductible": 5`, `"deductible": 30`)).programs[1].layers
   expect layers.map(layer => layer.name) == ["top", "low"]
 }
 
 // Returns why the small model is refused after this edit.
 fn refusal(from: Str, to: Str) -> Text {
-  _ = parse(small.replace(from, to)) catch e { return e.reason }
+  _ = parse(small_json.replace(from, to)) catch e { return e.reason }
   "accepted"
 }
 
@@ -52,7 +51,7 @@ test "names have to be distinct, and an exclusion has to name a loss" {
 }
 
 test "there have to be some losses, and not too many" {
-  expect parse(small.replace("0.5", "0").replace(": 2,", ": 0,")) fails Invalid {
+  expect parse(small_json.replace("0.5", "0").replace(": 2,", ": 0,")) fails Invalid {
     reason: bad_total,
   }
 
@@ -64,7 +63,7 @@ test "there have to be some losses, and not too many" {
 const bad_total = "the losses' per_year must add up to above 0, and at most 1,000,000"
 
 test "a damaged model is read or refused, and never panics" (position: u16, new_byte: u8?) {
-  var source = copy example
+  var source = copy bank_json.bytes
   at = Int(position) % source.size
   if new_byte is some(byte) { source[at] = byte } else { source.truncate(at) }
   _ = parse(source) catch _ { return }
