@@ -5,7 +5,7 @@ import ./events { Year }
 // With this many years beyond a percentile, the chance of a worse year is known to about 10%.
 pub const enough_years_beyond = 100
 
-type Millionths = Decimal(6)
+pub type Millionths = Decimal(6)
 
 // These describe bad years, so a number below 50 is likely to be a fraction, such as 0.999.
 pub type Percent = Millionths where 50 <= it < 100, "must be at least 50 and below 100"

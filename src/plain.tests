@@ -1,0 +1,19 @@
+import ./samples { small }
+
+test "a year's outcome is the total of its ledger" {
+  // This is the year that main.tests lists.
+  expect simulate(Source(small(), 7), small().programs, 3, 1) == [
+    Outcome { retained: [37], layers: [] },
+    Outcome { retained: [18], layers: [LayerUse { paid: 19 }, LayerUse {}] },
+  ]
+}
+
+test "caps are whole again each year, and no dollar is lost" (seed: u64) {
+  [uninsured, insured] =
+    simulate(Source(small(), seed), small().programs, 1, 200) else panic("there are two programs")
+
+  payments = List.filled_by(200, year => uninsured.retained[year] - insured.retained[year])
+  expect payments.all(paid => 0 <= paid <= 75 + 60)
+  expect payments.sum() == insured.layers.sum(layer => layer.paid)
+  expect payments.sum() > 75 + 60
+}
