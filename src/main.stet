@@ -5,6 +5,9 @@ import system
 import ./events { Source, Year }
 import ./ledger
 import ./model { Model }
+import ./percentiles { Percent }
+import ./report
+import ./study { Plan }
 
 // Simulates years of operational losses through layers of insurance.
 data Options {
@@ -13,15 +16,30 @@ data Options {
 }
 
 type Command =
+  | report(model: cli.File, ReportOptions)              // compare the model's insurance programs
   | year(model: cli.File, number: Year, program: Text)  // list one year's losses and who pays them
 
+data ReportOptions {
+  years: Year = 1_000_000,     // how many years to simulate
+  percentiles: List<Percent>,  // show this in place of 50, 90, 99, 99.9 and 99.99
+}
+
 Options is cli.Cli { command as "COMMAND" }
+ReportOptions is cli.Cli { percentiles as "-p --percentile PERCENT" }
+
+const usual_percentiles: List<Percent> = [50, 90, 99, 99.9, 99.99]
 
 data Refused { message: Text }
 
 fn read_model(file: cli.File) -> Model {
   source = io.read(file.path()) catch e { fail Refused { message: "{e.unquoted()}" } }
   model.parse(source) catch e { fail Refused { message: "{file.text()}: {e.reason}" } }
+}
+
+fn report_text(bank: Model, seed: u64, options: ReportOptions) -> Text {
+  chosen = if options.percentiles.is_empty() { usual_percentiles } else { options.percentiles }
+  plan = Plan { years: options.years, seed, percentiles: chosen.sorted() }
+  report.text(bank, plan, study.run(bank, plan))
 }
 
 fn year_text(bank: Model, seed: u64, number: Year, name: Str) -> Text {
@@ -36,6 +54,7 @@ fn year_text(bank: Model, seed: u64, number: Year, name: Str) -> Text {
 
 fn run(options: Options) -> Text {
   match options.command {
+    :report(file, chosen) => report_text(read_model(file), options.seed, chosen)
     :year(file, number, program) => year_text(read_model(file), options.seed, number, program)
   }
 }

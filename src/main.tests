@@ -28,6 +28,19 @@ test "a year is listed loss by loss" with scenarios {
   })
 }
 
+test "a report marks just the percentiles with fewer than 100 years beyond" with scenarios {
+  with_tool(() => {
+    marked = run_command("report small.json --years 10000").stdout
+      .lines()
+      .filter(line => line.ends_with("UNRELIABLE"))
+      .map(line => "{line.trim().cut(' ').0}")
+    expect marked == ["99.9%", "99.99%"]
+
+    expect not run_command("report small.json --years 200 -p 50").stdout.contains("50% has")
+    expect run_command("report small.json --years 199 -p 50").stdout.contains("50% has 99 years")
+  })
+}
+
 test "a model that can't be used is refused" with scenarios {
   with_tool(() => {
     expect run_command("year none.json 1 A") == refused("none.json: no such file or folder")
@@ -41,5 +54,7 @@ test "a model that can't be used is refused" with scenarios {
 test "a wrong command line exits with 2" with scenarios {
   with_tool(() => {
     expect run_command(each("", "year small.json 0 A", "year small.json 1")).exit_code == 2
+    option = each("--years 0", "--years 1000000001", "-p 0.999", "-p 100", "--seed -1")
+    expect run_command("report small.json {option}").exit_code == 2
   })
 }

@@ -10,7 +10,7 @@ pub type Millionths = Decimal(6)
 // These describe bad years, so a number below 50 is likely to be a fraction, such as 0.999.
 pub type Percent = Millionths where 50 <= it < 100, "must be at least 50 and below 100"
 
-const all_units = 100_000_000
+pub const all_units = 100_000_000  // This is 100%, in the units of a Percent.
 
 // Returns how many of the years rank above this percentile.
 pub fn years_beyond(percent: Percent, years: Year) -> Size {

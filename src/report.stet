@@ -1,0 +1,121 @@
+// The report for the committee.
+import unicode
+import ./coverage { Program }
+import ./events { Year }
+import ./model { Model }
+import ./percentiles { Percent, all_units }
+import ./study { Plan, Summary }
+
+const unreliable = "UNRELIABLE"
+
+// Lines up a column of labels, this many columns of numbers, and then any remarks.
+fn aligned(rows: [List<Text>], numbers: Size) -> Text {
+  unicode.format_table(rows, List.filled_by(numbers + 1, i => if i == 0 { :left } else { :right }))
+}
+
+fn row(label: Str, cells: [Text]) -> List<Text> {
+  var all: List<Text> = [label]
+  all.extend(cells)
+  all
+}
+
+fn dollars_row(label: Str, amounts: [Int]) -> List<Text> {
+  row(label, amounts.map(amount => amount.with_commas()))
+}
+
+// Divides to the nearest whole number.
+fn rounded(total: i128, count: i128) -> Int {
+  Int(total.div_round(count, :half_even) else panic("the count is above 0"))
+}
+
+fn share(part: i128, whole: i128) -> Text {
+  hundredths = rounded(part * 10_000, whole)
+  "{hundredths / 100}.{(hundredths % 100).zero_pad(2)}%"
+}
+
+fn percent_text(percent: Percent) -> Text { "{percent.text().without_trailing_zeros()}%" }
+
+fn odds_text(percent: Percent) -> Text {
+  units_beyond = all_units - percent.units
+  about = if all_units % units_beyond == 0 { "" } else { "about " }
+  "{about}1 in {rounded(all_units, units_beyond).with_commas()}"
+}
+
+fn years_text(years: Int) -> Text {
+  if years == 1 { "1 year" } else { "{years.with_commas()} years" }
+}
+
+// Explains why what rests on the years beyond this percentile can't be trusted.
+fn warning(percent: Percent, years: Year) -> Text {
+  beyond = years_text(percentiles.years_beyond(percent, years))
+  needed = percentiles.years_needed(percent).with_commas()
+  "{unreliable}: {percent_text(percent)} has {beyond} beyond it, and needs "
+    + "{percentiles.enough_years_beyond}, which takes a run of {needed}.\n"
+}
+
+fn average_rows(programs: [Program], summaries: [Summary], years: Year) -> List<List<Text>> {
+  retained = summaries.map(summary => rounded(summary.total_retained, years))
+  premiums = programs.map(program => program.layers.sum(layer => Int(layer.premium)))
+  costs = List.filled_by(programs.size, p => retained[p] + premiums[p])
+
+  // The first program has no insurance, so it retains every loss. What's insured is the difference,
+  // so that the columns add up after rounding.
+  losses = retained[0]
+  [
+    row("An average year", programs.map(program => program.name)),
+    dollars_row("  Losses", List.filled(programs.size, losses)),
+    dollars_row("  Insured", retained.map(amount => losses - amount)),
+    dollars_row("  Retained", retained),
+    dollars_row("  Premiums", premiums),
+    dollars_row("  Retained plus premiums", costs),
+  ]
+}
+
+fn percentile_row(plan: Plan, index: Size, summaries: [Summary]) -> List<Text> {
+  // The row has a mark after its amounts just when there are too few years beyond the percentile.
+  claim result[summaries.size + 1..]
+    == if percentiles.is_reliable(plan.percentiles[index], plan.years) { [] } else { [unreliable] }
+
+  percent = plan.percentiles[index]
+  label = "  {percent_text(percent)} ({odds_text(percent)})"
+  var cells = dollars_row(label, summaries.map(summary => summary.at_percentiles[index]))
+  if not percentiles.is_reliable(percent, plan.years) { cells.push(unreliable) }
+  cells
+}
+
+fn comparison(programs: [Program], plan: Plan, summaries: [Summary]) -> Text {
+  var rows = average_rows(programs, summaries, plan.years)
+  rows.push([])
+  rows.push(row("Retained in a bad year", programs.map(program => program.name)))
+  for index in 0..plan.percentiles.size { rows.push(percentile_row(plan, index, summaries)) }
+  rows.push(dollars_row("  Worst simulated", summaries.map(summary => summary.worst_retained)))
+  rows.push(row("    in year", summaries.map(summary => "{summary.worst_year}")))
+
+  shaky = plan.percentiles.filter(percent => not percentiles.is_reliable(percent, plan.years))
+  aligned(rows, programs.size) + shaky.map(percent => warning(percent, plan.years)).join("")
+}
+
+fn layers_table(program: Program, summary: Summary, years: Year) -> Text {
+  var rows: List<List<Text>> = [["  Layer", "Premium", "Average paid", "Years with cap used up"]]
+  for i, layer in program.layers {
+    used = summary.layers[i]
+    rows.push(row("  {layer.name}", [
+      layer.premium.with_commas(),
+      rounded(used.paid, years).with_commas(),
+      "{used.years_used_up.with_commas()} ({share(used.years_used_up, years)})",
+    ]))
+  }
+
+  aligned(rows, 3)
+}
+
+pub fn text(bank: Model, plan: Plan, summaries: [Summary]) -> Text {
+  var out = "{years_text(plan.years)} simulated with seed {plan.seed}. Amounts are in dollars.\n\n"
+  out += comparison(bank.programs, plan, summaries)
+  for p, program in bank.programs {
+    if program.layers.is_empty() { continue }
+    out += "\n{program.name}\n{layers_table(program, summaries[p], plan.years)}"
+  }
+
+  out
+}
