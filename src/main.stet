@@ -22,10 +22,14 @@ type Command =
 data ReportOptions {
   years: Year = 1_000_000,     // how many years to simulate
   percentiles: List<Percent>,  // show this in place of 50, 90, 99, 99.9 and 99.99
+  worst: Percent = 99.9,       // the years beyond this percentile count as the worst
 }
 
 Options is cli.Cli { command as "COMMAND" }
-ReportOptions is cli.Cli { percentiles as "-p --percentile PERCENT" }
+
+ReportOptions is cli.Cli {
+  percentiles as "-p --percentile PERCENT", worst as "--worst PERCENT"
+}
 
 const usual_percentiles: List<Percent> = [50, 90, 99, 99.9, 99.99]
 
@@ -38,7 +42,13 @@ fn read_model(file: cli.File) -> Model {
 
 fn report_text(bank: Model, seed: u64, options: ReportOptions) -> Text {
   chosen = if options.percentiles.is_empty() { usual_percentiles } else { options.percentiles }
-  plan = Plan { years: options.years, seed, percentiles: chosen.sorted() }
+  plan = Plan {
+    years: options.years,
+    seed,
+    percentiles: chosen.sorted(),
+    worst_beyond: options.worst,
+  }
+
   report.text(bank, plan, study.run(bank, plan))
 }
 

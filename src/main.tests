@@ -30,7 +30,7 @@ test "a year is listed loss by loss" with scenarios {
 
 test "a report marks just the percentiles with fewer than 100 years beyond" with scenarios {
   with_tool(() => {
-    marked = run_command("report small.json --years 10000").stdout
+    marked = run_command("report small.json --years 10000 --worst 99").stdout
       .lines()
       .filter(line => line.ends_with("UNRELIABLE"))
       .map(line => "{line.trim().cut(' ').0}")

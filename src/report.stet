@@ -1,8 +1,9 @@
 // The report for the committee.
 import unicode
+import ./blame { Blame }
 import ./coverage { Program }
 import ./events { Year }
-import ./model { Model }
+import ./model { Kind, Model }
 import ./percentiles { Percent, all_units }
 import ./study { Plan, Summary }
 
@@ -109,12 +110,49 @@ fn layers_table(program: Program, summary: Summary, years: Year) -> Text {
   aligned(rows, 3)
 }
 
+fn blame_table(kinds: [Kind], totals: [Blame], years: Size) -> Text {
+  all = Blame {
+    losses: totals.sum(kind => kind.losses),
+    retained: totals.sum(kind => kind.retained),
+    years_led: totals.sum(kind => Int(kind.years_led)),
+  }
+
+  var named = List.filled_by(kinds.size, cause => (kinds[cause].name, totals[cause]))
+  named.sort_by(((_, total)) => -total.retained)
+  named.push(("All", all))
+
+  var rows: List<List<Text>> = [
+    ["  Kind of loss", "Average loss", "Retained", "Share", "Years as the largest"],
+  ]
+
+  for (name, total) in named {
+    rows.push(row("  {name}", [
+      rounded(total.losses, years).with_commas(),
+      rounded(total.retained, years).with_commas(),
+      if all.retained == 0 { "-" } else { share(total.retained, all.retained) },
+      total.years_led.with_commas(),
+    ]))
+  }
+
+  aligned(rows, 4)
+}
+
+fn worst_heading(program: Program, plan: Plan) -> Text {
+  mark = if percentiles.is_reliable(plan.worst_beyond, plan.years) { "" } else { "  {unreliable}" }
+  "{program.name}: its worst {years_text(plan.worst_count())} "
+    + "(beyond {percent_text(plan.worst_beyond)}){mark}\n"
+}
+
 pub fn text(bank: Model, plan: Plan, summaries: [Summary]) -> Text {
   var out = "{years_text(plan.years)} simulated with seed {plan.seed}. Amounts are in dollars.\n\n"
   out += comparison(bank.programs, plan, summaries)
   for p, program in bank.programs {
-    if program.layers.is_empty() { continue }
-    out += "\n{program.name}\n{layers_table(program, summaries[p], plan.years)}"
+    if not program.layers.is_empty() {
+      out += "\n{program.name}: its layers\n{layers_table(program, summaries[p], plan.years)}"
+    }
+
+    out += "\n{worst_heading(program, plan)}"
+    out += blame_table(bank.kinds, summaries[p].blame, plan.worst_count())
   }
 
   out

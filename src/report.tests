@@ -9,6 +9,10 @@ test "a report sets the programs side by side" {
     worst_year: 17,
     worst_retained: 12_000,
     layers: [],
+    blame: [
+      Blame { losses: 400, retained: 400 },
+      Blame { losses: 39_600, retained: 39_600, years_led: 4 },
+    ],
   }
 
   insured = Summary {
@@ -17,6 +21,10 @@ test "a report sets the programs side by side" {
     worst_year: 1234,
     worst_retained: 11_900,
     layers: [LayerUse { paid: 280_800, years_used_up: 1001 }, LayerUse { paid: 120_000 }],
+    blame: [
+      Blame { losses: 400, retained: 80, years_led: 1 },
+      Blame { losses: 39_600, retained: 39_440, years_led: 3 },
+    ],
   }
 
   expect text(small(), plan, [uninsured, insured]) == """
@@ -36,10 +44,39 @@ test "a report sets the programs side by side" {
         in year                         17    1234
     UNRELIABLE: 99.9% has 4 years beyond it, and needs 100, which takes a run of 100,000.
 
-    A
+    No insurance: its worst 4 years (beyond 99.9%)  UNRELIABLE
+      Kind of loss  Average loss  Retained    Share  Years as the largest
+      suit                 9,900     9,900   99.00%                     4
+      outage                 100       100    1.00%                     0
+      All                 10,000    10,000  100.00%                     4
+
+    A: its layers
       Layer  Premium  Average paid  Years with cap used up
       low          3            70          1,001 (25.02%)
       top          0            30               0 (0.00%)
 
+    A: its worst 4 years (beyond 99.9%)  UNRELIABLE
+      Kind of loss  Average loss  Retained    Share  Years as the largest
+      suit                 9,900     9,860   99.80%                     3
+      outage                 100        20    0.20%                     1
+      All                 10,000     9,880  100.00%                     4
+
     """
+}
+
+test "years in which nothing is retained have no shares" {
+  expect blame_table(small().kinds, [Blame { losses: 8 }, Blame {}], 1) == """
+      Kind of loss  Average loss  Retained  Share  Years as the largest
+      outage                   8         0      -                     0
+      suit                     0         0      -                     0
+      All                      8         0      -                     0
+
+    """
+}
+
+test "worst years are marked only if there are fewer than 100" {
+  plan = Plan { years: 100_000, seed: 1, percentiles: [] }
+  expect worst_heading(small().programs[1], plan) == "A: its worst 100 years (beyond 99.9%)\n"
+  expect worst_heading(small().programs[1], Plan { ..plan, years: 999 })
+    == "A: its worst 1 year (beyond 99.9%)  UNRELIABLE\n"
 }

@@ -1,12 +1,16 @@
 // Simulates all the years on every core, and sums up each program.
 import parallel
+import ./blame { BadYear, Blame }
 import ./coverage { Program }
 import ./events { Source, Year }
 import ./model { Model }
 import ./percentiles { Percent, Ranking }
 import ./plain { LayerUse, Outcome }
 
-pub data Plan { years: Year, seed: u64, percentiles: List<Percent> }
+pub data Plan { years: Year, seed: u64, percentiles: List<Percent>, worst_beyond: Percent = 99.9 }
+
+// How many years count as the worst. A short run still shows its one worst year.
+pub fn Plan.worst_count(self) -> Size { max(percentiles.years_beyond(@worst_beyond, @years), 1) }
 
 pub data Summary {
   total_retained: i128,
@@ -14,6 +18,7 @@ pub data Summary {
   worst_year: Year,
   worst_retained: Int,
   layers: List<LayerUse>,
+  blame: List<Blame>,  // For each kind of loss, over the worst years.
 }
 
 // A run of years that one core simulates, with an outcome for each program.
@@ -45,16 +50,41 @@ fn join(batches: [Batch], position: Size, program: Program, years: Year) -> Outc
   whole
 }
 
-fn summarize(batches: [Batch], position: Size, program: Program, plan: Plan) -> Summary {
+// Returns the `count` years in which a program retains the most. Of years that tie for the last
+// places, the earliest are taken, which is a fair sample since years are independent.
+fn worst_years(batches: [Batch], position: Size, ranking: Ranking, count: Size) -> List<BadYear> {
+  worst_amounts = ranking.amounts.last_items(count)
+  cutoff = worst_amounts[0]
+  var years = List<BadYear>(), ties_left = worst_amounts.count(amount => amount == cutoff)
+  for batch in batches {
+    for i, retained in batch.outcomes[position].retained {
+      if retained < cutoff or (retained == cutoff and ties_left == 0) { continue }
+      ties_left -= Int(retained == cutoff)
+      years.push(BadYear { year: batch.first + i, retained })
+    }
+  }
+
+  years
+}
+
+fn summarize(
+  source: Source,
+  batches: [Batch],
+  position: Size,
+  program: Program,
+  plan: Plan,
+) -> Summary {
   Outcome { retained, layers } = join(batches, position, program, plan.years)
-  worst = retained.find_max_by(amount => amount) else panic("there's at least one year")
   ranking = Ranking(retained)
+  bad_years = worst_years(batches, position, ranking, plan.worst_count())
+  worst = bad_years.max_by(bad => bad.retained) else panic("there's at least one year")
   Summary {
     total_retained: ranking.amounts.sum(amount => i128(amount)),
     at_percentiles: plan.percentiles.map(percent => ranking.at(percent)),
-    worst_year: worst + 1,
-    worst_retained: ranking.amounts[plan.years - 1],
+    worst_year: worst.year,
+    worst_retained: worst.retained,
     layers,
+    blame: blame.assign(source, program, bad_years),
   }
 }
 
@@ -62,5 +92,5 @@ fn summarize(batches: [Batch], position: Size, program: Program, plan: Plan) -> 
 pub fn run(bank: Model, plan: Plan) -> List<Summary> {
   source = Source(bank, plan.seed)
   batches = simulate(source, bank.programs, plan)
-  parallel.filled_by(bank.programs.size, p => summarize(batches, p, bank.programs[p], plan))
+  parallel.filled_by(bank.programs.size, p => summarize(source, batches, p, bank.programs[p], plan))
 }

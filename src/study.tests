@@ -4,7 +4,7 @@ test "a study in batches sums up one plain run of all its years" {
   years: Year = each(1, 15, 16, 17, 1024, 1025, 3000)
   bank = small()
   outcomes = plain.simulate(Source(bank, 5), bank.programs, 1, years)
-  for p, summary in run(bank, Plan { years, seed: 5, percentiles: [50, 99] }) {
+  for p, summary in run(bank, Plan { years, seed: 5, percentiles: [50, 99], worst_beyond: 50 }) {
     retained = outcomes[p].retained
     rising = retained.sorted()
     expect summary.total_retained == retained.sum()
@@ -13,6 +13,13 @@ test "a study in batches sums up one plain run of all its years" {
     expect summary.worst_retained == retained.max()
     expect summary.worst_year - 1 == retained.find(summary.worst_retained)
     expect summary.layers == outcomes[p].layers
+
+    // Small amounts tie often, and a stable sort keeps the earliest years first.
+    worst_first = List
+      .filled_by(years, i => BadYear { year: i + 1, retained: retained[i] })
+      .sorted_by(bad => -bad.retained)
+    worst = worst_first[..max(years / 2, 1)]
+    expect summary.blame == blame.assign(Source(bank, 5), bank.programs[p], worst)
   }
 }
 
