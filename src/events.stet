@@ -1,7 +1,7 @@
 // The losses of a simulated year. They depend only on the kinds of loss, the seed and the year's
 // number, so every program faces the same ones, and any year can be drawn again by itself.
 import random { Rng }
-import ./coverage { Cause, Dollars }
+import ./coverage { Cause, Dollars, Program }
 import ./frequencies { Causes, Counts, EventCount }
 import ./model { Model }
 import ./sizes { Curve }
@@ -18,7 +18,7 @@ pub type Source {
   counts: Counts,
   pub readonly causes: Causes,
   pub readonly curves: List<Curve>,
-}
+} where curves.size == causes.count
 
 pub fn Source.new(model: Model, seed: u64) -> Source {
   Source {
@@ -27,6 +27,13 @@ pub fn Source.new(model: Model, seed: u64) -> Source {
     causes: Causes(model.kinds.map(kind => kind.per_year)),
     curves: model.kinds.map(kind => Curve(kind.severity)),
   }
+}
+
+// Whether each cause that these programs exclude is one of this source's.
+pub fn Source.suits(self, programs: [Program]) -> Bool {
+  programs.all(program => program.layers.all(layer => {
+    layer.excluded.all(cause => cause < @causes.count)
+  }))
 }
 
 // Returns how many events a year has, and the generator to draw them from.

@@ -43,7 +43,12 @@ pub data Column { height: Tickets, other: Cause }
 
 type Tickets = Int where 0 <= it <= 1 << ticket_bits
 
-pub type Causes { pub readonly columns: List<Column> } where columns.size.is_power_of_two()
+// Columns past the last cause only pad the table, and give away all their tickets.
+pub type Causes { pub readonly count: Size, pub readonly columns: List<Column> }
+  where columns.size.is_power_of_two() and count <= columns.size and every own, column in columns {
+    column.other < count
+      and column.height <= if own < count { (1 << ticket_bits) / columns.size } else { 0 }
+  }
 
 // Shares out all the tickets in proportion to the rates. The commonest cause absorbs the rounding.
 fn share_tickets(rates: [Rate]) -> List<Int> {
@@ -79,7 +84,7 @@ pub fn Causes.new(rates: [Rate]) -> Causes {
     if tickets[other] < full { short.push(other) } else { tall.push(other) }
   }
 
-  Causes { columns }
+  Causes { count: rates.size, columns }
 }
 
 // Returns the cause for 64 random bits.

@@ -23,6 +23,7 @@ data ReportOptions {
   years: Year = 1_000_000,     // how many years to simulate
   percentiles: List<Percent>,  // show this in place of 50, 90, 99, 99.9 and 99.99
   worst: Percent = 99.9,       // the years beyond this percentile count as the worst
+  plain: Bool,                 // use no SIMD, which is slower and gives the same report
 }
 
 Options is cli.Cli { command as "COMMAND" }
@@ -47,6 +48,7 @@ fn report_text(bank: Model, seed: u64, options: ReportOptions) -> Text {
     seed,
     percentiles: chosen.sorted(),
     worst_beyond: options.worst,
+    is_plain: options.plain,
   }
 
   report.text(bank, plan, study.run(bank, plan))

@@ -41,6 +41,14 @@ test "a report marks just the percentiles with fewer than 100 years beyond" with
   })
 }
 
+test "a plain run prints the same report" with scenarios {
+  with_tool(() => {
+    fast = run_command("report small.json --years 5000 --seed 3")
+    expect fast.exit_code == 0
+    expect run_command("report small.json --years 5000 --seed 3 --plain") == fast
+  })
+}
+
 test "a model that can't be used is refused" with scenarios {
   with_tool(() => {
     expect run_command("year none.json 1 A") == refused("none.json: no such file or folder")

@@ -10,6 +10,8 @@ pub data Outcome { retained: List<Int>, layers: List<LayerUse> }
 
 // Returns an outcome for each program, over `count` years that begin with `first`.
 pub fn simulate(source: Source, programs: [Program], first: Year, count: Size) -> List<Outcome> {
+  require source.suits(programs)
+
   var outcomes = programs.map(program => Outcome {
     retained: [],
     layers: List.filled(program.layers.size, LayerUse {}),

@@ -20,7 +20,7 @@ pub data Severity { shape: Shape, median: Dollars, one_in_100: Dollars, largest:
   where 1 <= median <= one_in_100 <= largest
 
 // The sizes at the knots, from the rarest loss down to the smallest.
-pub type Curve { pub readonly knots: List<Dollars> } where knots.size == knot_count
+pub type Curve { pub readonly knots: [Dollars; knot_count] }
 
 fn knot_chance(knot: Size) -> F64 {
   steps = 1 << knot_bits
@@ -58,10 +58,11 @@ fn Shape.score(self, knot: Size) -> F64 {
 pub fn Curve.new(severity: Severity) -> Curve {
   median = F64(severity.median)
   spread = F64(severity.one_in_100) / median
-  knots: List<Dollars> = List.filled_by(knot_count, knot => {
+  var knots: [Dollars; knot_count] = [0; knot_count]
+  for knot in 0..knot_count {
     size = median * spread.pow(severity.shape.score(knot))
-    size.round().to_int_clamped(0, severity.largest)
-  })
+    knots[knot] = size.round().to_int_clamped(0, severity.largest)
+  }
 
   Curve { knots }
 }

@@ -3,11 +3,18 @@ import parallel
 import ./blame { BadYear, Blame }
 import ./coverage { Program }
 import ./events { Source, Year }
+import ./lanes
 import ./model { Model }
 import ./percentiles { Percent, Ranking }
 import ./plain { LayerUse, Outcome }
 
-pub data Plan { years: Year, seed: u64, percentiles: List<Percent>, worst_beyond: Percent = 99.9 }
+pub data Plan {
+  years: Year,
+  seed: u64,
+  percentiles: List<Percent>,
+  worst_beyond: Percent = 99.9,
+  is_plain: Bool = false,
+}
 
 // How many years count as the worst. A short run still shows its one worst year.
 pub fn Plan.worst_count(self) -> Size { max(percentiles.years_beyond(@worst_beyond, @years), 1) }
@@ -31,7 +38,13 @@ fn simulate(source: Source, programs: [Program], plan: Plan) -> List<Batch> {
   parallel.filled_by(plan.years.ceil_div(size), index => {
     first = index * size + 1
     count = min(size, plan.years - index * size)
-    Batch { first, outcomes: plain.simulate(source, programs, first, count) }
+    outcomes = if plan.is_plain {
+      plain.simulate(source, programs, first, count)
+    } else {
+      lanes.simulate(source, programs, first, count)
+    }
+
+    Batch { first, outcomes }
   })
 }
 
