@@ -7,3 +7,20 @@ bank="$(dirname "$0")/../examples/bank.json"
 "$PROGRAM" year "$bank" 1 Current | tr -d , | tail -n +4 > ledger
 test "$(wc -l < ledger)" -gt 150
 awk '$(NF - 3) != $(NF - 2) + $(NF - 1) + $NF { print "bad split: " $0; exit 1 }' ledger
+
+# The compiled vector code gives the plain run's report, over 50 million losses.
+"$PROGRAM" report "$bank" --years 200000 > fast
+"$PROGRAM" report "$bank" --years 200000 --plain > plain
+diff plain fast
+test "$(grep -c UNRELIABLE fast)" = 2
+grep -q '^  99.99% .* UNRELIABLE$' fast
+
+# Integrating the example's curves gives an average of $20,184,964 a year. The margin is four standard
+# errors of a million years.
+"$PROGRAM" report "$bank" | tr -d , > million
+awk '$1 == "Losses" { ok = $2 > 20089000 && $2 < 20281000 } END { exit !ok }' million
+
+# The worst year's ledger retains what the report said.
+worst=$(awk '$1 == "Worst" { print $NF }' million)
+year=$(awk '$1 == "in" { print $NF }' million)
+test "$("$PROGRAM" year "$bank" "$year" Tower | tr -d , | awk 'END { print $NF }')" = "$worst"
