@@ -43,10 +43,12 @@ fn read_model(file: cli.File) -> Model {
 
 fn report_text(bank: Model, seed: u64, options: ReportOptions) -> Text {
   chosen = if options.percentiles.is_empty() { usual_percentiles } else { options.percentiles }
+  var rising = chosen.sorted()
+  rising.dedup()
   plan = Plan {
     years: options.years,
     seed,
-    percentiles: chosen.sorted(),
+    percentiles: rising,
     worst_beyond: options.worst,
     is_plain: options.plain,
   }

@@ -41,6 +41,16 @@ test "a report marks just the percentiles with fewer than 100 years beyond" with
   })
 }
 
+test "percentiles are shown in order, and once each" with scenarios {
+  with_tool(() => {
+    shown = run_command("report small.json --years 2000 -p 95 -p 75 -p 95.0").stdout
+      .lines()
+      .filter(line => line.contains("1 in "))
+      .map(line => "{line.trim().cut(' ').0}")
+    expect shown == ["75%", "95%"]
+  })
+}
+
 test "a plain run prints the same report" with scenarios {
   with_tool(() => {
     fast = run_command("report small.json --years 5000 --seed 3")
