@@ -19,3 +19,22 @@
 5. A percentile with too few simulated years beyond it is marked unreliable.
 6. Losses come as often, and are as large, as the committee said, and every program faces the same
    ones.
+
+## Other rules
+- Events are independent: each kind's count is Poisson, and the kinds come in a random order. So one
+  incident never causes several losses, and real bad years may be worse than simulated ones.
+- A year's losses depend on the seed, the year's number and the list of losses. Editing a program
+  leaves them alone, but editing or reordering the losses draws different years.
+- Sizes are read from a table with straight lines between its points, and rounded to whole dollars,
+  so a tiny loss can be $0.
+- Caps are whole again each year. The loss that uses one up is paid in part.
+- Percentiles and worst years go by what's retained, without premiums. Each program has its own
+  worst years, and of years that tie, the earliest count.
+- A percentile is at least 50 and below 100, so that 0.999 isn't mistaken for 99.9.
+- A run that's too short to have a year beyond `--worst` shows its one worst year. Fewer than 100
+  worst years are marked unreliable.
+- A year's largest kind is the one that the bank retains most of, or the first listed if they tie. A
+  year with nothing retained has none.
+- Averages are rounded to the dollar, so the layers' or the kinds' may miss their total by a few.
+- A model is refused for an unknown field, a repeated name, or an exclusion that names no loss. The
+  program name "No insurance" is taken. A kind's `per_year` can be 0, but not every kind's.
