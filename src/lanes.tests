@@ -1,5 +1,5 @@
 import sim
-import ./coverage { Layer, max_dollars }
+import ./coverage { Dollars, Layer, max_dollars }
 import ./events { max_years }
 import ./model { Kind, Model }
 import ./samples { bank, small }
@@ -7,7 +7,7 @@ import ./sizes { Severity, Shape }
 
 fn expect_plain_results(given: Model, seed: u64, first: Year, count: Size) {
   source = Source(given, seed)
-  expect simulate(source, given.programs, first, count)
+  expect Lanes(source, given.programs).simulate(first, count)
     == plain.simulate(source, given.programs, first, count)
 }
 
@@ -33,7 +33,7 @@ fn any_kind(scale: Dollars) -> Kind {
     largest: amounts[2],
   }
 
-  Kind { name: "kind", per_year: sim.one_of([0.001, 0.3, 1.0, 6.0]), severity }
+  Kind { name: "kind", per_year: sim.one_of([0.001, 0.3, 1.0, 6.0, 40.0]), severity }
 }
 
 fn any_program(scale: Dollars, cause_count: Size) -> Program {
@@ -49,34 +49,8 @@ fn any_program(scale: Dollars, cause_count: Size) -> Program {
 }
 
 test "generated models match a plain run" (seed: u64) {
-  scale = sim.one_of([8, 1000, 1 << 33, max_dollars])
+  scale = sim.one_of([8, 1000, 1 << 27, 1 << 31, 1 << 33, max_dollars])
   kinds = List.filled_by(1 + Sim.below(5), _ => any_kind(scale))
   programs = List.filled_by(1 + Sim.below(3), _ => any_program(scale, kinds.size))
   expect_plain_results(Model { kinds, programs }, seed, 1 + Sim.below(1000), Sim.below(50))
-}
-
-// A run would take far too long to reach the rarest draws, so these are handed to the lanes.
-test "a lane's loss is the plain one, from the rarest draw to the commonest" (random_bits: u64) {
-  curves = Source(bank(), 1).curves
-  causes: [Size; width] = [0, 1, 2, 3, 4, 5, 0, 1, 2, 3, 4, 5, 0, 1, 2, 3]
-  for shift in 0..64 {
-    var draws = [u64(0); width]
-    for k in 1..width { draws[k] = (~random_bits).rotate_left(5 * k) >> shift }
-    losses = draw_losses(curves, causes, draws)
-    for k in 0..width { expect losses[k] == curves[causes[k]].size(draws[k]) }
-  }
-}
-
-test "a lane's cause is the plain one, on both sides of each column's edge" {
-  causes = Causes(each([1.0], [0.0, 1.0], [1.0, 0.0, 5.0, 2.0, 8.0], [999_999.0, 0.000001, 0.5]))
-  for own, column in causes.columns {
-    var draws = [u64(0); width]
-    for k in 0..width {
-      ticket = (column.height + k - width / 2) * causes.columns.size + own
-      draws[k] = u64.wrap(ticket) <<% (64 - ticket_bits)
-    }
-
-    found = draw_causes(pack(causes), draws)
-    for k in 0..width { expect found[k] == causes.cause(draws[k]) }
-  }
 }

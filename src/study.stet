@@ -3,7 +3,7 @@ import parallel
 import ./blame { BadYear, Blame }
 import ./coverage { Program }
 import ./events { Source, Year }
-import ./lanes
+import ./lanes { Lanes }
 import ./model { Model }
 import ./percentiles { Percent, Ranking }
 import ./plain { LayerUse, Outcome }
@@ -35,13 +35,14 @@ data Batch { first: Year, outcomes: List<Outcome> }
 // Their size has no effect on the results.
 fn simulate(source: Source, programs: [Program], plan: Plan) -> List<Batch> {
   size = min(plan.years.ceil_div(64).round_up(16), 4096)
+  fast = Lanes(source, programs)
   parallel.filled_by(plan.years.ceil_div(size), index => {
     first = index * size + 1
     count = min(size, plan.years - index * size)
     outcomes = if plan.is_plain {
       plain.simulate(source, programs, first, count)
     } else {
-      lanes.simulate(source, programs, first, count)
+      fast.simulate(first, count)
     }
 
     Batch { first, outcomes }
