@@ -1,0 +1,62 @@
+import ./coverage { Coverage }
+
+fn layer(deductible: Dollars, event_limit: Dollars, take excluded: List<Cause> = []) -> Layer {
+  Layer { name: "layer", deductible, event_limit, yearly_cap: 1000, excluded }
+}
+
+fn Pile.numbers(self) -> List<Int> { @layers.map(layer => layer.number) }
+
+// Returns the numbers of the layers in each pile of each tower, and then in each mixed pile.
+fn shape(programs: [List<Layer>]) -> Text {
+  found = arrange(programs.map(layers => Program { name: "program", layers }), 2)
+  towers = found.towers.map(tower => tower.piles.map(pile => pile.numbers()))
+  "{towers} {found.mixed.map(pile => pile.numbers())}"
+}
+
+test "layers that just touch stand alone, and share a tower with other programs' layers" {
+  expect shape([[layer(10, 40), layer(50, 100)], [layer(20, 5)]]) == "[[[0], [2], [1]]] []"
+}
+
+test "layers that overlap are a pile, and so is one that they push the others into" {
+  expect shape([[layer(10, 41), layer(50, 100)]]) == "[[[0, 1]]] []"
+  expect shape([[layer(10, 40), layer(10, 40), layer(89, 1), layer(91, 1)]])
+    == "[[[0, 1, 2], [3]]] []"
+}
+
+test "layers for different causes don't overlap, until one covers both" {
+  expect shape([[layer(10, 40, [0]), layer(10, 40, [1])]]) == "[[[0]], [[1]]] []"
+  expect shape([[layer(10, 40, [0]), layer(10, 40, [1]), layer(20, 40)]]) == "[] [[0, 1, 2]]"
+}
+
+type Small = Int where 0 <= it <= 40
+
+data Sample { deductible: Small, event_limit: Small, yearly_cap: Small, excluded: Bool? }
+
+// Returns what each layer pays for these losses.
+fn payments(take layers: List<Layer>, losses: [(Bool, Small)]) -> List<Dollars> {
+  program = Program { name: "program", layers }
+  var coverage = Coverage(program)
+  for (cause, loss) in losses { _ = coverage.settle(Int(cause), 2 * loss) }
+  coverage.paid
+}
+
+test "a pile pays the same by itself as in its program" (
+  samples: [Sample],
+  losses: [(Bool, Small)],
+) {
+  layers = samples.sorted_by(sample => sample.deductible).map(sample => Layer {
+    name: "layer",
+    deductible: 2 * sample.deductible,
+    event_limit: sample.event_limit / 2,
+    yearly_cap: sample.yearly_cap,
+    excluded: if sample.excluded is some(cause) { [Int(cause)] } else { [] },
+  })
+
+  together = payments(layers, losses)
+  found = piles(List.filled_by(layers.size, i => terms(layers[i], i, 2)), 2)
+  expect found.flat_map(pile => pile.numbers()).sorted() == List.filled_by(layers.size, i => i)
+  for pile in found {
+    expect payments(pile.numbers().map(i => layers[i]), losses)
+      == pile.numbers().map(i => together[i])
+  }
+}
