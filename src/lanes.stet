@@ -1,78 +1,80 @@
 // The fast run. Each SIMD lane draws one year's events in order and wears down that year's
 // coverage, until its events run out.
-import cpu/simd
 import cpu/simd512
-import ./coverage { Program }
-import ./draws { Amounts, Draw, Generators, Priced, Row, Tables, width }
+import ./coverage { Dollars, Program, max_dollars }
+import ./draws { Generators, Tables }
 import ./events { Source, Year }
-import ./lane_coverage { LaneCoverage, Policies }
+import ./lane_coverage { Backlog }
 import ./plain { LayerUse, Outcome }
+import ./rows { Amounts, Row, any_lane, narrow_limit, width }
+import ./towers { Arrangement }
 
-// Events are drawn and priced this many at a time in each lane.
-const block_size = 32
+// Events are drawn and then settled this many at a time in each lane.
+const block_size = 256
 
 type Totals = [Int; width]
 
 // A model that's been laid out for the lanes, which all cores share.
-pub type Lanes { source: read Source, programs: [Program], tables: Tables?, policies: Policies }
-  where source.suits(programs)
+pub type Lanes {
+  source: read Source,
+  programs: [Program],
+  tables: Tables?,
+  layers: Arrangement,
+  caps: List<Dollars>,
+  floor: Dollars,  // No layer pays for a loss that's at or below this.
+} where source.suits(programs)
 
 pub fn Lanes.new(source: Source, programs: [Program]) -> Lanes {
   require source.suits(programs)
 
-  policies = Policies(programs, source.curves.size)
-  Lanes { source, programs, tables: Tables.of(source), policies }
-}
-
-// Room for one core's events.
-data Scratch { block: List<Draw>, kept: List<Priced> }
-
-// Settles a block that's too large for 32 bits, and adds its losses to `totals`.
-simd fn run_wide(
-  source: Source,
-  tables: Tables,
-  block: [Draw],
-  live: Row,
-  edit coverage: LaneCoverage,
-  edit totals: Totals,
-) {
-  simd.enable_gathers()
-  simd512.enable()
-
-  for row, draw in block {
-    var losses = tables.wide_losses(source.curves, draw)
-
-    // A lane whose events have run out has losses of 0, which change nothing.
-    for k in 0..width {
-      losses[k] = if row < Int(live[k]) { losses[k] } else { 0 }
-    }
-
-    for k in 0..width { totals[k] += losses[k] }
-    coverage.settle_wide(tables.causes(draw.spots), losses)
+  all = programs.flat_map(program => program.layers)
+  layers = towers.arrange(programs, source.curves.size)
+  Lanes {
+    source,
+    programs,
+    tables: Tables.of(source, cause => layers.label(cause)),
+    layers,
+    caps: all.map(layer => layer.yearly_cap),
+    floor: all.map(layer => layer.deductible).min() else max_dollars,
   }
 }
 
-// Runs a year in each lane through every program, and returns each year's total loss.
+// Room for one core's events. After a block that was too large to be narrow, the next is likely to
+// be.
+data Scratch { narrow: Backlog<u32>, wide: Backlog<Int>, was_large: Bool = false }
+
+// Runs a year in each lane through every program, and returns each year's total loss. `left` gets
+// what's left of each layer's cap.
 simd fn Lanes.run_years(
   self,
   tables: Tables,
   edit generators: Generators,
   counts: Row,
-  edit coverage: LaneCoverage,
+  edit left: [Amounts],
   edit scratch: Scratch,
 ) -> Totals {
   simd512.enable()
 
+  for layer, cap in @caps { left[layer] = [cap; width] }
+  edit narrow = scratch.narrow
+  edit wide = scratch.wide
+  narrow_floor = u32(min(@floor, narrow_limit))
+
   var totals = [0; width], live = copy counts, longest: u32 = 0
   for count in counts { longest = max(longest, count) }
   for done in 0..Int(longest) by block_size {
-    edit block = scratch.block[..min(longest - done, block_size)]
-    tables.draw(edit generators, edit block)
-    if tables.price_narrow(block, live, @policies.floor, edit scratch.kept) is some(pricing) {
-      for k in 0..width { totals[k] += pricing.totals[k] }
-      coverage.settle_narrow(tables, scratch.kept[..pricing.kept])
+    size = min(longest - done, block_size)
+    if not scratch.was_large
+        and tables.narrow_block(edit generators, live, narrow_floor, edit narrow.rows[..size])
+          is some(block) {
+      narrow.settle(@layers, block.kept, edit left)
+      for k in 0..width { totals[k] += block.totals[k] }
     } else {
-      run_wide(@source, tables, block, live, edit coverage, edit totals)
+      block =
+        tables.wide_block(@source.curves, edit generators, live, @floor, edit wide.rows[..size])
+      wide.settle(@layers, block.kept, edit left)
+      for k in 0..width { totals[k] += block.totals[k] }
+      scratch.was_large = any_lane(k => block.totals[k] >= narrow_limit)
     }
 
     for k in 0..width { live[k] = max(live[k], block_size) - block_size }
@@ -111,11 +113,8 @@ pub fn Lanes.simulate(self, first: Year, count: Size) -> List<Outcome> {
   tested claim result == plain.simulate(@source, @programs, first, count)
 
   some(tables) = @tables else return plain.simulate(@source, @programs, first, count)
-  var coverage = LaneCoverage(@policies)
-  var scratch = Scratch {
-    block: List.filled(block_size, Draw {}),
-    kept: List.filled(block_size, Priced {}),
-  }
+  var left: List<Amounts> = List.filled(@caps.size, [0; width])
+  var scratch = Scratch { narrow: Backlog(block_size), wide: Backlog(block_size) }
 
   var outcomes = @programs.map(program => Outcome {
     retained: List.filled(count, 0),
@@ -136,14 +135,12 @@ pub fn Lanes.simulate(self, first: Year, count: Size) -> List<Outcome> {
         beginnings[place].1.stand_in()
     }
 
-    totals = @run_years(tables, edit generators, counts, edit coverage, edit scratch)
+    totals = @run_years(tables, edit generators, counts, edit left, edit scratch)
     var first_layer = 0
     for p, program in @programs {
-      close_years(program, coverage.left[first_layer..], totals, places, edit outcomes[p])
+      close_years(program, left[first_layer..], totals, places, edit outcomes[p])
       first_layer += program.layers.size
     }
-
-    coverage.renew()
   }
 
   outcomes

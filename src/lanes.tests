@@ -1,5 +1,5 @@
 import sim
-import ./coverage { Dollars, Layer, max_dollars }
+import ./coverage { Cause, Dollars, Layer, max_dollars }
 import ./events { max_years }
 import ./model { Kind, Model }
 import ./samples { bank, small }
@@ -53,4 +53,49 @@ test "generated models match a plain run" (seed: u64) {
   kinds = List.filled_by(1 + Sim.below(5), _ => any_kind(scale))
   programs = List.filled_by(1 + Sim.below(3), _ => any_program(scale, kinds.size))
   expect_plain_results(Model { kinds, programs }, seed, 1 + Sim.below(1000), Sim.below(50))
+}
+
+// Each kind's layer excludes all the others, and lies over a part of one that covers every kind.
+fn model_with_a_layer_for_each(kind_count: Size, shared_limit: Dollars, scale: Dollars) -> Model {
+  all: List<Cause> = List.filled_by(kind_count, cause => cause)
+  kinds = all.map(cause => Kind {
+    name: "kind",
+    per_year: 300.0 / F64(kind_count),
+    severity: Severity {
+      shape: :pareto,
+      median: scale + cause,
+      one_in_100: 20 * scale,
+      largest: 900 * scale,
+    },
+  })
+
+  var layers: List<Layer> = [
+    Layer {
+      name: "shared",
+      deductible: scale,
+      event_limit: shared_limit * scale,
+      yearly_cap: 120 * scale,
+    },
+  ]
+
+  for own in all {
+    excluded = all.filter(cause => cause != own)
+    layers.push(Layer {
+      name: "own",
+      deductible: 2 * scale,
+      event_limit: 5 * scale,
+      yearly_cap: 9 * scale,
+      excluded,
+    })
+  }
+
+  Model { kinds, programs: [Program { name: "program", layers }] }
+}
+
+// The years take more than one block. At the larger scale, only some of the blocks are narrow.
+test "many kinds and many covers match a plain run" {
+  set_time_limit(120s)
+
+  given = model_with_a_layer_for_each(each(9, 31, 32), each(1, 3), each(1000, 3_500_000))
+  expect_plain_results(given, 1, 1, 17)
 }

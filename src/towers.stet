@@ -2,13 +2,16 @@
 // out a year's losses once for all of them.
 import ./coverage { Cause, Dollars, Layer, Program }
 
+// Whether each cause is covered.
+pub type Cover = List<Bool>
+
 // A layer's terms. Layers are numbered through all the programs in turn.
 pub data Terms {
   number: Size,
   deductible: Dollars,
   event_limit: Dollars,
   yearly_cap: Dollars,
-  covers: List<Bool>,  // For each cause.
+  cover: Size,  // Its place in the arrangement's `covers`.
 }
 
 // Layers of one program that could pay the same dollar, and so have to be settled in turn. What
@@ -19,35 +22,29 @@ pub fn Pile.deductible(self) -> Dollars { @layers[0].deductible }
 
 // The piles, of any program, whose layers all cover just these causes, from the lowest deductible
 // up.
-pub data Tower { covers: List<Bool>, piles: List<Pile> } where piles.size > 0
+pub data Tower { cover: Size, piles: List<Pile> } where piles.size > 0
 
 pub fn Tower.deductible(self) -> Dollars { @piles[0].deductible() }
 
 // `towers` are in order of their lowest deductibles. `mixed` has the piles that fit in none.
-pub data Arrangement { towers: List<Tower>, mixed: List<Pile> }
+pub data Arrangement { covers: List<Cover>, towers: List<Tower>, mixed: List<Pile> }
 
-fn terms(layer: Layer, number: Size, cause_count: Size) -> Terms {
-  var covers = List.filled(cause_count, true)
-  for cause in layer.excluded { covers[cause] = false }
-  Terms {
-    number,
-    deductible: layer.deductible,
-    event_limit: layer.event_limit,
-    yearly_cap: layer.yearly_cap,
-    covers,
-  }
+fn cover_of(layer: Layer, cause_count: Size) -> Cover {
+  var cover = List.filled(cause_count, true)
+  for cause in layer.excluded { cover[cause] = false }
+  cover
 }
 
 // How far up a loss of one cause the layers so far could pay, and the last of them that covers it.
 data Reach { top: Int = 0, layer: Size = 0 }
 
 // Splits one program's layers into piles.
-fn piles(layers: [Terms], cause_count: Size) -> List<Pile> {
+fn piles(layers: [Terms], covers: [Cover], cause_count: Size) -> List<Pile> {
   var pile_of: List<Size> = List.filled_by(layers.size, i => i)
   var reaches = List.filled(cause_count, Reach {})
   for i, layer in layers {
     for cause in 0..cause_count {
-      if not layer.covers[cause] { continue }
+      if not covers[layer.cover][cause] { continue }
       Reach { top, layer: below } = copy reaches[cause]
       (upper, lower) = (pile_of[i], pile_of[below])
       if top > layer.deductible and upper != lower {
@@ -67,24 +64,51 @@ fn piles(layers: [Terms], cause_count: Size) -> List<Pile> {
 }
 
 pub fn arrange(programs: [Program], cause_count: Size) -> Arrangement {
+  var places = Map<Cover, Size>(), layers = List<Terms>()
+  for program in programs {
+    for layer in program.layers {
+      layers.push(Terms {
+        number: layers.size,
+        deductible: layer.deductible,
+        event_limit: layer.event_limit,
+        yearly_cap: layer.yearly_cap,
+        cover: places.get_or_insert(cover_of(layer, cause_count), places.size),
+      })
+    }
+  }
+
+  covers = places.keys()
   var all = List<Pile>(), first = 0
   for program in programs {
-    layers =
-      List.filled_by(program.layers.size, i => terms(program.layers[i], first + i, cause_count))
-    all.append(piles(layers, cause_count))
-    first += layers.size
+    all.append(piles(layers[first..first + program.layers.size], covers, cause_count))
+    first += program.layers.size
   }
 
   all.sort_by(pile => pile.deductible())
-  var by_covers = Map<List<Bool>, List<Pile>>(), mixed = List<Pile>()
+  var by_cover = Map<Size, List<Pile>>(), mixed = List<Pile>()
   for pile in all {
-    covers = pile.layers[0].covers
-    if pile.layers.all(layer => layer.covers == covers) {
-      by_covers.get_or_insert(covers, []).push(pile)
+    cover = pile.layers[0].cover
+    if pile.layers.all(layer => layer.cover == cover) {
+      by_cover.get_or_insert(cover, []).push(pile)
     } else {
       mixed.push(pile)
     }
   }
 
-  Arrangement { towers: by_covers.map((covers, found) => Tower { covers, piles: found }), mixed }
+  Arrangement {
+    covers,
+    towers: by_cover.map((cover, found) => Tower { cover, piles: found }),
+    mixed,
+  }
+}
+
+// A lane carries a label with each loss, which says who covers it. That's a bit for each cover if
+// they fit in 32, and otherwise just the cause.
+pub fn Arrangement.labels_are_bits(self) -> Bool { @covers.size <= 32 }
+
+pub fn Arrangement.label(self, cause: Cause) -> u32 {
+  if not @labels_are_bits() { return u32(cause) }
+  var bits: u32 = 0
+  for place, cover in @covers { bits |= u32(Int(cover[cause])) << place }
+  bits
 }

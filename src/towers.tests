@@ -53,7 +53,8 @@ test "a pile pays the same by itself as in its program" (
   })
 
   together = payments(layers, losses)
-  found = piles(List.filled_by(layers.size, i => terms(layers[i], i, 2)), 2)
+  arranged = arrange([Program { name: "program", layers }], 2)
+  found = arranged.towers.flat_map(tower => tower.piles) + arranged.mixed
   expect found.flat_map(pile => pile.numbers()).sorted() == List.filled_by(layers.size, i => i)
   for pile in found {
     expect payments(pile.numbers().map(i => layers[i]), losses)

@@ -1,0 +1,50 @@
+// A row has one number for each SIMD lane.
+//
+// Nearly all losses fit in 32 bits, where a vector holds twice as many. So the lanes work
+// on *narrow* rows of u32s while they can, and on *wide* rows of Ints when they must.
+import ./coverage { Dollars }
+
+pub const width = 16
+
+pub type Lane = Int where 0 <= it < width
+pub type Row = [u32; width]
+pub type Bits = [u64; width]
+pub type Amounts = [Dollars; width]
+
+// Narrow losses, and a lane's total of them in one block of events, are below this.
+pub const narrow_limit = 1 << 31
+
+// A narrow or wide number of dollars. Its arithmetic wraps, as a vector's does, so each use has to
+// say why its result fits.
+pub trait Amount: Ordered + Plain {
+  at_most(dollars: Int) -> Self  // Returns the nearest amount that's no more than `dollars`.
+  wrapped(dollars: Int) -> Self
+  dollars(self) -> Int
+  plus(self, other: Self) -> Self
+  minus(self, other: Self) -> Self
+}
+
+pub u32 is Amount {
+  fn at_most(dollars: Int) -> u32 { u32(min(dollars, u32.max_value())) }
+  fn wrapped(dollars: Int) -> u32 { u32.wrap(dollars) }
+  fn dollars(self) -> Int { self }
+  fn plus(self, other: u32) -> u32 { self +% other }
+  fn minus(self, other: u32) -> u32 { self -% other }
+}
+
+pub Int is Amount {
+  fn at_most(dollars: Int) -> Int { dollars }
+  fn wrapped(dollars: Int) -> Int { dollars }
+  fn dollars(self) -> Int { self }
+  fn plus(self, other: Int) -> Int { self +% other }
+  fn minus(self, other: Int) -> Int { self -% other }
+}
+
+pub inline fn any_lane(holds: fn(Lane) -> Bool) -> Bool {
+  var lanes: u32 = 0
+  for k in 0..width {
+    lanes |= if holds(k) { u32(1) << k } else { 0 }
+  }
+
+  lanes != 0
+}
