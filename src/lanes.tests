@@ -1,9 +1,9 @@
 import sim
-import ./coverage { Cause, Dollars, Layer, max_dollars }
+import ./coverage { Cause, Dollars, Layer }
 import ./events { max_years }
 import ./model { Kind, Model }
-import ./samples { bank, small }
-import ./sizes { Severity, Shape }
+import ./samples { any_model, bank, small }
+import ./sizes { Severity }
 
 fn expect_plain_results(given: Model, seed: u64, first: Year, count: Size) {
   source = Source(given, seed)
@@ -19,40 +19,8 @@ test "the example matches a plain run, up to the last year" {
   expect_plain_results(bank(), u64.max_value(), max_years - 99, 100)
 }
 
-// Amounts of every scale, which often tie.
-fn any_amount(scale: Dollars) -> Dollars {
-  sim.one_of([0, 1, scale / 4, scale / 2, scale, Sim.below(scale + 1)])
-}
-
-fn any_kind(scale: Dollars) -> Kind {
-  amounts = List.filled_by(3, _ => max(any_amount(scale), 1)).sorted()
-  severity = Severity {
-    shape: sim.one_of(Shape.all),
-    median: amounts[0],
-    one_in_100: amounts[1],
-    largest: amounts[2],
-  }
-
-  Kind { name: "kind", per_year: sim.one_of([0.001, 0.3, 1.0, 6.0, 40.0]), severity }
-}
-
-fn any_program(scale: Dollars, cause_count: Size) -> Program {
-  layers = List.filled_by(Sim.below(5), _ => Layer {
-    name: "layer",
-    deductible: any_amount(scale / 2),
-    event_limit: any_amount(scale / 2),
-    yearly_cap: any_amount(scale),
-    excluded: List.filled_by(Sim.below(3), _ => Sim.below(cause_count)),
-  })
-
-  Program { name: "program", layers: layers.sorted_by(layer => layer.deductible) }
-}
-
 test "generated models match a plain run" (seed: u64) {
-  scale = sim.one_of([8, 1000, 1 << 27, 1 << 31, 1 << 33, max_dollars])
-  kinds = List.filled_by(1 + Sim.below(5), _ => any_kind(scale))
-  programs = List.filled_by(1 + Sim.below(3), _ => any_program(scale, kinds.size))
-  expect_plain_results(Model { kinds, programs }, seed, 1 + Sim.below(1000), Sim.below(50))
+  expect_plain_results(any_model(), seed, 1 + Sim.below(1000), Sim.below(50))
 }
 
 // Each kind's layer excludes all the others, and lies over a part of one that covers every kind.

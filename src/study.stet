@@ -7,6 +7,7 @@ import ./lanes { Lanes }
 import ./model { Model }
 import ./percentiles { Percent, Ranking }
 import ./plain { LayerUse, Outcome }
+import ./shared_blame
 
 pub data Plan {
   years: Year,
@@ -81,30 +82,41 @@ fn worst_years(batches: [Batch], position: Size, ranking: Ranking, count: Size) 
   years
 }
 
+// Returns a summary with no blame yet, and the years to blame.
 fn summarize(
-  source: Source,
   batches: [Batch],
   position: Size,
   program: Program,
   plan: Plan,
-) -> Summary {
+) -> (Summary, List<BadYear>) {
   Outcome { retained, layers } = join(batches, position, program, plan.years)
   ranking = Ranking(retained)
   bad_years = worst_years(batches, position, ranking, plan.worst_count())
   worst = bad_years.max_by(bad => bad.retained) else panic("there's at least one year")
-  Summary {
+  summary = Summary {
     total_retained: ranking.amounts.sum(amount => i128(amount)),
     at_percentiles: plan.percentiles.map(percent => ranking.at(percent)),
     worst_year: worst.year,
     worst_retained: worst.retained,
     layers,
-    blame: blame.assign(source, program, bad_years),
+    blame: [],
   }
+
+  (summary, bad_years)
 }
 
 // Returns a summary for each of the model's programs.
 pub fn run(bank: Model, plan: Plan) -> List<Summary> {
   source = Source(bank, plan.seed)
-  batches = simulate(source, bank.programs, plan)
-  parallel.filled_by(bank.programs.size, p => summarize(source, batches, p, bank.programs[p], plan))
+  programs = bank.programs
+  batches = simulate(source, programs, plan)
+  found = parallel.filled_by(programs.size, p => summarize(batches, p, programs[p], plan))
+  worst = found.map(((_, years)) => years)
+  blames = if plan.is_plain {
+    List.filled_by(programs.size, p => blame.assign(source, programs[p], worst[p]))
+  } else {
+    shared_blame.assign(source, programs, worst)
+  }
+
+  List.filled_by(programs.size, p => Summary { ..found[p].0, blame: blames[p] })
 }
