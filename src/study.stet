@@ -1,13 +1,17 @@
 // Simulates all the years on every core, and sums up each program.
+import cores
 import parallel
 import ./blame { BadYear, Blame }
+import ./brackets { usual_reach }
 import ./coverage { Program }
 import ./events { Source, Year }
 import ./lanes { Lanes }
 import ./model { Model }
-import ./percentiles { Percent, Ranking }
+import ./percentiles { Percent }
 import ./plain { LayerUse, Outcome }
+import ./plain_study
 import ./shared_blame
+import ./tally { Tally }
 
 pub data Plan {
   years: Year,
@@ -30,93 +34,60 @@ pub data Summary {
 }
 
 // A run of years that one core simulates, with an outcome for each program.
-data Batch { first: Year, outcomes: List<Outcome> }
+pub data Batch { first: Year, outcomes: List<Outcome> }
 
 // Batches are small enough to stay in a core's cache, and to give every core some of a short run.
 // Their size has no effect on the results.
-fn simulate(source: Source, programs: [Program], plan: Plan) -> List<Batch> {
-  size = min(plan.years.ceil_div(64).round_up(16), 4096)
+pub fn Plan.batch_size(self) -> Size { min(@years.ceil_div(64).round_up(16), 1024) }
+
+// How many years have been handed out, and a tally for each program of those that have come back.
+data Agenda { started: Size = 0, tallies: List<Tally> }
+
+fn Agenda.next(edit self, plan: Plan) -> (Year, Size)? {
+  if @started == plan.years { return none }
+  first = @started + 1
+  count = min(plan.batch_size(), plan.years - @started)
+  @started += count
+  (first, count)
+}
+
+// Each batch is tallied as it's finished, and then dropped. Their order has no effect on the
+// results.
+fn tally_years(source: Source, programs: [Program], plan: Plan, reach: Size) -> List<Tally> {
   fast = Lanes(source, programs)
-  parallel.filled_by(plan.years.ceil_div(size), index => {
-    first = index * size + 1
-    count = min(size, plan.years - index * size)
-    outcomes = if plan.is_plain {
-      plain.simulate(source, programs, first, count)
-    } else {
-      fast.simulate(first, count)
-    }
+  finished = parallel.work_through(
+    Agenda { tallies: programs.map(program => Tally(program, plan, reach)) },
+    at_once: cores.count(),
+    next: (edit agenda) => agenda.next(plan),
+    run: ((first, count)) => Batch { first, outcomes: fast.simulate(first, count) },
+    finish: (edit agenda, take batch) => {
+      for p, outcome in batch.outcomes { agenda.tallies[p].add(batch.first, outcome) }
+    },
+  )
 
-    Batch { first, outcomes }
-  })
+  finished.tallies
 }
 
-// Joins the batches' outcomes for one program.
-fn join(batches: [Batch], position: Size, program: Program, years: Year) -> Outcome {
-  var whole = Outcome { retained: [], layers: List.filled(program.layers.size, LayerUse {}) }
-  whole.retained.reserve(years)
-  for batch in batches {
-    whole.retained.extend(batch.outcomes[position].retained)
-    for i, layer in batch.outcomes[position].layers {
-      whole.layers[i].paid += layer.paid
-      whole.layers[i].years_used_up += layer.years_used_up
-    }
+// `reach` is how wide the brackets are. If one misses, the years are run again with wider ones.
+fn run_fast(source: Source, programs: [Program], plan: Plan, reach: Size) -> List<Summary> {
+  var summaries = List<Summary>(), worst = List<List<BadYear>>()
+  for tally in take tally_years(source, programs, plan, reach) {
+    (summary, bad_years) =
+      tally.finish() else return run_fast(source, programs, plan, 4 * reach + 1)
+    summaries.push(summary)
+    worst.push(bad_years)
   }
 
-  whole
-}
-
-// Returns the `count` years in which a program retains the most. Of years that tie for the last
-// places, the earliest are taken, which is a fair sample since years are independent.
-fn worst_years(batches: [Batch], position: Size, ranking: Ranking, count: Size) -> List<BadYear> {
-  worst_amounts = ranking.amounts.last_items(count)
-  cutoff = worst_amounts[0]
-  var years = List<BadYear>(), ties_left = worst_amounts.count(amount => amount == cutoff)
-  for batch in batches {
-    for i, retained in batch.outcomes[position].retained {
-      if retained < cutoff or (retained == cutoff and ties_left == 0) { continue }
-      ties_left -= Int(retained == cutoff)
-      years.push(BadYear { year: batch.first + i, retained })
-    }
-  }
-
-  years
-}
-
-// Returns a summary with no blame yet, and the years to blame.
-fn summarize(
-  batches: [Batch],
-  position: Size,
-  program: Program,
-  plan: Plan,
-) -> (Summary, List<BadYear>) {
-  Outcome { retained, layers } = join(batches, position, program, plan.years)
-  ranking = Ranking(retained)
-  bad_years = worst_years(batches, position, ranking, plan.worst_count())
-  worst = bad_years.max_by(bad => bad.retained) else panic("there's at least one year")
-  summary = Summary {
-    total_retained: ranking.amounts.sum(amount => i128(amount)),
-    at_percentiles: plan.percentiles.map(percent => ranking.at(percent)),
-    worst_year: worst.year,
-    worst_retained: worst.retained,
-    layers,
-    blame: [],
-  }
-
-  (summary, bad_years)
+  for p, totals in shared_blame.assign(source, programs, worst) { summaries[p].blame = totals }
+  summaries
 }
 
 // Returns a summary for each of the model's programs.
 pub fn run(bank: Model, plan: Plan) -> List<Summary> {
   source = Source(bank, plan.seed)
-  programs = bank.programs
-  batches = simulate(source, programs, plan)
-  found = parallel.filled_by(programs.size, p => summarize(batches, p, programs[p], plan))
-  worst = found.map(((_, years)) => years)
-  blames = if plan.is_plain {
-    List.filled_by(programs.size, p => blame.assign(source, programs[p], worst[p]))
+  if plan.is_plain {
+    plain_study.run(source, bank.programs, plan)
   } else {
-    shared_blame.assign(source, programs, worst)
+    run_fast(source, bank.programs, plan, usual_reach)
   }
-
-  List.filled_by(programs.size, p => Summary { ..found[p].0, blame: blames[p] })
 }

@@ -1,10 +1,19 @@
-import ./samples { small }
+import sim
+import ./samples { any_model, small }
 
 test "a study in batches sums up one plain run of all its years" {
   years: Year = each(1, 15, 16, 17, 1024, 1025, 3000)
   bank = small()
   outcomes = plain.simulate(Source(bank, 5), bank.programs, 1, years)
-  for p, summary in run(bank, Plan { years, seed: 5, percentiles: [50, 99], worst_beyond: 50 }) {
+  plan = Plan {
+    years,
+    seed: 5,
+    percentiles: [50, 99],
+    worst_beyond: 50,
+    is_plain: each(false, true),
+  }
+
+  for p, summary in run(bank, plan) {
     retained = outcomes[p].retained
     rising = retained.sorted()
     expect summary.total_retained == retained.sum()
@@ -37,4 +46,20 @@ test "a study agrees with a model that can be solved by hand" {
 
   // The third loss uses up the cap, in 32.33% of years. The margin is four standard deviations.
   expect (summaries[1].layers[0].years_used_up - 12_933).abs() < 375
+}
+
+// With no reach at all, the brackets nearly always miss, and the years are run again.
+test "generated models give the plain study's summaries, however narrow the brackets" (seed: u64) {
+  given = any_model()
+  choices: List<Percent> = [50, 75, 99, 99.999999]
+  plan = Plan {
+    years: 1 + Sim.below(100),
+    seed,
+    percentiles: List.filled_by(Sim.below(3), _ => sim.one_of(choices)),
+    worst_beyond: sim.one_of(choices),
+  }
+
+  source = Source(given, seed)
+  expect run_fast(source, given.programs, plan, sim.one_of([0, 1, usual_reach]))
+    == plain_study.run(source, given.programs, plan)
 }
