@@ -6,27 +6,9 @@ import cpu/simd512
 import ./coverage { Cause }
 import ./events { Source }
 import ./frequencies { Causes, ticket_bits }
+import ./generators { Generators }
 import ./rows { Amount, Amounts, Bits, Row, any_lane, narrow_limit, width }
 import ./sizes { Curve, chance_bits, fraction_bits, knot_bits }
-
-// One xoshiro256** generator for each lane, with the state of a `random.Rng`.
-pub data Generators { a: Bits, b: Bits, c: Bits, d: Bits }
-
-inline fn Generators.next(edit self) -> Bits {
-  var out = [u64(0); width]
-  for k in 0..width {
-    out[k] = (@b[k] *% 5).rotate_left(7) *% 9
-    shifted = @b[k] <<% 17
-    @c[k] ^= @a[k]
-    @d[k] ^= @b[k]
-    @b[k] ^= @c[k]
-    @a[k] ^= @d[k]
-    @c[k] ^= shifted
-    @d[k] = @d[k].rotate_left(45)
-  }
-
-  out
-}
 
 // An event in each lane, which hasn't been priced yet. The low bits of a pick are its cause.
 //

@@ -14,8 +14,8 @@ pub type Year = Int where 1 <= it <= max_years
 pub data Event { cause: Cause, loss: Dollars }
 
 pub type Source {
-  seed: u64,
-  counts: Counts,
+  pub readonly seed: u64,
+  pub readonly counts: Counts,
   pub readonly causes: Causes,
   pub readonly curves: List<Curve>,
 } where curves.size == causes.count
@@ -37,7 +37,7 @@ pub fn Source.suits(self, programs: [Program]) -> Bool {
 }
 
 // Returns how many events a year has, and the generator to draw them from.
-pub fn Source.begin(self, year: Year) -> (EventCount, Rng) {
+fn Source.begin(self, year: Year) -> (EventCount, Rng) {
   var rng = random.stream(@seed, year)
   count = @counts.count(rng.float())
   (count, rng)

@@ -11,7 +11,7 @@ pub type Rate = F64 where 0.0 <= it <= F64(max_events_per_year), "must be from 0
 pub type EventCount = Int where 0 <= it < 1 << 20
 
 // `at_most[i]` is the chance that a year has no more than `fewest + i` events.
-pub type Counts { fewest: EventCount, at_most: List<F64> }
+pub type Counts { pub readonly fewest: EventCount, pub readonly at_most: List<F64> }
 
 pub fn Counts.new(mean: Rate) -> Counts {
   // The chance of a count outside this range is too small for a 53-bit draw to land on.

@@ -13,23 +13,30 @@ import ./towers { Arrangement, Pile, Terms, Tower }
 // the deductibles to come.
 data Unpaid<T: Amount> { losses: [T; width], reached: [T; width] }
 
+// Room to settle a pile in. `places` says which row of the backlog each unpaid one is.
+data PileRoom<T: Amount> { unpaid: List<Unpaid<T>> = [], places: List<Size> = [] }
+
+fn PileRoom.grow_to(edit self, size: Size) {
+  zeros = [T.at_most(0); width]
+  @unpaid.grow_to(size, Unpaid { losses: zeros, reached: zeros })
+  @places.grow_to(size, 0)
+}
+
 // Rows that wait to be settled, in order, with room to work on them. In each lane their losses have
 // to add up to an amount that fits in a T.
 pub type Backlog<T: Amount> {
-  pub rows: List<Priced<T>>,
-  queue: List<[T; width]>,
-  unpaid: List<Unpaid<T>>,
-  places: List<Size>,
+  rows: List<Priced<T>> = [],
+  queue: List<[T; width]> = [],
+  pile: PileRoom<T> = PileRoom {},
 }
 
-pub fn Backlog.new<T: Amount>(capacity: Size) -> Backlog<T> {
-  zeros = [T.at_most(0); width]
-  Backlog {
-    rows: List.filled(capacity, Priced { labels: [0; width], losses: zeros }),
-    queue: List.filled(capacity, zeros),
-    unpaid: List.filled(capacity, Unpaid { losses: zeros, reached: zeros }),
-    places: List.filled(capacity, 0),
-  }
+// Most runs need few of the lists, so each is only grown when it's used.
+pub fn Backlog.new<T: Amount>() -> Backlog<T> { Backlog {} }
+
+// Returns room for this many rows, for the caller to fill.
+pub fn Backlog.room(edit self, size: Size) -> edit [Priced<T>] {
+  @rows.grow_to(size, Priced { labels: [0; width], losses: [T.at_most(0); width] })
+  @rows[..size]
 }
 
 // Returns the losses whose labels pass a test, and 0 in the other lanes.
@@ -183,15 +190,22 @@ simd fn Backlog.settle_tower(
       continue
     }
 
+    @pile.grow_to(count)
     var kept: Size = 0
     for row in 0..count {
       losses = copy queue[row]
-      @unpaid[row] = Unpaid { losses, reached: [T.at_most(0); width] }
+      @pile.unpaid[row] = Unpaid { losses, reached: [T.at_most(0); width] }
       queue[kept] = losses
       kept += Int(any_lane(k => losses[k] > next))
     }
 
-    claim_in_turn(pile, edit left, edit @unpaid[..count], edit @places, (_, _, losses) => losses)
+    claim_in_turn(
+      pile,
+      edit left,
+      edit @pile.unpaid[..count],
+      edit @pile.places,
+      (_, _, losses) => losses,
+    )
     count = kept
   }
 }
@@ -206,17 +220,18 @@ simd fn Backlog.settle_mixed(
   simd.enable_gathers()
   simd512.enable()
 
+  @pile.grow_to(size)
   floor = T.at_most(pile.deductible())
   var count: Size = 0
   for row in 0..size {
     losses = @rows[row].losses
-    @unpaid[count] = Unpaid { losses, reached: [floor; width] }
-    @places[count] = row
+    @pile.unpaid[count] = Unpaid { losses, reached: [floor; width] }
+    @pile.places[count] = row
     count += Int(any_lane(k => losses[k] > floor))
   }
 
   rows = @rows[..]
-  claim_in_turn(pile, edit left, edit @unpaid[..count], edit @places, (cover, row, _) => {
+  claim_in_turn(pile, edit left, edit @pile.unpaid[..count], edit @pile.places, (cover, row, _) => {
     covered(layers, cover, rows[row])
   })
 }
@@ -224,6 +239,7 @@ simd fn Backlog.settle_mixed(
 // Settles the first `size` rows. `left` has what's left of each layer's cap.
 pub fn Backlog.settle(edit self, layers: Arrangement, size: Size, edit left: [Amounts]) {
   if size == 0 { return }
+  @queue.grow_to(size, [T.at_most(0); width])
   for tower in layers.towers { @settle_tower(layers, tower, size, edit left) }
   for pile in layers.mixed { @settle_mixed(layers, pile, size, edit left) }
 }

@@ -1,9 +1,11 @@
 // The fast run. Each SIMD lane draws one year's events in order and wears down that year's
 // coverage, until its events run out.
+import masks
 import cpu/simd512
 import ./coverage { Dollars, Program, max_dollars }
-import ./draws { Generators, Tables }
+import ./draws { Tables }
 import ./events { Source, Year }
+import ./generators { Generators }
 import ./lane_coverage { Backlog }
 import ./plain { LayerUse, Outcome }
 import ./rows { Amounts, Row, any_lane, narrow_limit, width }
@@ -39,22 +41,26 @@ pub fn Lanes.new(source: Source, programs: [Program]) -> Lanes {
   }
 }
 
-// Room for one core's events. After a block that was too large to be narrow, the next is likely to
-// be.
-data Scratch { narrow: Backlog<u32>, wide: Backlog<Int>, was_large: Bool = false }
+// One core's working state.
+data Scratch {
+  left: List<Amounts>,  // What's left of each layer's cap.
+  narrow: Backlog<u32>,
+  wide: Backlog<Int>,
+  // If the last block was too large to be narrow, the next is likely to be.
+  was_large: Bool = false,
+}
 
-// Runs a year in each lane through every program, and returns each year's total loss. `left` gets
-// what's left of each layer's cap.
+// Runs a year in each lane through every program, and returns each year's total loss.
 simd fn Lanes.run_years(
   self,
   tables: Tables,
-  edit generators: Generators,
+  edit lanes: Generators,
   counts: Row,
-  edit left: [Amounts],
   edit scratch: Scratch,
 ) -> Totals {
   simd512.enable()
 
+  edit left = scratch.left[..]
   for layer, cap in @caps { left[layer] = [cap; width] }
   edit narrow = scratch.narrow
   edit wide = scratch.wide
@@ -65,13 +71,12 @@ simd fn Lanes.run_years(
   for done in 0..Int(longest) by block_size {
     size = min(longest - done, block_size)
     if not scratch.was_large
-        and tables.narrow_block(edit generators, live, narrow_floor, edit narrow.rows[..size])
+        and tables.narrow_block(edit lanes, live, narrow_floor, edit narrow.room(size))
           is some(block) {
       narrow.settle(@layers, block.kept, edit left)
       for k in 0..width { totals[k] += block.totals[k] }
     } else {
-      block =
-        tables.wide_block(@source.curves, edit generators, live, @floor, edit wide.rows[..size])
+      block = tables.wide_block(@source.curves, edit lanes, live, @floor, edit wide.room(size))
       wide.settle(@layers, block.kept, edit left)
       for k in 0..width { totals[k] += block.totals[k] }
       scratch.was_large = any_lane(k => block.totals[k] >= narrow_limit)
@@ -85,27 +90,57 @@ simd fn Lanes.run_years(
 
 // Adds the lanes' years to a program's outcome. `left` has what's left of its layers' caps, and
 // `places` says where each lane's year goes.
-fn close_years(
-  program: Program,
+inline fn close_years(
+  caps: [Dollars],
   left: [Amounts],
   totals: Totals,
-  places: [Size],
+  places: [u32],
   edit outcome: Outcome,
 ) {
-  var retained = copy totals
-  for i, layer in program.layers {
-    var paid = 0, used_up = 0
-    for k in 0..places.size {
-      retained[k] -= layer.yearly_cap - left[i][k]
-      paid += layer.yearly_cap - left[i][k]
-      used_up += Int(left[i][k] == 0)
-    }
+  require places.size <= width
 
+  in_use = (u32(1) << places.size) - 1
+  var retained = copy totals
+  for i, cap in caps {
+    room = copy left[i]
+    var paid = 0
+    for k in 0..width { paid += cap - room[k] }
+    for k in 0..width { retained[k] -= cap - room[k] }
     outcome.layers[i].paid += paid
-    outcome.layers[i].years_used_up += used_up
+    outcome.layers[i].years_used_up += (masks.bitmask_x16(k => room[k] == 0) & in_use).count_ones()
   }
 
   for k, place in places { outcome.retained[place] = retained[k] }
+}
+
+// Runs up to one year for each lane, and adds them to the outcomes. The other lanes have no events.
+simd fn Lanes.add_years(
+  self,
+  tables: Tables,
+  first: Year,
+  places: [u32],
+  edit scratch: Scratch,
+  edit outcomes: [Outcome],
+) {
+  require 0 < places.size <= width
+
+  simd512.enable()
+
+  var padded = [places[0]; width]
+  padded[..places.size].copy_from(places)
+  (all_counts, start) = generators.begin(@source, first, padded)
+  var lanes = copy start, counts = [u32(0); width]
+  for k in 0..width {
+    counts[k] = if k < places.size { all_counts[k] } else { 0 }
+  }
+
+  totals = @run_years(tables, edit lanes, counts, edit scratch)
+  var at: Size = 0
+  for edit outcome in outcomes {
+    end = at + outcome.layers.size
+    close_years(@caps[at..end], scratch.left[at..end], totals, places, edit outcome)
+    at = end
+  }
 }
 
 // Returns an outcome for each program, over `count` years that begin with `first`.
@@ -113,8 +148,11 @@ pub fn Lanes.simulate(self, first: Year, count: Size) -> List<Outcome> {
   tested claim result == plain.simulate(@source, @programs, first, count)
 
   some(tables) = @tables else return plain.simulate(@source, @programs, first, count)
-  var left: List<Amounts> = List.filled(@caps.size, [0; width])
-  var scratch = Scratch { narrow: Backlog(block_size), wide: Backlog(block_size) }
+  var scratch = Scratch {
+    left: List.filled(@caps.size, [0; width]),
+    narrow: Backlog(),
+    wide: Backlog(),
+  }
 
   var outcomes = @programs.map(program => Outcome {
     retained: List.filled(count, 0),
@@ -122,25 +160,8 @@ pub fn Lanes.simulate(self, first: Year, count: Size) -> List<Outcome> {
   })
 
   // Years with about as many events run side by side, so that few lanes sit idle.
-  beginnings = List.filled_by(count, place => @source.begin(first + place))
-  var order: List<Size> = List.filled_by(count, place => place)
-  order.sort_by_int(place => beginnings[place].0)
-
-  for places in order.chunks(width) {
-    var counts = [u32(0); width]
-    var generators = Generators { a: [0; width], b: [0; width], c: [0; width], d: [0; width] }
-    for k, place in places {
-      counts[k] = u32(beginnings[place].0)
-      (generators.a[k], generators.b[k], generators.c[k], generators.d[k]) =
-        beginnings[place].1.stand_in()
-    }
-
-    totals = @run_years(tables, edit generators, counts, edit left, edit scratch)
-    var first_layer = 0
-    for p, program in @programs {
-      close_years(program, left[first_layer..], totals, places, edit outcomes[p])
-      first_layer += program.layers.size
-    }
+  for places in generators.by_event_count(@source.seed, first, count).chunks(width) {
+    @add_years(tables, first, places, edit scratch, edit outcomes)
   }
 
   outcomes
