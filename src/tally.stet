@@ -15,12 +15,16 @@ pub type Tally {
   at_percentiles: List<Bracket>,
   worst_count: Size,
   cutoff: Bracket,
-  candidates: List<BadYear> = [],
+  candidates: List<BadYear>,
   prune_at: Size = 0,
 }
 
 pub fn Tally.new(program: Program, plan: Plan, reach: Size) -> Tally {
   years = plan.years
+
+  // A list that doubled as it grew would leave as much again behind it.
+  var candidates = List<BadYear>()
+  candidates.reserve(plan.worst_count() + plan.worst_count() / 4 + plan.batch_size())
   Tally {
     layers: List.filled(program.layers.size, LayerUse {}),
     at_percentiles: plan.percentiles.map(percent => {
@@ -28,6 +32,7 @@ pub fn Tally.new(program: Program, plan: Plan, reach: Size) -> Tally {
     }),
     worst_count: plan.worst_count(),
     cutoff: Bracket(years - plan.worst_count(), years, reach),
+    candidates,
   }
 }
 
