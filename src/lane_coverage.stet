@@ -39,24 +39,26 @@ pub fn Backlog.room(edit self, size: Size) -> edit [Priced<T>] {
   @rows[..size]
 }
 
-// Returns the losses whose labels pass a test, and 0 in the other lanes.
-inline fn only<T: Amount>(row: Priced<T>, passes: fn(u32) -> Bool) -> [T; width] {
-  var losses = [T.at_most(0); width]
+// Returns the losses whose `bits` include a cover's, and 0 in the other lanes.
+inline fn only<T: Amount>(cover: Size, bits: Row, losses: [T; width]) -> [T; width] {
+  bit = u32(1) << (cover % 32)
+  var kept = [T.at_most(0); width]
   for k in 0..width {
-    losses[k] = if passes(row.labels[k]) { row.losses[k] } else { T.at_most(0) }
+    kept[k] = if bits[k] & bit != 0 { losses[k] } else { T.at_most(0) }
   }
 
-  losses
+  kept
 }
 
+// Does the same for a row with either kind of label.
 inline fn covered<T: Amount>(layers: Arrangement, cover: Size, row: Priced<T>) -> [T; width] {
-  if layers.labels_are_bits() {
-    bit = u32(1) << cover
-    only(row, label => label & bit != 0)
-  } else {
-    causes = layers.covers[cover][..]
-    only(row, label => causes[label])
+  var bits = copy row.labels
+  if not layers.labels_are_bits() {
+    by_cause = layers.cover_bits[cover / 32][..]
+    for k in 0..width { bits[k] = by_cause[row.labels[k]] }
   }
+
+  only(cover, bits, row.losses)
 }
 
 // Fills the front of `queue` with the rows of `losses_of` that have a loss above `floor`, and
@@ -111,13 +113,14 @@ inline fn claim_in_turn<T: Amount>(
   covered_part: fn(Size, Size, [T; width]) -> [T; width],
 ) {
   var waiting = unpaid.size
-  for layer in pile.layers {
+  for position, layer in pile.layers {
     if waiting == 0 { return }
     if not any_lane(k => left[layer.number][k] > 0) { continue }
 
     // A cap that's too large for a T can't be used up by losses whose total fits in one.
     deductible = T.at_most(layer.deductible)
     limit = T.at_most(layer.event_limit)
+    next = T.at_most(pile.layers.get(position + 1)?.deductible else Int.max_value())
     var before = [limit; width]
     for k in 0..width { before[k] = T.at_most(left[layer.number][k]) }
 
@@ -130,7 +133,7 @@ inline fn claim_in_turn<T: Amount>(
         start = max(reached[k], deductible)
         payment = min(max(claimed[k], start).minus(start), min(limit, room[k]))
         room[k] = room[k].minus(payment)
-        reached[k] = start.plus(payment)
+        reached[k] = max(start.plus(payment), next)
       }
 
       unpaid[count] = Unpaid { losses, reached }
@@ -175,8 +178,8 @@ simd fn Backlog.settle_tower(
   rows = @rows[..size]
   edit queue = @queue[..size]
   if layers.labels_are_bits() {
-    bit = u32(1) << tower.cover
-    count = sift(edit queue, floor, row => only(rows[row], label => label & bit != 0))
+    cover = tower.cover
+    count = sift(edit queue, floor, row => only(cover, rows[row].labels, rows[row].losses))
   } else {
     count = sift(edit queue, floor, row => covered(layers, tower.cover, rows[row]))
   }
@@ -191,21 +194,16 @@ simd fn Backlog.settle_tower(
     }
 
     @pile.grow_to(count)
+    edit unpaid = @pile.unpaid[..count]
     var kept: Size = 0
     for row in 0..count {
       losses = copy queue[row]
-      @pile.unpaid[row] = Unpaid { losses, reached: [T.at_most(0); width] }
+      unpaid[row] = Unpaid { losses, reached: [T.at_most(0); width] }
       queue[kept] = losses
       kept += Int(any_lane(k => losses[k] > next))
     }
 
-    claim_in_turn(
-      pile,
-      edit left,
-      edit @pile.unpaid[..count],
-      edit @pile.places,
-      (_, _, losses) => losses,
-    )
+    claim_in_turn(pile, edit left, edit unpaid, edit @pile.places, (_, _, losses) => losses)
     count = kept
   }
 }
@@ -222,24 +220,56 @@ simd fn Backlog.settle_mixed(
 
   @pile.grow_to(size)
   floor = T.at_most(pile.deductible())
+  rows = @rows[..size]
+  edit places = @pile.places[..size]
   var count: Size = 0
   for row in 0..size {
-    losses = @rows[row].losses
-    @pile.unpaid[count] = Unpaid { losses, reached: [floor; width] }
-    @pile.places[count] = row
-    count += Int(any_lane(k => losses[k] > floor))
+    places[count] = row
+    count += Int(any_lane(k => rows[row].losses[k] > floor))
   }
 
-  rows = @rows[..]
-  claim_in_turn(pile, edit left, edit @pile.unpaid[..count], edit @pile.places, (cover, row, _) => {
+  edit unpaid = @pile.unpaid[..count]
+  for i in 0..count {
+    unpaid[i] = Unpaid { losses: rows[places[i]].losses, reached: [floor; width] }
+  }
+
+  claim_in_turn(pile, edit left, edit unpaid, edit places, (cover, row, _) => {
     covered(layers, cover, rows[row])
   })
 }
 
+// Moves the rows that have a loss above `floor` to the front, and returns how many there are.
+simd fn keep_above<T: Amount>(edit rows: [Priced<T>], floor: T) -> Size {
+  simd512.enable()
+
+  var count: Size = 0
+  for row in 0..rows.size {
+    priced = copy rows[row]
+    rows[count] = priced
+    count += Int(any_lane(k => priced.losses[k] > floor))
+  }
+
+  count
+}
+
+// Thinning the rows costs about as much as one tower's look at them, so it needs a few to gain from
+// it.
+const towers_worth_thinning_for = 3
+
 // Settles the first `size` rows. `left` has what's left of each layer's cap.
 pub fn Backlog.settle(edit self, layers: Arrangement, size: Size, edit left: [Amounts]) {
   if size == 0 { return }
-  @queue.grow_to(size, [T.at_most(0); width])
-  for tower in layers.towers { @settle_tower(layers, tower, size, edit left) }
   for pile in layers.mixed { @settle_mixed(layers, pile, size, edit left) }
+
+  @queue.grow_to(size, [T.at_most(0); width])
+  var count = size, floor = layers.towers.first()?.deductible() else return
+  for i, tower in layers.towers {
+    if tower.deductible() > 2 * floor and layers.towers.size - i >= towers_worth_thinning_for {
+      floor = tower.deductible()
+      count = keep_above(edit @rows[..count], T.at_most(floor))
+    }
+
+    if count == 0 { return }
+    @settle_tower(layers, tower, count, edit left)
+  }
 }

@@ -3,7 +3,7 @@
 import ./coverage { Cause, Dollars, Layer, Program }
 
 // Whether each cause is covered.
-pub type Cover = List<Bool>
+type Cover = List<Bool>
 
 // A layer's terms. Layers are numbered through all the programs in turn.
 pub data Terms {
@@ -11,7 +11,7 @@ pub data Terms {
   deductible: Dollars,
   event_limit: Dollars,
   yearly_cap: Dollars,
-  cover: Size,  // Its place in the arrangement's `covers`.
+  cover: Size,  // Layers that cover the same causes have the same number here.
 }
 
 // Layers of one program that could pay the same dollar, and so have to be settled in turn. What
@@ -27,12 +27,23 @@ pub data Tower { cover: Size, piles: List<Pile> } where piles.size > 0
 pub fn Tower.deductible(self) -> Dollars { @piles[0].deductible() }
 
 // `towers` are in order of their lowest deductibles. `mixed` has the piles that fit in none.
-pub data Arrangement { covers: List<Cover>, towers: List<Tower>, mixed: List<Pile> }
+// `cover_bits[cover / 32][cause]` has the bit `cover % 32` if that cover applies to that cause.
+pub data Arrangement { cover_bits: List<List<u32>>, towers: List<Tower>, mixed: List<Pile> }
 
 fn cover_of(layer: Layer, cause_count: Size) -> Cover {
   var cover = List.filled(cause_count, true)
   for cause in layer.excluded { cover[cause] = false }
   cover
+}
+
+fn bits_by_cause(covers: [Cover], cause_count: Size) -> List<u32> {
+  require covers.size <= 32
+
+  List.filled_by(cause_count, cause => {
+    var bits: u32 = 0
+    for place, cover in covers { bits |= u32(Int(cover[cause])) << place }
+    bits
+  })
 }
 
 // How far up a loss of one cause the layers so far could pay, and the last of them that covers it.
@@ -96,19 +107,16 @@ pub fn arrange(programs: [Program], cause_count: Size) -> Arrangement {
   }
 
   Arrangement {
-    covers,
+    cover_bits: covers.chunks(32).map(some_covers => bits_by_cause(some_covers, cause_count)),
     towers: by_cover.map((cover, found) => Tower { cover, piles: found }),
     mixed,
   }
 }
 
-// A lane carries a label with each loss, which says who covers it. That's a bit for each cover if
-// they fit in 32, and otherwise just the cause.
-pub fn Arrangement.labels_are_bits(self) -> Bool { @covers.size <= 32 }
+// A lane carries a label with each loss, which says who covers it. That's the bits of all the
+// covers if they fit in one word, and otherwise just the cause.
+pub fn Arrangement.labels_are_bits(self) -> Bool { @cover_bits.size == 1 }
 
 pub fn Arrangement.label(self, cause: Cause) -> u32 {
-  if not @labels_are_bits() { return u32(cause) }
-  var bits: u32 = 0
-  for place, cover in @covers { bits |= u32(Int(cover[cause])) << place }
-  bits
+  if @labels_are_bits() { @cover_bits[0][cause] } else { u32(cause) }
 }
