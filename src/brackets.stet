@@ -59,15 +59,20 @@ simd fn Bracket.place_all(edit self, amounts: [Int]) {
   (low, high) = (@low, @high)
   var at: Size = 0, below = 0
   while at + width <= amounts.size {
-    not_below = masks.bitmask_x16(k => amounts[at + k] >= low)
-    below += width - not_below.count_ones()
-    var within = u64(not_below & masks.bitmask_x16(k => amounts[at + k] <= high))
-    while within != 0 {
-      @place(amounts[at + masks.first_set_bit(within)])
-      within = masks.clear_first_set_bit(within)
-    }
-
+    row = amounts[at..at + width]
     at += width
+    not_below = masks.bitmask_x16(k => row[k] >= low)
+    below += width - not_below.count_ones()
+    within = not_below & masks.bitmask_x16(k => row[k] <= high)
+    if within == 0 { continue }
+
+    at_low = masks.bitmask_x16(k => row[k] == low)
+    @at_low += at_low.count_ones()
+    var others = u64(within & ~at_low)
+    while others != 0 {
+      @place(row[masks.first_set_bit(others)])
+      others = masks.clear_first_set_bit(others)
+    }
   }
 
   @below += below
