@@ -1,6 +1,5 @@
 // Draws events in SIMD lanes, one year in each. It shares the plain run's tables but none of its
 // arithmetic, so that each is a check on the other.
-import hint
 import cpu/simd
 import cpu/simd512
 import ./coverage { Cause }
@@ -268,7 +267,6 @@ pub simd fn Tables.narrow_block(
 ) -> Block<u32>? {
   require rows.size > 0
 
-  hint.no_inline()
   simd.enable_gathers()
   simd512.enable()
 
@@ -308,7 +306,6 @@ pub simd fn Tables.wide_block(
   floor: Int,
   edit rows: [Priced<Int>],
 ) -> Block<Int> {
-  hint.no_inline()
   simd.enable_gathers()
   simd512.enable()
 
