@@ -10,32 +10,22 @@ pub data BadYear { year: Year, retained: Int }
 // than of any other kind, or as much as a later kind.
 pub data Blame { losses: i128 = 0, retained: i128 = 0, years_led: Size = 0 }
 
-// Adds a year to the totals, given each kind's losses and what's retained of them.
-pub fn record(edit totals: [Blame], bad: BadYear, losses: [Int], retained: [Int]) {
-  if retained.sum() != bad.retained { panic("year {bad.year} differs from a plain run") }
-
-  for cause, amount in retained {
-    totals[cause].losses += losses[cause]
-    totals[cause].retained += amount
+fn add_year(edit totals: [Blame], source: Source, program: Program, bad: BadYear) {
+  var coverage = Coverage(program), retained = List.filled(totals.size, 0)
+  for event in source.events(bad.year) {
+    totals[event.cause].losses += event.loss
+    retained[event.cause] += coverage.settle(event.cause, event.loss)
   }
 
+  if retained.sum() != bad.retained { panic("year {bad.year} differs from a plain run") }
+
+  for cause, amount in retained { totals[cause].retained += amount }
   if bad.retained > 0 and retained.find_max_by(amount => amount) is some(leader) {
     totals[leader].years_led += 1
   }
 }
 
-fn add_year(edit totals: [Blame], source: Source, program: Program, bad: BadYear) {
-  var coverage = Coverage(program)
-  var losses = List.filled(totals.size, 0), retained = List.filled(totals.size, 0)
-  for event in source.events(bad.year) {
-    losses[event.cause] += event.loss
-    retained[event.cause] += coverage.settle(event.cause, event.loss)
-  }
-
-  record(edit totals, bad, losses, retained)
-}
-
-pub fn add_totals(edit totals: [Blame], more: [Blame]) {
+fn add_totals(edit totals: [Blame], more: [Blame]) {
   for cause, part in more {
     totals[cause].losses += part.losses
     totals[cause].retained += part.retained

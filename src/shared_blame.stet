@@ -54,6 +54,20 @@ fn keep_above(edit year: List<Event>, floor: Dollars) {
   year.truncate(count)
 }
 
+// Adds a year to one program's totals, given each kind's losses and what's retained of them.
+fn record(edit totals: [Blame], bad: BadYear, losses: [Int], retained: [Int]) {
+  if retained.sum() != bad.retained { panic("year {bad.year} differs from a plain run") }
+
+  var leader: Size = 0
+  for cause, amount in retained {
+    totals[cause].losses += losses[cause]
+    totals[cause].retained += amount
+    if amount > retained[leader] { leader = cause }
+  }
+
+  totals[leader].years_led += Int(retained[leader] > 0)
+}
+
 // Adds a year to the totals of each program whose next bad year it is. `policies` are in order of
 // their floors, so that each passes fewer events on to the next.
 fn add_year(
@@ -76,7 +90,7 @@ fn add_year(
       policy.settle(events, edit retained)
     }
 
-    blame.record(edit totals[policy.position], bad_years[0], losses, retained)
+    record(edit totals[policy.position], bad_years[0], losses, retained)
     bad_years = bad_years[1..]
   }
 }
@@ -92,6 +106,7 @@ fn part_of(years: [BadYear], part: Size, last: Int) -> [BadYear] {
 // Returns each program's total for each kind of loss, given its worst years in order.
 pub fn assign(source: Source, programs: [Program], worst: [List<BadYear>]) -> List<List<Blame>> {
   require source.suits(programs), worst.size == programs.size
+  require worst.all(years => years.is_sorted_by(bad => bad.year))
   tested claim result
     == List.filled_by(programs.size, p => blame.assign(source, programs[p], worst[p]))
 
@@ -111,7 +126,14 @@ pub fn assign(source: Source, programs: [Program], worst: [List<BadYear>]) -> Li
       }
     },
     (edit totals, take part) => {
-      for p, more in part { blame.add_totals(edit totals[p], more) }
+      for p, kinds_of_part in part {
+        for cause, more in kinds_of_part {
+          edit total = totals[p][cause]
+          total.losses += more.losses
+          total.retained += more.retained
+          total.years_led += more.years_led
+        }
+      }
     },
   )
 }
