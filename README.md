@@ -33,7 +33,7 @@ the layers were used, and which kinds of loss make up its worst years. Here's pa
 | `--years N` | How many years to simulate. It's a million by default, and a billion at most. |
 | `-p PERCENT` | Shows this percentile in place of the usual five. It can be repeated. |
 | `--worst PERCENT` | The years beyond this percentile count as the worst. It's 99.9 by default. |
-| `--plain` | Settles one loss at a time, in place of a year in each SIMD lane. |
+| `--plain` | Settles one loss at a time, in place of a year in each SIMD lane, and sorts all the years. |
 
 It exits with 1 if the model can't be used, 2 for a wrong command line, and 3 if output was lost.
 
@@ -62,9 +62,24 @@ A program has a `name` and `layers`.
 | `excludes` | The names of the kinds of loss that it doesn't cover (optional). |
 
 ## Speed
-A million years of the example are 250 million losses. On four cores they take 0.26 s with AVX-512,
-0.47 s with AVX2 and 2.4 s with `--plain`. A run needs about 16 bytes of memory for each year and
-program, so 20 million years of the example take 0.9 GB.
+These are for four cores. The large bank is the model that `examples/large_bank.sh` prints, with 56
+kinds of loss, 2,000 events a year and eight programs.
+
+| Report | Losses | AVX-512 | AVX2 | Memory |
+|-|-|-|-|-|
+| The large bank, 2 million years | 4 billion | 2.3 s | 5.8 s | 9 MB |
+| The same with `--worst 99` | 4 billion | 2.4 s | 5.9 s | 11 MB |
+| The example, 20 million years | 5 billion | 1.9 s | 5.9 s | 7 MB |
+| The example, a billion years | 250 billion | 94 s | | 63 MB |
+
+Layers that overlap take about twice as long as stacked ones, and so do losses that average more
+than about $8 million.
+
+A report keeps each program's worst years, at 16 bytes each, and only the few others that lie near a
+percentile. Very rarely those turn out to be the wrong ones, and it runs the years again, which takes
+longer and changes no answer.
+
+`--plain` takes 2 s for a million years of the example, and keeps 16 bytes for each year and program.
 
 ## What's proved, and what's tested
 Proved of the plain code that settles a loss, for any layers and any losses:
@@ -74,14 +89,18 @@ Proved of the plain code that settles a loss, for any layers and any losses:
 - If a layer covers the cause and ends short of both its limit and its cap, the bank retains no more
   than that layer's deductible.
 
-Proved of percentiles, given each year's amount:
-- A percentile is the smallest amount that at least that percent of the years stay within.
-- Its row in the report is marked unreliable just when fewer than 100 years lie beyond it.
+Proved of percentiles:
+- With `--plain`, given each year's amount, a percentile is the smallest amount that at least that
+  percent of the years stay within.
+- In any report, its row is marked unreliable just when fewer than 100 years lie beyond it.
 
 Only tested:
 - **That the SIMD run matches the plain one,** year by year and to the dollar, on generated models.
-  So the rules above are proved for `year` and `--plain`, and tested for the default report. Every
-  report also settles its worst years again plainly, and stops if a total differs.
+  So the rules for settling a loss are proved for `year` and `--plain`, and tested for the default
+  report. Every report also draws and settles its worst years again without SIMD, and stops if a
+  total differs.
+- **That the default report's percentiles, worst years and their kinds of loss are those of
+  `--plain`,** on generated models, and whatever order the cores finish in.
 - That overlapping layers never pay the same dollar, against a model that pays a dollar at a time.
 - That losses come as often, and are as large, as the model says, against published tables.
 - Reading the model, adding up the years, choosing and marking the worst ones, and the layout.
