@@ -35,7 +35,7 @@ test "independent years give their answer, and few of them are kept" {
   rising = amounts.sorted()
   for rank in [0, 20_000, 39_600, 39_996, 39_999] {
     var bracket = filled(amounts, rank, usual_reach, 250)
-    expect bracket.inside.size < 800
+    expect bracket.window.inside.size < 800
     expect bracket.finish() == rising[rank]
   }
 }

@@ -59,7 +59,7 @@ pub fn Tally.add(edit self, first: Year, outcome: Outcome) {
   for edit bracket in @at_percentiles { bracket.add(outcome.retained) }
   @cutoff.add(outcome.retained)
 
-  least = @cutoff.low
+  least = @cutoff.low()
   place = @candidates.partition_point(bad => bad.year < first)
   later = @candidates.size - place
   for i, retained in outcome.retained {
