@@ -46,10 +46,14 @@ pub fn Ranking.new(take amounts: List<Int>) -> Ranking {
   Ranking { amounts }
 }
 
-// Returns the smallest amount that at least this percent of the years stay within.
+// Whether this is the smallest amount that at least this percent of the years stay within.
+pub spec fn is_percentile(amounts: [Int], percent: Percent, found: Int) -> Bool {
+  amounts.count(amount => amount <= found) * 100_000_000 >= amounts.size * percent.units
+    and amounts.count(amount => amount < found) * 100_000_000 < amounts.size * percent.units
+}
+
 pub fn Ranking.at(self, percent: Percent) -> Int {
-  claim @amounts.count(amount => amount <= result) * 100_000_000 >= @amounts.size * percent.units
-  claim @amounts.count(amount => amount < result) * 100_000_000 < @amounts.size * percent.units
+  claim is_percentile(@amounts, percent, result)
 
   @amounts[@amounts.size - 1 - years_beyond(percent, @amounts.size)]
 }
