@@ -138,6 +138,9 @@ fn blame_table(kinds: [Kind], totals: [Blame], years: Size) -> Text {
 }
 
 fn worst_heading(program: Program, plan: Plan) -> Text {
+  // The heading ends with a mark just when there are fewer than 100 worst years.
+  claim result.ends_with("UNRELIABLE\n") == (plan.worst_count() < 100)
+
   mark = if percentiles.is_reliable(plan.worst_beyond, plan.years) { "" } else { "  {unreliable}" }
   "{program.name}: its worst {years_text(plan.worst_count())} "
     + "(beyond {percent_text(plan.worst_beyond)}){mark}\n"
