@@ -1,4 +1,6 @@
 // What insurance pays. This is the plain statement of the rules, one loss at a time.
+import ./events { Event }
+import ./settlement
 
 // A trillion dollars. It keeps a year's total well inside 64 bits.
 pub const max_dollars = 1_000_000_000_000
@@ -26,6 +28,16 @@ pub type Coverage { pub readonly program: read Program, pub readonly paid: List<
   claim @paid.size == @program.layers.size
   // No layer pays past its yearly cap.
   claim every i in 0..@paid.size { @paid[i] <= @program.layers[i].yearly_cap }
+
+// What's left of each layer's cap.
+pub spec fn Coverage.left(self) -> [Int] {
+  opaque
+
+  claim result.size == @paid.size
+  claim every i in 0..@paid.size { result[i] == @program.layers[i].yearly_cap - @paid[i] }
+
+  range_list(0, @paid.size).map(i => @program.layers[i].yearly_cap - @paid[i])
+}
 
 pub fn Coverage.new(program: Program) -> Coverage {
   claim result.program == program
@@ -67,11 +79,39 @@ pub fn Coverage.settle(edit self, cause: Cause, loss: Dollars) -> Dollars {
     }
   }
 
+  // No dollar is paid twice, so the layers from any one up pay no more than the part of the loss
+  // that's above its deductible.
+  claim every i in 0..@paid.size {
+    @paid[i..].sum() - (old @paid)[i..].sum() <= max(loss - @program.layers[i].deductible, 0)
+  }
+
+  claim @left() == settlement.settled(@program.layers, (old self).left(), Event { cause, loss })
+
+  spec layers = @program.layers
+  spec left = @left()
+  spec event = Event { cause, loss }
+  prove settlement.is_in_order(layers)
+
   // Each dollar of the loss below `reached` has been paid, or is under the deductibles to come.
   var retained = loss, reached: Dollars = 0
   for i, layer in @program.layers {
     invariant every later in i..@paid.size {
       retained - (loss - reached) <= @program.layers[later].deductible
+    }
+
+    invariant every earlier in 0..i {
+      @paid[earlier..].sum() - (old @paid)[earlier..].sum()
+        <= max(reached - layers[earlier].deductible, 0)
+    }
+
+    invariant reached <= loss, @paid[i..] == (old @paid)[i..]
+    invariant every later in i..@paid.size {
+      max(reached, layers[later].deductible)
+        == max(settlement.reached(layers, left, event, i), layers[later].deductible)
+    }
+
+    invariant every earlier in 0..i {
+      @paid[earlier] == (old @paid)[earlier] + settlement.payment(layers, left, event, earlier)
     }
 
     if layer.excluded.has(cause) { continue }
