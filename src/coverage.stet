@@ -19,6 +19,16 @@ pub data Layer {
   excluded: List<Cause> = [],
 }
 
+// Returns whether the layer covers each cause.
+pub fn Layer.cover(self, cause_count: Size) -> List<Bool> {
+  claim result.size == cause_count
+  claim every cause, is_covered in result { is_covered == not @excluded.has(cause) }
+
+  var cover = List.filled(cause_count, true)
+  for cause in @excluded { cover[cause] = false }
+  cover
+}
+
 // Layers pay in this order, from the lowest deductible up.
 pub data Program { name: Text, layers: List<Layer> }
   where every i in 1..layers.size { layers[i - 1].deductible <= layers[i].deductible }

@@ -95,3 +95,42 @@ pub proof fn reached_rises(layers: [Layer], left: [Int], event: Event, from: Int
   require left.size == layers.size, 0 <= from <= to <= layers.size
   claim reached(layers, left, event, from) <= reached(layers, left, event, to)
 }
+
+pub proof fn excluded_layers_are_skipped(layers: [Layer], left: [Int], event: Event, from: Int, to: Int) {
+  require left.size == layers.size, 0 <= from <= to <= layers.size
+  require every i in from..to { layers[i].excluded.has(event.cause) }
+  claim reached(layers, left, event, to) == reached(layers, left, event, from)
+}
+
+// The part of a year's losses of one cause that the layers pay.
+pub spec fn insured(layers: [Layer], year: [Event], cause: Int) -> Int {
+  last = year.last() else return 0
+  before = year[..year.size - 1]
+  paid = left_after(layers, before).sum() - left_after(layers, year).sum()
+  insured(layers, before, cause) + if last.cause == cause { paid } else { 0 }
+}
+
+// A loss that's within every deductible changes nothing.
+pub proof fn small_loss_is_unpaid(layers: [Layer], left: [Int], event: Event) {
+  require left.size == layers.size, every layer in layers { event.loss <= layer.deductible }
+  claim settled(layers, left, event) == left
+}
+
+pub proof fn small_losses_are_unpaid(layers: [Layer], year: [Event], floor: Int, cause: Int) {
+  require every layer in layers { floor <= layer.deductible }
+  spec large = year.filter(event => event.loss > floor)
+  claim left_after(layers, large) == left_after(layers, year)
+  claim insured(layers, large, cause) == insured(layers, year, cause)
+
+  if year.last() is some(last) {
+    before = year[..year.size - 1]
+    small_losses_are_unpaid(layers, before, floor, cause)
+    if last.loss <= floor {
+      small_loss_is_unpaid(layers, left_after(layers, before), last)
+      prove large == before.filter(event => event.loss > floor)
+    } else {
+      prove large == before.filter(event => event.loss > floor) + [last]
+      prove large[..large.size - 1] == before.filter(event => event.loss > floor)
+    }
+  }
+}

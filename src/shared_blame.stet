@@ -5,54 +5,12 @@
 // totals are a check on the fast run.
 import parallel
 import ./blame { BadYear, Blame }
-import ./coverage { Dollars, Program, max_dollars }
-import ./events { Event, Source }
+import ./coverage { Program }
+import ./events { Source }
+import ./policies { Losses, Policy }
 
-data Terms { number: Size, deductible: Dollars, event_limit: Dollars }
-
-// A program, with the layers that cover each cause. None pays for a loss at or below `floor`.
-data Policy { position: Size, floor: Dollars, caps: List<Dollars>, by_cause: List<List<Terms>> }
-
-fn policy(program: Program, position: Size, cause_count: Size) -> Policy {
-  var by_cause = List.filled(cause_count, List<Terms>())
-  for number, layer in program.layers {
-    terms = Terms { number, deductible: layer.deductible, event_limit: layer.event_limit }
-    for edit covering in by_cause { covering.push(terms) }
-    for cause in Set.of(layer.excluded) { _ = by_cause[cause].pop() }
-  }
-
-  floor = program.layers.first()?.deductible else max_dollars
-  Policy { position, floor, caps: program.layers.map(layer => layer.yearly_cap), by_cause }
-}
-
-// Takes what the layers pay for a year's events off each cause's `retained`.
-fn Policy.settle(self, year: [Event], edit retained: [Int]) {
-  var left = copy @caps
-  for event in year {
-    var reached = 0
-    for layer in @by_cause[event.cause] {
-      start = max(reached, layer.deductible)
-      if event.loss <= start { break }
-
-      payment = min(event.loss - start, min(layer.event_limit, left[layer.number]))
-      left[layer.number] -= payment
-      retained[event.cause] -= payment
-      reached = start + payment
-    }
-  }
-}
-
-// This is `retain` without a branch, which would often be mispredicted.
-fn keep_above(edit year: List<Event>, floor: Dollars) {
-  var count: Size = 0
-  for i in 0..year.size {
-    event = copy year[i]
-    year[count] = event
-    count += Int(event.loss > floor)
-  }
-
-  year.truncate(count)
-}
+// A program's policy, and its position in the model.
+data Entry { position: Size, policy: Policy }
 
 // Adds a year to one program's totals, given each kind's losses and what's retained of them.
 fn record(edit totals: [Blame], bad: BadYear, losses: [Int], retained: [Int]) {
@@ -68,29 +26,22 @@ fn record(edit totals: [Blame], bad: BadYear, losses: [Int], retained: [Int]) {
   totals[leader].years_led += Int(retained[leader] > 0)
 }
 
-// Adds a year to the totals of each program whose next bad year it is. `policies` are in order of
+// Adds a year to the totals of each program whose next bad year it is. `entries` are in order of
 // their floors, so that each passes fewer events on to the next.
 fn add_year(
   edit totals: [List<Blame>],
   source: Source,
-  policies: [Policy],
+  entries: [Entry],
   year: Int,
   edit waiting: [[BadYear]],
 ) {
-  var events = source.events(year), losses = List.filled(source.curves.size, 0)
-  for event in events { losses[event.cause] += event.loss }
-
-  for policy in policies {
-    edit bad_years = waiting[policy.position]
+  var losses = Losses(source.events(year), source.curves.size)
+  for entry in entries {
+    edit bad_years = waiting[entry.position]
     if bad_years.is_empty() or bad_years[0].year != year { continue }
 
-    var retained = copy losses
-    if not policy.caps.is_empty() {
-      keep_above(edit events, policy.floor)
-      policy.settle(events, edit retained)
-    }
-
-    record(edit totals[policy.position], bad_years[0], losses, retained)
+    retained = losses.retained(entry.policy)
+    record(edit totals[entry.position], bad_years[0], losses.by_cause, retained)
     bad_years = bad_years[1..]
   }
 }
@@ -111,8 +62,9 @@ pub fn assign(source: Source, programs: [Program], worst: [List<BadYear>]) -> Li
     == List.filled_by(programs.size, p => blame.assign(source, programs[p], worst[p]))
 
   kinds = source.curves.size
-  policies =
-    List.filled_by(programs.size, p => policy(programs[p], p, kinds)).sorted_by(it => it.floor)
+  entries = List
+    .filled_by(programs.size, p => Entry { position: p, policy: Policy(programs[p], kinds) })
+    .sorted_by(entry => entry.policy.floor)
   last = worst.filter_map(years => years.last()?.year).max() else 0
   parallel.fold(
     part_count,
@@ -122,7 +74,7 @@ pub fn assign(source: Source, programs: [Program], worst: [List<BadYear>]) -> Li
       var waiting = List<[BadYear]>()
       for years in worst { waiting.push(part_of(years, part, last)) }
       while waiting.filter_map(years => years.first()?.year).min() is some(year) {
-        add_year(edit totals, source, policies, year, edit waiting)
+        add_year(edit totals, source, entries, year, edit waiting)
       }
     },
     (edit totals, take part) => {

@@ -1,6 +1,6 @@
 // Arranges the layers of all the programs by the causes that they cover, so that the lanes can sort
 // out a year's losses once for all of them.
-import ./coverage { Cause, Dollars, Layer, Program }
+import ./coverage { Cause, Dollars, Program }
 
 // Whether each cause is covered.
 type Cover = List<Bool>
@@ -29,12 +29,6 @@ pub fn Tower.deductible(self) -> Dollars { @piles[0].deductible() }
 // `towers` are in order of their lowest deductibles. `mixed` has the piles that fit in none.
 // `cover_bits[cover / 32][cause]` has the bit `cover % 32` if that cover applies to that cause.
 pub data Arrangement { cover_bits: List<List<u32>>, towers: List<Tower>, mixed: List<Pile> }
-
-fn cover_of(layer: Layer, cause_count: Size) -> Cover {
-  var cover = List.filled(cause_count, true)
-  for cause in layer.excluded { cover[cause] = false }
-  cover
-}
 
 fn bits_by_cause(covers: [Cover], cause_count: Size) -> List<u32> {
   require covers.size <= 32
@@ -83,7 +77,7 @@ pub fn arrange(programs: [Program], cause_count: Size) -> Arrangement {
         deductible: layer.deductible,
         event_limit: layer.event_limit,
         yearly_cap: layer.yearly_cap,
-        cover: places.get_or_insert(cover_of(layer, cause_count), places.size),
+        cover: places.get_or_insert(layer.cover(cause_count), places.size),
       })
     }
   }

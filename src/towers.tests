@@ -1,4 +1,4 @@
-import ./coverage { Coverage }
+import ./coverage { Coverage, Layer }
 
 fn layer(deductible: Dollars, event_limit: Dollars, take excluded: List<Cause> = []) -> Layer {
   Layer { name: "layer", deductible, event_limit, yearly_cap: 1000, excluded }

@@ -1,0 +1,200 @@
+// Settles a year's losses one at a time, as `Coverage` does, but passes quickly over the losses and
+// the layers that can't lead to a payment.
+import ./coverage { Cause, Dollars, Layer, Program, max_dollars }
+import ./events { Event }
+import ./settlement
+
+data Terms { number: Size, deductible: Dollars, event_limit: Dollars }
+
+// Whether these are the terms of just the layers that cover a cause, of the first `count`.
+spec fn lists_covering(terms: [Terms], layers: [Layer], cause: Int, count: Int) -> Bool {
+  count <= layers.size
+    and (every own in terms {
+      own.number < count
+        and own.deductible == layers[own.number].deductible
+        and own.event_limit == layers[own.number].event_limit
+        and not layers[own.number].excluded.has(cause)
+    })
+    and every j in 0..terms.size + 1 {
+      from = if j == 0 { 0 } else { terms[j - 1].number + 1 }
+      to = if j == terms.size { count } else { terms[j].number }
+      from <= to and every i in from..to { layers[i].excluded.has(cause) }
+    }
+}
+
+// A program, with the layers that cover each cause. None pays for a loss at or below `floor`.
+pub type Policy {
+  pub readonly floor: Dollars,
+  caps: List<Dollars>,
+  by_cause: List<List<Terms>>,
+  pub readonly layers: ProofOnly<List<Layer>>,
+}
+  claim settlement.is_in_order(@layers), every layer in @layers { @floor <= layer.deductible }
+  claim @caps == settlement.left_after(@layers, [])
+  claim every cause, terms in @by_cause { lists_covering(terms, @layers, cause, @layers.size) }
+
+pub fn Policy.new(program: Program, cause_count: Size) -> Policy {
+  claim result.layers == program.layers
+
+  var by_cause = List.filled(cause_count, List<Terms>())
+  for number, layer in program.layers {
+    invariant by_cause.size == cause_count
+    invariant every cause, terms in by_cause { lists_covering(terms, program.layers, cause, number) }
+
+    add_layer(edit by_cause, program.layers, number, layer.cover(cause_count))
+  }
+
+  Policy {
+    floor: program.layers.first()?.deductible else max_dollars,
+    caps: program.layers.map(layer => layer.yearly_cap),
+    by_cause,
+    layers: proof_only(program.layers),
+  }
+}
+
+fn add_layer(edit by_cause: [List<Terms>], layers: [Layer], number: Size, cover: [Bool]) {
+  require number < layers.size, cover.size == by_cause.size
+  proved require every cause, is_covered in cover { is_covered == not layers[number].excluded.has(cause) }
+  proved require every cause, terms in by_cause { lists_covering(terms, layers, cause, number) }
+  claim every cause, terms in by_cause { lists_covering(terms, layers, cause, number + 1) }
+
+  layer = layers[number]
+  own = Terms { number, deductible: layer.deductible, event_limit: layer.event_limit }
+  for cause, is_covered in cover {
+    invariant every c, terms in by_cause { lists_covering(terms, layers, c, number + Int(c < cause)) }
+
+    if is_covered { by_cause[cause].push(own) }
+  }
+}
+
+// Claims a loss from each layer that covers it, and returns what they pay.
+inline fn Policy.settle(self, event: Event, edit left: [Dollars]) -> Int {
+  proved require left.size == @layers.size
+  claim left == settlement.settled(@layers, old left, event)
+  claim result == (old left).sum() - left.sum()
+
+  covering = @by_cause[event.cause]
+  var reached = 0, paid = 0
+  spec var done = 0
+  for j, layer in covering {
+    invariant done == if j == 0 { 0 } else { covering[j - 1].number + 1 }
+    invariant 0 <= done <= left.size, reached == settlement.reached(@layers, old left, event, done)
+    invariant paid == (old left).sum() - left.sum()
+    invariant every i in 0..left.size {
+      left[i] == (old left)[i] - if i < done { settlement.payment(@layers, old left, event, i) } else { 0 }
+    }
+
+    proof settlement.excluded_layers_are_skipped(@layers, old left, event, done, layer.number)
+    start = max(reached, layer.deductible)
+    if event.loss <= start {
+      prove every i in layer.number..left.size { settlement.payment(@layers, old left, event, i) == 0 }
+        by { settlement.reached_rises(@layers, old left, event, layer.number, i) }
+      return paid
+    }
+
+    payment = min(event.loss - start, min(layer.event_limit, left[layer.number]))
+    left[layer.number] -= payment
+    paid += payment
+    reached = start + payment
+    spec done = layer.number + 1
+  }
+
+  paid
+}
+
+// Takes what the layers pay for a year's events off each cause's `retained`.
+fn Policy.settle_year(self, year: [Event], edit retained: [Int]) {
+  claim every cause, amount in retained {
+    amount == (old retained)[cause] - settlement.insured(@layers, year, cause)
+  }
+
+  var left = copy @caps
+  for i, event in year {
+    invariant left == settlement.left_after(@layers, year[..i])
+    invariant every cause, amount in retained {
+      amount == (old retained)[cause] - settlement.insured(@layers, year[..i], cause)
+    }
+
+    paid = @settle(event, edit left)
+    prove year[..i + 1][..i] == year[..i]
+    prove left == settlement.left_after(@layers, year[..i + 1])
+    prove every cause in 0..retained.size {
+      settlement.insured(@layers, year[..i + 1], cause)
+        == settlement.insured(@layers, year[..i], cause) + if cause == event.cause { paid } else { 0 }
+    }
+
+    retained[event.cause] -= paid
+  }
+}
+
+// A year's losses, with each cause's total. Only the events above `floor` are still kept.
+pub type Losses {
+  pub readonly by_cause: List<Int>,
+  pub readonly floor: Int,
+  large: List<Event>,
+  pub readonly year: ProofOnly<List<Event>>,
+}
+  claim @large == @year.filter(event => event.loss > @floor)
+  claim every cause, total in @by_cause { total == total_of(@year, cause) }
+
+pub spec fn total_of(year: [Event], cause: Int) -> Int {
+  year.sum(event => if event.cause == cause { Int(event.loss) } else { 0 })
+}
+
+pub fn Losses.new(take year: List<Event>, cause_count: Size) -> Losses {
+  claim result.year == year, result.by_cause.size == cause_count
+
+  var by_cause = List.filled(cause_count, 0)
+  for i, event in year {
+    invariant by_cause.size == cause_count
+    invariant every cause, total in by_cause { total == total_of(year[..i], cause) }
+
+    by_cause[event.cause] += event.loss
+  }
+
+  Losses { by_cause, floor: -1, year: proof_only(year), large: year }
+}
+
+// This is `retain` without a branch, which would often be mispredicted.
+fn keep_above(edit year: List<Event>, floor: Dollars) {
+  claim year == (old year).filter(event => event.loss > floor)
+
+  var count: Size = 0
+  for i in 0..year.size {
+    invariant count <= i, year.size == (old year).size, year[i..] == (old year)[i..]
+    invariant year[..count] == (old year)[..i].filter(event => event.loss > floor)
+
+    event = copy year[i]
+    year[count] = event
+    count += Int(event.loss > floor)
+  }
+
+  year.truncate(count)
+}
+
+// Returns what the bank retains of each cause. This drops the losses that the policy can't pay for,
+// so policies have to come in order of their floors.
+pub fn Losses.retained(edit self, policy: Policy) -> List<Int> {
+  require @floor <= policy.floor
+  claim @year == old @year, result.size == @by_cause.size
+  claim every cause, amount in result {
+    amount == total_of(@year, cause) - settlement.insured(policy.layers, @year, cause)
+  }
+
+  proof raising_the_floor(@year, @floor, policy.floor)
+  keep_above(edit @large, policy.floor)
+  @floor = policy.floor
+  prove every cause in 0..@by_cause.size {
+    settlement.insured(policy.layers, @large, cause) == settlement.insured(policy.layers, @year, cause)
+  } by { settlement.small_losses_are_unpaid(policy.layers, @year, policy.floor, cause) }
+
+  var retained = copy @by_cause
+  policy.settle_year(@large, edit retained)
+  retained
+}
+
+proof fn raising_the_floor(year: [Event], low: Int, high: Int) {
+  require low <= high
+  claim year.filter(event => event.loss > low).filter(event => event.loss > high)
+    == year.filter(event => event.loss > high)
+}
