@@ -2,15 +2,19 @@
 // so each is drawn only once.
 //
 // The years are drawn plainly and settled a loss at a time, with nothing from the lanes, so their
-// totals are a check on the fast run.
+// totals are a check on the fast run. Each is checked for every program, since a year that the
+// lanes understated for one is likely to be among another's worst.
 import parallel
 import ./blame { BadYear, Blame }
 import ./coverage { Program }
 import ./events { Source }
 import ./policies { Losses, Policy }
 
-// A program's policy, and its position in the model.
-data Entry { position: Size, policy: Policy }
+// A program's worst years, in order. None of its other years retains more than `cutoff`.
+pub data Worst { years: List<BadYear>, cutoff: Int } where years.is_sorted_by(bad => bad.year)
+
+// A program's policy and cutoff, and its position in the model.
+data Entry { position: Size, policy: Policy, cutoff: Int }
 
 // Adds a year to one program's totals, given each kind's losses and what's retained of them.
 fn record(edit totals: [Blame], bad: BadYear, losses: [Int], retained: [Int]) {
@@ -36,13 +40,16 @@ fn add_year(
   edit waiting: [[BadYear]],
 ) {
   var losses = Losses(source.events(year), source.curves.size)
+  total = losses.by_cause.sum()
   for entry in entries {
     edit bad_years = waiting[entry.position]
-    if bad_years.is_empty() or bad_years[0].year != year { continue }
-
-    retained = losses.retained(entry.policy)
-    record(edit totals[entry.position], bad_years[0], losses.by_cause, retained)
-    bad_years = bad_years[1..]
+    if bad_years.first()?.year == year {
+      retained = losses.retained(entry.policy)
+      record(edit totals[entry.position], bad_years[0], losses.by_cause, retained)
+      bad_years = bad_years[1..]
+    } else if total > entry.cutoff and losses.retained(entry.policy).sum() > entry.cutoff {
+      panic("year {year} is missing from a program's worst years")
+    }
   }
 }
 
@@ -54,25 +61,28 @@ fn part_of(years: [BadYear], part: Size, last: Int) -> [BadYear] {
   years[from..years.partition_point(bad => bad.year <= last * (part + 1) / part_count)]
 }
 
-// Returns each program's total for each kind of loss, given its worst years in order.
-pub fn assign(source: Source, programs: [Program], worst: [List<BadYear>]) -> List<List<Blame>> {
+// Returns each program's total for each kind of loss, over its worst years.
+pub fn assign(source: Source, programs: [Program], worst: [Worst]) -> List<List<Blame>> {
   require source.suits(programs), worst.size == programs.size
-  require worst.all(years => years.is_sorted_by(bad => bad.year))
   tested claim result
-    == List.filled_by(programs.size, p => blame.assign(source, programs[p], worst[p]))
+    == List.filled_by(programs.size, p => blame.assign(source, programs[p], worst[p].years))
 
   kinds = source.curves.size
   entries = List
-    .filled_by(programs.size, p => Entry { position: p, policy: Policy(programs[p], kinds) })
+    .filled_by(programs.size, p => Entry {
+      position: p,
+      policy: Policy(programs[p], kinds),
+      cutoff: worst[p].cutoff,
+    })
     .sorted_by(entry => entry.policy.floor)
-  last = worst.filter_map(years => years.last()?.year).max() else 0
+  last = worst.filter_map(own => own.years.last()?.year).max() else 0
   parallel.fold(
     part_count,
     part_count,
     List.filled(programs.size, List.filled(kinds, Blame {})),
     (edit totals, part) => {
       var waiting = List<[BadYear]>()
-      for years in worst { waiting.push(part_of(years, part, last)) }
+      for own in worst { waiting.push(part_of(own.years, part, last)) }
       while waiting.filter_map(years => years.first()?.year).min() is some(year) {
         add_year(edit totals, source, entries, year, edit waiting)
       }

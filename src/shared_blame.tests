@@ -1,21 +1,22 @@
 import sim
+import tasks
 import ./model { Model }
 import ./samples { any_model, bank, small }
 import ./plain
 
-// Returns the chosen ones of a program's first years, with what it retains in each.
-fn years_of(
-  source: Source,
-  program: Program,
-  count: Size,
-  is_chosen: fn(Size) -> Bool,
-) -> List<BadYear> {
-  var years = List<BadYear>()
+// Takes the chosen ones of a program's first years for its worst. The cutoff is as low as the
+// others allow.
+fn years_of(source: Source, program: Program, count: Size, is_chosen: fn(Size) -> Bool) -> Worst {
+  var years = List<BadYear>(), cutoff = 0
   for i, retained in plain.simulate(source, [program], 1, count)[0].retained {
-    if is_chosen(i) { years.push(BadYear { year: i + 1, retained }) }
+    if is_chosen(i) {
+      years.push(BadYear { year: i + 1, retained })
+    } else {
+      cutoff = max(cutoff, retained)
+    }
   }
 
-  years
+  Worst { years, cutoff }
 }
 
 fn expect_plain_blame(given: Model, seed: u64, count: Size, is_chosen: fn(Size, Size) -> Bool) {
@@ -24,7 +25,7 @@ fn expect_plain_blame(given: Model, seed: u64, count: Size, is_chosen: fn(Size, 
   worst =
     List.filled_by(programs.size, p => years_of(source, programs[p], count, i => is_chosen(p, i)))
   for p, totals in assign(source, programs, worst) {
-    expect totals == blame.assign(source, programs[p], worst[p])
+    expect totals == blame.assign(source, programs[p], worst[p].years)
   }
 }
 
@@ -34,4 +35,29 @@ test "programs that share some of their worst years are blamed as if they were a
 
 test "generated models are blamed as they are plainly" (seed: u64) {
   expect_plain_blame(any_model(), seed, Sim.below(40), (_, _) => sim.one_of([true, false]))
+}
+
+// Whether the blame stops, if the insured program's worst years are said to be these. Year 3 is the
+// worst without insurance. It has $37 of losses, of which the insured bank retains $18.
+fn is_stopped(insured: Worst) -> Bool {
+  sim.allow_panics(1)
+  uninsured = Worst { years: [BadYear { year: 3, retained: 37 }], cutoff: 37 }
+  _ = tasks.isolated(() => assign(Source(small(), 7), small().programs, [
+    uninsured,
+    insured,
+  ])) catch _ {
+    return true
+  }
+
+  false
+}
+
+test "a worst year with the wrong total stops the run" {
+  retained = each(17, 18, 19)
+  expect is_stopped(Worst { years: [BadYear { year: 3, retained }], cutoff: 0 }) == (retained != 18)
+}
+
+test "a bad year that was left out of a program's worst stops the run" {
+  expect is_stopped(Worst { years: [], cutoff: 17 })
+  expect not is_stopped(Worst { years: [], cutoff: 18 })
 }

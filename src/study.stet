@@ -1,7 +1,7 @@
 // Simulates all the years on every core, and sums up each program.
 import cores
 import parallel
-import ./blame { BadYear, Blame }
+import ./blame { Blame }
 import ./brackets { usual_reach }
 import ./coverage { Program }
 import ./events { Source, Year }
@@ -10,7 +10,7 @@ import ./model { Model }
 import ./percentiles { Percent }
 import ./plain { LayerUse, Outcome }
 import ./plain_study
-import ./shared_blame
+import ./shared_blame { Worst }
 import ./tally { Tally }
 
 pub data Plan {
@@ -70,12 +70,13 @@ fn tally_years(source: Source, programs: [Program], plan: Plan, reach: Size) -> 
 
 // `reach` is how wide the brackets are. If one misses, the years are run again with wider ones.
 fn run_fast(source: Source, programs: [Program], plan: Plan, reach: Size) -> List<Summary> {
-  var summaries = List<Summary>(), worst = List<List<BadYear>>()
+  var summaries = List<Summary>(), worst = List<Worst>()
   for tally in take tally_years(source, programs, plan, reach) {
     (summary, bad_years) =
       tally.finish() else return run_fast(source, programs, plan, 4 * reach + 1)
     summaries.push(summary)
-    worst.push(bad_years)
+    cutoff = bad_years.min_by(bad => bad.retained)?.retained else panic("there's a worst year")
+    worst.push(Worst { years: bad_years, cutoff })
   }
 
   for p, totals in shared_blame.assign(source, programs, worst) { summaries[p].blame = totals }

@@ -1,4 +1,5 @@
 import sim
+import ./blame { BadYear }
 import ./samples { any_model, small }
 
 test "a study in batches sums up one plain run of all its years" {
