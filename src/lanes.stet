@@ -18,8 +18,8 @@ type Totals = [Int; width]
 
 // A model that's been laid out for the lanes, which all cores share.
 pub type Lanes {
-  source: read Source,
-  programs: [Program],
+  pub readonly source: read Source,
+  pub readonly programs: [Program],
   tables: Tables?,
   layers: Arrangement,
   caps: List<Dollars>,
