@@ -12,9 +12,10 @@ pub data Outcome { retained: List<Int>, layers: List<LayerUse> }
 // Returns what the bank retains of a year's losses, and what each layer pays.
 fn settle_year(program: Program, year: [Event]) -> (Int, List<Dollars>) {
   claim result.0 == settlement.retained(program.layers, year)
-  claim result.1.size == program.layers.size, every i, layer in program.layers {
-    result.1[i] == layer.yearly_cap - settlement.left_after(program.layers, year)[i]
-  }
+  claim result.1.size == program.layers.size,
+    every i, layer in program.layers {
+      result.1[i] == layer.yearly_cap - settlement.left_after(program.layers, year)[i]
+    }
 
   var coverage = Coverage(program), retained = 0
   for i, event in year {
@@ -26,7 +27,8 @@ fn settle_year(program: Program, year: [Event]) -> (Int, List<Dollars>) {
   }
 
   prove every n in 0..coverage.paid.size + 1 {
-    coverage.paid[..n].sum() == settlement.left_after(program.layers, [])[..n].sum() - coverage.left()[..n].sum()
+    coverage.paid[..n].sum()
+      == settlement.left_after(program.layers, [])[..n].sum() - coverage.left()[..n].sum()
   }
 
   (retained, coverage.paid)

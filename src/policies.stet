@@ -39,7 +39,9 @@ pub fn Policy.new(program: Program, cause_count: Size) -> Policy {
   var by_cause = List.filled(cause_count, List<Terms>())
   for number, layer in program.layers {
     invariant by_cause.size == cause_count
-    invariant every cause, terms in by_cause { lists_covering(terms, program.layers, cause, number) }
+    invariant every cause, terms in by_cause {
+      lists_covering(terms, program.layers, cause, number)
+    }
 
     add_layer(edit by_cause, program.layers, number, layer.cover(cause_count))
   }
@@ -54,14 +56,19 @@ pub fn Policy.new(program: Program, cause_count: Size) -> Policy {
 
 fn add_layer(edit by_cause: [List<Terms>], layers: [Layer], number: Size, cover: [Bool]) {
   require number < layers.size, cover.size == by_cause.size
-  proved require every cause, is_covered in cover { is_covered == not layers[number].excluded.has(cause) }
+  proved require every cause, is_covered in cover {
+    is_covered == not layers[number].excluded.has(cause)
+  }
+
   proved require every cause, terms in by_cause { lists_covering(terms, layers, cause, number) }
   claim every cause, terms in by_cause { lists_covering(terms, layers, cause, number + 1) }
 
   layer = layers[number]
   own = Terms { number, deductible: layer.deductible, event_limit: layer.event_limit }
   for cause, is_covered in cover {
-    invariant every c, terms in by_cause { lists_covering(terms, layers, c, number + Int(c < cause)) }
+    invariant every c, terms in by_cause {
+      lists_covering(terms, layers, c, number + Int(c < cause))
+    }
 
     if is_covered { by_cause[cause].push(own) }
   }
@@ -81,14 +88,20 @@ inline fn Policy.settle(self, event: Event, edit left: [Dollars]) -> Int {
     invariant 0 <= done <= left.size, reached == settlement.reached(@layers, old left, event, done)
     invariant paid == (old left).sum() - left.sum()
     invariant every i in 0..left.size {
-      left[i] == (old left)[i] - if i < done { settlement.payment(@layers, old left, event, i) } else { 0 }
+      left[i]
+        == (old left)[i]
+          - if i < done { settlement.payment(@layers, old left, event, i) } else { 0 }
     }
 
     proof settlement.excluded_layers_are_skipped(@layers, old left, event, done, layer.number)
     start = max(reached, layer.deductible)
     if event.loss <= start {
-      prove every i in layer.number..left.size { settlement.payment(@layers, old left, event, i) == 0 }
-        by { settlement.reached_rises(@layers, old left, event, layer.number, i) }
+      prove every i in layer.number..left.size {
+        settlement.payment(@layers, old left, event, i) == 0
+      } by {
+        settlement.reached_rises(@layers, old left, event, layer.number, i)
+      }
+
       return paid
     }
 
@@ -120,7 +133,8 @@ fn Policy.settle_year(self, year: [Event], edit retained: [Int]) {
     prove left == settlement.left_after(@layers, year[..i + 1])
     prove every cause in 0..retained.size {
       settlement.insured(@layers, year[..i + 1], cause)
-        == settlement.insured(@layers, year[..i], cause) + if cause == event.cause { paid } else { 0 }
+        == settlement.insured(@layers, year[..i], cause)
+          + if cause == event.cause { paid } else { 0 }
     }
 
     retained[event.cause] -= paid
@@ -185,8 +199,11 @@ pub fn Losses.retained(edit self, policy: Policy) -> List<Int> {
   keep_above(edit @large, policy.floor)
   @floor = policy.floor
   prove every cause in 0..@by_cause.size {
-    settlement.insured(policy.layers, @large, cause) == settlement.insured(policy.layers, @year, cause)
-  } by { settlement.small_losses_are_unpaid(policy.layers, @year, policy.floor, cause) }
+    settlement.insured(policy.layers, @large, cause)
+      == settlement.insured(policy.layers, @year, cause)
+  } by {
+    settlement.small_losses_are_unpaid(policy.layers, @year, policy.floor, cause)
+  }
 
   var retained = copy @by_cause
   policy.settle_year(@large, edit retained)

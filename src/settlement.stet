@@ -50,6 +50,7 @@ pub spec fn payment(layers: [Layer], left: [Int], event: Event, i: Int) -> Int {
 // What's left of each cap after one more loss.
 pub spec fn settled(layers: [Layer], left: [Int], event: Event) -> [Int] {
   opaque
+
   require left.size == layers.size
   claim result.size == layers.size
   claim every i in 0..layers.size { result[i] == left[i] - payment(layers, left, event, i) }
@@ -67,12 +68,14 @@ pub spec fn left_after(layers: [Layer], year: [Event]) -> [Int] {
 
 // What the bank retains of a year's losses.
 pub spec fn retained(layers: [Layer], year: [Event]) -> Int {
-  year.sum(event => Int(event.loss)) - (left_after(layers, []).sum() - left_after(layers, year).sum())
+  year.sum(event => Int(event.loss))
+    - (left_after(layers, []).sum() - left_after(layers, year).sum())
 }
 
 // No layer pays past its cap or its limit, below its deductible, or for a cause that it excludes.
 pub proof fn pays_within_terms(layers: [Layer], left: [Int], event: Event, i: Int) {
   require is_state(layers, left), 0 <= i < layers.size
+
   spec paid = payment(layers, left, event, i)
   claim 0 <= paid <= min(left[i], layers[i].event_limit)
   claim paid <= max(event.loss - layers[i].deductible, 0)
@@ -83,6 +86,7 @@ pub proof fn pays_within_terms(layers: [Layer], left: [Int], event: Event, i: In
 // later layer pays for.
 pub proof fn pays_no_dollar_twice(layers: [Layer], left: [Int], event: Event, i: Int, later: Int) {
   require is_state(layers, left), 0 <= i < later < layers.size
+
   spec end = start(layers, left, event, i) + payment(layers, left, event, i)
   claim if payment(layers, left, event, i) > 0 {
     end <= event.loss and end <= start(layers, left, event, later)
@@ -96,7 +100,13 @@ pub proof fn reached_rises(layers: [Layer], left: [Int], event: Event, from: Int
   claim reached(layers, left, event, from) <= reached(layers, left, event, to)
 }
 
-pub proof fn excluded_layers_are_skipped(layers: [Layer], left: [Int], event: Event, from: Int, to: Int) {
+pub proof fn excluded_layers_are_skipped(
+  layers: [Layer],
+  left: [Int],
+  event: Event,
+  from: Int,
+  to: Int,
+) {
   require left.size == layers.size, 0 <= from <= to <= layers.size
   require every i in from..to { layers[i].excluded.has(event.cause) }
   claim reached(layers, left, event, to) == reached(layers, left, event, from)
@@ -118,6 +128,7 @@ pub proof fn small_loss_is_unpaid(layers: [Layer], left: [Int], event: Event) {
 
 pub proof fn small_losses_are_unpaid(layers: [Layer], year: [Event], floor: Int, cause: Int) {
   require every layer in layers { floor <= layer.deductible }
+
   spec large = year.filter(event => event.loss > floor)
   claim left_after(layers, large) == left_after(layers, year)
   claim insured(layers, large, cause) == insured(layers, year, cause)
