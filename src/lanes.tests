@@ -2,7 +2,7 @@ import sim
 import ./coverage { Cause, Dollars, Layer }
 import ./events { max_years }
 import ./model { Kind, Model }
-import ./samples { any_model, bank, small }
+import ./samples { any_large_model, any_model, bank, small }
 import ./sizes { Severity }
 
 fn expect_plain_results(given: Model, seed: u64, first: Year, count: Size) {
@@ -21,6 +21,12 @@ test "the example matches a plain run, up to the last year" {
 
 test "generated models match a plain run" (seed: u64) {
   expect_plain_results(any_model(), seed, 1 + Sim.below(1000), Sim.below(50))
+}
+
+test "large generated models match a plain run" (seed: u64) {
+  set_time_limit(120s)
+
+  expect_plain_results(any_large_model(), seed, 1 + Sim.below(1000), 1 + Sim.below(18))
 }
 
 // Each kind's layer excludes all the others, and lies over a part of one that covers every kind.

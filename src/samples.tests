@@ -1,6 +1,6 @@
 // Models that several modules' tests use.
 import sim
-import ./coverage { Dollars, Layer, Program, max_dollars }
+import ./coverage { Cause, Dollars, Layer, Program, max_dollars }
 import ./model { Kind, Model }
 import ./sizes { Severity, Shape }
 
@@ -43,4 +43,57 @@ pub fn any_model() -> Model {
   scale = sim.one_of([8, 1000, 1 << 27, 1 << 31, 1 << 33, max_dollars])
   kinds = List.filled_by(1 + Sim.below(5), _ => any_kind(scale))
   Model { kinds, programs: List.filled_by(1 + Sim.below(3), _ => any_program(scale, kinds.size)) }
+}
+
+// Sizes spread over a factor of about 100 around `scale`, so that layers take a while to wear down.
+fn busy_kind(scale: Dollars, per_year: F64) -> Kind {
+  median = 1 + Sim.below(scale)
+  one_in_100 = min(median * sim.one_of([1, 3, 40]), max_dollars)
+  largest = min(one_in_100 * sim.one_of([1, 1000]), max_dollars)
+  Kind {
+    name: "kind",
+    per_year,
+    severity: Severity { shape: sim.one_of(Shape.all), median, one_in_100, largest },
+  }
+}
+
+// Builds a stack of layers, each of which overlaps the one below, just misses it or leaves a gap.
+// They all exclude the same causes, unless `varies`.
+fn any_stack(scale: Dollars, cause_count: Size, varies: Bool) -> List<Layer> {
+  var layers = List<Layer>(), deductible = sim.one_of([0, scale / 2, 3 * scale, 10 * scale])
+  var excluded = List<Cause>()
+  for i in 0..1 + Sim.below(8) {
+    if i == 0 or varies {
+      excluded = List.filled_by(Sim.below(cause_count), _ => Sim.below(cause_count))
+    }
+
+    limit = 1 + Sim.below(3 * scale)
+    layers.push(Layer {
+      name: "layer",
+      deductible: min(deductible, max_dollars),
+      event_limit: min(limit, max_dollars),
+      yearly_cap: min(limit * sim.one_of([0, 1, 5, 40, 1000]) + Sim.below(2), max_dollars),
+      excluded,
+    })
+
+    deductible += sim.one_of([0, limit - 1, limit, limit, limit, 3 * limit])
+  }
+
+  layers
+}
+
+// A model that's large enough for what the lanes branch on: several blocks of events in a year,
+// some narrow and some wide, more kinds than fit in a register, and more than 32 covers.
+pub fn any_large_model() -> Model {
+  scale = sim.one_of([4, 1000, 1 << 21, 1 << 23, 1 << 25, 1 << 31, 1 << 38])
+  kind_count = sim.one_of([1, 8, 9, 17, 40])
+  per_year = sim.one_of([30.0, 256.0, 512.0, 700.0]) / F64(kind_count)
+  varies = sim.one_of([false, true])
+  programs = List.filled_by(sim.one_of([1, 3, 5]), _ => {
+    stacks = List.filled_by(1 + Sim.below(3), _ => any_stack(scale, kind_count, varies))
+    layers = stacks.flat_map(stack => stack).sorted_by(layer => layer.deductible)
+    Program { name: "program", layers }
+  })
+
+  Model { kinds: List.filled_by(kind_count, _ => busy_kind(scale, per_year)), programs }
 }

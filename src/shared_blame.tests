@@ -1,7 +1,7 @@
 import sim
 import tasks
 import ./model { Model }
-import ./samples { any_model, bank, small }
+import ./samples { any_large_model, any_model, bank, small }
 import ./plain
 
 // Takes the chosen ones of a program's first years for its worst. The cutoff is as low as the
@@ -35,6 +35,12 @@ test "programs that share some of their worst years are blamed as if they were a
 
 test "generated models are blamed as they are plainly" (seed: u64) {
   expect_plain_blame(any_model(), seed, Sim.below(40), (_, _) => sim.one_of([true, false]))
+}
+
+test "large generated models are blamed as they are plainly" (seed: u64) {
+  set_time_limit(120s)
+
+  expect_plain_blame(any_large_model(), seed, 3, (_, _) => sim.one_of([true, false]))
 }
 
 // Whether the blame stops, if the insured program's worst years are said to be these. Year 3 is the
