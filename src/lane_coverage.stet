@@ -11,23 +11,17 @@ import ./towers { Arrangement, Pile, Terms, Tower }
 
 // Losses that a pile hasn't finished with. Each dollar below `reached` has been paid, or is under
 // the deductibles to come.
-data Unpaid<T: Amount> { losses: [T; width], reached: [T; width] }
+data Unpaid<T: Amount> { labels: Row, losses: [T; width], reached: [T; width] }
 
-// Room to settle a pile in. `places` says which row of the backlog each unpaid one is.
-data PileRoom<T: Amount> { unpaid: List<Unpaid<T>> = [], places: List<Size> = [] }
-
-fn PileRoom.grow_to(edit self, size: Size) {
-  zeros = [T.at_most(0); width]
-  @unpaid.grow_to(size, Unpaid { losses: zeros, reached: zeros })
-  @places.grow_to(size, 0)
-}
+// What's left of the cap of each of a pile's layers.
+pub type Caps = List<Amounts>
 
 // Rows that wait to be settled, in order, with room to work on them. In each lane their losses have
 // to add up to an amount that fits in a T.
 pub type Backlog<T: Amount> {
   rows: List<Priced<T>> = [],
   queue: List<[T; width]> = [],
-  pile: PileRoom<T> = PileRoom {},
+  unpaid: List<Unpaid<T>> = [],
 }
 
 // Most runs need few of the lists, so each is only grown when it's used.
@@ -50,15 +44,20 @@ inline fn only<T: Amount>(cover: Size, bits: Row, losses: [T; width]) -> [T; wid
   kept
 }
 
-// Does the same for a row with either kind of label.
-inline fn covered<T: Amount>(layers: Arrangement, cover: Size, row: Priced<T>) -> [T; width] {
-  var bits = copy row.labels
+// Does the same for either kind of label.
+inline fn covered<T: Amount>(
+  layers: Arrangement,
+  cover: Size,
+  labels: Row,
+  losses: [T; width],
+) -> [T; width] {
+  var bits = copy labels
   if not layers.labels_are_bits() {
     by_cause = layers.cover_bits[cover / 32][..]
-    for k in 0..width { bits[k] = by_cause[row.labels[k]] }
+    for k in 0..width { bits[k] = by_cause[labels[k]] }
   }
 
-  only(cover, bits, row.losses)
+  only(cover, bits, losses)
 }
 
 // Fills the front of `queue` with the rows of `losses_of` that have a loss above `floor`, and
@@ -104,138 +103,186 @@ inline fn claim_alone<T: Amount>(
   count
 }
 
+// Claims these losses from one layer of a pile. Moves the rows that have more to pay above `next`
+// to the front, and returns how many there are. Labels only matter if the pile `is_mixed`.
+inline fn claim_next<T: Amount>(
+  layers: Arrangement,
+  is_mixed: Bool,
+  layer: Terms,
+  edit left: Amounts,
+  edit unpaid: [Unpaid<T>],
+  next: T,
+) -> Size {
+  // A cap that's too large for a T can't be used up by losses whose total fits in one.
+  deductible = T.at_most(layer.deductible)
+  limit = T.at_most(layer.event_limit)
+  var before = [limit; width]
+  for k in 0..width { before[k] = T.at_most(left[k]) }
+
+  var room = copy before, count: Size = 0
+  for i in 0..unpaid.size {
+    losses = copy unpaid[i].losses
+    claimed = if is_mixed { covered(layers, layer.cover, unpaid[i].labels, losses) } else { losses }
+    var reached = copy unpaid[i].reached
+    for k in 0..width {
+      start = max(reached[k], deductible)
+      payment = min(max(claimed[k], start).minus(start), min(limit, room[k]))
+      room[k] = room[k].minus(payment)
+      reached[k] = max(start.plus(payment), next)
+    }
+
+    if is_mixed { unpaid[count].labels = unpaid[i].labels }
+    unpaid[count].losses = losses
+    unpaid[count].reached = reached
+    count += Int(any_lane(k => losses[k] > reached[k]))
+  }
+
+  for k in 0..width { left[k] -= before[k].minus(room[k]).dollars() }
+  count
+}
+
 // Claims these losses from each of a pile's layers in turn.
 inline fn claim_in_turn<T: Amount>(
+  layers: Arrangement,
+  is_mixed: Bool,
   pile: Pile,
   edit left: [Amounts],
   edit unpaid: [Unpaid<T>],
-  edit places: [Size],
-  covered_part: fn(Size, Size, [T; width]) -> [T; width],
 ) {
   var waiting = unpaid.size
-  for position, layer in pile.layers {
+  for i, layer in pile.layers {
     if waiting == 0 { return }
-    if not any_lane(k => left[layer.number][k] > 0) { continue }
+    if not any_lane(k => left[i][k] > 0) { continue }
 
-    // A cap that's too large for a T can't be used up by losses whose total fits in one.
-    deductible = T.at_most(layer.deductible)
-    limit = T.at_most(layer.event_limit)
-    next = T.at_most(pile.layers.get(position + 1)?.deductible else Int.max_value())
-    var before = [limit; width]
-    for k in 0..width { before[k] = T.at_most(left[layer.number][k]) }
-
-    var room = copy before, count: Size = 0
-    for i in 0..waiting {
-      losses = copy unpaid[i].losses
-      claimed = covered_part(layer.cover, places[i], losses)
-      var reached = copy unpaid[i].reached
-      for k in 0..width {
-        start = max(reached[k], deductible)
-        payment = min(max(claimed[k], start).minus(start), min(limit, room[k]))
-        room[k] = room[k].minus(payment)
-        reached[k] = max(start.plus(payment), next)
-      }
-
-      unpaid[count] = Unpaid { losses, reached }
-      places[count] = places[i]
-      count += Int(any_lane(k => losses[k] > reached[k]))
-    }
-
-    for k in 0..width { left[layer.number][k] -= before[k].minus(room[k]).dollars() }
-    waiting = count
+    next = T.at_most(pile.layers.get(i + 1)?.deductible else Int.max_value())
+    waiting = claim_next(layers, is_mixed, layer, edit left[i], edit unpaid[..waiting], next)
   }
 }
 
 // Returns the first pile from this one on that isn't used up in every lane.
-inline fn next_pile(tower: Tower, left: [Amounts], from: Size) -> Size {
-  for i in from..tower.piles.size {
-    for layer in tower.piles[i].layers {
-      if any_lane(k => left[layer.number][k] > 0) { return i }
+inline fn next_pile(left: [Caps], from: Size) -> Size {
+  for i in from..left.size {
+    for cap in left[i] {
+      if any_lane(k => cap[k] > 0) { return i }
     }
   }
 
-  tower.piles.size
+  left.size
 }
 
 inline fn floor_of<T: Amount>(tower: Tower, pile: Size) -> T {
   T.at_most(if pile < tower.piles.size { tower.piles[pile].deductible() } else { Int.max_value() })
 }
 
-simd fn Backlog.settle_tower(
-  edit self,
+fn make_room<T: Amount>(edit unpaid: List<Unpaid<T>>, size: Size) {
+  zeros = [T.at_most(0); width]
+  unpaid.grow_to(size, Unpaid { labels: [0; width], losses: zeros, reached: zeros })
+}
+
+// Does for a pile of any size what `claim_alone` does for one layer.
+inline fn claim_pile<T: Amount>(
+  layers: Arrangement,
+  pile: Pile,
+  edit left: [Amounts],
+  edit queue: [[T; width]],
+  next: T,
+  edit room: List<Unpaid<T>>,
+) -> Size {
+  if pile.layers is [layer] { return claim_alone(layer, edit left[0], edit queue, next) }
+
+  make_room(edit room, queue.size)
+  edit unpaid = room[..queue.size]
+  var count: Size = 0
+  for row in 0..queue.size {
+    losses = copy queue[row]
+    unpaid[row].losses = losses
+    unpaid[row].reached = [T.at_most(0); width]
+    queue[count] = losses
+    count += Int(any_lane(k => losses[k] > next))
+  }
+
+  claim_in_turn(layers, false, pile, edit left, edit unpaid)
+  count
+}
+
+simd fn settle_tower<T: Amount>(
   layers: Arrangement,
   tower: Tower,
-  size: Size,
-  edit left: [Amounts],
+  cover: Size,
+  rows: [Priced<T>],
+  edit left: [Caps],
+  edit queue: [[T; width]],
+  edit room: List<Unpaid<T>>,
 ) {
+  require left.size == tower.piles.size, queue.size == rows.size
+
   simd.enable_gathers()
   simd512.enable()
 
-  var current = next_pile(tower, left, 0), count: Size = 0
-  if current == tower.piles.size { return }
+  var current = next_pile(left, 0), count: Size = 0
+  if current == left.size { return }
 
   floor = floor_of<T>(tower, current)
-  rows = @rows[..size]
-  edit queue = @queue[..size]
   if layers.labels_are_bits() {
-    cover = tower.cover
     count = sift(edit queue, floor, row => only(cover, rows[row].labels, rows[row].losses))
   } else {
-    count = sift(edit queue, floor, row => covered(layers, tower.cover, rows[row]))
+    count =
+      sift(edit queue, floor, row => covered(layers, cover, rows[row].labels, rows[row].losses))
   }
 
-  while count > 0 and current < tower.piles.size {
-    pile = tower.piles[current]
-    current = next_pile(tower, left, current + 1)
-    next = floor_of<T>(tower, current)
-    if pile.layers is [layer] {
-      count = claim_alone(layer, edit left[layer.number], edit queue[..count], next)
-      continue
-    }
-
-    @pile.grow_to(count)
-    edit unpaid = @pile.unpaid[..count]
-    var kept: Size = 0
-    for row in 0..count {
-      losses = copy queue[row]
-      unpaid[row] = Unpaid { losses, reached: [T.at_most(0); width] }
-      queue[kept] = losses
-      kept += Int(any_lane(k => losses[k] > next))
-    }
-
-    claim_in_turn(pile, edit left, edit unpaid, edit @pile.places, (_, _, losses) => losses)
-    count = kept
+  while count > 0 and current < left.size {
+    following = next_pile(left, current + 1)
+    next = floor_of<T>(tower, following)
+    count = claim_pile(
+      layers,
+      tower.piles[current],
+      edit left[current],
+      edit queue[..count],
+      next,
+      edit room,
+    )
+    current = following
   }
 }
 
-simd fn Backlog.settle_mixed(
-  edit self,
+simd fn settle_mixed<T: Amount>(
   layers: Arrangement,
   pile: Pile,
-  size: Size,
+  rows: [Priced<T>],
   edit left: [Amounts],
+  edit room: List<Unpaid<T>>,
 ) {
   simd.enable_gathers()
   simd512.enable()
 
-  @pile.grow_to(size)
+  make_room(edit room, rows.size)
+  edit unpaid = room[..rows.size]
   floor = T.at_most(pile.deductible())
-  rows = @rows[..size]
-  edit places = @pile.places[..size]
   var count: Size = 0
-  for row in 0..size {
-    places[count] = row
-    count += Int(any_lane(k => rows[row].losses[k] > floor))
+  for row in rows {
+    unpaid[count] = Unpaid {
+      labels: row.labels,
+      losses: row.losses,
+      reached: [T.at_most(0); width],
+    }
+
+    count += Int(any_lane(k => row.losses[k] > floor))
   }
 
-  edit unpaid = @pile.unpaid[..count]
-  for i in 0..count {
-    unpaid[i] = Unpaid { losses: rows[places[i]].losses, reached: [floor; width] }
+  claim_in_turn(layers, true, pile, edit left, edit unpaid[..count])
+}
+
+// Settles the first `size` rows in one tower.
+fn Backlog.settle_in(edit self, layers: Arrangement, tower: Tower, size: Size, edit left: [Caps]) {
+  if tower.cover is some(cover) {
+    @queue.grow_to(size, [T.at_most(0); width])
+    settle_tower(layers, tower, cover, @rows[..size], edit left, edit @queue[..size], edit @unpaid)
+    return
   }
 
-  claim_in_turn(pile, edit left, edit unpaid, edit places, (cover, row, _) => {
-    covered(layers, cover, rows[row])
-  })
+  for i, pile in tower.piles {
+    settle_mixed(layers, pile, @rows[..size], edit left[i], edit @unpaid)
+  }
 }
 
 // Moves the rows that have a loss above `floor` to the front, and returns how many there are.
@@ -256,12 +303,8 @@ simd fn keep_above<T: Amount>(edit rows: [Priced<T>], floor: T) -> Size {
 // it.
 const towers_worth_thinning_for = 3
 
-// Settles the first `size` rows. `left` has what's left of each layer's cap.
-pub fn Backlog.settle(edit self, layers: Arrangement, size: Size, edit left: [Amounts]) {
-  if size == 0 { return }
-  for pile in layers.mixed { @settle_mixed(layers, pile, size, edit left) }
-
-  @queue.grow_to(size, [T.at_most(0); width])
+// Settles the first `size` rows. `left` has the caps of each pile of each tower.
+pub fn Backlog.settle(edit self, layers: Arrangement, size: Size, edit left: [List<Caps>]) {
   var count = size, floor = layers.towers.first()?.deductible() else return
   for i, tower in layers.towers {
     if tower.deductible() > 2 * floor and layers.towers.size - i >= towers_worth_thinning_for {
@@ -270,6 +313,6 @@ pub fn Backlog.settle(edit self, layers: Arrangement, size: Size, edit left: [Am
     }
 
     if count == 0 { return }
-    @settle_tower(layers, tower, count, edit left)
+    @settle_in(layers, tower, count, edit left[i])
   }
 }

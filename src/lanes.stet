@@ -6,10 +6,10 @@ import ./coverage { Dollars, Program, max_dollars }
 import ./draws { Tables }
 import ./events { Source, Year }
 import ./generators { Generators }
-import ./lane_coverage { Backlog }
+import ./lane_coverage { Backlog, Caps }
 import ./plain { LayerUse, Outcome }
-import ./rows { Amounts, Row, any_lane, narrow_limit, width }
-import ./towers { Arrangement }
+import ./rows { Row, any_lane, narrow_limit, width }
+import ./towers { Arrangement, Seat }
 
 // Events are drawn and then settled this many at a time in each lane.
 const block_size = 256
@@ -22,32 +22,38 @@ pub type Lanes {
   pub readonly programs: [Program],
   tables: Tables?,
   layers: Arrangement,
-  caps: List<Dollars>,
   floor: Dollars,  // No layer pays for a loss that's at or below this.
 } where source.suits(programs)
 
 pub fn Lanes.new(source: Source, programs: [Program]) -> Lanes {
   require source.suits(programs)
 
-  all = programs.flat_map(program => program.layers)
   layers = towers.arrange(programs, source.curves.size)
   Lanes {
     source,
     programs,
     tables: Tables.of(source, cause => layers.label(cause)),
+    floor: layers.towers.first()?.deductible() else max_dollars,
     layers,
-    caps: all.map(layer => layer.yearly_cap),
-    floor: all.map(layer => layer.deductible).min() else max_dollars,
   }
 }
 
 // One core's working state.
 data Scratch {
-  left: List<Amounts>,  // What's left of each layer's cap.
+  left: List<List<Caps>>,  // For each pile of each tower.
   narrow: Backlog<u32>,
   wide: Backlog<Int>,
   // If the last block was too large to be narrow, the next is likely to be.
   was_large: Bool = false,
+}
+
+// Makes every cap whole again.
+inline fn renew(layers: Arrangement, edit left: [List<Caps>]) {
+  for t, tower in layers.towers {
+    for p, pile in tower.piles {
+      for i, layer in pile.layers { left[t][p][i] = [layer.yearly_cap; width] }
+    }
+  }
 }
 
 // Runs a year in each lane through every program, and returns each year's total loss.
@@ -61,7 +67,7 @@ simd fn Lanes.run_years(
   simd512.enable()
 
   edit left = scratch.left[..]
-  for layer, cap in @caps { left[layer] = [cap; width] }
+  renew(@layers, edit left)
   edit narrow = scratch.narrow
   edit wide = scratch.wide
   narrow_floor = u32(min(@floor, narrow_limit))
@@ -88,11 +94,12 @@ simd fn Lanes.run_years(
   totals
 }
 
-// Adds the lanes' years to a program's outcome. `left` has what's left of its layers' caps, and
+// Adds the lanes' years to a program's outcome. `seats` says where its layers are in `left`, and
 // `places` says where each lane's year goes.
 inline fn close_years(
-  caps: [Dollars],
-  left: [Amounts],
+  program: Program,
+  seats: [Seat],
+  left: [List<Caps>],
   totals: Totals,
   places: [u32],
   edit outcome: Outcome,
@@ -101,8 +108,9 @@ inline fn close_years(
 
   in_use = (u32(1) << places.size) - 1
   var retained = copy totals
-  for i, cap in caps {
-    room = copy left[i]
+  for i, seat in seats {
+    cap = program.layers[i].yearly_cap
+    room = copy left[seat.tower][seat.pile][seat.position]
     var paid = 0
     for k in 0..width { paid += cap - room[k] }
     for k in 0..width { retained[k] -= cap - room[k] }
@@ -135,11 +143,8 @@ simd fn Lanes.add_years(
   }
 
   totals = @run_years(tables, edit lanes, counts, edit scratch)
-  var at: Size = 0
-  for edit outcome in outcomes {
-    end = at + outcome.layers.size
-    close_years(@caps[at..end], scratch.left[at..end], totals, places, edit outcome)
-    at = end
+  for p, program in @programs {
+    close_years(program, @layers.seats[p], scratch.left, totals, places, edit outcomes[p])
   }
 }
 
@@ -149,7 +154,9 @@ pub fn Lanes.simulate(self, first: Year, count: Size) -> List<Outcome> {
 
   some(tables) = @tables else return plain.simulate(@source, @programs, first, count)
   var scratch = Scratch {
-    left: List.filled(@caps.size, [0; width]),
+    left: @layers.towers.map(
+      tower => tower.piles.map(pile => Caps.filled(pile.layers.size, [0; width]))
+    ),
     narrow: Backlog(),
     wide: Backlog(),
   }

@@ -5,8 +5,9 @@ import ./coverage { Cause, Dollars, Program }
 // Whether each cause is covered.
 type Cover = List<Bool>
 
-// A layer's terms. Layers are numbered through all the programs in turn.
+// The terms of a program's layer, which is at `number` in its list.
 pub data Terms {
+  program: Size,
   number: Size,
   deductible: Dollars,
   event_limit: Dollars,
@@ -16,19 +17,34 @@ pub data Terms {
 
 // Layers of one program that could pay the same dollar, and so have to be settled in turn. What
 // they pay doesn't depend on any other layer. Most often there's just one.
-pub data Pile { layers: List<Terms> } where layers.size > 0
+pub data Pile { layers: List<Terms> }
+  where layers.size > 0, layers.is_sorted_by(layer => layer.deductible)
 
 pub fn Pile.deductible(self) -> Dollars { @layers[0].deductible }
 
-// The piles, of any program, whose layers all cover just these causes, from the lowest deductible
-// up.
-pub data Tower { cover: Size, piles: List<Pile> } where piles.size > 0
+// Returns the cover that all its layers have, or none if it's *mixed*.
+fn Pile.cover(self) -> Size? {
+  cover = @layers[0].cover
+  if @layers.all(layer => layer.cover == cover) { cover } else { none }
+}
+
+// The piles, of any program, that have this cover, from the lowest deductible up.
+pub data Tower { cover: Size?, piles: List<Pile> }
+  where piles.size > 0,
+    piles.is_sorted_by(pile => pile.deductible()),
+    piles.all(pile => pile.cover() == cover)
 
 pub fn Tower.deductible(self) -> Dollars { @piles[0].deductible() }
 
-// `towers` are in order of their lowest deductibles. `mixed` has the piles that fit in none.
+// Where a layer is in an arrangement.
+pub data Seat { tower: Size = 0, pile: Size = 0, position: Size = 0 }
+
 // `cover_bits[cover / 32][cause]` has the bit `cover % 32` if that cover applies to that cause.
-pub data Arrangement { cover_bits: List<List<u32>>, towers: List<Tower>, mixed: List<Pile> }
+pub data Arrangement {
+  cover_bits: List<List<u32>>,
+  towers: List<Tower>,
+  seats: List<List<Seat>>,  // For each layer of each program.
+} where towers.is_sorted_by(tower => tower.deductible())
 
 fn bits_by_cause(covers: [Cover], cause_count: Size) -> List<u32> {
   require covers.size <= 32
@@ -68,12 +84,26 @@ fn piles(layers: [Terms], covers: [Cover], cause_count: Size) -> List<Pile> {
   members.map((_, found) => Pile { layers: found })
 }
 
+fn seats(programs: [Program], towers: [Tower]) -> List<List<Seat>> {
+  var found = programs.map(program => List.filled(program.layers.size, Seat {}))
+  for t, tower in towers {
+    for p, pile in tower.piles {
+      for position, layer in pile.layers {
+        found[layer.program][layer.number] = Seat { tower: t, pile: p, position }
+      }
+    }
+  }
+
+  found
+}
+
 pub fn arrange(programs: [Program], cause_count: Size) -> Arrangement {
-  var places = Map<Cover, Size>(), layers = List<Terms>()
-  for program in programs {
-    for layer in program.layers {
-      layers.push(Terms {
-        number: layers.size,
+  var places = Map<Cover, Size>(), terms = List.filled(programs.size, List<Terms>())
+  for p, program in programs {
+    for number, layer in program.layers {
+      terms[p].push(Terms {
+        program: p,
+        number,
         deductible: layer.deductible,
         event_limit: layer.event_limit,
         yearly_cap: layer.yearly_cap,
@@ -83,27 +113,16 @@ pub fn arrange(programs: [Program], cause_count: Size) -> Arrangement {
   }
 
   covers = places.keys()
-  var all = List<Pile>(), first = 0
-  for program in programs {
-    all.append(piles(layers[first..first + program.layers.size], covers, cause_count))
-    first += program.layers.size
-  }
-
-  all.sort_by(pile => pile.deductible())
-  var by_cover = Map<Size, List<Pile>>(), mixed = List<Pile>()
-  for pile in all {
-    cover = pile.layers[0].cover
-    if pile.layers.all(layer => layer.cover == cover) {
-      by_cover.get_or_insert(cover, []).push(pile)
-    } else {
-      mixed.push(pile)
-    }
-  }
+  all = terms.flat_map(layers => piles(layers, covers, cause_count))
+  towers = all
+    .sorted_by(pile => pile.deductible())
+    .group_by(pile => pile.cover())
+    .map((cover, found) => Tower { cover, piles: found })
 
   Arrangement {
     cover_bits: covers.chunks(32).map(some_covers => bits_by_cause(some_covers, cause_count)),
-    towers: by_cover.map((cover, found) => Tower { cover, piles: found }),
-    mixed,
+    seats: seats(programs, towers),
+    towers,
   }
 }
 

@@ -6,11 +6,21 @@ fn layer(deductible: Dollars, event_limit: Dollars, take excluded: List<Cause> =
 
 fn Pile.numbers(self) -> List<Int> { @layers.map(layer => layer.number) }
 
-// Returns the numbers of the layers in each pile of each tower, and then in each mixed pile.
+// Returns the numbers of the layers in each pile of each tower, and then in each mixed pile. Layers
+// are numbered through all the programs in turn.
 fn shape(programs: [List<Layer>]) -> Text {
   found = arrange(programs.map(layers => Program { name: "program", layers }), 2)
-  towers = found.towers.map(tower => tower.piles.map(pile => pile.numbers()))
-  "{towers} {found.mixed.map(pile => pile.numbers())}"
+  numbered = found.towers.map(
+    tower => (
+      tower.cover,
+      tower.piles.map(pile => {
+        pile.layers.map(own => programs[..own.program].sum(layers => layers.size) + own.number)
+      }),
+    )
+  )
+
+  towers = numbered.filter(tower => tower.0 is not none).map(tower => tower.1)
+  "{towers} {numbered.filter(tower => tower.0 is none).flat_map(tower => tower.1)}"
 }
 
 test "layers that just touch stand alone, and share a tower with other programs' layers" {
@@ -54,7 +64,7 @@ test "a pile pays the same by itself as in its program" (
 
   together = payments(layers, losses)
   arranged = arrange([Program { name: "program", layers }], 2)
-  found = arranged.towers.flat_map(tower => tower.piles) + arranged.mixed
+  found = arranged.towers.flat_map(tower => tower.piles)
   expect found.flat_map(pile => pile.numbers()).sorted() == List.filled_by(layers.size, i => i)
   for pile in found {
     expect payments(pile.numbers().map(i => layers[i]), losses)
