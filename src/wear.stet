@@ -1,0 +1,549 @@
+// What it means for a pile to settle the lanes' losses, as definitions that only proofs use.
+// src/lane_coverage.stet is proved to follow these, and src/soundness.stet shows that they pay what
+// src/settlement.stet says.
+import ./rows { Amounts, width }
+import ./settlement { share }
+import ./towers { Terms }
+
+// A loss on its way up a pile. `covers` has a bit for each cover, and is empty if they all apply.
+// Each dollar below `reached` has been paid, or is under a deductible.
+pub spec data Claim { covers: List<u32> = [], loss: Int, reached: Int = 0 }
+
+pub spec fn applies(covers: [u32], cover: Int) -> Bool {
+  word = if covers.size == 1 { 0 } else { cover / 32 }
+  not (0 <= word < covers.size) or has_bit(covers[word], cover % 32)
+}
+
+pub spec fn Claim.start(self, layer: Terms) -> Int { min(max(@reached, layer.deductible), @loss) }
+
+pub spec fn Claim.payment(self, layer: Terms, left: Int) -> Int {
+  if applies(@covers, layer.cover) {
+    share(@loss, @start(layer), layer.event_limit, left)
+  } else {
+    0
+  }
+}
+
+// What a layer passes on to the next.
+pub spec fn Claim.after(self, layer: Terms, left: Int) -> Claim {
+  Claim { ..self, reached: @start(layer) + @payment(layer, left) }
+}
+
+// What's left of these layers' caps after one loss.
+pub spec fn worn(layers: [Terms], left: [Int], own: Claim) -> [Int] {
+  require left.size == layers.size
+  claim result.size == layers.size
+
+  if layers.is_empty() { return [] }
+  [left[0] - own.payment(layers[0], left[0])]
+    + worn(layers[1..], left[1..], own.after(layers[0], left[0]))
+}
+
+// The same, after some losses in turn.
+pub spec fn worn_by(layers: [Terms], left: [Int], claims: [Claim]) -> [Int] {
+  require left.size == layers.size
+  claim result.size == layers.size
+
+  last = claims.last() else return left
+  worn(layers, worn_by(layers, left, claims[..claims.size - 1]), last)
+}
+
+pub spec fn total(claims: [Claim]) -> Int { claims.sum(own => own.loss) }
+
+// Whether these losses add up to no more than `largest`.
+pub spec fn fits(claims: [Claim], largest: Int) -> Bool {
+  total(claims) <= largest and every own in claims { own.loss >= 0 }
+}
+
+pub spec fn above(claims: [Claim], floor: Int) -> [Claim] { claims.filter(own => own.loss > floor) }
+
+// The rest are about all the lanes at once. Each takes a list of claims for each lane.
+
+pub spec fn by_lane<R: Exact>(rows: [R], claim_in: fn(R, Int) -> Claim) -> [[Claim]] {
+  range_list(0, width).map(k => rows.map(row => claim_in(row, k)))
+}
+
+// One lane's amounts, from a row for each layer.
+pub spec fn lane(left: [Amounts], k: Int) -> [Int] {
+  require 0 <= k < width
+
+  left.map(row => Int(row[k]))
+}
+
+// Whether the caps went from `before` to `after` as each lane's claims wear them down.
+pub spec fn is_worn(
+  layers: [Terms],
+  before: [Amounts],
+  after: [Amounts],
+  lanes: [[Claim]],
+) -> Bool {
+  opaque
+  before.size == layers.size
+    and after.size == layers.size
+    and lanes.size == width
+    and every k in 0..width { lane(after, k) == worn_by(layers, lane(before, k), lanes[k]) }
+}
+
+pub spec fn all_fit(lanes: [[Claim]], largest: Int) -> Bool {
+  opaque
+  lanes.size == width and every k in 0..width { fits(lanes[k], largest) }
+}
+
+// Whether `kept` has all the claims that are above `floor`, in order.
+pub spec fn stand_for(kept: [[Claim]], all: [[Claim]], floor: Int) -> Bool {
+  opaque
+  kept.size == width
+    and all.size == width
+    and every k in 0..width { above(kept[k], floor) == above(all[k], floor) }
+}
+
+// A claim that's been paid as far as the first deductible lets it go changes nothing.
+pub proof fn finished_claim_is_unpaid(layers: [Terms], left: [Int], own: Claim) {
+  require left.size == layers.size, layers.is_empty() or own.start(layers[0]) == own.loss
+  claim worn(layers, left, own) == left
+
+  if not layers.is_empty() {
+    finished_claim_is_unpaid(layers[1..], left[1..], own.after(layers[0], left[0]))
+  }
+}
+
+pub proof fn one_more(layers: [Terms], left: [Int], claims: [Claim], own: Claim) {
+  require left.size == layers.size
+  claim worn_by(layers, left, claims + [own]) == worn(layers, worn_by(layers, left, claims), own)
+
+  prove (claims + [own])[..claims.size] == claims
+}
+
+proof fn small_claims_are_unpaid(layers: [Terms], left: [Int], claims: [Claim], floor: Int) {
+  require left.size == layers.size, layers.size > 0, floor <= layers[0].deductible
+  claim worn_by(layers, left, above(claims, floor)) == worn_by(layers, left, claims)
+
+  if claims.last() is some(last) {
+    before = claims[..claims.size - 1]
+    small_claims_are_unpaid(layers, left, before, floor)
+    if last.loss <= floor {
+      finished_claim_is_unpaid(layers, worn_by(layers, left, before), last)
+      prove above(claims, floor) == above(before, floor)
+    } else {
+      prove above(claims, floor) == above(before, floor) + [last]
+      one_more(layers, left, above(before, floor), last)
+    }
+  }
+}
+
+// The rows that were dropped would have changed nothing.
+pub proof fn thinning_is_harmless(
+  layers: [Terms],
+  before: [Amounts],
+  after: [Amounts],
+  kept: [[Claim]],
+  all: [[Claim]],
+  floor: Int,
+) {
+  require layers.size > 0, floor <= layers[0].deductible
+  require stand_for(kept, all, floor), is_worn(layers, before, after, kept)
+  claim is_worn(layers, before, after, all)
+
+  prove every k in 0..width { lane(after, k) == worn_by(layers, lane(before, k), all[k]) } by {
+    small_claims_are_unpaid(layers, lane(before, k), kept[k], floor)
+    small_claims_are_unpaid(layers, lane(before, k), all[k], floor)
+  }
+}
+
+proof fn raising_the_floor(claims: [Claim], low: Int, high: Int) {
+  require low <= high
+  claim above(above(claims, low), high) == above(claims, high)
+}
+
+pub proof fn thinning_again(
+  kept: [[Claim]],
+  middle: [[Claim]],
+  all: [[Claim]],
+  low: Int,
+  high: Int,
+) {
+  require low <= high, stand_for(middle, all, low), stand_for(kept, middle, high)
+  claim stand_for(kept, all, high)
+
+  prove every k in 0..width { above(middle[k], high) == above(all[k], high) } by {
+    raising_the_floor(middle[k], low, high)
+    raising_the_floor(all[k], low, high)
+  }
+}
+
+proof fn thinning_a_lane<R: Exact>(
+  rows: [R],
+  keeps: fn(R) -> Bool,
+  claim_in: fn(R) -> Claim,
+  floor: Int,
+) {
+  require every row in rows {
+    claim_in(row).loss >= 0 and (keeps(row) or claim_in(row).loss <= floor)
+  }
+
+  spec kept = rows.filter(keeps).map(claim_in)
+  claim above(kept, floor) == above(rows.map(claim_in), floor)
+  claim fits(kept, total(rows.map(claim_in)))
+
+  if rows.last() is some(last) {
+    before = rows[..rows.size - 1]
+    thinning_a_lane(before, keeps, claim_in, floor)
+    prove rows.map(claim_in) == before.map(claim_in) + [claim_in(last)]
+    prove kept
+      == before.filter(keeps).map(claim_in) + if keeps(last) { [claim_in(last)] } else { [] }
+  }
+}
+
+// It's safe to keep just the rows that have a loss above `floor` in some lane.
+pub proof fn thinning<R: Exact>(
+  rows: [R],
+  keeps: fn(R) -> Bool,
+  claim_in: fn(R, Int) -> Claim,
+  floor: Int,
+  largest: Int,
+) {
+  require all_fit(by_lane(rows, claim_in), largest)
+  require every row in rows {
+    keeps(row) or every k in 0..width { claim_in(row, k).loss <= floor }
+  }
+
+  claim stand_for(by_lane(rows.filter(keeps), claim_in), by_lane(rows, claim_in), floor)
+  claim all_fit(by_lane(rows.filter(keeps), claim_in), largest)
+
+  kept = by_lane(rows.filter(keeps), claim_in)
+  all = by_lane(rows, claim_in)
+  prove every k in 0..width {
+    above(kept[k], floor) == above(all[k], floor) and fits(kept[k], largest)
+  } by {
+    prove fits(all[k], largest)
+    prove every i in 0..rows.size { all[k][i] == claim_in(rows[i], k) }
+    thinning_a_lane(rows, keeps, row => claim_in(row, k), floor)
+  }
+}
+
+pub proof fn no_claims_change_nothing(layers: [Terms], left: [Amounts], lanes: [[Claim]]) {
+  require left.size == layers.size, lanes.size == width, every claims in lanes { claims.is_empty() }
+  claim is_worn(layers, left, left, lanes)
+}
+
+pub spec fn is_used_up(left: [Amounts]) -> Bool {
+  every row in left {
+    every k in 0..width { row[k] == 0 }
+  }
+}
+
+proof fn nothing_left_for_one(layers: [Terms], left: [Int], own: Claim) {
+  require left.size == layers.size, every amount in left { amount == 0 }
+  claim worn(layers, left, own) == left
+
+  if not layers.is_empty() {
+    nothing_left_for_one(layers[1..], left[1..], own.after(layers[0], left[0]))
+  }
+}
+
+proof fn nothing_left(layers: [Terms], left: [Int], claims: [Claim]) {
+  require left.size == layers.size, every amount in left { amount == 0 }
+  claim worn_by(layers, left, claims) == left
+
+  if claims.last() is some(last) {
+    nothing_left(layers, left, claims[..claims.size - 1])
+    nothing_left_for_one(layers, left, last)
+  }
+}
+
+pub proof fn used_up_pile_stays_so(layers: [Terms], left: [Amounts], lanes: [[Claim]]) {
+  require left.size == layers.size, lanes.size == width, is_used_up(left)
+  claim is_worn(layers, left, left, lanes)
+
+  prove every k in 0..width { worn_by(layers, lane(left, k), lanes[k]) == lane(left, k) } by {
+    nothing_left(layers, lane(left, k), lanes[k])
+  }
+}
+
+// What a layer would pay for these claims, if it had no cap and no layer below it.
+pub spec fn uncapped(layer: Terms, claims: [Claim]) -> Int {
+  claim result >= 0
+
+  claims.sum(own => min(max(own.loss - layer.deductible, 0), layer.event_limit))
+}
+
+pub proof fn lone_layer_pays_a_sum(layer: Terms, left: Int, claims: [Claim]) {
+  require left >= 0, every own in claims { own.covers.is_empty() and own.reached == 0 }
+  claim worn_by([layer], [left], claims) == [max(left - uncapped(layer, claims), 0)]
+
+  if claims.last() is some(last) {
+    before = claims[..claims.size - 1]
+    lone_layer_pays_a_sum(layer, left, before)
+    room = max(left - uncapped(layer, before), 0)
+    prove worn([layer], [room], last) == [room - last.payment(layer, room)]
+  }
+}
+
+// The claims as layers with this cover see them, with a loss of 0 for those that it doesn't apply
+// to.
+pub spec fn masked(lanes: [[Claim]], cover: Int) -> [[Claim]] {
+  lanes.map(claims => claims.map(own => own.masked(cover)))
+}
+
+pub spec fn Claim.masked(self, cover: Int) -> Claim {
+  Claim { loss: if applies(@covers, cover) { @loss } else { 0 }, reached: @reached }
+}
+
+proof fn masking_one(layers: [Terms], left: [Int], own: Claim, cover: Int) {
+  require left.size == layers.size, every layer in layers { layer.cover == cover }
+  claim if applies(own.covers, cover) {
+    worn(layers, left, own) == worn(layers, left, own.masked(cover))
+  } else {
+    worn(layers, left, own) == left
+  }
+
+  if not layers.is_empty() {
+    masking_one(layers[1..], left[1..], own.after(layers[0], left[0]), cover)
+  }
+}
+
+proof fn masking_a_lane(layers: [Terms], left: [Int], claims: [Claim], cover: Int) {
+  require left.size == layers.size, every layer in layers { layer.cover == cover }
+  claim worn_by(layers, left, claims.map(own => own.masked(cover))) == worn_by(layers, left, claims)
+
+  if claims.last() is some(last) {
+    before = claims[..claims.size - 1]
+    masking_a_lane(layers, left, before, cover)
+    masking_one(layers, worn_by(layers, left, before), last, cover)
+    if not applies(last.covers, cover) {
+      finished_claim_is_unpaid(layers, worn_by(layers, left, before), last.masked(cover))
+    }
+
+    prove claims.map(own => own.masked(cover))
+      == before.map(own => own.masked(cover)) + [last.masked(cover)]
+    one_more(layers, left, before.map(own => own.masked(cover)), last.masked(cover))
+  }
+}
+
+pub proof fn masking_is_harmless(
+  layers: [Terms],
+  before: [Amounts],
+  after: [Amounts],
+  lanes: [[Claim]],
+  cover: Int,
+) {
+  require is_worn(layers, before, after, masked(lanes, cover)),
+    every layer in layers { layer.cover == cover }
+  claim is_worn(layers, before, after, lanes)
+
+  prove every k in 0..width { lane(after, k) == worn_by(layers, lane(before, k), lanes[k]) } by {
+    masking_a_lane(layers, lane(before, k), lanes[k], cover)
+  }
+}
+
+pub proof fn masked_claims_fit(lanes: [[Claim]], cover: Int, largest: Int) {
+  require all_fit(lanes, largest)
+  claim all_fit(masked(lanes, cover), largest)
+
+  prove every k in 0..width { fits(masked(lanes, cover)[k], largest) } by {
+    prove fits(lanes[k], largest)
+    prove total(lanes[k].map(own => own.masked(cover))) <= total(lanes[k])
+  }
+}
+
+// The lanes settle a pile a layer at a time. This says that the first layer has `room` left after
+// the claims that are `done`, and has `passed` on all that the others need of them.
+pub spec fn is_passed_on(
+  layers: [Terms],
+  left: [Int],
+  room: Int,
+  done: [Claim],
+  passed: [Claim],
+) -> Bool {
+  opaque
+
+  require layers.size == left.size, layers.size > 0
+
+  worn_by(layers, left, done) == [room] + worn_by(layers[1..], left[1..], passed)
+    and fits(passed, total(done))
+}
+
+// Whether the layers above the first would treat these two claims alike.
+pub spec fn is_alike(layers: [Terms], a: Claim, b: Claim) -> Bool {
+  a.loss == b.loss
+    and a.covers == b.covers
+    and (layers.size < 2 or a.start(layers[1]) == b.start(layers[1]))
+}
+
+pub proof fn passing_one_on(
+  layers: [Terms],
+  left: [Int],
+  room: Int,
+  done: [Claim],
+  passed: [Claim],
+  own: Claim,
+  rest: Claim,
+  is_kept: Bool,
+) {
+  require layers.size == left.size, layers.size > 0, is_passed_on(layers, left, room, done, passed)
+  require own.loss >= 0,
+    is_alike(layers, rest, own.after(layers[0], room)),
+    is_kept or rest.reached >= rest.loss
+  claim is_passed_on(
+    layers,
+    left,
+    room - own.payment(layers[0], room),
+    done + [own],
+    if is_kept { passed + [rest] } else { passed },
+  )
+
+  others = worn_by(layers[1..], left[1..], passed)
+  one_more(layers, left, done, own)
+  one_more(layers[1..], left[1..], passed, rest)
+  prove ([room] + others)[1..] == others
+  prove worn(layers[1..], others, own.after(layers[0], room)) == worn(layers[1..], others, rest)
+  prove worn_by(layers, left, done + [own])
+    == [room - own.payment(layers[0], room)] + worn(layers[1..], others, rest)
+  if not is_kept { finished_claim_is_unpaid(layers[1..], others, rest) }
+}
+
+proof fn skipping_in_a_lane(layers: [Terms], left: [Int], claims: [Claim]) {
+  require layers.size == left.size, layers.size > 0, left[0] == 0
+  require layers.size == 1 or layers[0].deductible <= layers[1].deductible
+  require every own in claims { own.loss >= 0 }
+  claim is_passed_on(layers, left, 0, claims, claims)
+
+  if claims.last() is some(last) {
+    before = claims[..claims.size - 1]
+    skipping_in_a_lane(layers, left, before)
+    passing_one_on(layers, left, 0, before, before, last, last, true)
+    prove before + [last] == claims
+  }
+}
+
+// The same in every lane.
+pub spec fn are_passed_on(
+  layers: [Terms],
+  left: [Amounts],
+  room: Amounts,
+  done: [[Claim]],
+  passed: [[Claim]],
+) -> Bool {
+  opaque
+  layers.size == left.size
+    and layers.size > 0
+    and done.size == width
+    and passed.size == width
+    and every k in 0..width {
+      is_passed_on(layers, lane(left, k), room[k], done[k], passed[k])
+    }
+}
+
+pub proof fn used_up_layer_passes_all_on(
+  layers: [Terms],
+  left: [Amounts],
+  lanes: [[Claim]],
+  largest: Int,
+) {
+  require layers.size == left.size, layers.size > 0, all_fit(lanes, largest)
+  require layers.size == 1 or layers[0].deductible <= layers[1].deductible
+  require every k in 0..width { left[0][k] == 0 }
+  claim are_passed_on(layers, left, left[0], lanes, lanes)
+
+  prove every k in 0..width { is_passed_on(layers, lane(left, k), 0, lanes[k], lanes[k]) } by {
+    prove fits(lanes[k], largest)
+    skipping_in_a_lane(layers, lane(left, k), lanes[k])
+  }
+}
+
+// Whether the first `count` layers have settled `all` the claims, and left `waiting` for the
+// others.
+pub spec fn is_worn_up_to(
+  layers: [Terms],
+  before: [Amounts],
+  after: [Amounts],
+  count: Int,
+  all: [[Claim]],
+  waiting: [[Claim]],
+) -> Bool {
+  opaque
+  0 <= count <= layers.size
+    and before.size == layers.size
+    and after.size == layers.size
+    and all.size == width
+    and waiting.size == width
+    and every k in 0..width {
+      worn_by(layers, lane(before, k), all[k])
+        == lane(after[..count], k) + worn_by(layers[count..], lane(after[count..], k), waiting[k])
+    }
+}
+
+pub proof fn before_the_first_layer(layers: [Terms], left: [Amounts], all: [[Claim]]) {
+  require left.size == layers.size, all.size == width
+  claim is_worn_up_to(layers, left, left, 0, all, all)
+}
+
+pub proof fn one_more_layer(
+  layers: [Terms],
+  before: [Amounts],
+  middle: [Amounts],
+  after: [Amounts],
+  i: Int,
+  all: [[Claim]],
+  waiting: [[Claim]],
+  passed: [[Claim]],
+  largest: Int,
+) {
+  require 0 <= i < layers.size, middle.size == layers.size, after.size == layers.size
+  require after[..i] == middle[..i], after[i + 1..] == middle[i + 1..]
+  require is_worn_up_to(layers, before, middle, i, all, waiting), all_fit(waiting, largest)
+  require are_passed_on(layers[i..], middle[i..], after[i], waiting, passed)
+  claim is_worn_up_to(layers, before, after, i + 1, all, passed), all_fit(passed, largest)
+
+  prove every k in 0..width {
+    worn_by(layers, lane(before, k), all[k])
+        == lane(after[..i + 1], k) + worn_by(layers[i + 1..], lane(after[i + 1..], k), passed[k])
+      and fits(passed[k], largest)
+  } by {
+    prove is_passed_on(layers[i..], lane(middle[i..], k), after[i][k], waiting[k], passed[k])
+    prove fits(waiting[k], largest)
+    prove layers[i..][1..] == layers[i + 1..]
+    prove lane(middle[i..], k)[1..] == lane(after[i + 1..], k)
+    prove lane(after[..i + 1], k) == lane(middle[..i], k) + [Int(after[i][k])]
+  }
+}
+
+pub proof fn after_the_last_layer(
+  layers: [Terms],
+  before: [Amounts],
+  after: [Amounts],
+  count: Int,
+  all: [[Claim]],
+  waiting: [[Claim]],
+) {
+  require is_worn_up_to(layers, before, after, count, all, waiting)
+  require count == layers.size or every claims in waiting { claims.is_empty() }
+  claim is_worn(layers, before, after, all)
+
+  prove every k in 0..width { lane(after, k) == worn_by(layers, lane(before, k), all[k]) } by {
+    prove worn_by(layers[count..], lane(after[count..], k), waiting[k]) == lane(after[count..], k)
+    prove lane(after, k) == lane(after[..count], k) + lane(after[count..], k)
+  }
+}
+
+pub proof fn a_part_fits(claims: [Claim], i: Int, largest: Int) {
+  require fits(claims, largest), 0 <= i < claims.size
+  claim claims[i].loss >= 0, total(claims[..i + 1]) == total(claims[..i]) + claims[i].loss
+  claim 0 <= total(claims[..i]), total(claims[..i + 1]) <= largest
+}
+
+pub proof fn nothing_is_passed_yet(layers: [Terms], left: [Int]) {
+  require layers.size == left.size, layers.size > 0
+  claim is_passed_on(layers, left, left[0], [], [])
+}
+
+pub proof fn uncapped_part_fits(layer: Terms, claims: [Claim], i: Int, largest: Int) {
+  require fits(claims, largest), 0 <= i < claims.size
+  claim 0 <= claims[i].loss <= largest, uncapped(layer, claims[..i + 1]) <= largest
+  claim uncapped(layer, claims[..i + 1])
+    == uncapped(layer, claims[..i])
+      + min(max(claims[i].loss - layer.deductible, 0), layer.event_limit)
+
+  a_part_fits(claims, i, largest)
+  prove uncapped(layer, claims[..i + 1]) <= total(claims[..i + 1])
+}
