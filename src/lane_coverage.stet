@@ -3,11 +3,15 @@
 // Rows of losses are settled a few hundred at a time. Each tower takes the rows in which it has a
 // loss above its lowest deductible, and each of its layers passes on only the rows that reach the
 // next. Most losses are small, so the rows soon run out.
+part proofs/lane_coverage
+
 import cpu/simd
 import cpu/simd512
 import ./draws { Priced }
-import ./rows { Amount, Amounts, Row, any_lane, width }
+import ./rows { Amount, Amounts, Row, any_lane, has_loss_above, largest, width }
+import ./settlement
 import ./towers { Arrangement, Pile, Terms, Tower }
+import ./wear { Claim, all_fit, applies, by_lane, is_worn, lane, masked, stand_for }
 
 // Losses that a pile hasn't finished with. Each dollar below `reached` has been paid, or is under
 // the deductibles to come.
@@ -19,7 +23,7 @@ pub type Caps = List<Amounts>
 // Rows that wait to be settled, in order, with room to work on them. In each lane their losses have
 // to add up to an amount that fits in a T.
 pub type Backlog<T: Amount> {
-  rows: List<Priced<T>> = [],
+  pub readonly rows: List<Priced<T>> = [],
   queue: List<[T; width]> = [],
   unpaid: List<Unpaid<T>> = [],
 }
@@ -35,6 +39,10 @@ pub fn Backlog.room(edit self, size: Size) -> edit [Priced<T>] {
 
 // Returns the losses whose `bits` include a cover's, and 0 in the other lanes.
 inline fn only<T: Amount>(cover: Size, bits: Row, losses: [T; width]) -> [T; width] {
+  claim every k in 0..width {
+    result[k].dollars() == if has_bit(bits[k], cover % 32) { losses[k].dollars() } else { 0 }
+  }
+
   bit = u32(1) << (cover % 32)
   var kept = [T.at_most(0); width]
   for k in 0..width {
@@ -47,12 +55,19 @@ inline fn only<T: Amount>(cover: Size, bits: Row, losses: [T; width]) -> [T; wid
 // Does the same for either kind of label.
 inline fn covered<T: Amount>(
   layers: Arrangement,
+  labels_are_bits: Bool,
   cover: Size,
   labels: Row,
   losses: [T; width],
 ) -> [T; width] {
+  proved require labels_are_bits == layers.labels_are_bits()
+  claim every k in 0..width {
+    result[k].dollars()
+      == if applies(covers_of(layers, labels[k]), cover) { losses[k].dollars() } else { 0 }
+  }
+
   var bits = copy labels
-  if not layers.labels_are_bits() {
+  if not labels_are_bits {
     by_cause = layers.cover_bits[cover / 32][..]
     for k in 0..width { bits[k] = by_cause[labels[k]] }
   }
@@ -60,20 +75,51 @@ inline fn covered<T: Amount>(
   only(cover, bits, losses)
 }
 
-// Fills the front of `queue` with the rows of `losses_of` that have a loss above `floor`, and
-// returns how many there are.
+// Fills the front of `queue` with the covered losses of the rows that have one above `floor`, and
+// returns how many rows there are.
 inline fn sift<T: Amount>(
-  edit queue: [[T; width]],
+  layers: Arrangement,
+  labels_are_bits: Bool,
+  cover: Size,
+  rows: [Priced<T>],
   floor: T,
-  losses_of: fn(Size) -> [T; width],
+  edit queue: [[T; width]],
 ) -> Size {
+  require queue.size == rows.size
+  proved require labels_are_bits == layers.labels_are_bits()
+  proved require all_fit(priced_claims(layers, rows), largest<T>())
+  claim result <= queue.size
+  claim is_thinned(
+    queued_claims(queue[..result]),
+    masked(priced_claims(layers, rows), cover),
+    floor,
+  )
+
   var count: Size = 0
-  for row in 0..queue.size {
-    losses = losses_of(row)
+  spec var all: [[T; width]] = []
+  for i in 0..queue.size {
+    invariant count <= i,
+      all.size == i,
+      queue[..count] == all.filter(row => has_loss_above(row, floor))
+    invariant every j in 0..i {
+      every k in 0..width {
+        queued_claim(all[j], k) == priced_claim(layers, rows[j], k).masked(cover)
+      }
+    }
+
+    losses = covered(layers, labels_are_bits, cover, rows[i].labels, rows[i].losses)
     queue[count] = losses
     count += Int(any_lane(k => losses[k] > floor))
+    spec all = all + [losses]
   }
 
+  prove every k in 0..width {
+    queued_claims(all)[k] == masked(priced_claims(layers, rows), cover)[k]
+  }
+
+  prove queued_claims(all) == masked(priced_claims(layers, rows), cover)
+  proof wear.masked_claims_fit(priced_claims(layers, rows), cover, largest<T>())
+  proof thinning_a_queue(all, floor)
   count
 }
 
@@ -86,58 +132,199 @@ inline fn claim_alone<T: Amount>(
   edit queue: [[T; width]],
   next: T,
 ) -> Size {
+  spec all = queued_claims(old queue)
+  proved require all_fit(all, largest<T>())
+  claim is_worn([layer], [old left], [left], all)
+  claim result <= queue.size, is_thinned(queued_claims(queue[..result]), all, next)
+
   bottom = T.at_most(layer.deductible)
   top = T.at_most(layer.deductible + layer.event_limit)
 
   // The deductibles are all taken off first. That may wrap, but the claims end up no larger than
   // the losses' total, which fits.
-  var claims = [T.wrapped(-bottom.dollars() * queue.size); width], count: Size = 0
+  deductibles = bottom.dollars() * queue.size
+  var claims = [T.wrapped(-deductibles); width], count: Size = 0
+  spec var ahead = deductibles
   for row in 0..queue.size {
+    invariant count <= row, queue[row..] == (old queue)[row..]
+    invariant queue[..count] == (old queue)[..row].filter(losses => has_loss_above(losses, next))
+    invariant ahead == bottom.dollars() * (queue.size - row), 0 <= ahead <= deductibles
+    invariant every k in 0..width {
+      owed = wear.uncapped(layer, all[k][..row])
+      owed <= largest<T>() and claims[k] == T.wrapped(owed - ahead)
+    }
+
     losses = copy queue[row]
+    prove every k in 0..width {
+      owed = wear.uncapped(layer, all[k][..row + 1])
+      owed <= largest<T>()
+        and owed - wear.uncapped(layer, all[k][..row])
+          == min(max(losses[k], bottom), top).dollars() - bottom.dollars()
+    } by {
+      prove wear.fits(all[k], largest<T>()), all[k][row].loss == losses[k].dollars()
+      wear.uncapped_part_fits(layer, all[k], row, largest<T>())
+    }
+
     for k in 0..width { claims[k] = claims[k].plus(min(max(losses[k], bottom), top)) }
     queue[count] = losses
     count += Int(any_lane(k => losses[k] > next))
+    spec ahead -= bottom.dollars()
   }
 
+  prove every k in 0..width { claims[k].dollars() == wear.uncapped(layer, all[k]) }
   for k in 0..width { left[k] = max(left[k] - claims[k].dollars(), 0) }
+
+  prove every k in 0..width {
+    lane([left], k) == wear.worn_by([layer], lane([old left], k), all[k])
+  } by {
+    prove lane([old left], k) == [Int((old left)[k])], lane([left], k) == [Int(left[k])]
+    wear.lone_layer_pays_a_sum(layer, (old left)[k], all[k])
+  }
+
+  proof thinning_a_queue(old queue, next)
   count
 }
 
-// Claims these losses from one layer of a pile. Moves the rows that have more to pay above `next`
-// to the front, and returns how many there are. Labels only matter if the pile `is_mixed`.
-inline fn claim_next<T: Amount>(
+// Claims a row of losses from a layer that has this much `room`, and moves each one's `reached` up
+// to where the next layer can begin.
+inline fn claim_row<T: Amount>(
+  deductible: T,
+  limit: T,
+  next: T,
+  claimed: [T; width],
+  edit reached: [T; width],
+  edit room: [T; width],
+) {
+  proved require deductible.dollars() >= 0,
+    limit.dollars() >= 0,
+    every k in 0..width { room[k].dollars() >= 0 }
+  claim every k in 0..width {
+    start = max((old reached)[k].dollars(), deductible.dollars())
+    payment =
+      settlement.share(claimed[k].dollars(), start, limit.dollars(), (old room)[k].dollars())
+    room[k].dollars() == (old room)[k].dollars() - payment
+      and reached[k].dollars() == max(start + payment, next.dollars())
+  }
+
+  for k in 0..width {
+    start = max(reached[k], deductible)
+    payment = min(max(claimed[k], start).minus(start), min(limit, room[k]))
+    room[k] = room[k].minus(payment)
+    reached[k] = max(start.plus(payment), next)
+  }
+}
+
+// Claims these losses from the first of the layers that remain of a pile. Moves the rows that have
+// more to pay to the front, and returns how many there are. Labels only matter if it `is_mixed`.
+inline fn claim_first<T: Amount>(
   layers: Arrangement,
   is_mixed: Bool,
-  layer: Terms,
-  edit left: Amounts,
+  terms: [Terms],
+  edit left: [Amounts],
   edit unpaid: [Unpaid<T>],
-  next: T,
 ) -> Size {
+  require terms.size > 0, left.size == terms.size
+  spec all = unpaid_claims(layers, is_mixed, old unpaid)
+  proved require all_fit(all, largest<T>())
+  claim result <= unpaid.size, left[1..] == (old left)[1..]
+  claim wear.are_passed_on(
+    terms,
+    old left,
+    left[0],
+    all,
+    unpaid_claims(layers, is_mixed, unpaid[..result]),
+  )
+
   // A cap that's too large for a T can't be used up by losses whose total fits in one.
+  layer = terms[0]
   deductible = T.at_most(layer.deductible)
   limit = T.at_most(layer.event_limit)
+  next = T.at_most(terms.get(1)?.deductible else Int.max_value())
   var before = [limit; width]
-  for k in 0..width { before[k] = T.at_most(left[k]) }
+  for k in 0..width { before[k] = T.at_most(left[0][k]) }
 
   var room = copy before, count: Size = 0
+  prove every k in 0..width { wear.is_passed_on(terms, lane(left, k), left[0][k], [], []) } by {
+    wear.nothing_is_passed_yet(terms, lane(left, k))
+  }
+
   for i in 0..unpaid.size {
-    losses = copy unpaid[i].losses
-    claimed = if is_mixed { covered(layers, layer.cover, unpaid[i].labels, losses) } else { losses }
-    var reached = copy unpaid[i].reached
-    for k in 0..width {
-      start = max(reached[k], deductible)
-      payment = min(max(claimed[k], start).minus(start), min(limit, room[k]))
-      room[k] = room[k].minus(payment)
-      reached[k] = max(start.plus(payment), next)
+    spec passed = unpaid_claims(layers, is_mixed, unpaid[..count])
+
+    invariant count <= i, unpaid[i..] == (old unpaid)[i..]
+    invariant every k in 0..width {
+      is_partway(terms, lane(left, k), largest<T>(), room[k].dollars(), all[k][..i], passed[k])
     }
+
+    spec row = unpaid[i]
+    spec kept = unpaid[..count]
+    spec old_room = room
+    losses = copy unpaid[i].losses
+    claimed = if is_mixed {
+      covered(layers, layers.labels_are_bits(), layer.cover, unpaid[i].labels, losses)
+    } else {
+      losses
+    }
+
+    var reached = copy unpaid[i].reached
+    claim_row(deductible, limit, next, claimed, edit reached, edit room)
 
     if is_mixed { unpaid[count].labels = unpaid[i].labels }
     unpaid[count].losses = losses
     unpaid[count].reached = reached
-    count += Int(any_lane(k => losses[k] > reached[k]))
+    spec rest = unpaid[count]
+    is_kept = any_lane(k => losses[k] > reached[k])
+    count += Int(is_kept)
+
+    prove unpaid[..count] == if is_kept { kept + [rest] } else { kept }
+    prove every k in 0..width {
+      is_partway(
+        terms,
+        lane(left, k),
+        largest<T>(),
+        room[k].dollars(),
+        all[k][..i + 1],
+        unpaid_claims(layers, is_mixed, unpaid[..count])[k],
+      )
+    } by {
+      so_far = unpaid_claims(layers, is_mixed, kept)[k]
+      more = unpaid_claim(layers, is_mixed, rest, k)
+      prove wear.fits(all[k], largest<T>()), all[k][i] == unpaid_claim(layers, is_mixed, row, k)
+      prove unpaid_claims(layers, is_mixed, unpaid[..count])[k]
+        == if is_kept { so_far + [more] } else { so_far }
+      clamping_is_harmless(
+        terms,
+        lane(left, k),
+        largest<T>(),
+        old_room[k].dollars(),
+        room[k].dollars(),
+        all[k],
+        i,
+        so_far,
+        more,
+        is_kept,
+      )
+    }
   }
 
-  for k in 0..width { left[k] -= before[k].minus(room[k]).dollars() }
+  prove every k in 0..width { all[k][..unpaid.size] == all[k] }
+  spec caps = left[0]
+  edit own = left[0]
+  for k in 0..width { own[k] -= before[k].minus(room[k]).dollars() }
+  prove every k in 0..width {
+    own[k] == caps[k] - (min(caps[k], largest<T>()) - room[k].dollars())
+  }
+
+  prove every k in 0..width {
+    wear.is_passed_on(
+      terms,
+      lane(old left, k),
+      left[0][k],
+      all[k],
+      unpaid_claims(layers, is_mixed, unpaid[..count])[k],
+    )
+  }
+
   count
 }
 
@@ -149,18 +336,63 @@ inline fn claim_in_turn<T: Amount>(
   edit left: [Amounts],
   edit unpaid: [Unpaid<T>],
 ) {
-  var waiting = unpaid.size
-  for i, layer in pile.layers {
-    if waiting == 0 { return }
-    if not any_lane(k => left[i][k] > 0) { continue }
+  require left.size == pile.layers.size
+  spec all = unpaid_claims(layers, is_mixed, old unpaid)
+  proved require all_fit(all, largest<T>())
+  claim is_worn(pile.layers, old left, left, all)
 
-    next = T.at_most(pile.layers.get(i + 1)?.deductible else Int.max_value())
-    waiting = claim_next(layers, is_mixed, layer, edit left[i], edit unpaid[..waiting], next)
+  var waiting = unpaid.size, i: Size = 0
+  proof wear.before_the_first_layer(pile.layers, left, all)
+  while waiting > 0 and i < left.size {
+    invariant i <= left.size, waiting <= unpaid.size
+    invariant all_fit(unpaid_claims(layers, is_mixed, unpaid[..waiting]), largest<T>())
+    invariant wear.is_worn_up_to(
+      pile.layers,
+      old left,
+      left,
+      i,
+      all,
+      unpaid_claims(layers, is_mixed, unpaid[..waiting]),
+    )
+
+    spec middle = left
+    spec claims = unpaid_claims(layers, is_mixed, unpaid[..waiting])
+    if any_lane(k => left[i][k] > 0) {
+      waiting =
+        claim_first(layers, is_mixed, pile.layers[i..], edit left[i..], edit unpaid[..waiting])
+    } else {
+      proof wear.used_up_layer_passes_all_on(pile.layers[i..], left[i..], claims, largest<T>())
+    }
+
+    proof wear.one_more_layer(
+      pile.layers,
+      old left,
+      middle,
+      left,
+      i,
+      all,
+      claims,
+      unpaid_claims(layers, is_mixed, unpaid[..waiting]),
+      largest<T>(),
+    )
+    i += 1
   }
+
+  proof wear.after_the_last_layer(
+    pile.layers,
+    old left,
+    left,
+    i,
+    all,
+    unpaid_claims(layers, is_mixed, unpaid[..waiting]),
+  )
 }
 
 // Returns the first pile from this one on that isn't used up in every lane.
 inline fn next_pile(left: [Caps], from: Size) -> Size {
+  require from <= left.size
+  claim from <= result <= left.size, every i in from..result { wear.is_used_up(left[i]) }
+
   for i in from..left.size {
     for cap in left[i] {
       if any_lane(k => cap[k] > 0) { return i }
@@ -188,12 +420,28 @@ inline fn claim_pile<T: Amount>(
   next: T,
   edit room: List<Unpaid<T>>,
 ) -> Size {
-  if pile.layers is [layer] { return claim_alone(layer, edit left[0], edit queue, next) }
+  require left.size == pile.layers.size
+  spec all = queued_claims(old queue)
+  proved require all_fit(all, largest<T>())
+  claim is_worn(pile.layers, old left, left, all)
+  claim result <= queue.size, is_thinned(queued_claims(queue[..result]), all, next)
+
+  if pile.layers is [layer] {
+    count = claim_alone(layer, edit left[0], edit queue, next)
+    prove pile.layers == [layer], old left == [(old left)[0]], left == [left[0]]
+    return count
+  }
 
   make_room(edit room, queue.size)
   edit unpaid = room[..queue.size]
   var count: Size = 0
   for row in 0..queue.size {
+    invariant count <= row, queue[row..] == (old queue)[row..]
+    invariant queue[..count] == (old queue)[..row].filter(losses => has_loss_above(losses, next))
+    invariant every i in 0..row {
+      unpaid[i].losses == (old queue)[i] and unpaid[i].reached == [T.at_most(0); width]
+    }
+
     losses = copy queue[row]
     unpaid[row].losses = losses
     unpaid[row].reached = [T.at_most(0); width]
@@ -201,8 +449,33 @@ inline fn claim_pile<T: Amount>(
     count += Int(any_lane(k => losses[k] > next))
   }
 
+  proof thinning_a_queue(old queue, next)
+  prove every k in 0..width { unpaid_claims(layers, false, unpaid)[k] == all[k] }
+  prove unpaid_claims(layers, false, unpaid) == all
   claim_in_turn(layers, false, pile, edit left, edit unpaid)
   count
+}
+
+// Whether each of the first `count` piles has been worn down by these claims, and no other changed.
+pub spec fn are_worn(
+  piles: [Pile],
+  before: [Caps],
+  after: [Caps],
+  claims: [[Claim]],
+  count: Int,
+) -> Bool {
+  before.size == piles.size and after.size == piles.size and every i in 0..piles.size {
+    if i < count {
+      is_worn(piles[i].layers, before[i], after[i], claims)
+    } else {
+      after[i] == before[i]
+    }
+  }
+}
+
+// Whether there's a cap for each layer of each pile.
+pub spec fn has_caps(piles: [Pile], left: [Caps]) -> Bool {
+  left.size == piles.size and every i in 0..piles.size { left[i].size == piles[i].layers.size }
 }
 
 simd fn settle_tower<T: Amount>(
@@ -215,33 +488,66 @@ simd fn settle_tower<T: Amount>(
   edit room: List<Unpaid<T>>,
 ) {
   require left.size == tower.piles.size, queue.size == rows.size
+  spec claims = priced_claims(layers, rows)
+  proved require tower.cover == cover, has_caps(tower.piles, left), all_fit(claims, largest<T>())
+  claim are_worn(tower.piles, old left, left, claims, left.size)
 
   simd.enable_gathers()
   simd512.enable()
 
   var current = next_pile(left, 0), count: Size = 0
+  proof skipping_piles(tower.piles, left, left, claims, 0, current)
   if current == left.size { return }
 
   floor = floor_of<T>(tower, current)
+
+  // Each kind of label gets its own copy of the loop.
   if layers.labels_are_bits() {
-    count = sift(edit queue, floor, row => only(cover, rows[row].labels, rows[row].losses))
+    count = sift(layers, true, cover, rows, floor, edit queue)
   } else {
-    count =
-      sift(edit queue, floor, row => covered(layers, cover, rows[row].labels, rows[row].losses))
+    count = sift(layers, false, cover, rows, floor, edit queue)
   }
 
+  spec all = masked(claims, cover)
+  proof skipping_piles(tower.piles, left, left, all, 0, current)
   while count > 0 and current < left.size {
+    invariant count <= queue.size,
+      current <= left.size,
+      are_worn(tower.piles, old left, left, all, current)
+    invariant is_thinned(queued_claims(queue[..count]), all, floor_of<T>(tower, current))
+
+    pile = tower.piles[current]
     following = next_pile(left, current + 1)
     next = floor_of<T>(tower, following)
-    count = claim_pile(
-      layers,
-      tower.piles[current],
-      edit left[current],
-      edit queue[..count],
-      next,
-      edit room,
-    )
+    spec waiting = queued_claims(queue[..count])
+    spec low = floor_of<T>(tower, current).dollars()
+    count = claim_pile(layers, pile, edit left[current], edit queue[..count], next, edit room)
+
+    proof {
+      wear.thinning_is_harmless(pile.layers, (old left)[current], left[current], waiting, all, low)
+      prove low <= next.dollars()
+      wear.thinning_again(queued_claims(queue[..count]), waiting, all, low, next.dollars())
+      skipping_piles(tower.piles, old left, left, all, current + 1, following)
+    }
+
     current = following
+  }
+
+  proof if current < left.size {
+    running_out(
+      tower,
+      old left,
+      left,
+      queued_claims(queue[..count]),
+      all,
+      current,
+      floor_of<T>(tower, current).dollars(),
+    )
+  }
+
+  prove every i, pile in tower.piles { is_worn(pile.layers, (old left)[i], left[i], claims) } by {
+    prove pile.cover() == cover
+    wear.masking_is_harmless(pile.layers, (old left)[i], left[i], claims, cover)
   }
 }
 
@@ -252,6 +558,11 @@ simd fn settle_mixed<T: Amount>(
   edit left: [Amounts],
   edit room: List<Unpaid<T>>,
 ) {
+  require left.size == pile.layers.size
+  spec claims = priced_claims(layers, rows)
+  proved require all_fit(claims, largest<T>())
+  claim is_worn(pile.layers, old left, left, claims)
+
   simd.enable_gathers()
   simd512.enable()
 
@@ -259,21 +570,34 @@ simd fn settle_mixed<T: Amount>(
   edit unpaid = room[..rows.size]
   floor = T.at_most(pile.deductible())
   var count: Size = 0
-  for row in rows {
-    unpaid[count] = Unpaid {
-      labels: row.labels,
-      losses: row.losses,
-      reached: [T.at_most(0); width],
-    }
+  for i, row in rows {
+    invariant count <= i
+    invariant unpaid[..count]
+      == rows[..i].filter(own => has_loss_above(own.losses, floor)).map(own => fresh(own))
 
+    unpaid[count] = fresh(row)
     count += Int(any_lane(k => row.losses[k] > floor))
   }
 
+  spec kept = priced_claims(layers, rows.filter(row => has_loss_above(row.losses, floor)))
+  proof thinning_priced_rows(layers, rows, floor)
+  prove every k in 0..width { unpaid_claims(layers, true, unpaid[..count])[k] == kept[k] }
+  prove unpaid_claims(layers, true, unpaid[..count]) == kept
   claim_in_turn(layers, true, pile, edit left, edit unpaid[..count])
+  proof wear.thinning_is_harmless(pile.layers, old left, left, kept, claims, floor.dollars())
+}
+
+inline fn fresh<T: Amount>(row: Priced<T>) -> Unpaid<T> {
+  Unpaid { labels: row.labels, losses: row.losses, reached: [T.at_most(0); width] }
 }
 
 // Settles the first `size` rows in one tower.
 fn Backlog.settle_in(edit self, layers: Arrangement, tower: Tower, size: Size, edit left: [Caps]) {
+  require size <= @rows.size
+  spec claims = priced_claims(layers, (old @rows)[..size])
+  proved require has_caps(tower.piles, left), all_fit(claims, largest<T>())
+  claim @rows == old @rows, are_worn(tower.piles, old left, left, claims, left.size)
+
   if tower.cover is some(cover) {
     @queue.grow_to(size, [T.at_most(0); width])
     settle_tower(layers, tower, cover, @rows[..size], edit left, edit @queue[..size], edit @unpaid)
@@ -281,17 +605,25 @@ fn Backlog.settle_in(edit self, layers: Arrangement, tower: Tower, size: Size, e
   }
 
   for i, pile in tower.piles {
+    invariant are_worn(tower.piles, old left, left, claims, i)
+
     settle_mixed(layers, pile, @rows[..size], edit left[i], edit @unpaid)
   }
 }
 
 // Moves the rows that have a loss above `floor` to the front, and returns how many there are.
 simd fn keep_above<T: Amount>(edit rows: [Priced<T>], floor: T) -> Size {
+  claim result <= rows.size,
+    rows[..result] == (old rows).filter(row => has_loss_above(row.losses, floor))
+
   simd512.enable()
 
   var count: Size = 0
-  for row in 0..rows.size {
-    priced = copy rows[row]
+  for i in 0..rows.size {
+    invariant count <= i, rows[i..] == (old rows)[i..]
+    invariant rows[..count] == (old rows)[..i].filter(row => has_loss_above(row.losses, floor))
+
+    priced = copy rows[i]
     rows[count] = priced
     count += Int(any_lane(k => priced.losses[k] > floor))
   }
@@ -303,16 +635,86 @@ simd fn keep_above<T: Amount>(edit rows: [Priced<T>], floor: T) -> Size {
 // it.
 const towers_worth_thinning_for = 3
 
+pub spec fn has_all_caps(layers: Arrangement, left: [List<Caps>]) -> Bool {
+  left.size == layers.towers.size
+    and every t, tower in layers.towers { has_caps(tower.piles, left[t]) }
+}
+
+// Whether every pile has been worn down by these claims.
+pub spec fn is_settled(
+  layers: Arrangement,
+  before: [List<Caps>],
+  after: [List<Caps>],
+  claims: [[Claim]],
+) -> Bool {
+  before.size == layers.towers.size
+    and after.size == layers.towers.size
+    and every t, tower in layers.towers {
+      are_worn(tower.piles, before[t], after[t], claims, tower.piles.size)
+    }
+}
+
 // Settles the first `size` rows. `left` has the caps of each pile of each tower.
 pub fn Backlog.settle(edit self, layers: Arrangement, size: Size, edit left: [List<Caps>]) {
+  require size <= @rows.size
+  spec claims = priced_claims(layers, (old @rows)[..size])
+  proved require has_all_caps(layers, left), all_fit(claims, largest<T>())
+  claim is_settled(layers, old left, left, claims)
+
   var count = size, floor = layers.towers.first()?.deductible() else return
-  for i, tower in layers.towers {
-    if tower.deductible() > 2 * floor and layers.towers.size - i >= towers_worth_thinning_for {
-      floor = tower.deductible()
-      count = keep_above(edit @rows[..count], T.at_most(floor))
+  spec var low = T.at_most(floor).dollars()
+  prove stand_for(claims, claims, low)
+  for t, tower in layers.towers {
+    invariant count <= @rows.size, 0 <= floor, low == T.at_most(floor).dollars()
+    invariant every later in t..left.size {
+      floor <= layers.towers[later].deductible() and left[later] == (old left)[later]
     }
 
-    if count == 0 { return }
-    @settle_in(layers, tower, count, edit left[i])
+    invariant stand_for(priced_claims(layers, @rows[..count]), claims, low)
+    invariant all_fit(priced_claims(layers, @rows[..count]), largest<T>())
+    invariant every done in 0..t {
+      are_worn(
+        layers.towers[done].piles,
+        (old left)[done],
+        left[done],
+        claims,
+        layers.towers[done].piles.size,
+      )
+    }
+
+    if tower.deductible() > 2 * floor and layers.towers.size - t >= towers_worth_thinning_for {
+      floor = tower.deductible()
+      spec rows = @rows[..count]
+      count = keep_above(edit @rows[..count], T.at_most(floor))
+      proof thinning_priced_rows(layers, rows, T.at_most(floor))
+      proof wear.thinning_again(
+        priced_claims(layers, @rows[..count]),
+        priced_claims(layers, rows),
+        claims,
+        low,
+        T.at_most(floor).dollars(),
+      )
+      spec low = T.at_most(floor).dollars()
+    }
+
+    spec kept = priced_claims(layers, @rows[..count])
+    if count == 0 {
+      prove every later in t..left.size {
+        are_worn(
+          layers.towers[later].piles,
+          (old left)[later],
+          left[later],
+          claims,
+          layers.towers[later].piles.size,
+        )
+      } by {
+        running_out(layers.towers[later], left[later], left[later], kept, claims, 0, low)
+      }
+
+      return
+    }
+
+    @settle_in(layers, tower, count, edit left[t])
+    proof thinning_for_a_tower(tower, (old left)[t], left[t], kept, claims, low)
   }
 }

@@ -40,7 +40,16 @@ pub Int is Amount {
   fn minus(self, other: Int) -> Int { self -% other }
 }
 
+// The most that a T can hold.
+pub spec fn largest<T: Amount>() -> Int { T.at_most(Int.max_value()).dollars() }
+
+pub spec fn has_loss_above<T: Amount>(losses: [T; width], floor: T) -> Bool {
+  any k in 0..width { losses[k] > floor }
+}
+
 pub inline fn any_lane(holds: fn(Lane) -> Bool) -> Bool {
+  claim result == any k in 0..width { holds(k) }
+
   var lanes: u32 = 0
   for k in 0..width {
     lanes |= if holds(k) { u32(1) << k } else { 0 }

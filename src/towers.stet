@@ -23,7 +23,7 @@ pub data Pile { layers: List<Terms> }
 pub fn Pile.deductible(self) -> Dollars { @layers[0].deductible }
 
 // Returns the cover that all its layers have, or none if it's *mixed*.
-fn Pile.cover(self) -> Size? {
+pub fn Pile.cover(self) -> Size? {
   cover = @layers[0].cover
   if @layers.all(layer => layer.cover == cover) { cover } else { none }
 }
