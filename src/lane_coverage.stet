@@ -63,7 +63,7 @@ inline fn covered<T: Amount>(
   proved require labels_are_bits == layers.labels_are_bits()
   claim every k in 0..width {
     result[k].dollars()
-      == if applies(covers_of(layers, labels[k]), cover) { losses[k].dollars() } else { 0 }
+      == if applies(layers.covers_of(labels[k]), cover) { losses[k].dollars() } else { 0 }
   }
 
   var bits = copy labels

@@ -9,6 +9,7 @@ import ./generators { Generators }
 import ./lane_coverage { Backlog, Caps }
 import ./plain { LayerUse, Outcome }
 import ./rows { Row, any_lane, narrow_limit, width }
+import ./soundness
 import ./towers { Arrangement, Seat }
 
 // Events are drawn and then settled this many at a time in each lane.
@@ -29,6 +30,10 @@ pub fn Lanes.new(source: Source, programs: [Program]) -> Lanes {
   require source.suits(programs)
 
   layers = towers.arrange(programs, source.curves.size)
+  if not soundness.check(layers, programs, source.curves.size) {
+    panic("the layers were arranged wrongly")
+  }
+
   Lanes {
     source,
     programs,

@@ -130,6 +130,17 @@ pub fn arrange(programs: [Program], cause_count: Size) -> Arrangement {
 // covers if they fit in one word, and otherwise just the cause.
 pub fn Arrangement.labels_are_bits(self) -> Bool { @cover_bits.size == 1 }
 
+// The words of cover bits for a cause, and those that a label stands for.
+pub spec fn Arrangement.covers_for(self, cause: Int) -> [u32] {
+  @cover_bits.map(bits => bits.get(cause) else 0)
+}
+
+pub spec fn Arrangement.covers_of(self, label: u32) -> [u32] {
+  if @cover_bits.size == 1 { [label] } else { @covers_for(label) }
+}
+
 pub fn Arrangement.label(self, cause: Cause) -> u32 {
+  claim @covers_of(result) == @covers_for(cause)
+
   if @labels_are_bits() { @cover_bits[0][cause] } else { u32(cause) }
 }

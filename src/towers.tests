@@ -1,4 +1,5 @@
 import ./coverage { Coverage, Layer }
+import ./soundness
 
 fn layer(deductible: Dollars, event_limit: Dollars, take excluded: List<Cause> = []) -> Layer {
   Layer { name: "layer", deductible, event_limit, yearly_cap: 1000, excluded }
@@ -64,6 +65,7 @@ test "a pile pays the same by itself as in its program" (
 
   together = payments(layers, losses)
   arranged = arrange([Program { name: "program", layers }], 2)
+  expect soundness.check(arranged, [Program { name: "program", layers }], 2)
   found = arranged.towers.flat_map(tower => tower.piles)
   expect found.flat_map(pile => pile.numbers()).sorted() == List.filled_by(layers.size, i => i)
   for pile in found {

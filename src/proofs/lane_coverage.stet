@@ -2,17 +2,9 @@
 part of lane_coverage
 
 // What proofs see in each kind of row.
-pub spec fn covers_of(layers: Arrangement, label: u32) -> [u32] {
-  if layers.cover_bits.size == 1 {
-    [label]
-  } else {
-    layers.cover_bits.map(bits => bits.get(label) else 0)
-  }
-}
-
 pub spec fn priced_claim<T: Amount>(layers: Arrangement, row: Priced<T>, k: Int) -> Claim {
   if not (0 <= k < width) { return Claim { loss: 0 } }
-  Claim { covers: covers_of(layers, row.labels[k]), loss: row.losses[k].dollars() }
+  Claim { covers: layers.covers_of(row.labels[k]), loss: row.losses[k].dollars() }
 }
 
 spec fn queued_claim<T: Amount>(row: [T; width], k: Int) -> Claim {
@@ -26,7 +18,7 @@ spec fn unpaid_claim<T: Amount>(
   k: Int,
 ) -> Claim {
   if not (0 <= k < width) { return Claim { loss: 0 } }
-  covers = if is_mixed { covers_of(layers, row.labels[k]) } else { [] }
+  covers = if is_mixed { layers.covers_of(row.labels[k]) } else { [] }
   Claim { covers, loss: row.losses[k].dollars(), reached: row.reached[k].dollars() }
 }
 

@@ -1,0 +1,183 @@
+// The lemmas that the proofs in src/soundness.stet use.
+part of soundness
+
+proof fn checked_pile_is_sound(
+  arranged: Arrangement,
+  seats: [Seat],
+  layers: [Layer],
+  cause_count: Size,
+  number: Int,
+) {
+  require seats.size == layers.size, 0 <= number < seats.size, settlement.is_in_order(layers)
+  require every n in 0..seats.size { is_at_seat(arranged, seats, layers, cause_count, n) }
+  require every cause in 0..cause_count { are_linked(seats, layers, cause, layers.size) }
+  claim is_sound_pile(arranged, pile_at(arranged, seats[number]), layers, cause_count)
+
+  seat = seats[number]
+  pile = pile_at(arranged, seat)
+  prove every position, own in pile {
+    own.number < seats.size and seats[own.number] == Seat { ..seat, position }
+  }
+
+  prove every own in pile { is_copy(arranged, own, layers, cause_count) } by {
+    prove is_at_seat(arranged, seats, layers, cause_count, own.number)
+  }
+
+  prove every j in 1..pile.size { pile[j - 1].number < pile[j].number }
+  numbers_rise(pile)
+  prove every own in pile {
+    every cause in 0..cause_count {
+      if overlaps(layers, cause, own.number) {
+        has_layer(pile, last_covering(layers, cause, own.number))
+      }
+    }
+  } by {
+    below = last_covering(layers, cause, own.number)
+    prove are_linked(seats, layers, cause, layers.size)
+    prove below >= 0, seats[below].tower == seat.tower, seats[below].pile == seat.pile
+    prove is_at_seat(arranged, seats, layers, cause_count, below)
+    prove pile[seats[below].position].number == below
+  }
+}
+
+proof fn numbers_rise(pile: [Terms]) {
+  require every j in 1..pile.size { pile[j - 1].number < pile[j].number }
+  claim every j in 0..pile.size {
+    every i in 0..j { pile[i].number < pile[j].number }
+  }
+}
+
+// What's passed on to the layer at position `j` of a pile.
+spec fn claim_at(pile: [Terms], rooms: [Int], first: Claim, j: Int) -> Claim {
+  require 0 <= j <= pile.size, rooms.size == pile.size
+  claim result.covers == first.covers, result.loss == first.loss
+
+  if j == 0 {
+    first
+  } else {
+    claim_at(pile, rooms, first, j - 1).after(pile[j - 1], rooms[j - 1])
+  }
+}
+
+proof fn worn_from(pile: [Terms], rooms: [Int], first: Claim, j: Int) {
+  require 0 <= j <= pile.size, rooms.size == pile.size
+  claim wear.worn(pile, rooms, first)[j..]
+    == wear.worn(pile[j..], rooms[j..], claim_at(pile, rooms, first, j))
+
+  if j > 0 {
+    worn_from(pile, rooms, first, j - 1)
+    prove pile[j - 1..][1..] == pile[j..], rooms[j - 1..][1..] == rooms[j..]
+    prove wear.worn(pile, rooms, first)[j - 1..][1..] == wear.worn(pile, rooms, first)[j..]
+  }
+}
+
+proof fn worn_at(pile: [Terms], rooms: [Int], first: Claim, j: Int) {
+  require 0 <= j < pile.size, rooms.size == pile.size
+  claim wear.worn(pile, rooms, first)[j]
+    == rooms[j] - claim_at(pile, rooms, first, j).payment(pile[j], rooms[j])
+
+  worn_from(pile, rooms, first, j)
+  prove wear.worn(pile, rooms, first)[j] == wear.worn(pile, rooms, first)[j..][0]
+}
+
+// What a sound pile says of one cause.
+spec fn follows(pile: [Terms], layers: [Layer], cause: Cause, covers: [u32]) -> Bool {
+  settlement.is_in_order(layers)
+    and (every j in 0..pile.size {
+      every i in 0..j { pile[i].number < pile[j].number }
+    })
+    and every own in pile {
+      own.number < layers.size
+        and own.deductible == layers[own.number].deductible
+        and own.event_limit == layers[own.number].event_limit
+        and applies(covers, own.cover) == not layers[own.number].excluded.has(cause)
+        and (not overlaps(layers, cause, own.number)
+          or has_layer(pile, last_covering(layers, cause, own.number)))
+    }
+}
+
+proof fn reached_is_within_top(layers: [Layer], left: [Int], event: Event, count: Int) {
+  require settlement.is_state(layers, left), 0 <= count <= layers.size
+  claim settlement.reached(layers, left, event, count) <= top(layers, event.cause, count)
+}
+
+// Whether a pile that has reached this far is in step with its program, just before layer `number`.
+// It's never ahead, and it's only behind if another pile's layer was the last to cover the cause.
+spec fn is_in_step(
+  pile: [Terms],
+  layers: [Layer],
+  left: [Int],
+  event: Event,
+  number: Int,
+  reached: Int,
+) -> Bool {
+  require 0 <= number < layers.size, left.size == layers.size
+
+  whole = settlement.reached(layers, left, event, number)
+  reached <= max(whole, layers[number].deductible)
+    and (reached >= min(whole, event.loss)
+      or not has_layer(pile, last_covering(layers, event.cause, number)))
+}
+
+proof fn same_payment(
+  pile: [Terms],
+  layers: [Layer],
+  left: [Int],
+  event: Event,
+  first: Claim,
+  j: Int,
+) {
+  require follows(pile, layers, event.cause, first.covers), settlement.is_state(layers, left)
+  require 0 <= j < pile.size, first.loss == event.loss
+
+  spec number = pile[j].number
+  spec own = claim_at(pile, picked(pile, left), first, j)
+
+  require is_in_step(pile, layers, left, event, number, own.reached)
+
+  claim own.payment(pile[j], left[number]) == settlement.payment(layers, left, event, number)
+  claim if not layers[number].excluded.has(event.cause) {
+    own.start(pile[j]) == min(settlement.start(layers, left, event, number), event.loss)
+  }
+
+  reached_is_within_top(layers, left, event, number)
+}
+
+// `j` of the pile's layers come before layer `number`.
+proof fn keeps_pace(
+  pile: [Terms],
+  layers: [Layer],
+  left: [Int],
+  event: Event,
+  first: Claim,
+  number: Int,
+  j: Int,
+) {
+  require follows(pile, layers, event.cause, first.covers), settlement.is_state(layers, left)
+  require first.loss == event.loss,
+    first.reached == 0,
+    0 <= number < layers.size,
+    0 <= j <= pile.size
+  require j == 0 or pile[j - 1].number < number, j == pile.size or number <= pile[j].number
+  decreases number
+  claim is_in_step(
+    pile,
+    layers,
+    left,
+    event,
+    number,
+    claim_at(pile, picked(pile, left), first, j).reached,
+  )
+
+  if number > 0 {
+    prove layers[number - 1].deductible <= layers[number].deductible
+    if j > 0 and pile[j - 1].number == number - 1 {
+      keeps_pace(pile, layers, left, event, first, number - 1, j - 1)
+      same_payment(pile, layers, left, event, first, j - 1)
+      prove picked(pile, left)[j - 1] == left[number - 1]
+    } else {
+      keeps_pace(pile, layers, left, event, first, number - 1, j)
+      prove not has_layer(pile, number - 1)
+    }
+  }
+}
