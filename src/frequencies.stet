@@ -12,6 +12,11 @@ pub type EventCount = Int where 0 <= it < 1 << 20
 
 // `at_most[i]` is the chance that a year has no more than `fewest + i` events.
 pub type Counts { pub readonly fewest: EventCount, pub readonly at_most: List<F64> }
+  where fewest + at_most.size < 1 << 20, every i in 1..at_most.size { at_most[i - 1] <= at_most[i] }
+
+pub spec fn Counts.count_for(self, draw: F64) -> EventCount {
+  @fewest + @at_most.count(chance => chance <= draw)
+}
 
 pub fn Counts.new(mean: Rate) -> Counts {
   // The chance of a count outside this range is too small for a 53-bit draw to land on.
@@ -31,6 +36,12 @@ pub fn Counts.new(mean: Rate) -> Counts {
 
 // Returns the number of events for a draw that's at least 0 and below 1.
 pub fn Counts.count(self, draw: F64) -> EventCount {
+  claim result == @count_for(draw)
+
+  prove every j in 0..@at_most.size {
+    every i in 0..j { @at_most[i] <= @at_most[j] }
+  }
+
   @fewest + @at_most.partition_point(chance => chance <= draw)
 }
 
@@ -89,6 +100,9 @@ pub fn Causes.new(rates: [Rate]) -> Causes {
 
 // Returns the cause for 64 random bits.
 pub fn Causes.cause(self, random_bits: u64) -> Cause {
+  claim never panics
+  claim result < @count
+
   ticket = Int(random_bits >> (64 - ticket_bits))
   own = ticket % @columns.size
   if ticket / @columns.size < @columns[own].height { own } else { @columns[own].other }

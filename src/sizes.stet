@@ -67,17 +67,43 @@ pub fn Curve.new(severity: Severity) -> Curve {
   Curve { knots }
 }
 
-// Returns the loss for 64 random bits. Smaller numbers give larger losses.
-pub fn Curve.size(self, random_bits: u64) -> Dollars {
+// A place on a curve, which is a fraction of the way from one knot to the next.
+pub data Point { knot: Knot, fraction: Fraction }
+
+type Knot = Int where 0 <= it < knot_count - 1
+type Fraction = Int where 0 <= it < 1 << fraction_bits
+
+pub fn Point.of(random_bits: u64) -> Point {
+  claim never panics
+
   chance = (random_bits >> (64 - chance_bits)) | 1
   doubling = chance.bit_width() - 1
 
   // The bits below the leading one choose a knot, and then how far it is to the next.
   mantissa = (chance << (chance_bits - doubling)) - (1 << chance_bits)
   position = Int(mantissa >> (chance_bits - knot_bits - fraction_bits))
-  knot = (doubling << knot_bits) + (position >> fraction_bits)
-  fraction = position % (1 << fraction_bits)
+  Point {
+    knot: (doubling << knot_bits) + (position >> fraction_bits),
+    fraction: position % (1 << fraction_bits),
+  }
+}
 
+pub spec fn between(above: Int, below: Int, fraction: Fraction) -> Int {
+  claim min(above, below) <= result <= max(above, below)
+
+  above - ((above - below) * fraction + (1 << (fraction_bits - 1))).floor_div(1 << fraction_bits)
+}
+
+pub spec fn Curve.at(self, point: Point) -> Dollars {
+  opaque
+  between(@knots[point.knot], @knots[point.knot + 1], point.fraction)
+}
+
+// Returns the loss for 64 random bits. Smaller numbers give larger losses.
+pub fn Curve.size(self, random_bits: u64) -> Dollars {
+  claim result == @at(Point.of(random_bits))
+
+  Point { knot, fraction } = Point.of(random_bits)
   drop = (@knots[knot] - @knots[knot + 1]) * fraction
   @knots[knot] - ((drop + (1 << (fraction_bits - 1))) >> fraction_bits)
 }
