@@ -5,7 +5,8 @@ import ./samples { bank }
 import ./sizes { Severity }
 
 fn tables_of(source: Source) -> Tables {
-  Tables.of(source, cause => u32(cause)) else panic("there are few kinds")
+  Tables.of(source, List.filled_by(source.curves.size, cause => u32(cause)))
+    else panic("there are few kinds")
 }
 
 // A run would take far too long to reach the rarest draws, so these are handed to the lanes.
@@ -48,24 +49,25 @@ test "a lane's cause is the plain one, on both sides of each column's edge" {
 }
 
 // Draws a block of eight rows, in which each lane has `count` events that all cost the same.
-fn equal_losses(loss: Dollars, count: u32) -> Block<u32>? {
+// Returns its totals, and how many rows it kept.
+fn equal_losses(loss: Dollars, count: u32) -> (Row, Size)? {
   severity = Severity { shape: :pareto, median: loss, one_in_100: loss, largest: loss }
   kinds: List<Kind> = [Kind { name: "kind", per_year: 1.0, severity }]
   (a, b, c, d) = random.new(1).stand_in()
   start = Generators { a: [a; width], b: [b; width], c: [c; width], d: [d; width] }
   var generators = copy start, rows = [Priced { labels: [0; width], losses: [u32(0); width] }; 8]
-  tables = tables_of(Source(Model { kinds, programs: [] }, 1))
+  source = Source(Model { kinds, programs: [] }, 1)
+  tables = tables_of(source)
   block = tables.narrow_block(edit generators, [count; width], 0, edit rows)
 
   // A block that has to be wide is drawn again, from the same place.
   expect (block is none) == (generators == start)
-  block
+  block.map(found => (found.totals, found.kept))
 }
 
 test "a block is narrow only while its total is below 2^31, even if that wraps back to 0" {
-  expect equal_losses(narrow_limit - 1, 1)
-    == Block { totals: [u32(narrow_limit - 1); width], kept: 1 }
-  expect equal_losses((1 << 28) - 1, 8) == Block { totals: [u32(narrow_limit - 8); width], kept: 8 }
+  expect equal_losses(narrow_limit - 1, 1) == ([u32(narrow_limit - 1); width], 1)
+  expect equal_losses((1 << 28) - 1, 8) == ([u32(narrow_limit - 8); width], 8)
   expect equal_losses(narrow_limit, each(1, 2, 8)) is none
   expect equal_losses(each(1 << 28, 1 << 29, 1 << 32), 8) is none
 }

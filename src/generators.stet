@@ -17,6 +17,11 @@ pub spec fn Generators.state(self, k: Int) -> State {
   (@a[k], @b[k], @c[k], @d[k])
 }
 
+// Whether each lane has drawn this many events since `start`.
+pub spec fn Generators.is_after(self, start: Generators, count: Int) -> Bool {
+  every k in 0..width { @state(k) == events.after_events(start.state(k), count) }
+}
+
 pub inline fn Generators.next(edit self) -> Bits {
   claim every k in 0..width {
     result[k] == output((old self).state(k)) and @state(k) == advanced((old self).state(k))

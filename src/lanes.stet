@@ -37,7 +37,7 @@ pub fn Lanes.new(source: Source, programs: [Program]) -> Lanes {
   Lanes {
     source,
     programs,
-    tables: Tables.of(source, cause => layers.label(cause)),
+    tables: Tables.of(source, List.filled_by(source.curves.size, cause => layers.label(cause))),
     floor: layers.towers.first()?.deductible() else max_dollars,
     layers,
   }
@@ -87,7 +87,7 @@ simd fn Lanes.run_years(
       narrow.settle(@layers, block.kept, edit left)
       for k in 0..width { totals[k] += block.totals[k] }
     } else {
-      block = tables.wide_block(@source.curves, edit lanes, live, @floor, edit wide.room(size))
+      block = tables.wide_block(edit lanes, live, @floor, edit wide.room(size))
       wide.settle(@layers, block.kept, edit left)
       for k in 0..width { totals[k] += block.totals[k] }
       scratch.was_large = any_lane(k => block.totals[k] >= narrow_limit)

@@ -70,8 +70,8 @@ pub fn Curve.new(severity: Severity) -> Curve {
 // A place on a curve, which is a fraction of the way from one knot to the next.
 pub data Point { knot: Knot, fraction: Fraction }
 
-type Knot = Int where 0 <= it < knot_count - 1
-type Fraction = Int where 0 <= it < 1 << fraction_bits
+pub type Knot = Int where 0 <= it < knot_count - 1
+pub type Fraction = Int where 0 <= it < 1 << fraction_bits
 
 pub fn Point.of(random_bits: u64) -> Point {
   claim never panics
