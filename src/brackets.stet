@@ -8,7 +8,7 @@ import masks
 import cpu/simd512
 import sorted/numbers
 import ./events { Year }
-import ./rows { width }
+import ./rows { lanes_in, width }
 
 // A bracket that reaches this many standard deviations each way misses about one run in 50 million.
 pub const usual_reach = 6
@@ -66,24 +66,6 @@ fn Window.place(edit self, amount: Int) {
   claim @has_added(old self, [amount])
 
   if @count(amount, 1) { @inside.push(amount) }
-}
-
-spec fn bits_below(mask: u64, end: Int) -> Int {
-  if end <= 0 { 0 } else { bits_below(mask, end - 1) + Int(has_bit(mask, end - 1)) }
-}
-
-proof fn ones_are_counted(mask: u16) {
-  claim mask.count_ones() == bits_below(mask, width) by { unfold bits_below(mask, width) 17 }
-}
-
-// Returns how many lanes a mask has.
-inline fn lanes_in(mask: u16, row: [Int], holds: fn(Int) -> Bool) -> Int {
-  proved require row.size == width, every k in 0..width { has_bit(mask, k) == holds(row[k]) }
-  claim result == row.count(holds)
-
-  proof ones_are_counted(mask)
-  prove every k in 0..width + 1 { bits_below(mask, k) == row[..k].count(holds) }
-  mask.count_ones()
 }
 
 // Adds the amounts of a row that are above the low end.

@@ -1,6 +1,6 @@
 // The plain run: one year at a time, and one loss at a time.
-import ./coverage { Coverage, Dollars, Program }
-import ./events { Event, Source, Year }
+import ./coverage { Coverage, Dollars, Layer, Program }
+import ./events { Event, Source, Year, max_years }
 import ./settlement
 
 // What a layer did over a run of years.
@@ -12,6 +12,7 @@ pub data Outcome { retained: List<Int>, layers: List<LayerUse> }
 // Returns what the bank retains of a year's losses, and what each layer pays.
 fn settle_year(program: Program, year: [Event]) -> (Int, List<Dollars>) {
   claim result.0 == settlement.retained(program.layers, year)
+  claim 0 <= result.0 <= year.sum(event => Int(event.loss))
   claim result.1.size == program.layers.size,
     every i, layer in program.layers {
       result.1[i] == layer.yearly_cap - settlement.left_after(program.layers, year)[i]
@@ -34,24 +35,98 @@ fn settle_year(program: Program, year: [Event]) -> (Int, List<Dollars>) {
   (retained, coverage.paid)
 }
 
+// The losses of the year that comes this far after `first`.
+pub spec fn year_at(source: Source, first: Year, place: Int) -> [Event] {
+  opaque
+  if 1 <= first + place <= max_years { source.year(first + place) } else { [] }
+}
+
+// What's left of a layer's cap at the end of that year.
+pub spec fn left_at(source: Source, layers: [Layer], first: Year, place: Int, i: Int) -> Int {
+  require 0 <= i < layers.size
+
+  settlement.left_after(layers, year_at(source, first, place))[i]
+}
+
+// Whether these are the layers' totals over the years at these places.
+pub spec fn are_uses(
+  uses: [LayerUse],
+  source: Source,
+  layers: [Layer],
+  first: Year,
+  places: [Int],
+) -> Bool {
+  uses.size == layers.size and every i, used in uses {
+    used.paid
+        == places.sum(place => layers[i].yearly_cap - left_at(source, layers, first, place, i))
+      and used.years_used_up == places.count(place => left_at(source, layers, first, place, i) == 0)
+  }
+}
+
+// Whether this is what the rules give, over `count` years that begin with `first`.
+pub spec fn is_outcome(
+  outcome: Outcome,
+  source: Source,
+  layers: [Layer],
+  first: Year,
+  count: Int,
+) -> Bool {
+  outcome.retained.size == count
+    and (every place, amount in outcome.retained {
+      amount == settlement.retained(layers, year_at(source, first, place))
+    })
+    and are_uses(outcome.layers, source, layers, first, range_list(0, count))
+}
+
+// Adds a year's losses to a program's outcome.
+fn Outcome.add(edit self, program: Program, year: [Event]) {
+  proved require @layers.size == program.layers.size
+  spec left = settlement.left_after(program.layers, year)
+  claim @retained == old @retained + [settlement.retained(program.layers, year)]
+  claim @layers.size == program.layers.size,
+    every i, used in @layers {
+      used.paid == (old @layers)[i].paid + program.layers[i].yearly_cap - left[i]
+        and used.years_used_up == (old @layers)[i].years_used_up + Int(left[i] == 0)
+    }
+
+  (retained, paid) = settle_year(program, year)
+  @retained.push(retained)
+  for i, layer in program.layers {
+    @layers[i].paid += paid[i]
+    @layers[i].years_used_up += Int(paid[i] == layer.yearly_cap)
+  }
+}
+
 // Returns an outcome for each program, over `count` years that begin with `first`.
 pub fn simulate(source: Source, programs: [Program], first: Year, count: Size) -> List<Outcome> {
   require source.suits(programs)
+  claim result.size == programs.size
+  claim every p, outcome in result {
+    is_outcome(outcome, source, programs[p].layers, first, count)
+  }
 
   var outcomes = programs.map(program => Outcome {
     retained: [],
     layers: List.filled(program.layers.size, LayerUse {}),
   })
 
-  for year in first..first + count {
-    losses = source.events(year)
+  for place in 0..count {
+    invariant outcomes.size == programs.size
+    invariant every p, outcome in outcomes {
+      is_outcome(outcome, source, programs[p].layers, first, place)
+    }
+
+    losses = source.events(first + place)
+    prove losses == year_at(source, first, place)
     for p, program in programs {
-      (retained, paid) = settle_year(program, losses)
-      outcomes[p].retained.push(retained)
-      for i, layer in program.layers {
-        outcomes[p].layers[i].paid += paid[i]
-        outcomes[p].layers[i].years_used_up += Int(paid[i] == layer.yearly_cap)
+      invariant outcomes.size == programs.size
+      invariant every q, outcome in outcomes {
+        is_outcome(outcome, source, programs[q].layers, first, place + Int(q < p))
       }
+
+      outcomes[p].add(program, losses)
+      prove range_list(0, place + 1) == range_list(0, place) + [place]
+      prove is_outcome(outcomes[p], source, program.layers, first, place + 1)
     }
   }
 

@@ -57,3 +57,22 @@ pub inline fn any_lane(holds: fn(Lane) -> Bool) -> Bool {
 
   lanes != 0
 }
+
+// Returns how many lanes a mask has, given that they're the items of `row` for which a test holds.
+pub inline fn lanes_in<T>(mask: u16, row: [T], holds: fn(T) -> Bool) -> Int {
+  proved require row.size <= width
+  proved require every k in 0..width { has_bit(mask, k) == (k < row.size and holds(row[k])) }
+  claim result == row.count(holds)
+
+  proof ones_are_counted(mask)
+  prove every k in 0..width + 1 { bits_below(mask, k) == row[..min(k, row.size)].count(holds) }
+  mask.count_ones()
+}
+
+spec fn bits_below(mask: u64, end: Int) -> Int {
+  if end <= 0 { 0 } else { bits_below(mask, end - 1) + Int(has_bit(mask, end - 1)) }
+}
+
+proof fn ones_are_counted(mask: u16) {
+  claim mask.count_ones() == bits_below(mask, width) by { unfold bits_below(mask, width) 17 }
+}
