@@ -1,16 +1,20 @@
 // The fast run. Each SIMD lane draws one year's events in order and wears down that year's
 // coverage, until its events run out.
+part proofs/lanes
+
 import masks
 import cpu/simd512
-import ./coverage { Dollars, Program, max_dollars }
-import ./draws { Tables }
-import ./events { Source, Year }
+import ./coverage { Dollars, Layer, Program, max_dollars }
+import ./draws { Block, Priced, Tables }
+import ./events { Event, Source, State, Year, after_events, max_years }
 import ./generators { Generators }
-import ./lane_coverage { Backlog, Caps }
-import ./plain { LayerUse, Outcome }
-import ./rows { Row, any_lane, narrow_limit, width }
-import ./soundness
-import ./towers { Arrangement, Seat }
+import ./lane_coverage { Backlog, Caps, has_all_caps, is_settled, priced_claims }
+import ./plain { LayerUse, Outcome, year_at }
+import ./rows { Amount, Amounts, Row, any_lane, lanes_in, largest, narrow_limit, width }
+import ./settlement
+import ./soundness { claim_for, picked }
+import ./towers { Arrangement, Seat, Terms }
+import ./wear { Claim }
 
 // Events are drawn and then settled this many at a time in each lane.
 const block_size = 256
@@ -25,9 +29,15 @@ pub type Lanes {
   layers: Arrangement,
   floor: Dollars,  // No layer pays for a loss that's at or below this.
 } where source.suits(programs)
+  claim soundness.is_sound(@layers, @programs, @source.curves.size)
+  claim every tower in @layers.towers { @floor <= tower.deductible() }
+  claim if @tables is some(tables) {
+    identical(tables.source, @source) and has_labels(tables, @layers)
+  }
 
 pub fn Lanes.new(source: Source, programs: [Program]) -> Lanes {
   require source.suits(programs)
+  claim identical(result.source, source), result.programs == programs
 
   layers = towers.arrange(programs, source.curves.size)
   if not soundness.check(layers, programs, source.curves.size) {
@@ -54,11 +64,85 @@ data Scratch {
 
 // Makes every cap whole again.
 inline fn renew(layers: Arrangement, edit left: [List<Caps>]) {
+  proved require has_all_caps(layers, left)
+  claim has_all_caps(layers, left),
+    every t, tower in layers.towers {
+      every p, pile in tower.piles { is_whole(pile.layers, left[t][p]) }
+    }
+
   for t, tower in layers.towers {
+    invariant has_all_caps(layers, left)
+    invariant every done in 0..t {
+      every p, pile in layers.towers[done].piles { is_whole(pile.layers, left[done][p]) }
+    }
+
+    edit piles = left[t]
     for p, pile in tower.piles {
-      for i, layer in pile.layers { left[t][p][i] = [layer.yearly_cap; width] }
+      invariant lane_coverage.has_caps(tower.piles, piles)
+      invariant every done in 0..p { is_whole(tower.piles[done].layers, piles[done]) }
+
+      edit caps = piles[p][..]
+      for i, layer in pile.layers { caps[i] = [layer.yearly_cap; width] }
     }
   }
+}
+
+// Draws and settles the next `size` events in each lane, whose year runs out after `live` more.
+// Returns each lane's total loss.
+inline fn Lanes.run_block(
+  self,
+  tables: Tables,
+  edit lanes: Generators,
+  live: Row,
+  size: Size,
+  edit scratch: Scratch,
+) -> Totals {
+  require 0 < size <= block_size
+  proved require has_labels(tables, @layers), has_all_caps(@layers, scratch.left)
+  spec coming = upcoming(tables.source, old lanes, live, size)
+  claim lanes.is_after(old lanes, size), are_totals(result, coming)
+  claim is_settled(@layers, old scratch.left, scratch.left, claims_for(@layers, coming))
+
+  narrow_floor = u32(min(@floor, narrow_limit))
+  if not scratch.was_large
+      and tables.narrow_block(edit lanes, live, narrow_floor, edit scratch.narrow.room(size))
+        is some(block) {
+    spec rows = scratch.narrow.rows[..size]
+    spec kept = priced_claims(@layers, rows[..block.kept])
+    proof block_has_the_claims(tables, @layers, block, old lanes, live, narrow_floor, rows)
+    prove scratch.narrow.rows[..block.kept] == rows[..block.kept]
+    scratch.narrow.settle(@layers, block.kept, edit scratch.left)
+    proof kept_rows_settle_all(
+      @layers,
+      old scratch.left,
+      scratch.left,
+      kept,
+      claims_for(@layers, coming),
+      narrow_floor,
+    )
+
+    var totals = [0; width]
+    for k in 0..width { totals[k] = block.totals[k] }
+    return totals
+  }
+
+  block = tables.wide_block(edit lanes, live, @floor, edit scratch.wide.room(size))
+  spec rows = scratch.wide.rows[..size]
+  spec kept = priced_claims(@layers, rows[..block.kept])
+  proof block_has_the_claims(tables, @layers, block, old lanes, live, Int(@floor), rows)
+  prove scratch.wide.rows[..block.kept] == rows[..block.kept]
+  scratch.wide.settle(@layers, block.kept, edit scratch.left)
+  proof kept_rows_settle_all(
+    @layers,
+    old scratch.left,
+    scratch.left,
+    kept,
+    claims_for(@layers, coming),
+    @floor,
+  )
+
+  scratch.was_large = any_lane(k => block.totals[k] >= narrow_limit)
+  block.totals
 }
 
 // Runs a year in each lane through every program, and returns each year's total loss.
@@ -69,61 +153,153 @@ simd fn Lanes.run_years(
   counts: Row,
   edit scratch: Scratch,
 ) -> Totals {
+  proved require has_labels(tables, @layers), has_all_caps(@layers, scratch.left)
+  spec years = upcoming(tables.source, old lanes, counts, u32.max_value())
+  claim has_all_caps(@layers, scratch.left), are_totals(result, years)
+  claim is_worn_from_whole(@layers, scratch.left, claims_for(@layers, years))
+
   simd512.enable()
 
-  edit left = scratch.left[..]
-  renew(@layers, edit left)
-  edit narrow = scratch.narrow
-  edit wide = scratch.wide
-  narrow_floor = u32(min(@floor, narrow_limit))
-
-  var totals = [0; width], live = copy counts, longest: u32 = 0
+  renew(@layers, edit scratch.left)
+  var totals = [0; width], live = copy counts, longest: u32 = 0, done: Size = 0
   for count in counts { longest = max(longest, count) }
-  for done in 0..Int(longest) by block_size {
-    size = min(longest - done, block_size)
-    if not scratch.was_large
-        and tables.narrow_block(edit lanes, live, narrow_floor, edit narrow.room(size))
-          is some(block) {
-      narrow.settle(@layers, block.kept, edit left)
-      for k in 0..width { totals[k] += block.totals[k] }
-    } else {
-      block = tables.wide_block(edit lanes, live, @floor, edit wide.room(size))
-      wide.settle(@layers, block.kept, edit left)
-      for k in 0..width { totals[k] += block.totals[k] }
-      scratch.was_large = any_lane(k => block.totals[k] >= narrow_limit)
-    }
+  prove every k in 0..width { counts[k] <= longest }
+  proof before_any_events(@layers, scratch.left, upcoming(tables.source, lanes, counts, 0))
+  while done < longest {
+    spec so_far = upcoming(tables.source, old lanes, counts, done)
 
-    for k in 0..width { live[k] = max(live[k], block_size) - block_size }
+    invariant done <= longest, lanes.is_after(old lanes, done), are_totals(totals, so_far)
+    invariant every k in 0..width { live[k] == max(counts[k] - done, 0) }
+    invariant has_all_caps(@layers, scratch.left),
+      is_worn_from_whole(@layers, scratch.left, claims_for(@layers, so_far))
+
+    size = min(longest - done, block_size)
+    spec (now, before, earlier) = (lanes, scratch.left, totals)
+    spec more = upcoming(tables.source, lanes, live, size)
+    spec all = upcoming(tables.source, old lanes, counts, done + size)
+    proof one_more_block(tables.source, old lanes, now, counts, live, done, size)
+
+    block_totals = @run_block(tables, edit lanes, live, size, edit scratch)
+    for k in 0..width { totals[k] += block_totals[k] }
+    for k in 0..width { live[k] = max(live[k], u32(size)) - u32(size) }
+    proof adding_a_block(
+      old lanes,
+      now,
+      lanes,
+      done,
+      size,
+      earlier,
+      block_totals,
+      totals,
+      so_far,
+      more,
+      all,
+    )
+    proof settling_a_block(@layers, before, scratch.left, so_far, more, all)
+    done += size
   }
 
+  prove every k in 0..width {
+    upcoming(tables.source, old lanes, counts, done)[k] == years[k]
+  }
+
+  prove upcoming(tables.source, old lanes, counts, done) == years
   totals
+}
+
+// Adds what a layer did in the first `count` lanes. The other lanes have paid nothing.
+inline fn add_use(cap: Dollars, room: Amounts, count: Size, edit used: LayerUse) {
+  require count <= width
+  proved require every k in count..width { room[k] == cap }
+  claim used.paid == (old used).paid + room[..count].sum(left => cap - left)
+  claim used.years_used_up == (old used).years_used_up + room[..count].count(left => left == 0)
+
+  var paid = 0
+  for k in 0..width {
+    invariant paid == room[..min(k, count)].sum(left => cap - left)
+
+    paid += cap - room[k]
+  }
+
+  in_use = u16((1 << count) - 1)
+  prove every k in 0..width { has_bit(in_use, k) == (k < count) }
+  used.paid += paid
+  used.years_used_up += lanes_in(
+    masks.bitmask_x16(k => room[k] == 0) & in_use,
+    room[..count],
+    left => left == 0,
+  )
 }
 
 // Adds the lanes' years to a program's outcome. `seats` says where its layers are in `left`, and
 // `places` says where each lane's year goes.
-inline fn close_years(
-  program: Program,
-  seats: [Seat],
+inline fn Lanes.close_years(
+  self,
+  p: Size,
+  first: Year,
   left: [List<Caps>],
   totals: Totals,
   places: [u32],
   edit outcome: Outcome,
 ) {
-  require places.size <= width
+  require places.size <= width, p < @programs.size
+  spec layers = @programs[p].layers
+  spec years = years_at(@source, first, places)
+  proved require are_totals(totals, years),
+    is_worn_from_whole(@layers, left, claims_for(@layers, years))
+  proved require outcome.layers.size == layers.size
+  claim has_added(outcome, old outcome, @source, layers, first, places)
 
-  in_use = (u32(1) << places.size) - 1
   var retained = copy totals
-  for i, seat in seats {
-    cap = program.layers[i].yearly_cap
+  for i, seat in @layers.seats[p] {
+    invariant outcome.retained == old outcome.retained, outcome.layers.size == layers.size
+    invariant outcome.layers[i..] == (old outcome.layers)[i..]
+    invariant every done in 0..i {
+      has_added_use(
+        outcome.layers[done],
+        (old outcome.layers)[done],
+        @source,
+        layers,
+        first,
+        places,
+        done,
+      )
+    }
+
+    invariant every k in 0..width {
+      retained[k] == totals[k] - paid_by_first(layers, years[k], i)
+    }
+
+    cap = @programs[p].layers[i].yearly_cap
     room = copy left[seat.tower][seat.pile][seat.position]
-    var paid = 0
-    for k in 0..width { paid += cap - room[k] }
+    prove every k in 0..width { room[k] == settlement.left_after(layers, years[k])[i] } by {
+      seat_has_what_is_left(@layers, @layers.seats[p], layers, @source, left, first, places, i, k)
+    }
+
+    proof lanes_are_years(room, @source, layers, first, places, i)
     for k in 0..width { retained[k] -= cap - room[k] }
-    outcome.layers[i].paid += paid
-    outcome.layers[i].years_used_up += (masks.bitmask_x16(k => room[k] == 0) & in_use).count_ones()
+    add_use(cap, room, places.size, edit outcome.layers[i])
   }
 
-  for k, place in places { outcome.retained[place] = retained[k] }
+  prove every k in 0..places.size {
+    retained[k] == settlement.retained(layers, year_at(@source, first, places[k]))
+  } by {
+    all_layers_have_paid(layers, years[k])
+  }
+
+  edit amounts = outcome.retained[..]
+  for k, place in places {
+    invariant every at, amount in amounts {
+      amount
+        == if is_among(places[..k], at) {
+          settlement.retained(layers, year_at(@source, first, at))
+        } else {
+          (old outcome.retained)[at]
+        }
+    }
+
+    amounts[place] = retained[k]
+  }
 }
 
 // Runs up to one year for each lane, and adds them to the outcomes. The other lanes have no events.
@@ -136,6 +312,16 @@ simd fn Lanes.add_years(
   edit outcomes: [Outcome],
 ) {
   require 0 < places.size <= width
+  proved require identical(tables.source, @source),
+    has_labels(tables, @layers),
+    has_all_caps(@layers, scratch.left)
+  proved require every place in places { first + place <= max_years }
+  proved require outcomes.size == @programs.size,
+    every p, outcome in outcomes { outcome.layers.size == @programs[p].layers.size }
+  claim has_all_caps(@layers, scratch.left)
+  claim every p, outcome in outcomes {
+    has_added(outcome, (old outcomes)[p], @source, @programs[p].layers, first, places)
+  }
 
   simd512.enable()
 
@@ -147,15 +333,36 @@ simd fn Lanes.add_years(
     counts[k] = if k < places.size { all_counts[k] } else { 0 }
   }
 
+  prove every k in 0..places.size { padded[k] == places[k] }
+  proof lanes_begin_their_years(@source, start, counts, first, places)
   totals = @run_years(tables, edit lanes, counts, edit scratch)
-  for p, program in @programs {
-    close_years(program, @layers.seats[p], scratch.left, totals, places, edit outcomes[p])
+  for p in 0..@programs.size {
+    invariant outcomes[p..] == (old outcomes)[p..]
+    invariant every done in 0..p {
+      has_added(
+        outcomes[done],
+        (old outcomes)[done],
+        @source,
+        @programs[done].layers,
+        first,
+        places,
+      )
+    }
+
+    @close_years(p, first, scratch.left, totals, places, edit outcomes[p])
   }
 }
 
 // Returns an outcome for each program, over `count` years that begin with `first`.
 pub fn Lanes.simulate(self, first: Year, count: Size) -> List<Outcome> {
-  tested claim result == plain.simulate(@source, @programs, first, count)
+  require first + count - 1 <= max_years
+
+  // The lanes match the plain run to the dollar, in every year and for every layer.
+  claim if plain.simulate(@source, @programs, first, count) returns expected { result == expected }
+  claim result.size == @programs.size
+  claim every p, outcome in result {
+    plain.is_outcome(outcome, @source, @programs[p].layers, first, count)
+  }
 
   some(tables) = @tables else return plain.simulate(@source, @programs, first, count)
   var scratch = Scratch {
@@ -172,8 +379,46 @@ pub fn Lanes.simulate(self, first: Year, count: Size) -> List<Outcome> {
   })
 
   // Years with about as many events run side by side, so that few lanes sit idle.
-  for places in generators.by_event_count(@source.seed, first, count).chunks(width) {
-    @add_years(tables, first, places, edit scratch, edit outcomes)
+  order = generators.by_event_count(@source.seed, first, count)
+  proof each_year_is_placed(order, count)
+  var at: Size = 0
+  while at < count {
+    invariant at <= count, has_all_caps(@layers, scratch.left), outcomes.size == @programs.size
+    invariant every p, outcome in outcomes {
+      has_years(outcome, @source, @programs[p].layers, first, count, order[..at])
+    }
+
+    end = min(at + width, count)
+    spec before = outcomes
+    @add_years(tables, first, order[at..end], edit scratch, edit outcomes)
+    prove order[..at] + order[at..end] == order[..end]
+    prove every p, outcome in outcomes {
+      has_years(outcome, @source, @programs[p].layers, first, count, order[..end])
+    } by {
+      adding_years(
+        outcome,
+        before[p],
+        @source,
+        @programs[p].layers,
+        first,
+        count,
+        order[..at],
+        order[at..end],
+      )
+    }
+
+    at = end
+  }
+
+  prove order[..at] == order
+  prove every p, outcome in outcomes {
+    plain.is_outcome(outcome, @source, @programs[p].layers, first, count)
+  } by {
+    order_makes_no_difference(outcome, @source, @programs[p].layers, first, count, order)
+  }
+
+  proof if plain.simulate(@source, @programs, first, count) returns expected {
+    outcomes_are_unique(outcomes, expected, @source, @programs, first, count)
   }
 
   outcomes

@@ -60,7 +60,7 @@ proof fn thinning_a_queue<T: Amount>(rows: [[T; width]], floor: T) {
   )
 }
 
-proof fn thinning_priced_rows<T: Amount>(layers: Arrangement, rows: [Priced<T>], floor: T) {
+pub proof fn thinning_priced_rows<T: Amount>(layers: Arrangement, rows: [Priced<T>], floor: T) {
   require all_fit(priced_claims(layers, rows), largest<T>())
 
   spec kept = rows.filter(row => has_loss_above(row.losses, floor))

@@ -1,0 +1,598 @@
+// The terms and lemmas that the proofs in src/lanes.stet use. Where they take `years`, that has a
+// list of events for each lane.
+part of lanes
+
+spec fn has_labels(tables: Tables, layers: Arrangement) -> Bool {
+  every cause, label in tables.cause_labels { layers.covers_of(label) == layers.covers_for(cause) }
+}
+
+// Each lane's next `size` events, or as many as it has left.
+spec fn upcoming(source: Source, lanes: Generators, live: Row, size: Int) -> [[Event]] {
+  range_list(0, width).map(k => source.drawn(lanes.state(k), min(Int(live[k]), size)))
+}
+
+spec fn claims_for(layers: Arrangement, years: [[Event]]) -> [[Claim]] {
+  years.map(year => year.map(event => claim_for(layers, event)))
+}
+
+spec fn are_totals(totals: Totals, years: [[Event]]) -> Bool {
+  years.size == width
+    and every k in 0..width { totals[k] == years[k].sum(event => Int(event.loss)) }
+}
+
+// Losses of 0 at the end of a lane make no difference.
+proof fn padding_is_harmless(padded: [Claim], claims: [Claim], floor: Int) {
+  require floor >= 0, claims.size <= padded.size, padded[..claims.size] == claims
+  require every i in claims.size..padded.size { padded[i].loss == 0 }
+  claim wear.above(padded, floor) == wear.above(claims, floor),
+    wear.total(padded) == wear.total(claims)
+
+  prove padded == claims + padded[claims.size..]
+  prove wear.above(padded[claims.size..], floor) == [], wear.total(padded[claims.size..]) == 0
+}
+
+proof fn lane_has_the_claims<T: Amount>(
+  tables: Tables,
+  layers: Arrangement,
+  all: [Priced<T>],
+  start: Generators,
+  live: Row,
+  floor: Int,
+  k: Int,
+) {
+  require has_labels(tables, layers), floor >= 0, 0 <= k < width
+  require every i, row in all { tables.is_priced(row, start, i, live) }
+
+  spec year = upcoming(tables.source, start, live, all.size)[k]
+  spec claims = year.map(event => claim_for(layers, event))
+  spec padded = priced_claims(layers, all)[k]
+  claim wear.above(padded, floor) == wear.above(claims, floor),
+    wear.fits(padded, draws.lane_total(all, k))
+  claim draws.lane_total(all, k) == year.sum(event => Int(event.loss))
+
+  prove every i in 0..all.size {
+    if i < claims.size { padded[i] == claims[i] } else { padded[i].loss == 0 }
+  } by {
+    prove tables.is_priced(all[i], start, i, live)
+    unfold tables.is_priced(all[i], start, i, live)
+    event = tables.source.event_at(after_events(start.state(k), i))
+    prove all[i].labels[k] == tables.cause_labels[event.cause]
+    prove layers.covers_of(all[i].labels[k]) == layers.covers_for(event.cause)
+    prove padded[i] == lane_coverage.priced_claim(layers, all[i], k)
+  }
+
+  padding_is_harmless(padded, claims, floor)
+  prove wear.total(padded) == draws.lane_total(all, k)
+}
+
+proof fn block_has_the_claims<T: Amount>(
+  tables: Tables,
+  layers: Arrangement,
+  block: Block<T>,
+  start: Generators,
+  live: Row,
+  floor: T,
+  rows: [Priced<T>],
+) {
+  require has_labels(tables, layers),
+    floor.dollars() >= 0,
+    tables.is_block(block, start, live, floor, rows)
+
+  spec coming = upcoming(tables.source, start, live, rows.size)
+  spec kept = priced_claims(layers, rows[..block.kept])
+  claim wear.all_fit(kept, largest<T>()),
+    wear.stand_for(kept, claims_for(layers, coming), floor.dollars())
+  claim every k in 0..width {
+    block.totals[k].dollars() == coming[k].sum(event => Int(event.loss))
+  }
+
+  all = priced_claims(layers, block.all)
+  prove every k in 0..width {
+    wear.above(all[k], floor.dollars())
+        == wear.above(claims_for(layers, coming)[k], floor.dollars())
+      and wear.fits(all[k], largest<T>())
+      and block.totals[k].dollars() == coming[k].sum(event => Int(event.loss))
+  } by {
+    lane_has_the_claims(tables, layers, block.all, start, live, floor.dollars(), k)
+  }
+
+  prove wear.all_fit(all, largest<T>()),
+    wear.stand_for(all, claims_for(layers, coming), floor.dollars())
+  lane_coverage.thinning_priced_rows(layers, block.all, floor)
+  wear.thinning_again(kept, all, claims_for(layers, coming), floor.dollars(), floor.dollars())
+}
+
+proof fn kept_rows_settle_all(
+  layers: Arrangement,
+  before: [List<Caps>],
+  after: [List<Caps>],
+  kept: [[Claim]],
+  all: [[Claim]],
+  floor: Int,
+) {
+  require is_settled(layers, before, after, kept), wear.stand_for(kept, all, floor)
+  require every tower in layers.towers { floor <= tower.deductible() }
+  claim is_settled(layers, before, after, all)
+
+  prove every t, tower in layers.towers {
+    lane_coverage.are_worn(tower.piles, before[t], after[t], all, tower.piles.size)
+  } by {
+    lane_coverage.thinning_for_a_tower(tower, before[t], after[t], kept, all, floor)
+  }
+}
+
+spec fn whole(pile: [Terms]) -> [Int] { pile.map(own => Int(own.yearly_cap)) }
+
+spec fn is_whole(pile: [Terms], left: [Amounts]) -> Bool {
+  left.size == pile.size and every i, own in pile { left[i] == [own.yearly_cap; width] }
+}
+
+spec fn is_pile_worn(pile: [Terms], left: [Amounts], claims: [[Claim]]) -> Bool {
+  opaque
+  left.size == pile.size and claims.size == width and every k in 0..width {
+    wear.lane(left, k) == wear.worn_by(pile, whole(pile), claims[k])
+  }
+}
+
+// Whether every cap was whole, and has been worn down by these claims.
+spec fn is_worn_from_whole(layers: Arrangement, left: [List<Caps>], claims: [[Claim]]) -> Bool {
+  has_all_caps(layers, left) and every t, tower in layers.towers {
+    every p, pile in tower.piles { is_pile_worn(pile.layers, left[t][p], claims) }
+  }
+}
+
+proof fn before_any_events(layers: Arrangement, left: [List<Caps>], years: [[Event]]) {
+  require has_all_caps(layers, left), years.size == width, every year in years { year.is_empty() }
+  require every t, tower in layers.towers {
+    every p, pile in tower.piles { is_whole(pile.layers, left[t][p]) }
+  }
+
+  claim is_worn_from_whole(layers, left, claims_for(layers, years))
+
+  prove every t, tower in layers.towers {
+    every p, pile in tower.piles {
+      is_pile_worn(pile.layers, left[t][p], claims_for(layers, years))
+    }
+  } by {
+    prove every k in 0..width { wear.lane(left[t][p], k) == whole(pile.layers) }
+  }
+}
+
+proof fn events_add_up(state: State, first: Int, second: Int) {
+  require first >= 0, second >= 0
+  claim after_events(after_events(state, first), second) == after_events(state, first + second)
+
+  if second > 0 { events_add_up(state, first, second - 1) }
+}
+
+spec fn are_joined(first: [[Event]], second: [[Event]], all: [[Event]]) -> Bool {
+  first.size == width
+    and second.size == width
+    and all.size == width
+    and every k in 0..width { all[k] == first[k] + second[k] }
+}
+
+proof fn drawing_on(source: Source, state: State, done: Int, more: Int) {
+  require done >= 0, more >= 0
+  claim source.drawn(state, done + more)
+    == source.drawn(state, done) + source.drawn(after_events(state, done), more)
+
+  prove every i in 0..more {
+    source.drawn(after_events(state, done), more)[i] == source.drawn(state, done + more)[done + i]
+  } by {
+    events_add_up(state, done, i)
+  }
+
+  prove source.drawn(state, done + more)[done..] == source.drawn(after_events(state, done), more)
+  prove source.drawn(state, done + more)[..done] == source.drawn(state, done)
+}
+
+proof fn one_more_block(
+  source: Source,
+  start: Generators,
+  now: Generators,
+  counts: Row,
+  live: Row,
+  done: Int,
+  size: Int,
+) {
+  require done >= 0,
+    size >= 0,
+    now.is_after(start, done),
+    every k in 0..width { live[k] == max(counts[k] - done, 0) }
+
+  spec so_far = upcoming(source, start, counts, done)
+  spec more = upcoming(source, now, live, size)
+  spec all = upcoming(source, start, counts, done + size)
+  claim are_joined(so_far, more, all)
+
+  prove every k in 0..width { all[k] == so_far[k] + more[k] } by {
+    if counts[k] > done {
+      drawing_on(source, start.state(k), done, min(Int(live[k]), size))
+    }
+  }
+}
+
+proof fn adding_a_block(
+  start: Generators,
+  now: Generators,
+  next: Generators,
+  done: Int,
+  size: Int,
+  earlier: Totals,
+  added: Totals,
+  totals: Totals,
+  so_far: [[Event]],
+  more: [[Event]],
+  all: [[Event]],
+) {
+  require done >= 0, size >= 0, now.is_after(start, done), next.is_after(now, size)
+  require are_joined(so_far, more, all), are_totals(earlier, so_far), are_totals(added, more)
+  require every k in 0..width { totals[k] == earlier[k] + added[k] }
+  claim next.is_after(start, done + size), are_totals(totals, all)
+
+  prove every k in 0..width { next.state(k) == after_events(start.state(k), done + size) } by {
+    events_add_up(start.state(k), done, size)
+  }
+}
+
+proof fn wearing_on(pile: [Terms], left: [Int], first: [Claim], second: [Claim]) {
+  require left.size == pile.size
+  claim wear.worn_by(pile, wear.worn_by(pile, left, first), second)
+    == wear.worn_by(pile, left, first + second)
+
+  if second.last() is some(last) {
+    before = second[..second.size - 1]
+    wearing_on(pile, left, first, before)
+    wear.one_more(pile, left, first + before, last)
+    prove first + before + [last] == first + second
+  }
+}
+
+proof fn settling_a_pile(
+  layers: Arrangement,
+  pile: [Terms],
+  before: [Amounts],
+  after: [Amounts],
+  so_far: [[Event]],
+  more: [[Event]],
+  all: [[Event]],
+) {
+  require are_joined(so_far, more, all), is_pile_worn(pile, before, claims_for(layers, so_far))
+  require wear.is_worn(pile, before, after, claims_for(layers, more))
+  claim is_pile_worn(pile, after, claims_for(layers, all))
+
+  prove every k in 0..width {
+    wear.lane(after, k) == wear.worn_by(pile, whole(pile), claims_for(layers, all)[k])
+  } by {
+    prove claims_for(layers, all)[k] == claims_for(layers, so_far)[k] + claims_for(layers, more)[k]
+    wearing_on(pile, whole(pile), claims_for(layers, so_far)[k], claims_for(layers, more)[k])
+  }
+}
+
+proof fn settling_a_block(
+  layers: Arrangement,
+  before: [List<Caps>],
+  after: [List<Caps>],
+  so_far: [[Event]],
+  more: [[Event]],
+  all: [[Event]],
+) {
+  require are_joined(so_far, more, all),
+    is_worn_from_whole(layers, before, claims_for(layers, so_far))
+  require is_settled(layers, before, after, claims_for(layers, more))
+  claim is_worn_from_whole(layers, after, claims_for(layers, all))
+
+  prove every t, tower in layers.towers {
+    every p, pile in tower.piles {
+      after[t][p].size == pile.layers.size
+        and is_pile_worn(pile.layers, after[t][p], claims_for(layers, all))
+    }
+  } by {
+    settling_a_pile(layers, pile.layers, before[t][p], after[t][p], so_far, more, all)
+  }
+}
+
+// The years at these places, and then an empty one for each lane that's left over.
+spec fn years_at(source: Source, first: Year, places: [u32]) -> [[Event]] {
+  years_in_lanes(source, first, places, width)
+}
+
+spec fn years_in_lanes(source: Source, first: Year, places: [u32], count: Int) -> [[Event]] {
+  claim result.size == max(count, 0)
+  claim every k in 0..count { result[k] == year_in_lane(source, first, places, k) }
+
+  if count <= 0 { return [] }
+  years_in_lanes(source, first, places, count - 1)
+    + [year_in_lane(source, first, places, count - 1)]
+}
+
+spec fn year_in_lane(source: Source, first: Year, places: [u32], k: Int) -> [Event] {
+  if not (0 <= k < places.size) { return [] }
+  year_at(source, first, places[k])
+}
+
+proof fn lanes_begin_their_years(
+  source: Source,
+  start: Generators,
+  counts: Row,
+  first: Year,
+  places: [u32],
+) {
+  require places.size <= width, every k in places.size..width { counts[k] == 0 }
+  require every k, place in places {
+    first + place <= max_years
+      and counts[k] == source.event_count(first + place)
+      and start.state(k) == events.advanced(source.first_state(first + place))
+  }
+
+  claim upcoming(source, start, counts, u32.max_value()) == years_at(source, first, places)
+
+  prove every k in 0..width {
+    upcoming(source, start, counts, u32.max_value())[k] == years_at(source, first, places)[k]
+  } by {
+    if k < places.size { unfold year_at(source, first, places[k]) }
+  }
+}
+
+// A sound pile pays the same over a year by itself as in its program.
+proof fn pile_follows_its_program(
+  arranged: Arrangement,
+  pile: [Terms],
+  layers: [Layer],
+  cause_count: Size,
+  year: [Event],
+) {
+  require soundness.is_sound_pile(arranged, pile, layers, cause_count),
+    every event in year { event.cause < cause_count }
+  claim wear.worn_by(pile, whole(pile), year.map(event => claim_for(arranged, event)))
+    == picked(pile, settlement.left_after(layers, year))
+
+  if year.last() is some(last) {
+    before = year[..year.size - 1]
+    claims = before.map(event => claim_for(arranged, event))
+    pile_follows_its_program(arranged, pile, layers, cause_count, before)
+    soundness.pays_as_in_its_program(
+      arranged,
+      pile,
+      layers,
+      cause_count,
+      settlement.left_after(layers, before),
+      last,
+    )
+    wear.one_more(pile, whole(pile), claims, claim_for(arranged, last))
+    prove year.map(event => claim_for(arranged, event)) == claims + [claim_for(arranged, last)]
+  } else {
+    unfold soundness.is_sound_pile(arranged, pile, layers, cause_count)
+    prove whole(pile) == picked(pile, settlement.left_after(layers, year))
+  }
+}
+
+proof fn seat_has_what_is_left(
+  arranged: Arrangement,
+  seats: [Seat],
+  layers: [Layer],
+  source: Source,
+  left: [List<Caps>],
+  first: Year,
+  places: [u32],
+  i: Int,
+  k: Int,
+) {
+  spec years = years_at(source, first, places)
+
+  require soundness.are_seated(arranged, seats, layers, source.curves.size),
+    0 <= i < seats.size,
+    0 <= k < width
+  require is_worn_from_whole(arranged, left, claims_for(arranged, years))
+
+  spec seat = seats[i]
+  claim left[seat.tower][seat.pile][seat.position][k] == settlement.left_after(layers, years[k])[i]
+
+  pile = soundness.pile_at(arranged, seat)
+  if k < places.size { unfold year_at(source, first, places[k]) }
+  pile_follows_its_program(arranged, pile, layers, source.curves.size, years[k])
+  prove is_pile_worn(pile, left[seat.tower][seat.pile], claims_for(arranged, years))
+  prove wear.lane(left[seat.tower][seat.pile], k)
+    == picked(pile, settlement.left_after(layers, years[k]))
+  prove wear.lane(left[seat.tower][seat.pile], k)[seat.position]
+    == settlement.left_after(layers, years[k])[i]
+}
+
+// What the first `count` layers pay in a year.
+spec fn paid_by_first(layers: [Layer], year: [Event], count: Int) -> Int {
+  require 0 <= count <= layers.size
+
+  if count == 0 { return 0 }
+  paid_by_first(layers, year, count - 1)
+    + layers[count - 1].yearly_cap
+    - settlement.left_after(layers, year)[count - 1]
+}
+
+proof fn all_layers_have_paid(layers: [Layer], year: [Event]) {
+  claim settlement.retained(layers, year)
+    == year.sum(event => Int(event.loss)) - paid_by_first(layers, year, layers.size)
+
+  prove every n in 0..layers.size + 1 {
+    paid_by_first(layers, year, n)
+      == settlement.left_after(layers, [])[..n].sum()
+        - settlement.left_after(layers, year)[..n].sum()
+  }
+}
+
+spec fn is_among(places: [u32], at: Int) -> Bool {
+  any place in places { place == at }
+}
+
+spec fn has_added_use(
+  used: LayerUse,
+  before: LayerUse,
+  source: Source,
+  layers: [Layer],
+  first: Year,
+  places: [u32],
+  i: Int,
+) -> Bool {
+  require 0 <= i < layers.size
+
+  used.paid
+      == before.paid
+        + places.sum(place => layers[i].yearly_cap - plain.left_at(source, layers, first, place, i))
+    and used.years_used_up
+      == before.years_used_up
+        + places.count(place => plain.left_at(source, layers, first, place, i) == 0)
+}
+
+proof fn lanes_are_years(
+  room: Amounts,
+  source: Source,
+  layers: [Layer],
+  first: Year,
+  places: [u32],
+  i: Int,
+) {
+  require 0 <= i < layers.size, places.size <= width
+  require every k in 0..width {
+    room[k] == settlement.left_after(layers, years_at(source, first, places)[k])[i]
+  }
+
+  spec cap = layers[i].yearly_cap
+  claim every k in places.size..width { room[k] == cap }
+  claim room[..places.size].sum(left => cap - left)
+    == places.sum(place => cap - plain.left_at(source, layers, first, place, i))
+  claim room[..places.size].count(left => left == 0)
+    == places.count(place => plain.left_at(source, layers, first, place, i) == 0)
+
+  prove every k, place in places { room[k] == plain.left_at(source, layers, first, place, i) }
+  prove every n in 0..places.size + 1 {
+    room[..n].sum(left => cap - left)
+        == places[..n].sum(place => cap - plain.left_at(source, layers, first, place, i))
+      and room[..n].count(left => left == 0)
+        == places[..n].count(place => plain.left_at(source, layers, first, place, i) == 0)
+  }
+}
+
+// Whether an outcome is `before`, with the years at these places added.
+spec fn has_added(
+  outcome: Outcome,
+  before: Outcome,
+  source: Source,
+  layers: [Layer],
+  first: Year,
+  places: [u32],
+) -> Bool {
+  opaque
+  outcome.retained.size == before.retained.size
+    and outcome.layers.size == layers.size
+    and before.layers.size == layers.size
+    and (every i, used in outcome.layers {
+      has_added_use(used, before.layers[i], source, layers, first, places, i)
+    })
+    and every at, amount in outcome.retained {
+      amount
+        == if is_among(places, at) {
+          settlement.retained(layers, year_at(source, first, at))
+        } else {
+          before.retained[at]
+        }
+    }
+}
+
+// Whether an outcome has room for `count` years, and has those at these places.
+spec fn has_years(
+  outcome: Outcome,
+  source: Source,
+  layers: [Layer],
+  first: Year,
+  count: Int,
+  places: [u32],
+) -> Bool {
+  outcome.retained.size == count
+    and outcome.layers.size == layers.size
+    and (every i, used in outcome.layers {
+      has_added_use(used, LayerUse {}, source, layers, first, places, i)
+    })
+    and every at, amount in outcome.retained {
+      not is_among(places, at) or amount == settlement.retained(layers, year_at(source, first, at))
+    }
+}
+
+proof fn adding_years(
+  outcome: Outcome,
+  before: Outcome,
+  source: Source,
+  layers: [Layer],
+  first: Year,
+  count: Int,
+  done: [u32],
+  more: [u32],
+) {
+  require has_years(before, source, layers, first, count, done),
+    has_added(outcome, before, source, layers, first, more)
+  claim has_years(outcome, source, layers, first, count, done + more)
+
+  unfold has_added(outcome, before, source, layers, first, more)
+  prove every at in 0..count {
+    is_among(done + more, at) == (is_among(done, at) or is_among(more, at))
+  }
+}
+
+proof fn each_year_is_placed(order: [u32], count: Int) {
+  require count >= 0, is_permutation(order.map(place => Int(place)), range_list(0, count))
+  claim order.size == count, every place in order { place < count }
+  claim every at in 0..count { is_among(order, at) }
+
+  permutation_size(order.map(place => Int(place)), range_list(0, count))
+  permutation_has_same_items(order.map(place => Int(place)), range_list(0, count))
+  prove every i in 0..order.size { order.map(place => Int(place))[i] < count }
+  prove every at in 0..count { is_among(order, at) } by { prove range_list(0, count)[at] == at }
+}
+
+proof fn order_makes_no_difference(
+  outcome: Outcome,
+  source: Source,
+  layers: [Layer],
+  first: Year,
+  count: Int,
+  order: [u32],
+) {
+  require count >= 0, is_permutation(order.map(place => Int(place)), range_list(0, count))
+  require has_years(outcome, source, layers, first, count, order)
+  claim plain.is_outcome(outcome, source, layers, first, count)
+
+  each_year_is_placed(order, count)
+  prove plain.are_uses(outcome.layers, source, layers, first, order.map(place => Int(place)))
+  prove every i, used in outcome.layers {
+    used.paid == range_list(0, count)
+        .sum(place => layers[i].yearly_cap - plain.left_at(source, layers, first, place, i))
+      and used.years_used_up
+        == range_list(0, count).count(place => plain.left_at(source, layers, first, place, i) == 0)
+  } by {
+    permutation_sum(
+      order.map(place => Int(place)),
+      range_list(0, count),
+      place => layers[i].yearly_cap - plain.left_at(source, layers, first, place, i),
+    )
+  }
+}
+
+proof fn outcomes_are_unique(
+  a: [Outcome],
+  b: [Outcome],
+  source: Source,
+  programs: [Program],
+  first: Year,
+  count: Int,
+) {
+  require a.size == programs.size, b.size == programs.size
+  require every p, program in programs {
+    plain.is_outcome(a[p], source, program.layers, first, count)
+      and plain.is_outcome(b[p], source, program.layers, first, count)
+  }
+
+  claim a == b
+
+  prove every p in 0..a.size {
+    a[p].retained == b[p].retained and a[p].layers == b[p].layers
+  }
+}
