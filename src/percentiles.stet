@@ -15,6 +15,7 @@ pub const all_units = 100_000_000  // This is 100%, in the units of a Percent.
 // Returns how many of the years rank above this percentile.
 pub fn years_beyond(percent: Percent, years: Year) -> Size {
   claim result < years
+  claim 0 <= years * (100_000_000 - percent.units) - result * 100_000_000 < 100_000_000
 
   years * (all_units - percent.units) / all_units
 }

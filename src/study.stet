@@ -23,7 +23,11 @@ pub data Plan {
 }
 
 // How many years count as the worst. A short run still shows its one worst year.
-pub fn Plan.worst_count(self) -> Size { max(percentiles.years_beyond(@worst_beyond, @years), 1) }
+pub fn Plan.worst_count(self) -> Size {
+  claim result == max(@years * (100_000_000 - @worst_beyond.units) / 100_000_000, 1)
+
+  max(percentiles.years_beyond(@worst_beyond, @years), 1)
+}
 
 pub data Summary {
   total_retained: i128,
