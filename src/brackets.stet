@@ -89,7 +89,6 @@ inline fn Window.place_above_low(edit self, row: [Int], lanes: u16) {
 
     k = masks.first_set_bit(others)
     prove from <= k < width, low < row[k] <= @high
-    prove every i in from..k { not (low < row[i] <= @high) }
     prove every limit in low..@high + 2 {
       row[..k].count(amount => low < amount < limit)
         == row[..from].count(amount => low < amount < limit)
@@ -103,11 +102,6 @@ inline fn Window.place_above_low(edit self, row: [Int], lanes: u16) {
   }
 
   prove every i in from..width { not (low < row[i] <= @high) }
-  prove every limit in low..@high + 2 {
-    row.count(amount => low < amount < limit) == row[..from].count(amount => low < amount < limit)
-  } by {
-    none_between(row, from, width, low, limit)
-  }
 }
 
 proof fn none_between(row: [Int], from: Int, to: Int, low: Int, limit: Int) {
@@ -160,6 +154,7 @@ simd fn Window.place_all(edit self, amounts: [Int]) {
   (low, high) = (@low, @high)
   var at: Size = 0, below = 0
   while at + width <= amounts.size {
+    // With `below`, the window has all the rows so far.
     invariant at <= amounts.size and @is_valid() and @low == low and @high == high
     invariant every limit in low..high + 2 {
       below + @under(limit)
@@ -214,7 +209,6 @@ fn Window.narrow(edit self, low: Int, high: Int) {
 
   spec ends = Window { ..self, inside: [] }
   for i in 0..@inside.size {
-    invariant @low == low and @high == high and @inside == old @inside
     invariant every limit in low..high + 2 {
       Window { ..self, inside: [] }.under(limit)
         == ends.under(limit)

@@ -127,6 +127,8 @@ pub fn Coverage.settle(edit self, cause: Cause, loss: Dollars) -> Dollars {
     if layer.excluded.has(cause) { continue }
     start = max(reached, layer.deductible)
     if loss <= start { continue }
+    prove retained - (loss - start) <= layer.deductible
+    prove every later in i..@paid.size { layer.deductible <= @program.layers[later].deductible }
 
     payment = min(loss - start, min(layer.event_limit, layer.yearly_cap - @paid[i]))
     @paid[i] += payment

@@ -97,10 +97,7 @@ fn stretches_of(curves: [Curve], cause_bits: CauseBits) -> List<u64> {
   claim are_stretches(result, curves, cause_bits)
 
   var found = List.filled((narrow_halvings << cause_bits) * steps + 1, too_wide)
-  spec size = found.size
   for spot in 0..found.size - 1 {
-    invariant found.size == size, are_stretches(found, curves, cause_bits)
-
     cause = cause_at(cause_bits, u32(spot))
     if cause < curves.size {
       found[spot] = stretch(curves[cause], knot_at(cause_bits, u32(spot)))
@@ -373,7 +370,6 @@ inline fn Tables.narrow_block_with(
     invariant progress.all.size == row,
       progress.is_right(rows, floor),
       @are_priced(progress, saved, live)
-    invariant @is_drawn(drawn, saved, row), generators.is_after(saved, row + 1)
 
     spec (before, so_far) = (generators, progress)
     found = fetch(stretches, drawn.spots)
@@ -392,7 +388,6 @@ inline fn Tables.narrow_block_with(
       row < rows.size,
       progress.is_right(rows, floor),
       @are_priced(progress, saved, live)
-    invariant @is_drawn(drawn, saved, row), generators.is_after(saved, row + 1)
 
     labels = drawn.labels(label_of)
     losses = while_live(narrow_losses(fetch(stretches, drawn.spots), drawn.fractions), row, live)
@@ -408,7 +403,6 @@ inline fn Tables.narrow_block_with(
 
   if any_lane(k => progress.seen[k] >= narrow_limit) { return none }
   block = Block { totals: progress.totals, kept: progress.kept, all: progress.all }
-  prove @is_block(block, saved, live, floor, rows)
 
   // Assigning the record whole would keep the generators in memory throughout the loop.
   for k in 0..width {
@@ -416,7 +410,6 @@ inline fn Tables.narrow_block_with(
     (saved.c[k], saved.d[k]) = (generators.c[k], generators.d[k])
   }
 
-  prove every k in 0..width { saved.state(k) == generators.state(k) }
   block
 }
 
@@ -451,7 +444,6 @@ pub simd fn Tables.narrow_block(
 
   all_edges = @edges[..]
   all_labels = @labels[..]
-  proof masking(@edges, @source.causes, @cause_bits)
   if all_edges.size > few_columns {
     last = all_edges.size - 1
     return @narrow_block_with(
@@ -501,8 +493,6 @@ pub simd fn Tables.wide_block(
   for row in 0..rows.size {
     invariant all.size == row, kept <= row, generators.is_after(saved, row)
     invariant rows[..kept] == all.filter(own => has_loss_above(own.losses, floor))
-    invariant every i, own in all { @is_priced(own, saved, i, live) }
-    invariant every k in 0..width { totals[k] == lane_total(all, k) }
 
     spec before = generators
     drawn = @draw(edit generators, cause_bits, ticket => all_edges[ticket & last])

@@ -102,9 +102,8 @@ pub fn Source.events(self, year: Year) -> List<Event> {
     spec state = rng.stand_in()
     cause = @causes.cause(rng.next())
     size_bits = rng.next()
-    prove size_bits == output(advanced(state)), cause == @causes.cause(output(state))
     events.push(Event { cause, loss: @curves[cause].size(size_bits) })
-    prove events[i] == @event_at(state) by { unfold @event_at(state) }
+    prove events[i] == @event_at(state)
   }
 
   events

@@ -38,10 +38,6 @@ pub fn Counts.new(mean: Rate) -> Counts {
 pub fn Counts.count(self, draw: F64) -> EventCount {
   claim result == @count_for(draw)
 
-  prove every j in 0..@at_most.size {
-    every i in 0..j { @at_most[i] <= @at_most[j] }
-  }
-
   @fewest + @at_most.partition_point(chance => chance <= draw)
 }
 

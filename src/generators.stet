@@ -156,7 +156,6 @@ inline fn in_order_of(keys: [u8]) -> List<u32> {
   }
 
   for place, key in keys {
-    invariant order.size == keys.size
     invariant every top in 0..256 { starts[top] == slot(keys, top, place) }
     invariant every done in 0..place {
       order.get(slot(keys, keys[done], done)) is some(found) and found == done
@@ -168,10 +167,6 @@ inline fn in_order_of(keys: [u8]) -> List<u32> {
 
     order[starts[key]] = u32(place)
     starts[key] += 1
-  }
-
-  prove every place in 0..keys.size { order.map(own => Int(own)).has(place) } by {
-    prove order.map(own => Int(own))[slot(keys, keys[place], place)] == place
   }
 
   proof has_each_once(order.map(own => Int(own)))

@@ -342,10 +342,9 @@ inline fn claim_in_turn<T: Amount>(
   claim is_worn(pile.layers, old left, left, all)
 
   var waiting = unpaid.size, i: Size = 0
-  proof wear.before_the_first_layer(pile.layers, left, all)
   while waiting > 0 and i < left.size {
+    // The first `i` layers are settled, and the others need only the rows that are waiting.
     invariant i <= left.size, waiting <= unpaid.size
-    invariant all_fit(unpaid_claims(layers, is_mixed, unpaid[..waiting]), largest<T>())
     invariant wear.is_worn_up_to(
       pile.layers,
       old left,
@@ -496,7 +495,6 @@ simd fn settle_tower<T: Amount>(
   simd512.enable()
 
   var current = next_pile(left, 0), count: Size = 0
-  proof skipping_piles(tower.piles, left, left, claims, 0, current)
   if current == left.size { return }
 
   floor = floor_of<T>(tower, current)
@@ -509,12 +507,10 @@ simd fn settle_tower<T: Amount>(
   }
 
   spec all = masked(claims, cover)
-  proof skipping_piles(tower.piles, left, left, all, 0, current)
   while count > 0 and current < left.size {
     invariant count <= queue.size,
       current <= left.size,
       are_worn(tower.piles, old left, left, all, current)
-    invariant is_thinned(queued_claims(queue[..count]), all, floor_of<T>(tower, current))
 
     pile = tower.piles[current]
     following = next_pile(left, current + 1)
@@ -525,7 +521,6 @@ simd fn settle_tower<T: Amount>(
 
     proof {
       wear.thinning_is_harmless(pile.layers, (old left)[current], left[current], waiting, all, low)
-      prove low <= next.dollars()
       wear.thinning_again(queued_claims(queue[..count]), waiting, all, low, next.dollars())
       skipping_piles(tower.piles, old left, left, all, current + 1, following)
     }
@@ -546,7 +541,6 @@ simd fn settle_tower<T: Amount>(
   }
 
   prove every i, pile in tower.piles { is_worn(pile.layers, (old left)[i], left[i], claims) } by {
-    prove pile.cover() == cover
     wear.masking_is_harmless(pile.layers, (old left)[i], left[i], claims, cover)
   }
 }
@@ -571,7 +565,6 @@ simd fn settle_mixed<T: Amount>(
   floor = T.at_most(pile.deductible())
   var count: Size = 0
   for i, row in rows {
-    invariant count <= i
     invariant unpaid[..count]
       == rows[..i].filter(own => has_loss_above(own.losses, floor)).map(own => fresh(own))
 
@@ -582,7 +575,6 @@ simd fn settle_mixed<T: Amount>(
   spec kept = priced_claims(layers, rows.filter(row => has_loss_above(row.losses, floor)))
   proof thinning_priced_rows(layers, rows, floor)
   prove every k in 0..width { unpaid_claims(layers, true, unpaid[..count])[k] == kept[k] }
-  prove unpaid_claims(layers, true, unpaid[..count]) == kept
   claim_in_turn(layers, true, pile, edit left, edit unpaid[..count])
   proof wear.thinning_is_harmless(pile.layers, old left, left, kept, claims, floor.dollars())
 }
@@ -605,8 +597,6 @@ fn Backlog.settle_in(edit self, layers: Arrangement, tower: Tower, size: Size, e
   }
 
   for i, pile in tower.piles {
-    invariant are_worn(tower.piles, old left, left, claims, i)
-
     settle_mixed(layers, pile, @rows[..size], edit left[i], edit @unpaid)
   }
 }
@@ -621,7 +611,6 @@ simd fn keep_above<T: Amount>(edit rows: [Priced<T>], floor: T) -> Size {
   var count: Size = 0
   for i in 0..rows.size {
     invariant count <= i, rows[i..] == (old rows)[i..]
-    invariant rows[..count] == (old rows)[..i].filter(row => has_loss_above(row.losses, floor))
 
     priced = copy rows[i]
     rows[count] = priced
@@ -671,16 +660,6 @@ pub fn Backlog.settle(edit self, layers: Arrangement, size: Size, edit left: [Li
     }
 
     invariant stand_for(priced_claims(layers, @rows[..count]), claims, low)
-    invariant all_fit(priced_claims(layers, @rows[..count]), largest<T>())
-    invariant every done in 0..t {
-      are_worn(
-        layers.towers[done].piles,
-        (old left)[done],
-        left[done],
-        claims,
-        layers.towers[done].piles.size,
-      )
-    }
 
     if tower.deductible() > 2 * floor and layers.towers.size - t >= towers_worth_thinning_for {
       floor = tower.deductible()

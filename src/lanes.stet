@@ -71,16 +71,8 @@ inline fn renew(layers: Arrangement, edit left: [List<Caps>]) {
     }
 
   for t, tower in layers.towers {
-    invariant has_all_caps(layers, left)
-    invariant every done in 0..t {
-      every p, pile in layers.towers[done].piles { is_whole(pile.layers, left[done][p]) }
-    }
-
     edit piles = left[t]
     for p, pile in tower.piles {
-      invariant lane_coverage.has_caps(tower.piles, piles)
-      invariant every done in 0..p { is_whole(tower.piles[done].layers, piles[done]) }
-
       edit caps = piles[p][..]
       for i, layer in pile.layers { caps[i] = [layer.yearly_cap; width] }
     }
@@ -110,7 +102,6 @@ inline fn Lanes.run_block(
     spec rows = scratch.narrow.rows[..size]
     spec kept = priced_claims(@layers, rows[..block.kept])
     proof block_has_the_claims(tables, @layers, block, old lanes, live, narrow_floor, rows)
-    prove scratch.narrow.rows[..block.kept] == rows[..block.kept]
     scratch.narrow.settle(@layers, block.kept, edit scratch.left)
     proof kept_rows_settle_all(
       @layers,
@@ -130,7 +121,6 @@ inline fn Lanes.run_block(
   spec rows = scratch.wide.rows[..size]
   spec kept = priced_claims(@layers, rows[..block.kept])
   proof block_has_the_claims(tables, @layers, block, old lanes, live, Int(@floor), rows)
-  prove scratch.wide.rows[..block.kept] == rows[..block.kept]
   scratch.wide.settle(@layers, block.kept, edit scratch.left)
   proof kept_rows_settle_all(
     @layers,
@@ -164,10 +154,10 @@ simd fn Lanes.run_years(
   var totals = [0; width], live = copy counts, longest: u32 = 0, done: Size = 0
   for count in counts { longest = max(longest, count) }
   prove every k in 0..width { counts[k] <= longest }
-  proof before_any_events(@layers, scratch.left, upcoming(tables.source, lanes, counts, 0))
   while done < longest {
     spec so_far = upcoming(tables.source, old lanes, counts, done)
 
+    // The generators, the totals and the caps are all as they'd be after `done` events.
     invariant done <= longest, lanes.is_after(old lanes, done), are_totals(totals, so_far)
     invariant every k in 0..width { live[k] == max(counts[k] - done, 0) }
     invariant has_all_caps(@layers, scratch.left),
@@ -199,10 +189,6 @@ simd fn Lanes.run_years(
     done += size
   }
 
-  prove every k in 0..width {
-    upcoming(tables.source, old lanes, counts, done)[k] == years[k]
-  }
-
   prove upcoming(tables.source, old lanes, counts, done) == years
   totals
 }
@@ -222,7 +208,6 @@ inline fn add_use(cap: Dollars, room: Amounts, count: Size, edit used: LayerUse)
   }
 
   in_use = u16((1 << count) - 1)
-  prove every k in 0..width { has_bit(in_use, k) == (k < count) }
   used.paid += paid
   used.years_used_up += lanes_in(
     masks.bitmask_x16(k => room[k] == 0) & in_use,
@@ -231,8 +216,7 @@ inline fn add_use(cap: Dollars, room: Amounts, count: Size, edit used: LayerUse)
   )
 }
 
-// Adds the lanes' years to a program's outcome. `seats` says where its layers are in `left`, and
-// `places` says where each lane's year goes.
+// Adds the lanes' years to the outcome of program `p`. `places` says where each lane's year goes.
 inline fn Lanes.close_years(
   self,
   p: Size,
@@ -252,7 +236,6 @@ inline fn Lanes.close_years(
 
   var retained = copy totals
   for i, seat in @layers.seats[p] {
-    invariant outcome.retained == old outcome.retained, outcome.layers.size == layers.size
     invariant outcome.layers[i..] == (old outcome.layers)[i..]
     invariant every done in 0..i {
       has_added_use(
@@ -333,22 +316,9 @@ simd fn Lanes.add_years(
     counts[k] = if k < places.size { all_counts[k] } else { 0 }
   }
 
-  prove every k in 0..places.size { padded[k] == places[k] }
   proof lanes_begin_their_years(@source, start, counts, first, places)
   totals = @run_years(tables, edit lanes, counts, edit scratch)
   for p in 0..@programs.size {
-    invariant outcomes[p..] == (old outcomes)[p..]
-    invariant every done in 0..p {
-      has_added(
-        outcomes[done],
-        (old outcomes)[done],
-        @source,
-        @programs[done].layers,
-        first,
-        places,
-      )
-    }
-
     @close_years(p, first, scratch.left, totals, places, edit outcomes[p])
   }
 }
@@ -380,10 +350,8 @@ pub fn Lanes.simulate(self, first: Year, count: Size) -> List<Outcome> {
 
   // Years with about as many events run side by side, so that few lanes sit idle.
   order = generators.by_event_count(@source.seed, first, count)
-  proof each_year_is_placed(order, count)
   var at: Size = 0
   while at < count {
-    invariant at <= count, has_all_caps(@layers, scratch.left), outcomes.size == @programs.size
     invariant every p, outcome in outcomes {
       has_years(outcome, @source, @programs[p].layers, first, count, order[..at])
     }
@@ -391,7 +359,6 @@ pub fn Lanes.simulate(self, first: Year, count: Size) -> List<Outcome> {
     end = min(at + width, count)
     spec before = outcomes
     @add_years(tables, first, order[at..end], edit scratch, edit outcomes)
-    prove order[..at] + order[at..end] == order[..end]
     prove every p, outcome in outcomes {
       has_years(outcome, @source, @programs[p].layers, first, count, order[..end])
     } by {
@@ -410,7 +377,6 @@ pub fn Lanes.simulate(self, first: Year, count: Size) -> List<Outcome> {
     at = end
   }
 
-  prove order[..at] == order
   prove every p, outcome in outcomes {
     plain.is_outcome(outcome, @source, @programs[p].layers, first, count)
   } by {

@@ -111,15 +111,9 @@ pub fn simulate(source: Source, programs: [Program], first: Year, count: Size) -
   })
 
   for place in 0..count {
-    invariant outcomes.size == programs.size
-    invariant every p, outcome in outcomes {
-      is_outcome(outcome, source, programs[p].layers, first, place)
-    }
-
     losses = source.events(first + place)
     prove losses == year_at(source, first, place)
     for p, program in programs {
-      invariant outcomes.size == programs.size
       invariant every q, outcome in outcomes {
         is_outcome(outcome, source, programs[q].layers, first, place + Int(q < p))
       }

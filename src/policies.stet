@@ -38,11 +38,6 @@ pub fn Policy.new(program: Program, cause_count: Size) -> Policy {
 
   var by_cause = List.filled(cause_count, List<Terms>())
   for number, layer in program.layers {
-    invariant by_cause.size == cause_count
-    invariant every cause, terms in by_cause {
-      lists_covering(terms, program.layers, cause, number)
-    }
-
     add_layer(edit by_cause, program.layers, number, layer.cover(cause_count))
   }
 
@@ -66,10 +61,6 @@ fn add_layer(edit by_cause: [List<Terms>], layers: [Layer], number: Size, cover:
   layer = layers[number]
   own = Terms { number, deductible: layer.deductible, event_limit: layer.event_limit }
   for cause, is_covered in cover {
-    invariant every c, terms in by_cause {
-      lists_covering(terms, layers, c, number + Int(c < cause))
-    }
-
     if is_covered { by_cause[cause].push(own) }
   }
 }
@@ -86,7 +77,6 @@ inline fn Policy.settle(self, event: Event, edit left: [Dollars]) -> Int {
   for j, layer in covering {
     invariant done == if j == 0 { 0 } else { covering[j - 1].number + 1 }
     invariant 0 <= done <= left.size, reached == settlement.reached(@layers, old left, event, done)
-    invariant paid == (old left).sum() - left.sum()
     invariant every i in 0..left.size {
       left[i]
         == (old left)[i]
@@ -129,13 +119,6 @@ fn Policy.settle_year(self, year: [Event], edit retained: [Int]) {
     }
 
     paid = @settle(event, edit left)
-    prove year[..i + 1][..i] == year[..i]
-    prove left == settlement.left_after(@layers, year[..i + 1])
-    prove every cause in 0..retained.size {
-      settlement.insured(@layers, year[..i + 1], cause)
-        == settlement.insured(@layers, year[..i], cause)
-          + if cause == event.cause { paid } else { 0 }
-    }
 
     retained[event.cause] -= paid
   }
@@ -159,12 +142,7 @@ pub fn Losses.new(take year: List<Event>, cause_count: Size) -> Losses {
   claim result.year == year, result.by_cause.size == cause_count
 
   var by_cause = List.filled(cause_count, 0)
-  for i, event in year {
-    invariant by_cause.size == cause_count
-    invariant every cause, total in by_cause { total == total_of(year[..i], cause) }
-
-    by_cause[event.cause] += event.loss
-  }
+  for event in year { by_cause[event.cause] += event.loss }
 
   Losses { by_cause, floor: -1, year: proof_only(year), large: year }
 }

@@ -73,6 +73,4 @@ spec fn bits_below(mask: u64, end: Int) -> Int {
   if end <= 0 { 0 } else { bits_below(mask, end - 1) + Int(has_bit(mask, end - 1)) }
 }
 
-proof fn ones_are_counted(mask: u16) {
-  claim mask.count_ones() == bits_below(mask, width) by { unfold bits_below(mask, width) 17 }
-}
+proof fn ones_are_counted(mask: u16) { claim mask.count_ones() == bits_below(mask, width) }

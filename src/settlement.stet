@@ -136,12 +136,5 @@ pub proof fn small_losses_are_unpaid(layers: [Layer], year: [Event], floor: Int,
   if year.last() is some(last) {
     before = year[..year.size - 1]
     small_losses_are_unpaid(layers, before, floor, cause)
-    if last.loss <= floor {
-      small_loss_is_unpaid(layers, left_after(layers, before), last)
-      prove large == before.filter(event => event.loss > floor)
-    } else {
-      prove large == before.filter(event => event.loss > floor) + [last]
-      prove large[..large.size - 1] == before.filter(event => event.loss > floor)
-    }
   }
 }

@@ -187,7 +187,6 @@ fn check_links(seats: [Seat], layers: [Layer], covers: [List<Bool>], cause: Caus
   var reach = 0, below = -1
   for number, layer in layers {
     invariant reach == top(layers, cause, number), below == last_covering(layers, cause, number)
-    invariant are_linked(seats, layers, cause, number)
 
     if not covers[number][cause] { continue }
     if reach > layer.deductible {
@@ -221,12 +220,9 @@ fn check_program(
 
   covers = layers.map(layer => layer.cover(cause_count))
   for cause in 0..cause_count {
-    invariant every done in 0..cause { are_linked(seats, layers, done, layers.size) }
-
     if not check_links(seats, layers, covers, cause) { return false }
   }
 
-  prove settlement.is_in_order(layers)
   prove every number, seat in seats {
     is_sound_pile(arranged, pile_at(arranged, seat), layers, cause_count)
   } by {
@@ -241,10 +237,6 @@ pub fn check(arranged: Arrangement, programs: [Program], cause_count: Size) -> B
 
   if arranged.seats.size != programs.size { return false }
   for p, program in programs {
-    invariant every done in 0..p {
-      are_seated(arranged, arranged.seats[done], programs[done].layers, cause_count)
-    }
-
     if not check_program(arranged, arranged.seats[p], program, cause_count) { return false }
   }
 
@@ -276,7 +268,6 @@ pub proof fn pays_as_in_its_program(
 
   rooms = picked(pile, left)
   first = claim_for(arranged, event)
-  prove follows(pile, layers, event.cause, first.covers)
   prove every j in 0..pile.size {
     wear.worn(pile, rooms, first)[j] == picked(pile, settlement.settled(layers, left, event))[j]
   } by {

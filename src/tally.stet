@@ -168,7 +168,6 @@ proof fn cuts_off_the_worst(
   claim candidates.count(bad => bad.retained >= least) >= count
 
   if least < Int.max_value() { same_count(candidates, amounts, count, low, least + 1) }
-  same_count(candidates, amounts, count, low, least)
 }
 
 proof fn same_count(candidates: [BadYear], amounts: [Int], count: Int, low: Int, limit: Int) {
@@ -188,8 +187,6 @@ proof fn is_the_largest(worst: [BadYear], amounts: [Int], top: BadYear) {
   if top.retained < Int.max_value() {
     same_count(worst, amounts, worst.size, Int.min_value(), top.retained + 1)
   }
-
-  prove every amount in amounts { amount <= top.retained }
 }
 
 // Returns a summary with no blame yet, and the worst years in order, or none if a bracket missed.
@@ -220,9 +217,6 @@ pub fn Tally.finish(take self) -> (Summary, List<BadYear>)? {
   var at_percentiles = List<Int>()
   for i in 0..@at_percentiles.size {
     invariant at_percentiles.size == i, @at_percentiles.size == (old @at_percentiles).size
-    invariant every later in i..@at_percentiles.size {
-      @at_percentiles[later] == (old @at_percentiles)[later]
-    }
 
     invariant every done in 0..i {
       is_percentile(@amounts, @plan.percentiles[done], at_percentiles[done])
@@ -234,13 +228,6 @@ pub fn Tally.finish(take self) -> (Summary, List<BadYear>)? {
   least = try @cutoff.finish()
   proof cuts_off_the_worst(@candidates, @amounts, @worst_count, (old @cutoff).low(), least)
   prune(edit @candidates, @worst_count, least)
-  prove @candidates.size == @worst_count
-  prove every limit: Int {
-    if limit <= least {
-      @candidates.count(bad => bad.retained >= limit) == @worst_count
-        and @amounts.count(amount => amount >= limit) >= @worst_count
-    }
-  }
 
   worst = @candidates.max_by(bad => bad.retained) else panic("there's at least one year")
   proof is_the_largest(@candidates, @amounts, worst)

@@ -110,8 +110,6 @@ pub proof fn finished_claim_is_unpaid(layers: [Terms], left: [Int], own: Claim) 
 pub proof fn one_more(layers: [Terms], left: [Int], claims: [Claim], own: Claim) {
   require left.size == layers.size
   claim worn_by(layers, left, claims + [own]) == worn(layers, worn_by(layers, left, claims), own)
-
-  prove (claims + [own])[..claims.size] == claims
 }
 
 proof fn small_claims_are_unpaid(layers: [Terms], left: [Int], claims: [Claim], floor: Int) {
@@ -123,10 +121,6 @@ proof fn small_claims_are_unpaid(layers: [Terms], left: [Int], claims: [Claim], 
     small_claims_are_unpaid(layers, left, before, floor)
     if last.loss <= floor {
       finished_claim_is_unpaid(layers, worn_by(layers, left, before), last)
-      prove above(claims, floor) == above(before, floor)
-    } else {
-      prove above(claims, floor) == above(before, floor) + [last]
-      one_more(layers, left, above(before, floor), last)
     }
   }
 }
@@ -215,8 +209,6 @@ pub proof fn thinning<R: Exact>(
   prove every k in 0..width {
     above(kept[k], floor) == above(all[k], floor) and fits(kept[k], largest)
   } by {
-    prove fits(all[k], largest)
-    prove every i in 0..rows.size { all[k][i] == claim_in(rows[i], k) }
     thinning_a_lane(rows, keeps, row => claim_in(row, k), floor)
   }
 }
@@ -274,8 +266,6 @@ pub proof fn lone_layer_pays_a_sum(layer: Terms, left: Int, claims: [Claim]) {
   if claims.last() is some(last) {
     before = claims[..claims.size - 1]
     lone_layer_pays_a_sum(layer, left, before)
-    room = max(left - uncapped(layer, before), 0)
-    prove worn([layer], [room], last) == [room - last.payment(layer, room)]
   }
 }
 
@@ -313,10 +303,6 @@ proof fn masking_a_lane(layers: [Terms], left: [Int], claims: [Claim], cover: In
     if not applies(last.covers, cover) {
       finished_claim_is_unpaid(layers, worn_by(layers, left, before), last.masked(cover))
     }
-
-    prove claims.map(own => own.masked(cover))
-      == before.map(own => own.masked(cover)) + [last.masked(cover)]
-    one_more(layers, left, before.map(own => own.masked(cover)), last.masked(cover))
   }
 }
 
@@ -339,11 +325,6 @@ pub proof fn masking_is_harmless(
 pub proof fn masked_claims_fit(lanes: [[Claim]], cover: Int, largest: Int) {
   require all_fit(lanes, largest)
   claim all_fit(masked(lanes, cover), largest)
-
-  prove every k in 0..width { fits(masked(lanes, cover)[k], largest) } by {
-    prove fits(lanes[k], largest)
-    prove total(lanes[k].map(own => own.masked(cover))) <= total(lanes[k])
-  }
 }
 
 // The lanes settle a pile a layer at a time. This says that the first layer has `room` left after
@@ -393,9 +374,6 @@ pub proof fn passing_one_on(
   )
 
   others = worn_by(layers[1..], left[1..], passed)
-  one_more(layers, left, done, own)
-  one_more(layers[1..], left[1..], passed, rest)
-  prove ([room] + others)[1..] == others
   prove worn(layers[1..], others, own.after(layers[0], room)) == worn(layers[1..], others, rest)
   prove worn_by(layers, left, done + [own])
     == [room - own.payment(layers[0], room)] + worn(layers[1..], others, rest)
@@ -411,8 +389,6 @@ proof fn skipping_in_a_lane(layers: [Terms], left: [Int], claims: [Claim]) {
   if claims.last() is some(last) {
     before = claims[..claims.size - 1]
     skipping_in_a_lane(layers, left, before)
-    passing_one_on(layers, left, 0, before, before, last, last, true)
-    prove before + [last] == claims
   }
 }
 
@@ -446,7 +422,6 @@ pub proof fn used_up_layer_passes_all_on(
   claim are_passed_on(layers, left, left[0], lanes, lanes)
 
   prove every k in 0..width { is_passed_on(layers, lane(left, k), 0, lanes[k], lanes[k]) } by {
-    prove fits(lanes[k], largest)
     skipping_in_a_lane(layers, lane(left, k), lanes[k])
   }
 }
@@ -501,10 +476,6 @@ pub proof fn one_more_layer(
       and fits(passed[k], largest)
   } by {
     prove is_passed_on(layers[i..], lane(middle[i..], k), after[i][k], waiting[k], passed[k])
-    prove fits(waiting[k], largest)
-    prove layers[i..][1..] == layers[i + 1..]
-    prove lane(middle[i..], k)[1..] == lane(after[i + 1..], k)
-    prove lane(after[..i + 1], k) == lane(middle[..i], k) + [Int(after[i][k])]
   }
 }
 
@@ -519,11 +490,6 @@ pub proof fn after_the_last_layer(
   require is_worn_up_to(layers, before, after, count, all, waiting)
   require count == layers.size or every claims in waiting { claims.is_empty() }
   claim is_worn(layers, before, after, all)
-
-  prove every k in 0..width { lane(after, k) == worn_by(layers, lane(before, k), all[k]) } by {
-    prove worn_by(layers[count..], lane(after[count..], k), waiting[k]) == lane(after[count..], k)
-    prove lane(after, k) == lane(after[..count], k) + lane(after[count..], k)
-  }
 }
 
 pub proof fn a_part_fits(claims: [Claim], i: Int, largest: Int) {
@@ -543,7 +509,4 @@ pub proof fn uncapped_part_fits(layer: Terms, claims: [Claim], i: Int, largest: 
   claim uncapped(layer, claims[..i + 1])
     == uncapped(layer, claims[..i])
       + min(max(claims[i].loss - layer.deductible, 0), layer.event_limit)
-
-  a_part_fits(claims, i, largest)
-  prove uncapped(layer, claims[..i + 1]) <= total(claims[..i + 1])
 }

@@ -31,16 +31,11 @@ proof fn masking(found: [Int], causes: Causes, cause_bits: CauseBits) {
   }
 
   claim every pick: u32 { Int(pick & u32(found.size - 1)) == Int(pick) % found.size }
-
-  prove found.size.is_power_of_two()
 }
 
 proof fn same_column(number: Int, cause_bits: CauseBits) {
   require number >= 0
-  claim number % max(1 << cause_bits, few_columns) % (1 << cause_bits)
-      == number % (1 << cause_bits) by {
-    cases cause_bits
-  }
+  claim number % max(1 << cause_bits, few_columns) % (1 << cause_bits) == number % (1 << cause_bits)
 }
 
 // The lower of a ticket and its column's edge ends in the ticket's cause.
@@ -52,9 +47,7 @@ proof fn lower_ends_in_cause(ticket: Int, height: Int, other: Int, cause_bits: C
 
   spec edge = height * size + own - (own - other).floor_mod(size)
   claim min(ticket, edge).floor_mod(1 << 32) % size
-      == if ticket / size < height { own } else { other } by {
-    cases cause_bits
-  }
+    == if ticket / size < height { own } else { other }
 }
 
 proof fn picking(found: [Int], causes: Causes, cause_bits: CauseBits, random_bits: u64) {
@@ -84,12 +77,9 @@ proof fn normalizing(random_bits: u64) {
   spec lowest = u64(1) << (64 - chance_bits)
   spec chance = (random_bits & ~(lowest - 1)) | lowest
   spec zeros = chance.leading_zeros()
-  claim is_point(u32(zeros), u32((chance <<% zeros) >> 32), Point.of(random_bits)) by {
-    cases zeros
-  }
+  claim is_point(u32(zeros), u32((chance <<% zeros) >> 32), Point.of(random_bits))
 
   prove zeros == chance_bits - ((random_bits >> (64 - chance_bits)) | 1).bit_width()
-  prove 0 <= zeros < chance_bits
 }
 
 proof fn packing(cause_bits: CauseBits, halvings: u32, pick: u32, leading: u32, spot: u32) {
@@ -101,10 +91,8 @@ proof fn packing(cause_bits: CauseBits, halvings: u32, pick: u32, leading: u32, 
       | ((pick <<% knot_bits) & (((u32(1) << cause_bits) - 1) << knot_bits))
       | step
 
-  claim cause_at(cause_bits, spot) == Int(pick) % (1 << cause_bits) by { cases cause_bits }
-  claim knot_at(cause_bits, spot) == (chance_bits - 1 - halvings) * steps + Int(step) by {
-    cases cause_bits
-  }
+  claim cause_at(cause_bits, spot) == Int(pick) % (1 << cause_bits)
+  claim knot_at(cause_bits, spot) == (chance_bits - 1 - halvings) * steps + Int(step)
 }
 
 spec fn Draw.is_at(self, cause_bits: CauseBits, k: Int, point: Point) -> Bool {
@@ -173,15 +161,6 @@ proof fn narrow_loss_is_exact(packed: u64, curve: Curve, point: Point, fraction:
   require is_stretch(packed, curve, point.knot), Int(fraction) == point.fraction << fraction_shift
   claim narrow_loss(packed, fraction)
     == if packed == too_wide { narrow_limit } else { curve.at(point) }
-
-  unfold narrow_loss(packed, fraction)
-  unfold curve.at(point)
-  if packed != too_wide {
-    drop = curve.knots[point.knot] - curve.knots[point.knot + 1]
-    prove Int(u32.wrap(packed)) * fraction == drop * point.fraction * 1024
-    prove (Int(u32.wrap(packed)) * fraction + (1 << 31)) / (1 << 32)
-      == (drop * point.fraction + (1 << 21)).floor_div(1 << 22)
-  }
 }
 
 spec fn is_wide_loss(
@@ -212,7 +191,6 @@ proof fn labelling(tables: Tables, drawn: Draw, k: Int, state: State) {
   claim cause_at(tables.cause_bits, drawn.spots[k]) == event.cause
   claim event.loss == tables.source.curves[event.cause].at(Point.of(output(advanced(state))))
 
-  unfold tables.source.event_at(state)
   same_column(drawn.picks[k], tables.cause_bits)
 }
 
@@ -242,7 +220,6 @@ proof fn pricing_narrowly(
     state = after_events(start.state(k), i)
     labelling(tables, drawn, k, state)
     packed = tables.stretches[min(Int(drawn.spots[k]), tables.stretches.size - 1)]
-    prove is_stretch_for(packed, tables.source.curves, tables.cause_bits, drawn.spots[k])
     curve = tables.source.curves[tables.source.event_at(state).cause]
     narrow_loss_is_exact(packed, curve, Point.of(output(advanced(state))), drawn.fractions[k])
   }
@@ -276,9 +253,6 @@ proof fn pricing_widely(
   } by {
     state = after_events(start.state(k), i)
     labelling(tables, drawn, k, state)
-    point = Point.of(output(advanced(state)))
-    prove Int(drawn.fractions[k] >> fraction_shift) & ((1 << fraction_bits) - 1) == point.fraction
-    unfold tables.source.curves[tables.source.event_at(state).cause].at(point)
   }
 }
 

@@ -20,8 +20,6 @@ proof fn later_steps_are_not(steps: [F64], from: Int, draw: F64) {
     not (steps[from] <= draw),
     every i in 1..steps.size { steps[i - 1] <= steps[i] }
   claim steps.count(step => step <= draw) == steps[..from].count(step => step <= draw)
-
-  prove every i in from..steps.size { not (steps[i] <= draw) }
 }
 
 // Where a counting sort would put a key that came at this place.
@@ -34,11 +32,6 @@ spec fn slot(keys: [u8], key: Int, place: Int) -> Int {
 proof fn slot_is_with_its_key(keys: [u8], place: Int, higher: Int) {
   require 0 <= place < keys.size, keys[place] < higher
   claim slot(keys, keys[place], place) < keys.count(own => own < higher)
-
-  key = keys[place]
-  prove keys[..place + 1].count(own => own == key) <= keys.count(own => own == key)
-  prove keys.count(own => own < key) + keys.count(own => own == key)
-    <= keys.count(own => own < higher)
 }
 
 proof fn slots_differ(keys: [u8], first: Int, second: Int) {
@@ -47,8 +40,6 @@ proof fn slots_differ(keys: [u8], first: Int, second: Int) {
 
   if keys[first] < keys[second] { slot_is_with_its_key(keys, first, keys[second]) }
   if keys[second] < keys[first] { slot_is_with_its_key(keys, second, keys[first]) }
-  prove keys[..first + 1].count(own => own == keys[first])
-    <= keys[..second].count(own => own == keys[first])
 }
 
 proof fn has_each_once(places: [Int]) {
@@ -57,8 +48,6 @@ proof fn has_each_once(places: [Int]) {
   claim is_permutation(places, range_list(0, places.size))
 
   if places.find_where(place => place == places.size - 1) is some(at) {
-    prove every place in 0..places.size - 1 { places.without(at).has(place) }
     has_each_once(places.without(at))
-    prove is_permutation(places, places.without(at) + [places.size - 1])
   }
 }

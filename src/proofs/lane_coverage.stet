@@ -66,15 +66,6 @@ pub proof fn thinning_priced_rows<T: Amount>(layers: Arrangement, rows: [Priced<
   spec kept = rows.filter(row => has_loss_above(row.losses, floor))
   claim is_thinned(priced_claims(layers, kept), priced_claims(layers, rows), floor)
 
-  prove every row in rows {
-    every k in 0..width { priced_claim(layers, row, k).loss == row.losses[k].dollars() }
-  }
-
-  prove every row in rows {
-    has_loss_above(row.losses, floor)
-      or every k in 0..width { priced_claim(layers, row, k).loss <= floor.dollars() }
-  }
-
   wear.thinning(
     rows,
     row => has_loss_above(row.losses, floor),
@@ -137,10 +128,7 @@ proof fn clamping_is_harmless(
   )
 
   true_room = left[0] - (min(left[0], most) - room)
-  wear.a_part_fits(all, i, most)
-  prove all[i].payment(terms[0], true_room) == payment
   wear.passing_one_on(terms, left, true_room, all[..i], passed, all[i], rest, is_kept)
-  prove all[..i] + [all[i]] == all[..i + 1]
 }
 
 // The piles from one on are settled already if they're used up, or if no claim reaches them.
@@ -184,8 +172,6 @@ proof fn running_out(
   claim are_worn(piles, before, after, claims, piles.size)
 
   prove every i in from..piles.size { is_worn(piles[i].layers, before[i], after[i], claims) } by {
-    prove piles[from].deductible() <= piles[i].deductible()
-    wear.no_claims_change_nothing(piles[i].layers, before[i], kept)
     wear.thinning_is_harmless(piles[i].layers, before[i], before[i], kept, claims, floor)
   }
 }
@@ -203,7 +189,6 @@ pub proof fn thinning_for_a_tower(
   claim are_worn(tower.piles, before, after, claims, tower.piles.size)
 
   prove every i, pile in tower.piles { is_worn(pile.layers, before[i], after[i], claims) } by {
-    prove tower.deductible() <= pile.deductible()
     wear.thinning_is_harmless(pile.layers, before[i], after[i], kept, claims, floor)
   }
 }

@@ -26,9 +26,6 @@ proof fn padding_is_harmless(padded: [Claim], claims: [Claim], floor: Int) {
   require every i in claims.size..padded.size { padded[i].loss == 0 }
   claim wear.above(padded, floor) == wear.above(claims, floor),
     wear.total(padded) == wear.total(claims)
-
-  prove padded == claims + padded[claims.size..]
-  prove wear.above(padded[claims.size..], floor) == [], wear.total(padded[claims.size..]) == 0
 }
 
 proof fn lane_has_the_claims<T: Amount>(
@@ -96,10 +93,7 @@ proof fn block_has_the_claims<T: Amount>(
     lane_has_the_claims(tables, layers, block.all, start, live, floor.dollars(), k)
   }
 
-  prove wear.all_fit(all, largest<T>()),
-    wear.stand_for(all, claims_for(layers, coming), floor.dollars())
   lane_coverage.thinning_priced_rows(layers, block.all, floor)
-  wear.thinning_again(kept, all, claims_for(layers, coming), floor.dollars(), floor.dollars())
 }
 
 proof fn kept_rows_settle_all(
@@ -141,23 +135,6 @@ spec fn is_worn_from_whole(layers: Arrangement, left: [List<Caps>], claims: [[Cl
   }
 }
 
-proof fn before_any_events(layers: Arrangement, left: [List<Caps>], years: [[Event]]) {
-  require has_all_caps(layers, left), years.size == width, every year in years { year.is_empty() }
-  require every t, tower in layers.towers {
-    every p, pile in tower.piles { is_whole(pile.layers, left[t][p]) }
-  }
-
-  claim is_worn_from_whole(layers, left, claims_for(layers, years))
-
-  prove every t, tower in layers.towers {
-    every p, pile in tower.piles {
-      is_pile_worn(pile.layers, left[t][p], claims_for(layers, years))
-    }
-  } by {
-    prove every k in 0..width { wear.lane(left[t][p], k) == whole(pile.layers) }
-  }
-}
-
 proof fn events_add_up(state: State, first: Int, second: Int) {
   require first >= 0, second >= 0
   claim after_events(after_events(state, first), second) == after_events(state, first + second)
@@ -182,9 +159,6 @@ proof fn drawing_on(source: Source, state: State, done: Int, more: Int) {
   } by {
     events_add_up(state, done, i)
   }
-
-  prove source.drawn(state, done + more)[done..] == source.drawn(after_events(state, done), more)
-  prove source.drawn(state, done + more)[..done] == source.drawn(state, done)
 }
 
 proof fn one_more_block(
@@ -244,8 +218,6 @@ proof fn wearing_on(pile: [Terms], left: [Int], first: [Claim], second: [Claim])
   if second.last() is some(last) {
     before = second[..second.size - 1]
     wearing_on(pile, left, first, before)
-    wear.one_more(pile, left, first + before, last)
-    prove first + before + [last] == first + second
   }
 }
 
@@ -327,12 +299,6 @@ proof fn lanes_begin_their_years(
   }
 
   claim upcoming(source, start, counts, u32.max_value()) == years_at(source, first, places)
-
-  prove every k in 0..width {
-    upcoming(source, start, counts, u32.max_value())[k] == years_at(source, first, places)[k]
-  } by {
-    if k < places.size { unfold year_at(source, first, places[k]) }
-  }
 }
 
 // A sound pile pays the same over a year by itself as in its program.
@@ -350,7 +316,6 @@ proof fn pile_follows_its_program(
 
   if year.last() is some(last) {
     before = year[..year.size - 1]
-    claims = before.map(event => claim_for(arranged, event))
     pile_follows_its_program(arranged, pile, layers, cause_count, before)
     soundness.pays_as_in_its_program(
       arranged,
@@ -360,11 +325,6 @@ proof fn pile_follows_its_program(
       settlement.left_after(layers, before),
       last,
     )
-    wear.one_more(pile, whole(pile), claims, claim_for(arranged, last))
-    prove year.map(event => claim_for(arranged, event)) == claims + [claim_for(arranged, last)]
-  } else {
-    unfold soundness.is_sound_pile(arranged, pile, layers, cause_count)
-    prove whole(pile) == picked(pile, settlement.left_after(layers, year))
   }
 }
 
@@ -393,10 +353,6 @@ proof fn seat_has_what_is_left(
   if k < places.size { unfold year_at(source, first, places[k]) }
   pile_follows_its_program(arranged, pile, layers, source.curves.size, years[k])
   prove is_pile_worn(pile, left[seat.tower][seat.pile], claims_for(arranged, years))
-  prove wear.lane(left[seat.tower][seat.pile], k)
-    == picked(pile, settlement.left_after(layers, years[k]))
-  prove wear.lane(left[seat.tower][seat.pile], k)[seat.position]
-    == settlement.left_after(layers, years[k])[i]
 }
 
 // What the first `count` layers pay in a year.
@@ -412,12 +368,6 @@ spec fn paid_by_first(layers: [Layer], year: [Event], count: Int) -> Int {
 proof fn all_layers_have_paid(layers: [Layer], year: [Event]) {
   claim settlement.retained(layers, year)
     == year.sum(event => Int(event.loss)) - paid_by_first(layers, year, layers.size)
-
-  prove every n in 0..layers.size + 1 {
-    paid_by_first(layers, year, n)
-      == settlement.left_after(layers, [])[..n].sum()
-        - settlement.left_after(layers, year)[..n].sum()
-  }
 }
 
 spec fn is_among(places: [u32], at: Int) -> Bool {
@@ -464,12 +414,6 @@ proof fn lanes_are_years(
     == places.count(place => plain.left_at(source, layers, first, place, i) == 0)
 
   prove every k, place in places { room[k] == plain.left_at(source, layers, first, place, i) }
-  prove every n in 0..places.size + 1 {
-    room[..n].sum(left => cap - left)
-        == places[..n].sum(place => cap - plain.left_at(source, layers, first, place, i))
-      and room[..n].count(left => left == 0)
-        == places[..n].count(place => plain.left_at(source, layers, first, place, i) == 0)
-  }
 }
 
 // Whether an outcome is `before`, with the years at these places added.
@@ -530,22 +474,12 @@ proof fn adding_years(
   require has_years(before, source, layers, first, count, done),
     has_added(outcome, before, source, layers, first, more)
   claim has_years(outcome, source, layers, first, count, done + more)
-
-  unfold has_added(outcome, before, source, layers, first, more)
-  prove every at in 0..count {
-    is_among(done + more, at) == (is_among(done, at) or is_among(more, at))
-  }
 }
 
 proof fn each_year_is_placed(order: [u32], count: Int) {
   require count >= 0, is_permutation(order.map(place => Int(place)), range_list(0, count))
   claim order.size == count, every place in order { place < count }
   claim every at in 0..count { is_among(order, at) }
-
-  permutation_size(order.map(place => Int(place)), range_list(0, count))
-  permutation_has_same_items(order.map(place => Int(place)), range_list(0, count))
-  prove every i in 0..order.size { order.map(place => Int(place))[i] < count }
-  prove every at in 0..count { is_among(order, at) } by { prove range_list(0, count)[at] == at }
 }
 
 proof fn order_makes_no_difference(
@@ -562,18 +496,6 @@ proof fn order_makes_no_difference(
 
   each_year_is_placed(order, count)
   prove plain.are_uses(outcome.layers, source, layers, first, order.map(place => Int(place)))
-  prove every i, used in outcome.layers {
-    used.paid == range_list(0, count)
-        .sum(place => layers[i].yearly_cap - plain.left_at(source, layers, first, place, i))
-      and used.years_used_up
-        == range_list(0, count).count(place => plain.left_at(source, layers, first, place, i) == 0)
-  } by {
-    permutation_sum(
-      order.map(place => Int(place)),
-      range_list(0, count),
-      place => layers[i].yearly_cap - plain.left_at(source, layers, first, place, i),
-    )
-  }
 }
 
 proof fn outcomes_are_unique(
@@ -591,8 +513,4 @@ proof fn outcomes_are_unique(
   }
 
   claim a == b
-
-  prove every p in 0..a.size {
-    a[p].retained == b[p].retained and a[p].layers == b[p].layers
-  }
 }

@@ -19,12 +19,6 @@ proof fn checked_pile_is_sound(
     own.number < seats.size and seats[own.number] == Seat { ..seat, position }
   }
 
-  prove every own in pile { is_copy(arranged, own, layers, cause_count) } by {
-    prove is_at_seat(arranged, seats, layers, cause_count, own.number)
-  }
-
-  prove every j in 1..pile.size { pile[j - 1].number < pile[j].number }
-  numbers_rise(pile)
   prove every own in pile {
     every cause in 0..cause_count {
       if overlaps(layers, cause, own.number) {
@@ -33,17 +27,7 @@ proof fn checked_pile_is_sound(
     }
   } by {
     below = last_covering(layers, cause, own.number)
-    prove are_linked(seats, layers, cause, layers.size)
-    prove below >= 0, seats[below].tower == seat.tower, seats[below].pile == seat.pile
     prove is_at_seat(arranged, seats, layers, cause_count, below)
-    prove pile[seats[below].position].number == below
-  }
-}
-
-proof fn numbers_rise(pile: [Terms]) {
-  require every j in 1..pile.size { pile[j - 1].number < pile[j].number }
-  claim every j in 0..pile.size {
-    every i in 0..j { pile[i].number < pile[j].number }
   }
 }
 
@@ -64,11 +48,7 @@ proof fn worn_from(pile: [Terms], rooms: [Int], first: Claim, j: Int) {
   claim wear.worn(pile, rooms, first)[j..]
     == wear.worn(pile[j..], rooms[j..], claim_at(pile, rooms, first, j))
 
-  if j > 0 {
-    worn_from(pile, rooms, first, j - 1)
-    prove pile[j - 1..][1..] == pile[j..], rooms[j - 1..][1..] == rooms[j..]
-    prove wear.worn(pile, rooms, first)[j - 1..][1..] == wear.worn(pile, rooms, first)[j..]
-  }
+  if j > 0 { worn_from(pile, rooms, first, j - 1) }
 }
 
 proof fn worn_at(pile: [Terms], rooms: [Int], first: Claim, j: Int) {
@@ -77,7 +57,6 @@ proof fn worn_at(pile: [Terms], rooms: [Int], first: Claim, j: Int) {
     == rooms[j] - claim_at(pile, rooms, first, j).payment(pile[j], rooms[j])
 
   worn_from(pile, rooms, first, j)
-  prove wear.worn(pile, rooms, first)[j] == wear.worn(pile, rooms, first)[j..][0]
 }
 
 // What a sound pile says of one cause.
@@ -170,14 +149,11 @@ proof fn keeps_pace(
   )
 
   if number > 0 {
-    prove layers[number - 1].deductible <= layers[number].deductible
     if j > 0 and pile[j - 1].number == number - 1 {
       keeps_pace(pile, layers, left, event, first, number - 1, j - 1)
       same_payment(pile, layers, left, event, first, j - 1)
-      prove picked(pile, left)[j - 1] == left[number - 1]
     } else {
       keeps_pace(pile, layers, left, event, first, number - 1, j)
-      prove not has_layer(pile, number - 1)
     }
   }
 }
