@@ -109,6 +109,7 @@ fn stretches_of(curves: [Curve], cause_bits: CauseBits) -> List<u64> {
 
 // Returns none if there are too many kinds of loss for a spot to name.
 pub fn Tables.of(source: Source, take cause_labels: List<u32>) -> Tables? {
+  claim (result is none) == (source.causes.columns.size > 524_288)
   claim if result is some(tables) {
     identical(tables.source, source) and tables.cause_labels == cause_labels
   }

@@ -29,6 +29,15 @@ test "large generated models match a plain run" (seed: u64) {
   expect_plain_results(any_large_model(), seed, 1 + Sim.below(1000), 1 + Sim.below(18))
 }
 
+test "large generated models reach the cases that the lanes treat apart" {
+  models = List.filled_by(100, _ => any_large_model())
+  arranged = models.map(given => towers.arrange(given.programs, given.kinds.size))
+  expect models.count(given => given.events_per_year() > F64(2 * block_size)) >= 10
+  expect arranged.count(layers => layers.cover_bits.size > 1) >= 5
+  expect arranged.count(layers => layers.towers.any(tower => tower.cover is none)) >= 10
+  expect arranged.count(layers => layers.towers.any(tower => tower.piles.size > 3)) >= 10
+}
+
 // Each kind's layer excludes all the others, and lies over a part of one that covers every kind.
 fn model_with_a_layer_for_each(kind_count: Size, shared_limit: Dollars, scale: Dollars) -> Model {
   all: List<Cause> = List.filled_by(kind_count, cause => cause)
