@@ -13,10 +13,11 @@
 ## Rules that must always hold
 1. Every loss splits exactly into insured and retained whole dollars, and neither is negative.
 2. No layer pays past its yearly cap or its per-event limit, below its deductible, or for a cause
-   that it excludes.
+   that it excludes. No dollar is paid twice.
 3. The bank is never left with a dollar that a layer owes.
 4. The SIMD run matches a plain run to the dollar, in every year, on any number of cores.
-5. A percentile with too few simulated years beyond it is marked unreliable.
+5. A percentile is exactly the amount at its rank. One with too few simulated years beyond it is
+   marked unreliable.
 6. Losses come as often, and are as large, as the committee said, and every program faces the same
    ones.
 

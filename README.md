@@ -36,6 +36,7 @@ the layers were used, and which kinds of loss make up its worst years. Here's pa
 | `--plain` | Settles one loss at a time, in place of a year in each SIMD lane, and sorts all the years. |
 
 It exits with 1 if the model can't be used, 2 for a wrong command line, and 3 if output was lost.
+If one of its checks on itself fails, it prints no report and exits with 101.
 
 ## The model
 A model is a JSON file, like [examples/bank.json](examples/bank.json), with a list of `losses` and a
@@ -79,28 +80,57 @@ A report keeps each program's worst years, at 16 bytes each, and only the few ot
 percentile. Very rarely those turn out to be the wrong ones, and it runs the years again, which takes
 longer and changes no answer.
 
+Checking some years against a plain run adds up to about 2% to a long report. It adds 0.03 s to even
+the shortest one of the large bank, and more with more layers.
+
 `--plain` takes 2 s for a million years of the example, and keeps 16 bytes for each year and program.
 
 ## What's proved, and what's tested
-Proved of the plain code that settles a loss, for any layers and any losses:
+The proofs cover any layers and any losses. They say that an answer is right, and not that there
+will be one, so only tests show that a report finishes.
+
+**Proved of settling a loss,** in `year`, `--plain` and the default report:
 - The loss splits exactly into insured and retained whole dollars, and neither is negative.
 - No layer pays past its yearly cap or its per-event limit, more than the part of the loss above its
   deductible, or anything for a cause that it excludes.
+- No dollar is paid twice, however the layers overlap.
 - If a layer covers the cause and ends short of both its limit and its cap, the bank retains no more
   than that layer's deductible.
 
-Proved of percentiles:
-- With `--plain`, given each year's amount, a percentile is the smallest amount that at least that
-  percent of the years stay within.
-- In any report, its row is marked unreliable just when fewer than 100 years lie beyond it.
+Those are proved of the plain code, and hold for the default report because:
+- **The SIMD run matches the plain one.** For any batch of years it gives the same retained amount
+  in each year, and the same total paid and number of used-up years for each layer. That covers
+  drawing the losses, the 32-bit sums that may wrap, and the rows that are skipped.
+- How the layers are split into piles and towers isn't proved, but is checked at the start of every
+  run. A split that passes is proved to pay just what the whole programs would.
 
-Only tested:
-- **That the SIMD run matches the plain one,** year by year and to the dollar, on generated models.
-  So the rules for settling a loss are proved for `year` and `--plain`, and tested for the default
-  report. Every report also draws and settles its worst years again without SIMD, and stops if a
-  total differs.
-- **That the default report's percentiles, worst years and their kinds of loss are those of
-  `--plain`,** on generated models, and whatever order the cores finish in.
-- That overlapping layers never pay the same dollar, against a model that pays a dollar at a time.
+**Proved of percentiles,** given what's retained in each year:
+- With or without `--plain`, a percentile is the smallest amount that at least that percent of the
+  years stay within. Whenever a bracket gives an answer, it's the amount at that rank.
+- In the default report, the total retained and the worst amount are exact, and the worst years have
+  the largest amounts. Which years those were is checked on every run, as below.
+- A percentile's row is marked unreliable just when fewer than 100 years lie beyond it, and the
+  heading of a program's worst years just when there are fewer than 100 of them.
+
+**Checked on every default report,** which stops if there's a difference. The proofs are about the
+source, so these also watch the compiled code on your processor:
+- Every program's worst years are drawn and settled again without SIMD, by code that's proved to
+  follow the same rules. Their totals have to match. Each is settled for the other programs too, to
+  catch a year that should have been among their worst.
+- The first 16 years, 16 more in each half million, and each program's very worst year go through
+  the plain run too. Each year's total and each layer's payments have to match.
+
+**Only tested:**
+- That each batch of years is counted once, whatever order the cores finish in, and that a report
+  prints each number and mark in its place. The default report is compared with `--plain` on
+  generated models of up to 70 kinds, 1,500 events a year, 60,000 years and more than 32 different
+  lists of exclusions.
+- That brackets nearly always give an answer, and that the split into piles passes its check.
+- Which of the years that tie count as the worst, adding up the worst years by kind of loss, and
+  adding up the layers' payments across batches. With `--plain`, gathering the years and choosing
+  the worst ones.
 - That losses come as often, and are as large, as the model says, against published tables.
-- Reading the model, adding up the years, choosing and marking the worst ones, and the layout.
+- Reading the model, including which loss an exclusion names, and the averages and the layout.
+
+[src/settlement.stet](src/settlement.stet) states exactly what each layer pays. `stet doc FILE --code`
+prints a file without its proofs.
