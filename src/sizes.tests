@@ -42,6 +42,18 @@ test "a loss of a fixed size is exact" {
     == 123_456_789_012
 }
 
+test "a loss that would be just above the largest costs all of the largest" {
+  billion = 1_000_000_000
+  sizes = Curve(Severity {
+    shape: each(Shape.all),
+    median: 1_000_000,
+    one_in_100: billion,
+    largest: billion,
+  })
+
+  expect sizes.size_at(0.00999) == 1e9
+}
+
 test "the widest spread stays in range" {
   sizes = curve(each(Shape.all), 1, max_dollars)
   expect sizes.size(0) == max_dollars
