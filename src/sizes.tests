@@ -1,3 +1,4 @@
+import sim
 import ./coverage { max_dollars }
 
 fn curve(shape: Shape, median: Dollars, one_in_100: Dollars) -> Curve {
@@ -70,4 +71,29 @@ test "a rarer loss is never smaller, or above the largest" (
   losses = draws.sorted().map(draw => sizes.size(draw))
   expect losses.reversed().is_sorted()
   expect losses.all(loss => loss <= rising[2])
+}
+
+// Returns the chance that a loss would be above `size`, if it had no largest. This works from a
+// size to its chance, which is the other way from the table.
+fn Severity.chance_above(self, size: F64) -> F64 {
+  score = (size / F64(@median)).ln() / (F64(@one_in_100) / F64(@median)).ln()
+  match @shape {
+    :lognormal => 0.5 * (score * 2.326347874 / F64(2).sqrt()).erfc()
+    :pareto => 0.5 * F64(0.02).pow(score)
+  }
+}
+
+// The sizes are large enough that rounding them to dollars doesn't show.
+test "each size up to the largest is reached as often as the model says" (shape: Shape) {
+  median = 1_000_000 + Sim.below(1_000_000_000)
+  one_in_100 = median * (2 + Sim.below(500))
+  largest = min(one_in_100 + Sim.below(3 * one_in_100), max_dollars)
+  severity = Severity { shape, median, one_in_100, largest }
+  sizes = Curve(severity)
+  for size in [median, one_in_100, largest - largest / 1000, largest] {
+    // A line between two knots is within about 0.02% of the true chance.
+    chance = severity.chance_above(F64(size))
+    expect sizes.size_at(chance * 0.9995) >= F64(size)
+    expect sizes.size_at(chance * 1.0005) < F64(size)
+  }
 }
