@@ -26,8 +26,8 @@
   incident never causes several losses, and real bad years may be worse than simulated ones.
 - A year's losses depend on the seed, the year's number and the list of losses. Editing a program
   leaves them alone, but editing or reordering the losses draws different years.
-- Sizes are read from a table with straight lines between its points, and rounded to whole dollars,
-  so a tiny loss can be $0.
+- Sizes are read from a table with straight lines between its points, rounded to whole dollars, and
+  then held to the kind's `largest`. So a tiny loss can be $0.
 - Caps are whole again each year. The loss that uses one up is paid in part.
 - Percentiles and worst years go by what's retained, without premiums. Each program has its own
   worst years, and of years that tie, the earliest count.

@@ -23,7 +23,7 @@ the layers were used, and which kinds of loss make up its worst years. Here's pa
     Tower: its worst 200 years (beyond 99.9%)
       Kind of loss       Average loss     Retained    Share  Years as the largest
       rogue trading       247,237,095  247,237,095   74.14%                   142
-      data breaches       103,830,680   46,712,943   14.01%                    39
+      data breaches       103,832,444   46,714,708   14.01%                    39
 
 `year` lists every loss of one simulated year, with what each layer paid and what the bank retained.
 
@@ -74,7 +74,7 @@ kinds of loss, 2,000 events a year and eight programs.
 | The example, a billion years | 250 billion | 94 s | | 63 MB |
 
 Layers that overlap take about twice as long as stacked ones, and so do losses that average more
-than about $8 million.
+than about $8 million, or common ones whose `largest` is hardly above their `one_in_100`.
 
 A report keeps each program's worst years, at 16 bytes each, and only the few others that lie near a
 percentile. Very rarely those turn out to be the wrong ones, and it runs the years again, which takes

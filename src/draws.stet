@@ -9,7 +9,7 @@ import ./events { Source, State, advanced, after_events, output }
 import ./frequencies { Causes, ticket_bits }
 import ./generators { Generators }
 import ./rows { Amount, Amounts, Bits, Row, any_lane, has_loss_above, narrow_limit, width }
-import ./sizes { Curve, Point, chance_bits, fraction_bits, knot_bits }
+import ./sizes { Curve, Height, Point, chance_bits, fraction_bits, knot_bits }
 
 // An event in each lane, which hasn't been priced yet. The low bits of a pick are its cause.
 //
@@ -74,12 +74,15 @@ fn edges(causes: Causes) -> List<Int> {
 
 const too_wide: u64 = narrow_limit << 32
 
-// A stretch of a curve is the size at a knot, packed above its drop to the next.
+// A stretch of a curve is the size at a knot, packed above its drop to the next. The one that
+// crosses the curve's largest isn't a straight line, so it's left to be wide.
 fn stretch(curve: Curve, knot: Size) -> u64 {
   claim is_stretch(result, curve, knot)
 
-  above = curve.knots[knot]
-  drop = above - curve.knots[knot + 1]
+  (high, low) = (curve.knots[knot], curve.knots[knot + 1])
+  if min(high, low) < curve.largest < max(high, low) { return too_wide }
+  above = min(high, curve.largest)
+  drop = above - min(low, curve.largest)
   if above >= narrow_limit or not (0 <= drop < 1 << (32 - drop_shift)) { return too_wide }
   (u64(above) << 32) | (u64(drop) << drop_shift)
 }
@@ -240,13 +243,15 @@ inline fn wide_losses(cause_bits: CauseBits, curves: [Curve], drawn: Draw) -> Am
     knots[k] = knot_at(cause_bits, drawn.spots[k])
   }
 
-  var above: Amounts = [0; width], below: Amounts = [0; width], losses: Amounts = [0; width]
+  var above: [Height; width] = [0; width], below: [Height; width] = [0; width]
+  var largest: Amounts = [0; width], losses: Amounts = [0; width]
   for k in 0..width { above[k] = curves[causes[k]].knots[knots[k]] }
   for k in 0..width { below[k] = curves[causes[k]].knots[knots[k] + 1] }
+  for k in 0..width { largest[k] = curves[causes[k]].largest }
   for k in 0..width {
     fraction = Int(drawn.fractions[k] >> fraction_shift) & ((1 << fraction_bits) - 1)
     drop = (above[k] - below[k]) * fraction
-    losses[k] = above[k] - ((drop + (1 << (fraction_bits - 1))) >> fraction_bits)
+    losses[k] = min(above[k] - ((drop + (1 << (fraction_bits - 1))) >> fraction_bits), largest[k])
   }
 
   losses

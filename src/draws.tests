@@ -24,9 +24,12 @@ test "a lane's loss is the plain one, from the rarest draw to the commonest" (ra
     for k in 0..width {
       expect wide[k] == source.curves[causes[k]].size(bits[k])
 
-      // The example's losses are all narrow, apart from those too rare for the table.
+      // The example's losses are all narrow, apart from those too rare for the table and those in
+      // the stretch that crosses the largest.
+      (curve, knot) = (source.curves[causes[k]], Point.of(bits[k]).knot)
+      crosses = curve.knots[knot + 1] < curve.largest < curve.knots[knot]
       is_rare = bits[k].leading_zeros() >= narrow_halvings
-      expect narrow[k] == if is_rare { narrow_limit } else { wide[k] }
+      expect narrow[k] == if is_rare or crosses { narrow_limit } else { wide[k] }
     }
   }
 }

@@ -5,11 +5,11 @@
 // is at the median. Between knots the size is a straight line. That needs only integers, so a
 // vector lane gets the same dollars as a plain run.
 import math { tau }
-import ./coverage { Dollars }
+import ./coverage { Dollars, max_dollars }
 
 pub const chance_bits = 52
 pub const knot_bits = 6
-pub const fraction_bits = 22  // With 40 bits of dollars, a product fits in an Int.
+pub const fraction_bits = 22  // With 41 bits of height, a product fits in an Int.
 pub const knot_count = (chance_bits << knot_bits) + 1
 
 pub type Shape = lognormal | pareto
@@ -19,8 +19,15 @@ pub type Shape = lognormal | pareto
 pub data Severity { shape: Shape, median: Dollars, one_in_100: Dollars, largest: Dollars }
   where 1 <= median <= one_in_100 <= largest
 
-// The sizes at the knots, from the rarest loss down to the smallest.
-pub type Curve { pub readonly knots: [Dollars; knot_count] }
+// A size before it's held to the largest. Knots near that are far less than a factor of 2 apart, so
+// this has room for the first one above it.
+pub type Height = Int where 0 <= it <= max_height
+
+const max_height = 2 * max_dollars
+
+// The sizes at the knots, from the rarest loss down to the smallest. They go on above `largest`,
+// since a line to a knot that was held to it would cut the corner.
+pub type Curve { pub readonly knots: [Height; knot_count], pub readonly largest: Dollars }
 
 fn knot_chance(knot: Size) -> F64 {
   steps = 1 << knot_bits
@@ -56,15 +63,17 @@ fn Shape.score(self, knot: Size) -> F64 {
 }
 
 pub fn Curve.new(severity: Severity) -> Curve {
+  claim result.largest == severity.largest
+
   median = F64(severity.median)
   spread = F64(severity.one_in_100) / median
-  var knots: [Dollars; knot_count] = [0; knot_count]
+  var knots: [Height; knot_count] = [0; knot_count]
   for knot in 0..knot_count {
     size = median * spread.pow(severity.shape.score(knot))
-    knots[knot] = size.round().to_int_clamped(0, severity.largest)
+    knots[knot] = size.round().to_int_clamped(0, max_height)
   }
 
-  Curve { knots }
+  Curve { knots, largest: severity.largest }
 }
 
 // A place on a curve, which is a fraction of the way from one knot to the next.
@@ -96,14 +105,14 @@ pub spec fn between(above: Int, below: Int, fraction: Fraction) -> Int {
 
 pub spec fn Curve.at(self, point: Point) -> Dollars {
   opaque
-  between(@knots[point.knot], @knots[point.knot + 1], point.fraction)
+  min(between(@knots[point.knot], @knots[point.knot + 1], point.fraction), @largest)
 }
 
 // Returns the loss for 64 random bits. Smaller numbers give larger losses.
 pub fn Curve.size(self, random_bits: u64) -> Dollars {
-  claim result == @at(Point.of(random_bits))
+  claim result == @at(Point.of(random_bits)), result <= @largest
 
   Point { knot, fraction } = Point.of(random_bits)
   drop = (@knots[knot] - @knots[knot + 1]) * fraction
-  @knots[knot] - ((drop + (1 << (fraction_bits - 1))) >> fraction_bits)
+  min(@knots[knot] - ((drop + (1 << (fraction_bits - 1))) >> fraction_bits), @largest)
 }

@@ -132,10 +132,13 @@ proof fn drawing_again(
 }
 
 spec fn is_stretch(packed: u64, curve: Curve, knot: Int) -> Bool {
-  packed == too_wide
-    or (0 <= knot < curve.knots.size - 1
-      and Int(packed >> 32) == curve.knots[knot]
-      and Int(u32.wrap(packed)) == (curve.knots[knot] - curve.knots[knot + 1]) * (1 << drop_shift))
+  if packed == too_wide { return true }
+  if not (0 <= knot < curve.knots.size - 1) { return false }
+  (high, low) = (curve.knots[knot], curve.knots[knot + 1])
+  (above, below) = (min(high, curve.largest), min(low, curve.largest))
+  not (min(high, low) < curve.largest < max(high, low))
+    and Int(packed >> 32) == above
+    and Int(u32.wrap(packed)) == (above - below) * (1 << drop_shift)
 }
 
 spec fn is_stretch_for(packed: u64, curves: [Curve], cause_bits: CauseBits, spot: u32) -> Bool {
@@ -173,7 +176,8 @@ spec fn is_wide_loss(
   (cause, knot) = (cause_at(cause_bits, spot), knot_at(cause_bits, spot))
   fraction = Int(shifted >> fraction_shift) & ((1 << fraction_bits) - 1)
   if 0 <= cause < curves.size and 0 <= knot < sizes.knot_count - 1 {
-    loss == sizes.between(curves[cause].knots[knot], curves[cause].knots[knot + 1], fraction)
+    curve = curves[cause]
+    loss == min(sizes.between(curve.knots[knot], curve.knots[knot + 1], fraction), curve.largest)
   } else {
     true
   }
