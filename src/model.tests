@@ -50,6 +50,10 @@ test "names have to be distinct, and an exclusion has to name a loss" {
   expect refusal(`"A"`, `"No insurance"`) == `two programs are named "No insurance"`
 }
 
+test "a name that's repeated with a space after it is refused" {
+  expect refusal(`"outage"`, `"suit "`) == `two losses are named "suit"`
+}
+
 test "there have to be some losses, and not too many" {
   expect parse(small_json.replace("0.5", "0").replace(": 2,", ": 0,")) fails Invalid {
     reason: bad_total,
