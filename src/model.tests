@@ -54,6 +54,42 @@ test "a name that's repeated with a space after it is refused" {
   expect refusal(`"outage"`, `"suit "`) == `two losses are named "suit"`
 }
 
+// Returns why the small model is refused with these names for its losses, its layers or its
+// programs.
+fn refusal_of_pair(list: Str, first: Str, second: Str) -> Text {
+  source = match list {
+    "losses" => small_json.replace("outage", first).replace("suit", second)
+    "layers" => small_json.replace("top", first).replace("low", second)
+    else => small_json.replace(`"A",`, "\"{first}\", \"layers\": [] }, \{ \"name\": \"{second}\",")
+  }
+
+  _ = parse(source) catch e { return e.reason }
+  "accepted"
+}
+
+test "no two names in a list can read the same, however they were typed" {
+  list = each("losses", "layers", "programs")
+  spellings = [
+    `caf\u00e9 fire`,
+    ` caf\u00e9 fire`,
+    `caf\u00e9 fire\u3000`,
+    `caf\u00e9  fire`,
+    `caf\u00e9\u00a0fire`,
+    `caf\u00e9 fi\u00adre\u200b`,
+    `cafe\u0301 fire`,
+  ]
+
+  for first in spellings {
+    for second in spellings {
+      expect refusal_of_pair(list, first, second).starts_with("two {list}")
+    }
+
+    for other in ["cafe fire", `caf\u00e9fire`, `Caf\u00e9 fire`] {
+      expect refusal_of_pair(list, first, other) == "accepted"
+    }
+  }
+}
+
 test "there have to be some losses, and not too many" {
   expect parse(small_json.replace("0.5", "0").replace(": 2,", ": 0,")) fails Invalid {
     reason: bad_total,
