@@ -39,3 +39,5 @@
 - Averages are rounded to the dollar, so the layers' or the kinds' may miss their total by a few.
 - A model is refused for an unknown field, a repeated name, or an exclusion that names no loss. The
   program name "No insurance" is taken. A kind's `per_year` can be 0, but not every kind's.
+- Two names are the same if they differ only in the amount or kind of space, in invisible characters
+  or in how an accent was typed. Case counts. An exclusion has to spell its loss exactly.

@@ -1,5 +1,6 @@
 // The committee's model: the kinds of loss, and the insurance programs to compare.
 import json { Json }
+import unicode
 import ./coverage { Cause, Dollars, Layer, Program }
 import ./frequencies { Rate, max_events_per_year }
 import ./sizes { Severity, Shape }
@@ -42,11 +43,22 @@ fn is_printable(name: Str) -> Bool {
   not name.is_blank() and name.char_list().all(c => not c.is_unsafe_to_print() and c >= ' ')
 }
 
+// Names that differ only in their spacing, in invisible characters or in how an accent was typed
+// would read the same in a report.
+fn as_read(name: Str) -> Text {
+  var visible = ""
+  for c in name.chars {
+    if not unicode.is_default_ignorable(c) { visible.push_char(c) }
+  }
+
+  unicode.nfc(unicode.words(visible).join(" "))
+}
+
 // Returns the position of each name. `plural` says what they name, for the message.
 fn index_names(names: [Text], plural: Str) -> Map<Text, Size> {
-  var positions = Map<Text, Size>()
+  var positions = Map<Text, Size>(), seen = Set<Text>()
   for position, name in names {
-    if positions.has(name) { fail Invalid { reason: "two {plural} are named \"{name}\"" } }
+    if not seen.add(as_read(name)) { fail Invalid { reason: "two {plural} are named \"{name}\"" } }
     positions[name] = position
   }
 
