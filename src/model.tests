@@ -100,6 +100,19 @@ test "there have to be some losses, and not too many" {
   expect parse(`{"losses": [], "programs": []}`) fails Invalid { reason: bad_total }
 }
 
+// Reads a model whose losses have these rates.
+fn with_rates(rates: [Text]) -> Model {
+  losses = List.filled_by(rates.size, i => {
+    `{"median": 1, "one_in_100": 1, "largest": 1, ` + "\"name\": \"{i}\", \"per_year\": {rates[i]}}"
+  })
+
+  parse(`{"programs": [], "losses": [` + losses.join(", ") + "]}")
+}
+
+test "rates that add up to exactly a million are accepted" {
+  expect with_rates(["999999.4", "0.3", "0.3"]) succeeds
+}
+
 const bad_total = "the losses' per_year must add up to above 0, and at most 1,000,000"
 
 test "a damaged model is read or refused, and never panics" (position: u16, new_byte: u8?) {
