@@ -1,3 +1,4 @@
+import ./frequencies { Counts }
 import ./samples { bank_json, small_json }
 
 test "a model is read, with its layers in the order that they pay" {
@@ -111,6 +112,19 @@ fn with_rates(rates: [Text]) -> Model {
 
 test "rates that add up to exactly a million are accepted" {
   expect with_rates(["999999.4", "0.3", "0.3"]) succeeds
+}
+
+test "any split of a million events a year can be run, and a hundredth more is refused" (
+  parts: [u16],
+) {
+  hundredths: List<Int> = parts.first_items(40).map(part => Int(part))
+  rest = 100_000_000 - hundredths.sum()
+  expect Counts(with_rates(decimals([rest] + hundredths)).events_per_year()).count(0.5) == 1_000_000
+  expect with_rates(decimals([rest] + hundredths + [1])) fails Invalid { reason: bad_total }
+}
+
+fn decimals(hundredths: [Int]) -> List<Text> {
+  hundredths.map(amount => "{amount / 100}.{(amount % 100).zero_pad(2)}")
 }
 
 const bad_total = "the losses' per_year must add up to above 0, and at most 1,000,000"
