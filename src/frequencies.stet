@@ -8,6 +8,10 @@ import ./coverage { Cause }
 pub const max_events_per_year = 1_000_000
 
 pub type Rate = F64 where 0.0 <= it <= F64(max_events_per_year), "must be from 0 to 1,000,000"
+
+// The sum of all the rates. Adding floats can take that just past the limit when it's really on it.
+pub type TotalRate = F64 where 0.0 < it <= F64(max_events_per_year) + 0.001
+
 pub type EventCount = Int where 0 <= it < 1 << 20
 
 // `at_most[i]` is the chance that a year has no more than `fewest + i` events.
@@ -18,7 +22,7 @@ pub spec fn Counts.count_for(self, draw: F64) -> EventCount {
   @fewest + @at_most.count(chance => chance <= draw)
 }
 
-pub fn Counts.new(mean: Rate) -> Counts {
+pub fn Counts.new(mean: TotalRate) -> Counts {
   // The chance of a count outside this range is too small for a 53-bit draw to land on.
   mode = mean.to_int() else panic("a rate is finite")
   reach = 10 * mode.isqrt() + 30

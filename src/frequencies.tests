@@ -8,7 +8,7 @@ test "counts follow the published Poisson table" {
 }
 
 test "the mean and the variance of the counts are both the rate" {
-  mean: Rate = each(0.001, 0.7, 1.0, 45.5, 800.0, 1_000_000.0)
+  mean: TotalRate = each(0.001, 0.7, 1.0, 45.5, 800.0, 1_000_000.0)
   counts = Counts(mean)
   var below = 0.0, average = 0.0, variance = 0.0
   for i, at_most in counts.at_most {

@@ -2,7 +2,7 @@
 import json { Json }
 import unicode
 import ./coverage { Cause, Dollars, Layer, Program }
-import ./frequencies { Rate, max_events_per_year }
+import ./frequencies { Rate, TotalRate }
 import ./sizes { Severity, Shape }
 
 pub data Kind { name: Text, per_year: Rate, severity: Severity }
@@ -101,7 +101,7 @@ pub fn parse(source: [u8]) -> Model {
   _ = index_names(programs.map(program => program.name), "programs")
 
   model = Model { kinds: file.losses.map(entry => entry.kind()), programs }
-  if not (0.0 < model.events_per_year() <= F64(max_events_per_year)) {
+  if TotalRate.of(model.events_per_year()) is none {
     fail Invalid { reason: "the losses' per_year must add up to above 0, and at most 1,000,000" }
   }
 
