@@ -1,14 +1,27 @@
 // One year of one program, loss by loss, for checking by hand.
 import unicode
-import ./coverage { Coverage, Dollars, Program }
+import ./coverage { Coverage, Dollars, Layer, Program }
 import ./events { Event }
 import ./model { Kind }
+import ./settlement
 
 // `payments` has one amount for each of the program's layers.
 data Entry { payments: List<Int>, retained: Dollars }
 
+// Whether each layer pays what the rules give, with this much of its cap left, and the bank the
+// rest.
+spec fn is_entry(entry: Entry, layers: [Layer], left: [Int], event: Event) -> Bool {
+  left.size == layers.size
+    and entry.payments.size == layers.size
+    and entry.payments.sum() + entry.retained == event.loss
+    and every i, paid in entry.payments { paid == settlement.payment(layers, left, event, i) }
+}
+
 fn enter(edit coverage: Coverage, event: Event) -> Entry {
-  claim result.payments.sum() + result.retained == event.loss
+  spec layers = (old coverage).program.layers
+  claim is_entry(result, layers, (old coverage).left(), event)
+  claim coverage.program == old coverage.program
+  claim coverage.left() == settlement.settled(layers, (old coverage).left(), event)
 
   before = copy coverage.paid
   retained = coverage.settle(event.cause, event.loss)
@@ -22,6 +35,35 @@ fn enter(edit coverage: Coverage, event: Event) -> Entry {
   Entry { payments, retained }
 }
 
+// Returns who pays each of a year's losses.
+fn entries(program: Program, year: [Event]) -> List<Entry> {
+  spec layers = program.layers
+  claim result.size == year.size
+  claim every n, entry in result {
+    is_entry(entry, layers, settlement.left_after(layers, year[..n]), year[n])
+  }
+
+  // No layer's column adds up to more than its cap.
+  claim every i, layer in layers { result.sum(entry => entry.payments[i]) <= layer.yearly_cap }
+
+  var coverage = Coverage(program), found = List<Entry>()
+  for n, event in year {
+    invariant coverage.program == program, found.size == n
+    invariant coverage.left() == settlement.left_after(layers, year[..n])
+    invariant every done, entry in found {
+      is_entry(entry, layers, settlement.left_after(layers, year[..done]), year[done])
+    }
+
+    invariant every i in 0..layers.size {
+      found.sum(entry => entry.payments[i]) == coverage.paid[i]
+    }
+
+    found.push(enter(edit coverage, event))
+  }
+
+  found
+}
+
 fn row(number: Str, kind: Str, loss: Int, payments: [Int], retained: Int) -> List<Text> {
   var cells: List<Text> = [number, kind, loss.with_commas()]
   for payment in payments { cells.push(payment.with_commas()) }
@@ -33,13 +75,15 @@ pub fn text(kinds: [Kind], program: Program, year: [Event]) -> Text {
   for layer in program.layers { heading.push(layer.name) }
   heading.push("Retained")
 
-  var coverage = Coverage(program), rows: List<List<Text>> = [heading], retained = 0
-  for i, event in year {
-    entry = enter(edit coverage, event)
-    retained += entry.retained
+  all = entries(program, year)
+  var rows: List<List<Text>> = [heading]
+  for i, entry in all {
+    event = year[i]
     rows.push(row("{i + 1}", kinds[event.cause].name, event.loss, entry.payments, entry.retained))
   }
 
-  rows.push(row("", "Total", year.sum(event => Int(event.loss)), coverage.paid, retained))
+  paid = List.filled_by(program.layers.size, i => all.sum(entry => entry.payments[i]))
+  retained = all.sum(entry => Int(entry.retained))
+  rows.push(row("", "Total", year.sum(event => Int(event.loss)), paid, retained))
   unicode.format_table(rows, List.filled_by(heading.size, i => if i == 1 { :left } else { :right }))
 }
