@@ -214,6 +214,11 @@ pub fn Tally.finish(take self) -> (Summary, List<BadYear>)? {
     }
   }
 
+  // The year that's named as the very worst is one of those, so it's checked along with them.
+  claim if result is some((summary, worst)) {
+    worst.has(BadYear { year: summary.worst_year, retained: summary.worst_retained })
+  }
+
   var at_percentiles = List<Int>()
   for i in 0..@at_percentiles.size {
     invariant at_percentiles.size == i, @at_percentiles.size == (old @at_percentiles).size
