@@ -10,8 +10,9 @@ import ./coverage { Program }
 import ./events { Source }
 import ./policies { Losses, Policy }
 
-// A program's worst years, in order. None of its other years retains more than `cutoff`.
-pub data Worst { years: List<BadYear>, cutoff: Int } where years.is_sorted_by(bad => bad.year)
+// A program's worst years, in order and once each. None of its others retains more than `cutoff`.
+pub data Worst { years: List<BadYear>, cutoff: Int }
+  where every i in 1..years.size { years[i - 1].year < years[i].year }
 
 // A program's policy and cutoff, and its position in the model.
 data Entry { position: Size, policy: Policy, cutoff: Int }

@@ -67,3 +67,10 @@ test "a bad year that was left out of a program's worst stops the run" {
   expect is_stopped(Worst { years: [], cutoff: 17 })
   expect not is_stopped(Worst { years: [], cutoff: 18 })
 }
+
+test "a worst year that's listed twice stops the run" {
+  sim.allow_panics(1)
+  second: Int = each(3, 4)
+  years: List<BadYear> = [BadYear { year: 3, retained: 18 }, BadYear { year: second, retained: 18 }]
+  expect (tasks.isolated(() => Worst { years, cutoff: 18 }) succeeds) == (second != 3)
+}
