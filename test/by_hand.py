@@ -1,0 +1,158 @@
+#!/usr/bin/env python3
+# Works out whole reports from the README's rules, with none of the program's code. The default
+# report and --plain share the model's reader and the layout, so comparing them can't check those.
+#
+# Only the losses come from the program, as `year` lists them.
+import json
+import math
+import os
+import random
+import re
+import subprocess
+from fractions import Fraction
+
+TRILLION = 10**12
+PERCENTILES = ["50", "66.6", "99"]
+
+
+def run(*arguments):
+    """Returns the program's output as paragraphs, with a list of cells for each line."""
+    command = [os.environ["PROGRAM"], *map(str, arguments)]
+    output = subprocess.run(command, stdout=subprocess.PIPE, text=True, check=True).stdout
+    return [
+        [re.split(r"  +", line.strip()) for line in paragraph.splitlines()]
+        for paragraph in output.split("\n\n")
+    ]
+
+
+def number(cell):
+    return int(cell.split()[0].replace(",", ""))
+
+
+def average(total, count):
+    return round(Fraction(total, count))
+
+
+def expect(found, expected):
+    if found != expected:
+        raise SystemExit(f"the report has {found}, and not {expected}")
+
+
+def any_model(rng):
+    scale = rng.choice([3, 50, 10**6, 2**29, 2**31, 2**32, TRILLION])
+
+    def amount():
+        choices = [0, 1, scale // 2, scale - 1, scale, rng.randint(0, 4 * scale), TRILLION]
+        return min(rng.choice(choices), TRILLION)
+
+    def loss(i):
+        sizes = sorted(max(amount(), 1) for _ in range(3))
+        return dict(
+            zip(["median", "one_in_100", "largest"], sizes),
+            name=f"kind {i}",
+            per_year=rng.choice([0.01, 0.3, 2, 9] + ([0] if i > 0 else [])),
+            shape=rng.choice(["lognormal", "pareto"]),
+        )
+
+    def layer(i):
+        return dict(
+            {field: amount() for field in ["deductible", "event_limit", "yearly_cap", "premium"]},
+            name=f"layer {i}",
+            excludes=[kind["name"] for kind in losses if rng.random() < 0.25],
+        )
+
+    losses = [loss(i) for i in range(rng.choice([1, 2, 3, 9, 20]))]
+    programs = [
+        dict(name=f"program {p}", layers=[layer(i) for i in range(rng.choice([0, 1, 3, 8, 40]))])
+        for p in range(rng.randint(0, 3))
+    ]
+    return dict(losses=losses, programs=programs)
+
+
+def settle(layers, kinds, events):
+    """Returns what the bank retains of each kind in a year, and what each layer pays."""
+    retained, paid = dict.fromkeys(kinds, 0), [0] * len(layers)
+    for kind, loss in events:
+        # Each layer takes the lowest unpaid dollars above its deductible.
+        unpaid = [(0, loss)]
+        for i, layer in enumerate(layers):
+            if kind in layer["excludes"]:
+                continue
+            room, rest = min(layer["event_limit"], layer["yearly_cap"] - paid[i]), []
+            for low, high in unpaid:
+                start = min(max(low, layer["deductible"]), high)
+                payment = min(high - start, room)
+                room -= payment
+                paid[i] += payment
+                rest += [(low, start), (start + payment, high)]
+            unpaid = [(low, high) for low, high in rest if low < high]
+        retained[kind] += sum(high - low for low, high in unpaid)
+    return retained, paid
+
+
+def check_layers(table, layers, payments):
+    expected = []
+    for layer, paid in zip(layers, zip(*payments)):
+        used_up = paid.count(layer["yearly_cap"])
+        expected.append([layer["name"], layer["premium"], average(sum(paid), len(paid)), used_up])
+    expect([[row[0], *map(number, row[1:])] for row in table[2:]], expected)
+
+
+def check_blame(table, kinds, worst):
+    """`worst` has each year's events, and what's retained of each kind."""
+    expected = []
+    for kind in sorted(kinds, key=lambda kind: -sum(kept[kind] for _, kept in worst)):
+        losses = sum(loss for events, _ in worst for cause, loss in events if cause == kind)
+        retained = sum(kept[kind] for _, kept in worst)
+        led = sum(kept[kind] > 0 and max(kept, key=kept.get) == kind for _, kept in worst)
+        expected.append([kind, average(losses, len(worst)), average(retained, len(worst)), led])
+    expect([[row[0], *map(number, row[1:3] + row[4:])] for row in table[2:-1]], expected)
+
+
+def check_report(seed):
+    rng = random.Random(seed)
+    model, count = any_model(rng), rng.choice([1, 2, 17, 40, 200])
+    beyond = rng.choice(["50", "75", "99.9"])
+    with open("model.json", "w") as file:
+        json.dump(model, file)
+
+    years = []
+    for year in range(1, count + 1):
+        _, ledger = run("year", "model.json", year, "No insurance", "--seed", seed)
+        years.append([(row[1], number(row[2])) for row in ledger[1:-1]])
+
+    options = ["--years", count, "--seed", seed, "--worst", beyond]
+    options += [word for percent in PERCENTILES for word in ["-p", percent]]
+    _, averages, bad_years, *tables = run("report", "model.json", *options)
+
+    ranks = [math.ceil(count * Fraction(percent) / 100) for percent in PERCENTILES]
+    marks = [row[-1] == "UNRELIABLE" for row in bad_years[1:4]]
+    expect(marks, [count - rank < 100 for rank in ranks])
+
+    kinds = [kind["name"] for kind in model["losses"]]
+    losses = average(sum(loss for events in years for _, loss in events), count)
+    worst_count = max(math.floor(count * (100 - Fraction(beyond)) / 100), 1)
+    for column, program in enumerate([dict(layers=[])] + model["programs"], 1):
+        layers = sorted(program["layers"], key=lambda layer: layer["deductible"])
+        kept, payments = zip(*(settle(layers, kinds, events) for events in years))
+        totals = [sum(by_kind.values()) for by_kind in kept]
+        retained, premiums = average(sum(totals), count), sum(layer["premium"] for layer in layers)
+        expect(
+            [number(row[column]) for row in averages[1:]],
+            [losses, losses - retained, retained, premiums, retained + premiums],
+        )
+
+        worst = sorted(range(count), key=lambda i: -totals[i])[:worst_count]
+        expect(
+            [number(row[column]) for row in bad_years[1:6]],
+            [sorted(totals)[rank - 1] for rank in ranks] + [max(totals), worst[0] + 1],
+        )
+
+        if layers:
+            check_layers(tables.pop(0), layers, payments)
+        check_blame(tables.pop(0), kinds, [(years[i], kept[i]) for i in worst])
+
+
+for seed in range(60):
+    print("seed", seed)
+    check_report(seed)
