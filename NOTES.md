@@ -4,6 +4,11 @@
 - **How few years is "too few"?** A percentile is unreliable with fewer than 100 years beyond it. At
   100, the chance of a worse year is known to about 10%. Years are counted by rank, so one that ties
   with the percentile can be beyond it.
+- **Should years with nothing retained count as worst years?** They do. So if only 11 of 100,000
+  years have a loss, the 99.9th percentile is $0 and the "worst 100 years" aren't marked, though
+  their split by kind rests on those 11. The $0 is sound, but the split may name the wrong kind. The
+  alternative is to count only years that are strictly worse, which would also mark every percentile
+  of a program that leaves the bank nothing to pay. Or just the worst years could be marked so.
 - **What if two layers could pay the same dollar?** The one with the lower deductible pays first, or
   the one that's listed first if they tie. The other pays for what's above that, so it drops down
   to its own deductible once the first is used up. No dollar is paid twice.

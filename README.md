@@ -36,7 +36,8 @@ the layers were used, and which kinds of loss make up its worst years. Here's pa
 | `--plain` | Settles one loss at a time, in place of a year in each SIMD lane, and sorts all the years. |
 
 It exits with 1 if the model can't be used, 2 for a wrong command line, and 3 if output was lost.
-If one of its checks on itself fails, it prints no report and exits with 101.
+If one of its checks on itself fails, it prints no report and exits with 101. A closed pipe, as
+with `| head`, ends it quietly with 141.
 
 ## The model
 A model is a JSON file, like [examples/bank.json](examples/bank.json), with a list of `losses` and a
@@ -97,7 +98,8 @@ will be one, so only tests show that a report finishes.
 - If a layer covers the cause and ends short of both its limit and its cap, the bank retains no more
   than that layer's deductible.
 
-Those are proved of the plain code, and hold for the default report because:
+Each line of `year` is proved to have just those payments, given the year's earlier losses. The rules
+are proved of the plain code, and hold for the default report because:
 - **The SIMD run matches the plain one.** For any batch of years it gives the same retained amount
   in each year, and the same total paid and number of used-up years for each layer. That covers
   drawing the losses, the 32-bit sums that may wrap, and the rows that are skipped.
@@ -108,15 +110,17 @@ Those are proved of the plain code, and hold for the default report because:
 - With or without `--plain`, a percentile is the smallest amount that at least that percent of the
   years stay within. Whenever a bracket gives an answer, it's the amount at that rank.
 - In the default report, the total retained and the worst amount are exact, and the worst years have
-  the largest amounts. Which years those were is checked on every run, as below.
+  the largest amounts. The year that's named as the very worst is one of them. Which years those
+  were is checked on every run, as below.
 - A percentile's row is marked unreliable just when fewer than 100 years lie beyond it, and the
-  heading of a program's worst years just when there are fewer than 100 of them.
+  heading of a program's worst years just when there are fewer than 100 of them. Both go by rank,
+  so years that tie with the percentile can count, even ones with no loss.
 
 **Checked on every default report,** which stops if there's a difference. The proofs are about the
 source, so these also watch the compiled code on your processor:
 - Every program's worst years are drawn and settled again without SIMD, by code that's proved to
-  follow the same rules. Their totals have to match. Each is settled for the other programs too, to
-  catch a year that should have been among their worst.
+  follow the same rules. Their totals have to match, and none can be listed twice. Each is settled
+  for the other programs too, to catch a year that should have been among their worst.
 - The first 16 years, 16 more in each half million, and each program's very worst year go through
   the plain run too. Each year's total and each layer's payments have to match.
 
@@ -124,12 +128,14 @@ source, so these also watch the compiled code on your processor:
 - That each batch of years is counted once, whatever order the cores finish in, and that a report
   prints each number and mark in its place. The default report is compared with `--plain` on
   generated models of up to 70 kinds, 1,500 events a year, 60,000 years and more than 32 different
-  lists of exclusions.
+  lists of exclusions. test/by_hand.py, which needs Python, works out short reports with none of
+  the program's code.
 - That brackets nearly always give an answer, and that the split into piles passes its check.
 - Which of the years that tie count as the worst, adding up the worst years by kind of loss, and
   adding up the layers' payments across batches. With `--plain`, gathering the years and choosing
   the worst ones.
-- That losses come as often, and are as large, as the model says, against published tables.
+- That losses come as often, and are as large, as the model says, against published tables and the
+  distributions' formulas.
 - Reading the model, including which loss an exclusion names, and the averages and the layout.
 
 [src/settlement.stet](src/settlement.stet) states exactly what each layer pays. `stet doc FILE --code`
