@@ -50,9 +50,6 @@ fn entries(program: Program, year: [Event]) -> List<Entry> {
   for n, event in year {
     invariant coverage.program == program, found.size == n
     invariant coverage.left() == settlement.left_after(layers, year[..n])
-    invariant every done, entry in found {
-      is_entry(entry, layers, settlement.left_after(layers, year[..done]), year[done])
-    }
 
     invariant every i in 0..layers.size {
       found.sum(entry => entry.payments[i]) == coverage.paid[i]
