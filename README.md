@@ -98,8 +98,10 @@ will be one, so only tests show that a report finishes.
 - If a layer covers the cause and ends short of both its limit and its cap, the bank retains no more
   than that layer's deductible.
 
-Each line of `year` is proved to have just those payments, given the year's earlier losses. The rules
-are proved of the plain code, and hold for the default report because:
+In `year`, each loss's payments are proved to be exactly what the rules give, after the year's
+earlier losses. Printing them is only tested.
+
+The rules are proved of the plain code, and hold for the default report because:
 - **The SIMD run matches the plain one.** For any batch of years it gives the same retained amount
   in each year, and the same total paid and number of used-up years for each layer. That covers
   drawing the losses, the 32-bit sums that may wrap, and the rows that are skipped.
