@@ -10,6 +10,16 @@ pub type Dollars = Int where 0 <= it <= max_dollars
 // The position of a kind of loss in the model's list.
 pub type Cause = Size
 
+pub type Hundredths = Decimal(2)
+pub type PercentPaid = Hundredths where 1 <= it <= 100, "must be from 1 to 100"
+
+// Returns what a layer has paid in a year, once it has covered this much.
+pub fn paid_for(covered: Dollars, percent: PercentPaid) -> Dollars {
+  claim result == settlement.paid_for(covered, percent)
+
+  covered * percent.units / 10_000
+}
+
 pub data Layer {
   name: Text,
   deductible: Dollars,
@@ -17,6 +27,7 @@ pub data Layer {
   yearly_cap: Dollars,
   premium: Dollars = 0,
   excluded: List<Cause> = [],
+  percent_paid: PercentPaid = 100,
 }
 
 // Returns whether the layer covers each cause.
@@ -33,42 +44,43 @@ pub fn Layer.cover(self, cause_count: Size) -> List<Bool> {
 pub data Program { name: Text, layers: List<Layer> }
   where every i in 1..layers.size { layers[i - 1].deductible <= layers[i].deductible }
 
-// One year of a program, with what each of its layers has paid so far.
-pub type Coverage { pub readonly program: read Program, pub readonly paid: List<Dollars> }
-  claim @paid.size == @program.layers.size
+// One year of a program, with what's left of each layer's cap and what each has paid so far.
+pub type Coverage {
+  pub readonly program: read Program,
+  pub readonly left: List<Dollars>,
+  pub readonly paid: List<Dollars>,
+}
+  claim @paid.size == @program.layers.size, settlement.is_state(@program.layers, @left)
+  // Each layer has paid exactly its percent of what it has covered, rounded down.
+  claim every i, layer in @program.layers { @paid[i] == settlement.paid(layer, @left[i]) }
   // No layer pays past its yearly cap.
   claim every i in 0..@paid.size { @paid[i] <= @program.layers[i].yearly_cap }
 
-// What's left of each layer's cap.
-pub spec fn Coverage.left(self) -> [Int] {
-  opaque
-
-  claim result.size == @paid.size
-  claim every i in 0..@paid.size { result[i] == @program.layers[i].yearly_cap - @paid[i] }
-
-  range_list(0, @paid.size).map(i => @program.layers[i].yearly_cap - @paid[i])
-}
-
 pub fn Coverage.new(program: Program) -> Coverage {
-  claim result.program == program
+  claim result.program == program, result.left == settlement.left_after(program.layers, [])
   claim every paid in result.paid { paid == 0 }
 
-  Coverage { program, paid: List.filled(program.layers.size, 0) }
+  Coverage {
+    program,
+    left: program.layers.map(layer => layer.yearly_cap),
+    paid: List.filled(program.layers.size, 0),
+  }
 }
 
-// Whether a layer's terms allow this payment for one loss.
-spec fn is_allowed(layer: Layer, cause: Cause, loss: Int, payment: Int) -> Bool {
-  0 <= payment <= layer.event_limit
-    and payment <= max(loss - layer.deductible, 0)
-    and (payment == 0 or not layer.excluded.has(cause))
+// Whether a layer's terms allow it to take or pay this much of one loss.
+spec fn is_allowed(layer: Layer, cause: Cause, loss: Int, amount: Int) -> Bool {
+  0 <= amount <= layer.event_limit
+    and amount <= max(loss - layer.deductible, 0)
+    and (amount == 0 or not layer.excluded.has(cause))
 }
 
-// Whether a layer would have paid more for a loss, had there been more to pay.
-spec fn has_room(layer: Layer, cause: Cause, paid_before: Int, paid_after: Int) -> Bool {
-  not layer.excluded.has(cause)
-    and paid_after - paid_before < layer.event_limit
-    and paid_after < layer.yearly_cap
+// Whether a layer would have taken more of a loss, had there been more to take.
+spec fn has_room(layer: Layer, cause: Cause, before: Dollars, after: Dollars) -> Bool {
+  not layer.excluded.has(cause) and before - after < layer.event_limit and after > 0
 }
+
+// How much of a loss some layers took, whether they paid it or left it to the bank as its part.
+spec fn taken(before: [Dollars], after: [Dollars]) -> Int { before.sum() - after.sum() }
 
 // Claims a loss from each layer in turn, and returns the part that the bank retains.
 pub fn Coverage.settle(edit self, cause: Cause, loss: Dollars) -> Dollars {
@@ -82,58 +94,63 @@ pub fn Coverage.settle(edit self, cause: Cause, loss: Dollars) -> Dollars {
     is_allowed(@program.layers[i], cause, loss, @paid[i] - (old @paid)[i])
   }
 
-  // While a layer has room, the bank keeps no more than that layer's deductible.
+  // While a layer has room, the bank keeps no more than that layer's deductible, besides its own
+  // part of what the layers took.
   claim every i in 0..@paid.size {
-    if has_room(@program.layers[i], cause, (old @paid)[i], @paid[i]) {
-      result <= @program.layers[i].deductible
+    if has_room(@program.layers[i], cause, (old @left)[i], @left[i]) {
+      loss - taken(old @left, @left) <= @program.layers[i].deductible
     }
   }
 
-  // No dollar is paid twice, so the layers from any one up pay no more than the part of the loss
-  // that's above its deductible.
+  // No dollar is paid twice, so the layers from any one up pay no more than they take, and take no
+  // more than the part of the loss that's above its deductible.
   claim every i in 0..@paid.size {
-    @paid[i..].sum() - (old @paid)[i..].sum() <= max(loss - @program.layers[i].deductible, 0)
+    @paid[i..].sum() - (old @paid)[i..].sum()
+      <= taken((old @left)[i..], @left[i..])
+      <= max(loss - @program.layers[i].deductible, 0)
   }
 
-  claim @left() == settlement.settled(@program.layers, (old self).left(), Event { cause, loss })
+  claim @left == settlement.settled(@program.layers, old @left, Event { cause, loss })
 
   spec layers = @program.layers
-  spec left = @left()
   spec event = Event { cause, loss }
   prove settlement.is_in_order(layers)
 
-  // Each dollar of the loss below `reached` has been paid, or is under the deductibles to come.
+  // Each dollar of the loss below `reached` has been taken, or is under the deductibles to come.
   var retained = loss, reached: Dollars = 0
   for i, layer in @program.layers {
     invariant every later in i..@paid.size {
-      retained - (loss - reached) <= @program.layers[later].deductible
+      reached - taken(old @left, @left) <= layers[later].deductible
     }
 
     invariant every earlier in 0..i {
       @paid[earlier..].sum() - (old @paid)[earlier..].sum()
+        <= taken((old @left)[earlier..], @left[earlier..])
         <= max(reached - layers[earlier].deductible, 0)
     }
 
-    invariant reached <= loss, @paid[i..] == (old @paid)[i..]
+    invariant reached <= loss, @paid[i..] == (old @paid)[i..], @left[i..] == (old @left)[i..]
     invariant every later in i..@paid.size {
       max(reached, layers[later].deductible)
-        == max(settlement.reached(layers, left, event, i), layers[later].deductible)
+        == max(settlement.reached(layers, old @left, event, i), layers[later].deductible)
     }
 
     invariant every earlier in 0..i {
-      @paid[earlier] == (old @paid)[earlier] + settlement.payment(layers, left, event, earlier)
+      @left[earlier] == settlement.settled(layers, old @left, event)[earlier]
     }
 
     if layer.excluded.has(cause) { continue }
     start = max(reached, layer.deductible)
     if loss <= start { continue }
-    prove retained - (loss - start) <= layer.deductible
     prove every later in i..@paid.size { layer.deductible <= @program.layers[later].deductible }
 
-    payment = min(loss - start, min(layer.event_limit, layer.yearly_cap - @paid[i]))
-    @paid[i] += payment
-    retained -= payment
-    reached = start + payment
+    covered = min(loss - start, min(layer.event_limit, @left[i]))
+    @left[i] -= covered
+    reached = start + covered
+
+    paid = paid_for(layer.yearly_cap - @left[i], layer.percent_paid)
+    retained -= paid - @paid[i]
+    @paid[i] = paid
   }
 
   retained

@@ -41,33 +41,64 @@ test "the largest amounts are exact" {
   expect settle_all([all], [max_dollars, max_dollars]) == ([1, max_dollars - 1], [max_dollars])
 }
 
+test "a layer pays its percent of what it has covered all year, rounded down" {
+  half = Layer { ..layer(0, 50, 50), percent_paid: 50 }
+  expect settle_all([half], [1, 1, 1]) == ([1, 0, 1], [1])
+}
+
+test "a limit and a cap are for all of a layer, and no later layer pays the bank's part" {
+  most = Layer { ..layer(0, 20, 30), percent_paid: 90 }
+  expect settle_all([most], [50, 50, 50]) == ([32, 41, 50], [27])
+  expect settle_all([most, layer(0, 50, 500)], [50, 50, 50]) == ([2, 1, 0], [27, 120])
+}
+
 type Small = Int where 0 <= it <= 40
 
-data Terms { deductible: Small, event_limit: Small, yearly_cap: Small, excludes_lawsuits: Bool }
+data Terms {
+  deductible: Small,
+  event_limit: Small,
+  yearly_cap: Small,
+  excludes_lawsuits: Bool,
+  percent_paid: PercentPaid?,
+}
 
-// The model offers each dollar of a loss to the layers in turn, and the first that may pay it does.
+// What a layer of the model has done this year. `owed` is in hundredths of a cent.
+data Account { covered: Int = 0, owed: Int = 0, paid: Int = 0 }
+
+// The model offers each dollar of a loss to the layers in turn, and the first that may take it
+// does.
 test "matches a model that pays a dollar at a time" (terms: List<Terms>, losses: [(Bool, Small)]) {
   layers = terms.sorted_by(term => term.deductible).map(term => Layer {
     ..layer(term.deductible, term.event_limit, term.yearly_cap),
     excluded: if term.excludes_lawsuits { [lawsuit] } else { [] },
+    percent_paid: term.percent_paid else 100,
   })
 
   program = Program { name: "program", layers }
-  var coverage = Coverage(program), this_year = List.filled(layers.size, 0)
+  var coverage = Coverage(program), accounts = List.filled(layers.size, Account {})
   for (is_lawsuit, loss) in losses {
     cause = if is_lawsuit { lawsuit } else { outage }
-    var this_event = List.filled(layers.size, 0)
+    var this_event = List.filled(layers.size, 0), retained: Int = loss
     for dollar in 1..=loss {
       for i, offered in layers {
+        edit account = accounts[i]
         if dollar <= offered.deductible or offered.excluded.has(cause) { continue }
-        if this_event[i] == offered.event_limit or this_year[i] == offered.yearly_cap { continue }
+        if this_event[i] == offered.event_limit { continue }
+        if account.covered == offered.yearly_cap { continue }
         this_event[i] += 1
-        this_year[i] += 1
+        account.covered += 1
+        account.owed += offered.percent_paid.units
+        if account.owed >= 10_000 {
+          account.owed -= 10_000
+          account.paid += 1
+          retained -= 1
+        }
+
         break
       }
     }
 
-    expect coverage.settle(cause, loss) == loss - this_event.sum()
-    expect coverage.paid == this_year
+    expect coverage.settle(cause, loss) == retained
+    expect coverage.paid == accounts.map(account => account.paid)
   }
 }

@@ -4,7 +4,7 @@ part proofs/lanes
 
 import masks
 import cpu/simd512
-import ./coverage { Dollars, Layer, Program, max_dollars }
+import ./coverage { Dollars, Layer, Program, max_dollars, paid_for }
 import ./draws { Block, Priced, Tables }
 import ./events { Event, Source, State, Year, after_events, max_years }
 import ./generators { Generators }
@@ -193,22 +193,38 @@ simd fn Lanes.run_years(
   totals
 }
 
+// Returns what a layer has paid in each lane.
+inline fn payments(layer: Layer, room: Amounts) -> Amounts {
+  proved require every k in 0..width { room[k] <= layer.yearly_cap }
+  claim every k in 0..width { result[k] == settlement.paid(layer, room[k]) }
+
+  var paid: Amounts = [0; width]
+  for k in 0..width { paid[k] = layer.yearly_cap - room[k] }
+
+  // Vectors can't divide, and most layers don't need to.
+  if layer.percent_paid != 100 {
+    for k in 0..width { paid[k] = paid_for(paid[k], layer.percent_paid) }
+  }
+
+  paid
+}
+
 // Adds what a layer did in the first `count` lanes. The other lanes have paid nothing.
-inline fn add_use(cap: Dollars, room: Amounts, count: Size, edit used: LayerUse) {
+inline fn add_use(paid: Amounts, room: Amounts, count: Size, edit used: LayerUse) {
   require count <= width
-  proved require every k in count..width { room[k] == cap }
-  claim used.paid == (old used).paid + room[..count].sum(left => cap - left)
+  proved require every k in count..width { paid[k] == 0 }
+  claim used.paid == (old used).paid + paid[..count].sum()
   claim used.years_used_up == (old used).years_used_up + room[..count].count(left => left == 0)
 
-  var paid = 0
+  var total = 0
   for k in 0..width {
-    invariant paid == room[..min(k, count)].sum(left => cap - left)
+    invariant total == paid[..min(k, count)].sum()
 
-    paid += cap - room[k]
+    total += paid[k]
   }
 
   in_use = u16((1 << count) - 1)
-  used.paid += paid
+  used.paid += total
   used.years_used_up += lanes_in(
     masks.bitmask_x16(k => room[k] == 0) & in_use,
     room[..count],
@@ -250,24 +266,23 @@ inline fn Lanes.close_years(
     }
 
     invariant every k in 0..width {
-      retained[k] == totals[k] - paid_by_first(layers, years[k], i)
+      retained[k]
+        == totals[k] - settlement.paid_by_first(layers, settlement.left_after(layers, years[k]), i)
     }
 
-    cap = @programs[p].layers[i].yearly_cap
     room = copy left[seat.tower][seat.pile][seat.position]
     prove every k in 0..width { room[k] == settlement.left_after(layers, years[k])[i] } by {
       seat_has_what_is_left(@layers, @layers.seats[p], layers, @source, left, first, places, i, k)
     }
 
-    proof lanes_are_years(room, @source, layers, first, places, i)
-    for k in 0..width { retained[k] -= cap - room[k] }
-    add_use(cap, room, places.size, edit outcome.layers[i])
+    paid = payments(@programs[p].layers[i], room)
+    proof lanes_are_years(paid, room, @source, layers, first, places, i)
+    for k in 0..width { retained[k] -= paid[k] }
+    add_use(paid, room, places.size, edit outcome.layers[i])
   }
 
   prove every k in 0..places.size {
     retained[k] == settlement.retained(layers, year_at(@source, first, places[k]))
-  } by {
-    all_layers_have_paid(layers, years[k])
   }
 
   edit amounts = outcome.retained[..]

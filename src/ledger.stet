@@ -10,7 +10,7 @@ data Entry { payments: List<Int>, retained: Dollars }
 
 // Whether each layer pays what the rules give, with this much of its cap left, and the bank the
 // rest.
-spec fn is_entry(entry: Entry, layers: [Layer], left: [Int], event: Event) -> Bool {
+spec fn is_entry(entry: Entry, layers: [Layer], left: [Dollars], event: Event) -> Bool {
   left.size == layers.size
     and entry.payments.size == layers.size
     and entry.payments.sum() + entry.retained == event.loss
@@ -19,9 +19,9 @@ spec fn is_entry(entry: Entry, layers: [Layer], left: [Int], event: Event) -> Bo
 
 fn enter(edit coverage: Coverage, event: Event) -> Entry {
   spec layers = (old coverage).program.layers
-  claim is_entry(result, layers, (old coverage).left(), event)
+  claim is_entry(result, layers, old coverage.left, event)
   claim coverage.program == old coverage.program
-  claim coverage.left() == settlement.settled(layers, (old coverage).left(), event)
+  claim coverage.left == settlement.settled(layers, old coverage.left, event)
 
   before = copy coverage.paid
   retained = coverage.settle(event.cause, event.loss)
@@ -49,7 +49,7 @@ fn entries(program: Program, year: [Event]) -> List<Entry> {
   var coverage = Coverage(program), found = List<Entry>()
   for n, event in year {
     invariant coverage.program == program, found.size == n
-    invariant coverage.left() == settlement.left_after(layers, year[..n])
+    invariant coverage.left == settlement.left_after(layers, year[..n])
 
     invariant every i in 0..layers.size {
       found.sum(entry => entry.payments[i]) == coverage.paid[i]

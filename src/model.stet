@@ -1,7 +1,7 @@
 // The committee's model: the kinds of loss, and the insurance programs to compare.
 import json { Json }
 import unicode
-import ./coverage { Cause, Dollars, Layer, Program }
+import ./coverage { Cause, Dollars, Layer, PercentPaid, Program }
 import ./frequencies { Rate, TotalRate }
 import ./sizes { Severity, Shape }
 
@@ -35,6 +35,7 @@ data LayerEntry is Json {
   yearly_cap: Dollars,
   premium: Dollars = 0,
   excludes: List<Name> = [],
+  percent_paid: PercentPaid = 100,
 }
 
 type Name = Text where is_printable(it), "can't be blank or have control characters"
@@ -83,6 +84,7 @@ fn LayerEntry.layer(self, causes: Map<Text, Cause>) -> Layer {
     yearly_cap: @yearly_cap,
     premium: @premium,
     excluded,
+    percent_paid: @percent_paid,
   }
 }
 

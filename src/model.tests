@@ -43,6 +43,28 @@ test "a mistake in a model is refused, with its place" {
     == `"programs[0].layers[0].name": can't be blank or have control characters`
 }
 
+// The small model's layer "top" gets these fields.
+fn refusal_of_terms(fields: Str) -> Text { refusal(`"excludes"`, fields + `, "excludes"`) }
+
+fn top_with(fields: Str) -> Layer {
+  parse(small_json.replace(`"excludes"`, fields + `, "excludes"`)).programs[1].layers[1]
+}
+
+test "every percent with two decimals is read exactly" {
+  for units in 100..=10_000 {
+    expect top_with(`"percent_paid": ` + decimals([units])[0]).percent_paid.units == units
+  }
+}
+
+test "a percent that's out of range or too fine is refused" {
+  field = `"programs[0].layers[0].percent_paid": `
+  expect refusal_of_terms(`"percent_paid": ` + each("0", "0.9", "0.99", "100.01", "-90"))
+    == field + "must be from 1 to 100"
+  expect refusal_of_terms(
+    `"percent_paid": ` + each("57.355", "99.999999999999999999", "null", "1e30")
+  ).starts_with(field)
+}
+
 test "names have to be distinct, and an exclusion has to name a loss" {
   expect refusal(`["suit"]`, `["suits"]`)
     == `layer "top" excludes "suits", which isn't one of the losses`

@@ -9,30 +9,26 @@ pub data LayerUse { paid: i128 = 0, years_used_up: Size = 0 }
 // What a program did over a run of years, with what the bank retained in each.
 pub data Outcome { retained: List<Int>, layers: List<LayerUse> }
 
-// Returns what the bank retains of a year's losses, and what each layer pays.
-fn settle_year(program: Program, year: [Event]) -> (Int, List<Dollars>) {
+// Returns what the bank retains of a year's losses, and the coverage as the year ends.
+fn settle_year(program: Program, year: [Event]) -> (Int, Coverage) {
   claim result.0 == settlement.retained(program.layers, year)
   claim 0 <= result.0 <= year.sum(event => Int(event.loss))
-  claim result.1.size == program.layers.size,
-    every i, layer in program.layers {
-      result.1[i] == layer.yearly_cap - settlement.left_after(program.layers, year)[i]
-    }
+  claim result.1.program == program, result.1.left == settlement.left_after(program.layers, year)
 
   var coverage = Coverage(program), retained = 0
   for i, event in year {
     invariant coverage.program == program
-    invariant coverage.left() == settlement.left_after(program.layers, year[..i])
+    invariant coverage.left == settlement.left_after(program.layers, year[..i])
     invariant retained + coverage.paid.sum() == year[..i].sum(done => Int(done.loss))
 
     retained += coverage.settle(event.cause, event.loss)
   }
 
   prove every n in 0..coverage.paid.size + 1 {
-    coverage.paid[..n].sum()
-      == settlement.left_after(program.layers, [])[..n].sum() - coverage.left()[..n].sum()
+    coverage.paid[..n].sum() == settlement.paid_by_first(program.layers, coverage.left, n)
   }
 
-  (retained, coverage.paid)
+  (retained, coverage)
 }
 
 // The losses of the year that comes this far after `first`.
@@ -42,7 +38,7 @@ pub spec fn year_at(source: Source, first: Year, place: Int) -> [Event] {
 }
 
 // What's left of a layer's cap at the end of that year.
-pub spec fn left_at(source: Source, layers: [Layer], first: Year, place: Int, i: Int) -> Int {
+pub spec fn left_at(source: Source, layers: [Layer], first: Year, place: Int, i: Int) -> Dollars {
   require 0 <= i < layers.size
 
   settlement.left_after(layers, year_at(source, first, place))[i]
@@ -58,7 +54,7 @@ pub spec fn are_uses(
 ) -> Bool {
   uses.size == layers.size and every i, used in uses {
     used.paid
-        == places.sum(place => layers[i].yearly_cap - left_at(source, layers, first, place, i))
+        == places.sum(place => settlement.paid(layers[i], left_at(source, layers, first, place, i)))
       and used.years_used_up == places.count(place => left_at(source, layers, first, place, i) == 0)
   }
 }
@@ -85,15 +81,15 @@ fn Outcome.add(edit self, program: Program, year: [Event]) {
   claim @retained == old @retained + [settlement.retained(program.layers, year)]
   claim @layers.size == program.layers.size,
     every i, used in @layers {
-      used.paid == (old @layers)[i].paid + program.layers[i].yearly_cap - left[i]
+      used.paid == (old @layers)[i].paid + settlement.paid(program.layers[i], left[i])
         and used.years_used_up == (old @layers)[i].years_used_up + Int(left[i] == 0)
     }
 
-  (retained, paid) = settle_year(program, year)
+  (retained, coverage) = settle_year(program, year)
   @retained.push(retained)
-  for i, layer in program.layers {
-    @layers[i].paid += paid[i]
-    @layers[i].years_used_up += Int(paid[i] == layer.yearly_cap)
+  for i, cap in coverage.left {
+    @layers[i].paid += coverage.paid[i]
+    @layers[i].years_used_up += Int(cap == 0)
   }
 }
 

@@ -1,10 +1,16 @@
 // Settles a year's losses one at a time, as `Coverage` does, but passes quickly over the losses and
 // the layers that can't lead to a payment.
-import ./coverage { Cause, Dollars, Layer, Program, max_dollars }
+import ./coverage { Cause, Dollars, Layer, PercentPaid, Program, max_dollars, paid_for }
 import ./events { Event }
 import ./settlement
 
-data Terms { number: Size, deductible: Dollars, event_limit: Dollars }
+data Terms {
+  number: Size,
+  deductible: Dollars,
+  event_limit: Dollars,
+  yearly_cap: Dollars,
+  percent_paid: PercentPaid,
+}
 
 // Whether these are the terms of just the layers that cover a cause, of the first `count`.
 spec fn lists_covering(terms: [Terms], layers: [Layer], cause: Int, count: Int) -> Bool {
@@ -13,6 +19,8 @@ spec fn lists_covering(terms: [Terms], layers: [Layer], cause: Int, count: Int) 
       own.number < count
         and own.deductible == layers[own.number].deductible
         and own.event_limit == layers[own.number].event_limit
+        and own.yearly_cap == layers[own.number].yearly_cap
+        and own.percent_paid == layers[own.number].percent_paid
         and not layers[own.number].excluded.has(cause)
     })
     and every j in 0..terms.size + 1 {
@@ -58,8 +66,8 @@ fn add_layer(edit by_cause: [List<Terms>], layers: [Layer], number: Size, cover:
   proved require every cause, terms in by_cause { lists_covering(terms, layers, cause, number) }
   claim every cause, terms in by_cause { lists_covering(terms, layers, cause, number + 1) }
 
-  layer = layers[number]
-  own = Terms { number, deductible: layer.deductible, event_limit: layer.event_limit }
+  Layer { deductible, event_limit, yearly_cap, percent_paid, .. } = layers[number]
+  own = Terms { number, deductible, event_limit, yearly_cap, percent_paid }
   for cause, is_covered in cover {
     if is_covered { by_cause[cause].push(own) }
   }
@@ -67,9 +75,9 @@ fn add_layer(edit by_cause: [List<Terms>], layers: [Layer], number: Size, cover:
 
 // Claims a loss from each layer that covers it, and returns what they pay.
 inline fn Policy.settle(self, event: Event, edit left: [Dollars]) -> Int {
-  proved require left.size == @layers.size
+  proved require settlement.is_state(@layers, left)
   claim left == settlement.settled(@layers, old left, event)
-  claim result == (old left).sum() - left.sum()
+  claim result == settlement.paid_by_all(@layers, left) - settlement.paid_by_all(@layers, old left)
 
   covering = @by_cause[event.cause]
   var reached = 0, paid = 0
@@ -79,15 +87,14 @@ inline fn Policy.settle(self, event: Event, edit left: [Dollars]) -> Int {
     invariant 0 <= done <= left.size, reached == settlement.reached(@layers, old left, event, done)
     invariant every i in 0..left.size {
       left[i]
-        == (old left)[i]
-          - if i < done { settlement.payment(@layers, old left, event, i) } else { 0 }
+        == (old left)[i] - if i < done { settlement.taken(@layers, old left, event, i) } else { 0 }
     }
 
     proof settlement.excluded_layers_are_skipped(@layers, old left, event, done, layer.number)
     start = max(reached, layer.deductible)
     if event.loss <= start {
       prove every i in layer.number..left.size {
-        settlement.payment(@layers, old left, event, i) == 0
+        settlement.taken(@layers, old left, event, i) == 0
       } by {
         settlement.reached_rises(@layers, old left, event, layer.number, i)
       }
@@ -95,10 +102,11 @@ inline fn Policy.settle(self, event: Event, edit left: [Dollars]) -> Int {
       return paid
     }
 
-    payment = min(event.loss - start, min(layer.event_limit, left[layer.number]))
-    left[layer.number] -= payment
-    paid += payment
-    reached = start + payment
+    covered = min(event.loss - start, min(layer.event_limit, left[layer.number]))
+    before = layer.yearly_cap - left[layer.number]
+    left[layer.number] -= covered
+    paid += paid_for(before + covered, layer.percent_paid) - paid_for(before, layer.percent_paid)
+    reached = start + covered
     spec done = layer.number + 1
   }
 

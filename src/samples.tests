@@ -1,6 +1,6 @@
 // Models that several modules' tests use.
 import sim
-import ./coverage { Cause, Dollars, Layer, Program, max_dollars }
+import ./coverage { Cause, Dollars, Layer, PercentPaid, Program, max_dollars }
 import ./model { Kind, Model }
 import ./sizes { Severity, Shape }
 
@@ -27,6 +27,22 @@ fn any_kind(scale: Dollars) -> Kind {
   Kind { name: "kind", per_year: sim.one_of([0.001, 0.3, 1.0, 6.0, 40.0]), severity }
 }
 
+// Gives a layer some of the terms of a quote, or often none.
+fn quoted(layer: Layer) -> Layer {
+  if Sim.below(2) == 0 { return layer }
+  percents: List<PercentPaid> = [1, 50, 57.35, 99.99, 100]
+  Layer { ..layer, percent_paid: sim.one_of(percents) }
+}
+
+// A third of the programs have no such terms at all.
+fn any_quote(layers: [Layer]) -> Program {
+  sorted = layers.sorted_by(layer => layer.deductible)
+  Program {
+    name: "program",
+    layers: if Sim.below(3) == 0 { sorted } else { sorted.map(layer => quoted(layer)) },
+  }
+}
+
 fn any_program(scale: Dollars, cause_count: Size) -> Program {
   layers = List.filled_by(Sim.below(5), _ => Layer {
     name: "layer",
@@ -36,7 +52,7 @@ fn any_program(scale: Dollars, cause_count: Size) -> Program {
     excluded: List.filled_by(Sim.below(3), _ => Sim.below(cause_count)),
   })
 
-  Program { name: "program", layers: layers.sorted_by(layer => layer.deductible) }
+  any_quote(layers)
 }
 
 pub fn any_model() -> Model {
@@ -91,8 +107,7 @@ pub fn any_large_model() -> Model {
   varies = sim.one_of([false, true])
   programs = List.filled_by(sim.one_of([1, 3, 5]), _ => {
     stacks = List.filled_by(1 + Sim.below(3), _ => any_stack(scale, kind_count, varies))
-    layers = stacks.flat_map(stack => stack).sorted_by(layer => layer.deductible)
-    Program { name: "program", layers }
+    any_quote(stacks.flat_map(stack => stack))
   })
 
   Model { kinds: List.filled_by(kind_count, _ => busy_kind(scale, per_year)), programs }

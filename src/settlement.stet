@@ -2,7 +2,7 @@
 // the check of the worst years are each proved to pay what these say.
 //
 // `left` has what's left of each layer's yearly cap.
-import ./coverage { Layer }
+import ./coverage { Dollars, Layer, PercentPaid }
 import ./events { Event }
 
 pub spec fn is_in_order(layers: [Layer]) -> Bool {
@@ -11,18 +11,18 @@ pub spec fn is_in_order(layers: [Layer]) -> Bool {
   }
 }
 
-pub spec fn is_state(layers: [Layer], left: [Int]) -> Bool {
+pub spec fn is_state(layers: [Layer], left: [Dollars]) -> Bool {
   left.size == layers.size and every i in 0..left.size { 0 <= left[i] <= layers[i].yearly_cap }
 }
 
-// What a layer pays of the dollars from `start` up to `loss`.
+// What a layer takes of the dollars from `start` up to `loss`.
 pub spec fn share(loss: Int, start: Int, event_limit: Int, left: Int) -> Int {
   max(min(loss - start, min(event_limit, left)), 0)
 }
 
-// How far up a loss the first `count` layers have got. Each dollar below has been paid, or is under
-// a deductible.
-pub spec fn reached(layers: [Layer], left: [Int], event: Event, count: Int) -> Int {
+// How far up a loss the first `count` layers have got. Each dollar below has been taken, or is
+// under a deductible.
+pub spec fn reached(layers: [Layer], left: [Dollars], event: Event, count: Int) -> Int {
   require 0 <= count <= layers.size, left.size == layers.size
   claim result >= 0
 
@@ -33,14 +33,14 @@ pub spec fn reached(layers: [Layer], left: [Int], event: Event, count: Int) -> I
   start + share(event.loss, start, layer.event_limit, left[count - 1])
 }
 
-// Layer `i` pays for the dollars just above this.
-pub spec fn start(layers: [Layer], left: [Int], event: Event, i: Int) -> Int {
+// Layer `i` is offered the dollars just above this.
+pub spec fn start(layers: [Layer], left: [Dollars], event: Event, i: Int) -> Int {
   require 0 <= i < layers.size, left.size == layers.size
 
   max(reached(layers, left, event, i), layers[i].deductible)
 }
 
-pub spec fn payment(layers: [Layer], left: [Int], event: Event, i: Int) -> Int {
+pub spec fn taken(layers: [Layer], left: [Dollars], event: Event, i: Int) -> Int {
   require 0 <= i < layers.size, left.size == layers.size
 
   if layers[i].excluded.has(event.cause) { return 0 }
@@ -48,61 +48,99 @@ pub spec fn payment(layers: [Layer], left: [Int], event: Event, i: Int) -> Int {
 }
 
 // What's left of each cap after one more loss.
-pub spec fn settled(layers: [Layer], left: [Int], event: Event) -> [Int] {
+pub spec fn settled(layers: [Layer], left: [Dollars], event: Event) -> [Dollars] {
   opaque
 
   require left.size == layers.size
   claim result.size == layers.size
-  claim every i in 0..layers.size { result[i] == left[i] - payment(layers, left, event, i) }
+  claim every i in 0..layers.size { result[i] == left[i] - taken(layers, left, event, i) }
 
-  range_list(0, layers.size).map(i => left[i] - payment(layers, left, event, i))
+  range_list(0, layers.size).map(i => left[i] - taken(layers, left, event, i))
 }
 
 // What's left of each cap after a year's losses.
-pub spec fn left_after(layers: [Layer], year: [Event]) -> [Int] {
+pub spec fn left_after(layers: [Layer], year: [Event]) -> [Dollars] {
   claim is_state(layers, result)
 
-  last = year.last() else return layers.map(layer => Int(layer.yearly_cap))
+  last = year.last() else return layers.map(layer => layer.yearly_cap)
   settled(layers, left_after(layers, year[..year.size - 1]), last)
+}
+
+// A percent of what's been covered, rounded down.
+pub spec fn paid_for(covered: Int, percent: PercentPaid) -> Int {
+  opaque
+
+  covered * percent.units / 10_000
+}
+
+// What a layer has paid so far this year.
+pub spec fn paid(layer: Layer, left: Dollars) -> Int {
+  paid_for(layer.yearly_cap - left, layer.percent_paid)
+}
+
+// The same for the first `count` layers together.
+pub spec fn paid_by_first(layers: [Layer], left: [Dollars], count: Int) -> Int {
+  require 0 <= count <= layers.size, left.size == layers.size
+
+  if count == 0 { return 0 }
+  paid_by_first(layers, left, count - 1) + paid(layers[count - 1], left[count - 1])
+}
+
+pub spec fn paid_by_all(layers: [Layer], left: [Dollars]) -> Int {
+  require left.size == layers.size
+
+  paid_by_first(layers, left, layers.size)
+}
+
+// What layer `i` pays for one more loss.
+pub spec fn payment(layers: [Layer], left: [Dollars], event: Event, i: Int) -> Int {
+  require 0 <= i < layers.size, left.size == layers.size
+
+  paid(layers[i], settled(layers, left, event)[i]) - paid(layers[i], left[i])
 }
 
 // What the bank retains of a year's losses.
 pub spec fn retained(layers: [Layer], year: [Event]) -> Int {
-  year.sum(event => Int(event.loss))
-    - (left_after(layers, []).sum() - left_after(layers, year).sum())
+  year.sum(event => Int(event.loss)) - paid_by_all(layers, left_after(layers, year))
 }
 
 // No layer pays past its cap or its limit, below its deductible, or for a cause that it excludes.
-pub proof fn pays_within_terms(layers: [Layer], left: [Int], event: Event, i: Int) {
+pub proof fn pays_within_terms(layers: [Layer], left: [Dollars], event: Event, i: Int) {
   require is_state(layers, left), 0 <= i < layers.size
 
-  spec paid = payment(layers, left, event, i)
-  claim 0 <= paid <= min(left[i], layers[i].event_limit)
-  claim paid <= max(event.loss - layers[i].deductible, 0)
-  claim if layers[i].excluded.has(event.cause) { paid == 0 }
+  spec took = taken(layers, left, event, i)
+  claim 0 <= payment(layers, left, event, i) <= took <= min(left[i], layers[i].event_limit)
+  claim took <= max(event.loss - layers[i].deductible, 0)
+  claim if layers[i].excluded.has(event.cause) { took == 0 }
 }
 
-// No dollar is paid twice: each layer pays for dollars of the loss that lie below all those that a
-// later layer pays for.
-pub proof fn pays_no_dollar_twice(layers: [Layer], left: [Int], event: Event, i: Int, later: Int) {
+// No dollar is paid twice: each layer takes dollars of the loss that lie below all those that a
+// later layer takes.
+pub proof fn pays_no_dollar_twice(
+  layers: [Layer],
+  left: [Dollars],
+  event: Event,
+  i: Int,
+  later: Int,
+) {
   require is_state(layers, left), 0 <= i < later < layers.size
 
-  spec end = start(layers, left, event, i) + payment(layers, left, event, i)
-  claim if payment(layers, left, event, i) > 0 {
+  spec end = start(layers, left, event, i) + taken(layers, left, event, i)
+  claim if taken(layers, left, event, i) > 0 {
     end <= event.loss and end <= start(layers, left, event, later)
   }
 
   reached_rises(layers, left, event, i + 1, later)
 }
 
-pub proof fn reached_rises(layers: [Layer], left: [Int], event: Event, from: Int, to: Int) {
+pub proof fn reached_rises(layers: [Layer], left: [Dollars], event: Event, from: Int, to: Int) {
   require left.size == layers.size, 0 <= from <= to <= layers.size
   claim reached(layers, left, event, from) <= reached(layers, left, event, to)
 }
 
 pub proof fn excluded_layers_are_skipped(
   layers: [Layer],
-  left: [Int],
+  left: [Dollars],
   event: Event,
   from: Int,
   to: Int,
@@ -116,12 +154,13 @@ pub proof fn excluded_layers_are_skipped(
 pub spec fn insured(layers: [Layer], year: [Event], cause: Int) -> Int {
   last = year.last() else return 0
   before = year[..year.size - 1]
-  paid = left_after(layers, before).sum() - left_after(layers, year).sum()
-  insured(layers, before, cause) + if last.cause == cause { paid } else { 0 }
+  more =
+    paid_by_all(layers, left_after(layers, year)) - paid_by_all(layers, left_after(layers, before))
+  insured(layers, before, cause) + if last.cause == cause { more } else { 0 }
 }
 
 // A loss that's within every deductible changes nothing.
-pub proof fn small_loss_is_unpaid(layers: [Layer], left: [Int], event: Event) {
+pub proof fn small_loss_is_unpaid(layers: [Layer], left: [Dollars], event: Event) {
   require left.size == layers.size, every layer in layers { event.loss <= layer.deductible }
   claim settled(layers, left, event) == left
 }

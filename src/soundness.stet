@@ -2,7 +2,7 @@
 // what its layers would pay in their program, so nothing has to be proved of how it was found.
 part proofs/soundness
 
-import ./coverage { Cause, Layer, Program }
+import ./coverage { Cause, Dollars, Layer, Program }
 import ./events { Event }
 import ./settlement
 import ./towers { Arrangement, Seat, Terms }
@@ -244,7 +244,7 @@ pub fn check(arranged: Arrangement, programs: [Program], cause_count: Size) -> B
 }
 
 // A pile's caps, picked from those of its whole program.
-pub spec fn picked(pile: [Terms], left: [Int]) -> [Int] {
+pub spec fn picked(pile: [Terms], left: [Dollars]) -> [Int] {
   pile.map(own => left.get(own.number) else 0)
 }
 
@@ -258,7 +258,7 @@ pub proof fn pays_as_in_its_program(
   pile: [Terms],
   layers: [Layer],
   cause_count: Size,
-  left: [Int],
+  left: [Dollars],
   event: Event,
 ) {
   require is_sound_pile(arranged, pile, layers, cause_count), settlement.is_state(layers, left)

@@ -355,21 +355,6 @@ proof fn seat_has_what_is_left(
   prove is_pile_worn(pile, left[seat.tower][seat.pile], claims_for(arranged, years))
 }
 
-// What the first `count` layers pay in a year.
-spec fn paid_by_first(layers: [Layer], year: [Event], count: Int) -> Int {
-  require 0 <= count <= layers.size
-
-  if count == 0 { return 0 }
-  paid_by_first(layers, year, count - 1)
-    + layers[count - 1].yearly_cap
-    - settlement.left_after(layers, year)[count - 1]
-}
-
-proof fn all_layers_have_paid(layers: [Layer], year: [Event]) {
-  claim settlement.retained(layers, year)
-    == year.sum(event => Int(event.loss)) - paid_by_first(layers, year, layers.size)
-}
-
 spec fn is_among(places: [u32], at: Int) -> Bool {
   any place in places { place == at }
 }
@@ -386,14 +371,16 @@ spec fn has_added_use(
   require 0 <= i < layers.size
 
   used.paid
-      == before.paid
-        + places.sum(place => layers[i].yearly_cap - plain.left_at(source, layers, first, place, i))
+      == before.paid + places.sum(
+        place => settlement.paid(layers[i], plain.left_at(source, layers, first, place, i))
+      )
     and used.years_used_up
       == before.years_used_up
         + places.count(place => plain.left_at(source, layers, first, place, i) == 0)
 }
 
 proof fn lanes_are_years(
+  paid: Amounts,
   room: Amounts,
   source: Source,
   layers: [Layer],
@@ -404,12 +391,13 @@ proof fn lanes_are_years(
   require 0 <= i < layers.size, places.size <= width
   require every k in 0..width {
     room[k] == settlement.left_after(layers, years_at(source, first, places)[k])[i]
+      and paid[k] == settlement.paid(layers[i], room[k])
   }
 
-  spec cap = layers[i].yearly_cap
-  claim every k in places.size..width { room[k] == cap }
-  claim room[..places.size].sum(left => cap - left)
-    == places.sum(place => cap - plain.left_at(source, layers, first, place, i))
+  claim every k in places.size..width { paid[k] == 0 }
+  claim paid[..places.size].sum() == places.sum(
+    place => settlement.paid(layers[i], plain.left_at(source, layers, first, place, i))
+  )
   claim room[..places.size].count(left => left == 0)
     == places.count(place => plain.left_at(source, layers, first, place, i) == 0)
 

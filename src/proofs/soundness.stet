@@ -75,7 +75,7 @@ spec fn follows(pile: [Terms], layers: [Layer], cause: Cause, covers: [u32]) -> 
     }
 }
 
-proof fn reached_is_within_top(layers: [Layer], left: [Int], event: Event, count: Int) {
+proof fn reached_is_within_top(layers: [Layer], left: [Dollars], event: Event, count: Int) {
   require settlement.is_state(layers, left), 0 <= count <= layers.size
   claim settlement.reached(layers, left, event, count) <= top(layers, event.cause, count)
 }
@@ -85,7 +85,7 @@ proof fn reached_is_within_top(layers: [Layer], left: [Int], event: Event, count
 spec fn is_in_step(
   pile: [Terms],
   layers: [Layer],
-  left: [Int],
+  left: [Dollars],
   event: Event,
   number: Int,
   reached: Int,
@@ -101,7 +101,7 @@ spec fn is_in_step(
 proof fn same_payment(
   pile: [Terms],
   layers: [Layer],
-  left: [Int],
+  left: [Dollars],
   event: Event,
   first: Claim,
   j: Int,
@@ -114,7 +114,7 @@ proof fn same_payment(
 
   require is_in_step(pile, layers, left, event, number, own.reached)
 
-  claim own.payment(pile[j], left[number]) == settlement.payment(layers, left, event, number)
+  claim own.payment(pile[j], left[number]) == settlement.taken(layers, left, event, number)
   claim if not layers[number].excluded.has(event.cause) {
     own.start(pile[j]) == min(settlement.start(layers, left, event, number), event.loss)
   }
@@ -126,7 +126,7 @@ proof fn same_payment(
 proof fn keeps_pace(
   pile: [Terms],
   layers: [Layer],
-  left: [Int],
+  left: [Dollars],
   event: Event,
   first: Claim,
   number: Int,
