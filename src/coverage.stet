@@ -27,7 +27,17 @@ pub data Layer {
   yearly_cap: Dollars,
   premium: Dollars = 0,
   excluded: List<Cause> = [],
+  yearly_deductible: Dollars = 0,
   percent_paid: PercentPaid = 100,
+}
+
+// What's left of a layer's yearly deductible and yearly cap.
+pub data Left { deductible: Dollars, cap: Dollars }
+
+pub fn Layer.whole(self) -> Left {
+  claim result == settlement.whole(self)
+
+  Left { deductible: @yearly_deductible, cap: @yearly_cap }
 }
 
 // Returns whether the layer covers each cause.
@@ -44,10 +54,10 @@ pub fn Layer.cover(self, cause_count: Size) -> List<Bool> {
 pub data Program { name: Text, layers: List<Layer> }
   where every i in 1..layers.size { layers[i - 1].deductible <= layers[i].deductible }
 
-// One year of a program, with what's left of each layer's cap and what each has paid so far.
+// One year of a program, with what's left of each layer's terms and what each has paid so far.
 pub type Coverage {
   pub readonly program: read Program,
-  pub readonly left: List<Dollars>,
+  pub readonly left: List<Left>,
   pub readonly paid: List<Dollars>,
 }
   claim @paid.size == @program.layers.size, settlement.is_state(@program.layers, @left)
@@ -62,7 +72,7 @@ pub fn Coverage.new(program: Program) -> Coverage {
 
   Coverage {
     program,
-    left: program.layers.map(layer => layer.yearly_cap),
+    left: program.layers.map(layer => layer.whole()),
     paid: List.filled(program.layers.size, 0),
   }
 }
@@ -74,13 +84,19 @@ spec fn is_allowed(layer: Layer, cause: Cause, loss: Int, amount: Int) -> Bool {
     and (amount == 0 or not layer.excluded.has(cause))
 }
 
+spec fn in_all(left: Left) -> Int { left.deductible + left.cap }
+
 // Whether a layer would have taken more of a loss, had there been more to take.
-spec fn has_room(layer: Layer, cause: Cause, before: Dollars, after: Dollars) -> Bool {
-  not layer.excluded.has(cause) and before - after < layer.event_limit and after > 0
+spec fn has_room(layer: Layer, cause: Cause, before: Left, after: Left) -> Bool {
+  not layer.excluded.has(cause)
+    and in_all(before) - in_all(after) < layer.event_limit
+    and in_all(after) > 0
 }
 
 // How much of a loss some layers took, whether they paid it or left it to the bank as its part.
-spec fn taken(before: [Dollars], after: [Dollars]) -> Int { before.sum() - after.sum() }
+spec fn taken(before: [Left], after: [Left]) -> Int {
+  before.sum(left => in_all(left)) - after.sum(left => in_all(left))
+}
 
 // Claims a loss from each layer in turn, and returns the part that the bank retains.
 pub fn Coverage.settle(edit self, cause: Cause, loss: Dollars) -> Dollars {
@@ -144,11 +160,15 @@ pub fn Coverage.settle(edit self, cause: Cause, loss: Dollars) -> Dollars {
     if loss <= start { continue }
     prove every later in i..@paid.size { layer.deductible <= @program.layers[later].deductible }
 
-    covered = min(loss - start, min(layer.event_limit, @left[i]))
-    @left[i] -= covered
-    reached = start + covered
+    edit left = @left[i]
+    offered = min(loss - start, layer.event_limit)
+    borne = min(offered, left.deductible)
+    covered = min(offered - borne, left.cap)
+    left.deductible -= borne
+    left.cap -= covered
+    reached = start + borne + covered
 
-    paid = paid_for(layer.yearly_cap - @left[i], layer.percent_paid)
+    paid = paid_for(layer.yearly_cap - left.cap, layer.percent_paid)
     retained -= paid - @paid[i]
     @paid[i] = paid
   }

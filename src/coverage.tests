@@ -52,6 +52,16 @@ test "a limit and a cap are for all of a layer, and no later layer pays the bank
   expect settle_all([most, layer(0, 50, 500)], [50, 50, 50]) == ([2, 1, 0], [27, 120])
 }
 
+test "a yearly deductible wears down by what a layer is offered, and leaves its cap alone" {
+  late = Layer { ..layer(10, 60, 100), yearly_deductible: 80 }
+  expect settle_all([late], [10, 100, 100, 100, 100]) == ([10, 100, 60, 40, 100], [100])
+}
+
+test "no later layer pays a yearly deductible, even one of a layer with no cap" {
+  empty = Layer { ..layer(0, 20, 0), yearly_deductible: 30 }
+  expect settle_all([empty, layer(0, 50, 500)], [50, 50, 50]) == ([20, 10, 0], [0, 120])
+}
+
 type Small = Int where 0 <= it <= 40
 
 data Terms {
@@ -59,11 +69,12 @@ data Terms {
   event_limit: Small,
   yearly_cap: Small,
   excludes_lawsuits: Bool,
+  yearly_deductible: Small?,
   percent_paid: PercentPaid?,
 }
 
 // What a layer of the model has done this year. `owed` is in hundredths of a cent.
-data Account { covered: Int = 0, owed: Int = 0, paid: Int = 0 }
+data Account { borne: Int = 0, covered: Int = 0, owed: Int = 0, paid: Int = 0 }
 
 // The model offers each dollar of a loss to the layers in turn, and the first that may take it
 // does.
@@ -71,6 +82,7 @@ test "matches a model that pays a dollar at a time" (terms: List<Terms>, losses:
   layers = terms.sorted_by(term => term.deductible).map(term => Layer {
     ..layer(term.deductible, term.event_limit, term.yearly_cap),
     excluded: if term.excludes_lawsuits { [lawsuit] } else { [] },
+    yearly_deductible: term.yearly_deductible else 0,
     percent_paid: term.percent_paid else 100,
   })
 
@@ -84,6 +96,12 @@ test "matches a model that pays a dollar at a time" (terms: List<Terms>, losses:
         edit account = accounts[i]
         if dollar <= offered.deductible or offered.excluded.has(cause) { continue }
         if this_event[i] == offered.event_limit { continue }
+        if account.borne < offered.yearly_deductible {
+          this_event[i] += 1
+          account.borne += 1
+          break
+        }
+
         if account.covered == offered.yearly_cap { continue }
         this_event[i] += 1
         account.covered += 1

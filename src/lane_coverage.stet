@@ -7,18 +7,19 @@ part proofs/lane_coverage
 
 import cpu/simd
 import cpu/simd512
+import ./coverage { Left }
 import ./draws { Priced }
-import ./rows { Amount, Amounts, Row, any_lane, has_loss_above, largest, width }
+import ./rows { Amount, Amounts, Balances, Row, any_lane, has_loss_above, largest, width }
 import ./settlement
 import ./towers { Arrangement, Pile, Terms, Tower }
 import ./wear { Claim, all_fit, applies, by_lane, is_worn, lane, masked, stand_for }
 
-// Losses that a pile hasn't finished with. Each dollar below `reached` has been paid, or is under
+// Losses that a pile hasn't finished with. Each dollar below `reached` has been taken, or is under
 // the deductibles to come.
 data Unpaid<T: Amount> { labels: Row, losses: [T; width], reached: [T; width] }
 
-// What's left of the cap of each of a pile's layers.
-pub type Caps = List<Amounts>
+// What each of a pile's layers has left.
+pub type Caps = List<Balances>
 
 // Rows that wait to be settled, in order, with room to work on them. In each lane their losses have
 // to add up to an amount that fits in a T.
@@ -128,7 +129,7 @@ inline fn sift<T: Amount>(
 // are.
 inline fn claim_alone<T: Amount>(
   layer: Terms,
-  edit left: Amounts,
+  edit left: Balances,
   edit queue: [[T; width]],
   next: T,
 ) -> Size {
@@ -172,45 +173,93 @@ inline fn claim_alone<T: Amount>(
   }
 
   prove every k in 0..width { claims[k].dollars() == wear.uncapped(layer, all[k]) }
-  for k in 0..width { left[k] = max(left[k] - claims[k].dollars(), 0) }
+  for k in 0..width {
+    borne = min(claims[k].dollars(), left.deductible[k])
+    left.deductible[k] -= borne
+    left.cap[k] = max(left.cap[k] - (claims[k].dollars() - borne), 0)
+  }
 
   prove every k in 0..width {
     lane([left], k) == wear.worn_by([layer], lane([old left], k), all[k])
   } by {
-    prove lane([old left], k) == [Int((old left)[k])], lane([left], k) == [Int(left[k])]
-    wear.lone_layer_pays_a_sum(layer, (old left)[k], all[k])
+    prove lane([old left], k) == [(old left).in_lane(k)], lane([left], k) == [left.in_lane(k)]
+    wear.lone_layer_pays_a_sum(layer, (old left).in_lane(k), all[k])
   }
 
   proof thinning_a_queue(old queue, next)
   count
 }
 
-// Claims a row of losses from a layer that has this much `room`, and moves each one's `reached` up
-// to where the next layer can begin.
+inline fn has_any_left(left: Balances) -> Bool {
+  any_lane(k => left.deductible[k] + left.cap[k] > 0)
+}
+
+inline fn has_only_a_cap(left: Balances) -> Bool { not any_lane(k => left.deductible[k] > 0) }
+
+// Returns as much of each amount as a T can hold. Losses whose total fits in one can't use up more.
+inline fn cut_down<T: Amount>(amounts: Amounts) -> [T; width] {
+  claim every k in 0..width { result[k].dollars() == min(amounts[k], largest<T>()) }
+
+  var room = [T.at_most(0); width]
+  for k in 0..width { room[k] = T.at_most(amounts[k]) }
+  room
+}
+
+// Wears down each amount by as much as its `room` has been, since it was cut down from it.
+inline fn catch_up<T: Amount>(edit amounts: Amounts, room: [T; width]) {
+  proved require every k in 0..width { 0 <= room[k].dollars() <= min(amounts[k], largest<T>()) }
+  claim every k in 0..width {
+    amounts[k] == restored((old amounts)[k], largest<T>(), room[k].dollars())
+  }
+
+  for k in 0..width { amounts[k] -= T.at_most(amounts[k]).minus(room[k]).dollars() }
+}
+
+// Claims a row of losses from a layer, and moves each one's `reached` up to where the next layer
+// can begin. It wears down `yearly_deductible` and `cap`, or only the cap unless it `has_terms`.
 inline fn claim_row<T: Amount>(
+  has_terms: Bool,
   deductible: T,
   limit: T,
   next: T,
   claimed: [T; width],
   edit reached: [T; width],
-  edit room: [T; width],
+  edit yearly_deductible: [T; width],
+  edit cap: [T; width],
 ) {
-  proved require deductible.dollars() >= 0,
-    limit.dollars() >= 0,
-    every k in 0..width { room[k].dollars() >= 0 }
-  claim every k in 0..width {
-    start = max((old reached)[k].dollars(), deductible.dollars())
-    payment =
-      settlement.share(claimed[k].dollars(), start, limit.dollars(), (old room)[k].dollars())
-    room[k].dollars() == (old room)[k].dollars() - payment
-      and reached[k].dollars() == max(start + payment, next.dollars())
+  proved require deductible.dollars() >= 0, limit.dollars() >= 0
+  proved require every k in 0..width {
+    room = room_in(yearly_deductible, cap, k)
+    room.cap >= 0 and room.deductible >= 0 and (has_terms or room.deductible == 0)
   }
 
+  claim every k in 0..width {
+    start = max((old reached)[k].dollars(), deductible.dollars())
+    offered = settlement.offer(claimed[k].dollars(), start, limit.dollars())
+    before = room_in(old yearly_deductible, old cap, k)
+    room_in(yearly_deductible, cap, k) == before.after(offered)
+      and reached[k].dollars() == max(start + before.share(offered), next.dollars())
+  }
+
+  var starts = copy reached, amounts = copy claimed
   for k in 0..width {
-    start = max(reached[k], deductible)
-    payment = min(max(claimed[k], start).minus(start), min(limit, room[k]))
-    room[k] = room[k].minus(payment)
-    reached[k] = max(start.plus(payment), next)
+    starts[k] = max(reached[k], deductible)
+    amounts[k] = min(max(claimed[k], starts[k]).minus(starts[k]), limit)
+  }
+
+  if has_terms {
+    for k in 0..width {
+      borne = min(amounts[k], yearly_deductible[k])
+      yearly_deductible[k] = yearly_deductible[k].minus(borne)
+      starts[k] = starts[k].plus(borne)
+      amounts[k] = amounts[k].minus(borne)
+    }
+  }
+
+  for k in 0..width { amounts[k] = min(amounts[k], cap[k]) }
+  for k in 0..width {
+    cap[k] = cap[k].minus(amounts[k])
+    reached[k] = max(starts[k].plus(amounts[k]), next)
   }
 }
 
@@ -219,13 +268,14 @@ inline fn claim_row<T: Amount>(
 inline fn claim_first<T: Amount>(
   layers: Arrangement,
   is_mixed: Bool,
+  has_terms: Bool,
   terms: [Terms],
-  edit left: [Amounts],
+  edit left: [Balances],
   edit unpaid: [Unpaid<T>],
 ) -> Size {
   require terms.size > 0, left.size == terms.size
   spec all = unpaid_claims(layers, is_mixed, old unpaid)
-  proved require all_fit(all, largest<T>())
+  proved require all_fit(all, largest<T>()), has_terms or has_only_a_cap(left[0])
   claim result <= unpaid.size, left[1..] == (old left)[1..]
   claim wear.are_passed_on(
     terms,
@@ -235,16 +285,15 @@ inline fn claim_first<T: Amount>(
     unpaid_claims(layers, is_mixed, unpaid[..result]),
   )
 
-  // A cap that's too large for a T can't be used up by losses whose total fits in one.
   layer = terms[0]
   deductible = T.at_most(layer.deductible)
   limit = T.at_most(layer.event_limit)
   next = T.at_most(terms.get(1)?.deductible else Int.max_value())
-  var before = [limit; width]
-  for k in 0..width { before[k] = T.at_most(left[0][k]) }
-
-  var room = copy before, count: Size = 0
-  prove every k in 0..width { wear.is_passed_on(terms, lane(left, k), left[0][k], [], []) } by {
+  var yearly_deductible = cut_down<T>(left[0].deductible), cap = cut_down<T>(left[0].cap)
+  var count: Size = 0
+  prove every k in 0..width {
+    is_partway(terms, lane(left, k), largest<T>(), room_in(yearly_deductible, cap, k), [], [])
+  } by {
     wear.nothing_is_passed_yet(terms, lane(left, k))
   }
 
@@ -253,12 +302,19 @@ inline fn claim_first<T: Amount>(
 
     invariant count <= i, unpaid[i..] == (old unpaid)[i..]
     invariant every k in 0..width {
-      is_partway(terms, lane(left, k), largest<T>(), room[k].dollars(), all[k][..i], passed[k])
+      is_partway(
+        terms,
+        lane(left, k),
+        largest<T>(),
+        room_in(yearly_deductible, cap, k),
+        all[k][..i],
+        passed[k],
+      )
     }
 
     spec row = unpaid[i]
     spec kept = unpaid[..count]
-    spec old_room = room
+    spec (old_deductible, old_cap) = (yearly_deductible, cap)
     losses = copy unpaid[i].losses
     claimed = if is_mixed {
       covered(layers, layers.labels_are_bits(), layer.cover, unpaid[i].labels, losses)
@@ -267,7 +323,16 @@ inline fn claim_first<T: Amount>(
     }
 
     var reached = copy unpaid[i].reached
-    claim_row(deductible, limit, next, claimed, edit reached, edit room)
+    claim_row(
+      has_terms,
+      deductible,
+      limit,
+      next,
+      claimed,
+      edit reached,
+      edit yearly_deductible,
+      edit cap,
+    )
 
     if is_mixed { unpaid[count].labels = unpaid[i].labels }
     unpaid[count].losses = losses
@@ -282,7 +347,7 @@ inline fn claim_first<T: Amount>(
         terms,
         lane(left, k),
         largest<T>(),
-        room[k].dollars(),
+        room_in(yearly_deductible, cap, k),
         all[k][..i + 1],
         unpaid_claims(layers, is_mixed, unpaid[..count])[k],
       )
@@ -296,8 +361,8 @@ inline fn claim_first<T: Amount>(
         terms,
         lane(left, k),
         largest<T>(),
-        old_room[k].dollars(),
-        room[k].dollars(),
+        room_in(old_deductible, old_cap, k),
+        room_in(yearly_deductible, cap, k),
         all[k],
         i,
         so_far,
@@ -308,18 +373,15 @@ inline fn claim_first<T: Amount>(
   }
 
   prove every k in 0..width { all[k][..unpaid.size] == all[k] }
-  spec caps = left[0]
   edit own = left[0]
-  for k in 0..width { own[k] -= before[k].minus(room[k]).dollars() }
-  prove every k in 0..width {
-    own[k] == caps[k] - (min(caps[k], largest<T>()) - room[k].dollars())
-  }
+  if has_terms { catch_up(edit own.deductible, yearly_deductible) }
+  catch_up(edit own.cap, cap)
 
   prove every k in 0..width {
     wear.is_passed_on(
       terms,
       lane(old left, k),
-      left[0][k],
+      left[0].in_lane(k),
       all[k],
       unpaid_claims(layers, is_mixed, unpaid[..count])[k],
     )
@@ -333,7 +395,7 @@ inline fn claim_in_turn<T: Amount>(
   layers: Arrangement,
   is_mixed: Bool,
   pile: Pile,
-  edit left: [Amounts],
+  edit left: [Balances],
   edit unpaid: [Unpaid<T>],
 ) {
   require left.size == pile.layers.size
@@ -356,11 +418,15 @@ inline fn claim_in_turn<T: Amount>(
 
     spec middle = left
     spec claims = unpaid_claims(layers, is_mixed, unpaid[..waiting])
-    if any_lane(k => left[i][k] > 0) {
-      waiting =
-        claim_first(layers, is_mixed, pile.layers[i..], edit left[i..], edit unpaid[..waiting])
+    terms = pile.layers[i..]
+
+    // A layer with only a cap left gets its own copy of the loop.
+    if not has_any_left(left[i]) {
+      proof wear.used_up_layer_passes_all_on(terms, left[i..], claims, largest<T>())
+    } else if has_only_a_cap(left[i]) {
+      waiting = claim_first(layers, is_mixed, false, terms, edit left[i..], edit unpaid[..waiting])
     } else {
-      proof wear.used_up_layer_passes_all_on(pile.layers[i..], left[i..], claims, largest<T>())
+      waiting = claim_first(layers, is_mixed, true, terms, edit left[i..], edit unpaid[..waiting])
     }
 
     proof wear.one_more_layer(
@@ -393,8 +459,8 @@ inline fn next_pile(left: [Caps], from: Size) -> Size {
   claim from <= result <= left.size, every i in from..result { wear.is_used_up(left[i]) }
 
   for i in from..left.size {
-    for cap in left[i] {
-      if any_lane(k => cap[k] > 0) { return i }
+    for own in left[i] {
+      if has_any_left(own) { return i }
     }
   }
 
@@ -414,7 +480,7 @@ fn make_room<T: Amount>(edit unpaid: List<Unpaid<T>>, size: Size) {
 inline fn claim_pile<T: Amount>(
   layers: Arrangement,
   pile: Pile,
-  edit left: [Amounts],
+  edit left: [Balances],
   edit queue: [[T; width]],
   next: T,
   edit room: List<Unpaid<T>>,
@@ -549,7 +615,7 @@ simd fn settle_mixed<T: Amount>(
   layers: Arrangement,
   pile: Pile,
   rows: [Priced<T>],
-  edit left: [Amounts],
+  edit left: [Balances],
   edit room: List<Unpaid<T>>,
 ) {
   require left.size == pile.layers.size

@@ -4,13 +4,13 @@ part proofs/lanes
 
 import masks
 import cpu/simd512
-import ./coverage { Dollars, Layer, Program, max_dollars, paid_for }
+import ./coverage { Dollars, Layer, Left, Program, max_dollars, paid_for }
 import ./draws { Block, Priced, Tables }
 import ./events { Event, Source, State, Year, after_events, max_years }
 import ./generators { Generators }
 import ./lane_coverage { Backlog, Caps, has_all_caps, is_settled, priced_claims }
 import ./plain { LayerUse, Outcome, year_at }
-import ./rows { Amount, Amounts, Row, any_lane, lanes_in, largest, narrow_limit, width }
+import ./rows { Amount, Amounts, Balances, Row, any_lane, lanes_in, largest, narrow_limit, width }
 import ./settlement
 import ./soundness { claim_for, picked }
 import ./towers { Arrangement, Seat, Terms }
@@ -62,7 +62,7 @@ data Scratch {
   was_large: Bool = false,
 }
 
-// Makes every cap whole again.
+// Makes every layer whole again.
 inline fn renew(layers: Arrangement, edit left: [List<Caps>]) {
   proved require has_all_caps(layers, left)
   claim has_all_caps(layers, left),
@@ -74,7 +74,10 @@ inline fn renew(layers: Arrangement, edit left: [List<Caps>]) {
     edit piles = left[t]
     for p, pile in tower.piles {
       edit caps = piles[p][..]
-      for i, layer in pile.layers { caps[i] = [layer.yearly_cap; width] }
+      for i, layer in pile.layers {
+        caps[i].deductible = [layer.yearly_deductible; width]
+        caps[i].cap = [layer.yearly_cap; width]
+      }
     }
   }
 }
@@ -194,12 +197,12 @@ simd fn Lanes.run_years(
 }
 
 // Returns what a layer has paid in each lane.
-inline fn payments(layer: Layer, room: Amounts) -> Amounts {
-  proved require every k in 0..width { room[k] <= layer.yearly_cap }
-  claim every k in 0..width { result[k] == settlement.paid(layer, room[k]) }
+inline fn payments(layer: Layer, room: Balances) -> Amounts {
+  proved require every k in 0..width { room.cap[k] <= layer.yearly_cap }
+  claim every k in 0..width { result[k] == settlement.paid(layer, room.in_lane(k)) }
 
   var paid: Amounts = [0; width]
-  for k in 0..width { paid[k] = layer.yearly_cap - room[k] }
+  for k in 0..width { paid[k] = layer.yearly_cap - room.cap[k] }
 
   // Vectors can't divide, and most layers don't need to.
   if layer.percent_paid != 100 {
@@ -210,11 +213,11 @@ inline fn payments(layer: Layer, room: Amounts) -> Amounts {
 }
 
 // Adds what a layer did in the first `count` lanes. The other lanes have paid nothing.
-inline fn add_use(paid: Amounts, room: Amounts, count: Size, edit used: LayerUse) {
+inline fn add_use(paid: Amounts, room: Balances, count: Size, edit used: LayerUse) {
   require count <= width
   proved require every k in count..width { paid[k] == 0 }
   claim used.paid == (old used).paid + paid[..count].sum()
-  claim used.years_used_up == (old used).years_used_up + room[..count].count(left => left == 0)
+  claim used.years_used_up == (old used).years_used_up + room.cap[..count].count(left => left == 0)
 
   var total = 0
   for k in 0..width {
@@ -226,8 +229,8 @@ inline fn add_use(paid: Amounts, room: Amounts, count: Size, edit used: LayerUse
   in_use = u16((1 << count) - 1)
   used.paid += total
   used.years_used_up += lanes_in(
-    masks.bitmask_x16(k => room[k] == 0) & in_use,
-    room[..count],
+    masks.bitmask_x16(k => room.cap[k] == 0) & in_use,
+    room.cap[..count],
     left => left == 0,
   )
 }
@@ -270,8 +273,10 @@ inline fn Lanes.close_years(
         == totals[k] - settlement.paid_by_first(layers, settlement.left_after(layers, years[k]), i)
     }
 
-    room = copy left[seat.tower][seat.pile][seat.position]
-    prove every k in 0..width { room[k] == settlement.left_after(layers, years[k])[i] } by {
+    room = left[seat.tower][seat.pile][seat.position]
+    prove every k in 0..width {
+      room.in_lane(k) == settlement.left_after(layers, years[k])[i]
+    } by {
       seat_has_what_is_left(@layers, @layers.seats[p], layers, @source, left, first, places, i, k)
     }
 
@@ -352,7 +357,10 @@ pub fn Lanes.simulate(self, first: Year, count: Size) -> List<Outcome> {
   some(tables) = @tables else return plain.simulate(@source, @programs, first, count)
   var scratch = Scratch {
     left: @layers.towers.map(
-      tower => tower.piles.map(pile => Caps.filled(pile.layers.size, [0; width]))
+      tower => tower.piles.map(pile => Caps.filled(pile.layers.size, Balances {
+        deductible: [0; width],
+        cap: [0; width],
+      }))
     ),
     narrow: Backlog(),
     wide: Backlog(),

@@ -1,6 +1,6 @@
 // One year of one program, loss by loss, for checking by hand.
 import unicode
-import ./coverage { Coverage, Dollars, Layer, Program }
+import ./coverage { Coverage, Dollars, Layer, Left, Program }
 import ./events { Event }
 import ./model { Kind }
 import ./settlement
@@ -8,9 +8,9 @@ import ./settlement
 // `payments` has one amount for each of the program's layers.
 data Entry { payments: List<Int>, retained: Dollars }
 
-// Whether each layer pays what the rules give, with this much of its cap left, and the bank the
+// Whether each layer pays what the rules give, with this much of its terms left, and the bank the
 // rest.
-spec fn is_entry(entry: Entry, layers: [Layer], left: [Dollars], event: Event) -> Bool {
+spec fn is_entry(entry: Entry, layers: [Layer], left: [Left], event: Event) -> Bool {
   left.size == layers.size
     and entry.payments.size == layers.size
     and entry.payments.sum() + entry.retained == event.loss

@@ -35,6 +35,7 @@ data LayerEntry is Json {
   yearly_cap: Dollars,
   premium: Dollars = 0,
   excludes: List<Name> = [],
+  yearly_deductible: Dollars = 0,
   percent_paid: PercentPaid = 100,
 }
 
@@ -84,6 +85,7 @@ fn LayerEntry.layer(self, causes: Map<Text, Cause>) -> Layer {
     yearly_cap: @yearly_cap,
     premium: @premium,
     excluded,
+    yearly_deductible: @yearly_deductible,
     percent_paid: @percent_paid,
   }
 }

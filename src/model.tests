@@ -50,6 +50,16 @@ fn top_with(fields: Str) -> Layer {
   parse(small_json.replace(`"excludes"`, fields + `, "excludes"`)).programs[1].layers[1]
 }
 
+test "a yearly deductible is whole dollars, from 0 to a trillion" {
+  amount: Int = each(0, 1_000_000_000_000)
+  expect top_with("\"yearly_deductible\": {amount}").yearly_deductible == amount
+
+  field = `"programs[0].layers[0].yearly_deductible": `
+  expect refusal_of_terms(`"yearly_deductible": ` + each("-1", "1000000000001"))
+    == field + "must be 0 to 1000000000000"
+  expect refusal_of_terms(`"yearly_deductible": 0.5`) == field + "must be a whole number"
+}
+
 test "every percent with two decimals is read exactly" {
   for units in 100..=10_000 {
     expect top_with(`"percent_paid": ` + decimals([units])[0]).percent_paid.units == units

@@ -1,5 +1,5 @@
 // The plain run: one year at a time, and one loss at a time.
-import ./coverage { Coverage, Dollars, Layer, Program }
+import ./coverage { Coverage, Layer, Left, Program }
 import ./events { Event, Source, Year, max_years }
 import ./settlement
 
@@ -37,8 +37,8 @@ pub spec fn year_at(source: Source, first: Year, place: Int) -> [Event] {
   if 1 <= first + place <= max_years { source.year(first + place) } else { [] }
 }
 
-// What's left of a layer's cap at the end of that year.
-pub spec fn left_at(source: Source, layers: [Layer], first: Year, place: Int, i: Int) -> Dollars {
+// What a layer has left at the end of that year.
+pub spec fn left_at(source: Source, layers: [Layer], first: Year, place: Int, i: Int) -> Left {
   require 0 <= i < layers.size
 
   settlement.left_after(layers, year_at(source, first, place))[i]
@@ -55,7 +55,8 @@ pub spec fn are_uses(
   uses.size == layers.size and every i, used in uses {
     used.paid
         == places.sum(place => settlement.paid(layers[i], left_at(source, layers, first, place, i)))
-      and used.years_used_up == places.count(place => left_at(source, layers, first, place, i) == 0)
+      and used.years_used_up
+        == places.count(place => left_at(source, layers, first, place, i).cap == 0)
   }
 }
 
@@ -77,19 +78,19 @@ pub spec fn is_outcome(
 // Adds a year's losses to a program's outcome.
 fn Outcome.add(edit self, program: Program, year: [Event]) {
   proved require @layers.size == program.layers.size
-  spec left = settlement.left_after(program.layers, year)
+  spec ending = settlement.left_after(program.layers, year)
   claim @retained == old @retained + [settlement.retained(program.layers, year)]
   claim @layers.size == program.layers.size,
     every i, used in @layers {
-      used.paid == (old @layers)[i].paid + settlement.paid(program.layers[i], left[i])
-        and used.years_used_up == (old @layers)[i].years_used_up + Int(left[i] == 0)
+      used.paid == (old @layers)[i].paid + settlement.paid(program.layers[i], ending[i])
+        and used.years_used_up == (old @layers)[i].years_used_up + Int(ending[i].cap == 0)
     }
 
   (retained, coverage) = settle_year(program, year)
   @retained.push(retained)
-  for i, cap in coverage.left {
+  for i, left in coverage.left {
     @layers[i].paid += coverage.paid[i]
-    @layers[i].years_used_up += Int(cap == 0)
+    @layers[i].years_used_up += Int(left.cap == 0)
   }
 }
 

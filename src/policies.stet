@@ -1,6 +1,6 @@
 // Settles a year's losses one at a time, as `Coverage` does, but passes quickly over the losses and
 // the layers that can't lead to a payment.
-import ./coverage { Cause, Dollars, Layer, PercentPaid, Program, max_dollars, paid_for }
+import ./coverage { Cause, Dollars, Layer, Left, PercentPaid, Program, max_dollars, paid_for }
 import ./events { Event }
 import ./settlement
 
@@ -33,12 +33,12 @@ spec fn lists_covering(terms: [Terms], layers: [Layer], cause: Int, count: Int) 
 // A program, with the layers that cover each cause. None pays for a loss at or below `floor`.
 pub type Policy {
   pub readonly floor: Dollars,
-  caps: List<Dollars>,
+  whole: List<Left>,
   by_cause: List<List<Terms>>,
   pub readonly layers: ProofOnly<List<Layer>>,
 }
   claim settlement.is_in_order(@layers), every layer in @layers { @floor <= layer.deductible }
-  claim @caps == settlement.left_after(@layers, [])
+  claim @whole == settlement.left_after(@layers, [])
   claim every cause, terms in @by_cause { lists_covering(terms, @layers, cause, @layers.size) }
 
 pub fn Policy.new(program: Program, cause_count: Size) -> Policy {
@@ -51,7 +51,7 @@ pub fn Policy.new(program: Program, cause_count: Size) -> Policy {
 
   Policy {
     floor: program.layers.first()?.deductible else max_dollars,
-    caps: program.layers.map(layer => layer.yearly_cap),
+    whole: program.layers.map(layer => layer.whole()),
     by_cause,
     layers: proof_only(program.layers),
   }
@@ -74,7 +74,7 @@ fn add_layer(edit by_cause: [List<Terms>], layers: [Layer], number: Size, cover:
 }
 
 // Claims a loss from each layer that covers it, and returns what they pay.
-inline fn Policy.settle(self, event: Event, edit left: [Dollars]) -> Int {
+inline fn Policy.settle(self, event: Event, edit left: [Left]) -> Int {
   proved require settlement.is_state(@layers, left)
   claim left == settlement.settled(@layers, old left, event)
   claim result == settlement.paid_by_all(@layers, left) - settlement.paid_by_all(@layers, old left)
@@ -87,14 +87,14 @@ inline fn Policy.settle(self, event: Event, edit left: [Dollars]) -> Int {
     invariant 0 <= done <= left.size, reached == settlement.reached(@layers, old left, event, done)
     invariant every i in 0..left.size {
       left[i]
-        == (old left)[i] - if i < done { settlement.taken(@layers, old left, event, i) } else { 0 }
+        == if i < done { settlement.settled(@layers, old left, event)[i] } else { (old left)[i] }
     }
 
     proof settlement.excluded_layers_are_skipped(@layers, old left, event, done, layer.number)
     start = max(reached, layer.deductible)
     if event.loss <= start {
       prove every i in layer.number..left.size {
-        settlement.taken(@layers, old left, event, i) == 0
+        settlement.offered(@layers, old left, event, i) == 0
       } by {
         settlement.reached_rises(@layers, old left, event, layer.number, i)
       }
@@ -102,11 +102,15 @@ inline fn Policy.settle(self, event: Event, edit left: [Dollars]) -> Int {
       return paid
     }
 
-    covered = min(event.loss - start, min(layer.event_limit, left[layer.number]))
-    before = layer.yearly_cap - left[layer.number]
-    left[layer.number] -= covered
+    edit own = left[layer.number]
+    offered = min(event.loss - start, layer.event_limit)
+    borne = min(offered, own.deductible)
+    covered = min(offered - borne, own.cap)
+    before = layer.yearly_cap - own.cap
+    own.deductible -= borne
+    own.cap -= covered
     paid += paid_for(before + covered, layer.percent_paid) - paid_for(before, layer.percent_paid)
-    reached = start + covered
+    reached = start + borne + covered
     spec done = layer.number + 1
   }
 
@@ -119,7 +123,7 @@ fn Policy.settle_year(self, year: [Event], edit retained: [Int]) {
     amount == (old retained)[cause] - settlement.insured(@layers, year, cause)
   }
 
-  var left = copy @caps
+  var left = copy @whole
   for i, event in year {
     invariant left == settlement.left_after(@layers, year[..i])
     invariant every cause, amount in retained {

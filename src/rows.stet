@@ -2,7 +2,7 @@
 //
 // Nearly all losses fit in 32 bits, where a vector holds twice as many. So the lanes work
 // on *narrow* rows of u32s while they can, and on *wide* rows of Ints when they must.
-import ./coverage { Dollars }
+import ./coverage { Dollars, Left }
 
 pub const width = 16
 
@@ -10,6 +10,15 @@ pub type Lane = Int where 0 <= it < width
 pub type Row = [u32; width]
 pub type Bits = [u64; width]
 pub type Amounts = [Dollars; width]
+
+// What a layer has left in each lane.
+pub data Balances { deductible: Amounts, cap: Amounts }
+
+pub spec fn Balances.in_lane(self, k: Int) -> Left {
+  require 0 <= k < width
+
+  Left { deductible: @deductible[k], cap: @cap[k] }
+}
 
 // Narrow losses, and a lane's total of them in one block of events, are below this.
 pub const narrow_limit = 1 << 31

@@ -31,7 +31,11 @@ fn any_kind(scale: Dollars) -> Kind {
 fn quoted(layer: Layer) -> Layer {
   if Sim.below(2) == 0 { return layer }
   percents: List<PercentPaid> = [1, 50, 57.35, 99.99, 100]
-  Layer { ..layer, percent_paid: sim.one_of(percents) }
+  Layer {
+    ..layer,
+    yearly_deductible: any_amount(min(layer.event_limit * sim.one_of([1, 4, 100]), max_dollars)),
+    percent_paid: sim.one_of(percents),
+  }
 }
 
 // A third of the programs have no such terms at all.

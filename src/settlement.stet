@@ -1,8 +1,8 @@
 // The rules for settling losses, as definitions that only proofs use. The plain run, the lanes and
 // the check of the worst years are each proved to pay what these say.
 //
-// `left` has what's left of each layer's yearly cap.
-import ./coverage { Dollars, Layer, PercentPaid }
+// `left` has what's left of each layer's yearly terms.
+import ./coverage { Layer, Left, PercentPaid }
 import ./events { Event }
 
 pub spec fn is_in_order(layers: [Layer]) -> Bool {
@@ -11,18 +11,48 @@ pub spec fn is_in_order(layers: [Layer]) -> Bool {
   }
 }
 
-pub spec fn is_state(layers: [Layer], left: [Dollars]) -> Bool {
-  left.size == layers.size and every i in 0..left.size { 0 <= left[i] <= layers[i].yearly_cap }
+pub spec fn whole(layer: Layer) -> Left {
+  Left { deductible: layer.yearly_deductible, cap: layer.yearly_cap }
 }
 
-// What a layer takes of the dollars from `start` up to `loss`.
-pub spec fn share(loss: Int, start: Int, event_limit: Int, left: Int) -> Int {
-  max(min(loss - start, min(event_limit, left)), 0)
+// A layer never has more than it began with, and covers nothing until its yearly deductible is used
+// up.
+pub spec fn is_left_of(layer: Layer, left: Left) -> Bool {
+  left.deductible <= layer.yearly_deductible
+    and left.cap <= layer.yearly_cap
+    and (left.deductible == 0 or left.cap == layer.yearly_cap)
+}
+
+pub spec fn is_state(layers: [Layer], left: [Left]) -> Bool {
+  left.size == layers.size and every i in 0..left.size { is_left_of(layers[i], left[i]) }
+}
+
+// A layer is offered the dollars from `start` up to `loss`, as far as its limit.
+pub spec fn offer(loss: Int, start: Int, event_limit: Int) -> Int {
+  max(min(loss - start, event_limit), 0)
+}
+
+// The bank bears the first of them, until the yearly deductible is used up.
+pub spec fn borne(left: Left, offered: Int) -> Int { max(min(offered, left.deductible), 0) }
+
+// The layer covers the rest, as far as its cap allows.
+pub spec fn covered(left: Left, offered: Int) -> Int {
+  max(min(offered - left.deductible, left.cap), 0)
+}
+
+// It has taken both parts, so no later layer is offered them.
+pub spec fn share(left: Left, offered: Int) -> Int { borne(left, offered) + covered(left, offered) }
+
+pub spec fn after(left: Left, offered: Int) -> Left {
+  Left {
+    deductible: left.deductible - borne(left, offered),
+    cap: left.cap - covered(left, offered),
+  }
 }
 
 // How far up a loss the first `count` layers have got. Each dollar below has been taken, or is
 // under a deductible.
-pub spec fn reached(layers: [Layer], left: [Dollars], event: Event, count: Int) -> Int {
+pub spec fn reached(layers: [Layer], left: [Left], event: Event, count: Int) -> Int {
   require 0 <= count <= layers.size, left.size == layers.size
   claim result >= 0
 
@@ -30,39 +60,45 @@ pub spec fn reached(layers: [Layer], left: [Dollars], event: Event, count: Int) 
   (layer, before) = (layers[count - 1], reached(layers, left, event, count - 1))
   if layer.excluded.has(event.cause) { return before }
   start = max(before, layer.deductible)
-  start + share(event.loss, start, layer.event_limit, left[count - 1])
+  start + share(left[count - 1], offer(event.loss, start, layer.event_limit))
 }
 
 // Layer `i` is offered the dollars just above this.
-pub spec fn start(layers: [Layer], left: [Dollars], event: Event, i: Int) -> Int {
+pub spec fn start(layers: [Layer], left: [Left], event: Event, i: Int) -> Int {
   require 0 <= i < layers.size, left.size == layers.size
 
   max(reached(layers, left, event, i), layers[i].deductible)
 }
 
-pub spec fn taken(layers: [Layer], left: [Dollars], event: Event, i: Int) -> Int {
+pub spec fn offered(layers: [Layer], left: [Left], event: Event, i: Int) -> Int {
   require 0 <= i < layers.size, left.size == layers.size
 
   if layers[i].excluded.has(event.cause) { return 0 }
-  share(event.loss, start(layers, left, event, i), layers[i].event_limit, left[i])
+  offer(event.loss, start(layers, left, event, i), layers[i].event_limit)
 }
 
-// What's left of each cap after one more loss.
-pub spec fn settled(layers: [Layer], left: [Dollars], event: Event) -> [Dollars] {
+pub spec fn taken(layers: [Layer], left: [Left], event: Event, i: Int) -> Int {
+  require 0 <= i < layers.size, left.size == layers.size
+
+  share(left[i], offered(layers, left, event, i))
+}
+
+// What each layer has left after one more loss.
+pub spec fn settled(layers: [Layer], left: [Left], event: Event) -> [Left] {
   opaque
 
   require left.size == layers.size
   claim result.size == layers.size
-  claim every i in 0..layers.size { result[i] == left[i] - taken(layers, left, event, i) }
+  claim every i in 0..layers.size { result[i] == after(left[i], offered(layers, left, event, i)) }
 
-  range_list(0, layers.size).map(i => left[i] - taken(layers, left, event, i))
+  range_list(0, layers.size).map(i => after(left[i], offered(layers, left, event, i)))
 }
 
-// What's left of each cap after a year's losses.
-pub spec fn left_after(layers: [Layer], year: [Event]) -> [Dollars] {
+// What each layer has left after a year's losses.
+pub spec fn left_after(layers: [Layer], year: [Event]) -> [Left] {
   claim is_state(layers, result)
 
-  last = year.last() else return layers.map(layer => layer.yearly_cap)
+  last = year.last() else return layers.map(layer => whole(layer))
   settled(layers, left_after(layers, year[..year.size - 1]), last)
 }
 
@@ -74,26 +110,26 @@ pub spec fn paid_for(covered: Int, percent: PercentPaid) -> Int {
 }
 
 // What a layer has paid so far this year.
-pub spec fn paid(layer: Layer, left: Dollars) -> Int {
-  paid_for(layer.yearly_cap - left, layer.percent_paid)
+pub spec fn paid(layer: Layer, left: Left) -> Int {
+  paid_for(layer.yearly_cap - left.cap, layer.percent_paid)
 }
 
 // The same for the first `count` layers together.
-pub spec fn paid_by_first(layers: [Layer], left: [Dollars], count: Int) -> Int {
+pub spec fn paid_by_first(layers: [Layer], left: [Left], count: Int) -> Int {
   require 0 <= count <= layers.size, left.size == layers.size
 
   if count == 0 { return 0 }
   paid_by_first(layers, left, count - 1) + paid(layers[count - 1], left[count - 1])
 }
 
-pub spec fn paid_by_all(layers: [Layer], left: [Dollars]) -> Int {
+pub spec fn paid_by_all(layers: [Layer], left: [Left]) -> Int {
   require left.size == layers.size
 
   paid_by_first(layers, left, layers.size)
 }
 
 // What layer `i` pays for one more loss.
-pub spec fn payment(layers: [Layer], left: [Dollars], event: Event, i: Int) -> Int {
+pub spec fn payment(layers: [Layer], left: [Left], event: Event, i: Int) -> Int {
   require 0 <= i < layers.size, left.size == layers.size
 
   paid(layers[i], settled(layers, left, event)[i]) - paid(layers[i], left[i])
@@ -104,25 +140,21 @@ pub spec fn retained(layers: [Layer], year: [Event]) -> Int {
   year.sum(event => Int(event.loss)) - paid_by_all(layers, left_after(layers, year))
 }
 
-// No layer pays past its cap or its limit, below its deductible, or for a cause that it excludes.
-pub proof fn pays_within_terms(layers: [Layer], left: [Dollars], event: Event, i: Int) {
+// No layer pays past its cap or its limit, below its deductible, before its yearly deductible is
+// used up, or for a cause that it excludes.
+pub proof fn pays_within_terms(layers: [Layer], left: [Left], event: Event, i: Int) {
   require is_state(layers, left), 0 <= i < layers.size
 
   spec took = taken(layers, left, event, i)
-  claim 0 <= payment(layers, left, event, i) <= took <= min(left[i], layers[i].event_limit)
+  claim 0 <= payment(layers, left, event, i) <= min(left[i].cap, max(took - left[i].deductible, 0))
+  claim 0 <= took <= layers[i].event_limit
   claim took <= max(event.loss - layers[i].deductible, 0)
   claim if layers[i].excluded.has(event.cause) { took == 0 }
 }
 
 // No dollar is paid twice: each layer takes dollars of the loss that lie below all those that a
 // later layer takes.
-pub proof fn pays_no_dollar_twice(
-  layers: [Layer],
-  left: [Dollars],
-  event: Event,
-  i: Int,
-  later: Int,
-) {
+pub proof fn pays_no_dollar_twice(layers: [Layer], left: [Left], event: Event, i: Int, later: Int) {
   require is_state(layers, left), 0 <= i < later < layers.size
 
   spec end = start(layers, left, event, i) + taken(layers, left, event, i)
@@ -133,14 +165,14 @@ pub proof fn pays_no_dollar_twice(
   reached_rises(layers, left, event, i + 1, later)
 }
 
-pub proof fn reached_rises(layers: [Layer], left: [Dollars], event: Event, from: Int, to: Int) {
+pub proof fn reached_rises(layers: [Layer], left: [Left], event: Event, from: Int, to: Int) {
   require left.size == layers.size, 0 <= from <= to <= layers.size
   claim reached(layers, left, event, from) <= reached(layers, left, event, to)
 }
 
 pub proof fn excluded_layers_are_skipped(
   layers: [Layer],
-  left: [Dollars],
+  left: [Left],
   event: Event,
   from: Int,
   to: Int,
@@ -160,7 +192,7 @@ pub spec fn insured(layers: [Layer], year: [Event], cause: Int) -> Int {
 }
 
 // A loss that's within every deductible changes nothing.
-pub proof fn small_loss_is_unpaid(layers: [Layer], left: [Dollars], event: Event) {
+pub proof fn small_loss_is_unpaid(layers: [Layer], left: [Left], event: Event) {
   require left.size == layers.size, every layer in layers { event.loss <= layer.deductible }
   claim settled(layers, left, event) == left
 }

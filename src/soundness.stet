@@ -2,20 +2,20 @@
 // what its layers would pay in their program, so nothing has to be proved of how it was found.
 part proofs/soundness
 
-import ./coverage { Cause, Dollars, Layer, Program }
+import ./coverage { Cause, Layer, Left, Program }
 import ./events { Event }
 import ./settlement
 import ./towers { Arrangement, Seat, Terms }
 import ./wear { Claim, applies }
 
-// How far up a loss of this cause the first `count` layers could pay.
+// How far up a loss of this cause the first `count` layers could take.
 spec fn top(layers: [Layer], cause: Cause, count: Int) -> Int {
   require 0 <= count <= layers.size
 
   if count == 0 { return 0 }
   (layer, before) = (layers[count - 1], top(layers, cause, count - 1))
   if layer.excluded.has(cause) { return before }
-  max(before, layer.deductible) + min(layer.event_limit, layer.yearly_cap)
+  max(before, layer.deductible) + min(layer.event_limit, layer.yearly_deductible + layer.yearly_cap)
 }
 
 // The last of the first `count` layers that covers this cause, or -1.
@@ -31,7 +31,7 @@ spec fn last_covering(layers: [Layer], cause: Cause, count: Int) -> Int {
   }
 }
 
-// Whether the layers below this one could pay a dollar of this cause that it could pay.
+// Whether the layers below this one could take a dollar of this cause that it could take.
 spec fn overlaps(layers: [Layer], cause: Cause, number: Int) -> Bool {
   require 0 <= number < layers.size
 
@@ -43,6 +43,7 @@ spec fn is_copy(arranged: Arrangement, own: Terms, layers: [Layer], cause_count:
   own.number < layers.size
     and own.deductible == layers[own.number].deductible
     and own.event_limit == layers[own.number].event_limit
+    and own.yearly_deductible == layers[own.number].yearly_deductible
     and own.yearly_cap == layers[own.number].yearly_cap
     and every cause in 0..cause_count {
       applies(arranged.covers_for(cause), own.cover) == not layers[own.number].excluded.has(cause)
@@ -150,6 +151,7 @@ fn check_seat(
   own = pile[seat.position]
   if own.number != number or own.deductible != layer.deductible { return false }
   if own.event_limit != layer.event_limit or own.yearly_cap != layer.yearly_cap { return false }
+  if own.yearly_deductible != layer.yearly_deductible { return false }
 
   for cause, expected in layer.cover(cause_count) {
     if is_covered(arranged, own.cover, cause) != expected { return false }
@@ -195,7 +197,8 @@ fn check_links(seats: [Seat], layers: [Layer], covers: [List<Bool>], cause: Caus
       }
     }
 
-    reach = max(reach, layer.deductible) + min(layer.event_limit, layer.yearly_cap)
+    reach = max(reach, layer.deductible)
+      + min(layer.event_limit, layer.yearly_deductible + layer.yearly_cap)
     below = number
   }
 
@@ -243,9 +246,9 @@ pub fn check(arranged: Arrangement, programs: [Program], cause_count: Size) -> B
   true
 }
 
-// A pile's caps, picked from those of its whole program.
-pub spec fn picked(pile: [Terms], left: [Dollars]) -> [Int] {
-  pile.map(own => left.get(own.number) else 0)
+// What a pile's layers have left, picked from those of its whole program.
+pub spec fn picked(pile: [Terms], left: [Left]) -> [Left] {
+  pile.map(own => left.get(own.number) else Left { deductible: 0, cap: 0 })
 }
 
 pub spec fn claim_for(arranged: Arrangement, event: Event) -> Claim {
@@ -258,7 +261,7 @@ pub proof fn pays_as_in_its_program(
   pile: [Terms],
   layers: [Layer],
   cause_count: Size,
-  left: [Dollars],
+  left: [Left],
   event: Event,
 ) {
   require is_sound_pile(arranged, pile, layers, cause_count), settlement.is_state(layers, left)
@@ -273,6 +276,6 @@ pub proof fn pays_as_in_its_program(
   } by {
     worn_at(pile, rooms, first, j)
     keeps_pace(pile, layers, left, event, first, pile[j].number, j)
-    same_payment(pile, layers, left, event, first, j)
+    same_offer(pile, layers, left, event, first, j)
   }
 }

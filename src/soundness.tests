@@ -28,13 +28,21 @@ test "layers can be settled apart only if they don't share a dollar" {
   expect not check(apart(two_layers(49)), [two_layers(49)], 2)
 }
 
-type Slip = deductible | event_limit | yearly_cap | exclusion | order | missing_layer
+type Slip =
+  | deductible
+  | event_limit
+  | yearly_deductible
+  | yearly_cap
+  | exclusion
+  | order
+  | missing_layer
 
 test "an arrangement that differs from its program is refused" {
   var program = two_layers(50), arranged = apart(two_layers(50))
   match each(Slip.all) {
     :deductible => program.layers[1].deductible = 51
     :event_limit => program.layers[1].event_limit = 39
+    :yearly_deductible => program.layers[1].yearly_deductible = 1
     :yearly_cap => program.layers[1].yearly_cap = 99
     :exclusion => arranged.cover_bits[0][1] = 0b11
     :order => arranged.seats[0].reverse()

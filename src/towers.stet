@@ -11,11 +11,12 @@ pub data Terms {
   number: Size,
   deductible: Dollars,
   event_limit: Dollars,
+  yearly_deductible: Dollars = 0,
   yearly_cap: Dollars,
   cover: Size,  // Layers that cover the same causes have the same number here.
 }
 
-// Layers of one program that could pay the same dollar, and so have to be settled in turn. What
+// Layers of one program that could take the same dollar, and so have to be settled in turn. What
 // they pay doesn't depend on any other layer. Most often there's just one.
 pub data Pile { layers: List<Terms> }
   where layers.size > 0, layers.is_sorted_by(layer => layer.deductible)
@@ -56,7 +57,7 @@ fn bits_by_cause(covers: [Cover], cause_count: Size) -> List<u32> {
   })
 }
 
-// How far up a loss of one cause the layers so far could pay, and the last of them that covers it.
+// How far up a loss of one cause the layers so far could take, and the last of them that covers it.
 data Reach { top: Int = 0, layer: Size = 0 }
 
 // Splits one program's layers into piles.
@@ -74,7 +75,7 @@ fn piles(layers: [Terms], covers: [Cover], cause_count: Size) -> List<Pile> {
         }
       }
 
-      most = min(layer.event_limit, layer.yearly_cap)
+      most = min(layer.event_limit, layer.yearly_deductible + layer.yearly_cap)
       reaches[cause] = Reach { top: max(top, layer.deductible) + most, layer: i }
     }
   }
@@ -106,6 +107,7 @@ pub fn arrange(programs: [Program], cause_count: Size) -> Arrangement {
         number,
         deductible: layer.deductible,
         event_limit: layer.event_limit,
+        yearly_deductible: layer.yearly_deductible,
         yearly_cap: layer.yearly_cap,
         cover: places.get_or_insert(layer.cover(cause_count), places.size),
       })

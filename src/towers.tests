@@ -34,6 +34,12 @@ test "layers that overlap are a pile, and so is one that they push the others in
     == "[[[0, 1, 2], [3]]] []"
 }
 
+test "a layer can take more than its cap of a loss, by its yearly deductible" {
+  capped = Layer { ..layer(10, 100), yearly_cap: 40 }
+  expect shape([[capped, layer(50, 100)]]) == "[[[0], [1]]] []"
+  expect shape([[Layer { ..capped, yearly_deductible: 1 }, layer(50, 100)]]) == "[[[0, 1]]] []"
+}
+
 test "layers for different causes don't overlap, until one covers both" {
   expect shape([[layer(10, 40, [0]), layer(10, 40, [1])]]) == "[[[0]], [[1]]] []"
   expect shape([[layer(10, 40, [0]), layer(10, 40, [1]), layer(20, 40)]]) == "[] [[0, 1, 2]]"
@@ -41,7 +47,13 @@ test "layers for different causes don't overlap, until one covers both" {
 
 type Small = Int where 0 <= it <= 40
 
-data Sample { deductible: Small, event_limit: Small, yearly_cap: Small, excluded: Bool? }
+data Sample {
+  deductible: Small,
+  event_limit: Small,
+  yearly_deductible: Small?,
+  yearly_cap: Small,
+  excluded: Bool?,
+}
 
 // Returns what each layer pays for these losses.
 fn payments(take layers: List<Layer>, losses: [(Bool, Small)]) -> List<Dollars> {
@@ -59,6 +71,7 @@ test "a pile pays the same by itself as in its program" (
     name: "layer",
     deductible: 2 * sample.deductible,
     event_limit: sample.event_limit / 2,
+    yearly_deductible: sample.yearly_deductible else 0,
     yearly_cap: sample.yearly_cap,
     excluded: if sample.excluded is some(cause) { [Int(cause)] } else { [] },
   })

@@ -1,12 +1,13 @@
 // What it means for a pile to settle the lanes' losses, as definitions that only proofs use.
 // src/lane_coverage.stet is proved to follow these, and src/soundness.stet shows that they pay what
 // src/settlement.stet says.
-import ./rows { Amounts, width }
-import ./settlement { share }
+import ./coverage { Left }
+import ./rows { Balances, width }
+import ./settlement
 import ./towers { Terms }
 
 // A loss on its way up a pile. `covers` has a bit for each cover, and is empty if they all apply.
-// Each dollar below `reached` has been paid, or is under a deductible.
+// Each dollar below `reached` has been taken, or is under a deductible.
 pub spec data Claim { covers: List<u32> = [], loss: Int, reached: Int = 0 }
 
 pub spec fn applies(covers: [u32], cover: Int) -> Bool {
@@ -16,31 +17,35 @@ pub spec fn applies(covers: [u32], cover: Int) -> Bool {
 
 pub spec fn Claim.start(self, layer: Terms) -> Int { min(max(@reached, layer.deductible), @loss) }
 
-pub spec fn Claim.payment(self, layer: Terms, left: Int) -> Int {
+pub spec fn Claim.offer(self, layer: Terms) -> Int {
   if applies(@covers, layer.cover) {
-    share(@loss, @start(layer), layer.event_limit, left)
+    settlement.offer(@loss, @start(layer), layer.event_limit)
   } else {
     0
   }
 }
 
-// What a layer passes on to the next.
-pub spec fn Claim.after(self, layer: Terms, left: Int) -> Claim {
-  Claim { ..self, reached: @start(layer) + @payment(layer, left) }
+// What a layer has left afterward.
+pub spec fn Claim.leaves(self, layer: Terms, left: Left) -> Left {
+  settlement.after(left, @offer(layer))
 }
 
-// What's left of these layers' caps after one loss.
-pub spec fn worn(layers: [Terms], left: [Int], own: Claim) -> [Int] {
+// What a layer passes on to the next.
+pub spec fn Claim.after(self, layer: Terms, left: Left) -> Claim {
+  Claim { ..self, reached: @start(layer) + settlement.share(left, @offer(layer)) }
+}
+
+// What these layers have left after one loss.
+pub spec fn worn(layers: [Terms], left: [Left], own: Claim) -> [Left] {
   require left.size == layers.size
   claim result.size == layers.size
 
   if layers.is_empty() { return [] }
-  [left[0] - own.payment(layers[0], left[0])]
-    + worn(layers[1..], left[1..], own.after(layers[0], left[0]))
+  [own.leaves(layers[0], left[0])] + worn(layers[1..], left[1..], own.after(layers[0], left[0]))
 }
 
 // The same, after some losses in turn.
-pub spec fn worn_by(layers: [Terms], left: [Int], claims: [Claim]) -> [Int] {
+pub spec fn worn_by(layers: [Terms], left: [Left], claims: [Claim]) -> [Left] {
   require left.size == layers.size
   claim result.size == layers.size
 
@@ -64,17 +69,17 @@ pub spec fn by_lane<R: Exact>(rows: [R], claim_in: fn(R, Int) -> Claim) -> [[Cla
 }
 
 // One lane's amounts, from a row for each layer.
-pub spec fn lane(left: [Amounts], k: Int) -> [Int] {
+pub spec fn lane(left: [Balances], k: Int) -> [Left] {
   require 0 <= k < width
 
-  left.map(row => Int(row[k]))
+  left.map(row => row.in_lane(k))
 }
 
 // Whether the caps went from `before` to `after` as each lane's claims wear them down.
 pub spec fn is_worn(
   layers: [Terms],
-  before: [Amounts],
-  after: [Amounts],
+  before: [Balances],
+  after: [Balances],
   lanes: [[Claim]],
 ) -> Bool {
   opaque
@@ -98,7 +103,7 @@ pub spec fn stand_for(kept: [[Claim]], all: [[Claim]], floor: Int) -> Bool {
 }
 
 // A claim that's been paid as far as the first deductible lets it go changes nothing.
-pub proof fn finished_claim_is_unpaid(layers: [Terms], left: [Int], own: Claim) {
+pub proof fn finished_claim_is_unpaid(layers: [Terms], left: [Left], own: Claim) {
   require left.size == layers.size, layers.is_empty() or own.start(layers[0]) == own.loss
   claim worn(layers, left, own) == left
 
@@ -107,12 +112,12 @@ pub proof fn finished_claim_is_unpaid(layers: [Terms], left: [Int], own: Claim) 
   }
 }
 
-pub proof fn one_more(layers: [Terms], left: [Int], claims: [Claim], own: Claim) {
+pub proof fn one_more(layers: [Terms], left: [Left], claims: [Claim], own: Claim) {
   require left.size == layers.size
   claim worn_by(layers, left, claims + [own]) == worn(layers, worn_by(layers, left, claims), own)
 }
 
-proof fn small_claims_are_unpaid(layers: [Terms], left: [Int], claims: [Claim], floor: Int) {
+proof fn small_claims_are_unpaid(layers: [Terms], left: [Left], claims: [Claim], floor: Int) {
   require left.size == layers.size, layers.size > 0, floor <= layers[0].deductible
   claim worn_by(layers, left, above(claims, floor)) == worn_by(layers, left, claims)
 
@@ -128,8 +133,8 @@ proof fn small_claims_are_unpaid(layers: [Terms], left: [Int], claims: [Claim], 
 // The rows that were dropped would have changed nothing.
 pub proof fn thinning_is_harmless(
   layers: [Terms],
-  before: [Amounts],
-  after: [Amounts],
+  before: [Balances],
+  after: [Balances],
   kept: [[Claim]],
   all: [[Claim]],
   floor: Int,
@@ -213,19 +218,21 @@ pub proof fn thinning<R: Exact>(
   }
 }
 
-pub proof fn no_claims_change_nothing(layers: [Terms], left: [Amounts], lanes: [[Claim]]) {
+pub proof fn no_claims_change_nothing(layers: [Terms], left: [Balances], lanes: [[Claim]]) {
   require left.size == layers.size, lanes.size == width, every claims in lanes { claims.is_empty() }
   claim is_worn(layers, left, left, lanes)
 }
 
-pub spec fn is_used_up(left: [Amounts]) -> Bool {
+spec fn is_spent(left: Left) -> Bool { left.deductible == 0 and left.cap == 0 }
+
+pub spec fn is_used_up(left: [Balances]) -> Bool {
   every row in left {
-    every k in 0..width { row[k] == 0 }
+    every k in 0..width { is_spent(row.in_lane(k)) }
   }
 }
 
-proof fn nothing_left_for_one(layers: [Terms], left: [Int], own: Claim) {
-  require left.size == layers.size, every amount in left { amount == 0 }
+proof fn nothing_left_for_one(layers: [Terms], left: [Left], own: Claim) {
+  require left.size == layers.size, every room in left { is_spent(room) }
   claim worn(layers, left, own) == left
 
   if not layers.is_empty() {
@@ -233,8 +240,8 @@ proof fn nothing_left_for_one(layers: [Terms], left: [Int], own: Claim) {
   }
 }
 
-proof fn nothing_left(layers: [Terms], left: [Int], claims: [Claim]) {
-  require left.size == layers.size, every amount in left { amount == 0 }
+proof fn nothing_left(layers: [Terms], left: [Left], claims: [Claim]) {
+  require left.size == layers.size, every room in left { is_spent(room) }
   claim worn_by(layers, left, claims) == left
 
   if claims.last() is some(last) {
@@ -243,7 +250,7 @@ proof fn nothing_left(layers: [Terms], left: [Int], claims: [Claim]) {
   }
 }
 
-pub proof fn used_up_pile_stays_so(layers: [Terms], left: [Amounts], lanes: [[Claim]]) {
+pub proof fn used_up_pile_stays_so(layers: [Terms], left: [Balances], lanes: [[Claim]]) {
   require left.size == layers.size, lanes.size == width, is_used_up(left)
   claim is_worn(layers, left, left, lanes)
 
@@ -252,16 +259,16 @@ pub proof fn used_up_pile_stays_so(layers: [Terms], left: [Amounts], lanes: [[Cl
   }
 }
 
-// What a layer would pay for these claims, if it had no cap and no layer below it.
+// What a layer is offered of these claims, if it has no layer below it.
 pub spec fn uncapped(layer: Terms, claims: [Claim]) -> Int {
   claim result >= 0
 
   claims.sum(own => min(max(own.loss - layer.deductible, 0), layer.event_limit))
 }
 
-pub proof fn lone_layer_pays_a_sum(layer: Terms, left: Int, claims: [Claim]) {
-  require left >= 0, every own in claims { own.covers.is_empty() and own.reached == 0 }
-  claim worn_by([layer], [left], claims) == [max(left - uncapped(layer, claims), 0)]
+pub proof fn lone_layer_pays_a_sum(layer: Terms, left: Left, claims: [Claim]) {
+  require every own in claims { own.covers.is_empty() and own.reached == 0 }
+  claim worn_by([layer], [left], claims) == [settlement.after(left, uncapped(layer, claims))]
 
   if claims.last() is some(last) {
     before = claims[..claims.size - 1]
@@ -279,7 +286,7 @@ pub spec fn Claim.masked(self, cover: Int) -> Claim {
   Claim { loss: if applies(@covers, cover) { @loss } else { 0 }, reached: @reached }
 }
 
-proof fn masking_one(layers: [Terms], left: [Int], own: Claim, cover: Int) {
+proof fn masking_one(layers: [Terms], left: [Left], own: Claim, cover: Int) {
   require left.size == layers.size, every layer in layers { layer.cover == cover }
   claim if applies(own.covers, cover) {
     worn(layers, left, own) == worn(layers, left, own.masked(cover))
@@ -292,7 +299,7 @@ proof fn masking_one(layers: [Terms], left: [Int], own: Claim, cover: Int) {
   }
 }
 
-proof fn masking_a_lane(layers: [Terms], left: [Int], claims: [Claim], cover: Int) {
+proof fn masking_a_lane(layers: [Terms], left: [Left], claims: [Claim], cover: Int) {
   require left.size == layers.size, every layer in layers { layer.cover == cover }
   claim worn_by(layers, left, claims.map(own => own.masked(cover))) == worn_by(layers, left, claims)
 
@@ -308,8 +315,8 @@ proof fn masking_a_lane(layers: [Terms], left: [Int], claims: [Claim], cover: In
 
 pub proof fn masking_is_harmless(
   layers: [Terms],
-  before: [Amounts],
-  after: [Amounts],
+  before: [Balances],
+  after: [Balances],
   lanes: [[Claim]],
   cover: Int,
 ) {
@@ -331,8 +338,8 @@ pub proof fn masked_claims_fit(lanes: [[Claim]], cover: Int, largest: Int) {
 // the claims that are `done`, and has `passed` on all that the others need of them.
 pub spec fn is_passed_on(
   layers: [Terms],
-  left: [Int],
-  room: Int,
+  left: [Left],
+  room: Left,
   done: [Claim],
   passed: [Claim],
 ) -> Bool {
@@ -353,8 +360,8 @@ pub spec fn is_alike(layers: [Terms], a: Claim, b: Claim) -> Bool {
 
 pub proof fn passing_one_on(
   layers: [Terms],
-  left: [Int],
-  room: Int,
+  left: [Left],
+  room: Left,
   done: [Claim],
   passed: [Claim],
   own: Claim,
@@ -368,7 +375,7 @@ pub proof fn passing_one_on(
   claim is_passed_on(
     layers,
     left,
-    room - own.payment(layers[0], room),
+    own.leaves(layers[0], room),
     done + [own],
     if is_kept { passed + [rest] } else { passed },
   )
@@ -376,15 +383,15 @@ pub proof fn passing_one_on(
   others = worn_by(layers[1..], left[1..], passed)
   prove worn(layers[1..], others, own.after(layers[0], room)) == worn(layers[1..], others, rest)
   prove worn_by(layers, left, done + [own])
-    == [room - own.payment(layers[0], room)] + worn(layers[1..], others, rest)
+    == [own.leaves(layers[0], room)] + worn(layers[1..], others, rest)
   if not is_kept { finished_claim_is_unpaid(layers[1..], others, rest) }
 }
 
-proof fn skipping_in_a_lane(layers: [Terms], left: [Int], claims: [Claim]) {
-  require layers.size == left.size, layers.size > 0, left[0] == 0
+proof fn skipping_in_a_lane(layers: [Terms], left: [Left], claims: [Claim]) {
+  require layers.size == left.size, layers.size > 0, is_spent(left[0])
   require layers.size == 1 or layers[0].deductible <= layers[1].deductible
   require every own in claims { own.loss >= 0 }
-  claim is_passed_on(layers, left, 0, claims, claims)
+  claim is_passed_on(layers, left, left[0], claims, claims)
 
   if claims.last() is some(last) {
     before = claims[..claims.size - 1]
@@ -395,8 +402,8 @@ proof fn skipping_in_a_lane(layers: [Terms], left: [Int], claims: [Claim]) {
 // The same in every lane.
 pub spec fn are_passed_on(
   layers: [Terms],
-  left: [Amounts],
-  room: Amounts,
+  left: [Balances],
+  room: Balances,
   done: [[Claim]],
   passed: [[Claim]],
 ) -> Bool {
@@ -406,22 +413,24 @@ pub spec fn are_passed_on(
     and done.size == width
     and passed.size == width
     and every k in 0..width {
-      is_passed_on(layers, lane(left, k), room[k], done[k], passed[k])
+      is_passed_on(layers, lane(left, k), room.in_lane(k), done[k], passed[k])
     }
 }
 
 pub proof fn used_up_layer_passes_all_on(
   layers: [Terms],
-  left: [Amounts],
+  left: [Balances],
   lanes: [[Claim]],
   largest: Int,
 ) {
   require layers.size == left.size, layers.size > 0, all_fit(lanes, largest)
   require layers.size == 1 or layers[0].deductible <= layers[1].deductible
-  require every k in 0..width { left[0][k] == 0 }
+  require every k in 0..width { is_spent(left[0].in_lane(k)) }
   claim are_passed_on(layers, left, left[0], lanes, lanes)
 
-  prove every k in 0..width { is_passed_on(layers, lane(left, k), 0, lanes[k], lanes[k]) } by {
+  prove every k in 0..width {
+    is_passed_on(layers, lane(left, k), left[0].in_lane(k), lanes[k], lanes[k])
+  } by {
     skipping_in_a_lane(layers, lane(left, k), lanes[k])
   }
 }
@@ -430,8 +439,8 @@ pub proof fn used_up_layer_passes_all_on(
 // others.
 pub spec fn is_worn_up_to(
   layers: [Terms],
-  before: [Amounts],
-  after: [Amounts],
+  before: [Balances],
+  after: [Balances],
   count: Int,
   all: [[Claim]],
   waiting: [[Claim]],
@@ -448,16 +457,16 @@ pub spec fn is_worn_up_to(
     }
 }
 
-pub proof fn before_the_first_layer(layers: [Terms], left: [Amounts], all: [[Claim]]) {
+pub proof fn before_the_first_layer(layers: [Terms], left: [Balances], all: [[Claim]]) {
   require left.size == layers.size, all.size == width
   claim is_worn_up_to(layers, left, left, 0, all, all)
 }
 
 pub proof fn one_more_layer(
   layers: [Terms],
-  before: [Amounts],
-  middle: [Amounts],
-  after: [Amounts],
+  before: [Balances],
+  middle: [Balances],
+  after: [Balances],
   i: Int,
   all: [[Claim]],
   waiting: [[Claim]],
@@ -475,14 +484,20 @@ pub proof fn one_more_layer(
         == lane(after[..i + 1], k) + worn_by(layers[i + 1..], lane(after[i + 1..], k), passed[k])
       and fits(passed[k], largest)
   } by {
-    prove is_passed_on(layers[i..], lane(middle[i..], k), after[i][k], waiting[k], passed[k])
+    prove is_passed_on(
+      layers[i..],
+      lane(middle[i..], k),
+      after[i].in_lane(k),
+      waiting[k],
+      passed[k],
+    )
   }
 }
 
 pub proof fn after_the_last_layer(
   layers: [Terms],
-  before: [Amounts],
-  after: [Amounts],
+  before: [Balances],
+  after: [Balances],
   count: Int,
   all: [[Claim]],
   waiting: [[Claim]],
@@ -498,7 +513,7 @@ pub proof fn a_part_fits(claims: [Claim], i: Int, largest: Int) {
   claim 0 <= total(claims[..i]), total(claims[..i + 1]) <= largest
 }
 
-pub proof fn nothing_is_passed_yet(layers: [Terms], left: [Int]) {
+pub proof fn nothing_is_passed_yet(layers: [Terms], left: [Left]) {
   require layers.size == left.size, layers.size > 0
   claim is_passed_on(layers, left, left[0], [], [])
 }

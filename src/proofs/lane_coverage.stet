@@ -75,32 +75,62 @@ pub proof fn thinning_priced_rows<T: Amount>(layers: Arrangement, rows: [Priced<
   )
 }
 
-// Whether the first layer has passed on the claims that are done, where its `room` began as its cap
-// or as `most`, whichever is less.
+// What a layer has left in one lane, once that's been cut down to fit.
+spec data Room { deductible: Int, cap: Int }
+
+spec fn room_in<T: Amount>(deductible: [T; width], cap: [T; width], k: Int) -> Room {
+  require 0 <= k < width
+
+  Room { deductible: deductible[k].dollars(), cap: cap[k].dollars() }
+}
+
+spec fn Room.borne(self, offered: Int) -> Int { min(offered, @deductible) }
+
+spec fn Room.covered(self, offered: Int) -> Int { min(offered - @borne(offered), @cap) }
+
+spec fn Room.share(self, offered: Int) -> Int { @borne(offered) + @covered(offered) }
+
+spec fn Room.after(self, offered: Int) -> Room {
+  Room { deductible: @deductible - @borne(offered), cap: @cap - @covered(offered) }
+}
+
+// What's really left of an amount, if it was cut down to `most` and then worn down to `room`.
+spec fn restored(amount: Int, most: Int, room: Int) -> Int { amount - (min(amount, most) - room) }
+
+// Whether `room` stands for an amount that has gone from `first` to `now`, by no more than `total`.
+spec fn mirrors(room: Int, first: Int, now: Int, most: Int, total: Int) -> Bool {
+  room >= 0 and now == restored(first, most, room) and 0 <= first - now <= total
+}
+
+spec fn Room.mirrors(self, first: Left, now: Left, most: Int, total: Int) -> Bool {
+  mirrors(@deductible, first.deductible, now.deductible, most, total)
+    and mirrors(@cap, first.cap, now.cap, most, total)
+}
+
+// Whether the first layer has passed on the claims that are done, and has this `room` left.
 spec fn is_partway(
   terms: [Terms],
-  left: [Int],
+  left: [Left],
   most: Int,
-  room: Int,
+  room: Room,
   done: [Claim],
   passed: [Claim],
 ) -> Bool {
   require terms.size == left.size, terms.size > 0
 
-  paid = min(left[0], most) - room
-  room >= 0
-    and 0 <= paid <= wear.total(done)
-    and wear.is_passed_on(terms, left, left[0] - paid, done, passed)
+  now = wear.worn_by(terms, left, done)[0]
+  room.mirrors(left[0], now, most, wear.total(done))
+    and wear.is_passed_on(terms, left, now, done, passed)
 }
 
-// The lanes cut a layer's terms and its cap down to the `most` that they can hold. That changes no
-// payment, since the losses add up to no more.
+// The lanes cut a layer's terms down to the `most` that they can hold. That changes no payment,
+// since the losses add up to no more.
 proof fn clamping_is_harmless(
   terms: [Terms],
-  left: [Int],
+  left: [Left],
   most: Int,
-  room: Int,
-  new_room: Int,
+  room: Room,
+  new_room: Room,
   all: [Claim],
   i: Int,
   passed: [Claim],
@@ -112,10 +142,11 @@ proof fn clamping_is_harmless(
 
   spec start = max(all[i].reached, min(terms[0].deductible, most))
   spec claimed = if applies(all[i].covers, terms[0].cover) { all[i].loss } else { 0 }
-  spec payment = settlement.share(claimed, start, min(terms[0].event_limit, most), room)
+  spec offered = settlement.offer(claimed, start, min(terms[0].event_limit, most))
 
-  require new_room == room - payment, rest.loss == all[i].loss, rest.covers == all[i].covers
-  require terms.size == 1 or rest.reached == max(start + payment, min(terms[1].deductible, most))
+  require new_room == room.after(offered), rest.loss == all[i].loss, rest.covers == all[i].covers
+  require terms.size == 1
+    or rest.reached == max(start + room.share(offered), min(terms[1].deductible, most))
   require is_kept or rest.reached >= rest.loss
 
   claim is_partway(
@@ -127,8 +158,8 @@ proof fn clamping_is_harmless(
     if is_kept { passed + [rest] } else { passed },
   )
 
-  true_room = left[0] - (min(left[0], most) - room)
-  wear.passing_one_on(terms, left, true_room, all[..i], passed, all[i], rest, is_kept)
+  now = wear.worn_by(terms, left, all[..i])[0]
+  wear.passing_one_on(terms, left, now, all[..i], passed, all[i], rest, is_kept)
 }
 
 // The piles from one on are settled already if they're used up, or if no claim reaches them.

@@ -115,13 +115,15 @@ proof fn kept_rows_settle_all(
   }
 }
 
-spec fn whole(pile: [Terms]) -> [Int] { pile.map(own => Int(own.yearly_cap)) }
-
-spec fn is_whole(pile: [Terms], left: [Amounts]) -> Bool {
-  left.size == pile.size and every i, own in pile { left[i] == [own.yearly_cap; width] }
+spec fn whole(pile: [Terms]) -> [Left] {
+  pile.map(own => Left { deductible: own.yearly_deductible, cap: own.yearly_cap })
 }
 
-spec fn is_pile_worn(pile: [Terms], left: [Amounts], claims: [[Claim]]) -> Bool {
+spec fn is_whole(pile: [Terms], left: [Balances]) -> Bool {
+  left.size == pile.size and every k in 0..width { wear.lane(left, k) == whole(pile) }
+}
+
+spec fn is_pile_worn(pile: [Terms], left: [Balances], claims: [[Claim]]) -> Bool {
   opaque
   left.size == pile.size and claims.size == width and every k in 0..width {
     wear.lane(left, k) == wear.worn_by(pile, whole(pile), claims[k])
@@ -210,7 +212,7 @@ proof fn adding_a_block(
   }
 }
 
-proof fn wearing_on(pile: [Terms], left: [Int], first: [Claim], second: [Claim]) {
+proof fn wearing_on(pile: [Terms], left: [Left], first: [Claim], second: [Claim]) {
   require left.size == pile.size
   claim wear.worn_by(pile, wear.worn_by(pile, left, first), second)
     == wear.worn_by(pile, left, first + second)
@@ -224,8 +226,8 @@ proof fn wearing_on(pile: [Terms], left: [Int], first: [Claim], second: [Claim])
 proof fn settling_a_pile(
   layers: Arrangement,
   pile: [Terms],
-  before: [Amounts],
-  after: [Amounts],
+  before: [Balances],
+  after: [Balances],
   so_far: [[Event]],
   more: [[Event]],
   all: [[Event]],
@@ -347,7 +349,8 @@ proof fn seat_has_what_is_left(
   require is_worn_from_whole(arranged, left, claims_for(arranged, years))
 
   spec seat = seats[i]
-  claim left[seat.tower][seat.pile][seat.position][k] == settlement.left_after(layers, years[k])[i]
+  claim left[seat.tower][seat.pile][seat.position].in_lane(k)
+    == settlement.left_after(layers, years[k])[i]
 
   pile = soundness.pile_at(arranged, seat)
   if k < places.size { unfold year_at(source, first, places[k]) }
@@ -376,12 +379,12 @@ spec fn has_added_use(
       )
     and used.years_used_up
       == before.years_used_up
-        + places.count(place => plain.left_at(source, layers, first, place, i) == 0)
+        + places.count(place => plain.left_at(source, layers, first, place, i).cap == 0)
 }
 
 proof fn lanes_are_years(
   paid: Amounts,
-  room: Amounts,
+  room: Balances,
   source: Source,
   layers: [Layer],
   first: Year,
@@ -390,18 +393,20 @@ proof fn lanes_are_years(
 ) {
   require 0 <= i < layers.size, places.size <= width
   require every k in 0..width {
-    room[k] == settlement.left_after(layers, years_at(source, first, places)[k])[i]
-      and paid[k] == settlement.paid(layers[i], room[k])
+    room.in_lane(k) == settlement.left_after(layers, years_at(source, first, places)[k])[i]
+      and paid[k] == settlement.paid(layers[i], room.in_lane(k))
   }
 
   claim every k in places.size..width { paid[k] == 0 }
   claim paid[..places.size].sum() == places.sum(
     place => settlement.paid(layers[i], plain.left_at(source, layers, first, place, i))
   )
-  claim room[..places.size].count(left => left == 0)
-    == places.count(place => plain.left_at(source, layers, first, place, i) == 0)
+  claim room.cap[..places.size].count(left => left == 0)
+    == places.count(place => plain.left_at(source, layers, first, place, i).cap == 0)
 
-  prove every k, place in places { room[k] == plain.left_at(source, layers, first, place, i) }
+  prove every k, place in places {
+    room.in_lane(k) == plain.left_at(source, layers, first, place, i)
+  }
 }
 
 // Whether an outcome is `before`, with the years at these places added.

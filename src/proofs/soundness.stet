@@ -32,7 +32,7 @@ proof fn checked_pile_is_sound(
 }
 
 // What's passed on to the layer at position `j` of a pile.
-spec fn claim_at(pile: [Terms], rooms: [Int], first: Claim, j: Int) -> Claim {
+spec fn claim_at(pile: [Terms], rooms: [Left], first: Claim, j: Int) -> Claim {
   require 0 <= j <= pile.size, rooms.size == pile.size
   claim result.covers == first.covers, result.loss == first.loss
 
@@ -43,7 +43,7 @@ spec fn claim_at(pile: [Terms], rooms: [Int], first: Claim, j: Int) -> Claim {
   }
 }
 
-proof fn worn_from(pile: [Terms], rooms: [Int], first: Claim, j: Int) {
+proof fn worn_from(pile: [Terms], rooms: [Left], first: Claim, j: Int) {
   require 0 <= j <= pile.size, rooms.size == pile.size
   claim wear.worn(pile, rooms, first)[j..]
     == wear.worn(pile[j..], rooms[j..], claim_at(pile, rooms, first, j))
@@ -51,10 +51,10 @@ proof fn worn_from(pile: [Terms], rooms: [Int], first: Claim, j: Int) {
   if j > 0 { worn_from(pile, rooms, first, j - 1) }
 }
 
-proof fn worn_at(pile: [Terms], rooms: [Int], first: Claim, j: Int) {
+proof fn worn_at(pile: [Terms], rooms: [Left], first: Claim, j: Int) {
   require 0 <= j < pile.size, rooms.size == pile.size
   claim wear.worn(pile, rooms, first)[j]
-    == rooms[j] - claim_at(pile, rooms, first, j).payment(pile[j], rooms[j])
+    == claim_at(pile, rooms, first, j).leaves(pile[j], rooms[j])
 
   worn_from(pile, rooms, first, j)
 }
@@ -75,7 +75,7 @@ spec fn follows(pile: [Terms], layers: [Layer], cause: Cause, covers: [u32]) -> 
     }
 }
 
-proof fn reached_is_within_top(layers: [Layer], left: [Dollars], event: Event, count: Int) {
+proof fn reached_is_within_top(layers: [Layer], left: [Left], event: Event, count: Int) {
   require settlement.is_state(layers, left), 0 <= count <= layers.size
   claim settlement.reached(layers, left, event, count) <= top(layers, event.cause, count)
 }
@@ -85,7 +85,7 @@ proof fn reached_is_within_top(layers: [Layer], left: [Dollars], event: Event, c
 spec fn is_in_step(
   pile: [Terms],
   layers: [Layer],
-  left: [Dollars],
+  left: [Left],
   event: Event,
   number: Int,
   reached: Int,
@@ -98,10 +98,10 @@ spec fn is_in_step(
       or not has_layer(pile, last_covering(layers, event.cause, number)))
 }
 
-proof fn same_payment(
+proof fn same_offer(
   pile: [Terms],
   layers: [Layer],
-  left: [Dollars],
+  left: [Left],
   event: Event,
   first: Claim,
   j: Int,
@@ -114,7 +114,7 @@ proof fn same_payment(
 
   require is_in_step(pile, layers, left, event, number, own.reached)
 
-  claim own.payment(pile[j], left[number]) == settlement.taken(layers, left, event, number)
+  claim own.offer(pile[j]) == settlement.offered(layers, left, event, number)
   claim if not layers[number].excluded.has(event.cause) {
     own.start(pile[j]) == min(settlement.start(layers, left, event, number), event.loss)
   }
@@ -126,7 +126,7 @@ proof fn same_payment(
 proof fn keeps_pace(
   pile: [Terms],
   layers: [Layer],
-  left: [Dollars],
+  left: [Left],
   event: Event,
   first: Claim,
   number: Int,
@@ -151,7 +151,7 @@ proof fn keeps_pace(
   if number > 0 {
     if j > 0 and pile[j - 1].number == number - 1 {
       keeps_pace(pile, layers, left, event, first, number - 1, j - 1)
-      same_payment(pile, layers, left, event, first, j - 1)
+      same_offer(pile, layers, left, event, first, j - 1)
     } else {
       keeps_pace(pile, layers, left, event, first, number - 1, j)
     }
