@@ -212,12 +212,20 @@ inline fn payments(layer: Layer, room: Balances) -> Amounts {
   paid
 }
 
+// Returns how many of the first `count` lanes have nothing left.
+inline fn lanes_used_up(room: Amounts, count: Size) -> Size {
+  require count <= width
+  claim result == room[..count].count(left => left == 0)
+
+  in_use = u16((1 << count) - 1)
+  lanes_in(masks.bitmask_x16(k => room[k] == 0) & in_use, room[..count], left => left == 0)
+}
+
 // Adds what a layer did in the first `count` lanes. The other lanes have paid nothing.
-inline fn add_use(paid: Amounts, room: Balances, count: Size, edit used: LayerUse) {
+inline fn add_use(layer: Layer, paid: Amounts, room: Balances, count: Size, edit used: LayerUse) {
   require count <= width
   proved require every k in count..width { paid[k] == 0 }
-  claim used.paid == (old used).paid + paid[..count].sum()
-  claim used.years_used_up == (old used).years_used_up + room.cap[..count].count(left => left == 0)
+  claim has_added_lanes(used, old used, layer, paid, room, count)
 
   var total = 0
   for k in 0..width {
@@ -226,13 +234,11 @@ inline fn add_use(paid: Amounts, room: Balances, count: Size, edit used: LayerUs
     total += paid[k]
   }
 
-  in_use = u16((1 << count) - 1)
   used.paid += total
-  used.years_used_up += lanes_in(
-    masks.bitmask_x16(k => room.cap[k] == 0) & in_use,
-    room.cap[..count],
-    left => left == 0,
-  )
+  used.years_used_up += lanes_used_up(room.cap, count)
+  if layer.yearly_deductible > 0 {
+    used.years_deductible_used_up += lanes_used_up(room.deductible, count)
+  }
 }
 
 // Adds the lanes' years to the outcome of program `p`. `places` says where each lane's year goes.
@@ -280,10 +286,12 @@ inline fn Lanes.close_years(
       seat_has_what_is_left(@layers, @layers.seats[p], layers, @source, left, first, places, i, k)
     }
 
-    paid = payments(@programs[p].layers[i], room)
-    proof lanes_are_years(paid, room, @source, layers, first, places, i)
+    layer = @programs[p].layers[i]
+    paid = payments(layer, room)
     for k in 0..width { retained[k] -= paid[k] }
-    add_use(paid, room, places.size, edit outcome.layers[i])
+    spec before = outcome.layers[i]
+    add_use(layer, paid, room, places.size, edit outcome.layers[i])
+    proof lanes_are_years(outcome.layers[i], before, paid, room, @source, layers, first, places, i)
   }
 
   prove every k in 0..places.size {

@@ -3,8 +3,9 @@ import ./coverage { Coverage, Layer, Left, Program }
 import ./events { Event, Source, Year, max_years }
 import ./settlement
 
-// What a layer did over a run of years.
-pub data LayerUse { paid: i128 = 0, years_used_up: Size = 0 }
+// What a layer did over a run of years, with how many ended with nothing left of its cap, and of
+// its yearly deductible if it has one.
+pub data LayerUse { paid: i128 = 0, years_used_up: Size = 0, years_deductible_used_up: Size = 0 }
 
 // What a program did over a run of years, with what the bank retained in each.
 pub data Outcome { retained: List<Int>, layers: List<LayerUse> }
@@ -44,6 +45,10 @@ pub spec fn left_at(source: Source, layers: [Layer], first: Year, place: Int, i:
   settlement.left_after(layers, year_at(source, first, place))[i]
 }
 
+pub spec fn has_used_deductible(layer: Layer, left: Left) -> Bool {
+  layer.yearly_deductible > 0 and left.deductible == 0
+}
+
 // Whether these are the layers' totals over the years at these places.
 pub spec fn are_uses(
   uses: [LayerUse],
@@ -57,6 +62,9 @@ pub spec fn are_uses(
         == places.sum(place => settlement.paid(layers[i], left_at(source, layers, first, place, i)))
       and used.years_used_up
         == places.count(place => left_at(source, layers, first, place, i).cap == 0)
+      and used.years_deductible_used_up == places.count(
+        place => has_used_deductible(layers[i], left_at(source, layers, first, place, i))
+      )
   }
 }
 
@@ -84,13 +92,20 @@ fn Outcome.add(edit self, program: Program, year: [Event]) {
     every i, used in @layers {
       used.paid == (old @layers)[i].paid + settlement.paid(program.layers[i], ending[i])
         and used.years_used_up == (old @layers)[i].years_used_up + Int(ending[i].cap == 0)
+        and used.years_deductible_used_up
+          == (old @layers)[i].years_deductible_used_up
+            + Int(has_used_deductible(program.layers[i], ending[i]))
     }
 
   (retained, coverage) = settle_year(program, year)
   @retained.push(retained)
   for i, left in coverage.left {
-    @layers[i].paid += coverage.paid[i]
-    @layers[i].years_used_up += Int(left.cap == 0)
+    edit used = @layers[i]
+    used.paid += coverage.paid[i]
+    used.years_used_up += Int(left.cap == 0)
+    used.years_deductible_used_up += Int(
+      program.layers[i].yearly_deductible > 0 and left.deductible == 0
+    )
   }
 }
 

@@ -17,3 +17,14 @@ test "caps are whole again each year, and no dollar is lost" (seed: u64) {
   expect payments.sum() == insured.layers.sum(layer => layer.paid)
   expect payments.sum() > 75 + 60
 }
+
+test "a yearly deductible is used up by just its amount" {
+  // In this year the low layer is offered $19.
+  var program = copy small().programs[1]
+  amount: Int = each(18, 19, 20)
+  program.layers[0].yearly_deductible = amount
+  expect simulate(Source(small(), 7), [program], 3, 1)[0].layers == [
+    LayerUse { paid: Int(amount == 18), years_deductible_used_up: Int(amount < 20) },
+    LayerUse {},
+  ]
+}

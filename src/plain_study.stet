@@ -25,6 +25,7 @@ fn join(batches: [Batch], position: Size, program: Program, years: Year) -> Outc
     for i, layer in batch.outcomes[position].layers {
       whole.layers[i].paid += layer.paid
       whole.layers[i].years_used_up += layer.years_used_up
+      whole.layers[i].years_deductible_used_up += layer.years_deductible_used_up
     }
   }
 

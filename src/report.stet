@@ -1,7 +1,7 @@
 // The report for the committee.
 import unicode
 import ./blame { Blame }
-import ./coverage { Program }
+import ./coverage { Dollars, Program }
 import ./events { Year }
 import ./model { Kind, Model }
 import ./percentiles { Percent, all_units }
@@ -96,6 +96,8 @@ fn comparison(programs: [Program], plan: Plan, summaries: [Summary]) -> Text {
   aligned(rows, programs.size) + shaky.map(percent => warning(percent, plan.years)).join("")
 }
 
+fn count_text(count: Size, years: Year) -> Text { "{count.with_commas()} ({share(count, years)})" }
+
 fn layers_table(program: Program, summary: Summary, years: Year) -> Text {
   var rows: List<List<Text>> = [["  Layer", "Premium", "Average paid", "Years with cap used up"]]
   for i, layer in program.layers {
@@ -103,11 +105,32 @@ fn layers_table(program: Program, summary: Summary, years: Year) -> Text {
     rows.push(row("  {layer.name}", [
       layer.premium.with_commas(),
       rounded(used.paid, years).with_commas(),
-      "{used.years_used_up.with_commas()} ({share(used.years_used_up, years)})",
+      count_text(used.years_used_up, years),
     ]))
   }
 
   aligned(rows, 3)
+}
+
+// Returns none if the program has no such terms.
+fn terms_table(program: Program, summary: Summary, years: Year) -> Text? {
+  var terms = List<(Text, Dollars, Size)>()
+  for i, layer in program.layers {
+    used = summary.layers[i]
+    if layer.yearly_deductible > 0 {
+      terms.push(
+        ("{layer.name}: yearly deductible", layer.yearly_deductible, used.years_deductible_used_up)
+      )
+    }
+  }
+
+  if terms.is_empty() { return none }
+  var rows: List<List<Text>> = [["  Term", "Amount", "Years used up"]]
+  for (name, amount, count) in terms {
+    rows.push(row("  {name}", [amount.with_commas(), count_text(count, years)]))
+  }
+
+  aligned(rows, 2)
 }
 
 fn blame_table(kinds: [Kind], totals: [Blame], years: Size) -> Text {
@@ -152,6 +175,10 @@ pub fn text(bank: Model, plan: Plan, summaries: [Summary]) -> Text {
   for p, program in bank.programs {
     if not program.layers.is_empty() {
       out += "\n{program.name}: its layers\n{layers_table(program, summaries[p], plan.years)}"
+    }
+
+    if terms_table(program, summaries[p], plan.years) is some(terms) {
+      out += "\n{program.name}: its yearly deductibles and sublimits\n{terms}"
     }
 
     out += "\n{worst_heading(program, plan)}"

@@ -64,6 +64,27 @@ test "a report sets the programs side by side" {
     """
 }
 
+test "a program's yearly deductibles have a table, which leaves out those of 0" {
+  var program = copy small().programs[1]
+  summary = Summary {
+    total_retained: 0,
+    at_percentiles: [],
+    worst_year: 1,
+    worst_retained: 0,
+    layers: [LayerUse {}, LayerUse { years_deductible_used_up: 25 }],
+    blame: [],
+  }
+
+  expect terms_table(program, summary, 200) is none
+
+  program.layers[1].yearly_deductible = 10_000_000
+  expect terms_table(program, summary, 200) == """
+      Term                        Amount  Years used up
+      top: yearly deductible  10,000,000    25 (12.50%)
+
+    """
+}
+
 test "years in which nothing is retained have no shares" {
   expect blame_table(small().kinds, [Blame { losses: 8 }, Blame {}], 1) == """
       Kind of loss  Average loss  Retained  Share  Years as the largest

@@ -140,6 +140,7 @@ pub fn Tally.add(edit self, first: Year, outcome: Outcome) {
   for i, layer in outcome.layers {
     @layers[i].paid += layer.paid
     @layers[i].years_used_up += layer.years_used_up
+    @layers[i].years_deductible_used_up += layer.years_deductible_used_up
   }
 
   for edit bracket in @at_percentiles { bracket.add(outcome.retained) }

@@ -380,9 +380,40 @@ spec fn has_added_use(
     and used.years_used_up
       == before.years_used_up
         + places.count(place => plain.left_at(source, layers, first, place, i).cap == 0)
+    and used.years_deductible_used_up
+      == before.years_deductible_used_up + places.count(
+        place => plain.has_used_deductible(
+          layers[i],
+          plain.left_at(source, layers, first, place, i),
+        )
+      )
+}
+
+// The same, for the years in the first `count` lanes.
+spec fn has_added_lanes(
+  used: LayerUse,
+  before: LayerUse,
+  layer: Layer,
+  paid: Amounts,
+  room: Balances,
+  count: Int,
+) -> Bool {
+  require 0 <= count <= width
+
+  used.paid == before.paid + paid[..count].sum()
+    and used.years_used_up == before.years_used_up + room.cap[..count].count(left => left == 0)
+    and used.years_deductible_used_up
+      == before.years_deductible_used_up
+        + if layer.yearly_deductible > 0 {
+          room.deductible[..count].count(left => left == 0)
+        } else {
+          0
+        }
 }
 
 proof fn lanes_are_years(
+  used: LayerUse,
+  before: LayerUse,
   paid: Amounts,
   room: Balances,
   source: Source,
@@ -397,12 +428,8 @@ proof fn lanes_are_years(
       and paid[k] == settlement.paid(layers[i], room.in_lane(k))
   }
 
-  claim every k in places.size..width { paid[k] == 0 }
-  claim paid[..places.size].sum() == places.sum(
-    place => settlement.paid(layers[i], plain.left_at(source, layers, first, place, i))
-  )
-  claim room.cap[..places.size].count(left => left == 0)
-    == places.count(place => plain.left_at(source, layers, first, place, i).cap == 0)
+  require has_added_lanes(used, before, layers[i], paid, room, places.size)
+  claim has_added_use(used, before, source, layers, first, places, i)
 
   prove every k, place in places {
     room.in_lane(k) == plain.left_at(source, layers, first, place, i)
