@@ -20,6 +20,9 @@ pub fn paid_for(covered: Dollars, percent: PercentPaid) -> Dollars {
   covered * percent.units / 10_000
 }
 
+// The most that a layer covers in a year, for some kinds of loss together.
+pub data Sublimit { name: Text, yearly_cap: Dollars }
+
 pub data Layer {
   name: Text,
   deductible: Dollars,
@@ -29,15 +32,30 @@ pub data Layer {
   excluded: List<Cause> = [],
   yearly_deductible: Dollars = 0,
   percent_paid: PercentPaid = 100,
+  sublimits: List<Sublimit> = [],
+  sublimit_by_cause: List<Size?> = [],  // Positions in `sublimits`. A cause past the end has none.
+}
+  where every own in sublimit_by_cause {
+    if own is some(place) { place < sublimits.size }
+  }
+
+pub fn Layer.sublimit_for(self, cause: Int) -> Size? {
+  claim if result is some(place) { place < @sublimits.size }
+
+  try @sublimit_by_cause.get(cause)
 }
 
-// What's left of a layer's yearly deductible and yearly cap.
-pub data Left { deductible: Dollars, cap: Dollars }
+// What's left of a layer's yearly deductible, its yearly cap and each of its sublimits.
+pub data Left { deductible: Dollars, cap: Dollars, sublimits: List<Dollars> = [] }
 
 pub fn Layer.whole(self) -> Left {
   claim result == settlement.whole(self)
 
-  Left { deductible: @yearly_deductible, cap: @yearly_cap }
+  Left {
+    deductible: @yearly_deductible,
+    cap: @yearly_cap,
+    sublimits: @sublimits.map(sublimit => sublimit.yearly_cap),
+  }
 }
 
 // Returns whether the layer covers each cause.
@@ -90,7 +108,7 @@ spec fn in_all(left: Left) -> Int { left.deductible + left.cap }
 spec fn has_room(layer: Layer, cause: Cause, before: Left, after: Left) -> Bool {
   not layer.excluded.has(cause)
     and in_all(before) - in_all(after) < layer.event_limit
-    and in_all(after) > 0
+    and after.deductible + settlement.room(after, layer.sublimit_for(cause)) > 0
 }
 
 // How much of a loss some layers took, whether they paid it or left it to the bank as its part.
@@ -163,7 +181,12 @@ pub fn Coverage.settle(edit self, cause: Cause, loss: Dollars) -> Dollars {
     edit left = @left[i]
     offered = min(loss - start, layer.event_limit)
     borne = min(offered, left.deductible)
-    covered = min(offered - borne, left.cap)
+    var covered = min(offered - borne, left.cap)
+    if layer.sublimit_for(cause) is some(place) {
+      covered = min(covered, left.sublimits[place])
+      left.sublimits[place] -= covered
+    }
+
     left.deductible -= borne
     left.cap -= covered
     reached = start + borne + covered

@@ -62,6 +62,24 @@ test "no later layer pays a yearly deductible, even one of a layer with no cap" 
   expect settle_all([empty, layer(0, 50, 500)], [50, 50, 50]) == ([20, 10, 0], [0, 120])
 }
 
+test "kinds share a sublimit within the cap, and a later layer drops down to what it cuts off" {
+  primary = Layer {
+    ..layer(0, 50, 100),
+    yearly_deductible: 10,
+    sublimits: [Sublimit { name: "cyber", yearly_cap: 60 }],
+    sublimit_by_cause: [0, none, 0],
+  }
+
+  program = Program { name: "program", layers: [primary, layer(0, 5, 500)] }
+  var coverage = Coverage(program)
+  expect coverage.settle(outage, 50) == 10
+  expect coverage.settle(2, 50) == 25
+  expect coverage.left[0] == Left { deductible: 0, cap: 40, sublimits: [0] }
+  expect coverage.settle(outage, 50) == 45
+  expect coverage.settle(lawsuit, 50) == 5
+  expect coverage.paid == [100, 15]
+}
+
 type Small = Int where 0 <= it <= 40
 
 data Terms {
@@ -71,10 +89,18 @@ data Terms {
   excludes_lawsuits: Bool,
   yearly_deductible: Small?,
   percent_paid: PercentPaid?,
+  sublimits: [Small; 2],
+  sublimit_by_cause: [Bool?; 2],
 }
 
 // What a layer of the model has done this year. `owed` is in hundredths of a cent.
-data Account { borne: Int = 0, covered: Int = 0, owed: Int = 0, paid: Int = 0 }
+data Account {
+  borne: Int = 0,
+  covered: Int = 0,
+  under: [Int; 2] = [0; 2],
+  owed: Int = 0,
+  paid: Int = 0,
+}
 
 // The model offers each dollar of a loss to the layers in turn, and the first that may take it
 // does.
@@ -84,6 +110,10 @@ test "matches a model that pays a dollar at a time" (terms: List<Terms>, losses:
     excluded: if term.excludes_lawsuits { [lawsuit] } else { [] },
     yearly_deductible: term.yearly_deductible else 0,
     percent_paid: term.percent_paid else 100,
+    sublimits: term.sublimits.map(yearly_cap => Sublimit { name: "sublimit", yearly_cap }),
+    sublimit_by_cause: term.sublimit_by_cause.map(
+      own => own.map(is_second => Size(Int(is_second)))
+    ),
   })
 
   program = Program { name: "program", layers }
@@ -103,6 +133,11 @@ test "matches a model that pays a dollar at a time" (terms: List<Terms>, losses:
         }
 
         if account.covered == offered.yearly_cap { continue }
+        if offered.sublimit_by_cause[cause] is some(place) {
+          if account.under[place] == offered.sublimits[place].yearly_cap { continue }
+          account.under[place] += 1
+        }
+
         this_event[i] += 1
         account.covered += 1
         account.owed += offered.percent_paid.units

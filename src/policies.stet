@@ -10,6 +10,7 @@ data Terms {
   event_limit: Dollars,
   yearly_cap: Dollars,
   percent_paid: PercentPaid,
+  sublimit: Size?,
 }
 
 // Whether these are the terms of just the layers that cover a cause, of the first `count`.
@@ -21,6 +22,7 @@ spec fn lists_covering(terms: [Terms], layers: [Layer], cause: Int, count: Int) 
         and own.event_limit == layers[own.number].event_limit
         and own.yearly_cap == layers[own.number].yearly_cap
         and own.percent_paid == layers[own.number].percent_paid
+        and own.sublimit == layers[own.number].sublimit_for(cause)
         and not layers[own.number].excluded.has(cause)
     })
     and every j in 0..terms.size + 1 {
@@ -67,8 +69,9 @@ fn add_layer(edit by_cause: [List<Terms>], layers: [Layer], number: Size, cover:
   claim every cause, terms in by_cause { lists_covering(terms, layers, cause, number + 1) }
 
   Layer { deductible, event_limit, yearly_cap, percent_paid, .. } = layers[number]
-  own = Terms { number, deductible, event_limit, yearly_cap, percent_paid }
   for cause, is_covered in cover {
+    sublimit = layers[number].sublimit_for(cause)
+    own = Terms { number, deductible, event_limit, yearly_cap, percent_paid, sublimit }
     if is_covered { by_cause[cause].push(own) }
   }
 }
@@ -105,7 +108,12 @@ inline fn Policy.settle(self, event: Event, edit left: [Left]) -> Int {
     edit own = left[layer.number]
     offered = min(event.loss - start, layer.event_limit)
     borne = min(offered, own.deductible)
-    covered = min(offered - borne, own.cap)
+    var covered = min(offered - borne, own.cap)
+    if layer.sublimit is some(place) {
+      covered = min(covered, own.sublimits[place])
+      own.sublimits[place] -= covered
+    }
+
     before = layer.yearly_cap - own.cap
     own.deductible -= borne
     own.cap -= covered

@@ -12,15 +12,20 @@ pub spec fn is_in_order(layers: [Layer]) -> Bool {
 }
 
 pub spec fn whole(layer: Layer) -> Left {
-  Left { deductible: layer.yearly_deductible, cap: layer.yearly_cap }
+  Left {
+    deductible: layer.yearly_deductible,
+    cap: layer.yearly_cap,
+    sublimits: layer.sublimits.map(sublimit => sublimit.yearly_cap),
+  }
 }
 
-// A layer never has more than it began with, and covers nothing until its yearly deductible is used
+// A layer's yearly deductible and cap only wear down, and it covers nothing until the first is used
 // up.
 pub spec fn is_left_of(layer: Layer, left: Left) -> Bool {
   left.deductible <= layer.yearly_deductible
     and left.cap <= layer.yearly_cap
     and (left.deductible == 0 or left.cap == layer.yearly_cap)
+    and left.sublimits.size == layer.sublimits.size
 }
 
 pub spec fn is_state(layers: [Layer], left: [Left]) -> Bool {
@@ -35,18 +40,36 @@ pub spec fn offer(loss: Int, start: Int, event_limit: Int) -> Int {
 // The bank bears the first of them, until the yearly deductible is used up.
 pub spec fn borne(left: Left, offered: Int) -> Int { max(min(offered, left.deductible), 0) }
 
-// The layer covers the rest, as far as its cap allows.
-pub spec fn covered(left: Left, offered: Int) -> Int {
-  max(min(offered - left.deductible, left.cap), 0)
+// The most that a layer can still cover of a kind with this sublimit.
+pub spec fn room(left: Left, sublimit: Size?) -> Int {
+  if sublimit is some(place) and place < left.sublimits.size {
+    min(left.cap, left.sublimits[place])
+  } else {
+    left.cap
+  }
+}
+
+// The layer covers the rest, as far as it has room.
+pub spec fn covered(left: Left, sublimit: Size?, offered: Int) -> Int {
+  max(min(offered - left.deductible, room(left, sublimit)), 0)
 }
 
 // It has taken both parts, so no later layer is offered them.
-pub spec fn share(left: Left, offered: Int) -> Int { borne(left, offered) + covered(left, offered) }
+pub spec fn share(left: Left, sublimit: Size?, offered: Int) -> Int {
+  borne(left, offered) + covered(left, sublimit, offered)
+}
 
-pub spec fn after(left: Left, offered: Int) -> Left {
+// The cap and the sublimit both wear down by what's covered.
+pub spec fn after(left: Left, sublimit: Size?, offered: Int) -> Left {
+  amount = covered(left, sublimit, offered)
   Left {
     deductible: left.deductible - borne(left, offered),
-    cap: left.cap - covered(left, offered),
+    cap: left.cap - amount,
+    sublimits: if sublimit is some(place) and place < left.sublimits.size {
+      left.sublimits.with_item_at(place, left.sublimits[place] - amount)
+    } else {
+      left.sublimits
+    },
   }
 }
 
@@ -60,7 +83,11 @@ pub spec fn reached(layers: [Layer], left: [Left], event: Event, count: Int) -> 
   (layer, before) = (layers[count - 1], reached(layers, left, event, count - 1))
   if layer.excluded.has(event.cause) { return before }
   start = max(before, layer.deductible)
-  start + share(left[count - 1], offer(event.loss, start, layer.event_limit))
+  start + share(
+    left[count - 1],
+    layer.sublimit_for(event.cause),
+    offer(event.loss, start, layer.event_limit),
+  )
 }
 
 // Layer `i` is offered the dollars just above this.
@@ -80,7 +107,7 @@ pub spec fn offered(layers: [Layer], left: [Left], event: Event, i: Int) -> Int 
 pub spec fn taken(layers: [Layer], left: [Left], event: Event, i: Int) -> Int {
   require 0 <= i < layers.size, left.size == layers.size
 
-  share(left[i], offered(layers, left, event, i))
+  share(left[i], layers[i].sublimit_for(event.cause), offered(layers, left, event, i))
 }
 
 // What each layer has left after one more loss.
@@ -89,9 +116,13 @@ pub spec fn settled(layers: [Layer], left: [Left], event: Event) -> [Left] {
 
   require left.size == layers.size
   claim result.size == layers.size
-  claim every i in 0..layers.size { result[i] == after(left[i], offered(layers, left, event, i)) }
+  claim every i in 0..layers.size {
+    result[i]
+      == after(left[i], layers[i].sublimit_for(event.cause), offered(layers, left, event, i))
+  }
 
-  range_list(0, layers.size).map(i => after(left[i], offered(layers, left, event, i)))
+  range_list(0, layers.size)
+    .map(i => after(left[i], layers[i].sublimit_for(event.cause), offered(layers, left, event, i)))
 }
 
 // What each layer has left after a year's losses.
@@ -140,13 +171,17 @@ pub spec fn retained(layers: [Layer], year: [Event]) -> Int {
   year.sum(event => Int(event.loss)) - paid_by_all(layers, left_after(layers, year))
 }
 
-// No layer pays past its cap or its limit, below its deductible, before its yearly deductible is
-// used up, or for a cause that it excludes.
+// No layer pays past its cap, a sublimit or its limit, below its deductible, before its yearly
+// deductible is used up, or for a cause that it excludes.
 pub proof fn pays_within_terms(layers: [Layer], left: [Left], event: Event, i: Int) {
   require is_state(layers, left), 0 <= i < layers.size
 
   spec took = taken(layers, left, event, i)
   claim 0 <= payment(layers, left, event, i) <= min(left[i].cap, max(took - left[i].deductible, 0))
+  claim if layers[i].sublimit_for(event.cause) is some(place) {
+    payment(layers, left, event, i) <= left[i].sublimits[place]
+  }
+
   claim 0 <= took <= layers[i].event_limit
   claim took <= max(event.loss - layers[i].deductible, 0)
   claim if layers[i].excluded.has(event.cause) { took == 0 }

@@ -1,5 +1,6 @@
 import sim
 import tasks
+import ./coverage { Sublimit }
 import ./model { Model }
 import ./samples { any_large_model, any_model, bank, small }
 import ./plain
@@ -73,4 +74,12 @@ test "a worst year that's listed twice stops the run" {
   second: Int = each(3, 4)
   years: List<BadYear> = [BadYear { year: 3, retained: 18 }, BadYear { year: second, retained: 18 }]
   expect (tasks.isolated(() => Worst { years, cutoff: 18 }) succeeds) == (second != 3)
+}
+
+test "a program with a sublimit is blamed as it is plainly" {
+  var given = small()
+  edit low = given.programs[1].layers[0]
+  low.sublimits = [Sublimit { name: "suits", yearly_cap: 10 }]
+  low.sublimit_by_cause = [none, 0]
+  expect_plain_blame(given, 3, 70, (_, i) => i % 2 == 0)
 }

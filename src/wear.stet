@@ -27,12 +27,12 @@ pub spec fn Claim.offer(self, layer: Terms) -> Int {
 
 // What a layer has left afterward.
 pub spec fn Claim.leaves(self, layer: Terms, left: Left) -> Left {
-  settlement.after(left, @offer(layer))
+  settlement.after(left, none, @offer(layer))
 }
 
 // What a layer passes on to the next.
 pub spec fn Claim.after(self, layer: Terms, left: Left) -> Claim {
-  Claim { ..self, reached: @start(layer) + settlement.share(left, @offer(layer)) }
+  Claim { ..self, reached: @start(layer) + settlement.share(left, none, @offer(layer)) }
 }
 
 // What these layers have left after one loss.
@@ -268,7 +268,7 @@ pub spec fn uncapped(layer: Terms, claims: [Claim]) -> Int {
 
 pub proof fn lone_layer_pays_a_sum(layer: Terms, left: Left, claims: [Claim]) {
   require every own in claims { own.covers.is_empty() and own.reached == 0 }
-  claim worn_by([layer], [left], claims) == [settlement.after(left, uncapped(layer, claims))]
+  claim worn_by([layer], [left], claims) == [settlement.after(left, none, uncapped(layer, claims))]
 
   if claims.last() is some(last) {
     before = claims[..claims.size - 1]
