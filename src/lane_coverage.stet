@@ -194,7 +194,9 @@ inline fn has_any_left(left: Balances) -> Bool {
   any_lane(k => left.deductible[k] + left.cap[k] > 0)
 }
 
-inline fn has_only_a_cap(left: Balances) -> Bool { not any_lane(k => left.deductible[k] > 0) }
+inline fn has_only_a_cap(left: Balances) -> Bool {
+  left.sublimits.is_empty() and not any_lane(k => left.deductible[k] > 0)
+}
 
 // Returns as much of each amount as a T can hold. Losses whose total fits in one can't use up more.
 inline fn cut_down<T: Amount>(amounts: Amounts) -> [T; width] {
@@ -215,17 +217,53 @@ inline fn catch_up<T: Amount>(edit amounts: Amounts, room: [T; width]) {
   for k in 0..width { amounts[k] -= T.at_most(amounts[k]).minus(room[k]).dollars() }
 }
 
+// Returns the word that names each loss's sublimit in a layer.
+inline fn sublimit_words(layers: Arrangement, layer: Terms, labels: Row) -> Row {
+  claim every k in 0..width {
+    wear.named_sublimit(result[k]) == wear.sublimit_in(layers.covers_of(labels[k]), layer)
+  }
+
+  var words = [u32(0); width]
+  if layer.sublimit_word is some(word) {
+    if layers.labels_are_bits() { panic("a sublimit's word comes after the covers'") }
+    by_cause = layers.cover_bits[word][..]
+    for k in 0..width { words[k] = by_cause[labels[k]] }
+  }
+
+  words
+}
+
+// Holds each amount to what's left of the sublimit that its word names, and wears that down.
+inline fn claim_sublimits<T: Amount>(
+  words: Row,
+  edit amounts: [T; width],
+  edit sublimits: [[T; width]],
+) {
+  for place in 0..sublimits.size {
+    own = u32(place + 1)
+    var room = copy sublimits[place]
+    for k in 0..width {
+      amounts[k] = if words[k] == own { min(amounts[k], room[k]) } else { amounts[k] }
+      room[k] = if words[k] == own { room[k].minus(amounts[k]) } else { room[k] }
+    }
+
+    sublimits[place] = room
+  }
+}
+
 // Claims a row of losses from a layer, and moves each one's `reached` up to where the next layer
-// can begin. It wears down `yearly_deductible` and `cap`, or only the cap unless it `has_terms`.
+// can begin. It wears down the last three, or only the cap unless it `has_terms`.
 inline fn claim_row<T: Amount>(
   has_terms: Bool,
   deductible: T,
   limit: T,
   next: T,
   claimed: [T; width],
+  words: Row,
   edit reached: [T; width],
   edit yearly_deductible: [T; width],
   edit cap: [T; width],
+  edit sublimits: [[T; width]],
 ) {
   proved require deductible.dollars() >= 0, limit.dollars() >= 0
   proved require every k in 0..width {
@@ -257,6 +295,7 @@ inline fn claim_row<T: Amount>(
   }
 
   for k in 0..width { amounts[k] = min(amounts[k], cap[k]) }
+  if has_terms { claim_sublimits(words, edit amounts, edit sublimits) }
   for k in 0..width {
     cap[k] = cap[k].minus(amounts[k])
     reached[k] = max(starts[k].plus(amounts[k]), next)
@@ -290,7 +329,11 @@ inline fn claim_first<T: Amount>(
   limit = T.at_most(layer.event_limit)
   next = T.at_most(terms.get(1)?.deductible else Int.max_value())
   var yearly_deductible = cut_down<T>(left[0].deductible), cap = cut_down<T>(left[0].cap)
-  var count: Size = 0
+  var sublimits = List<[T; width]>(), count: Size = 0
+  if has_terms {
+    for amounts in left[0].sublimits { sublimits.push(cut_down<T>(amounts)) }
+  }
+
   prove every k in 0..width {
     is_partway(terms, lane(left, k), largest<T>(), room_in(yearly_deductible, cap, k), [], [])
   } by {
@@ -322,6 +365,12 @@ inline fn claim_first<T: Amount>(
       losses
     }
 
+    words = if is_mixed and has_terms {
+      sublimit_words(layers, layer, unpaid[i].labels)
+    } else {
+      [u32(0); width]
+    }
+
     var reached = copy unpaid[i].reached
     claim_row(
       has_terms,
@@ -329,9 +378,11 @@ inline fn claim_first<T: Amount>(
       limit,
       next,
       claimed,
+      words,
       edit reached,
       edit yearly_deductible,
       edit cap,
+      edit sublimits,
     )
 
     if is_mixed { unpaid[count].labels = unpaid[i].labels }
@@ -374,8 +425,11 @@ inline fn claim_first<T: Amount>(
 
   prove every k in 0..width { all[k][..unpaid.size] == all[k] }
   edit own = left[0]
-  if has_terms { catch_up(edit own.deductible, yearly_deductible) }
   catch_up(edit own.cap, cap)
+  if has_terms {
+    catch_up(edit own.deductible, yearly_deductible)
+    for place, room in sublimits { catch_up(edit own.sublimits[place], room) }
+  }
 
   prove every k in 0..width {
     wear.is_passed_on(

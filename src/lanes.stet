@@ -77,6 +77,8 @@ inline fn renew(layers: Arrangement, edit left: [List<Caps>]) {
       for i, layer in pile.layers {
         caps[i].deductible = [layer.yearly_deductible; width]
         caps[i].cap = [layer.yearly_cap; width]
+        caps[i].sublimits.clear()
+        for amount in layer.sublimits { caps[i].sublimits.push([amount; width]) }
       }
     }
   }

@@ -12,12 +12,12 @@ pub type Bits = [u64; width]
 pub type Amounts = [Dollars; width]
 
 // What a layer has left in each lane.
-pub data Balances { deductible: Amounts, cap: Amounts }
+pub data Balances { deductible: Amounts, cap: Amounts, sublimits: List<Amounts> = [] }
 
 pub spec fn Balances.in_lane(self, k: Int) -> Left {
   require 0 <= k < width
 
-  Left { deductible: @deductible[k], cap: @cap[k] }
+  Left { deductible: @deductible[k], cap: @cap[k], sublimits: @sublimits.map(row => row[k]) }
 }
 
 // Narrow losses, and a lane's total of them in one block of events, are below this.

@@ -1,6 +1,6 @@
 // Models that several modules' tests use.
 import sim
-import ./coverage { Cause, Dollars, Layer, PercentPaid, Program, max_dollars }
+import ./coverage { Cause, Dollars, Layer, PercentPaid, Program, Sublimit, max_dollars }
 import ./model { Kind, Model }
 import ./sizes { Severity, Shape }
 
@@ -28,22 +28,34 @@ fn any_kind(scale: Dollars) -> Kind {
 }
 
 // Gives a layer some of the terms of a quote, or often none.
-fn quoted(layer: Layer) -> Layer {
+fn quoted(layer: Layer, cause_count: Size) -> Layer {
   if Sim.below(2) == 0 { return layer }
+  scale = min(layer.event_limit * sim.one_of([1, 4, 100]), max_dollars)
   percents: List<PercentPaid> = [1, 50, 57.35, 99.99, 100]
+  sublimits = List.filled_by(Sim.below(4), _ => Sublimit {
+    name: "sublimit",
+    yearly_cap: max(any_amount(scale), 1),
+  })
+
   Layer {
     ..layer,
-    yearly_deductible: any_amount(min(layer.event_limit * sim.one_of([1, 4, 100]), max_dollars)),
+    yearly_deductible: any_amount(scale),
     percent_paid: sim.one_of(percents),
+    sublimit_by_cause: List.filled_by(cause_count, _ => Size.of(Sim.below(sublimits.size + 1) - 1)),
+    sublimits,
   }
 }
 
 // A third of the programs have no such terms at all.
-fn any_quote(layers: [Layer]) -> Program {
+fn any_quote(layers: [Layer], cause_count: Size) -> Program {
   sorted = layers.sorted_by(layer => layer.deductible)
   Program {
     name: "program",
-    layers: if Sim.below(3) == 0 { sorted } else { sorted.map(layer => quoted(layer)) },
+    layers: if Sim.below(3) == 0 {
+      sorted
+    } else {
+      sorted.map(layer => quoted(layer, cause_count))
+    },
   }
 }
 
@@ -56,7 +68,7 @@ fn any_program(scale: Dollars, cause_count: Size) -> Program {
     excluded: List.filled_by(Sim.below(3), _ => Sim.below(cause_count)),
   })
 
-  any_quote(layers)
+  any_quote(layers, cause_count)
 }
 
 pub fn any_model() -> Model {
@@ -111,7 +123,7 @@ pub fn any_large_model() -> Model {
   varies = sim.one_of([false, true])
   programs = List.filled_by(sim.one_of([1, 3, 5]), _ => {
     stacks = List.filled_by(1 + Sim.below(3), _ => any_stack(scale, kind_count, varies))
-    any_quote(stacks.flat_map(stack => stack))
+    any_quote(stacks.flat_map(stack => stack), kind_count)
   })
 
   Model { kinds: List.filled_by(kind_count, _ => busy_kind(scale, per_year)), programs }

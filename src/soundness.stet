@@ -6,7 +6,7 @@ import ./coverage { Cause, Layer, Left, Program }
 import ./events { Event }
 import ./settlement
 import ./towers { Arrangement, Seat, Terms }
-import ./wear { Claim, applies }
+import ./wear { Claim, applies, sublimit_in }
 
 // How far up a loss of this cause the first `count` layers could take.
 spec fn top(layers: [Layer], cause: Cause, count: Int) -> Int {
@@ -45,8 +45,10 @@ spec fn is_copy(arranged: Arrangement, own: Terms, layers: [Layer], cause_count:
     and own.event_limit == layers[own.number].event_limit
     and own.yearly_deductible == layers[own.number].yearly_deductible
     and own.yearly_cap == layers[own.number].yearly_cap
+    and own.sublimits == layers[own.number].sublimits.map(sublimit => sublimit.yearly_cap)
     and every cause in 0..cause_count {
       applies(arranged.covers_for(cause), own.cover) == not layers[own.number].excluded.has(cause)
+        and sublimit_in(arranged.covers_for(cause), own) == layers[own.number].sublimit_for(cause)
     }
 }
 
@@ -115,6 +117,13 @@ fn is_covered(arranged: Arrangement, cover: Size, cause: Cause) -> Bool {
   (arranged.cover_bits[word][cause] >> (cover % 32)) & 1 == 1
 }
 
+fn sublimit_of(arranged: Arrangement, own: Terms, cause: Cause) -> Size? {
+  claim result == sublimit_in(arranged.covers_for(cause), own)
+
+  word = arranged.cover_bits[try own.sublimit_word][cause]
+  if word == 0 { none } else { word - 1 }
+}
+
 // Whether a layer is at its seat, and the pile there has only layers whose seats are in it.
 spec fn is_at_seat(
   arranged: Arrangement,
@@ -152,9 +161,11 @@ fn check_seat(
   if own.number != number or own.deductible != layer.deductible { return false }
   if own.event_limit != layer.event_limit or own.yearly_cap != layer.yearly_cap { return false }
   if own.yearly_deductible != layer.yearly_deductible { return false }
+  if own.sublimits != layer.sublimits.map(sublimit => sublimit.yearly_cap) { return false }
 
   for cause, expected in layer.cover(cause_count) {
     if is_covered(arranged, own.cover, cause) != expected { return false }
+    if sublimit_of(arranged, own, cause) != layer.sublimit_for(cause) { return false }
   }
 
   for position, other in pile {

@@ -1,3 +1,4 @@
+import ./coverage { Sublimit }
 import ./towers { Pile, Tower }
 
 // The upper layer doesn't cover the second cause. The lower one ends at 50.
@@ -33,6 +34,7 @@ type Slip =
   | event_limit
   | yearly_deductible
   | yearly_cap
+  | sublimit
   | exclusion
   | order
   | missing_layer
@@ -44,10 +46,21 @@ test "an arrangement that differs from its program is refused" {
     :event_limit => program.layers[1].event_limit = 39
     :yearly_deductible => program.layers[1].yearly_deductible = 1
     :yearly_cap => program.layers[1].yearly_cap = 99
+    :sublimit => program.layers[1].sublimits = [Sublimit { name: "sublimit", yearly_cap: 5 }]
     :exclusion => arranged.cover_bits[0][1] = 0b11
     :order => arranged.seats[0].reverse()
     :missing_layer => arranged.seats[0].truncate(1)
   }
 
   expect not check(arranged, [program], 2)
+}
+
+test "an arrangement that puts a cause under the wrong sublimit is refused" {
+  var program = two_layers(50)
+  program.layers[0].sublimits = List.filled(2, Sublimit { name: "sublimit", yearly_cap: 5 })
+  program.layers[0].sublimit_by_cause = [none, 1]
+  var arranged = towers.arrange([program], 2)
+  word: u32 = each(0, 1, 2, 3)
+  arranged.cover_bits[1][1] = word
+  expect check(arranged, [program], 2) == (word == 2)
 }

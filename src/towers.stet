@@ -1,6 +1,6 @@
 // Arranges the layers of all the programs by the causes that they cover, so that the lanes can sort
 // out a year's losses once for all of them.
-import ./coverage { Cause, Dollars, Program }
+import ./coverage { Cause, Dollars, Layer, Program }
 
 // Whether each cause is covered.
 type Cover = List<Bool>
@@ -14,6 +14,8 @@ pub data Terms {
   yearly_deductible: Dollars = 0,
   yearly_cap: Dollars,
   cover: Size,  // Layers that cover the same causes have the same number here.
+  sublimits: List<Dollars> = [],
+  sublimit_word: Size? = none,  // Which of a cause's words says what its sublimit is.
 }
 
 // Layers of one program that could take the same dollar, and so have to be settled in turn. What
@@ -23,10 +25,15 @@ pub data Pile { layers: List<Terms> }
 
 pub fn Pile.deductible(self) -> Dollars { @layers[0].deductible }
 
-// Returns the cover that all its layers have, or none if it's *mixed*.
+// Returns the cover that all its layers have, or none if it's *mixed*. One with a sublimit is mixed
+// too, since it also has to tell causes apart.
 pub fn Pile.cover(self) -> Size? {
   cover = @layers[0].cover
-  if @layers.all(layer => layer.cover == cover) { cover } else { none }
+  if @layers.all(layer => layer.cover == cover and layer.sublimit_word is none) {
+    cover
+  } else {
+    none
+  }
 }
 
 // The piles, of any program, that have this cover, from the lowest deductible up.
@@ -41,6 +48,8 @@ pub fn Tower.deductible(self) -> Dollars { @piles[0].deductible() }
 pub data Seat { tower: Size = 0, pile: Size = 0, position: Size = 0 }
 
 // `cover_bits[cover / 32][cause]` has the bit `cover % 32` if that cover applies to that cause.
+// Those words are followed by one for each way that layers share out the causes among sublimits. It
+// has the position of the cause's sublimit plus one, or 0 for none.
 pub data Arrangement {
   cover_bits: List<List<u32>>,
   towers: List<Tower>,
@@ -98,6 +107,14 @@ fn seats(programs: [Program], towers: [Tower]) -> List<List<Seat>> {
   found
 }
 
+fn sublimit_words(layer: Layer, cause_count: Size) -> List<u32> {
+  List.filled_by(cause_count, cause => if layer.sublimit_for(cause) is some(place) {
+    u32(place + 1)
+  } else {
+    0
+  })
+}
+
 pub fn arrange(programs: [Program], cause_count: Size) -> Arrangement {
   var places = Map<Cover, Size>(), terms = List.filled(programs.size, List<Terms>())
   for p, program in programs {
@@ -110,22 +127,38 @@ pub fn arrange(programs: [Program], cause_count: Size) -> Arrangement {
         yearly_deductible: layer.yearly_deductible,
         yearly_cap: layer.yearly_cap,
         cover: places.get_or_insert(layer.cover(cause_count), places.size),
+        sublimits: layer.sublimits.map(sublimit => sublimit.yearly_cap),
       })
     }
   }
 
   covers = places.keys()
+  cover_words = covers.chunks(32).map(some_covers => bits_by_cause(some_covers, cause_count))
+  var words = Map<List<u32>, Size>()
+  for p, program in programs {
+    for number, layer in program.layers {
+      if layer.sublimits.is_empty() { continue }
+      terms[p][number].sublimit_word =
+        words.get_or_insert(sublimit_words(layer, cause_count), cover_words.size + words.size)
+    }
+  }
+
   all = terms.flat_map(layers => piles(layers, covers, cause_count))
   towers = all
     .sorted_by(pile => pile.deductible())
-    .group_by(pile => pile.cover())
-    .map((cover, found) => Tower { cover, piles: found })
+    .group_by(
+      pile => (
+        pile.cover(),
+        if pile.layers.any(layer => layer.sublimit_word is not none) {
+          pile.deductible()
+        } else {
+          -1
+        },
+      )
+    )
+    .map((key, found) => Tower { cover: key.0, piles: found })
 
-  Arrangement {
-    cover_bits: covers.chunks(32).map(some_covers => bits_by_cause(some_covers, cause_count)),
-    seats: seats(programs, towers),
-    towers,
-  }
+  Arrangement { cover_bits: cover_words + words.keys(), seats: seats(programs, towers), towers }
 }
 
 // A lane carries a label with each loss, which says who covers it. That's the bits of all the

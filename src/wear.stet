@@ -6,13 +6,21 @@ import ./rows { Balances, width }
 import ./settlement
 import ./towers { Terms }
 
-// A loss on its way up a pile. `covers` has a bit for each cover, and is empty if they all apply.
-// Each dollar below `reached` has been taken, or is under a deductible.
+// A loss on its way up a pile. `covers` has its cause's words, and is empty if every cover applies
+// and no sublimit does. Each dollar below `reached` has been taken, or is under a deductible.
 pub spec data Claim { covers: List<u32> = [], loss: Int, reached: Int = 0 }
 
 pub spec fn applies(covers: [u32], cover: Int) -> Bool {
   word = if covers.size == 1 { 0 } else { cover / 32 }
   not (0 <= word < covers.size) or has_bit(covers[word], cover % 32)
+}
+
+pub spec fn sublimit_in(covers: [u32], layer: Terms) -> Size? {
+  named_sublimit(try covers.get(try layer.sublimit_word))
+}
+
+pub spec fn named_sublimit(word: u32) -> Size? {
+  if word == 0 { none } else { word - 1 }
 }
 
 pub spec fn Claim.start(self, layer: Terms) -> Int { min(max(@reached, layer.deductible), @loss) }
@@ -27,12 +35,15 @@ pub spec fn Claim.offer(self, layer: Terms) -> Int {
 
 // What a layer has left afterward.
 pub spec fn Claim.leaves(self, layer: Terms, left: Left) -> Left {
-  settlement.after(left, none, @offer(layer))
+  settlement.after(left, sublimit_in(@covers, layer), @offer(layer))
 }
 
 // What a layer passes on to the next.
 pub spec fn Claim.after(self, layer: Terms, left: Left) -> Claim {
-  Claim { ..self, reached: @start(layer) + settlement.share(left, none, @offer(layer)) }
+  Claim {
+    ..self,
+    reached: @start(layer) + settlement.share(left, sublimit_in(@covers, layer), @offer(layer)),
+  }
 }
 
 // What these layers have left after one loss.
@@ -287,7 +298,8 @@ pub spec fn Claim.masked(self, cover: Int) -> Claim {
 }
 
 proof fn masking_one(layers: [Terms], left: [Left], own: Claim, cover: Int) {
-  require left.size == layers.size, every layer in layers { layer.cover == cover }
+  require left.size == layers.size,
+    every layer in layers { layer.cover == cover and layer.sublimit_word is none }
   claim if applies(own.covers, cover) {
     worn(layers, left, own) == worn(layers, left, own.masked(cover))
   } else {
@@ -300,7 +312,8 @@ proof fn masking_one(layers: [Terms], left: [Left], own: Claim, cover: Int) {
 }
 
 proof fn masking_a_lane(layers: [Terms], left: [Left], claims: [Claim], cover: Int) {
-  require left.size == layers.size, every layer in layers { layer.cover == cover }
+  require left.size == layers.size,
+    every layer in layers { layer.cover == cover and layer.sublimit_word is none }
   claim worn_by(layers, left, claims.map(own => own.masked(cover))) == worn_by(layers, left, claims)
 
   if claims.last() is some(last) {
@@ -321,7 +334,7 @@ pub proof fn masking_is_harmless(
   cover: Int,
 ) {
   require is_worn(layers, before, after, masked(lanes, cover)),
-    every layer in layers { layer.cover == cover }
+    every layer in layers { layer.cover == cover and layer.sublimit_word is none }
   claim is_worn(layers, before, after, lanes)
 
   prove every k in 0..width { lane(after, k) == worn_by(layers, lane(before, k), lanes[k]) } by {

@@ -116,7 +116,11 @@ proof fn kept_rows_settle_all(
 }
 
 spec fn whole(pile: [Terms]) -> [Left] {
-  pile.map(own => Left { deductible: own.yearly_deductible, cap: own.yearly_cap })
+  pile.map(own => Left {
+    deductible: own.yearly_deductible,
+    cap: own.yearly_cap,
+    sublimits: own.sublimits,
+  })
 }
 
 spec fn is_whole(pile: [Terms], left: [Balances]) -> Bool {

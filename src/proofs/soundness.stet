@@ -70,6 +70,7 @@ spec fn follows(pile: [Terms], layers: [Layer], cause: Cause, covers: [u32]) -> 
         and own.deductible == layers[own.number].deductible
         and own.event_limit == layers[own.number].event_limit
         and applies(covers, own.cover) == not layers[own.number].excluded.has(cause)
+        and sublimit_in(covers, own) == layers[own.number].sublimit_for(cause)
         and (not overlaps(layers, cause, own.number)
           or has_layer(pile, last_covering(layers, cause, own.number)))
     }
