@@ -1,7 +1,7 @@
 // The committee's model: the kinds of loss, and the insurance programs to compare.
 import json { Json }
 import unicode
-import ./coverage { Cause, Dollars, Layer, PercentPaid, Program }
+import ./coverage { Cause, Dollars, Layer, PercentPaid, Program, Sublimit, max_dollars }
 import ./frequencies { Rate, TotalRate }
 import ./sizes { Severity, Shape }
 
@@ -37,6 +37,13 @@ data LayerEntry is Json {
   excludes: List<Name> = [],
   yearly_deductible: Dollars = 0,
   percent_paid: PercentPaid = 100,
+  sublimits: List<SublimitEntry> = [],
+}
+
+data SublimitEntry is Json {
+  name: Name,
+  losses: List<Name> where not it.is_empty(), "can't be empty",
+  yearly_cap: Int where 1 <= it <= max_dollars,
 }
 
 type Name = Text where is_printable(it), "can't be blank or have control characters"
@@ -72,12 +79,37 @@ fn LossEntry.kind(self) -> Kind {
   Kind { name: @name, per_year: @per_year, severity }
 }
 
+fn LayerEntry.sublimit_by_cause(self, causes: Map<Text, Cause>) -> List<Size?> {
+  if @sublimits.is_empty() { return [] }
+
+  var places = List<Size?>.filled(causes.size, none), excluded = Set.of(@excludes)
+  for place, sublimit in @sublimits {
+    for name in sublimit.losses {
+      listing = "sublimit \"{sublimit.name}\" of layer \"{@name}\" lists \"{name}\""
+      cause = causes.get(name)
+        else fail Invalid { reason: "{listing}, which isn't one of the losses" }
+      if excluded.has(name) {
+        fail Invalid { reason: "{listing}, which that layer excludes" }
+      }
+
+      if places[cause] is some(other) {
+        fail Invalid { reason: "{listing}, which is already in \"{@sublimits[other].name}\"" }
+      }
+
+      places[cause] = place
+    }
+  }
+
+  places
+}
+
 fn LayerEntry.layer(self, causes: Map<Text, Cause>) -> Layer {
   // A misspelled exclusion would quietly widen the coverage, so it's refused.
   excluded: List<Cause> = @excludes.map(name => causes.get(name) else fail Invalid {
     reason: "layer \"{@name}\" excludes \"{name}\", which isn't one of the losses",
   })
 
+  _ = index_names(@sublimits.map(entry => entry.name), "sublimits of layer \"{@name}\"")
   Layer {
     name: @name,
     deductible: @deductible,
@@ -87,6 +119,8 @@ fn LayerEntry.layer(self, causes: Map<Text, Cause>) -> Layer {
     excluded,
     yearly_deductible: @yearly_deductible,
     percent_paid: @percent_paid,
+    sublimits: @sublimits.map(entry => Sublimit { name: entry.name, yearly_cap: entry.yearly_cap }),
+    sublimit_by_cause: @sublimit_by_cause(causes),
   }
 }
 

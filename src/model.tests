@@ -75,6 +75,49 @@ test "a percent that's out of range or too fine is refused" {
   ).starts_with(field)
 }
 
+fn sublimit(name: Str, losses: Str, yearly_cap: Str = "9") -> Text {
+  "\{\"name\": \"{name}\", \"losses\": [{losses}], \"yearly_cap\": {yearly_cap}}"
+}
+
+fn refusal_of_sublimits(listed: [Text]) -> Text {
+  refusal_of_terms(`"sublimits": [` + listed.join(", ") + "]")
+}
+
+test "sublimits stay as they were listed, and a layer can name one as another does" {
+  listed = [sublimit("legal", `"suit"`, "1000000000000"), sublimit("cyber", `"outage"`, "1")]
+  source = small_json
+    .replace(`"premium"`, `"sublimits": [` + listed.join(", ") + `], "premium"`)
+    .replace(`"excludes"`, `"sublimits": [` + listed[1] + `], "excludes"`)
+  [low, top] = parse(source).programs[1].layers else panic("there are two layers")
+  cyber = Sublimit { name: "cyber", yearly_cap: 1 }
+  expect low.sublimits == [Sublimit { name: "legal", yearly_cap: max_dollars }, cyber]
+  expect low.sublimit_for(0) == 1 and low.sublimit_for(1) == 0
+  expect top.sublimits == [cyber]
+  expect top.sublimit_for(0) == 0 and top.sublimit_for(1) is none
+}
+
+test "a sublimit needs an amount, some losses and a name of its own" {
+  field = `"programs[0].layers[0].sublimits[0].`
+  expect refusal_of_sublimits([sublimit("a", `"outage"`, each("0", "-1", "1000000000001"))])
+    == field + `yearly_cap": must be 1 to 1000000000000`
+  expect refusal_of_sublimits([sublimit("a", "")]) == field + `losses": can't be empty`
+  expect refusal_of_sublimits([sublimit(" ", `"outage"`)])
+    == field + `name": can't be blank or have control characters`
+  expect refusal_of_sublimits([sublimit(each("a", "a "), `"outage"`), sublimit("a", `"suit"`)])
+    == `two sublimits of layer "top" are named "a"`
+}
+
+test "a sublimit's loss has to be known, covered and listed once" {
+  expect refusal_of_sublimits([sublimit("a", `"outages"`)])
+    == `sublimit "a" of layer "top" lists "outages", which isn't one of the losses`
+  expect refusal_of_sublimits([sublimit("a", `"outage", "suit"`)])
+    == `sublimit "a" of layer "top" lists "suit", which that layer excludes`
+  expect refusal_of_sublimits([sublimit("a", `"outage", "outage"`)])
+    == `sublimit "a" of layer "top" lists "outage", which is already in "a"`
+  expect refusal_of_sublimits([sublimit("a", `"outage"`), sublimit("b", `"outage"`)])
+    == `sublimit "b" of layer "top" lists "outage", which is already in "a"`
+}
+
 test "names have to be distinct, and an exclusion has to name a loss" {
   expect refusal(`["suit"]`, `["suits"]`)
     == `layer "top" excludes "suits", which isn't one of the losses`
