@@ -241,6 +241,10 @@ inline fn add_use(layer: Layer, paid: Amounts, room: Balances, count: Size, edit
   if layer.yearly_deductible > 0 {
     used.years_deductible_used_up += lanes_used_up(room.deductible, count)
   }
+
+  for s, amounts in room.sublimits {
+    used.years_sublimit_used_up[s] += lanes_used_up(amounts, count)
+  }
 }
 
 // Adds the lanes' years to the outcome of program `p`. `places` says where each lane's year goes.
@@ -378,7 +382,7 @@ pub fn Lanes.simulate(self, first: Year, count: Size) -> List<Outcome> {
 
   var outcomes = @programs.map(program => Outcome {
     retained: List.filled(count, 0),
-    layers: List.filled(program.layers.size, LayerUse {}),
+    layers: program.layers.map(layer => plain.unused(layer)),
   })
 
   // Years with about as many events run side by side, so that few lanes sit idle.

@@ -1,11 +1,21 @@
 // The plain run: one year at a time, and one loss at a time.
-import ./coverage { Coverage, Layer, Left, Program }
+import ./coverage { Coverage, Dollars, Layer, Left, Program }
 import ./events { Event, Source, Year, max_years }
 import ./settlement
 
-// What a layer did over a run of years, with how many ended with nothing left of its cap, and of
-// its yearly deductible if it has one.
-pub data LayerUse { paid: i128 = 0, years_used_up: Size = 0, years_deductible_used_up: Size = 0 }
+// What a layer did over a run of years, with how many ended with nothing left of its cap, of its
+// yearly deductible if it has one, and of each sublimit.
+pub data LayerUse {
+  paid: i128 = 0,
+  years_used_up: Size = 0,
+  years_deductible_used_up: Size = 0,
+  years_sublimit_used_up: List<Size> = [],
+}
+
+// What a layer has done before any year is run.
+pub fn unused(layer: Layer) -> LayerUse {
+  LayerUse { years_sublimit_used_up: layer.sublimits.map(_ => 0) }
+}
 
 // What a program did over a run of years, with what the bank retained in each.
 pub data Outcome { retained: List<Int>, layers: List<LayerUse> }
@@ -49,6 +59,8 @@ pub spec fn has_used_deductible(layer: Layer, left: Left) -> Bool {
   layer.yearly_deductible > 0 and left.deductible == 0
 }
 
+pub spec fn has_used_sublimit(left: Left, place: Int) -> Bool { left.sublimits.get(place) == 0 }
+
 // Whether these are the layers' totals over the years at these places.
 pub spec fn are_uses(
   uses: [LayerUse],
@@ -65,6 +77,11 @@ pub spec fn are_uses(
       and used.years_deductible_used_up == places.count(
         place => has_used_deductible(layers[i], left_at(source, layers, first, place, i))
       )
+      and used.years_sublimit_used_up.size == layers[i].sublimits.size
+      and every s, years in used.years_sublimit_used_up {
+        years
+          == places.count(place => has_used_sublimit(left_at(source, layers, first, place, i), s))
+      }
   }
 }
 
@@ -83,30 +100,41 @@ pub spec fn is_outcome(
     and are_uses(outcome.layers, source, layers, first, range_list(0, count))
 }
 
+// Whether `used` is `before`, with one more year that ended with this much left.
+spec fn has_one_more(used: LayerUse, before: LayerUse, layer: Layer, left: Left) -> Bool {
+  used.paid == before.paid + settlement.paid(layer, left)
+    and used.years_used_up == before.years_used_up + Int(left.cap == 0)
+    and used.years_deductible_used_up
+      == before.years_deductible_used_up + Int(has_used_deductible(layer, left))
+    and used.years_sublimit_used_up.size == before.years_sublimit_used_up.size
+    and every s, years in used.years_sublimit_used_up {
+      years == before.years_sublimit_used_up[s] + Int(has_used_sublimit(left, s))
+    }
+}
+
+inline fn LayerUse.add(edit self, layer: Layer, paid: Dollars, left: Left) {
+  proved require paid == settlement.paid(layer, left)
+  claim has_one_more(self, old self, layer, left)
+
+  @paid += paid
+  @years_used_up += Int(left.cap == 0)
+  @years_deductible_used_up += Int(layer.yearly_deductible > 0 and left.deductible == 0)
+  for s, amount in left.sublimits { @years_sublimit_used_up[s] += Int(amount == 0) }
+}
+
 // Adds a year's losses to a program's outcome.
 fn Outcome.add(edit self, program: Program, year: [Event]) {
   proved require @layers.size == program.layers.size
-  spec ending = settlement.left_after(program.layers, year)
+  spec left = settlement.left_after(program.layers, year)
   claim @retained == old @retained + [settlement.retained(program.layers, year)]
   claim @layers.size == program.layers.size,
     every i, used in @layers {
-      used.paid == (old @layers)[i].paid + settlement.paid(program.layers[i], ending[i])
-        and used.years_used_up == (old @layers)[i].years_used_up + Int(ending[i].cap == 0)
-        and used.years_deductible_used_up
-          == (old @layers)[i].years_deductible_used_up
-            + Int(has_used_deductible(program.layers[i], ending[i]))
+      has_one_more(used, (old @layers)[i], program.layers[i], left[i])
     }
 
   (retained, coverage) = settle_year(program, year)
   @retained.push(retained)
-  for i, left in coverage.left {
-    edit used = @layers[i]
-    used.paid += coverage.paid[i]
-    used.years_used_up += Int(left.cap == 0)
-    used.years_deductible_used_up += Int(
-      program.layers[i].yearly_deductible > 0 and left.deductible == 0
-    )
-  }
+  for i, layer in program.layers { @layers[i].add(layer, coverage.paid[i], coverage.left[i]) }
 }
 
 // Returns an outcome for each program, over `count` years that begin with `first`.
@@ -119,7 +147,7 @@ pub fn simulate(source: Source, programs: [Program], first: Year, count: Size) -
 
   var outcomes = programs.map(program => Outcome {
     retained: [],
-    layers: List.filled(program.layers.size, LayerUse {}),
+    layers: program.layers.map(layer => unused(layer)),
   })
 
   for place in 0..count {

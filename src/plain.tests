@@ -1,3 +1,4 @@
+import ./coverage { Sublimit }
 import ./samples { small }
 
 test "a year's outcome is the total of its ledger" {
@@ -27,4 +28,18 @@ test "a yearly deductible is used up by just its amount" {
     LayerUse { paid: Int(amount == 18), years_deductible_used_up: Int(amount < 20) },
     LayerUse {},
   ]
+}
+
+test "a sublimit is used up only by what the cap lets through" {
+  var program = copy small().programs[1]
+  edit low = program.layers[0]
+  low.sublimits = [Sublimit { name: "outages", yearly_cap: 15 }]
+  low.sublimit_by_cause = [0]
+  cap: Int = each(14, 15, 16)
+  low.yearly_cap = cap
+  expect simulate(Source(small(), 7), [program], 3, 1)[0].layers[0] == LayerUse {
+    paid: min(cap, 15),
+    years_used_up: Int(cap <= 15),
+    years_sublimit_used_up: [Int(cap >= 15)],
+  }
 }

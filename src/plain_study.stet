@@ -4,7 +4,7 @@ import ./blame { BadYear }
 import ./coverage { Program }
 import ./events { Source, Year }
 import ./percentiles { Ranking }
-import ./plain { LayerUse, Outcome }
+import ./plain { Outcome }
 import ./study { Batch, Plan, Summary }
 
 fn simulate(source: Source, programs: [Program], plan: Plan) -> List<Batch> {
@@ -18,7 +18,7 @@ fn simulate(source: Source, programs: [Program], plan: Plan) -> List<Batch> {
 
 // Joins the batches' outcomes for one program.
 fn join(batches: [Batch], position: Size, program: Program, years: Year) -> Outcome {
-  var whole = Outcome { retained: [], layers: List.filled(program.layers.size, LayerUse {}) }
+  var whole = Outcome { retained: [], layers: program.layers.map(layer => plain.unused(layer)) }
   whole.retained.reserve(years)
   for batch in batches {
     whole.retained.extend(batch.outcomes[position].retained)
@@ -26,6 +26,9 @@ fn join(batches: [Batch], position: Size, program: Program, years: Year) -> Outc
       whole.layers[i].paid += layer.paid
       whole.layers[i].years_used_up += layer.years_used_up
       whole.layers[i].years_deductible_used_up += layer.years_deductible_used_up
+      for s, count in layer.years_sublimit_used_up {
+        whole.layers[i].years_sublimit_used_up[s] += count
+      }
     }
   }
 

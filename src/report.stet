@@ -122,6 +122,16 @@ fn terms_table(program: Program, summary: Summary, years: Year) -> Text? {
         ("{layer.name}: yearly deductible", layer.yearly_deductible, used.years_deductible_used_up)
       )
     }
+
+    for s, sublimit in layer.sublimits {
+      terms.push(
+        (
+          "{layer.name}: {sublimit.name} sublimit",
+          sublimit.yearly_cap,
+          used.years_sublimit_used_up[s],
+        )
+      )
+    }
   }
 
   if terms.is_empty() { return none }

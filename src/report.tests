@@ -1,3 +1,4 @@
+import ./coverage { Sublimit }
 import ./plain { LayerUse }
 import ./samples { small }
 
@@ -64,14 +65,17 @@ test "a report sets the programs side by side" {
     """
 }
 
-test "a program's yearly deductibles have a table, which leaves out those of 0" {
+test "a program's yearly deductibles above 0 have a table, with its sublimits" {
   var program = copy small().programs[1]
   summary = Summary {
     total_retained: 0,
     at_percentiles: [],
     worst_year: 1,
     worst_retained: 0,
-    layers: [LayerUse {}, LayerUse { years_deductible_used_up: 25 }],
+    layers: [
+      LayerUse { years_sublimit_used_up: [1] },
+      LayerUse { years_deductible_used_up: 25, years_sublimit_used_up: [0, 200] },
+    ],
     blame: [],
   }
 
@@ -81,6 +85,18 @@ test "a program's yearly deductibles have a table, which leaves out those of 0" 
   expect terms_table(program, summary, 200) == """
       Term                        Amount  Years used up
       top: yearly deductible  10,000,000    25 (12.50%)
+
+    """
+
+  cyber = Sublimit { name: "cyber", yearly_cap: 25 }
+  program.layers[0].sublimits = [cyber]
+  program.layers[1].sublimits = [Sublimit { name: "legal", yearly_cap: 3000 }, cyber]
+  expect terms_table(program, summary, 200) == """
+      Term                        Amount  Years used up
+      low: cyber sublimit             25      1 (0.50%)
+      top: yearly deductible  10,000,000    25 (12.50%)
+      top: legal sublimit          3,000      0 (0.00%)
+      top: cyber sublimit             25  200 (100.00%)
 
     """
 }

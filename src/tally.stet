@@ -56,7 +56,7 @@ pub fn Tally.new(program: Program, plan: Plan, reach: Size) -> Tally {
   var candidates = List<BadYear>()
   candidates.reserve(plan.worst_count() + plan.worst_count() / 4 + plan.batch_size())
   Tally {
-    layers: List.filled(program.layers.size, LayerUse {}),
+    layers: program.layers.map(layer => plain.unused(layer)),
     at_percentiles: plan.percentiles.map(percent => {
       Bracket(years - 1 - percentiles.years_beyond(percent, years), years, reach)
     }),
@@ -141,6 +141,7 @@ pub fn Tally.add(edit self, first: Year, outcome: Outcome) {
     @layers[i].paid += layer.paid
     @layers[i].years_used_up += layer.years_used_up
     @layers[i].years_deductible_used_up += layer.years_deductible_used_up
+    for s, count in layer.years_sublimit_used_up { @layers[i].years_sublimit_used_up[s] += count }
   }
 
   for edit bracket in @at_percentiles { bracket.add(outcome.retained) }

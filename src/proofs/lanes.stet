@@ -391,6 +391,13 @@ spec fn has_added_use(
           plain.left_at(source, layers, first, place, i),
         )
       )
+    and used.years_sublimit_used_up.size == before.years_sublimit_used_up.size
+    and every s, years in used.years_sublimit_used_up {
+      years
+        == before.years_sublimit_used_up[s] + places.count(
+          place => plain.has_used_sublimit(plain.left_at(source, layers, first, place, i), s)
+        )
+    }
 }
 
 // The same, for the years in the first `count` lanes.
@@ -413,6 +420,16 @@ spec fn has_added_lanes(
         } else {
           0
         }
+    and used.years_sublimit_used_up.size == before.years_sublimit_used_up.size
+    and every s, years in used.years_sublimit_used_up {
+      years
+        == before.years_sublimit_used_up[s]
+          + if s < room.sublimits.size {
+            room.sublimits[s][..count].count(left => left == 0)
+          } else {
+            0
+          }
+    }
 }
 
 proof fn lanes_are_years(
@@ -478,7 +495,7 @@ spec fn has_years(
   outcome.retained.size == count
     and outcome.layers.size == layers.size
     and (every i, used in outcome.layers {
-      has_added_use(used, LayerUse {}, source, layers, first, places, i)
+      has_added_use(used, plain.unused(layers[i]), source, layers, first, places, i)
     })
     and every at, amount in outcome.retained {
       not is_among(places, at) or amount == settlement.retained(layers, year_at(source, first, at))
