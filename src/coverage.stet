@@ -173,9 +173,8 @@ pub fn Coverage.settle(edit self, cause: Cause, loss: Dollars) -> Dollars {
       @left[earlier] == settlement.settled(layers, old @left, event)[earlier]
     }
 
-    if layer.excluded.has(cause) { continue }
     start = max(reached, layer.deductible)
-    if loss <= start { continue }
+    if loss <= start or layer.excluded.has(cause) { continue }
     prove every later in i..@paid.size { layer.deductible <= @program.layers[later].deductible }
 
     edit left = @left[i]

@@ -26,6 +26,7 @@ pub type Caps = List<Balances>
 pub type Backlog<T: Amount> {
   pub readonly rows: List<Priced<T>> = [],
   queue: List<[T; width]> = [],
+  covered: List<Priced<T>> = [],
   unpaid: List<Unpaid<T>> = [],
 }
 
@@ -173,11 +174,15 @@ inline fn claim_alone<T: Amount>(
   }
 
   prove every k in 0..width { claims[k].dollars() == wear.uncapped(layer, all[k]) }
-  for k in 0..width {
-    borne = min(claims[k].dollars(), left.deductible[k])
-    left.deductible[k] -= borne
-    left.cap[k] = max(left.cap[k] - (claims[k].dollars() - borne), 0)
+  if edit left.deductible is some(own) {
+    for k in 0..width {
+      borne = min(claims[k].dollars(), own[k])
+      own[k] -= borne
+      claims[k] = claims[k].minus(T.at_most(borne))
+    }
   }
+
+  for k in 0..width { left.cap[k] = max(left.cap[k] - claims[k].dollars(), 0) }
 
   prove every k in 0..width {
     lane([left], k) == wear.worn_by([layer], lane([old left], k), all[k])
@@ -191,14 +196,19 @@ inline fn claim_alone<T: Amount>(
 }
 
 inline fn has_any_left(left: Balances) -> Bool {
-  any_lane(k => left.deductible[k] + left.cap[k] > 0)
+  claim result == not wear.is_used_up([left])
+
+  any_lane(k => left.cap[k] > 0) or (left.deductible is some(own) and any_lane(k => own[k] > 0))
 }
 
-inline fn has_only_a_cap(left: Balances) -> Bool {
-  left.sublimits.is_empty() and not any_lane(k => left.deductible[k] > 0)
+pub inline fn has_only_a_cap(left: Balances) -> Bool {
+  left.deductible is none and left.sublimits.is_empty()
 }
 
-// Returns as much of each amount as a T can hold. Losses whose total fits in one can't use up more.
+// What a layer has left, with each amount cut down to what a T can hold. Losses whose total fits in
+// one can't use up any more.
+data Room<T: Amount> { deductible: [T; width], cap: [T; width], sublimits: List<[T; width]> }
+
 inline fn cut_down<T: Amount>(amounts: Amounts) -> [T; width] {
   claim every k in 0..width { result[k].dollars() == min(amounts[k], largest<T>()) }
 
@@ -207,35 +217,65 @@ inline fn cut_down<T: Amount>(amounts: Amounts) -> [T; width] {
   room
 }
 
-// Wears down each amount by as much as its `room` has been, since it was cut down from it.
-inline fn catch_up<T: Amount>(edit amounts: Amounts, room: [T; width]) {
+// Returns what's really left of amounts that were cut down, and then worn down to `room`.
+inline fn restore<T: Amount>(amounts: Amounts, room: [T; width]) -> Amounts {
   proved require every k in 0..width { 0 <= room[k].dollars() <= min(amounts[k], largest<T>()) }
   claim every k in 0..width {
-    amounts[k] == restored((old amounts)[k], largest<T>(), room[k].dollars())
+    result[k] == restored(amounts[k], largest<T>(), room[k].dollars())
   }
 
-  for k in 0..width { amounts[k] -= T.at_most(amounts[k]).minus(room[k]).dollars() }
+  before = cut_down<T>(amounts)
+  var spent = [0; width], left: Amounts = [0; width]
+  for k in 0..width { spent[k] = before[k].minus(room[k]).dollars() }
+  for k in 0..width { left[k] = amounts[k] - spent[k] }
+  left
 }
 
-// Returns the word that names each loss's sublimit in a layer.
-inline fn sublimit_words(layers: Arrangement, layer: Terms, labels: Row) -> Row {
+// Here and below, only the cap is looked at unless the layer `has_terms`.
+inline fn Room.new<T: Amount>(has_terms: Bool, left: Balances) -> Room<T> {
+  proved require has_terms or has_only_a_cap(left)
+  claim every k in 0..width {
+    result.in_lane(k).mirrors(left.in_lane(k), left.in_lane(k), largest<T>(), 0)
+  }
+
+  var room = Room { deductible: [T.at_most(0); width], cap: cut_down<T>(left.cap), sublimits: [] }
+  if has_terms {
+    if left.deductible is some(amounts) { room.deductible = cut_down<T>(amounts) }
+    room.sublimits = left.sublimits.map(amounts => cut_down<T>(amounts))
+  }
+
+  room
+}
+
+// Wears down what this room was made from, by as much as the room has been.
+inline fn Room.save(self, has_terms: Bool, edit left: Balances) {
+  left.cap = restore(left.cap, @cap)
+  if has_terms {
+    if edit left.deductible is some(amounts) { amounts = restore(amounts, @deductible) }
+    for place, room in @sublimits { left.sublimits[place] = restore(left.sublimits[place], room) }
+  }
+}
+
+// Returns the number of each loss's sublimit in a layer.
+inline fn sublimit_numbers(layers: Arrangement, layer: Terms, labels: Row) -> Row {
   claim every k in 0..width {
     wear.named_sublimit(result[k]) == wear.sublimit_in(layers.covers_of(labels[k]), layer)
   }
 
-  var words = [u32(0); width]
-  if layer.sublimit_word is some(word) {
-    if layers.labels_are_bits() { panic("a sublimit's word comes after the covers'") }
-    by_cause = layers.cover_bits[word][..]
-    for k in 0..width { words[k] = by_cause[labels[k]] }
+  field = layer.sublimit_field else return [0; width]
+  by_cause = layers.cover_bits[field.word][..]
+  var bits = copy labels
+  if not layers.labels_are_bits() {
+    for k in 0..width { bits[k] = by_cause[labels[k]] }
   }
 
-  words
+  for k in 0..width { bits[k] = (bits[k] >> field.shift) & field.mask }
+  bits
 }
 
-// Holds each amount to what's left of the sublimit that its word names, and wears that down.
+// Holds each amount to what's left of the sublimit that has its number, and wears that down.
 inline fn claim_sublimits<T: Amount>(
-  words: Row,
+  numbers: Row,
   edit amounts: [T; width],
   edit sublimits: [[T; width]],
 ) {
@@ -243,8 +283,8 @@ inline fn claim_sublimits<T: Amount>(
     own = u32(place + 1)
     var room = copy sublimits[place]
     for k in 0..width {
-      amounts[k] = if words[k] == own { min(amounts[k], room[k]) } else { amounts[k] }
-      room[k] = if words[k] == own { room[k].minus(amounts[k]) } else { room[k] }
+      amounts[k] = if numbers[k] == own { min(amounts[k], room[k]) } else { amounts[k] }
+      room[k] = if numbers[k] == own { room[k].minus(amounts[k]) } else { room[k] }
     }
 
     sublimits[place] = room
@@ -252,33 +292,17 @@ inline fn claim_sublimits<T: Amount>(
 }
 
 // Claims a row of losses from a layer, and moves each one's `reached` up to where the next layer
-// can begin. It wears down the last three, or only the cap unless it `has_terms`.
-inline fn claim_row<T: Amount>(
+// can begin. `numbers` has the number of each one's sublimit.
+inline fn Room.claim_row(
+  edit self,
   has_terms: Bool,
   deductible: T,
   limit: T,
   next: T,
   claimed: [T; width],
-  words: Row,
+  numbers: Row,
   edit reached: [T; width],
-  edit yearly_deductible: [T; width],
-  edit cap: [T; width],
-  edit sublimits: [[T; width]],
 ) {
-  proved require deductible.dollars() >= 0, limit.dollars() >= 0
-  proved require every k in 0..width {
-    room = room_in(yearly_deductible, cap, k)
-    room.cap >= 0 and room.deductible >= 0 and (has_terms or room.deductible == 0)
-  }
-
-  claim every k in 0..width {
-    start = max((old reached)[k].dollars(), deductible.dollars())
-    offered = settlement.offer(claimed[k].dollars(), start, limit.dollars())
-    before = room_in(old yearly_deductible, old cap, k)
-    room_in(yearly_deductible, cap, k) == before.after(offered)
-      and reached[k].dollars() == max(start + before.share(offered), next.dollars())
-  }
-
   var starts = copy reached, amounts = copy claimed
   for k in 0..width {
     starts[k] = max(reached[k], deductible)
@@ -287,19 +311,51 @@ inline fn claim_row<T: Amount>(
 
   if has_terms {
     for k in 0..width {
-      borne = min(amounts[k], yearly_deductible[k])
-      yearly_deductible[k] = yearly_deductible[k].minus(borne)
+      borne = min(amounts[k], @deductible[k])
+      @deductible[k] = @deductible[k].minus(borne)
       starts[k] = starts[k].plus(borne)
       amounts[k] = amounts[k].minus(borne)
     }
   }
 
-  for k in 0..width { amounts[k] = min(amounts[k], cap[k]) }
-  if has_terms { claim_sublimits(words, edit amounts, edit sublimits) }
+  for k in 0..width { amounts[k] = min(amounts[k], @cap[k]) }
+  if has_terms { claim_sublimits(numbers, edit amounts, edit @sublimits) }
   for k in 0..width {
-    cap[k] = cap[k].minus(amounts[k])
+    @cap[k] = @cap[k].minus(amounts[k])
     reached[k] = max(starts[k].plus(amounts[k]), next)
   }
+}
+
+// Does what `claim_alone` does, for a layer with sublimits. The order of its losses decides which
+// of those they wear down before the cap runs out.
+inline fn claim_in_order<T: Amount>(
+  layers: Arrangement,
+  layer: Terms,
+  edit left: Balances,
+  edit queue: [Priced<T>],
+  next: T,
+) -> Size {
+  deductible = T.at_most(layer.deductible)
+  limit = T.at_most(layer.event_limit)
+  var room = Room.new<T>(true, left), count: Size = 0
+  for i in 0..queue.size {
+    row = copy queue[i]
+    var reached = [T.at_most(0); width]
+    room.claim_row(
+      true,
+      deductible,
+      limit,
+      next,
+      row.losses,
+      sublimit_numbers(layers, layer, row.labels),
+      edit reached,
+    )
+    queue[count] = row
+    count += Int(any_lane(k => row.losses[k] > next))
+  }
+
+  room.save(true, edit left)
+  count
 }
 
 // Claims these losses from the first of the layers that remain of a pile. Moves the rows that have
@@ -328,14 +384,9 @@ inline fn claim_first<T: Amount>(
   deductible = T.at_most(layer.deductible)
   limit = T.at_most(layer.event_limit)
   next = T.at_most(terms.get(1)?.deductible else Int.max_value())
-  var yearly_deductible = cut_down<T>(left[0].deductible), cap = cut_down<T>(left[0].cap)
-  var sublimits = List<[T; width]>(), count: Size = 0
-  if has_terms {
-    for amounts in left[0].sublimits { sublimits.push(cut_down<T>(amounts)) }
-  }
-
+  var room = Room.new<T>(has_terms, left[0]), count: Size = 0
   prove every k in 0..width {
-    is_partway(terms, lane(left, k), largest<T>(), room_in(yearly_deductible, cap, k), [], [])
+    is_partway(terms, lane(left, k), largest<T>(), room.in_lane(k), [], [])
   } by {
     wear.nothing_is_passed_yet(terms, lane(left, k))
   }
@@ -345,19 +396,12 @@ inline fn claim_first<T: Amount>(
 
     invariant count <= i, unpaid[i..] == (old unpaid)[i..]
     invariant every k in 0..width {
-      is_partway(
-        terms,
-        lane(left, k),
-        largest<T>(),
-        room_in(yearly_deductible, cap, k),
-        all[k][..i],
-        passed[k],
-      )
+      is_partway(terms, lane(left, k), largest<T>(), room.in_lane(k), all[k][..i], passed[k])
     }
 
     spec row = unpaid[i]
     spec kept = unpaid[..count]
-    spec (old_deductible, old_cap) = (yearly_deductible, cap)
+    spec old_room = room
     losses = copy unpaid[i].losses
     claimed = if is_mixed {
       covered(layers, layers.labels_are_bits(), layer.cover, unpaid[i].labels, losses)
@@ -365,25 +409,14 @@ inline fn claim_first<T: Amount>(
       losses
     }
 
-    words = if is_mixed and has_terms {
-      sublimit_words(layers, layer, unpaid[i].labels)
+    numbers = if is_mixed and has_terms {
+      sublimit_numbers(layers, layer, unpaid[i].labels)
     } else {
       [u32(0); width]
     }
 
     var reached = copy unpaid[i].reached
-    claim_row(
-      has_terms,
-      deductible,
-      limit,
-      next,
-      claimed,
-      words,
-      edit reached,
-      edit yearly_deductible,
-      edit cap,
-      edit sublimits,
-    )
+    room.claim_row(has_terms, deductible, limit, next, claimed, numbers, edit reached)
 
     if is_mixed { unpaid[count].labels = unpaid[i].labels }
     unpaid[count].losses = losses
@@ -398,7 +431,7 @@ inline fn claim_first<T: Amount>(
         terms,
         lane(left, k),
         largest<T>(),
-        room_in(yearly_deductible, cap, k),
+        room.in_lane(k),
         all[k][..i + 1],
         unpaid_claims(layers, is_mixed, unpaid[..count])[k],
       )
@@ -412,8 +445,8 @@ inline fn claim_first<T: Amount>(
         terms,
         lane(left, k),
         largest<T>(),
-        room_in(old_deductible, old_cap, k),
-        room_in(yearly_deductible, cap, k),
+        old_room.in_lane(k),
+        room.in_lane(k),
         all[k],
         i,
         so_far,
@@ -424,12 +457,7 @@ inline fn claim_first<T: Amount>(
   }
 
   prove every k in 0..width { all[k][..unpaid.size] == all[k] }
-  edit own = left[0]
-  catch_up(edit own.cap, cap)
-  if has_terms {
-    catch_up(edit own.deductible, yearly_deductible)
-    for place, room in sublimits { catch_up(edit own.sublimits[place], room) }
-  }
+  room.save(has_terms, edit left[0])
 
   prove every k in 0..width {
     wear.is_passed_on(
@@ -699,6 +727,45 @@ simd fn settle_mixed<T: Amount>(
   proof wear.thinning_is_harmless(pile.layers, old left, left, kept, claims, floor.dollars())
 }
 
+simd fn settle_limited<T: Amount>(
+  layers: Arrangement,
+  tower: Tower,
+  cover: Size,
+  rows: [Priced<T>],
+  edit left: [Caps],
+  edit queue: [Priced<T>],
+  edit room: List<Unpaid<T>>,
+) {
+  require left.size == tower.piles.size, queue.size == rows.size
+
+  simd.enable_gathers()
+  simd512.enable()
+
+  var current = next_pile(left, 0), count: Size = 0
+  if current == left.size { return }
+
+  floor = floor_of<T>(tower, current)
+  for i in 0..queue.size {
+    losses = covered(layers, layers.labels_are_bits(), cover, rows[i].labels, rows[i].losses)
+    queue[count] = Priced { labels: rows[i].labels, losses }
+    count += Int(any_lane(k => losses[k] > floor))
+  }
+
+  while count > 0 and current < left.size {
+    pile = tower.piles[current]
+    following = next_pile(left, current + 1)
+    next = floor_of<T>(tower, following)
+    if pile.layers is [layer] {
+      count = claim_in_order(layers, layer, edit left[current][0], edit queue[..count], next)
+    } else {
+      settle_mixed(layers, pile, queue[..count], edit left[current], edit room)
+      count = keep_above(edit queue[..count], next)
+    }
+
+    current = following
+  }
+}
+
 inline fn fresh<T: Amount>(row: Priced<T>) -> Unpaid<T> {
   Unpaid { labels: row.labels, losses: row.losses, reached: [T.at_most(0); width] }
 }
@@ -709,6 +776,20 @@ fn Backlog.settle_in(edit self, layers: Arrangement, tower: Tower, size: Size, e
   spec claims = priced_claims(layers, (old @rows)[..size])
   proved require has_caps(tower.piles, left), all_fit(claims, largest<T>())
   claim @rows == old @rows, are_worn(tower.piles, old left, left, claims, left.size)
+
+  if tower.cover is some(cover) and tower.has_sublimits {
+    @covered.grow_to(size, Priced { labels: [0; width], losses: [T.at_most(0); width] })
+    settle_limited(
+      layers,
+      tower,
+      cover,
+      @rows[..size],
+      edit left,
+      edit @covered[..size],
+      edit @unpaid,
+    )
+    return
+  }
 
   if tower.cover is some(cover) {
     @queue.grow_to(size, [T.at_most(0); width])

@@ -8,7 +8,7 @@ import ./coverage { Dollars, Layer, Left, Program, max_dollars, paid_for }
 import ./draws { Block, Priced, Tables }
 import ./events { Event, Source, State, Year, after_events, max_years }
 import ./generators { Generators }
-import ./lane_coverage { Backlog, Caps, has_all_caps, is_settled, priced_claims }
+import ./lane_coverage { Backlog, Caps, has_all_caps, has_only_a_cap, is_settled, priced_claims }
 import ./plain { LayerUse, Outcome, year_at }
 import ./rows { Amount, Amounts, Balances, Row, any_lane, lanes_in, largest, narrow_limit, width }
 import ./settlement
@@ -62,6 +62,28 @@ data Scratch {
   was_large: Bool = false,
 }
 
+inline fn in_every_lane(amount: Dollars) -> Amounts {
+  // A literal would be stored a lane at a time.
+  var row: Amounts = [0; width]
+  for k in 0..width { row[k] = amount }
+  row
+}
+
+inline fn make_whole(layer: Terms, edit left: Balances) {
+  claim every k in 0..width { left.in_lane(k) == whole_of(layer) }
+
+  left.cap = in_every_lane(layer.yearly_cap)
+  if layer.yearly_deductible > 0 {
+    left.deductible = in_every_lane(layer.yearly_deductible)
+  } else {
+    left.deductible = none
+  }
+
+  if layer.sublimits.is_empty() and left.sublimits.is_empty() { return }
+  left.sublimits.clear()
+  for amount in layer.sublimits { left.sublimits.push(in_every_lane(amount)) }
+}
+
 // Makes every layer whole again.
 inline fn renew(layers: Arrangement, edit left: [List<Caps>]) {
   proved require has_all_caps(layers, left)
@@ -74,12 +96,7 @@ inline fn renew(layers: Arrangement, edit left: [List<Caps>]) {
     edit piles = left[t]
     for p, pile in tower.piles {
       edit caps = piles[p][..]
-      for i, layer in pile.layers {
-        caps[i].deductible = [layer.yearly_deductible; width]
-        caps[i].cap = [layer.yearly_cap; width]
-        caps[i].sublimits.clear()
-        for amount in layer.sublimits { caps[i].sublimits.push([amount; width]) }
-      }
+      for i, layer in pile.layers { make_whole(layer, edit caps[i]) }
     }
   }
 }
@@ -198,16 +215,14 @@ simd fn Lanes.run_years(
   totals
 }
 
-// Returns what a layer has paid in each lane.
-inline fn payments(layer: Layer, room: Balances) -> Amounts {
-  proved require every k in 0..width { room.cap[k] <= layer.yearly_cap }
+// Returns what a layer has paid in each lane. It pays in full unless it `has_terms`.
+inline fn payments(has_terms: Bool, layer: Layer, room: Balances) -> Totals {
+  proved require has_terms or layer.percent_paid == 100
   claim every k in 0..width { result[k] == settlement.paid(layer, room.in_lane(k)) }
 
-  var paid: Amounts = [0; width]
+  var paid = [0; width]
   for k in 0..width { paid[k] = layer.yearly_cap - room.cap[k] }
-
-  // Vectors can't divide, and most layers don't need to.
-  if layer.percent_paid != 100 {
+  if has_terms {
     for k in 0..width { paid[k] = paid_for(paid[k], layer.percent_paid) }
   }
 
@@ -223,23 +238,40 @@ inline fn lanes_used_up(room: Amounts, count: Size) -> Size {
   lanes_in(masks.bitmask_x16(k => room[k] == 0) & in_use, room[..count], left => left == 0)
 }
 
-// Adds what a layer did in the first `count` lanes. The other lanes have paid nothing.
-inline fn add_use(layer: Layer, paid: Amounts, room: Balances, count: Size, edit used: LayerUse) {
+// Adds what a layer did in the first `count` lanes, and takes its payments off what's `retained`.
+// The other lanes have paid nothing.
+inline fn add_use(
+  has_terms: Bool,
+  layer: Layer,
+  room: Balances,
+  count: Size,
+  edit used: LayerUse,
+  edit retained: Totals,
+) {
   require count <= width
-  proved require every k in count..width { paid[k] == 0 }
-  claim has_added_lanes(used, old used, layer, paid, room, count)
+  proved require has_terms or (layer.percent_paid == 100 and has_only_a_cap(room))
+  proved require every k in count..width { room.cap[k] == layer.yearly_cap }
+  claim has_added_lanes(used, old used, layer, room, count)
+  claim every k in 0..width {
+    retained[k] == (old retained)[k] - settlement.paid(layer, room.in_lane(k))
+  }
+
+  paid = payments(has_terms, layer, room)
+  for k in 0..width { retained[k] -= paid[k] }
 
   var total = 0
   for k in 0..width {
-    invariant total == paid[..min(k, count)].sum()
+    invariant total
+      == range_list(0, min(k, count)).sum(j => settlement.paid(layer, room.in_lane(j)))
 
     total += paid[k]
   }
 
   used.paid += total
   used.years_used_up += lanes_used_up(room.cap, count)
-  if layer.yearly_deductible > 0 {
-    used.years_deductible_used_up += lanes_used_up(room.deductible, count)
+  if not has_terms { return }
+  if room.deductible is some(amounts) {
+    used.years_deductible_used_up += lanes_used_up(amounts, count)
   }
 
   for s, amounts in room.sublimits {
@@ -292,12 +324,16 @@ inline fn Lanes.close_years(
       seat_has_what_is_left(@layers, @layers.seats[p], layers, @source, left, first, places, i, k)
     }
 
+    // Vectors can't divide, so a layer with no more than a cap gets its own copy.
     layer = @programs[p].layers[i]
-    paid = payments(layer, room)
-    for k in 0..width { retained[k] -= paid[k] }
     spec before = outcome.layers[i]
-    add_use(layer, paid, room, places.size, edit outcome.layers[i])
-    proof lanes_are_years(outcome.layers[i], before, paid, room, @source, layers, first, places, i)
+    if layer.percent_paid == 100 and has_only_a_cap(room) {
+      add_use(false, layer, room, places.size, edit outcome.layers[i], edit retained)
+    } else {
+      add_use(true, layer, room, places.size, edit outcome.layers[i], edit retained)
+    }
+
+    proof lanes_are_years(outcome.layers[i], before, room, @source, layers, first, places, i)
   }
 
   prove every k in 0..places.size {
@@ -371,10 +407,7 @@ pub fn Lanes.simulate(self, first: Year, count: Size) -> List<Outcome> {
   some(tables) = @tables else return plain.simulate(@source, @programs, first, count)
   var scratch = Scratch {
     left: @layers.towers.map(
-      tower => tower.piles.map(pile => Caps.filled(pile.layers.size, Balances {
-        deductible: [0; width],
-        cap: [0; width],
-      }))
+      tower => tower.piles.map(pile => Caps.filled(pile.layers.size, Balances { cap: [0; width] }))
     ),
     narrow: Backlog(),
     wide: Backlog(),

@@ -36,6 +36,17 @@ test "large generated models reach the cases that the lanes treat apart" {
   expect arranged.count(layers => layers.cover_bits.size > 1) >= 5
   expect arranged.count(layers => layers.towers.any(tower => tower.cover is none)) >= 10
   expect arranged.count(layers => layers.towers.any(tower => tower.piles.size > 3)) >= 10
+
+  for has_bits in [false, true] {
+    limited = arranged
+      .filter(layers => layers.labels_are_bits() == has_bits)
+      .flat_map(layers => layers.towers.filter(tower => tower.has_sublimits))
+    expect limited.count(tower => tower.cover is none) >= 5
+
+    piles = limited.filter(tower => tower.cover is not none).flat_map(tower => tower.piles)
+    expect piles.count(pile => pile.layers.size == 1) >= 5
+    expect piles.count(pile => pile.layers.size > 1) >= 2
+  }
 }
 
 // Each kind's layer excludes all the others, and lies over a part of one that covers every kind.

@@ -117,7 +117,12 @@ inline fn Policy.settle(self, event: Event, edit left: [Left]) -> Int {
     before = layer.yearly_cap - own.cap
     own.deductible -= borne
     own.cap -= covered
-    paid += paid_for(before + covered, layer.percent_paid) - paid_for(before, layer.percent_paid)
+    paid += if layer.percent_paid == 100 {
+      covered
+    } else {
+      paid_for(before + covered, layer.percent_paid) - paid_for(before, layer.percent_paid)
+    }
+
     reached = start + borne + covered
     spec done = layer.number + 1
   }

@@ -11,13 +11,17 @@ pub type Row = [u32; width]
 pub type Bits = [u64; width]
 pub type Amounts = [Dollars; width]
 
-// What a layer has left in each lane.
-pub data Balances { deductible: Amounts, cap: Amounts, sublimits: List<Amounts> = [] }
+// What a layer has left in each lane. Most have no yearly deductible, and spend no time on one.
+pub data Balances { cap: Amounts, deductible: Amounts? = none, sublimits: List<Amounts> = [] }
 
 pub spec fn Balances.in_lane(self, k: Int) -> Left {
   require 0 <= k < width
 
-  Left { deductible: @deductible[k], cap: @cap[k], sublimits: @sublimits.map(row => row[k]) }
+  Left {
+    deductible: if @deductible is some(row) { row[k] } else { 0 },
+    cap: @cap[k],
+    sublimits: @sublimits.map(row => row[k]),
+  }
 }
 
 // Narrow losses, and a lane's total of them in one block of events, are below this.

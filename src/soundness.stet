@@ -120,8 +120,9 @@ fn is_covered(arranged: Arrangement, cover: Size, cause: Cause) -> Bool {
 fn sublimit_of(arranged: Arrangement, own: Terms, cause: Cause) -> Size? {
   claim result == sublimit_in(arranged.covers_for(cause), own)
 
-  word = arranged.cover_bits[try own.sublimit_word][cause]
-  if word == 0 { none } else { word - 1 }
+  field = try own.sublimit_field
+  number = (arranged.cover_bits[field.word][cause] >> field.shift) & field.mask
+  if number == 0 { none } else { number - 1 }
 }
 
 // Whether a layer is at its seat, and the pile there has only layers whose seats are in it.

@@ -60,7 +60,9 @@ test "an arrangement that puts a cause under the wrong sublimit is refused" {
   program.layers[0].sublimits = List.filled(2, Sublimit { name: "sublimit", yearly_cap: 5 })
   program.layers[0].sublimit_by_cause = [none, 1]
   var arranged = towers.arrange([program], 2)
-  word: u32 = each(0, 1, 2, 3)
-  arranged.cover_bits[1][1] = word
-  expect check(arranged, [program], 2) == (word == 2)
+
+  // The field comes after the bits of the two covers.
+  number: u32 = each(0, 1, 2, 3)
+  arranged.cover_bits[0][1] = 0b01 | (number << 2)
+  expect check(arranged, [program], 2) == (number == 2)
 }

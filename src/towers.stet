@@ -1,9 +1,13 @@
 // Arranges the layers of all the programs by the causes that they cover, so that the lanes can sort
 // out a year's losses once for all of them.
-import ./coverage { Cause, Dollars, Layer, Program }
+import ./coverage { Cause, Dollars, Program }
 
 // Whether each cause is covered.
 type Cover = List<Bool>
+
+// Some of the bits in one of a cause's words. They hold the position of its sublimit plus one, or 0
+// if it has none.
+pub data Field { word: Size, shift: Int where 0 <= it < 32, mask: u32 }
 
 // The terms of a program's layer, which is at `number` in its list.
 pub data Terms {
@@ -15,7 +19,7 @@ pub data Terms {
   yearly_cap: Dollars,
   cover: Size,  // Layers that cover the same causes have the same number here.
   sublimits: List<Dollars> = [],
-  sublimit_word: Size? = none,  // Which of a cause's words says what its sublimit is.
+  sublimit_field: Field? = none,
 }
 
 // Layers of one program that could take the same dollar, and so have to be settled in turn. What
@@ -25,22 +29,20 @@ pub data Pile { layers: List<Terms> }
 
 pub fn Pile.deductible(self) -> Dollars { @layers[0].deductible }
 
-// Returns the cover that all its layers have, or none if it's *mixed*. One with a sublimit is mixed
-// too, since it also has to tell causes apart.
+// Returns the cover that all its layers have, or none if it's *mixed*.
 pub fn Pile.cover(self) -> Size? {
   cover = @layers[0].cover
-  if @layers.all(layer => layer.cover == cover and layer.sublimit_word is none) {
-    cover
-  } else {
-    none
-  }
+  if @layers.all(layer => layer.cover == cover) { cover } else { none }
 }
 
-// The piles, of any program, that have this cover, from the lowest deductible up.
-pub data Tower { cover: Size?, piles: List<Pile> }
+pub fn Pile.has_sublimits(self) -> Bool { @layers.any(layer => layer.sublimit_field is not none) }
+
+// The piles, of any program, that have this cover, from the lowest deductible up. Those with
+// sublimits have a tower of their own, since they have to tell the covered causes apart.
+pub data Tower { cover: Size?, has_sublimits: Bool = false, piles: List<Pile> }
   where piles.size > 0,
     piles.is_sorted_by(pile => pile.deductible()),
-    piles.all(pile => pile.cover() == cover)
+    piles.all(pile => pile.cover() == cover and pile.has_sublimits() == has_sublimits)
 
 pub fn Tower.deductible(self) -> Dollars { @piles[0].deductible() }
 
@@ -48,8 +50,7 @@ pub fn Tower.deductible(self) -> Dollars { @piles[0].deductible() }
 pub data Seat { tower: Size = 0, pile: Size = 0, position: Size = 0 }
 
 // `cover_bits[cover / 32][cause]` has the bit `cover % 32` if that cover applies to that cause.
-// Those words are followed by one for each way that layers share out the causes among sublimits. It
-// has the position of the cause's sublimit plus one, or 0 for none.
+// The sublimits' fields come after the covers' bits.
 pub data Arrangement {
   cover_bits: List<List<u32>>,
   towers: List<Tower>,
@@ -107,12 +108,40 @@ fn seats(programs: [Program], towers: [Tower]) -> List<List<Seat>> {
   found
 }
 
-fn sublimit_words(layer: Layer, cause_count: Size) -> List<u32> {
-  List.filled_by(cause_count, cause => if layer.sublimit_for(cause) is some(place) {
-    u32(place + 1)
-  } else {
-    0
-  })
+// Adds a field that holds these numbers, as a cover for each of its `size` binary digits.
+fn add_field(edit covers: List<Cover>, numbers: [Int], size: Size) -> Field {
+  if covers.size % 32 + size > 32 {
+    covers.grow_to(covers.size.round_up(32), numbers.map(_ => false))
+  }
+
+  field = Field { word: covers.size / 32, shift: covers.size % 32, mask: u32((1 << size) - 1) }
+  for digit in 0..size {
+    covers.push(numbers.map(number => (number >> digit) & 1 == 1))
+  }
+
+  field
+}
+
+// Gives a field to each layer that has sublimits. Those that group the causes alike share one.
+fn add_fields(
+  edit terms: [List<Terms>],
+  edit covers: List<Cover>,
+  programs: [Program],
+  cause_count: Size,
+) {
+  var fields = Map<List<Int>, Field>()
+  for p, program in programs {
+    for number, layer in program.layers {
+      if layer.sublimits.is_empty() { continue }
+      numbers = List.filled_by(
+        cause_count,
+        cause => layer.sublimit_for(cause).map(place => place + 1) else 0,
+      )
+      size = 64 - layer.sublimits.size.leading_zeros()
+      terms[p][number].sublimit_field =
+        fields.get_or_insert_by(numbers, () => add_field(edit covers, numbers, size))
+    }
+  }
 }
 
 pub fn arrange(programs: [Program], cause_count: Size) -> Arrangement {
@@ -132,37 +161,23 @@ pub fn arrange(programs: [Program], cause_count: Size) -> Arrangement {
     }
   }
 
-  covers = places.keys()
-  cover_words = covers.chunks(32).map(some_covers => bits_by_cause(some_covers, cause_count))
-  var words = Map<List<u32>, Size>()
-  for p, program in programs {
-    for number, layer in program.layers {
-      if layer.sublimits.is_empty() { continue }
-      terms[p][number].sublimit_word =
-        words.get_or_insert(sublimit_words(layer, cause_count), cover_words.size + words.size)
-    }
-  }
-
+  var covers = places.keys()
+  add_fields(edit terms, edit covers, programs, cause_count)
   all = terms.flat_map(layers => piles(layers, covers, cause_count))
   towers = all
     .sorted_by(pile => pile.deductible())
-    .group_by(
-      pile => (
-        pile.cover(),
-        if pile.layers.any(layer => layer.sublimit_word is not none) {
-          pile.deductible()
-        } else {
-          -1
-        },
-      )
-    )
-    .map((key, found) => Tower { cover: key.0, piles: found })
+    .group_by(pile => (pile.cover(), pile.has_sublimits()))
+    .map(((cover, has_sublimits), found) => Tower { cover, has_sublimits, piles: found })
 
-  Arrangement { cover_bits: cover_words + words.keys(), seats: seats(programs, towers), towers }
+  Arrangement {
+    cover_bits: covers.chunks(32).map(some_covers => bits_by_cause(some_covers, cause_count)),
+    seats: seats(programs, towers),
+    towers,
+  }
 }
 
 // A lane carries a label with each loss, which says who covers it. That's the bits of all the
-// covers if they fit in one word, and otherwise just the cause.
+// covers and fields if they fit in one word, and otherwise just the cause.
 pub fn Arrangement.labels_are_bits(self) -> Bool { @cover_bits.size == 1 }
 
 // The words of cover bits for a cause, and those that a label stands for.

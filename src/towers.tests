@@ -1,4 +1,4 @@
-import ./coverage { Coverage, Layer }
+import ./coverage { Coverage, Layer, Sublimit }
 import ./soundness
 
 fn layer(deductible: Dollars, event_limit: Dollars, take excluded: List<Cause> = []) -> Layer {
@@ -43,6 +43,31 @@ test "a layer can take more than its cap of a loss, by its yearly deductible" {
 test "layers for different causes don't overlap, until one covers both" {
   expect shape([[layer(10, 40, [0]), layer(10, 40, [1])]]) == "[[[0]], [[1]]] []"
   expect shape([[layer(10, 40, [0]), layer(10, 40, [1]), layer(20, 40)]]) == "[] [[0, 1, 2]]"
+}
+
+// Puts the first cause under the last of this many sublimits.
+fn limited(deductible: Dollars, count: Size) -> Layer {
+  Layer {
+    ..layer(deductible, 10),
+    sublimits: List.filled(count, Sublimit { name: "sublimit", yearly_cap: 5 }),
+    sublimit_by_cause: [count - 1],
+  }
+}
+
+test "piles with sublimits have a tower of their own" {
+  expect shape([[layer(10, 10), limited(20, 1), layer(30, 10), limited(40, 1), layer(45, 10)]])
+    == "[[[0], [2]], [[1], [3, 4]]] []"
+}
+
+test "layers share a field if they can, and none is split between two words" {
+  layers = List.filled_by(22, i => limited(10 * i, 1 + i / 2))
+  programs = [Program { name: "program", layers }]
+  arranged = arrange(programs, 2)
+  expect soundness.check(arranged, programs, 2)
+
+  fields = arranged.towers[0].piles.filter_map(pile => pile.layers[0].sublimit_field)
+  expect Set.of(fields.map(field => field.word * 32 + field.shift)).keys()
+    == [1, 2, 4, 6, 9, 12, 15, 18, 22, 26, 32]
 }
 
 type Small = Int where 0 <= it <= 40

@@ -16,11 +16,12 @@ pub spec fn applies(covers: [u32], cover: Int) -> Bool {
 }
 
 pub spec fn sublimit_in(covers: [u32], layer: Terms) -> Size? {
-  named_sublimit(try covers.get(try layer.sublimit_word))
+  field = try layer.sublimit_field
+  named_sublimit(((try covers.get(field.word)) >> field.shift) & field.mask)
 }
 
-pub spec fn named_sublimit(word: u32) -> Size? {
-  if word == 0 { none } else { word - 1 }
+pub spec fn named_sublimit(number: u32) -> Size? {
+  if number == 0 { none } else { number - 1 }
 }
 
 pub spec fn Claim.start(self, layer: Terms) -> Int { min(max(@reached, layer.deductible), @loss) }
@@ -299,7 +300,7 @@ pub spec fn Claim.masked(self, cover: Int) -> Claim {
 
 proof fn masking_one(layers: [Terms], left: [Left], own: Claim, cover: Int) {
   require left.size == layers.size,
-    every layer in layers { layer.cover == cover and layer.sublimit_word is none }
+    every layer in layers { layer.cover == cover and layer.sublimit_field is none }
   claim if applies(own.covers, cover) {
     worn(layers, left, own) == worn(layers, left, own.masked(cover))
   } else {
@@ -313,7 +314,7 @@ proof fn masking_one(layers: [Terms], left: [Left], own: Claim, cover: Int) {
 
 proof fn masking_a_lane(layers: [Terms], left: [Left], claims: [Claim], cover: Int) {
   require left.size == layers.size,
-    every layer in layers { layer.cover == cover and layer.sublimit_word is none }
+    every layer in layers { layer.cover == cover and layer.sublimit_field is none }
   claim worn_by(layers, left, claims.map(own => own.masked(cover))) == worn_by(layers, left, claims)
 
   if claims.last() is some(last) {
@@ -334,7 +335,7 @@ pub proof fn masking_is_harmless(
   cover: Int,
 ) {
   require is_worn(layers, before, after, masked(lanes, cover)),
-    every layer in layers { layer.cover == cover and layer.sublimit_word is none }
+    every layer in layers { layer.cover == cover and layer.sublimit_field is none }
   claim is_worn(layers, before, after, lanes)
 
   prove every k in 0..width { lane(after, k) == worn_by(layers, lane(before, k), lanes[k]) } by {

@@ -76,22 +76,22 @@ pub proof fn thinning_priced_rows<T: Amount>(layers: Arrangement, rows: [Priced<
 }
 
 // What a layer has left in one lane, once that's been cut down to fit.
-spec data Room { deductible: Int, cap: Int }
+spec data Cut { deductible: Int, cap: Int }
 
-spec fn room_in<T: Amount>(deductible: [T; width], cap: [T; width], k: Int) -> Room {
+spec fn Room.in_lane(self, k: Int) -> Cut {
   require 0 <= k < width
 
-  Room { deductible: deductible[k].dollars(), cap: cap[k].dollars() }
+  Cut { deductible: @deductible[k].dollars(), cap: @cap[k].dollars() }
 }
 
-spec fn Room.borne(self, offered: Int) -> Int { min(offered, @deductible) }
+spec fn Cut.borne(self, offered: Int) -> Int { min(offered, @deductible) }
 
-spec fn Room.covered(self, offered: Int) -> Int { min(offered - @borne(offered), @cap) }
+spec fn Cut.covered(self, offered: Int) -> Int { min(offered - @borne(offered), @cap) }
 
-spec fn Room.share(self, offered: Int) -> Int { @borne(offered) + @covered(offered) }
+spec fn Cut.share(self, offered: Int) -> Int { @borne(offered) + @covered(offered) }
 
-spec fn Room.after(self, offered: Int) -> Room {
-  Room { deductible: @deductible - @borne(offered), cap: @cap - @covered(offered) }
+spec fn Cut.after(self, offered: Int) -> Cut {
+  Cut { deductible: @deductible - @borne(offered), cap: @cap - @covered(offered) }
 }
 
 // What's really left of an amount, if it was cut down to `most` and then worn down to `room`.
@@ -102,7 +102,7 @@ spec fn mirrors(room: Int, first: Int, now: Int, most: Int, total: Int) -> Bool 
   room >= 0 and now == restored(first, most, room) and 0 <= first - now <= total
 }
 
-spec fn Room.mirrors(self, first: Left, now: Left, most: Int, total: Int) -> Bool {
+spec fn Cut.mirrors(self, first: Left, now: Left, most: Int, total: Int) -> Bool {
   mirrors(@deductible, first.deductible, now.deductible, most, total)
     and mirrors(@cap, first.cap, now.cap, most, total)
 }
@@ -112,7 +112,7 @@ spec fn is_partway(
   terms: [Terms],
   left: [Left],
   most: Int,
-  room: Room,
+  room: Cut,
   done: [Claim],
   passed: [Claim],
 ) -> Bool {
@@ -129,8 +129,8 @@ proof fn clamping_is_harmless(
   terms: [Terms],
   left: [Left],
   most: Int,
-  room: Room,
-  new_room: Room,
+  room: Cut,
+  new_room: Cut,
   all: [Claim],
   i: Int,
   passed: [Claim],

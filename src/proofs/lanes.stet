@@ -115,13 +115,11 @@ proof fn kept_rows_settle_all(
   }
 }
 
-spec fn whole(pile: [Terms]) -> [Left] {
-  pile.map(own => Left {
-    deductible: own.yearly_deductible,
-    cap: own.yearly_cap,
-    sublimits: own.sublimits,
-  })
+spec fn whole_of(own: Terms) -> Left {
+  Left { deductible: own.yearly_deductible, cap: own.yearly_cap, sublimits: own.sublimits }
 }
+
+spec fn whole(pile: [Terms]) -> [Left] { pile.map(own => whole_of(own)) }
 
 spec fn is_whole(pile: [Terms], left: [Balances]) -> Bool {
   left.size == pile.size and every k in 0..width { wear.lane(left, k) == whole(pile) }
@@ -405,18 +403,17 @@ spec fn has_added_lanes(
   used: LayerUse,
   before: LayerUse,
   layer: Layer,
-  paid: Amounts,
   room: Balances,
   count: Int,
 ) -> Bool {
   require 0 <= count <= width
 
-  used.paid == before.paid + paid[..count].sum()
+  used.paid == before.paid + range_list(0, count).sum(k => settlement.paid(layer, room.in_lane(k)))
     and used.years_used_up == before.years_used_up + room.cap[..count].count(left => left == 0)
     and used.years_deductible_used_up
       == before.years_deductible_used_up
-        + if layer.yearly_deductible > 0 {
-          room.deductible[..count].count(left => left == 0)
+        + if room.deductible is some(amounts) {
+          amounts[..count].count(left => left == 0)
         } else {
           0
         }
@@ -435,7 +432,6 @@ spec fn has_added_lanes(
 proof fn lanes_are_years(
   used: LayerUse,
   before: LayerUse,
-  paid: Amounts,
   room: Balances,
   source: Source,
   layers: [Layer],
@@ -446,10 +442,9 @@ proof fn lanes_are_years(
   require 0 <= i < layers.size, places.size <= width
   require every k in 0..width {
     room.in_lane(k) == settlement.left_after(layers, years_at(source, first, places)[k])[i]
-      and paid[k] == settlement.paid(layers[i], room.in_lane(k))
   }
 
-  require has_added_lanes(used, before, layers[i], paid, room, places.size)
+  require has_added_lanes(used, before, layers[i], room, places.size)
   claim has_added_use(used, before, source, layers, first, places, i)
 
   prove every k, place in places {
