@@ -76,3 +76,300 @@ test "a wrong command line exits with 2" with scenarios {
     expect run_command("report small.json {option}").exit_code == 2
   })
 }
+
+// The rest are the cases of the ticket that added yearly deductibles, sublimits and percents paid.
+fn expect_run(source: Str, command: Str, expected: CommandResult) {
+  scenarios.run(main, autostart: false, files: [("model.json", source.bytes)], () => {
+    expect run_command(command) == expected
+  })
+}
+
+test "the bank bears a yearly deductible first, and an excluded loss doesn't wear it down"
+    with scenarios {
+  source = `
+    {"losses": [
+      {"name": "outages", "per_year": 4, "median": 1000, "one_in_100": 1000, "largest": 1000},
+      {"name": "fraud", "per_year": 1, "median": 700, "one_in_100": 700, "largest": 700}
+    ], "programs": [
+      {"name": "Quote", "layers": [
+        {"name": "aggregate", "deductible": 100, "event_limit": 600, "yearly_cap": 1000,
+          "yearly_deductible": 800, "excludes": ["fraud"]}
+      ]}
+    ]}
+    `
+
+  stdout = """
+    Year 69 of seed 1, with Quote. Amounts are in dollars.
+
+    Event  Kind      Loss  aggregate  Retained
+        1  outages  1,000          0     1,000
+        2  fraud      700          0       700
+        3  outages  1,000        400       600
+        4  outages  1,000        600       400
+        5  outages  1,000          0     1,000
+        6  outages  1,000          0     1,000
+           Total    5,700      1,000     4,700
+
+    """
+
+  expect_run(source, "year model.json 69 Quote", CommandResult { exit_code: 0, stdout })
+}
+
+test "a percent is paid of the whole year's cover, rounded down" with scenarios {
+  source = `
+    {"losses": [
+      {"name": "errors", "per_year": 5, "median": 3333, "one_in_100": 3333, "largest": 3333}
+    ], "programs": [
+      {"name": "Quote", "layers": [
+        {"name": "shared", "deductible": 0, "event_limit": 5000, "yearly_cap": 10000,
+          "percent_paid": 57.35}
+      ]}
+    ]}
+    `
+
+  stdout = """
+    Year 8 of seed 1, with Quote. Amounts are in dollars.
+
+    Event  Kind      Loss  shared  Retained
+        1  errors   3,333   1,911     1,422
+        2  errors   3,333   1,911     1,422
+        3  errors   3,333   1,912     1,421
+        4  errors   3,333       1     3,332
+        5  errors   3,333       0     3,333
+           Total   16,665   5,735    10,930
+
+    """
+
+  expect_run(source, "year model.json 8 Quote", CommandResult { exit_code: 0, stdout })
+}
+
+test "kinds share a sublimit, and an umbrella drops down to what it cuts off" with scenarios {
+  source = `
+    {"losses": [
+      {"name": "outages", "per_year": 1.5, "median": 900, "one_in_100": 900, "largest": 900},
+      {"name": "breaches", "per_year": 1.5, "median": 700, "one_in_100": 700, "largest": 700},
+      {"name": "lawsuits", "per_year": 1, "median": 800, "one_in_100": 800, "largest": 800}
+    ], "programs": [
+      {"name": "Quote", "layers": [
+        {"name": "primary", "deductible": 100, "event_limit": 500, "yearly_cap": 1600,
+          "sublimits": [
+            {"name": "cyber", "losses": ["outages", "breaches"], "yearly_cap": 700}
+          ]},
+        {"name": "umbrella", "deductible": 100, "event_limit": 250, "yearly_cap": 10000}
+      ]}
+    ]}
+    `
+
+  stdout = """
+    Year 717 of seed 1, with Quote. Amounts are in dollars.
+
+    Event  Kind       Loss  primary  umbrella  Retained
+        1  breaches    700      500       100       100
+        2  outages     900      200       250       450
+        3  outages     900        0       250       650
+        4  lawsuits    800      500       200       100
+        5  lawsuits    800      400       250       150
+           Total     4,100    1,600     1,050     1,450
+
+    """
+
+  expect_run(source, "year model.json 717 Quote", CommandResult { exit_code: 0, stdout })
+}
+
+test "all three terms work together" with scenarios {
+  source = `
+    {"losses": [
+      {"name": "outages", "per_year": 1.5, "median": 900, "one_in_100": 900, "largest": 900},
+      {"name": "breaches", "per_year": 1.5, "median": 700, "one_in_100": 700, "largest": 700},
+      {"name": "lawsuits", "per_year": 1, "median": 800, "one_in_100": 800, "largest": 800}
+    ], "programs": [
+      {"name": "Quote", "layers": [
+        {"name": "primary", "deductible": 100, "event_limit": 500, "yearly_cap": 1600,
+          "yearly_deductible": 650, "percent_paid": 90,
+          "sublimits": [
+            {"name": "cyber", "losses": ["outages", "breaches"], "yearly_cap": 555}
+          ]},
+        {"name": "umbrella", "deductible": 100, "event_limit": 251, "yearly_cap": 10000,
+          "percent_paid": 50}
+      ]}
+    ]}
+    `
+
+  stdout = """
+    Year 141 of seed 1, with Quote. Amounts are in dollars.
+
+    Event  Kind       Loss  primary  umbrella  Retained
+        1  lawsuits    800        0       100       700
+        2  breaches    700      315        50       335
+        3  breaches    700      184       125       391
+        4  breaches    700        0       126       574
+        5  lawsuits    800      450       100       250
+           Total     3,700      949       501     2,250
+
+    """
+
+  expect_run(source, "year model.json 141 Quote", CommandResult { exit_code: 0, stdout })
+}
+
+test "the largest terms are exact" with scenarios {
+  source = `
+    {"losses": [
+      {"name": "ruin", "per_year": 3, "median": 1000000000000, "one_in_100": 1000000000000,
+        "largest": 1000000000000}
+    ], "programs": [
+      {"name": "Quote", "layers": [
+        {"name": "all", "deductible": 0, "event_limit": 1000000000000,
+          "yearly_cap": 1000000000000, "yearly_deductible": 999999999999, "percent_paid": 99.99}
+      ]}
+    ]}
+    `
+
+  stdout = """
+    Year 8 of seed 1, with Quote. Amounts are in dollars.
+
+    Event  Kind                Loss              all           Retained
+        1  ruin   1,000,000,000,000                0  1,000,000,000,000
+        2  ruin   1,000,000,000,000  999,900,000,000        100,000,000
+        3  ruin   1,000,000,000,000                0  1,000,000,000,000
+           Total  3,000,000,000,000  999,900,000,000  2,000,100,000,000
+
+    """
+
+  expect_run(source, "year model.json 8 Quote", CommandResult { exit_code: 0, stdout })
+}
+
+test "a report has a table of yearly deductibles and sublimits, with or without SIMD"
+    with scenarios {
+  source = `
+    {"losses": [
+      {"name": "errors", "per_year": 20, "median": 50000, "one_in_100": 3000000,
+        "largest": 100000000},
+      {"name": "outages", "per_year": 3, "median": 1000000, "one_in_100": 20000000,
+        "largest": 200000000},
+      {"name": "data breaches", "per_year": 1, "median": 4000000, "one_in_100": 90000000,
+        "largest": 600000000},
+      {"name": "lawsuits", "per_year": 2, "median": 2000000, "one_in_100": 60000000,
+        "largest": 900000000}
+    ], "programs": [
+      {"name": "Quote", "layers": [
+        {"name": "first excess", "deductible": 25000000, "event_limit": 75000000,
+          "yearly_cap": 75000000, "premium": 1300000, "percent_paid": 87.5,
+          "sublimits": [
+            {"name": "legal", "losses": ["lawsuits"], "yearly_cap": 30000000},
+            {"name": "cyber", "losses": ["outages", "data breaches"], "yearly_cap": 25000000}
+          ]},
+        {"name": "primary", "deductible": 5000000, "event_limit": 20000000,
+          "yearly_cap": 30000000, "premium": 3400000, "yearly_deductible": 10000000,
+          "percent_paid": 90, "excludes": ["errors"],
+          "sublimits": [
+            {"name": "cyber", "losses": ["data breaches"], "yearly_cap": 15000000}
+          ]}
+      ]},
+      {"name": "Shared", "layers": [
+        {"name": "only", "deductible": 5000000, "event_limit": 20000000, "yearly_cap": 30000000,
+          "yearly_deductible": 0, "sublimits": [], "percent_paid": 66.67}
+      ]}
+    ]}
+    `
+
+  stdout = """
+    1,000 years simulated with seed 1. Amounts are in dollars.
+
+    An average year           No insurance        Quote       Shared
+      Losses                    33,007,228   33,007,228   33,007,228
+      Insured                            0    6,058,907    6,488,285
+      Retained                  33,007,228   26,948,321   26,518,943
+      Premiums                           0    4,700,000            0
+      Retained plus premiums    33,007,228   31,648,321   26,518,943
+
+    Retained in a bad year    No insurance        Quote       Shared
+      90% (1 in 10)             61,243,398   41,258,705   43,812,316
+      99% (1 in 100)           148,959,929  108,498,985  128,958,929  UNRELIABLE
+      Worst simulated          484,802,326  445,123,872  464,801,326
+        in year                         65           65           65
+    UNRELIABLE: 99% has 10 years beyond it, and needs 100, which takes a run of 10,000.
+
+    No insurance: its worst 100 years (beyond 90%)
+      Kind of loss   Average loss     Retained    Share  Years as the largest
+      data breaches    44,257,435   44,257,435   42.83%                    42
+      lawsuits         39,421,031   39,421,031   38.15%                    49
+      outages          13,123,007   13,123,007   12.70%                     8
+      errors            6,541,311    6,541,311    6.33%                     1
+      All             103,342,784  103,342,784  100.00%                   100
+
+    Quote: its layers
+      Layer           Premium  Average paid  Years with cap used up
+      primary       3,400,000     3,803,159              16 (1.60%)
+      first excess  1,300,000     2,255,748               1 (0.10%)
+
+    Quote: its yearly deductibles and sublimits
+      Term                              Amount  Years used up
+      primary: yearly deductible    10,000,000   390 (39.00%)
+      primary: cyber sublimit       15,000,000     29 (2.90%)
+      first excess: legal sublimit  30,000,000     15 (1.50%)
+      first excess: cyber sublimit  25,000,000     29 (2.90%)
+
+    Quote: its worst 100 years (beyond 90%)
+      Kind of loss   Average loss    Retained    Share  Years as the largest
+      data breaches    43,273,994  30,712,283   43.02%                    35
+      lawsuits         33,194,541  21,369,660   29.93%                    41
+      outages          13,946,896  11,560,300   16.19%                    17
+      errors            8,428,725   7,747,894   10.85%                     7
+      All              98,844,155  71,390,137  100.00%                   100
+
+    Shared: its layers
+      Layer  Premium  Average paid  Years with cap used up
+      only         0     6,488,286              59 (5.90%)
+
+    Shared: its worst 100 years (beyond 90%)
+      Kind of loss   Average loss    Retained    Share  Years as the largest
+      data breaches    44,214,289  37,599,634   43.85%                    41
+      lawsuits         39,291,987  31,000,759   36.15%                    50
+      outages          12,901,193  10,856,814   12.66%                     8
+      errors            6,735,411   6,289,302    7.33%                     1
+      All             103,142,880  85,746,509  100.00%                   100
+
+    """
+
+  command = "report model.json --years 1000 --worst 90 -p 90 -p 99"
+  expect_run(source, command + each("", " --plain"), CommandResult { exit_code: 0, stdout })
+}
+
+test "a loss in two sublimits is refused" with scenarios {
+  source = `
+    {"losses": [
+      {"name": "outages", "per_year": 1.5, "median": 900, "one_in_100": 900, "largest": 900},
+      {"name": "breaches", "per_year": 1.5, "median": 700, "one_in_100": 700, "largest": 700},
+      {"name": "lawsuits", "per_year": 1, "median": 800, "one_in_100": 800, "largest": 800}
+    ], "programs": [
+      {"name": "Quote", "layers": [
+        {"name": "primary", "deductible": 100, "event_limit": 500, "yearly_cap": 1600,
+          "sublimits": [
+            {"name": "cyber", "losses": ["outages", "breaches"], "yearly_cap": 700},
+            {"name": "privacy", "losses": ["breaches"], "yearly_cap": 300}
+          ]}
+      ]}
+    ]}
+    `
+
+  reason = `sublimit "privacy" of layer "primary" lists "breaches", which is already in "cyber"`
+  expect_run(source, "report model.json", refused("model.json: {reason}"))
+}
+
+test "a percent that's written as a fraction is refused" with scenarios {
+  source = `
+    {"losses": [
+      {"name": "outages", "per_year": 1.5, "median": 900, "one_in_100": 900, "largest": 900},
+      {"name": "breaches", "per_year": 1.5, "median": 700, "one_in_100": 700, "largest": 700},
+      {"name": "lawsuits", "per_year": 1, "median": 800, "one_in_100": 800, "largest": 800}
+    ], "programs": [
+      {"name": "Quote", "layers": [
+        {"name": "primary", "deductible": 100, "event_limit": 500, "yearly_cap": 1600,
+          "percent_paid": 0.9}
+      ]}
+    ]}
+    `
+
+  reason = `"programs[0].layers[0].percent_paid": must be from 1 to 100`
+  expect_run(source, "report model.json", refused("model.json: {reason}"))
+}
