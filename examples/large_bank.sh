@@ -3,9 +3,11 @@
 # 2,000 events a year, and eight programs of three towers each.
 #
 # Each layer begins where the one below it ends. With the argument `overlapping`, all the layers of a
-# tower have the same deductible, so that each drops down as the one below is used up.
+# tower have the same deductible, so that each drops down as the one below is used up. With a
+# second argument, `quoted`, each layer has a yearly deductible and three sublimits, and pays 90%.
 set -eu
-awk -v overlapping="$(test "${1:-}" = overlapping && echo 1)" 'BEGIN {
+awk -v overlapping="$(test "${1:-}" = overlapping && echo 1)" \
+  -v quoted="$(test "${2:-}" = quoted && echo 1)" 'BEGIN {
   split("corporate finance,trading,retail,commercial,payments,agency,funds,brokerage", line, ",")
   split("60 200 840 260 240 100 120 180", events)
   split("1.6 2 1 1.3 1.1 1.2 1.5 1.4", scale)
@@ -28,6 +30,7 @@ awk -v overlapping="$(test "${1:-}" = overlapping && echo 1)" 'BEGIN {
   for (l = 1; l <= 8; l++) for (t = 1; t <= 7; t++) {
     name = "\"" line[l] ": " type[t] "\""
     for (w = 1; w <= 3; w++) if (w != tower_of[t]) excludes[w] = excludes[w] ", " name
+    in_line[tower_of[t], l] = in_line[tower_of[t], l] ", " name
     size = median[t] * scale[l]
     printf "%s\n{\"name\": %s, \"per_year\": %g, \"shape\": \"%s\", ",
       (l + t > 2 ? "," : ""), name, events[l] * share[t], shape[t]
@@ -45,8 +48,16 @@ awk -v overlapping="$(test "${1:-}" = overlapping && echo 1)" 'BEGIN {
       limit = (lowest[p] < 5000000 ? 5000000 : 2 * lowest[p]) * 3 ^ (height - 1)
       printf "%s\n{\"name\": \"%s %d\", \"premium\": %.0f, \"deductible\": %.0f, ",
         (i > 0 ? "," : ""), tower[w], height, limit / 20, deductible[w]
-      printf "\"event_limit\": %.0f, \"yearly_cap\": %.0f, \"excludes\": [%s]}",
+      printf "\"event_limit\": %.0f, \"yearly_cap\": %.0f, \"excludes\": [%s]",
         limit, limit * limits_in_cap[height], substr(excludes[w], 3)
+      if (quoted) {
+        printf ", \"yearly_deductible\": %.0f, \"percent_paid\": 90, \"sublimits\": [", limit / 4
+        for (l = 2; l <= 4; l++) {
+          printf "{\"name\": \"%s\", \"losses\": [%s], \"yearly_cap\": %.0f}%s",
+            line[l], substr(in_line[w, l], 3), limit / 2, (l < 4 ? ", " : "]")
+        }
+      }
+      printf "}"
       if (!overlapping) deductible[w] += limit
     }
     printf "]}"

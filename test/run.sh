@@ -24,3 +24,11 @@ awk '$1 == "Losses" { ok = $2 > 20089000 && $2 < 20281000 } END { exit !ok }' mi
 worst=$(awk '$1 == "Worst" { print $NF }' million)
 year=$(awk '$1 == "in" { print $NF }' million)
 test "$("$PROGRAM" year "$bank" "$year" Tower | tr -d , | awk 'END { print $NF }')" = "$worst"
+
+# As it's quoted, the Tower leaves about $160M in a 1-in-1,000 year, and not $110M.
+quoted="$(dirname "$0")/../examples/quoted.json"
+"$PROGRAM" report "$quoted" --years 200000 > fast
+"$PROGRAM" report "$quoted" --years 200000 --plain > plain
+diff plain fast
+"$PROGRAM" report "$quoted" | tr -d , \
+  | awk '$1 == "99.9%" { ok = $6 > 1e8 && $6 < 1.2e8 && $7 > 1.5e8 && $7 < 1.7e8 } END { exit !ok }'
