@@ -38,7 +38,7 @@ def expect(found, expected):
         raise SystemExit(f"the report has {found}, and not {expected}")
 
 
-def any_model(rng):
+def any_model(rng, is_quoted):
     scale = rng.choice([3, 50, 10**6, 2**29, 2**31, 2**32, TRILLION])
 
     def amount():
@@ -54,11 +54,25 @@ def any_model(rng):
             shape=rng.choice(["lognormal", "pareto"]),
         )
 
+    def sublimits(excludes):
+        groups = {}
+        for kind in rng.sample(losses, len(losses)):
+            if kind["name"] not in excludes and rng.random() < 0.7:
+                groups.setdefault(rng.choice("abc"), []).append(kind["name"])
+        return [dict(name=n, losses=own, yearly_cap=max(amount(), 1)) for n, own in groups.items()]
+
     def layer(i):
+        excludes = [kind["name"] for kind in losses if rng.random() < 0.25]
+        terms = dict(
+            yearly_deductible=amount(),
+            sublimits=sublimits(excludes),
+            percent_paid=rng.choice([1, 50, 99.99, 100, rng.randint(100, 10_000) / 100]),
+        )
         return dict(
             {field: amount() for field in ["deductible", "event_limit", "yearly_cap", "premium"]},
             name=f"layer {i}",
-            excludes=[kind["name"] for kind in losses if rng.random() < 0.25],
+            excludes=excludes,
+            **{field: value for field, value in terms.items() if is_quoted and rng.random() < 0.5},
         )
 
     losses = [loss(i) for i in range(rng.choice([1, 2, 3, 9, 20]))]
@@ -69,33 +83,74 @@ def any_model(rng):
     return dict(losses=losses, programs=programs)
 
 
+class Account:
+    """One layer's year so far."""
+
+    def __init__(self, layer):
+        self.layer, self.borne, self.covered, self.paid = layer, 0, 0, 0
+        self.under = {sublimit["name"]: 0 for sublimit in layer.get("sublimits", [])}
+
+    def take(self, kind, offered):
+        """Returns how many of these dollars the layer takes."""
+        layer = self.layer
+        borne = min(offered, layer.get("yearly_deductible", 0) - self.borne)
+        own = [sublimit for sublimit in layer.get("sublimits", []) if kind in sublimit["losses"]]
+        rooms = [sublimit["yearly_cap"] - self.under[sublimit["name"]] for sublimit in own]
+        covered = min(offered - borne, layer["yearly_cap"] - self.covered, *rooms)
+        self.borne += borne
+        self.covered += covered
+        for sublimit in own:
+            self.under[sublimit["name"]] += covered
+        self.paid = math.floor(self.covered * Fraction(str(layer.get("percent_paid", 100))) / 100)
+        return borne + covered
+
+
 def settle(layers, kinds, events):
-    """Returns what the bank retains of each kind in a year, and what each layer pays."""
-    retained, paid = dict.fromkeys(kinds, 0), [0] * len(layers)
+    """Returns what the bank retains of each kind in a year, and each layer's account."""
+    retained, accounts = dict.fromkeys(kinds, 0), [Account(layer) for layer in layers]
     for kind, loss in events:
-        # Each layer takes the lowest unpaid dollars above its deductible.
-        unpaid = [(0, loss)]
-        for i, layer in enumerate(layers):
+        paid_before = sum(account.paid for account in accounts)
+
+        # Each layer takes the lowest open dollars above its deductible.
+        still_open = [(0, loss)]
+        for layer, account in zip(layers, accounts):
             if kind in layer["excludes"]:
                 continue
-            room, rest = min(layer["event_limit"], layer["yearly_cap"] - paid[i]), []
-            for low, high in unpaid:
+            room, rest = layer["event_limit"], []
+            for low, high in still_open:
                 start = min(max(low, layer["deductible"]), high)
-                payment = min(high - start, room)
-                room -= payment
-                paid[i] += payment
-                rest += [(low, start), (start + payment, high)]
-            unpaid = [(low, high) for low, high in rest if low < high]
-        retained[kind] += sum(high - low for low, high in unpaid)
-    return retained, paid
+                taken = account.take(kind, min(high - start, room))
+                room -= taken
+                rest += [(low, start), (start + taken, high)]
+            still_open = [(low, high) for low, high in rest if low < high]
+        retained[kind] += loss - (sum(account.paid for account in accounts) - paid_before)
+    return retained, accounts
 
 
-def check_layers(table, layers, payments):
-    expected = []
-    for layer, paid in zip(layers, zip(*payments)):
-        used_up = paid.count(layer["yearly_cap"])
-        expected.append([layer["name"], layer["premium"], average(sum(paid), len(paid)), used_up])
-    expect([[row[0], *map(number, row[1:])] for row in table[2:]], expected)
+def check_layers(tables, layers, accounts):
+    """Takes the table of a program's layers off `tables`, and any of their terms."""
+    expected, terms = [], []
+    for layer, years in zip(layers, zip(*accounts)):
+        name = layer["name"]
+        paid = average(sum(year.paid for year in years), len(years))
+        used_up = sum(year.covered == layer["yearly_cap"] for year in years)
+        expected.append([name, layer["premium"], paid, used_up])
+
+        if amount := layer.get("yearly_deductible"):
+            used_up = sum(year.borne == amount for year in years)
+            terms.append([f"{name}: yearly deductible", amount, used_up])
+        for sublimit in layer.get("sublimits", []):
+            own, amount = sublimit["name"], sublimit["yearly_cap"]
+            used_up = sum(year.under[own] == amount for year in years)
+            terms.append([f"{name}: {own} sublimit", amount, used_up])
+
+    for rows in filter(None, [expected, terms]):
+        expect([[row[0], *map(number, row[1:])] for row in tables.pop(0)[2:]], rows)
+
+
+def check_ledger(ledger, layers, accounts, retained):
+    expect(ledger[0][3:-1], [layer["name"] for layer in layers])
+    expect([*map(number, ledger[-1][2:])], [account.paid for account in accounts] + [retained])
 
 
 def check_blame(table, kinds, worst):
@@ -111,7 +166,7 @@ def check_blame(table, kinds, worst):
 
 def check_report(seed):
     rng = random.Random(seed)
-    model, count = any_model(rng), rng.choice([1, 2, 17, 40, 200])
+    model, count = any_model(rng, seed >= 60), rng.choice([1, 2, 17, 40, 200])
     beyond = rng.choice(["50", "75", "99.9"])
     with open("model.json", "w") as file:
         json.dump(model, file)
@@ -134,7 +189,7 @@ def check_report(seed):
     worst_count = max(math.floor(count * (100 - Fraction(beyond)) / 100), 1)
     for column, program in enumerate([dict(layers=[])] + model["programs"], 1):
         layers = sorted(program["layers"], key=lambda layer: layer["deductible"])
-        kept, payments = zip(*(settle(layers, kinds, events) for events in years))
+        kept, accounts = zip(*(settle(layers, kinds, events) for events in years))
         totals = [sum(by_kind.values()) for by_kind in kept]
         retained, premiums = average(sum(totals), count), sum(layer["premium"] for layer in layers)
         expect(
@@ -149,10 +204,13 @@ def check_report(seed):
         )
 
         if layers:
-            check_layers(tables.pop(0), layers, payments)
+            _, ledger = run("year", "model.json", worst[0] + 1, program["name"], "--seed", seed)
+            check_ledger(ledger, layers, accounts[worst[0]], max(totals))
+        check_layers(tables, layers, accounts)
         check_blame(tables.pop(0), kinds, [(years[i], kept[i]) for i in worst])
 
 
-for seed in range(60):
+# The later seeds have yearly deductibles, sublimits and percents paid.
+for seed in range(120):
     print("seed", seed)
     check_report(seed)

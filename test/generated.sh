@@ -3,9 +3,10 @@
 # the unoptimized tests: up to 70 kinds, 150 layers, 1,500 events a year and 60,000 years.
 set -eu
 
-# Prints how many years to run, and then a model. It has its own generator, since awks differ.
+# Prints how many years to run, and then a model. It has its own generator, since awks differ. The
+# later seeds have yearly deductibles, sublimits and percents paid.
 generate() {
-  awk -v state="$1" '
+  awk -v state="$1" -v is_quoted="$(($1 > 120))" '
   function below(n) { state = state * 48271 % 2147483647; return int(state / 2147483647 * n) }
   function one_of(choices,  all) { return all[1 + below(split(choices, all))] + 0 }
   function dollars(n) { return sprintf("%.0f", n < 1e12 ? n : 1e12) }
@@ -13,6 +14,21 @@ generate() {
     chance = one_of("0 20 70")
     for (k = 0; k < kinds; k++) if (below(100) < chance) names = names ", \"k" k "\""
     return substr(names, 3)
+  }
+  function terms(limit, excludes,  count, s, k, losses, listed) {
+    if (!is_quoted || !below(4)) return ""
+    count = one_of("0 1 2 5")
+    for (k = 0; k < kinds; k++) {
+      s = below(count + 1)
+      if (s && !index(excludes, "\"k" k "\"")) losses[s] = losses[s] ", \"k" k "\""
+    }
+    for (s = 1; s <= count; s++) if (losses[s]) {
+      listed = listed ", {\"name\": \"s" s "\", \"losses\": [" substr(losses[s], 3) "], "
+      listed = listed "\"yearly_cap\": " dollars(1 + limit * one_of("0 1 4 30 500")) "}"
+    }
+    listed = ", \"sublimits\": [" substr(listed, 3) "]"
+    listed = listed ", \"yearly_deductible\": " dollars(limit * one_of("0 0 0.5 3 40"))
+    return listed ", \"percent_paid\": " one_of("1 57.35 90 100")
   }
 
   BEGIN {
@@ -45,8 +61,9 @@ generate() {
           limit = 1 + below(3 * scale)
           printf "\n{\"name\": \"%d %d\", \"deductible\": %s, \"event_limit\": %s, ", stack, i,
             dollars(deductible), dollars(limit)
-          printf "\"yearly_cap\": %s, \"excludes\": [%s]}%s",
-            dollars(limit * one_of("0 1 5 40 1000") + below(2)), excludes, (stack + i > 2 ? "," : "")
+          printf "\"yearly_cap\": %s, \"excludes\": [%s]",
+            dollars(limit * one_of("0 1 5 40 1000") + below(2)), excludes
+          printf "%s}%s", terms(limit, excludes), (stack + i > 2 ? "," : "")
           deductible += below(6) ? limit * one_of("0 1 1 1 3") : limit - 1
         }
       }
@@ -56,7 +73,7 @@ generate() {
   }'
 }
 
-for seed in $(seq 1 120); do
+for seed in $(seq 1 240); do
   generate "$seed" > generated
   tail -n +2 generated > model.json
   options="--years $(head -n 1 generated) --seed $seed --worst 95"
