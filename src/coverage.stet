@@ -16,6 +16,7 @@ pub type PercentPaid = Hundredths where 1 <= it <= 100, "must be from 1 to 100"
 // Returns what a layer has paid in a year, once it has covered this much.
 pub fn paid_for(covered: Dollars, percent: PercentPaid) -> Dollars {
   claim result == settlement.paid_for(covered, percent)
+  claim result * 10_000 <= covered * percent.units < (result + 1) * 10_000
 
   covered * percent.units / 10_000
 }
@@ -39,6 +40,11 @@ pub data Layer {
     if own is some(place) { place < sublimits.size }
   }
 
+// Whether it has a yearly deductible or a sublimit, or pays less than 100%.
+pub fn Layer.has_terms(self) -> Bool {
+  @yearly_deductible > 0 or not @sublimits.is_empty() or @percent_paid != 100
+}
+
 pub fn Layer.sublimit_for(self, cause: Int) -> Size? {
   claim if result is some(place) { place < @sublimits.size }
 
@@ -56,6 +62,27 @@ pub fn Layer.whole(self) -> Left {
     cap: @yearly_cap,
     sublimits: @sublimits.map(sublimit => sublimit.yearly_cap),
   }
+}
+
+// Returns how much of an offer the layer takes. That's what the bank bears toward the yearly
+// deductible, and then what the layer covers.
+inline fn Left.take_from(edit self, offered: Dollars, sublimit: Size?) -> Dollars {
+  proved require if sublimit is some(place) { place < @sublimits.size }
+  claim never panics
+  claim self == settlement.after(old self, sublimit, offered)
+  claim result == settlement.share(old self, sublimit, offered),
+    result == in_all(old self) - in_all(self)
+
+  borne = min(offered, @deductible)
+  var covered = min(offered - borne, @cap)
+  if sublimit is some(place) {
+    covered = min(covered, @sublimits[place])
+    @sublimits[place] -= covered
+  }
+
+  @deductible -= borne
+  @cap -= covered
+  borne + covered
 }
 
 // Returns whether the layer covers each cause.
@@ -163,6 +190,13 @@ pub fn Coverage.settle(edit self, cause: Cause, loss: Dollars) -> Dollars {
         <= max(reached - layers[earlier].deductible, 0)
     }
 
+    invariant loss - reached <= retained <= loss
+    invariant every earlier in 0..i {
+      if has_room(layers[earlier], cause, (old @left)[earlier], @left[earlier]) {
+        loss - taken(old @left, @left) <= layers[earlier].deductible
+      }
+    }
+
     invariant reached <= loss, @paid[i..] == (old @paid)[i..], @left[i..] == (old @left)[i..]
     invariant every later in i..@paid.size {
       max(reached, layers[later].deductible)
@@ -177,22 +211,25 @@ pub fn Coverage.settle(edit self, cause: Cause, loss: Dollars) -> Dollars {
     if loss <= start or layer.excluded.has(cause) { continue }
     prove every later in i..@paid.size { layer.deductible <= @program.layers[later].deductible }
 
-    edit left = @left[i]
-    offered = min(loss - start, layer.event_limit)
-    borne = min(offered, left.deductible)
-    var covered = min(offered - borne, left.cap)
-    if layer.sublimit_for(cause) is some(place) {
-      covered = min(covered, left.sublimits[place])
-      left.sublimits[place] -= covered
-    }
+    spec (left_before, paid_before) = (@left, @paid)
+    took = @left[i].take_from(min(loss - start, layer.event_limit), layer.sublimit_for(cause))
+    reached = start + took
 
-    left.deductible -= borne
-    left.cap -= covered
-    reached = start + borne + covered
-
-    paid = paid_for(layer.yearly_cap - left.cap, layer.percent_paid)
+    paid = paid_for(layer.yearly_cap - @left[i].cap, layer.percent_paid)
+    proof settlement.paying_for_more(
+      layer.yearly_cap - left_before[i].cap,
+      layer.yearly_cap - @left[i].cap,
+      layer.percent_paid,
+    )
+    prove 0 <= paid - @paid[i] <= took
     retained -= paid - @paid[i]
     @paid[i] = paid
+    prove every from in 0..i + 1 {
+      taken((old @left)[from..], @left[from..])
+        == taken((old @left)[from..], left_before[from..]) + took
+    }
+
+    prove taken(old @left, @left) == taken(old @left, left_before) + took
   }
 
   retained

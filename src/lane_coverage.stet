@@ -26,7 +26,7 @@ pub type Caps = List<Balances>
 pub type Backlog<T: Amount> {
   pub readonly rows: List<Priced<T>> = [],
   queue: List<[T; width]> = [],
-  covered: List<Priced<T>> = [],
+  labeled: List<Priced<T>> = [],
   unpaid: List<Unpaid<T>> = [],
 }
 
@@ -125,6 +125,26 @@ inline fn sift<T: Amount>(
   count
 }
 
+// Takes what a layer is offered off its yearly deductible, and then off its cap.
+inline fn wear_down<T: Amount>(edit left: Balances, offered: [T; width]) {
+  proved require every k in 0..width { offered[k].dollars() >= 0 }
+  claim every k in 0..width {
+    left.in_lane(k) == settlement.after((old left).in_lane(k), none, offered[k].dollars())
+  }
+
+  var rest = [0; width]
+  for k in 0..width { rest[k] = offered[k].dollars() }
+  if edit left.deductible is some(own) {
+    for k in 0..width {
+      borne = min(rest[k], own[k])
+      own[k] -= borne
+      rest[k] -= borne
+    }
+  }
+
+  for k in 0..width { left.cap[k] = max(left.cap[k] - rest[k], 0) }
+}
+
 // Claims these losses from a layer that overlaps no other, so their order makes no difference to
 // what it pays. Moves the rows with a loss above `next` to the front, and returns how many there
 // are.
@@ -174,15 +194,7 @@ inline fn claim_alone<T: Amount>(
   }
 
   prove every k in 0..width { claims[k].dollars() == wear.uncapped(layer, all[k]) }
-  if edit left.deductible is some(own) {
-    for k in 0..width {
-      borne = min(claims[k].dollars(), own[k])
-      own[k] -= borne
-      claims[k] = claims[k].minus(T.at_most(borne))
-    }
-  }
-
-  for k in 0..width { left.cap[k] = max(left.cap[k] - claims[k].dollars(), 0) }
+  wear_down(edit left, claims)
 
   prove every k in 0..width {
     lane([left], k) == wear.worn_by([layer], lane([old left], k), all[k])
@@ -201,7 +213,7 @@ inline fn has_any_left(left: Balances) -> Bool {
   any_lane(k => left.cap[k] > 0) or (left.deductible is some(own) and any_lane(k => own[k] > 0))
 }
 
-pub inline fn has_only_a_cap(left: Balances) -> Bool {
+inline fn has_only_a_cap(left: Balances) -> Bool {
   left.deductible is none and left.sublimits.is_empty()
 }
 
@@ -249,10 +261,37 @@ inline fn Room.new<T: Amount>(has_terms: Bool, left: Balances) -> Room<T> {
 
 // Wears down what this room was made from, by as much as the room has been.
 inline fn Room.save(self, has_terms: Bool, edit left: Balances) {
+  proved require has_terms or has_only_a_cap(left)
+  proved require every k in 0..width { @in_lane(k).is_within(left.in_lane(k), largest<T>()) }
+  claim every k in 0..width {
+    @in_lane(k).stands_for((old left).in_lane(k), left.in_lane(k), largest<T>())
+  }
+
+  prove @sublimits.size == left.sublimits.size by {
+    prove @in_lane(0).is_within(left.in_lane(0), largest<T>())
+  }
+
+  prove every place, room in @sublimits {
+    every k in 0..width {
+      0 <= room[k].dollars() <= min(left.sublimits[place][k], largest<T>())
+    }
+  }
+
   left.cap = restore(left.cap, @cap)
   if has_terms {
     if edit left.deductible is some(amounts) { amounts = restore(amounts, @deductible) }
-    for place, room in @sublimits { left.sublimits[place] = restore(left.sublimits[place], room) }
+    for place, room in @sublimits {
+      invariant left.sublimits.size == @sublimits.size,
+        left.sublimits[place..] == (old left).sublimits[place..]
+      invariant every done in 0..place {
+        every k in 0..width {
+          left.sublimits[done][k]
+            == restored((old left).sublimits[done][k], largest<T>(), @sublimits[done][k].dollars())
+        }
+      }
+
+      left.sublimits[place] = restore(left.sublimits[place], room)
+    }
   }
 }
 
@@ -279,7 +318,15 @@ inline fn claim_sublimits<T: Amount>(
   edit amounts: [T; width],
   edit sublimits: [[T; width]],
 ) {
+  proved require every k in 0..width {
+    amounts[k].dollars() >= 0 and every room in sublimits { room[k].dollars() >= 0 }
+  }
+
+  claim are_limited(numbers, old amounts, amounts, old sublimits, sublimits, sublimits.size)
+
   for place in 0..sublimits.size {
+    invariant are_limited(numbers, old amounts, amounts, old sublimits, sublimits, place)
+
     own = u32(place + 1)
     var room = copy sublimits[place]
     for k in 0..width {
@@ -303,10 +350,28 @@ inline fn Room.claim_row(
   numbers: Row,
   edit reached: [T; width],
 ) {
+  proved require deductible.dollars() >= 0, limit.dollars() >= 0
+  proved require every k in 0..width { @in_lane(k).is_possible(has_terms) }
+  claim every k in 0..width {
+    start = max((old reached)[k].dollars(), deductible.dollars())
+    offered = settlement.offer(claimed[k].dollars(), start, limit.dollars())
+    (before, sublimit) = ((old self).in_lane(k), wear.named_sublimit(numbers[k]))
+    @in_lane(k).follows(before, sublimit, offered)
+      and reached[k].dollars() == max(start + before.share(sublimit, offered), next.dollars())
+  }
+
+  prove has_terms or @sublimits.is_empty() by { prove @in_lane(0).is_possible(has_terms) }
   var starts = copy reached, amounts = copy claimed
   for k in 0..width {
     starts[k] = max(reached[k], deductible)
     amounts[k] = min(max(claimed[k], starts[k]).minus(starts[k]), limit)
+  }
+
+  spec (first_starts, offers) = (starts, amounts)
+  prove every k in 0..width {
+    starts[k].dollars() == max(reached[k].dollars(), deductible.dollars())
+      and offers[k].dollars()
+        == settlement.offer(claimed[k].dollars(), starts[k].dollars(), limit.dollars())
   }
 
   if has_terms {
@@ -318,11 +383,36 @@ inline fn Room.claim_row(
     }
   }
 
+  prove every k in 0..width {
+    borne = (old self).in_lane(k).borne(offers[k].dollars())
+    @deductible[k].dollars() == (old self).deductible[k].dollars() - borne
+      and starts[k].dollars() == first_starts[k].dollars() + borne
+      and amounts[k].dollars() == offers[k].dollars() - borne
+  }
+
   for k in 0..width { amounts[k] = min(amounts[k], @cap[k]) }
   if has_terms { claim_sublimits(numbers, edit amounts, edit @sublimits) }
+  prove every k in 0..width {
+    amounts[k].dollars()
+      == (old self).in_lane(k).covered(wear.named_sublimit(numbers[k]), offers[k].dollars())
+  }
+
+  prove every k in 0..width {
+    every place in 0..@sublimits.size {
+      @sublimits[place][k].dollars()
+        == (old self).sublimits[place][k].dollars()
+          - if wear.named_sublimit(numbers[k]) == place { amounts[k].dollars() } else { 0 }
+    }
+  }
+
   for k in 0..width {
     @cap[k] = @cap[k].minus(amounts[k])
     reached[k] = max(starts[k].plus(amounts[k]), next)
+  }
+
+  prove every k in 0..width {
+    @cap[k].dollars() == (old self).cap[k].dollars() - amounts[k].dollars()
+      and reached[k].dollars() == max(starts[k].dollars() + amounts[k].dollars(), next.dollars())
   }
 }
 
@@ -335,10 +425,23 @@ inline fn claim_in_order<T: Amount>(
   edit queue: [Priced<T>],
   next: T,
 ) -> Size {
+  spec all = priced_claims(layers, old queue)
+  proved require all_fit(all, largest<T>()), are_covered(layers, queue, layer.cover)
+  claim is_worn([layer], [old left], [left], all)
+  claim result <= queue.size,
+    queue[..result] == (old queue).filter(row => has_loss_above(row.losses, next))
+
   deductible = T.at_most(layer.deductible)
   limit = T.at_most(layer.event_limit)
   var room = Room.new<T>(true, left), count: Size = 0
   for i in 0..queue.size {
+    invariant count <= i, queue[i..] == (old queue)[i..]
+    invariant queue[..count] == (old queue)[..i].filter(row => has_loss_above(row.losses, next))
+    invariant every k in 0..width {
+      has_followed([layer], [left.in_lane(k)], largest<T>(), room.in_lane(k), all[k][..i])
+    }
+
+    spec old_room = room
     row = copy queue[i]
     var reached = [T.at_most(0); width]
     room.claim_row(
@@ -350,11 +453,41 @@ inline fn claim_in_order<T: Amount>(
       sublimit_numbers(layers, layer, row.labels),
       edit reached,
     )
+    prove every k in 0..width {
+      has_followed([layer], [left.in_lane(k)], largest<T>(), room.in_lane(k), all[k][..i + 1])
+    } by {
+      prove wear.fits(all[k], largest<T>()), all[k][i] == priced_claim(layers, row, k)
+      following_one_more(
+        [layer],
+        [left.in_lane(k)],
+        largest<T>(),
+        old_room.in_lane(k),
+        room.in_lane(k),
+        all[k],
+        i,
+      )
+    }
+
     queue[count] = row
     count += Int(any_lane(k => row.losses[k] > next))
   }
 
+  prove every k in 0..width { all[k][..queue.size] == all[k] }
   room.save(true, edit left)
+  prove every k in 0..width {
+    lane([left], k) == wear.worn_by([layer], lane([old left], k), all[k])
+  } by {
+    prove lane([old left], k) == [(old left).in_lane(k)], lane([left], k) == [left.in_lane(k)]
+    saving_is_exact(
+      [layer],
+      [(old left).in_lane(k)],
+      largest<T>(),
+      room.in_lane(k),
+      all[k],
+      left.in_lane(k),
+    )
+  }
+
   count
 }
 
@@ -416,6 +549,7 @@ inline fn claim_first<T: Amount>(
     }
 
     var reached = copy unpaid[i].reached
+    prove every k in 0..width { room.in_lane(k).is_possible(has_terms) }
     room.claim_row(has_terms, deductible, limit, next, claimed, numbers, edit reached)
 
     if is_mixed { unpaid[count].labels = unpaid[i].labels }
@@ -466,6 +600,15 @@ inline fn claim_first<T: Amount>(
       left[0].in_lane(k),
       all[k],
       unpaid_claims(layers, is_mixed, unpaid[..count])[k],
+    )
+  } by {
+    saving_is_exact(
+      terms,
+      lane(old left, k),
+      largest<T>(),
+      room.in_lane(k),
+      all[k],
+      left[0].in_lane(k),
     )
   }
 
@@ -636,7 +779,10 @@ simd fn settle_tower<T: Amount>(
 ) {
   require left.size == tower.piles.size, queue.size == rows.size
   spec claims = priced_claims(layers, rows)
-  proved require tower.cover == cover, has_caps(tower.piles, left), all_fit(claims, largest<T>())
+  proved require tower.cover == cover,
+    not tower.has_sublimits,
+    has_caps(tower.piles, left),
+    all_fit(claims, largest<T>())
   claim are_worn(tower.piles, old left, left, claims, left.size)
 
   simd.enable_gathers()
@@ -727,7 +873,83 @@ simd fn settle_mixed<T: Amount>(
   proof wear.thinning_is_harmless(pile.layers, old left, left, kept, claims, floor.dollars())
 }
 
-simd fn settle_limited<T: Amount>(
+// Does what `sift` does, and keeps the labels.
+inline fn sift_labeled<T: Amount>(
+  layers: Arrangement,
+  cover: Size,
+  rows: [Priced<T>],
+  floor: T,
+  edit queue: [Priced<T>],
+) -> Size {
+  require queue.size == rows.size
+  proved require all_fit(priced_claims(layers, rows), largest<T>())
+  claim result <= queue.size, are_covered(layers, queue[..result], cover)
+  claim is_thinned(
+    priced_claims(layers, queue[..result]),
+    wear.zeroed(priced_claims(layers, rows), cover),
+    floor,
+  )
+
+  var count: Size = 0
+  spec var all: [Priced<T>] = []
+  for i in 0..queue.size {
+    invariant count <= i, all.size == i, are_covered(layers, all, cover)
+    invariant queue[..count] == all.filter(row => has_loss_above(row.losses, floor))
+    invariant every j in 0..i {
+      every k in 0..width {
+        priced_claim(layers, all[j], k) == priced_claim(layers, rows[j], k).zeroed(cover)
+      }
+    }
+
+    losses = covered(layers, layers.labels_are_bits(), cover, rows[i].labels, rows[i].losses)
+    row = Priced { labels: rows[i].labels, losses }
+    queue[count] = row
+    count += Int(any_lane(k => losses[k] > floor))
+    spec all = all + [row]
+  }
+
+  prove every k in 0..width {
+    priced_claims(layers, all)[k] == wear.zeroed(priced_claims(layers, rows), cover)[k]
+  }
+
+  prove priced_claims(layers, all) == wear.zeroed(priced_claims(layers, rows), cover)
+  proof wear.zeroed_claims_fit(priced_claims(layers, rows), cover, largest<T>())
+  proof thinning_priced_rows(layers, all, floor)
+  count
+}
+
+// Does what `claim_pile` does, for a pile with sublimits.
+inline fn claim_labeled<T: Amount>(
+  layers: Arrangement,
+  cover: Size,
+  pile: Pile,
+  edit left: [Balances],
+  edit queue: [Priced<T>],
+  next: T,
+  edit room: List<Unpaid<T>>,
+) -> Size {
+  require left.size == pile.layers.size
+  spec all = priced_claims(layers, old queue)
+  proved require all_fit(all, largest<T>()),
+    pile.cover() == cover,
+    are_covered(layers, queue, cover)
+  claim is_worn(pile.layers, old left, left, all)
+  claim result <= queue.size, are_covered(layers, queue[..result], cover)
+  claim is_thinned(priced_claims(layers, queue[..result]), all, next)
+
+  proof thinning_priced_rows(layers, queue, next)
+  if pile.layers is [layer] {
+    count = claim_in_order(layers, layer, edit left[0], edit queue, next)
+    prove pile.layers == [layer], old left == [(old left)[0]], left == [left[0]]
+    return count
+  }
+
+  settle_mixed(layers, pile, queue, edit left, edit room)
+  keep_above(edit queue, next)
+}
+
+// Does what `settle_tower` does, for a tower with sublimits. Its labels would slow the others down.
+simd fn settle_labeled<T: Amount>(
   layers: Arrangement,
   tower: Tower,
   cover: Size,
@@ -737,32 +959,57 @@ simd fn settle_limited<T: Amount>(
   edit room: List<Unpaid<T>>,
 ) {
   require left.size == tower.piles.size, queue.size == rows.size
+  spec claims = priced_claims(layers, rows)
+  proved require tower.cover == cover, has_caps(tower.piles, left), all_fit(claims, largest<T>())
+  claim are_worn(tower.piles, old left, left, claims, left.size)
 
   simd.enable_gathers()
   simd512.enable()
 
-  var current = next_pile(left, 0), count: Size = 0
+  var current = next_pile(left, 0)
   if current == left.size { return }
 
-  floor = floor_of<T>(tower, current)
-  for i in 0..queue.size {
-    losses = covered(layers, layers.labels_are_bits(), cover, rows[i].labels, rows[i].losses)
-    queue[count] = Priced { labels: rows[i].labels, losses }
-    count += Int(any_lane(k => losses[k] > floor))
-  }
-
+  var count = sift_labeled(layers, cover, rows, floor_of<T>(tower, current), edit queue)
+  spec all = wear.zeroed(claims, cover)
+  proof skipping_piles(tower.piles, left, left, all, 0, current)
   while count > 0 and current < left.size {
+    invariant count <= queue.size,
+      current <= left.size,
+      are_worn(tower.piles, old left, left, all, current)
+    invariant are_covered(layers, queue[..count], cover)
+    invariant is_thinned(priced_claims(layers, queue[..count]), all, floor_of<T>(tower, current))
+
     pile = tower.piles[current]
     following = next_pile(left, current + 1)
     next = floor_of<T>(tower, following)
-    if pile.layers is [layer] {
-      count = claim_in_order(layers, layer, edit left[current][0], edit queue[..count], next)
-    } else {
-      settle_mixed(layers, pile, queue[..count], edit left[current], edit room)
-      count = keep_above(edit queue[..count], next)
+    spec waiting = priced_claims(layers, queue[..count])
+    spec low = floor_of<T>(tower, current).dollars()
+    count =
+      claim_labeled(layers, cover, pile, edit left[current], edit queue[..count], next, edit room)
+
+    proof {
+      wear.thinning_is_harmless(pile.layers, (old left)[current], left[current], waiting, all, low)
+      wear.thinning_again(priced_claims(layers, queue[..count]), waiting, all, low, next.dollars())
+      skipping_piles(tower.piles, old left, left, all, current + 1, following)
     }
 
     current = following
+  }
+
+  proof if current < left.size {
+    running_out(
+      tower,
+      old left,
+      left,
+      priced_claims(layers, queue[..count]),
+      all,
+      current,
+      floor_of<T>(tower, current).dollars(),
+    )
+  }
+
+  prove every i, pile in tower.piles { is_worn(pile.layers, (old left)[i], left[i], claims) } by {
+    wear.zeroing_is_harmless(pile.layers, (old left)[i], left[i], claims, cover)
   }
 }
 
@@ -778,14 +1025,14 @@ fn Backlog.settle_in(edit self, layers: Arrangement, tower: Tower, size: Size, e
   claim @rows == old @rows, are_worn(tower.piles, old left, left, claims, left.size)
 
   if tower.cover is some(cover) and tower.has_sublimits {
-    @covered.grow_to(size, Priced { labels: [0; width], losses: [T.at_most(0); width] })
-    settle_limited(
+    @labeled.grow_to(size, Priced { labels: [0; width], losses: [T.at_most(0); width] })
+    settle_labeled(
       layers,
       tower,
       cover,
       @rows[..size],
       edit left,
-      edit @covered[..size],
+      edit @labeled[..size],
       edit @unpaid,
     )
     return

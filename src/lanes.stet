@@ -8,7 +8,7 @@ import ./coverage { Dollars, Layer, Left, Program, max_dollars, paid_for }
 import ./draws { Block, Priced, Tables }
 import ./events { Event, Source, State, Year, after_events, max_years }
 import ./generators { Generators }
-import ./lane_coverage { Backlog, Caps, has_all_caps, has_only_a_cap, is_settled, priced_claims }
+import ./lane_coverage { Backlog, Caps, has_all_caps, is_settled, priced_claims }
 import ./plain { LayerUse, Outcome, year_at }
 import ./rows { Amount, Amounts, Balances, Row, any_lane, lanes_in, largest, narrow_limit, width }
 import ./settlement
@@ -249,7 +249,7 @@ inline fn add_use(
   edit retained: Totals,
 ) {
   require count <= width
-  proved require has_terms or (layer.percent_paid == 100 and has_only_a_cap(room))
+  proved require has_terms == layer.has_terms(), room.sublimits.size == layer.sublimits.size
   proved require every k in count..width { room.cap[k] == layer.yearly_cap }
   claim has_added_lanes(used, old used, layer, room, count)
   claim every k in 0..width {
@@ -270,11 +270,29 @@ inline fn add_use(
   used.paid += total
   used.years_used_up += lanes_used_up(room.cap, count)
   if not has_terms { return }
-  if room.deductible is some(amounts) {
+  if layer.yearly_deductible > 0 {
+    amounts = room.deductible else panic("the year began with a yearly deductible")
     used.years_deductible_used_up += lanes_used_up(amounts, count)
+    prove amounts[..count].count(left => left == 0)
+      == range_list(0, count).count(k => plain.has_used_deductible(layer, room.in_lane(k)))
   }
 
+  spec before = used
   for s, amounts in room.sublimits {
+    invariant used == LayerUse { ..before, years_sublimit_used_up: used.years_sublimit_used_up }
+    invariant used.years_sublimit_used_up.size == before.years_sublimit_used_up.size
+    invariant every at, years in used.years_sublimit_used_up {
+      years
+        == before.years_sublimit_used_up[at]
+          + if at < s {
+            range_list(0, count).count(k => plain.has_used_sublimit(room.in_lane(k), at))
+          } else {
+            0
+          }
+    }
+
+    prove amounts[..count].count(left => left == 0)
+      == range_list(0, count).count(k => plain.has_used_sublimit(room.in_lane(k), s))
     used.years_sublimit_used_up[s] += lanes_used_up(amounts, count)
   }
 }
@@ -327,10 +345,14 @@ inline fn Lanes.close_years(
     // Vectors can't divide, so a layer with no more than a cap gets its own copy.
     layer = @programs[p].layers[i]
     spec before = outcome.layers[i]
-    if layer.percent_paid == 100 and has_only_a_cap(room) {
-      add_use(false, layer, room, places.size, edit outcome.layers[i], edit retained)
-    } else {
+    prove room.sublimits.size == layer.sublimits.size by {
+      prove room.in_lane(0) == settlement.left_after(layers, years[0])[i]
+    }
+
+    if layer.has_terms() {
       add_use(true, layer, room, places.size, edit outcome.layers[i], edit retained)
+    } else {
+      add_use(false, layer, room, places.size, edit outcome.layers[i], edit retained)
     }
 
     proof lanes_are_years(outcome.layers[i], before, room, @source, layers, first, places, i)

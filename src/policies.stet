@@ -93,6 +93,10 @@ inline fn Policy.settle(self, event: Event, edit left: [Left]) -> Int {
         == if i < done { settlement.settled(@layers, old left, event)[i] } else { (old left)[i] }
     }
 
+    invariant paid
+      == settlement.paid_by_all(@layers, left) - settlement.paid_by_all(@layers, old left)
+
+    spec earlier = left
     proof settlement.excluded_layers_are_skipped(@layers, old left, event, done, layer.number)
     start = max(reached, layer.deductible)
     if event.loss <= start {
@@ -123,6 +127,7 @@ inline fn Policy.settle(self, event: Event, edit left: [Left]) -> Int {
       paid_for(before + covered, layer.percent_paid) - paid_for(before, layer.percent_paid)
     }
 
+    proof settlement.one_layer_pays(@layers, earlier, left, layer.number, left.size)
     reached = start + borne + covered
     spec done = layer.number + 1
   }

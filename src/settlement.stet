@@ -133,11 +133,24 @@ pub spec fn left_after(layers: [Layer], year: [Event]) -> [Left] {
   settled(layers, left_after(layers, year[..year.size - 1]), last)
 }
 
-// A percent of what's been covered, rounded down.
+// A percent of what's been covered, rounded down. A percent's units are its hundredths.
 pub spec fn paid_for(covered: Int, percent: PercentPaid) -> Int {
   opaque
 
+  claim if covered >= 0 { 0 <= result <= covered }
+  claim if percent == 100 { result == covered }
+
   covered * percent.units / 10_000
+}
+
+// A layer never takes a payment back, or pays more for a loss than it covers of it.
+pub proof fn paying_for_more(before: Int, after: Int, percent: PercentPaid) {
+  require 0 <= before <= after
+  claim 0 <= paid_for(after, percent) - paid_for(before, percent) <= after - before
+
+  unfold paid_for(before, percent)
+  unfold paid_for(after, percent)
+  prove 0 <= after * percent.units - before * percent.units <= (after - before) * 10_000
 }
 
 // What a layer has paid so far this year.
@@ -185,6 +198,70 @@ pub proof fn pays_within_terms(layers: [Layer], left: [Left], event: Event, i: I
   claim 0 <= took <= layers[i].event_limit
   claim took <= max(event.loss - layers[i].deductible, 0)
   claim if layers[i].excluded.has(event.cause) { took == 0 }
+
+  cap = layers[i].yearly_cap
+  paying_for_more(
+    cap - left[i].cap,
+    cap - settled(layers, left, event)[i].cap,
+    layers[i].percent_paid,
+  )
+}
+
+// What layer `i` covers in a year, of the kinds that are under one of its sublimits.
+spec fn covered_under(layers: [Layer], year: [Event], i: Int, place: Int) -> Int {
+  require 0 <= i < layers.size
+
+  last = year.last() else return 0
+  before = year[..year.size - 1]
+  more = left_after(layers, before)[i].cap - left_after(layers, year)[i].cap
+  covered_under(layers, before, i, place)
+    + if layers[i].sublimit_for(last.cause) == place { more } else { 0 }
+}
+
+// Over a whole year, those kinds get no more than the sublimit, and no other kind wears it down.
+pub proof fn covers_within_a_sublimit(layers: [Layer], year: [Event], i: Int, place: Int) {
+  require 0 <= i < layers.size, 0 <= place < layers[i].sublimits.size
+
+  spec amount = layers[i].sublimits[place].yearly_cap
+  claim covered_under(layers, year, i, place)
+    == amount - left_after(layers, year)[i].sublimits[place]
+  claim covered_under(layers, year, i, place) <= amount
+
+  if not year.is_empty() {
+    covers_within_a_sublimit(layers, year[..year.size - 1], i, place)
+  }
+}
+
+// The part of a loss that a layer would be offered, were it the only one.
+spec fn within_reach(layer: Layer, event: Event) -> Int {
+  if layer.excluded.has(event.cause) {
+    0
+  } else {
+    min(max(event.loss - layer.deductible, 0), layer.event_limit)
+  }
+}
+
+// Over a whole year, a layer pays no more than its percent of what's left of those parts after its
+// yearly deductible.
+pub proof fn pays_above_its_yearly_deductible(layers: [Layer], year: [Event], i: Int) {
+  require 0 <= i < layers.size
+
+  spec layer = layers[i]
+  spec most = max(year.sum(event => within_reach(layer, event)) - layer.yearly_deductible, 0)
+  claim paid(layer, left_after(layers, year)[i]) <= paid_for(most, layer.percent_paid)
+
+  takes_within_reach(layers, year, i)
+  paying_for_more(layer.yearly_cap - left_after(layers, year)[i].cap, most, layer.percent_paid)
+}
+
+proof fn takes_within_reach(layers: [Layer], year: [Event], i: Int) {
+  require 0 <= i < layers.size
+
+  spec left = left_after(layers, year)[i]
+  claim layers[i].yearly_deductible - left.deductible + layers[i].yearly_cap - left.cap
+    <= year.sum(event => within_reach(layers[i], event))
+
+  if not year.is_empty() { takes_within_reach(layers, year[..year.size - 1], i) }
 }
 
 // No dollar is paid twice: each layer takes dollars of the loss that lie below all those that a
@@ -198,6 +275,16 @@ pub proof fn pays_no_dollar_twice(layers: [Layer], left: [Left], event: Event, i
   }
 
   reached_rises(layers, left, event, i + 1, later)
+}
+
+pub proof fn one_layer_pays(layers: [Layer], before: [Left], after: [Left], i: Int, count: Int) {
+  require before.size == layers.size,
+    after.size == layers.size,
+    0 <= i < layers.size,
+    0 <= count <= layers.size
+  require every other in 0..layers.size { other == i or after[other] == before[other] }
+  claim paid_by_first(layers, after, count) - paid_by_first(layers, before, count)
+    == if i < count { paid(layers[i], after[i]) - paid(layers[i], before[i]) } else { 0 }
 }
 
 pub proof fn reached_rises(layers: [Layer], left: [Left], event: Event, from: Int, to: Int) {

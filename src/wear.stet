@@ -348,6 +348,59 @@ pub proof fn masked_claims_fit(lanes: [[Claim]], cover: Int, largest: Int) {
   claim all_fit(masked(lanes, cover), largest)
 }
 
+// The same for layers with sublimits, which still need each claim's words.
+pub spec fn zeroed(lanes: [[Claim]], cover: Int) -> [[Claim]] {
+  lanes.map(claims => claims.map(own => own.zeroed(cover)))
+}
+
+pub spec fn Claim.zeroed(self, cover: Int) -> Claim {
+  Claim { ..self, loss: if applies(@covers, cover) { @loss } else { 0 } }
+}
+
+proof fn excluded_claim_is_unpaid(layers: [Terms], left: [Left], own: Claim) {
+  require left.size == layers.size, every layer in layers { not applies(own.covers, layer.cover) }
+  claim worn(layers, left, own) == left
+
+  if not layers.is_empty() {
+    excluded_claim_is_unpaid(layers[1..], left[1..], own.after(layers[0], left[0]))
+  }
+}
+
+proof fn zeroing_a_lane(layers: [Terms], left: [Left], claims: [Claim], cover: Int) {
+  require left.size == layers.size, every layer in layers { layer.cover == cover }
+  claim worn_by(layers, left, claims.map(own => own.zeroed(cover))) == worn_by(layers, left, claims)
+
+  if claims.last() is some(last) {
+    before = claims[..claims.size - 1]
+    zeroing_a_lane(layers, left, before, cover)
+    if not applies(last.covers, cover) {
+      excluded_claim_is_unpaid(layers, worn_by(layers, left, before), last)
+      excluded_claim_is_unpaid(layers, worn_by(layers, left, before), last.zeroed(cover))
+    }
+  }
+}
+
+pub proof fn zeroing_is_harmless(
+  layers: [Terms],
+  before: [Balances],
+  after: [Balances],
+  lanes: [[Claim]],
+  cover: Int,
+) {
+  require is_worn(layers, before, after, zeroed(lanes, cover)),
+    every layer in layers { layer.cover == cover }
+  claim is_worn(layers, before, after, lanes)
+
+  prove every k in 0..width { lane(after, k) == worn_by(layers, lane(before, k), lanes[k]) } by {
+    zeroing_a_lane(layers, lane(before, k), lanes[k], cover)
+  }
+}
+
+pub proof fn zeroed_claims_fit(lanes: [[Claim]], cover: Int, largest: Int) {
+  require all_fit(lanes, largest)
+  claim all_fit(zeroed(lanes, cover), largest)
+}
+
 // The lanes settle a pile a layer at a time. This says that the first layer has `room` left after
 // the claims that are `done`, and has `passed` on all that the others need of them.
 pub spec fn is_passed_on(

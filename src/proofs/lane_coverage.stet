@@ -75,39 +75,214 @@ pub proof fn thinning_priced_rows<T: Amount>(layers: Arrangement, rows: [Priced<
   )
 }
 
-// What a layer has left in one lane, once that's been cut down to fit.
-spec data Cut { deductible: Int, cap: Int }
+// Whether these rows have no loss that a cover leaves out.
+spec fn are_covered<T: Amount>(layers: Arrangement, rows: [Priced<T>], cover: Int) -> Bool {
+  every row in rows {
+    every k in 0..width {
+      row.losses[k].dollars() == 0 or applies(layers.covers_of(row.labels[k]), cover)
+    }
+  }
+}
+
+// Whether each amount has been held to its sublimit, if that's one of the first `count`.
+spec fn are_limited<T: Amount>(
+  numbers: Row,
+  wanted: [T; width],
+  amounts: [T; width],
+  before: [[T; width]],
+  after: [[T; width]],
+  count: Int,
+) -> Bool {
+  0 <= count <= before.size
+    and after.size == before.size
+    and (every k in 0..width {
+      amounts[k].dollars()
+        == if 0 < numbers[k] <= count {
+          min(wanted[k].dollars(), before[numbers[k] - 1][k].dollars())
+        } else {
+          wanted[k].dollars()
+        }
+    })
+    and every place in 0..before.size {
+      every k in 0..width {
+        after[place][k].dollars()
+          == before[place][k].dollars()
+            - if place < count and numbers[k] == place + 1 { amounts[k].dollars() } else { 0 }
+      }
+    }
+}
+
+// One lane of a Room.
+spec data Cut { deductible: Int, cap: Int, sublimits: List<Int> }
 
 spec fn Room.in_lane(self, k: Int) -> Cut {
   require 0 <= k < width
 
-  Cut { deductible: @deductible[k].dollars(), cap: @cap[k].dollars() }
+  Cut {
+    deductible: @deductible[k].dollars(),
+    cap: @cap[k].dollars(),
+    sublimits: @sublimits.map(row => row[k].dollars()),
+  }
+}
+
+spec fn Cut.is_possible(self, has_terms: Bool) -> Bool {
+  @deductible >= 0
+    and @cap >= 0
+    and (every amount in @sublimits { amount >= 0 })
+    and (has_terms or (@deductible == 0 and @sublimits.is_empty()))
 }
 
 spec fn Cut.borne(self, offered: Int) -> Int { min(offered, @deductible) }
 
-spec fn Cut.covered(self, offered: Int) -> Int { min(offered - @borne(offered), @cap) }
+spec fn Cut.covered(self, sublimit: Size?, offered: Int) -> Int {
+  wanted = min(offered - @borne(offered), @cap)
+  if sublimit is some(place) and place < @sublimits.size {
+    min(wanted, @sublimits[place])
+  } else {
+    wanted
+  }
+}
 
-spec fn Cut.share(self, offered: Int) -> Int { @borne(offered) + @covered(offered) }
+spec fn Cut.share(self, sublimit: Size?, offered: Int) -> Int {
+  @borne(offered) + @covered(sublimit, offered)
+}
 
-spec fn Cut.after(self, offered: Int) -> Cut {
-  Cut { deductible: @deductible - @borne(offered), cap: @cap - @covered(offered) }
+// Whether this is what `before` becomes when it's offered this much.
+spec fn Cut.follows(self, before: Cut, sublimit: Size?, offered: Int) -> Bool {
+  amount = before.covered(sublimit, offered)
+  @deductible == before.deductible - before.borne(offered)
+    and @cap == before.cap - amount
+    and @sublimits.size == before.sublimits.size
+    and every place in 0..@sublimits.size {
+      @sublimits[place] == before.sublimits[place] - if sublimit == place { amount } else { 0 }
+    }
+}
+
+// Whether it could have been worn down from `first`, once that was cut down to `most`.
+spec fn Cut.is_within(self, first: Left, most: Int) -> Bool {
+  0 <= @deductible <= min(first.deductible, most)
+    and 0 <= @cap <= min(first.cap, most)
+    and @sublimits.size == first.sublimits.size
+    and every place in 0..@sublimits.size {
+      0 <= @sublimits[place] <= min(first.sublimits[place], most)
+    }
 }
 
 // What's really left of an amount, if it was cut down to `most` and then worn down to `room`.
 spec fn restored(amount: Int, most: Int, room: Int) -> Int { amount - (min(amount, most) - room) }
 
-// Whether `room` stands for an amount that has gone from `first` to `now`, by no more than `total`.
-spec fn mirrors(room: Int, first: Int, now: Int, most: Int, total: Int) -> Bool {
-  room >= 0 and now == restored(first, most, room) and 0 <= first - now <= total
+// Whether `now` is what's really left.
+spec fn Cut.stands_for(self, first: Left, now: Left, most: Int) -> Bool {
+  now.deductible == restored(first.deductible, most, @deductible)
+    and now.cap == restored(first.cap, most, @cap)
+    and @sublimits.size == first.sublimits.size
+    and now.sublimits.size == first.sublimits.size
+    and every place in 0..@sublimits.size {
+      now.sublimits[place] == restored(first.sublimits[place], most, @sublimits[place])
+    }
 }
 
+// The same, where nothing has worn down by more than `total`.
 spec fn Cut.mirrors(self, first: Left, now: Left, most: Int, total: Int) -> Bool {
-  mirrors(@deductible, first.deductible, now.deductible, most, total)
-    and mirrors(@cap, first.cap, now.cap, most, total)
+  @is_within(first, most)
+    and @stands_for(first, now, most)
+    and first.deductible - now.deductible <= total
+    and first.cap - now.cap <= total
+    and every place in 0..@sublimits.size { first.sublimits[place] - now.sublimits[place] <= total }
 }
 
-// Whether the first layer has passed on the claims that are done, and has this `room` left.
+// Cutting a layer's terms down to `most` changes no payment, while the losses add up to no more.
+proof fn cutting_is_harmless(
+  room: Cut,
+  new_room: Cut,
+  first: Left,
+  now: Left,
+  most: Int,
+  total: Int,
+  sublimit: Size?,
+  offered: Int,
+  loss: Int,
+) {
+  require room.mirrors(first, now, most, total), new_room.follows(room, sublimit, offered)
+  require 0 <= offered <= loss, total + loss <= most
+  claim room.share(sublimit, offered) == settlement.share(now, sublimit, offered)
+  claim new_room.mirrors(first, settlement.after(now, sublimit, offered), most, total + loss)
+
+  prove room.borne(offered) == settlement.borne(now, offered)
+  prove room.covered(sublimit, offered) == settlement.covered(now, sublimit, offered)
+}
+
+// Whether the first layer has this `room` after the claims that are done.
+spec fn has_followed(terms: [Terms], left: [Left], most: Int, room: Cut, done: [Claim]) -> Bool {
+  require terms.size == left.size, terms.size > 0
+
+  room.mirrors(left[0], wear.worn_by(terms, left, done)[0], most, wear.total(done))
+}
+
+// What the lanes offer a layer of a claim, if they begin at `start`.
+spec fn cut_offer(layer: Terms, most: Int, own: Claim, start: Int) -> Int {
+  claimed = if applies(own.covers, layer.cover) { own.loss } else { 0 }
+  settlement.offer(claimed, start, min(layer.event_limit, most))
+}
+
+proof fn following_one_more(
+  terms: [Terms],
+  left: [Left],
+  most: Int,
+  room: Cut,
+  new_room: Cut,
+  all: [Claim],
+  i: Int,
+) {
+  require terms.size == left.size, terms.size > 0, 0 <= i < all.size, wear.fits(all, most)
+  require has_followed(terms, left, most, room, all[..i])
+
+  spec offered =
+    cut_offer(terms[0], most, all[i], max(all[i].reached, min(terms[0].deductible, most)))
+  spec sublimit = wear.sublimit_in(all[i].covers, terms[0])
+  spec now = wear.worn_by(terms, left, all[..i])[0]
+
+  require new_room.follows(room, sublimit, offered)
+
+  claim has_followed(terms, left, most, new_room, all[..i + 1])
+  claim offered == all[i].offer(terms[0]),
+    room.share(sublimit, offered) == settlement.share(now, sublimit, offered)
+  claim wear.worn_by(terms, left, all[..i + 1])[0] == all[i].leaves(terms[0], now)
+
+  wear.a_part_fits(all, i, most)
+  prove offered == all[i].offer(terms[0])
+  prove all[..i + 1] == all[..i] + [all[i]]
+  wear.one_more(terms, left, all[..i], all[i])
+  prove wear.worn_by(terms, left, all[..i + 1])[0] == all[i].leaves(terms[0], now)
+  cutting_is_harmless(
+    room,
+    new_room,
+    left[0],
+    now,
+    most,
+    wear.total(all[..i]),
+    sublimit,
+    offered,
+    all[i].loss,
+  )
+}
+
+proof fn saving_is_exact(
+  terms: [Terms],
+  left: [Left],
+  most: Int,
+  room: Cut,
+  all: [Claim],
+  saved: Left,
+) {
+  require terms.size == left.size, terms.size > 0
+  require has_followed(terms, left, most, room, all), room.stands_for(left[0], saved, most)
+  claim saved == wear.worn_by(terms, left, all)[0]
+
+  prove saved.sublimits == wear.worn_by(terms, left, all)[0].sublimits
+}
+
+// Whether it has also passed them on.
 spec fn is_partway(
   terms: [Terms],
   left: [Left],
@@ -118,13 +293,10 @@ spec fn is_partway(
 ) -> Bool {
   require terms.size == left.size, terms.size > 0
 
-  now = wear.worn_by(terms, left, done)[0]
-  room.mirrors(left[0], now, most, wear.total(done))
-    and wear.is_passed_on(terms, left, now, done, passed)
+  has_followed(terms, left, most, room, done)
+    and wear.is_passed_on(terms, left, wear.worn_by(terms, left, done)[0], done, passed)
 }
 
-// The lanes cut a layer's terms down to the `most` that they can hold. That changes no payment,
-// since the losses add up to no more.
 proof fn clamping_is_harmless(
   terms: [Terms],
   left: [Left],
@@ -141,12 +313,14 @@ proof fn clamping_is_harmless(
   require is_partway(terms, left, most, room, all[..i], passed)
 
   spec start = max(all[i].reached, min(terms[0].deductible, most))
-  spec claimed = if applies(all[i].covers, terms[0].cover) { all[i].loss } else { 0 }
-  spec offered = settlement.offer(claimed, start, min(terms[0].event_limit, most))
+  spec offered = cut_offer(terms[0], most, all[i], start)
+  spec sublimit = wear.sublimit_in(all[i].covers, terms[0])
 
-  require new_room == room.after(offered), rest.loss == all[i].loss, rest.covers == all[i].covers
+  require new_room.follows(room, sublimit, offered),
+    rest.loss == all[i].loss,
+    rest.covers == all[i].covers
   require terms.size == 1
-    or rest.reached == max(start + room.share(offered), min(terms[1].deductible, most))
+    or rest.reached == max(start + room.share(sublimit, offered), min(terms[1].deductible, most))
   require is_kept or rest.reached >= rest.loss
 
   claim is_partway(
@@ -159,6 +333,9 @@ proof fn clamping_is_harmless(
   )
 
   now = wear.worn_by(terms, left, all[..i])[0]
+  wear.a_part_fits(all, i, most)
+  following_one_more(terms, left, most, room, new_room, all, i)
+  prove all[..i + 1] == all[..i] + [all[i]]
   wear.passing_one_on(terms, left, now, all[..i], passed, all[i], rest, is_kept)
 }
 

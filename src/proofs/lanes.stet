@@ -408,24 +408,17 @@ spec fn has_added_lanes(
 ) -> Bool {
   require 0 <= count <= width
 
-  used.paid == before.paid + range_list(0, count).sum(k => settlement.paid(layer, room.in_lane(k)))
-    and used.years_used_up == before.years_used_up + room.cap[..count].count(left => left == 0)
+  in_use = range_list(0, count)
+  used.paid == before.paid + in_use.sum(k => settlement.paid(layer, room.in_lane(k)))
+    and used.years_used_up == before.years_used_up + in_use.count(k => room.in_lane(k).cap == 0)
     and used.years_deductible_used_up
       == before.years_deductible_used_up
-        + if room.deductible is some(amounts) {
-          amounts[..count].count(left => left == 0)
-        } else {
-          0
-        }
+        + in_use.count(k => plain.has_used_deductible(layer, room.in_lane(k)))
     and used.years_sublimit_used_up.size == before.years_sublimit_used_up.size
     and every s, years in used.years_sublimit_used_up {
       years
         == before.years_sublimit_used_up[s]
-          + if s < room.sublimits.size {
-            room.sublimits[s][..count].count(left => left == 0)
-          } else {
-            0
-          }
+          + in_use.count(k => plain.has_used_sublimit(room.in_lane(k), s))
     }
 }
 
