@@ -191,12 +191,6 @@ pub fn Coverage.settle(edit self, cause: Cause, loss: Dollars) -> Dollars {
     }
 
     invariant loss - reached <= retained <= loss
-    invariant every earlier in 0..i {
-      if has_room(layers[earlier], cause, (old @left)[earlier], @left[earlier]) {
-        loss - taken(old @left, @left) <= layers[earlier].deductible
-      }
-    }
-
     invariant reached <= loss, @paid[i..] == (old @paid)[i..], @left[i..] == (old @left)[i..]
     invariant every later in i..@paid.size {
       max(reached, layers[later].deductible)
@@ -209,9 +203,8 @@ pub fn Coverage.settle(edit self, cause: Cause, loss: Dollars) -> Dollars {
 
     start = max(reached, layer.deductible)
     if loss <= start or layer.excluded.has(cause) { continue }
-    prove every later in i..@paid.size { layer.deductible <= @program.layers[later].deductible }
 
-    spec (left_before, paid_before) = (@left, @paid)
+    spec left_before = @left
     took = @left[i].take_from(min(loss - start, layer.event_limit), layer.sublimit_for(cause))
     reached = start + took
 

@@ -267,16 +267,6 @@ inline fn Room.save(self, has_terms: Bool, edit left: Balances) {
     @in_lane(k).stands_for((old left).in_lane(k), left.in_lane(k), largest<T>())
   }
 
-  prove @sublimits.size == left.sublimits.size by {
-    prove @in_lane(0).is_within(left.in_lane(0), largest<T>())
-  }
-
-  prove every place, room in @sublimits {
-    every k in 0..width {
-      0 <= room[k].dollars() <= min(left.sublimits[place][k], largest<T>())
-    }
-  }
-
   left.cap = restore(left.cap, @cap)
   if has_terms {
     if edit left.deductible is some(amounts) { amounts = restore(amounts, @deductible) }
@@ -325,8 +315,6 @@ inline fn claim_sublimits<T: Amount>(
   claim are_limited(numbers, old amounts, amounts, old sublimits, sublimits, sublimits.size)
 
   for place in 0..sublimits.size {
-    invariant are_limited(numbers, old amounts, amounts, old sublimits, sublimits, place)
-
     own = u32(place + 1)
     var room = copy sublimits[place]
     for k in 0..width {
@@ -397,22 +385,9 @@ inline fn Room.claim_row(
       == (old self).in_lane(k).covered(wear.named_sublimit(numbers[k]), offers[k].dollars())
   }
 
-  prove every k in 0..width {
-    every place in 0..@sublimits.size {
-      @sublimits[place][k].dollars()
-        == (old self).sublimits[place][k].dollars()
-          - if wear.named_sublimit(numbers[k]) == place { amounts[k].dollars() } else { 0 }
-    }
-  }
-
   for k in 0..width {
     @cap[k] = @cap[k].minus(amounts[k])
     reached[k] = max(starts[k].plus(amounts[k]), next)
-  }
-
-  prove every k in 0..width {
-    @cap[k].dollars() == (old self).cap[k].dollars() - amounts[k].dollars()
-      and reached[k].dollars() == max(starts[k].dollars() + amounts[k].dollars(), next.dollars())
   }
 }
 
@@ -436,7 +411,6 @@ inline fn claim_in_order<T: Amount>(
   var room = Room.new<T>(true, left), count: Size = 0
   for i in 0..queue.size {
     invariant count <= i, queue[i..] == (old queue)[i..]
-    invariant queue[..count] == (old queue)[..i].filter(row => has_loss_above(row.losses, next))
     invariant every k in 0..width {
       has_followed([layer], [left.in_lane(k)], largest<T>(), room.in_lane(k), all[k][..i])
     }
@@ -472,22 +446,7 @@ inline fn claim_in_order<T: Amount>(
     count += Int(any_lane(k => row.losses[k] > next))
   }
 
-  prove every k in 0..width { all[k][..queue.size] == all[k] }
   room.save(true, edit left)
-  prove every k in 0..width {
-    lane([left], k) == wear.worn_by([layer], lane([old left], k), all[k])
-  } by {
-    prove lane([old left], k) == [(old left).in_lane(k)], lane([left], k) == [left.in_lane(k)]
-    saving_is_exact(
-      [layer],
-      [(old left).in_lane(k)],
-      largest<T>(),
-      room.in_lane(k),
-      all[k],
-      left.in_lane(k),
-    )
-  }
-
   count
 }
 
@@ -631,7 +590,6 @@ inline fn claim_in_turn<T: Amount>(
   var waiting = unpaid.size, i: Size = 0
   while waiting > 0 and i < left.size {
     // The first `i` layers are settled, and the others need only the rows that are waiting.
-    invariant i <= left.size, waiting <= unpaid.size
     invariant wear.is_worn_up_to(
       pile.layers,
       old left,
@@ -640,6 +598,7 @@ inline fn claim_in_turn<T: Amount>(
       all,
       unpaid_claims(layers, is_mixed, unpaid[..waiting]),
     )
+    invariant i <= left.size, waiting <= unpaid.size
 
     spec middle = left
     spec claims = unpaid_claims(layers, is_mixed, unpaid[..waiting])
@@ -940,7 +899,6 @@ inline fn claim_labeled<T: Amount>(
   proof thinning_priced_rows(layers, queue, next)
   if pile.layers is [layer] {
     count = claim_in_order(layers, layer, edit left[0], edit queue, next)
-    prove pile.layers == [layer], old left == [(old left)[0]], left == [left[0]]
     return count
   }
 
@@ -971,13 +929,10 @@ simd fn settle_labeled<T: Amount>(
 
   var count = sift_labeled(layers, cover, rows, floor_of<T>(tower, current), edit queue)
   spec all = wear.zeroed(claims, cover)
-  proof skipping_piles(tower.piles, left, left, all, 0, current)
   while count > 0 and current < left.size {
     invariant count <= queue.size,
       current <= left.size,
       are_worn(tower.piles, old left, left, all, current)
-    invariant are_covered(layers, queue[..count], cover)
-    invariant is_thinned(priced_claims(layers, queue[..count]), all, floor_of<T>(tower, current))
 
     pile = tower.piles[current]
     following = next_pile(left, current + 1)
@@ -1100,7 +1055,6 @@ pub fn Backlog.settle(edit self, layers: Arrangement, size: Size, edit left: [Li
 
   var count = size, floor = layers.towers.first()?.deductible() else return
   spec var low = T.at_most(floor).dollars()
-  prove stand_for(claims, claims, low)
   for t, tower in layers.towers {
     invariant count <= @rows.size, 0 <= floor, low == T.at_most(floor).dollars()
     invariant every later in t..left.size {

@@ -28,15 +28,10 @@ fn settle_year(program: Program, year: [Event]) -> (Int, Coverage) {
 
   var coverage = Coverage(program), retained = 0
   for i, event in year {
-    invariant coverage.program == program
     invariant coverage.left == settlement.left_after(program.layers, year[..i])
     invariant retained + coverage.paid.sum() == year[..i].sum(done => Int(done.loss))
 
     retained += coverage.settle(event.cause, event.loss)
-  }
-
-  prove every n in 0..coverage.paid.size + 1 {
-    coverage.paid[..n].sum() == settlement.paid_by_first(program.layers, coverage.left, n)
   }
 
   (retained, coverage)

@@ -93,9 +93,6 @@ inline fn Policy.settle(self, event: Event, edit left: [Left]) -> Int {
         == if i < done { settlement.settled(@layers, old left, event)[i] } else { (old left)[i] }
     }
 
-    invariant paid
-      == settlement.paid_by_all(@layers, left) - settlement.paid_by_all(@layers, old left)
-
     spec earlier = left
     proof settlement.excluded_layers_are_skipped(@layers, old left, event, done, layer.number)
     start = max(reached, layer.deductible)
@@ -144,9 +141,6 @@ fn Policy.settle_year(self, year: [Event], edit retained: [Int]) {
   var left = copy @whole
   for i, event in year {
     invariant left == settlement.left_after(@layers, year[..i])
-    invariant every cause, amount in retained {
-      amount == (old retained)[cause] - settlement.insured(@layers, year[..i], cause)
-    }
 
     paid = @settle(event, edit left)
 

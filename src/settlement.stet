@@ -147,10 +147,6 @@ pub spec fn paid_for(covered: Int, percent: PercentPaid) -> Int {
 pub proof fn paying_for_more(before: Int, after: Int, percent: PercentPaid) {
   require 0 <= before <= after
   claim 0 <= paid_for(after, percent) - paid_for(before, percent) <= after - before
-
-  unfold paid_for(before, percent)
-  unfold paid_for(after, percent)
-  prove 0 <= after * percent.units - before * percent.units <= (after - before) * 10_000
 }
 
 // What a layer has paid so far this year.
@@ -198,13 +194,6 @@ pub proof fn pays_within_terms(layers: [Layer], left: [Left], event: Event, i: I
   claim 0 <= took <= layers[i].event_limit
   claim took <= max(event.loss - layers[i].deductible, 0)
   claim if layers[i].excluded.has(event.cause) { took == 0 }
-
-  cap = layers[i].yearly_cap
-  paying_for_more(
-    cap - left[i].cap,
-    cap - settled(layers, left, event)[i].cap,
-    layers[i].percent_paid,
-  )
 }
 
 // What layer `i` covers in a year, of the kinds that are under one of its sublimits.
@@ -251,7 +240,6 @@ pub proof fn pays_above_its_yearly_deductible(layers: [Layer], year: [Event], i:
   claim paid(layer, left_after(layers, year)[i]) <= paid_for(most, layer.percent_paid)
 
   takes_within_reach(layers, year, i)
-  paying_for_more(layer.yearly_cap - left_after(layers, year)[i].cap, most, layer.percent_paid)
 }
 
 proof fn takes_within_reach(layers: [Layer], year: [Event], i: Int) {

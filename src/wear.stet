@@ -375,7 +375,6 @@ proof fn zeroing_a_lane(layers: [Terms], left: [Left], claims: [Claim], cover: I
     zeroing_a_lane(layers, left, before, cover)
     if not applies(last.covers, cover) {
       excluded_claim_is_unpaid(layers, worn_by(layers, left, before), last)
-      excluded_claim_is_unpaid(layers, worn_by(layers, left, before), last.zeroed(cover))
     }
   }
 }

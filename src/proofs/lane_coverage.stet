@@ -207,9 +207,6 @@ proof fn cutting_is_harmless(
   require 0 <= offered <= loss, total + loss <= most
   claim room.share(sublimit, offered) == settlement.share(now, sublimit, offered)
   claim new_room.mirrors(first, settlement.after(now, sublimit, offered), most, total + loss)
-
-  prove room.borne(offered) == settlement.borne(now, offered)
-  prove room.covered(sublimit, offered) == settlement.covered(now, sublimit, offered)
 }
 
 // Whether the first layer has this `room` after the claims that are done.
@@ -249,11 +246,6 @@ proof fn following_one_more(
     room.share(sublimit, offered) == settlement.share(now, sublimit, offered)
   claim wear.worn_by(terms, left, all[..i + 1])[0] == all[i].leaves(terms[0], now)
 
-  wear.a_part_fits(all, i, most)
-  prove offered == all[i].offer(terms[0])
-  prove all[..i + 1] == all[..i] + [all[i]]
-  wear.one_more(terms, left, all[..i], all[i])
-  prove wear.worn_by(terms, left, all[..i + 1])[0] == all[i].leaves(terms[0], now)
   cutting_is_harmless(
     room,
     new_room,
@@ -278,8 +270,6 @@ proof fn saving_is_exact(
   require terms.size == left.size, terms.size > 0
   require has_followed(terms, left, most, room, all), room.stands_for(left[0], saved, most)
   claim saved == wear.worn_by(terms, left, all)[0]
-
-  prove saved.sublimits == wear.worn_by(terms, left, all)[0].sublimits
 }
 
 // Whether it has also passed them on.
@@ -333,9 +323,7 @@ proof fn clamping_is_harmless(
   )
 
   now = wear.worn_by(terms, left, all[..i])[0]
-  wear.a_part_fits(all, i, most)
   following_one_more(terms, left, most, room, new_room, all, i)
-  prove all[..i + 1] == all[..i] + [all[i]]
   wear.passing_one_on(terms, left, now, all[..i], passed, all[i], rest, is_kept)
 }
 
