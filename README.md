@@ -57,11 +57,48 @@ A program has a `name` and `layers`.
 | A layer has | |
 |-|-|
 | `name` | |
-| `deductible` | It pays only for the part of an event that's above this. |
-| `event_limit` | The most that it pays for one event. |
-| `yearly_cap` | The most that it pays in a year. |
+| `deductible` | It's offered only the part of an event that's above this. |
+| `event_limit` | The most that it's offered of one event. |
+| `yearly_cap` | The most that it covers in a year. |
 | `premium` | Its price for a year (optional). |
 | `excludes` | The names of the kinds of loss that it doesn't cover (optional). |
+| `yearly_deductible` | The bank bears this much of what the layer is offered in a year. It's 0 by default. |
+| `sublimits` | Smaller caps for some kinds of loss, within the layer's own (optional). |
+| `percent_paid` | The percent that it pays of what it covers, from 1 to 100 (the default), with two decimals at most. |
+
+A sublimit is written as `{"name": "cyber", "losses": ["outages", "data breaches"], "yearly_cap":
+25000000}`, and those kinds share that amount, which is at least $1. It needs a name of its own in
+its layer, and at least one loss. A loss can be listed only once among a layer's sublimits, and not
+at all if the layer excludes it.
+
+### How a loss is settled
+Layers go from the lowest deductible up. For each loss that a layer doesn't exclude:
+1. It's *offered* the dollars above both its deductible and whatever earlier layers took, up to its
+   event limit.
+2. The bank bears the first of those, until the yearly deductible is used up. They wear down neither
+   the cap nor a sublimit.
+3. It *covers* the rest, as far as what's left of its cap and of the kind's sublimit allows. Both
+   wear down by that much. So they're for 100% of the layer, and 90% of a $20M cap pays $18M at most.
+4. It *pays* whatever brings its payments for the year to its percent of all that it has covered,
+   rounded down. At 50%, covering $1 twice pays $0 and then $1.
+
+The layer has *taken* the dollars of steps 2 and 3, so no later layer pays the bank's part of them.
+A later layer can drop down to those that a cap or a sublimit cut off. The bank retains whatever no
+layer pays, and all terms are whole again each year.
+
+`year`, "Insured" and "Average paid" show what's really paid. A cap counts as used up when the layer
+has covered that much.
+
+[examples/quoted.json](examples/quoted.json) gives the Tower a $10M yearly deductible on its primary,
+$25M for data breaches on each excess layer, and 90% paid throughout. That takes its 1-in-1,000 year
+from $115M to $157M. `tmp/main report examples/quoted.json` also shows how many years ended with
+nothing left of each yearly deductible and sublimit:
+
+    Tower as quoted: its yearly deductibles and sublimits
+      Term                               Amount   Years used up
+      primary: yearly deductible     10,000,000  98,116 (9.81%)
+      first excess: cyber sublimit   25,000,000   2,228 (0.22%)
+      second excess: cyber sublimit  25,000,000     743 (0.07%)
 
 ## Speed
 These are for four cores. The large bank is the model that `examples/large_bank.sh` prints, with 56
@@ -77,11 +114,17 @@ kinds of loss, 2,000 events a year and eight programs.
 Layers that overlap take about twice as long as stacked ones, and so do losses that average more
 than about $8 million, or common ones whose `largest` is hardly above their `one_in_100`.
 
+The quoted example takes about as long as it would without its terms. With a yearly deductible,
+three sublimits and 90% paid on every layer (`examples/large_bank.sh stacked quoted`), the large
+bank takes twice as long. Each sublimit adds to that: 2.5 times with eight on every layer, and
+nearly 4 times with one for each kind of loss. Its 65 layers take about 3 times as long with those
+three sublimits if there are only a few events a year.
+
 A report keeps each program's worst years, at 16 bytes each, and only the few others that lie near a
 percentile. Very rarely those turn out to be the wrong ones, and it runs the years again, which takes
 longer and changes no answer.
 
-Checking some years against a plain run adds up to about 2% to a long report. It adds 0.03 s to even
+Checking some years against a plain run adds up to about 2% to a long report. It adds 0.01 s to even
 the shortest one of the large bank, and more with more layers.
 
 `--plain` takes 2 s for a million years of the example, and keeps 16 bytes for each year and program.
@@ -92,21 +135,28 @@ will be one, so only tests show that a report finishes.
 
 **Proved of settling a loss,** in `year`, `--plain` and the default report:
 - The loss splits exactly into insured and retained whole dollars, and neither is negative.
-- No layer pays past its yearly cap or its per-event limit, more than the part of the loss above its
-  deductible, or anything for a cause that it excludes.
-- No dollar is paid twice, however the layers overlap.
-- If a layer covers the cause and ends short of both its limit and its cap, the bank retains no more
-  than that layer's deductible.
+- A layer has paid exactly its percent of what it has covered so far that year, rounded down.
+- No layer covers anything until its yearly deductible is used up, or past its yearly cap or a
+  sublimit. Over a year, the kinds under a sublimit get no more than it between them.
+- No layer pays past its per-event limit, more than the part of the loss above its deductible, or
+  anything for a cause that it excludes.
+- No dollar is paid twice, however the layers overlap, and no layer pays the bank's part of what an
+  earlier one took.
+- If a layer doesn't exclude the cause, and ends short of its limit, its cap and the kind's
+  sublimit, the bank retains no more than that layer's deductible and its own part of what the
+  layers took.
 
 In `year`, each loss's payments are proved to be exactly what the rules give, after the year's
 earlier losses. Printing them is only tested.
 
 The rules are proved of the plain code, and hold for the default report because:
 - **The SIMD run matches the plain one.** For any batch of years it gives the same retained amount
-  in each year, and the same total paid and number of used-up years for each layer. That covers
-  drawing the losses, the 32-bit sums that may wrap, and the rows that are skipped.
-- How the layers are split into piles and towers isn't proved, but is checked at the start of every
-  run. A split that passes is proved to pay just what the whole programs would.
+  in each year, the same total paid for each layer, and the same number of used-up years for each
+  cap, yearly deductible and sublimit. That covers drawing the losses, the 32-bit sums that may
+  wrap, and the rows that are skipped.
+- How the layers are split into piles and towers, and how a loss is labeled with its sublimits,
+  isn't proved, but is checked at the start of every run. A split that passes is proved to pay just
+  what the whole programs would.
 
 **Proved of percentiles,** given what's retained in each year:
 - With or without `--plain`, a percentile is the smallest amount that at least that percent of the
@@ -134,11 +184,12 @@ source, so these also watch the compiled code on your processor:
   the program's code.
 - That brackets nearly always give an answer, and that the split into piles passes its check.
 - Which of the years that tie count as the worst, adding up the worst years by kind of loss, and
-  adding up the layers' payments across batches. With `--plain`, gathering the years and choosing
-  the worst ones.
+  adding up the layers' payments and used-up years across batches. With `--plain`, gathering the
+  years and choosing the worst ones.
 - That losses come as often, and are as large, as the model says, against published tables and the
   distributions' formulas.
-- Reading the model, including which loss an exclusion names, and the averages and the layout.
+- Reading the model, including its percents and which losses an exclusion or a sublimit names, and
+  the averages and the layout.
 
 [src/settlement.stet](src/settlement.stet) states exactly what each layer pays. `stet doc FILE --code`
 prints a file without its proofs.
