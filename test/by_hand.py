@@ -101,7 +101,7 @@ class Account:
         self.covered += covered
         for sublimit in own:
             self.under[sublimit["name"]] += covered
-        self.paid = math.floor(self.covered * Fraction(str(layer.get("percent_paid", 100))) / 100)
+        self.paid = self.covered * round(100 * layer.get("percent_paid", 100)) // 10_000
         return borne + covered
 
 
