@@ -1,7 +1,10 @@
 # Notes
 
 ## Open questions about the spec
-None.
+- How should `--csv` mark an unreliable percentile? Its ticket gives the table no mark and no
+  footnote, but SPEC.md and rule 7 require one, and a chart shouldn't pass such a figure off as
+  sound. So that row's label is `Retained at 99.99% (UNRELIABLE)`, and its amounts are as usual. A
+  spreadsheet that looks the row up by its plain label won't find it until the run is long enough.
 
 ## Rules that must always hold
 1. Every loss splits exactly into insured and retained whole dollars, and neither is negative.
@@ -15,6 +18,7 @@ None.
    marked unreliable.
 8. Losses come as often, and are as large, as the committee said, and every program faces the same
    ones.
+9. Every amount in the `--csv` table is the one that the report gives for the same model and options.
 
 ## Other rules
 - Events are independent: each kind's count is Poisson, and the kinds come in a random order. So one
@@ -50,3 +54,7 @@ None.
 - Two names are the same if they differ only in the amount or kind of space, in invisible characters
   or in how an accent was typed. Case counts. An exclusion or a sublimit has to spell its loss
   exactly.
+- `--csv` runs the same simulation and checks as the report, so `--worst` still affects its time and
+  memory.
+- The `--csv` table is UTF-8 with no byte-order mark. Only a name's very first character can earn it
+  a `'`, so one that begins with a space is printed as it is.
