@@ -54,7 +54,16 @@ fn warning(percent: Percent, years: Year) -> Text {
     + "{percentiles.enough_years_beyond}, which takes a run of {needed}.\n"
 }
 
-fn average_rows(programs: [Program], summaries: [Summary], years: Year) -> List<List<Text>> {
+// The amounts of an average year. Each list has one for every program.
+data Averages {
+  losses: List<Int>,
+  insured: List<Int>,
+  retained: List<Int>,
+  premiums: List<Int>,
+  costs: List<Int>,
+}
+
+fn Averages.new(programs: [Program], summaries: [Summary], years: Year) -> Averages {
   retained = summaries.map(summary => rounded(summary.total_retained, years))
   premiums = programs.map(program => program.layers.sum(layer => Int(layer.premium)))
   costs = List.filled_by(programs.size, p => retained[p] + premiums[p])
@@ -62,13 +71,19 @@ fn average_rows(programs: [Program], summaries: [Summary], years: Year) -> List<
   // The first program has no insurance, so it retains every loss. What's insured is the difference,
   // so that the columns add up after rounding.
   losses = retained[0]
+  insured = retained.map(amount => losses - amount)
+  Averages { losses: List.filled(programs.size, losses), insured, retained, premiums, costs }
+}
+
+fn average_rows(programs: [Program], summaries: [Summary], years: Year) -> List<List<Text>> {
+  averages = Averages(programs, summaries, years)
   [
     row("An average year", programs.map(program => program.name)),
-    dollars_row("  Losses", List.filled(programs.size, losses)),
-    dollars_row("  Insured", retained.map(amount => losses - amount)),
-    dollars_row("  Retained", retained),
-    dollars_row("  Premiums", premiums),
-    dollars_row("  Retained plus premiums", costs),
+    dollars_row("  Losses", averages.losses),
+    dollars_row("  Insured", averages.insured),
+    dollars_row("  Retained", averages.retained),
+    dollars_row("  Premiums", averages.premiums),
+    dollars_row("  Retained plus premiums", averages.costs),
   ]
 }
 
