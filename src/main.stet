@@ -24,6 +24,7 @@ data ReportOptions {
   percentiles: List<Percent>,  // show this in place of 50, 90, 99, 99.9 and 99.99
   worst: Percent = 99.9,       // the years beyond this percentile count as the worst
   plain: Bool,                 // use no SIMD, which is slower and gives the same report
+  csv: Bool,                   // print just the comparison, as comma-separated values
 }
 
 Options is cli.Cli { command as "COMMAND" }
@@ -53,7 +54,12 @@ fn report_text(bank: Model, seed: u64, options: ReportOptions) -> Text {
     is_plain: options.plain,
   }
 
-  report.text(bank, plan, study.run(bank, plan))
+  summaries = study.run(bank, plan)
+  if options.csv {
+    report.csv(bank.programs, plan, summaries)
+  } else {
+    report.text(bank, plan, summaries)
+  }
 }
 
 fn year_text(bank: Model, seed: u64, number: Year, name: Str) -> Text {

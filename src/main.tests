@@ -77,7 +77,42 @@ test "a wrong command line exits with 2" with scenarios {
   })
 }
 
-// The rest are the cases of the ticket that added yearly deductibles, sublimits and percents paid.
+test "a CSV table marks just the percentiles with fewer than 100 years beyond" with scenarios {
+  with_tool(() => {
+    lines = run_command("report small.json --csv --years 10000").stdout.lines()
+    expect lines[6..].map(line => "{line.cut(',').0}") == [
+      "Retained at 50%",
+      "Retained at 90%",
+      "Retained at 99%",
+      "Retained at 99.9% (UNRELIABLE)",
+      "Retained at 99.99% (UNRELIABLE)",
+      "Worst simulated",
+    ]
+
+    expect lines.all(line => line.count(",") == 2)
+    expect run_command("report small.json --csv --years 200 -p 50").stdout.contains("at 50%,")
+    expect run_command("report small.json --csv --years 199 -p 50").stdout
+      .contains("at 50% (UNRELIABLE),")
+  })
+}
+
+test "a CSV table is the same with --plain or any --worst" with scenarios {
+  with_tool(() => {
+    command = "report small.json --csv --years 2000 --seed 3"
+    usual = run_command(command)
+    expect usual.exit_code == 0
+    expect run_command("{command} {each("--plain", "--worst 50", "--worst 99.999999")}") == usual
+  })
+}
+
+test "only the report's help has --csv" with scenarios {
+  with_tool(() => {
+    expect run_command("report --help").stdout.contains("--csv")
+    expect not run_command("year --help").stdout.contains("--csv")
+  })
+}
+
+// These are the cases of the ticket that added yearly deductibles, sublimits and percents paid.
 fn expect_run(source: Str, command: Str, expected: CommandResult) {
   scenarios.run(main, autostart: false, files: [("model.json", source.bytes)], () => {
     expect run_command(command) == expected

@@ -212,3 +212,45 @@ pub fn text(bank: Model, plan: Plan, summaries: [Summary]) -> Text {
 
   out
 }
+
+// A spreadsheet takes a cell that begins with one of these for a formula.
+const formula_signs = ascii_set("=+-@")
+
+// The csv package would mark or quote some names that have to be printed as they are.
+fn csv_name(name: Str) -> Text {
+  mark = if name.get(0) is some(first) and formula_signs.has(first) { "'" } else { "" }
+  cell = "{mark}{name}"
+  if cell.has(',') or cell.has('"') { "\"{cell.replace(`"`, `""`)}\"" } else { cell }
+}
+
+fn csv_line(label: Str, cells: [Text]) -> Text { "{row(label, cells).join(",")}\n" }
+
+fn csv_dollars(label: Str, amounts: [Int]) -> Text {
+  csv_line(label, amounts.map(amount => "{amount}"))
+}
+
+// The mark goes in the label, so that every line has as many cells and the amounts can be charted.
+fn csv_percentile_label(percent: Percent, years: Year) -> Text {
+  // The label ends with a mark just when fewer than 100 years lie beyond the percentile.
+  claim result.ends_with(" (UNRELIABLE)") == (percentiles.years_beyond(percent, years) < 100)
+
+  mark = if percentiles.is_reliable(percent, years) { "" } else { " ({unreliable})" }
+  "Retained at {percent_text(percent)}{mark}"
+}
+
+// Returns just the comparison at the top of the report, as comma-separated values.
+pub fn csv(programs: [Program], plan: Plan, summaries: [Summary]) -> Text {
+  averages = Averages(programs, summaries, plan.years)
+  var out = csv_line("Figure", programs.map(program => csv_name(program.name)))
+  out += csv_dollars("Average losses", averages.losses)
+  out += csv_dollars("Average insured", averages.insured)
+  out += csv_dollars("Average retained", averages.retained)
+  out += csv_dollars("Premiums", averages.premiums)
+  out += csv_dollars("Average retained plus premiums", averages.costs)
+  for index, percent in plan.percentiles {
+    amounts = summaries.map(summary => summary.at_percentiles[index])
+    out += csv_dollars(csv_percentile_label(percent, plan.years), amounts)
+  }
+
+  out + csv_dollars("Worst simulated", summaries.map(summary => summary.worst_retained))
+}

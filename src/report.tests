@@ -1,3 +1,4 @@
+import csv as reader
 import ./coverage { Sublimit }
 import ./plain { LayerUse }
 import ./samples { small }
@@ -116,4 +117,24 @@ test "worst years are marked only if there are fewer than 100" {
   expect worst_heading(small().programs[1], plan) == "A: its worst 100 years (beyond 99.9%)\n"
   expect worst_heading(small().programs[1], Plan { ..plan, years: 999 })
     == "A: its worst 1 year (beyond 99.9%)  UNRELIABLE\n"
+}
+
+test "a name is marked or quoted only as a spreadsheet needs" {
+  sign = each("=", "+", "-", "@")
+  expect csv_name(sign) == "'{sign}"
+  expect csv_name("{sign}1,2") == "\"'{sign}1,2\""
+  expect csv_name(`"`) == `""""`
+
+  as_it_is = each("A{sign}1", " {sign}1 ", "'{sign}1", "a;b", "007", "Zürich", "\u{feff}A")
+  expect csv_name(as_it_is) == as_it_is
+}
+
+type Piece = Int where 0 <= it < 10
+
+test "a name reads back as one cell, which isn't a formula" (first: Piece, rest: List<Piece>) {
+  pieces: List<Text> = ["=", "+", "-", "@", ",", `"`, "'", " ", "a", "é"]
+  name = pieces[first] + rest.map(piece => pieces[piece]).join("")
+  cell = if first < 4 { "'{name}" } else { name }
+  expect reader.rows(csv_line("Figure", [csv_name(name), "next"]), ',')
+    == [["Figure", cell, "next"]]
 }
