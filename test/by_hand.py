@@ -15,13 +15,16 @@ TRILLION = 10**12
 PERCENTILES = ["50", "66.6", "99"]
 
 
+def output(*arguments):
+    command = [os.environ["PROGRAM"], *map(str, arguments)]
+    return subprocess.run(command, stdout=subprocess.PIPE, check=True).stdout.decode()
+
+
 def run(*arguments):
     """Returns the program's output as paragraphs, with a list of cells for each line."""
-    command = [os.environ["PROGRAM"], *map(str, arguments)]
-    output = subprocess.run(command, stdout=subprocess.PIPE, text=True, check=True).stdout
     return [
         [re.split(r"  +", line.strip()) for line in paragraph.splitlines()]
-        for paragraph in output.split("\n\n")
+        for paragraph in output(*arguments).split("\n\n")
     ]
 
 
@@ -164,6 +167,22 @@ def check_blame(table, kinds, worst):
     expect([[row[0], *map(number, row[1:3] + row[4:])] for row in table[2:-1]], expected)
 
 
+def check_csv(table, averages, bad_years):
+    """`table` has to have the names, amounts and marks of these two paragraphs of the report."""
+    names = averages[0][1:]
+    labels = ["Average losses", "Average insured", "Average retained", "Premiums"]
+    labels.append("Average retained plus premiums")
+    for percent, row in zip(PERCENTILES, bad_years[1:]):
+        mark = " (UNRELIABLE)" if row[-1] == "UNRELIABLE" else ""
+        labels.append(f"Retained at {percent}%{mark}")
+    labels.append("Worst simulated")
+
+    expected = [["Figure", *names]]
+    for label, row in zip(labels, averages[1:] + bad_years[1:]):
+        expected.append([label, *(str(number(cell)) for cell in row[1 : 1 + len(names)])])
+    expect(table, "".join(",".join(row) + "\n" for row in expected))
+
+
 def check_report(seed):
     rng = random.Random(seed)
     model, count = any_model(rng, seed >= 60), rng.choice([1, 2, 17, 40, 200])
@@ -179,6 +198,7 @@ def check_report(seed):
     options = ["--years", count, "--seed", seed, "--worst", beyond]
     options += [word for percent in PERCENTILES for word in ["-p", percent]]
     _, averages, bad_years, *tables = run("report", "model.json", *options)
+    check_csv(output("report", "model.json", "--csv", *options), averages, bad_years)
 
     ranks = [math.ceil(count * Fraction(percent) / 100) for percent in PERCENTILES]
     marks = [row[-1] == "UNRELIABLE" for row in bad_years[1:4]]

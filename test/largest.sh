@@ -9,6 +9,11 @@ diff plain fast
 grep -q '^  Insured  *0  *1,000,000,000,000$' fast
 grep -q '^  only .* 100 (100.00%)$' fast
 
+# The CSV table has amounts of a quintillion to the dollar.
+"$PROGRAM" report "$largest" --years 100 --csv > table
+grep -qx 'Average insured,0,1000000000000' table
+grep -qx "$(tr -d , < fast | awk '$1 == "Worst" { print "Worst simulated," $3 "," $4 }')" table
+
 # The last year's total is exactly a trillion dollars for each line of its ledger.
 "$PROGRAM" year "$largest" 1000000000 Token | tr -d , | tail -n 2 > end
 count=$(awk 'NR == 1 { print $1 }' end)
