@@ -34,10 +34,31 @@ the layers were used, and which kinds of loss make up its worst years. Here's pa
 | `-p PERCENT` | Shows this percentile in place of the usual five. It can be repeated. |
 | `--worst PERCENT` | The years beyond this percentile count as the worst. It's 99.9 by default. |
 | `--plain` | Settles one loss at a time, in place of a year in each SIMD lane, and sorts all the years. |
+| `--csv` | Prints just the report's comparison, as a table for a spreadsheet. |
 
 It exits with 1 if the model can't be used, 2 for a wrong command line, and 3 if output was lost.
 If one of its checks on itself fails, it prints no report and exits with 101. A closed pipe, as
 with `| head`, ends it quietly with 141.
+
+### For a spreadsheet
+`tmp/main report examples/bank.json --csv -p 99 -p 99.9` prints the comparison as comma-separated
+values, with the report's own amounts in whole dollars:
+
+    Figure,No insurance,Current,Tower
+    Average losses,20181743,20181743,20181743
+    Average insured,0,3670595,3808780
+    Average retained,20181743,16511148,16372963
+    Premiums,0,4200000,5300000
+    Average retained plus premiums,20181743,20711148,21672963
+    Retained at 99%,82249642,69205972,31983440
+    Retained at 99.9%,255835503,243840997,114863832
+    Worst simulated,2050684512,2029320180,2027698045
+
+A percentile with too few years beyond it is labeled as in `Retained at 99.99% (UNRELIABLE)`, and
+the report without `--csv` says how long a run it needs. `--worst` changes nothing in the table.
+
+A program's name that begins with `=`, `+`, `-` or `@` gets a `'` in front, so that it isn't taken
+for a formula. One with a comma or a double quote is put in double quotes, with its own doubled.
 
 ## The model
 A model is a JSON file, like [examples/bank.json](examples/bank.json), with a list of `losses` and a
@@ -164,9 +185,9 @@ The rules are proved of the plain code, and hold for the default report because:
 - In the default report, the total retained and the worst amount are exact, and the worst years have
   the largest amounts. The year that's named as the very worst is one of them. Which years those
   were is checked on every run, as below.
-- A percentile's row is marked unreliable just when fewer than 100 years lie beyond it, and the
-  heading of a program's worst years just when there are fewer than 100 of them. Both go by rank,
-  so years that tie with the percentile can count, even ones with no loss.
+- A percentile's row, or its label with `--csv`, is marked unreliable just when fewer than 100 years
+  lie beyond it, and the heading of a program's worst years just when there are fewer than 100 of
+  them. Both go by rank, so years that tie with the percentile can count, even ones with no loss.
 
 **Checked on every default report,** which stops if there's a difference. The proofs are about the
 source, so these also watch the compiled code on your processor:
@@ -182,6 +203,7 @@ source, so these also watch the compiled code on your processor:
   generated models of up to 70 kinds, 1,500 events a year, 60,000 years and more than 32 different
   lists of exclusions. test/by_hand.py, which needs Python, works out short reports with none of
   the program's code.
+- That the `--csv` table has the report's amounts and marks in their places, and how it writes names.
 - That brackets nearly always give an answer, and that the split into piles passes its check.
 - Which of the years that tie count as the worst, adding up the worst years by kind of loss, and
   adding up the layers' payments and used-up years across batches. With `--plain`, gathering the
