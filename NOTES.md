@@ -18,7 +18,8 @@
    marked unreliable.
 8. Losses come as often, and are as large, as the committee said, and every program faces the same
    ones.
-9. Every amount in the `--csv` table is the one that the report gives for the same model and options.
+9. Every amount in the `--csv` table is the one that the report gives for the same model and
+   options.
 
 ## Other rules
 - Events are independent: each kind's count is Poisson, and the kinds come in a random order. So one

@@ -203,7 +203,8 @@ source, so these also watch the compiled code on your processor:
   generated models of up to 70 kinds, 1,500 events a year, 60,000 years and more than 32 different
   lists of exclusions. test/by_hand.py, which needs Python, works out short reports with none of
   the program's code.
-- That the `--csv` table has the report's amounts and marks in their places, and how it writes names.
+- That the `--csv` table has the report's amounts and marks in their places, and how it writes
+  names.
 - That brackets nearly always give an answer, and that the split into piles passes its check.
 - Which of the years that tie count as the worst, adding up the worst years by kind of loss, and
   adding up the layers' payments and used-up years across batches. With `--plain`, gathering the
