@@ -151,8 +151,9 @@ the shortest one of the large bank, and more with more layers.
 `--plain` takes 2 s for a million years of the example, and keeps 16 bytes for each year and program.
 
 ## What's proved, and what's tested
-The proofs cover any layers and any losses. They say that an answer is right, and not that there
-will be one, so only tests show that a report finishes.
+The proofs hold for any layers and any losses. They don't cover reading the model, printing the
+answers, or that a report finishes. Those are only tested, along with the other steps in the last
+list below.
 
 **Proved of settling a loss,** in `year`, `--plain` and the default report:
 - The loss splits exactly into insured and retained whole dollars, and neither is negative.
@@ -163,28 +164,24 @@ will be one, so only tests show that a report finishes.
   anything for a cause that it excludes.
 - No dollar is paid twice, however the layers overlap, and no layer pays the bank's part of what an
   earlier one took.
-- If a layer doesn't exclude the cause, and ends short of its limit, its cap and the kind's
-  sublimit, the bank retains no more than that layer's deductible and its own part of what the
-  layers took.
+- If a layer covers the cause, and still has room under its event limit, cap and sublimit afterward,
+  the bank retains no more than that layer's deductible. The only extra is what the layers' yearly
+  deductibles and percents leave to the bank.
+- In `year`, each loss's payments are exactly what the rules give, after the year's earlier losses.
 
-In `year`, each loss's payments are proved to be exactly what the rules give, after the year's
-earlier losses. Printing them is only tested.
-
-The rules are proved of the plain code, and hold for the default report because:
-- **The SIMD run matches the plain one.** For any batch of years it gives the same retained amount
-  in each year, the same total paid for each layer, and the same number of used-up years for each
-  cap, yearly deductible and sublimit. That covers drawing the losses, the 32-bit sums that may
-  wrap, and the rows that are skipped.
-- How the layers are split into piles and towers, and how a loss is labeled with its sublimits,
-  isn't proved, but is checked at the start of every run. A split that passes is proved to pay just
-  what the whole programs would.
+**Proved of the SIMD run,** which the default report uses:
+- It matches the plain run. For any batch of years, it gives the same retained amount in each year,
+  the same total paid by each layer, and the same number of years in which each cap, yearly
+  deductible and sublimit is used up.
+- For speed, it first sorts the layers into groups. That step isn't proved, but is checked at the
+  start of every run, and any grouping that passes is proved to pay the right amounts.
 
 **Proved of percentiles,** given what's retained in each year:
 - With or without `--plain`, a percentile is the smallest amount that at least that percent of the
-  years stay within. Whenever a bracket gives an answer, it's the amount at that rank.
-- In the default report, the total retained and the worst amount are exact, and the worst years have
-  the largest amounts. The year that's named as the very worst is one of them. Which years those
-  were is checked on every run, as below.
+  years stay within.
+- In the default report, the total behind the average retained is exact, and so is the worst amount.
+  The worst years have the largest amounts, and the year that's named as the very worst is one of
+  them. That those amounts belong to those years is checked, as below.
 - A percentile's row, or its label with `--csv`, is marked unreliable just when fewer than 100 years
   lie beyond it, and the heading of a program's worst years just when there are fewer than 100 of
   them. Both go by rank, so years that tie with the percentile can count, even ones with no loss.
@@ -195,7 +192,7 @@ source, so these also watch the compiled code on your processor:
   follow the same rules. Their totals have to match, and none can be listed twice. Each is settled
   for the other programs too, to catch a year that should have been among their worst.
 - The first 16 years, 16 more in each half million, and each program's very worst year go through
-  the plain run too. Each year's total and each layer's payments have to match.
+  the plain run too. Each year's retained amount and each layer's total payments have to match.
 
 **Only tested:**
 - That each batch of years is counted once, whatever order the cores finish in, and that a report
@@ -205,14 +202,15 @@ source, so these also watch the compiled code on your processor:
   the program's code.
 - That the `--csv` table has the report's amounts and marks in their places, and how it writes
   names.
-- That brackets nearly always give an answer, and that the split into piles passes its check.
+- That a report seldom has to run its years again, and that the layers' grouping passes its check.
 - Which of the years that tie count as the worst, adding up the worst years by kind of loss, and
   adding up the layers' payments and used-up years across batches. With `--plain`, gathering the
   years and choosing the worst ones.
 - That losses come as often, and are as large, as the model says, against published tables and the
   distributions' formulas.
-- Reading the model, including its percents and which losses an exclusion or a sublimit names, and
-  the averages and the layout.
+- Reading the model. That includes its percents, which losses an exclusion or a sublimit names, and
+  that layers with the same deductible pay in the order that they're listed.
+- The averages, the shares and the layout, in the report and in `year`.
 
 [src/settlement.stet](src/settlement.stet) states exactly what each layer pays. `stet doc FILE --code`
 prints a file without its proofs.
