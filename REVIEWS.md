@@ -55,3 +55,55 @@ Each of these follows README.md or NOTES.md, but could mislead a user, and none 
 - About 100 odd models and command lines: repeated and misspelled fields, odd numbers and names,
   other encodings, a file that's cut short or doubled, a link, a pipe and a full disk.
 - The largest model, a billion years, 5,000 kinds, 1,000 programs and 5,000 percentiles.
+
+## 2027-01-07, a second review, at 072714d
+I found no wrong amount and no panic. There's one bug, which only costs time. It may be the one
+above, but it needs no rare losses, so try any fix on both inputs.
+
+### Bug: a long run of stop-loss programs takes minutes where seconds would do
+Input: the example's last three kinds of loss, which make 3.4 events a year, and eight programs that
+each pay everything past a yearly deductible.
+
+    python3 -c 'import json; m = json.load(open("examples/bank.json")); T = 10**12; print(
+      json.dumps({"losses": m["losses"][3:], "programs": [{"name": f"p{i}", "layers": [
+        {"name": "l", "deductible": 0, "event_limit": T, "yearly_cap": T,
+          "yearly_deductible": (i+1) * 10**6}]} for i in range(8)]}))' > stop.json
+    tmp/main report stop.json --csv --years 1000000000
+
+It should take about 30 s on four cores. With `"percent_paid": 99` on each layer, there's no less to
+draw or settle, and it takes 28 s.
+
+It took 177 s. With 100 million years it took 14 s, against 2.9 s at 99%, and still 8.9 s with
+`--worst 99.999`. At the default million years it takes 0.1 s. Three runs of 3 million years matched
+`--plain`.
+
+### For the owner to decide
+None of these gives a wrong amount, but each could mislead a user.
+1. **A figure with no mark can still be far off.** With `--years 100000`, the example's 99.9% row
+   has the 100 years that it needs. Yet the Tower retains $91.8M with `--seed 60` and $151.8M with
+   `--seed 76`, the extremes of seeds 1 to 100, against $111.8M in 10 million years. Averages are
+   never marked: with `--years 1000`, its second excess pays $336 a year with seed 33, and $967,078
+   with seed 81. Should the report give a range?
+2. **The advice can be impossible to follow.** `-p 99.999999` says that it "takes a run of
+   10,000,000,000", and `--years` refuses more than a billion.
+3. **A name can pass for a total.** A kind named `All` gives the worst years two rows with that
+   label. In `year`, a kind named `Total` or a layer named `Retained` does much the same.
+4. **`year` can refuse a name that looks right.** If the model's accent is a separate character and
+   the command's isn't, it says `no program is named "Gén". The model has "No insurance", "Gén"`.
+   NOTES.md calls those the same name, and asks for exact spelling only of exclusions and sublimits.
+
+### What I tried
+- A separate simulation in C, with its own generator, an arrival time for each event and the exact
+  size formulas. Over 10 million years of examples/quoted.json, the averages, percentiles, layers'
+  payments, used-up counts and worst years' shares all agreed, allowing for chance.
+- 600 generated models that state the same cover in two ways, such as a layer split by height, by
+  cap or by cause, or a sublimit in place of a cap. Each pair matched to the dollar, and dropping or
+  reordering programs changed no other's amounts. The release build printed the same reports.
+- 1,200 seeds, consecutive or differing only in their top bits, whose averages had the right spread
+  and no correlation. A kind that's one event in 10 million came as often as it should.
+- 24 runs, eight at once, that were stopped and resumed throughout and had their model overwritten.
+  All printed the usual report. SIGINT, SIGTERM and SIGHUP end a run with no partial output.
+- 900,000 events a year through 200 programs, 4,000 layers in one program, a layer or a sublimit for
+  each of 300 kinds, and rates down to 5e-324.
+- Names that are wide, right-to-left or like options, and README.md's sample reports and three of
+  its timings.
