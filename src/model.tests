@@ -1,3 +1,4 @@
+import sim
 import ./frequencies { Counts }
 import ./samples { bank_json, small_json }
 
@@ -116,6 +117,50 @@ test "a sublimit's loss has to be known, covered and listed once" {
     == `sublimit "a" of layer "top" lists "outage", which is already in "a"`
   expect refusal_of_sublimits([sublimit("a", `"outage"`), sublimit("b", `"outage"`)])
     == `sublimit "b" of layer "top" lists "outage", which is already in "a"`
+}
+
+// A layer's terms that decide whether it shares a band. `units` are hundredths of a percent.
+data Stake { name: Text, deductible: Int, units: Int, excludes: Text }
+
+fn any_stake(name: Str) -> Stake {
+  exclusions: List<Text> = ["", `"outage"`, `"suit"`, `"suit", "suit"`, `"suit", "outage"`]
+  Stake {
+    name,
+    deductible: Sim.below(2),
+    units: sim.one_of([100, 4999, 5000, 5001, 9900, 10_000]),
+    excludes: sim.one_of(exclusions),
+  }
+}
+
+fn Stake.with_any_terms(self) -> Text {
+  "\{\"name\": \"{@name}\", \"deductible\": {@deductible}, \"excludes\": [{@excludes}], "
+    + "\"percent_paid\": {decimals([@units])[0]}, \"event_limit\": {Sim.below(3)}, "
+    + "\"yearly_cap\": {Sim.below(3)}, \"yearly_deductible\": {Sim.below(3)}}"
+}
+
+fn Stake.shares_with(self, other: Stake) -> Bool {
+  @name != other.name
+    and @deductible == other.deductible
+    and @units + other.units <= 10_000
+    and ["outage", "suit"].any(kind => not (@excludes + other.excludes).contains(kind))
+}
+
+test "a model is refused just when two layers share a band, and those are named" (has_suits: Bool) {
+  stakes = List.filled_by(2 + Sim.below(7), i => any_stake("{i}"))
+  layers = stakes.map(stake => stake.with_any_terms()).join(", ")
+  source = small_json
+    .replace("0.5", if has_suits { "0.5" } else { "0" })
+    .replace(`"A",`, "\"B\", \"layers\": [{layers}] }, \{ \"name\": \"A\",")
+  pairs = stakes.flat_map(a => {
+    stakes.filter(b => a.shares_with(b)).map(b => "layers \"{a.name}\" and \"{b.name}\" of \"B\"")
+  })
+
+  _ = parse(source) catch e {
+    expect pairs.any(pair => e.reason.starts_with(pair))
+    return
+  }
+
+  expect pairs == []
 }
 
 test "names have to be distinct, and an exclusion has to name a loss" {
