@@ -20,6 +20,8 @@
    ones.
 9. Every amount in the `--csv` table is the one that the report gives for the same model and
    options.
+10. No model is ever run in which two layers of one program have the same deductible, percents that
+    add up to 100 or less, and a kind of loss that neither excludes.
 
 ## Other rules
 - Events are independent: each kind's count is Poisson, and the kinds come in a random order. So one
@@ -52,6 +54,8 @@
 - Averages are rounded to the dollar, so the layers' or the kinds' may miss their total by a few.
 - A model is refused for an unknown field, a repeated name, or an exclusion that names no loss. The
   program name "No insurance" is taken. A kind's `per_year` can be 0, but not every kind's.
+- Two layers can share a band through a kind whose `per_year` is 0, or with a cap of 0, and are
+  refused all the same.
 - Two names are the same if they differ only in the amount or kind of space, in invisible characters
   or in how an accent was typed. Case counts. An exclusion or a sublimit has to spell its loss
   exactly.

@@ -121,6 +121,22 @@ nothing left of each yearly deductible and sublimit:
       first excess: cyber sublimit   25,000,000   2,228 (0.22%)
       second excess: cyber sublimit  25,000,000     743 (0.07%)
 
+### Insurers who share a band
+The percents of overlapping layers never add up, since a later layer isn't offered what an earlier
+one took. So write shares of one band as one layer with their percents added. Two insurers who each
+pay 50% of $10M excess of $1M are one layer that pays 100%.
+
+A model can't say whether layers share a band or follow each other, so both commands refuse it if
+two layers of one program have:
+- the same `deductible`,
+- `percent_paid` values that add up to 100 or less, and
+- some kind of loss that neither excludes.
+
+Their other terms and their places in the list don't matter. Any other overlap is settled as above,
+with no warning, so a layer that pays a part and is settled first can leave the bank worse off. If
+one that pays 50% is listed before one that pays 100% of the same band, the bank gets only half of
+the dollars that the first takes, where the second alone would have paid them all.
+
 ## Speed
 These are for four cores. The large bank is the model that `examples/large_bank.sh` prints, with 56
 kinds of loss, 2,000 events a year and eight programs.
@@ -154,6 +170,9 @@ the shortest one of the large bank, and more with more layers.
 The proofs hold for any layers and any losses. They don't cover reading the model, printing the
 answers, or that a report finishes. Those are only tested, along with the other steps in the last
 list below.
+
+**Proved of a model,** once it's read: no loss is drawn for one in which two layers share a band,
+and that check refuses no other model.
 
 **Proved of settling a loss,** in `year`, `--plain` and the default report:
 - The loss splits exactly into insured and retained whole dollars, and neither is negative.
@@ -208,8 +227,8 @@ source, so these also watch the compiled code on your processor:
   years and choosing the worst ones.
 - That losses come as often, and are as large, as the model says, against published tables and the
   distributions' formulas.
-- Reading the model. That includes its percents, which losses an exclusion or a sublimit names, and
-  that layers with the same deductible pay in the order that they're listed.
+- Reading the model. That includes its percents, which losses an exclusion or a sublimit names, what
+  a refusal says, and that layers with the same deductible pay in the order that they're listed.
 - The averages, the shares and the layout, in the report and in `year`.
 
 [src/settlement.stet](src/settlement.stet) states exactly what each layer pays. `stet doc FILE --code`

@@ -2,7 +2,6 @@
 import cli
 import io
 import system
-import ./bands
 import ./events { Source, Year }
 import ./ledger
 import ./model { Model }
@@ -37,9 +36,7 @@ ReportOptions is cli.Cli {
 const usual_percentiles: List<Percent> = [50, 90, 99, 99.9, 99.99]
 
 // No loss is ever drawn for a model in which two layers of a program share a band.
-claim before Source.new(bank, _) {
-  every program in bank.programs { bands.has_none_shared(program, bank.kinds.size) }
-}
+claim before Source.new(bank, _) { bank.has_no_shared_band() }
 
 data Refused { message: Text }
 

@@ -1,6 +1,7 @@
 // The committee's model: the kinds of loss, and the insurance programs to compare.
 import json { Json }
 import unicode
+import ./bands
 import ./coverage { Cause, Dollars, Layer, PercentPaid, Program, Sublimit, max_dollars }
 import ./frequencies { Rate, TotalRate }
 import ./sizes { Severity, Shape }
@@ -130,7 +131,27 @@ fn ProgramEntry.program(self, causes: Map<Text, Cause>) -> Program {
   Program { name: @name, layers: layers.sorted_by(layer => layer.deductible) }
 }
 
+pub spec fn Model.has_no_shared_band(self) -> Bool {
+  every program in @programs { bands.has_none_shared(program, @kinds.size) }
+}
+
+fn Model.refuse_shared_bands(self) {
+  claim succeeds == @has_no_shared_band()
+
+  for program in @programs {
+    (i, j) = bands.find_shared(program, @kinds.size) else continue
+    fail Invalid {
+      reason: "layers \"{program.layers[i].name}\" and \"{program.layers[j].name}\" of "
+        + "\"{program.name}\" may share a band, since they have the same deductible, a kind of "
+        + "loss in common and percents that add up to 100 or less. Write shares of one band as "
+        + "one layer with their percents added",
+    }
+  }
+}
+
 pub fn parse(source: [u8]) -> Model {
+  claim if succeeds { result.has_no_shared_band() }
+
   file = json.decode_strict<ModelEntry>(source) catch e { fail Invalid { reason: "{e}" } }
   causes = index_names(file.losses.map(entry => entry.name), "losses")
 
@@ -143,5 +164,6 @@ pub fn parse(source: [u8]) -> Model {
     fail Invalid { reason: "the losses' per_year must add up to above 0, and at most 1,000,000" }
   }
 
+  model.refuse_shared_bands()
   model
 }

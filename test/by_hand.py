@@ -3,6 +3,7 @@
 # report and --plain share the model's reader and the layout, so comparing them can't check those.
 #
 # Only the losses come from the program, as `year` lists them.
+import itertools
 import json
 import math
 import os
@@ -183,12 +184,43 @@ def check_csv(table, averages, bad_years):
     expect(table, "".join(",".join(row) + "\n" for row in expected))
 
 
+def share_a_band(a, b, kinds):
+    return (
+        a["deductible"] == b["deductible"]
+        and sum(round(100 * layer.get("percent_paid", 100)) for layer in [a, b]) <= 10_000
+        and any(kind not in a["excludes"] + b["excludes"] for kind in kinds)
+    )
+
+
+def save(model):
+    with open("model.json", "w") as file:
+        json.dump(model, file)
+
+
+def check_and_mend_bands(model, kinds):
+    """A model with a shared band has to be refused. At 99.99%, a layer shares with no other."""
+    save(model)
+    named = []
+    for program in model["programs"]:
+        pairs = itertools.combinations(program["layers"], 2)
+        for a, b in [pair for pair in pairs if share_a_band(*pair, kinds)]:
+            named.append(f'"{a["name"]}" and "{b["name"]}" of "{program["name"]}"')
+            if share_a_band(a, b, kinds):
+                b["percent_paid"] = 99.99
+
+    if named:
+        ended = subprocess.run([os.environ["PROGRAM"], "report", "model.json"], capture_output=True)
+        expect((ended.returncode, ended.stdout), (1, b""))
+        expect(sum(pair in ended.stderr.decode() for pair in named), 1)
+
+
 def check_report(seed):
     rng = random.Random(seed)
     model, count = any_model(rng, seed >= 60), rng.choice([1, 2, 17, 40, 200])
     beyond = rng.choice(["50", "75", "99.9"])
-    with open("model.json", "w") as file:
-        json.dump(model, file)
+    kinds = [kind["name"] for kind in model["losses"]]
+    check_and_mend_bands(model, kinds)
+    save(model)
 
     years = []
     for year in range(1, count + 1):
@@ -204,7 +236,6 @@ def check_report(seed):
     marks = [row[-1] == "UNRELIABLE" for row in bad_years[1:4]]
     expect(marks, [count - rank < 100 for rank in ranks])
 
-    kinds = [kind["name"] for kind in model["losses"]]
     losses = average(sum(loss for events in years for _, loss in events), count)
     worst_count = max(math.floor(count * (100 - Fraction(beyond)) / 100), 1)
     for column, program in enumerate([dict(layers=[])] + model["programs"], 1):

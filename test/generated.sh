@@ -15,6 +15,13 @@ generate() {
     for (k = 0; k < kinds; k++) if (below(100) < chance) names = names ", \"k" k "\""
     return substr(names, 3)
   }
+  # A layer that would share a band with an earlier one, and so be refused, pays 99.99% instead.
+  function unshared(percent, excludes,  k, band, bands) {
+    for (k = 0; k < kinds; k++) if (!index(excludes, "\"k" k "\"")) bands[p, dollars(deductible), k]
+    for (band in bands) if (percent <= unpaid[band]) return 99.99
+    for (band in bands) if (100 - percent > unpaid[band]) unpaid[band] = 100 - percent
+    return percent
+  }
   function terms(limit, excludes,  count, s, k, losses, listed) {
     if (!is_quoted || !below(4)) return ""
     count = one_of("0 1 2 5")
@@ -28,7 +35,7 @@ generate() {
     }
     listed = ", \"sublimits\": [" substr(listed, 3) "]"
     listed = listed ", \"yearly_deductible\": " dollars(limit * one_of("0 0 0.5 3 40"))
-    return listed ", \"percent_paid\": " one_of("1 57.35 90 100")
+    return listed ", \"percent_paid\": " unshared(one_of("1 57.35 90 100"), excludes)
   }
 
   BEGIN {
