@@ -68,6 +68,7 @@ fn summarize(
     at_percentiles: plan.percentiles.map(percent => ranking.at(percent)),
     worst_year: worst.year,
     worst_retained: worst.retained,
+    retaining_count: bad_years.count(bad => bad.retained > 0),
     layers,
     blame: blame.assign(source, program, bad_years),
   }

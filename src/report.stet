@@ -185,9 +185,9 @@ fn blame_table(kinds: [Kind], totals: [Blame], years: Size) -> Text {
   aligned(rows, 4)
 }
 
-fn worst_heading(program: Program, plan: Plan) -> Text {
-  // The heading ends with a mark just when there are fewer than 100 worst years.
-  claim result.ends_with("UNRELIABLE\n") == (plan.worst_count() < 100)
+fn worst_heading(program: Program, plan: Plan, summary: Summary) -> Text {
+  // The heading ends with a mark just when fewer than 100 of the years have anything retained.
+  claim result.ends_with("UNRELIABLE\n") == (summary.retaining_count < 100)
 
   mark = if percentiles.is_reliable(plan.worst_beyond, plan.years) { "" } else { "  {unreliable}" }
   "{program.name}: its worst {years_text(plan.worst_count())} "
@@ -206,7 +206,7 @@ pub fn text(bank: Model, plan: Plan, summaries: [Summary]) -> Text {
       out += "\n{program.name}: its yearly deductibles and sublimits\n{terms}"
     }
 
-    out += "\n{worst_heading(program, plan)}"
+    out += "\n{worst_heading(program, plan, summaries[p])}"
     out += blame_table(bank.kinds, summaries[p].blame, plan.worst_count())
   }
 

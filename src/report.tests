@@ -1,5 +1,6 @@
 import csv as reader
 import ./coverage { Sublimit }
+import ./events { Source }
 import ./plain { LayerUse }
 import ./samples { small }
 
@@ -10,6 +11,7 @@ test "a report sets the programs side by side" {
     at_percentiles: [3000, 9000],
     worst_year: 17,
     worst_retained: 12_000,
+    retaining_count: 4,
     layers: [],
     blame: [
       Blame { losses: 400, retained: 400 },
@@ -22,6 +24,7 @@ test "a report sets the programs side by side" {
     at_percentiles: [2900, 8865],
     worst_year: 1234,
     worst_retained: 11_900,
+    retaining_count: 4,
     layers: [LayerUse { paid: 280_800, years_used_up: 1001 }, LayerUse { paid: 120_000 }],
     blame: [
       Blame { losses: 400, retained: 80, years_led: 1 },
@@ -73,6 +76,7 @@ test "a program's yearly deductibles above 0 have a table, with its sublimits" {
     at_percentiles: [],
     worst_year: 1,
     worst_retained: 0,
+    retaining_count: 0,
     layers: [
       LayerUse { years_sublimit_used_up: [1] },
       LayerUse { years_deductible_used_up: 25, years_sublimit_used_up: [0, 200] },
@@ -112,11 +116,47 @@ test "years in which nothing is retained have no shares" {
     """
 }
 
-test "worst years are marked only if there are fewer than 100" {
-  plan = Plan { years: 100_000, seed: 1, percentiles: [] }
-  expect worst_heading(small().programs[1], plan) == "A: its worst 100 years (beyond 99.9%)\n"
-  expect worst_heading(small().programs[1], Plan { ..plan, years: 999 })
-    == "A: its worst 1 year (beyond 99.9%)  UNRELIABLE\n"
+fn heading_for(years: Year, retaining_count: Size) -> Text {
+  summary = Summary {
+    total_retained: retaining_count,
+    at_percentiles: [],
+    worst_year: 1,
+    worst_retained: 1,
+    retaining_count,
+    layers: [],
+    blame: [],
+  }
+
+  worst_heading(small().programs[1], Plan { years, seed: 1, percentiles: [] }, summary)
+}
+
+test "worst years are marked only if fewer than 100 have anything retained" {
+  expect heading_for(100_000, 100) == "A: its worst 100 years (beyond 99.9%)\n"
+  expect heading_for(100_000, 99) == "A: its worst 100 years (beyond 99.9%)  UNRELIABLE\n"
+  expect heading_for(999, 1) == "A: its worst 1 year (beyond 99.9%)  UNRELIABLE\n"
+}
+
+// Runs of these lengths have a little under 100 worst years beyond 50%, or a good many more.
+type ShortRun = Int where 190 <= it <= 400
+
+test "a report's marks go by the years in which each program retains anything" (
+  seed: u64,
+  years: ShortRun,
+  is_plain: Bool,
+) {
+  // About 4 years in 10 have a loss, and the insurance pays all of a few of those.
+  var bank = small()
+  bank.kinds[0].per_year = 0.05
+  bank.programs[1].layers[0].deductible = 0
+
+  plan = Plan { years, seed, percentiles: [], worst_beyond: 50, is_plain }
+  marks = text(bank, plan, study.run(bank, plan))
+    .lines()
+    .filter(line => line.contains("its worst"))
+    .map(line => line.ends_with("UNRELIABLE"))
+  expect marks == plain.simulate(Source(bank, seed), bank.programs, 1, years).map(outcome => {
+    outcome.retained.sorted().last_items(years / 2).count(amount => amount > 0) < 100
+  })
 }
 
 test "a name is marked or quoted only as a spreadsheet needs" {

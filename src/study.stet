@@ -34,6 +34,7 @@ pub data Summary {
   at_percentiles: List<Int>,  // What's retained in a year, at each of the plan's percentiles.
   worst_year: Year,
   worst_retained: Int,
+  retaining_count: Size,  // How many of the worst years have anything retained.
   layers: List<LayerUse>,
   blame: List<Blame>,  // For each kind of loss, over the worst years.
 }

@@ -221,6 +221,11 @@ pub fn Tally.finish(take self) -> (Summary, List<BadYear>)? {
     worst.has(BadYear { year: summary.worst_year, retained: summary.worst_retained })
   }
 
+  // Every year with anything retained is counted, up to the number of worst years.
+  claim if result is some((summary, _)) {
+    summary.retaining_count == min(@amounts.count(amount => amount > 0), @plan.worst_count())
+  }
+
   var at_percentiles = List<Int>()
   for i in 0..@at_percentiles.size {
     invariant at_percentiles.size == i, @at_percentiles.size == (old @at_percentiles).size
@@ -238,11 +243,13 @@ pub fn Tally.finish(take self) -> (Summary, List<BadYear>)? {
 
   worst = @candidates.max_by(bad => bad.retained) else panic("there's at least one year")
   proof is_the_largest(@candidates, @amounts, worst)
+  proof same_count(@candidates, @amounts, @worst_count, Int.min_value(), 1)
   summary = Summary {
     total_retained: @total_retained,
     at_percentiles,
     worst_year: worst.year,
     worst_retained: worst.retained,
+    retaining_count: @candidates.count(bad => bad.retained > 0),
     layers: @layers,
     blame: [],
   }
