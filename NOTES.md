@@ -22,6 +22,8 @@
    options.
 10. No model is ever run in which two layers of one program have the same deductible, percents that
     add up to 100 or less, and a kind of loss that neither excludes.
+11. A program's worst years go unmarked just when the bank retains something in at least 100 of
+    them.
 
 ## Other rules
 - Events are independent: each kind's count is Poisson, and the kinds come in a random order. So one
@@ -43,12 +45,11 @@
   sublimits stop wearing down.
 - A percentile is unreliable with fewer than 100 years beyond it. Years are counted by rank, so one
   that ties with the percentile can be beyond it.
-- Years with nothing retained can count as worst years, and aren't marked for that.
+- Years with nothing retained can count as worst years.
 - Percentiles and worst years go by what's retained, without premiums. Each program has its own
   worst years, and of years that tie, the earliest count.
 - A percentile is at least 50 and below 100, so that 0.999 isn't mistaken for 99.9.
-- A run that's too short to have a year beyond `--worst` shows its one worst year. Fewer than 100
-  worst years are marked unreliable.
+- A run that's too short to have a year beyond `--worst` shows its one worst year.
 - A year's largest kind is the one that the bank retains most of, or the first listed if they tie. A
   year with nothing retained has none.
 - Averages are rounded to the dollar, so the layers' or the kinds' may miss their total by a few.

@@ -25,6 +25,9 @@ the layers were used, and which kinds of loss make up its worst years. Here's pa
       rogue trading       247,237,095  247,237,095   74.14%                   142
       data breaches       103,832,444   46,714,708   14.01%                    39
 
+A program's worst years are marked UNRELIABLE if the bank retains something in fewer than 100 of
+them, even in none, since their split then rests on too few losses.
+
 `year` lists every loss of one simulated year, with what each layer paid and what the bank retained.
 
 | Option | What it does |
@@ -202,8 +205,9 @@ and that check refuses no other model.
   The worst years have the largest amounts, and the year that's named as the very worst is one of
   them. That those amounts belong to those years is checked, as below.
 - A percentile's row, or its label with `--csv`, is marked unreliable just when fewer than 100 years
-  lie beyond it, and the heading of a program's worst years just when there are fewer than 100 of
-  them. Both go by rank, so years that tie with the percentile can count, even ones with no loss.
+  lie beyond it. That goes by rank, so years that tie with it can count, even ones with no loss.
+- In the default report, the heading of a program's worst years is marked just when fewer than 100
+  of them have anything retained.
 
 **Checked on every default report,** which stops if there's a difference. The proofs are about the
 source, so these also watch the compiled code on your processor:
@@ -224,7 +228,7 @@ source, so these also watch the compiled code on your processor:
 - That a report seldom has to run its years again, and that the layers' grouping passes its check.
 - Which of the years that tie count as the worst, adding up the worst years by kind of loss, and
   adding up the layers' payments and used-up years across batches. With `--plain`, gathering the
-  years and choosing the worst ones.
+  years, choosing the worst ones and counting those that have anything retained.
 - That losses come as often, and are as large, as the model says, against published tables and the
   distributions' formulas.
 - Reading the model. That includes its percents, which losses an exclusion or a sublimit names, what

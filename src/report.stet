@@ -189,7 +189,8 @@ fn worst_heading(program: Program, plan: Plan, summary: Summary) -> Text {
   // The heading ends with a mark just when fewer than 100 of the years have anything retained.
   claim result.ends_with("UNRELIABLE\n") == (summary.retaining_count < 100)
 
-  mark = if percentiles.is_reliable(plan.worst_beyond, plan.years) { "" } else { "  {unreliable}" }
+  has_enough = summary.retaining_count >= percentiles.enough_years_beyond
+  mark = if has_enough { "" } else { "  {unreliable}" }
   "{program.name}: its worst {years_text(plan.worst_count())} "
     + "(beyond {percent_text(plan.worst_beyond)}){mark}\n"
 }
