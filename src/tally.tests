@@ -1,5 +1,6 @@
 // Tests run one batch at a time, but on real cores they finish in any order.
 import random
+import sim
 
 // Amounts from 0 to 3 tie so often that only the earliest of the ties can be among the worst.
 test "the order of the batches makes no difference" (seed: u64, size: u8, has_ties: Bool) {
@@ -31,4 +32,24 @@ test "years that all tie aren't all kept" {
     tally.add(100 * batch + 1, Outcome { retained: List.filled(100, 0), layers: [] })
     expect tally.candidates.size <= 125
   }
+}
+
+// Each candidate costs time, even if it's soon dropped. Rare losses make years tie at the bottom, a
+// stop-loss at the top, and losses of one size in between.
+test "few years ever become candidates, wherever the amounts tie" (seed: u64) {
+  var rng = random.new(seed)
+  ends = List.filled_by(2, _ => sim.one_of([0, 5000, 9890, 9950, 10_000])).sorted()
+  step = sim.one_of([1, 2500])
+
+  plan = Plan { years: 20_000, seed, percentiles: [], worst_beyond: 99 }
+  var tally = Tally(Program { name: "program", layers: [] }, plan, brackets.usual_reach)
+  var firsts = List.filled_by(1000, batch => 20 * batch + 1), enlisted = 0
+  for at in 0..1000 by 4 { rng.shuffle(edit firsts[at..at + 4]) }
+  for first in firsts {
+    retained = List.filled_by(20, _ => rng.below(10_000).clamp(ends[0], ends[1]) / step)
+    tally.add(first, Outcome { retained, layers: [] })
+    enlisted += tally.candidates.count(bad => first <= bad.year < first + 20)
+  }
+
+  expect enlisted <= 8 * plan.worst_count()
 }
