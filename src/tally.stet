@@ -7,8 +7,8 @@ import ./percentiles { Percent, is_percentile }
 import ./plain { LayerUse, Outcome }
 import ./study { Plan, Summary }
 
-// `cutoff` brackets the least that a worst year retains. `candidates` has the years that have
-// reached its low end, in order, and is pruned when it has grown to `prune_at`.
+// `cutoff` brackets the least that a worst year retains. `candidates` has years that reach its low
+// end, in order, and is pruned when that rises or when it has grown to `prune_at`.
 pub type Tally {
   total_retained: i128 = 0,
   layers: List<LayerUse>,
@@ -32,6 +32,7 @@ pub type Tally {
     @cutoff.years == @plan.years,
     @cutoff.rank == @plan.years - @worst_count
   claim has_the_worst(@candidates, @amounts, @worst_count, @cutoff.low())
+  claim every bad in @candidates { bad.retained >= @cutoff.low() }
 
 spec fn seeks(bracket: Bracket, years: Year, percent: Percent) -> Bool {
   bracket.years == years and bracket.rank == years - 1 - percentiles.years_beyond(percent, years)
@@ -105,10 +106,15 @@ fn prune(edit candidates: List<BadYear>, count: Size, least: Int) {
   candidates.truncate(kept)
 }
 
-// Adds the years that reach `least`, and keeps the candidates in order.
-fn enlist(edit candidates: List<BadYear>, first: Year, amounts: [Int], least: Int) {
+// Adds the years that reach `least` and could be among the `count` worst, and keeps the candidates
+// in order.
+fn enlist(edit candidates: List<BadYear>, first: Year, amounts: [Int], count: Size, least: Int) {
+  proved require every bad in candidates { bad.retained >= least }
+  claim every bad in candidates { bad.retained >= least }
+  claim min(candidates.size, count)
+    == min((old candidates).size + amounts.count(amount => amount >= least), count)
   claim every limit: Int {
-    if limit >= least {
+    if limit > least {
       candidates.count(bad => bad.retained >= limit)
         == (old candidates).count(bad => bad.retained >= limit)
           + amounts.count(amount => amount >= limit)
@@ -117,16 +123,23 @@ fn enlist(edit candidates: List<BadYear>, first: Year, amounts: [Int], least: In
 
   place = candidates.partition_point(bad => bad.year < first)
   later = candidates.size - place
+
+  // Of years that tie, the earliest count. So once there are enough earlier candidates, a year has
+  // to beat `least`. Nearly every year can tie with it, if losses are rare or under a stop-loss.
+  needed = if place < count { least } else { least + 1 }
   for i, retained in amounts {
+    invariant every bad in candidates { bad.retained >= least }
+    invariant candidates.size
+      == (old candidates).size + amounts[..i].count(amount => amount >= needed)
     invariant every limit: Int {
-      if limit >= least {
+      if limit > least {
         candidates.count(bad => bad.retained >= limit)
           == (old candidates).count(bad => bad.retained >= limit)
             + amounts[..i].count(amount => amount >= limit)
       }
     }
 
-    if retained >= least { candidates.push(BadYear { year: first + i, retained }) }
+    if retained >= needed { candidates.push(BadYear { year: first + i, retained }) }
   }
 
   candidates[place..].rotate_left(later)
@@ -145,14 +158,16 @@ pub fn Tally.add(edit self, first: Year, outcome: Outcome) {
   }
 
   for edit bracket in @at_percentiles { bracket.add(outcome.retained) }
+  earlier_low = @cutoff.low()
   @cutoff.add(outcome.retained)
   @amounts = proof_only(@amounts + outcome.retained)
 
-  enlist(edit @candidates, first, outcome.retained, @cutoff.low())
-  if @candidates.size >= @prune_at {
+  if @cutoff.low() > earlier_low or @candidates.size >= @prune_at {
     prune(edit @candidates, @worst_count, @cutoff.low())
     @prune_at = @candidates.size + @candidates.size / 4
   }
+
+  enlist(edit @candidates, first, outcome.retained, @worst_count, @cutoff.low())
 }
 
 proof fn cuts_off_the_worst(

@@ -9,7 +9,7 @@ test "the order of the batches makes no difference" (seed: u64, size: u8, has_ti
   var starts = List.filled_by(amounts.size.ceil_div(7), batch => 7 * batch)
   rng.shuffle(edit starts)
 
-  plan = Plan { years: amounts.size, seed, percentiles: [50], worst_beyond: 90 }
+  plan = Plan { years: amounts.size, seed, percentiles: [50], worst_beyond: each(50, 90) }
   var tally = Tally(Program { name: "program", layers: [] }, plan, brackets.usual_reach)
   for start in starts {
     tally.add(start + 1, Outcome { retained: amounts[start..].first_items(7), layers: [] })
