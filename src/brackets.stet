@@ -152,6 +152,14 @@ simd fn Window.place_all(edit self, amounts: [Int]) {
   simd512.enable()
 
   (low, high) = (@low, @high)
+
+  // A window closes on an amount that many years tie at, and then there's nothing to keep.
+  if low == high {
+    @below += amounts.count(amount => amount < low)
+    @at_low += amounts.count(amount => amount == low)
+    return
+  }
+
   var at: Size = 0, below = 0
   while at + width <= amounts.size {
     // With `below`, the window has all the rows so far.
