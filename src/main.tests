@@ -690,3 +690,40 @@ test "worst years are marked if 99 or none of them retain anything, and not if 1
   command = "report model.json --years 434 --worst 50 -p 50"
   expect_run(source, command + each("", " --plain"), CommandResult { exit_code: 0, stdout })
 }
+
+test "year finds a program however its accents and spaces were typed, but case counts"
+    with scenarios {
+  source = lawsuits_and_outages(`
+    {"name": "Ge\u0301ne\u0301rale\u00a0B", "layers": [
+      {"name": "primary", "deductible": 1000000, "event_limit": 10000000, "yearly_cap": 100000000,
+        "percent_paid": 90}
+    ]},
+    {"name": "g\u00e9n\u00e9rale b", "layers": [
+      {"name": "other", "deductible": 1000000, "event_limit": 10000000, "yearly_cap": 100000000,
+        "percent_paid": 60}
+    ]}
+    `)
+
+  stdout = """
+    Year 5 of seed 1, with Ge\u{301}ne\u{301}rale\u{a0}B. Amounts are in dollars.
+
+    Event  Kind            Loss     primary   Retained
+        1  lawsuits   5,000,000   3,600,000  1,400,000
+        2  outages    4,289,639   2,960,675  1,328,964
+        3  outages    4,340,717   3,006,645  1,334,072
+        4  lawsuits   5,000,000   3,600,000  1,400,000
+        5  outages    7,156,485   5,540,836  1,615,649
+        6  lawsuits   5,000,000   3,600,000  1,400,000
+           Total     30,786,841  22,308,156  8,478,685
+
+    """
+
+  scenarios.run(main, autostart: false, files: [("model.json", source.bytes)], () => {
+    expect run_command("year model.json 5 'G\u{e9}n\u{e9}rale  B'")
+      == CommandResult { exit_code: 0, stdout }
+    expect run_command("year model.json 5 'G\u{e9}n\u{e9}rale b'") == refused(
+      "no program is named \"G\u{e9}n\u{e9}rale b\". The model has \"No insurance\", "
+        + "\"Ge\u{301}ne\u{301}rale\u{a0}B\", \"g\u{e9}n\u{e9}rale b\""
+    )
+  })
+}
