@@ -1,4 +1,5 @@
 // These tests run the real main on a simulated machine.
+import sim
 import server/scenarios { CommandResult, run_command }
 import ./samples { small_json }
 
@@ -725,5 +726,36 @@ test "year finds a program however its accents and spaces were typed, but case c
       "no program is named \"G\u{e9}n\u{e9}rale b\". The model has \"No insurance\", "
         + "\"Ge\u{301}ne\u{301}rale\u{a0}B\", \"g\u{e9}n\u{e9}rale b\""
     )
+  })
+}
+
+// Returns one of the ways to type a name that all read the same.
+fn any_spelling(name: Str) -> Text {
+  ends: List<Text> = ["", " ", "\u{a0}"]
+  var typed = sim.one_of(ends)
+  for c in name.chars {
+    ways: List<Text> = match c {
+      ' ' => [" ", "  ", "\u{a0}", "\u{3000}", " \u{200b} "]
+      '\u{e9}' => ["\u{e9}", "e\u{301}", "e\u{ad}\u{301}"]
+      else => ["{c}", "{c}\u{200b}"]
+    }
+
+    typed += sim.one_of(ways)
+  }
+
+  typed + sim.one_of(ends)
+}
+
+test "any spelling of a program's name gives the year that the model's own does" (number: Year)
+    with scenarios {
+  name = "G\u{e9}n A"
+  own = any_spelling(name)
+  source = small_json.replace(`"A"`, "\"{own}\"")
+  scenarios.run(main, autostart: false, files: [("model.json", source.bytes)], () => {
+    for (asked, listed) in [(name, own[..]), ("No insurance", "No insurance")] {
+      exact = run_command("year model.json {number} '{listed}'")
+      expect exact.stdout.contains("with {listed}.")
+      expect run_command("year model.json {number} '{any_spelling(asked)}'") == exact
+    }
   })
 }

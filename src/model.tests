@@ -211,6 +211,12 @@ test "no two names in a list can read the same, however they were typed" {
   }
 }
 
+test "an exclusion or a sublimit has to spell its loss exactly" {
+  typed = each(`"outage "`, `"out\u00adage"`)
+  expect refusal(`["suit"]`, "[{typed}]").ends_with("which isn't one of the losses")
+  expect refusal_of_sublimits([sublimit("a", typed)]).ends_with("which isn't one of the losses")
+}
+
 test "there have to be some losses, and not too many" {
   expect parse(small_json.replace("0.5", "0").replace(": 2,", ": 0,")) fails Invalid {
     reason: bad_total,
