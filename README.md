@@ -29,6 +29,8 @@ A program's worst years are marked UNRELIABLE if the bank retains something in f
 them, even in none, since their split then rests on too few losses.
 
 `year` lists every loss of one simulated year, with what each layer paid and what the bank retained.
+It finds the program however its name's spaces, accents and invisible characters were typed, and
+prints the model's spelling. Case counts.
 
 | Option | What it does |
 |-|-|

@@ -66,7 +66,7 @@ fn report_text(bank: Model, seed: u64, options: ReportOptions) -> Text {
 }
 
 fn year_text(bank: Model, seed: u64, number: Year, name: Str) -> Text {
-  program = bank.programs.first_where(program => program.name == name) else {
+  program = bank.program_named(name) else {
     names = bank.programs.map(program => "\"{program.name}\"").join(", ")
     fail Refused { message: "no program is named \"{name}\". The model has {names}" }
   }

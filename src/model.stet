@@ -64,6 +64,11 @@ fn as_read(name: Str) -> Text {
   unicode.nfc(unicode.words(visible).join(" "))
 }
 
+pub fn Model.program_named(self, name: Str) -> read Program? {
+  wanted = as_read(name)
+  @programs.first_where(program => as_read(program.name) == wanted)
+}
+
 // Returns the position of each name. `plural` says what they name, for the message.
 fn index_names(names: [Text], plural: Str) -> Map<Text, Size> {
   var positions = Map<Text, Size>(), seen = Set<Text>()
