@@ -1,10 +1,7 @@
 # Notes
 
 ## Open questions about the spec
-- How should `--csv` mark an unreliable percentile? Its ticket gives the table no mark and no
-  footnote, but SPEC.md and rule 7 require one, and a chart shouldn't pass such a figure off as
-  sound. So that row's label is `Retained at 99.99% (UNRELIABLE)`, and its amounts are as usual. A
-  spreadsheet that looks the row up by its plain label won't find it until the run is long enough.
+None.
 
 ## Rules that must always hold
 1. Every loss splits exactly into insured and retained whole dollars, and neither is negative.
