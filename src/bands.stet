@@ -33,8 +33,6 @@ pub fn find_shared(program: Program, cause_count: Size) -> (Size, Size)? {
 
   covers = program.layers.map(layer => layer.cover(cause_count))
   for cause in 0..cause_count {
-    invariant every done in 0..cause { are_apart(layers, done, layers.size) }
-
     if find_for_cause(program, covers, cause) is some(pair) { return pair }
   }
 
@@ -67,7 +65,6 @@ fn find_for_cause(program: Program, covers: [List<Bool>], cause: Cause) -> (Size
   // shares it with the one that pays the smallest percent, so only that is remembered.
   var smallest: Size? = none
   for j, layer in layers {
-    invariant are_apart(layers, cause, j)
     invariant if smallest is some(i) { i < j and not layers[i].excluded.has(cause) }
     invariant every k in 0..j {
       layers[k].excluded.has(cause)

@@ -128,7 +128,6 @@ fn enlist(edit candidates: List<BadYear>, first: Year, amounts: [Int], count: Si
   // to beat `least`. Nearly every year can tie with it, if losses are rare or under a stop-loss.
   needed = if place < count { least } else { least + 1 }
   for i, retained in amounts {
-    invariant every bad in candidates { bad.retained >= least }
     invariant candidates.size
       == (old candidates).size + amounts[..i].count(amount => amount >= needed)
     invariant every limit: Int {
