@@ -31,6 +31,9 @@ pub fn find_shared(program: Program, cause_count: Size) -> (Size, Size)? {
     has_none_shared(program, cause_count)
   }
 
+  // One of any such pair pays half or less, so most programs need no search.
+  if program.layers.all(layer => layer.percent_paid > 50) { return none }
+
   covers = program.layers.map(layer => layer.cover(cause_count))
   for cause in 0..cause_count {
     if find_for_cause(program, covers, cause) is some(pair) { return pair }
