@@ -17,7 +17,9 @@ generate() {
   }
   # A layer that would share a band with an earlier one, and so be refused, pays 99.99% instead.
   function unshared(percent, excludes,  k, band, bands) {
-    for (k = 0; k < kinds; k++) if (!index(excludes, "\"k" k "\"")) bands[p, dollars(deductible), k]
+    for (k = 0; k < kinds; k++) {
+      if (!index(excludes, "\"k" k "\"")) bands[p, dollars(deductible), k] = 1
+    }
     for (band in bands) if (percent <= unpaid[band]) return 99.99
     for (band in bands) if (100 - percent > unpaid[band]) unpaid[band] = 100 - percent
     return percent
