@@ -162,6 +162,9 @@ bank takes twice as long. Each sublimit adds to that: 2.5 times with eight on ev
 nearly 4 times with one for each kind of loss. Its 65 layers take about 3 times as long with those
 three sublimits if there are only a few events a year.
 
+Years that tie don't slow a run down. A billion years of eight programs take 25 to 30 s and under
+200 MB, with rare losses (test/rare.json) or with stop-loss cover (test/stop_loss.json).
+
 A report keeps each program's worst years, at 16 bytes each, and only the few others that lie near a
 percentile. Very rarely those turn out to be the wrong ones, and it runs the years again, which takes
 longer and changes no answer.
@@ -228,6 +231,8 @@ source, so these also watch the compiled code on your processor:
 - That the `--csv` table has the report's amounts and marks in their places, and how it writes
   names.
 - That a report seldom has to run its years again, and that the layers' grouping passes its check.
+- That years that tie don't slow a run down. test/speed.py times short runs, and slow/billion.sh,
+  which is run by hand, the longest.
 - Which of the years that tie count as the worst, adding up the worst years by kind of loss, and
   adding up the layers' payments and used-up years across batches. With `--plain`, gathering the
   years, choosing the worst ones and counting those that have anything retained.
