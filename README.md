@@ -60,7 +60,8 @@ values, with the report's own amounts in whole dollars:
     Worst simulated,2050684512,2029320180,2027698045
 
 A percentile with too few years beyond it is labeled as in `Retained at 99.99% (UNRELIABLE)`, and
-the report without `--csv` says how long a run it needs. `--worst` changes nothing in the table.
+the report without `--csv` says how long a run it needs. `--worst` changes nothing in the table,
+but the run does the same work and checks as the report's, so it still affects time and memory.
 
 A program's name that begins with `=`, `+`, `-` or `@` gets a `'` in front, so that it isn't taken
 for a formula. One with a comma or a double quote is put in double quotes, with its own doubled.
@@ -83,7 +84,7 @@ A program has a `name` and `layers`.
 | A layer has | |
 |-|-|
 | `name` | |
-| `deductible` | It's offered only the part of an event that's above this. |
+| `deductible` | It's offered only the part of each event that's above this, counting from the loss's first dollar. A layer of "$20M excess of $5M" has a deductible of $5M. |
 | `event_limit` | The most that it's offered of one event. |
 | `yearly_cap` | The most that it covers in a year. |
 | `premium` | Its price for a year (optional). |
@@ -98,7 +99,8 @@ its layer, and at least one loss. A loss can be listed only once among a layer's
 at all if the layer excludes it.
 
 ### How a loss is settled
-Layers go from the lowest deductible up. For each loss that a layer doesn't exclude:
+Layers go from the lowest deductible up, and in the order that they're listed if they tie. For each
+loss that a layer doesn't exclude:
 1. It's *offered* the dollars above both its deductible and whatever earlier layers took, up to its
    event limit.
 2. The bank bears the first of those, until the yearly deductible is used up. They wear down neither
