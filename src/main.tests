@@ -1,123 +1,91 @@
 // These tests run the real main on a simulated machine.
 import sim
-import server/scenarios { CommandResult, run_command }
+import server/scenarios
+import ./command/harness { lawsuits_and_outages, model_of, oploss, printed, refused, three_kinds }
 import ./samples { small_json }
 
-fn with_tool(scene: fn()) {
-  bad = small_json.replace(`["suit"]`, `["suits"]`)
-  files = [("small.json", small_json.bytes), ("bad.json", bad.bytes)]
-  scenarios.run(main, autostart: false, files: files, scene)
-}
-
-fn refused(message: Str) -> CommandResult {
-  CommandResult { exit_code: 1, stderr: "oploss: {message}\n" }
-}
-
 test "a year is listed loss by loss" with scenarios {
-  with_tool(() => {
-    expect run_command("year small.json 3 A --seed 7").stdout == """
-      Year 3 of seed 7, with A. Amounts are in dollars.
+  expect oploss(small_json, "year model.json 3 A --seed 7").stdout == """
+    Year 3 of seed 7, with A. Amounts are in dollars.
 
-      Event  Kind    Loss  low  top  Retained
-          1  outage    10    5    0         5
-          2  outage     3    0    0         3
-          3  outage     7    2    0         5
-          4  outage    17   12    0         5
-             Total     37   19    0        18
+    Event  Kind    Loss  low  top  Retained
+        1  outage    10    5    0         5
+        2  outage     3    0    0         3
+        3  outage     7    2    0         5
+        4  outage    17   12    0         5
+           Total     37   19    0        18
 
-      """
-  })
+    """
 }
 
 test "a report marks just the percentiles with fewer than 100 years beyond" with scenarios {
-  with_tool(() => {
-    marked = run_command("report small.json --years 10000 --worst 99").stdout
-      .lines()
-      .filter(line => line.ends_with("UNRELIABLE"))
-      .map(line => "{line.trim().cut(' ').0}")
-    expect marked == ["99.9%", "99.99%"]
+  marked = oploss(small_json, "report model.json --years 10000 --worst 99").stdout
+    .lines()
+    .filter(line => line.ends_with("UNRELIABLE"))
+    .map(line => "{line.trim().cut(' ').0}")
+  expect marked == ["99.9%", "99.99%"]
 
-    expect not run_command("report small.json --years 200 -p 50").stdout.contains("50% has")
-    expect run_command("report small.json --years 199 -p 50").stdout.contains("50% has 99 years")
-  })
+  expect not oploss(small_json, "report model.json --years 200 -p 50").stdout.contains("50% has")
+  expect oploss(small_json, "report model.json --years 199 -p 50").stdout
+    .contains("50% has 99 years")
 }
 
 test "percentiles are shown in order, and once each" with scenarios {
-  with_tool(() => {
-    shown = run_command("report small.json --years 2000 -p 95 -p 75 -p 95.0").stdout
-      .lines()
-      .filter(line => line.contains("1 in "))
-      .map(line => "{line.trim().cut(' ').0}")
-    expect shown == ["75%", "95%"]
-  })
+  shown = oploss(small_json, "report model.json --years 2000 -p 95 -p 75 -p 95.0").stdout
+    .lines()
+    .filter(line => line.contains("1 in "))
+    .map(line => "{line.trim().cut(' ').0}")
+  expect shown == ["75%", "95%"]
 }
 
 test "a plain run prints the same report" with scenarios {
-  with_tool(() => {
-    fast = run_command("report small.json --years 5000 --seed 3")
-    expect fast.exit_code == 0
-    expect run_command("report small.json --years 5000 --seed 3 --plain") == fast
-  })
+  fast = oploss(small_json, "report model.json --years 5000 --seed 3")
+  expect fast.exit_code == 0
+  expect oploss(small_json, "report model.json --years 5000 --seed 3 --plain") == fast
 }
 
 test "a model that can't be used is refused" with scenarios {
-  with_tool(() => {
-    expect run_command("year none.json 1 A") == refused("none.json: no such file or folder")
-    expect run_command("year bad.json 1 A")
-      == refused(`bad.json: layer "top" excludes "suits", which isn't one of the losses`)
-    expect run_command("year small.json 1 B")
-      == refused(`no program is named "B". The model has "No insurance", "A"`)
-  })
+  expect oploss(small_json, "year none.json 1 A") == refused("none.json: no such file or folder")
+  expect oploss(small_json.replace(`["suit"]`, `["suits"]`), "year model.json 1 A")
+    == refused(`model.json: layer "top" excludes "suits", which isn't one of the losses`)
+  expect oploss(small_json, "year model.json 1 B")
+    == refused(`no program is named "B". The model has "No insurance", "A"`)
 }
 
 test "a wrong command line exits with 2" with scenarios {
-  with_tool(() => {
-    expect run_command(each("", "year small.json 0 A", "year small.json 1")).exit_code == 2
-    option = each("--years 0", "--years 1000000001", "-p 0.999", "-p 100", "--seed -1")
-    expect run_command("report small.json {option}").exit_code == 2
-  })
+  expect oploss(small_json, each("", "year model.json 0 A", "year model.json 1")).exit_code == 2
+  option = each("--years 0", "--years 1000000001", "-p 0.999", "-p 100", "--seed -1")
+  expect oploss(small_json, "report model.json {option}").exit_code == 2
 }
 
 test "a CSV table marks just the percentiles with fewer than 100 years beyond" with scenarios {
-  with_tool(() => {
-    lines = run_command("report small.json --csv --years 10000").stdout.lines()
-    expect lines[6..].map(line => "{line.cut(',').0}") == [
-      "Retained at 50%",
-      "Retained at 90%",
-      "Retained at 99%",
-      "Retained at 99.9% (UNRELIABLE)",
-      "Retained at 99.99% (UNRELIABLE)",
-      "Worst simulated",
-    ]
+  lines = oploss(small_json, "report model.json --csv --years 10000").stdout.lines()
+  expect lines[6..].map(line => "{line.cut(',').0}") == [
+    "Retained at 50%",
+    "Retained at 90%",
+    "Retained at 99%",
+    "Retained at 99.9% (UNRELIABLE)",
+    "Retained at 99.99% (UNRELIABLE)",
+    "Worst simulated",
+  ]
 
-    expect lines.all(line => line.count(",") == 2)
-    expect run_command("report small.json --csv --years 200 -p 50").stdout.contains("at 50%,")
-    expect run_command("report small.json --csv --years 199 -p 50").stdout
-      .contains("at 50% (UNRELIABLE),")
-  })
+  expect lines.all(line => line.count(",") == 2)
+  expect oploss(small_json, "report model.json --csv --years 200 -p 50").stdout.contains("at 50%,")
+  expect oploss(small_json, "report model.json --csv --years 199 -p 50").stdout
+    .contains("at 50% (UNRELIABLE),")
 }
 
 test "a CSV table is the same with --plain or any --worst" with scenarios {
-  with_tool(() => {
-    command = "report small.json --csv --years 2000 --seed 3"
-    usual = run_command(command)
-    expect usual.exit_code == 0
-    expect run_command("{command} {each("--plain", "--worst 50", "--worst 99.999999")}") == usual
-  })
+  command = "report model.json --csv --years 2000 --seed 3"
+  usual = oploss(small_json, command)
+  expect usual.exit_code == 0
+  expect oploss(small_json, "{command} {each("--plain", "--worst 50", "--worst 99.999999")}")
+    == usual
 }
 
 test "only the report's help has --csv" with scenarios {
-  with_tool(() => {
-    expect run_command("report --help").stdout.contains("--csv")
-    expect not run_command("year --help").stdout.contains("--csv")
-  })
-}
-
-// These are the cases of the ticket that added yearly deductibles, sublimits and percents paid.
-fn expect_run(source: Str, command: Str, expected: CommandResult) {
-  scenarios.run(main, autostart: false, files: [("model.json", source.bytes)], () => {
-    expect run_command(command) == expected
-  })
+  expect oploss(small_json, "report --help").stdout.contains("--csv")
+  expect not oploss(small_json, "year --help").stdout.contains("--csv")
 }
 
 test "the bank bears a yearly deductible first, and an excluded loss doesn't wear it down"
@@ -148,7 +116,7 @@ test "the bank bears a yearly deductible first, and an excluded loss doesn't wea
 
     """
 
-  expect_run(source, "year model.json 69 Quote", CommandResult { exit_code: 0, stdout })
+  expect oploss(source, "year model.json 69 Quote") == printed(stdout)
 }
 
 test "a percent is paid of the whole year's cover, rounded down" with scenarios {
@@ -176,25 +144,19 @@ test "a percent is paid of the whole year's cover, rounded down" with scenarios 
 
     """
 
-  expect_run(source, "year model.json 8 Quote", CommandResult { exit_code: 0, stdout })
+  expect oploss(source, "year model.json 8 Quote") == printed(stdout)
 }
 
 test "kinds share a sublimit, and an umbrella drops down to what it cuts off" with scenarios {
-  source = `
-    {"losses": [
-      {"name": "outages", "per_year": 1.5, "median": 900, "one_in_100": 900, "largest": 900},
-      {"name": "breaches", "per_year": 1.5, "median": 700, "one_in_100": 700, "largest": 700},
-      {"name": "lawsuits", "per_year": 1, "median": 800, "one_in_100": 800, "largest": 800}
-    ], "programs": [
-      {"name": "Quote", "layers": [
-        {"name": "primary", "deductible": 100, "event_limit": 500, "yearly_cap": 1600,
-          "sublimits": [
-            {"name": "cyber", "losses": ["outages", "breaches"], "yearly_cap": 700}
-          ]},
-        {"name": "umbrella", "deductible": 100, "event_limit": 250, "yearly_cap": 10000}
-      ]}
+  source = model_of(three_kinds, `
+    {"name": "Quote", "layers": [
+      {"name": "primary", "deductible": 100, "event_limit": 500, "yearly_cap": 1600,
+        "sublimits": [
+          {"name": "cyber", "losses": ["outages", "breaches"], "yearly_cap": 700}
+        ]},
+      {"name": "umbrella", "deductible": 100, "event_limit": 250, "yearly_cap": 10000}
     ]}
-    `
+    `)
 
   stdout = """
     Year 717 of seed 1, with Quote. Amounts are in dollars.
@@ -209,27 +171,21 @@ test "kinds share a sublimit, and an umbrella drops down to what it cuts off" wi
 
     """
 
-  expect_run(source, "year model.json 717 Quote", CommandResult { exit_code: 0, stdout })
+  expect oploss(source, "year model.json 717 Quote") == printed(stdout)
 }
 
 test "all three terms work together" with scenarios {
-  source = `
-    {"losses": [
-      {"name": "outages", "per_year": 1.5, "median": 900, "one_in_100": 900, "largest": 900},
-      {"name": "breaches", "per_year": 1.5, "median": 700, "one_in_100": 700, "largest": 700},
-      {"name": "lawsuits", "per_year": 1, "median": 800, "one_in_100": 800, "largest": 800}
-    ], "programs": [
-      {"name": "Quote", "layers": [
-        {"name": "primary", "deductible": 100, "event_limit": 500, "yearly_cap": 1600,
-          "yearly_deductible": 650, "percent_paid": 90,
-          "sublimits": [
-            {"name": "cyber", "losses": ["outages", "breaches"], "yearly_cap": 555}
-          ]},
-        {"name": "umbrella", "deductible": 100, "event_limit": 251, "yearly_cap": 10000,
-          "percent_paid": 50}
-      ]}
+  source = model_of(three_kinds, `
+    {"name": "Quote", "layers": [
+      {"name": "primary", "deductible": 100, "event_limit": 500, "yearly_cap": 1600,
+        "yearly_deductible": 650, "percent_paid": 90,
+        "sublimits": [
+          {"name": "cyber", "losses": ["outages", "breaches"], "yearly_cap": 555}
+        ]},
+      {"name": "umbrella", "deductible": 100, "event_limit": 251, "yearly_cap": 10000,
+        "percent_paid": 50}
     ]}
-    `
+    `)
 
   stdout = """
     Year 141 of seed 1, with Quote. Amounts are in dollars.
@@ -244,7 +200,7 @@ test "all three terms work together" with scenarios {
 
     """
 
-  expect_run(source, "year model.json 141 Quote", CommandResult { exit_code: 0, stdout })
+  expect oploss(source, "year model.json 141 Quote") == printed(stdout)
 }
 
 test "the largest terms are exact" with scenarios {
@@ -271,7 +227,7 @@ test "the largest terms are exact" with scenarios {
 
     """
 
-  expect_run(source, "year model.json 8 Quote", CommandResult { exit_code: 0, stdout })
+  expect oploss(source, "year model.json 8 Quote") == printed(stdout)
 }
 
 test "a report has a table of yearly deductibles and sublimits, with or without SIMD"
@@ -368,49 +324,36 @@ test "a report has a table of yearly deductibles and sublimits, with or without 
     """
 
   command = "report model.json --years 1000 --worst 90 -p 90 -p 99"
-  expect_run(source, command + each("", " --plain"), CommandResult { exit_code: 0, stdout })
+  expect oploss(source, command + each("", " --plain")) == printed(stdout)
 }
 
 test "a loss in two sublimits is refused" with scenarios {
-  source = `
-    {"losses": [
-      {"name": "outages", "per_year": 1.5, "median": 900, "one_in_100": 900, "largest": 900},
-      {"name": "breaches", "per_year": 1.5, "median": 700, "one_in_100": 700, "largest": 700},
-      {"name": "lawsuits", "per_year": 1, "median": 800, "one_in_100": 800, "largest": 800}
-    ], "programs": [
-      {"name": "Quote", "layers": [
-        {"name": "primary", "deductible": 100, "event_limit": 500, "yearly_cap": 1600,
-          "sublimits": [
-            {"name": "cyber", "losses": ["outages", "breaches"], "yearly_cap": 700},
-            {"name": "privacy", "losses": ["breaches"], "yearly_cap": 300}
-          ]}
-      ]}
+  source = model_of(three_kinds, `
+    {"name": "Quote", "layers": [
+      {"name": "primary", "deductible": 100, "event_limit": 500, "yearly_cap": 1600,
+        "sublimits": [
+          {"name": "cyber", "losses": ["outages", "breaches"], "yearly_cap": 700},
+          {"name": "privacy", "losses": ["breaches"], "yearly_cap": 300}
+        ]}
     ]}
-    `
+    `)
 
   reason = `sublimit "privacy" of layer "primary" lists "breaches", which is already in "cyber"`
-  expect_run(source, "report model.json", refused("model.json: {reason}"))
+  expect oploss(source, "report model.json") == refused("model.json: {reason}")
 }
 
 test "a percent that's written as a fraction is refused" with scenarios {
-  source = `
-    {"losses": [
-      {"name": "outages", "per_year": 1.5, "median": 900, "one_in_100": 900, "largest": 900},
-      {"name": "breaches", "per_year": 1.5, "median": 700, "one_in_100": 700, "largest": 700},
-      {"name": "lawsuits", "per_year": 1, "median": 800, "one_in_100": 800, "largest": 800}
-    ], "programs": [
-      {"name": "Quote", "layers": [
-        {"name": "primary", "deductible": 100, "event_limit": 500, "yearly_cap": 1600,
-          "percent_paid": 0.9}
-      ]}
+  source = model_of(three_kinds, `
+    {"name": "Quote", "layers": [
+      {"name": "primary", "deductible": 100, "event_limit": 500, "yearly_cap": 1600,
+        "percent_paid": 0.9}
     ]}
-    `
+    `)
 
   reason = `"programs[0].layers[0].percent_paid": must be from 1 to 100`
-  expect_run(source, "report model.json", refused("model.json: {reason}"))
+  expect oploss(source, "report model.json") == refused("model.json: {reason}")
 }
 
-// These are the cases of the ticket that added --csv. test/csv.sh has those of a million years.
 const two_quotes: Str = embed "../test/two_quotes.json"
 
 test "--csv prints just the comparison" with scenarios {
@@ -428,7 +371,7 @@ test "--csv prints just the comparison" with scenarios {
     """
 
   command = "report model.json --csv --years 2000 -p 50 -p 90"
-  expect_run(two_quotes, command, CommandResult { exit_code: 0, stdout })
+  expect oploss(two_quotes, command) == printed(stdout)
 }
 
 test "--csv takes the report's options, and has its percentiles in order" with scenarios {
@@ -446,7 +389,7 @@ test "--csv takes the report's options, and has its percentiles in order" with s
     """
 
   command = "--seed 7 report model.json --csv --years 1000 -p 75.50 -p 50 -p 75.5"
-  expect_run(two_quotes, "{command} --plain --worst 60", CommandResult { exit_code: 0, stdout })
+  expect oploss(two_quotes, "{command} --plain --worst 60") == printed(stdout)
 }
 
 test "--csv marks and quotes the programs' names" with scenarios {
@@ -491,7 +434,7 @@ test "--csv marks and quotes the programs' names" with scenarios {
     """
 
   command = "report model.json --csv --years 400 -p 50"
-  expect_run(source, command, CommandResult { exit_code: 0, stdout })
+  expect oploss(source, command) == printed(stdout)
 }
 
 test "--csv has trillions in digits, and needs no program" with scenarios {
@@ -515,34 +458,18 @@ test "--csv has trillions in digits, and needs no program" with scenarios {
     """
 
   command = "report model.json --csv --years 600 -p 66.666667"
-  expect_run(source, command, CommandResult { exit_code: 0, stdout })
+  expect oploss(source, command) == printed(stdout)
 }
 
 test "--csv prints nothing for a model that's refused" with scenarios {
   source = two_quotes.replace(`["errors"]`, `["floods"]`)
   reason = `layer "primary" excludes "floods", which isn't one of the losses`
-  expect_run(source, "report model.json --csv", refused("model.json: {reason}"))
+  expect oploss(source, "report model.json --csv") == refused("model.json: {reason}")
 }
 
 test "year doesn't take --csv" with scenarios {
-  scenarios.run(main, autostart: false, files: [("model.json", two_quotes.bytes)], () => {
-    ended = run_command(each("year model.json 1 Tower --csv", "--csv year model.json 1 Tower"))
-    expect ended.exit_code == 2 and ended.stdout == ""
-  })
-}
-
-// A model of two kinds of loss, with these programs.
-fn lawsuits_and_outages(programs: Str) -> Text {
-  losses = `
-    {"losses": [
-      {"name": "lawsuits", "per_year": 1, "median": 5000000, "one_in_100": 5000000,
-        "largest": 5000000},
-      {"name": "outages", "per_year": 2, "median": 2000000, "one_in_100": 30000000,
-        "largest": 90000000}
-    ],
-    `
-
-  losses + `"programs": [` + programs + "]}"
+  ended = oploss(two_quotes, each("year model.json 1 Tower --csv", "--csv year model.json 1 Tower"))
+  expect ended.exit_code == 2 and ended.stdout == ""
 }
 
 const shared_band_reason = `model.json: layers "Alpha" and "Beta" of "Shared" may share a band, `
@@ -565,12 +492,12 @@ test "two halves of one band are refused" with scenarios {
     `
 
   command = "report model.json" + each("", " --csv", " --plain")
-  expect_run(source, "{command} --years 100", refused(shared_band_reason))
+  expect oploss(source, "{command} --years 100") == refused(shared_band_reason)
 }
 
 test "a shared band is refused whatever its other terms, and whichever program is asked for"
     with scenarios {
-  source = lawsuits_and_outages(`
+  source = model_of(lawsuits_and_outages, `
     {"name": "Sound", "layers": [
       {"name": "only", "deductible": 1000000, "event_limit": 10000000, "yearly_cap": 100000000,
         "percent_paid": 90}
@@ -585,11 +512,11 @@ test "a shared band is refused whatever its other terms, and whichever program i
     ]}
     `)
 
-  expect_run(source, "year model.json 1 Sound", refused(shared_band_reason))
+  expect oploss(source, "year model.json 1 Sound") == refused(shared_band_reason)
 }
 
 test "layers that just miss sharing a band are settled one after the other" with scenarios {
-  source = lawsuits_and_outages(`
+  source = model_of(lawsuits_and_outages, `
     {"name": "Over", "layers": [
       {"name": "Alpha", "deductible": 1000000, "event_limit": 10000000, "yearly_cap": 100000000,
         "percent_paid": 50},
@@ -623,7 +550,7 @@ test "layers that just miss sharing a band are settled one after the other" with
     """
 
   command = "report model.json --csv --years 400 -p 50"
-  expect_run(source, command, CommandResult { exit_code: 0, stdout })
+  expect oploss(source, command) == printed(stdout)
 }
 
 test "worst years are marked if 99 or none of them retain anything, and not if 100 do"
@@ -689,12 +616,12 @@ test "worst years are marked if 99 or none of them retain anything, and not if 1
     """
 
   command = "report model.json --years 434 --worst 50 -p 50"
-  expect_run(source, command + each("", " --plain"), CommandResult { exit_code: 0, stdout })
+  expect oploss(source, command + each("", " --plain")) == printed(stdout)
 }
 
 test "year finds a program however its accents and spaces were typed, but case counts"
     with scenarios {
-  source = lawsuits_and_outages(`
+  source = model_of(lawsuits_and_outages, `
     {"name": "Ge\u0301ne\u0301rale\u00a0B", "layers": [
       {"name": "primary", "deductible": 1000000, "event_limit": 10000000, "yearly_cap": 100000000,
         "percent_paid": 90}
@@ -719,14 +646,11 @@ test "year finds a program however its accents and spaces were typed, but case c
 
     """
 
-  scenarios.run(main, autostart: false, files: [("model.json", source.bytes)], () => {
-    expect run_command("year model.json 5 'G\u{e9}n\u{e9}rale  B'")
-      == CommandResult { exit_code: 0, stdout }
-    expect run_command("year model.json 5 'G\u{e9}n\u{e9}rale b'") == refused(
-      "no program is named \"G\u{e9}n\u{e9}rale b\". The model has \"No insurance\", "
-        + "\"Ge\u{301}ne\u{301}rale\u{a0}B\", \"g\u{e9}n\u{e9}rale b\""
-    )
-  })
+  expect oploss(source, "year model.json 5 'G\u{e9}n\u{e9}rale  B'") == printed(stdout)
+  expect oploss(source, "year model.json 5 'G\u{e9}n\u{e9}rale b'") == refused(
+    "no program is named \"G\u{e9}n\u{e9}rale b\". The model has \"No insurance\", "
+      + "\"Ge\u{301}ne\u{301}rale\u{a0}B\", \"g\u{e9}n\u{e9}rale b\""
+  )
 }
 
 // Returns one of the ways to type a name that all read the same.
@@ -751,11 +675,9 @@ test "any spelling of a program's name gives the year that the model's own does"
   name = "G\u{e9}n A"
   own = any_spelling(name)
   source = small_json.replace(`"A"`, "\"{own}\"")
-  scenarios.run(main, autostart: false, files: [("model.json", source.bytes)], () => {
-    for (asked, listed) in [(name, own[..]), ("No insurance", "No insurance")] {
-      exact = run_command("year model.json {number} '{listed}'")
-      expect exact.stdout.contains("with {listed}.")
-      expect run_command("year model.json {number} '{any_spelling(asked)}'") == exact
-    }
-  })
+  for (asked, listed) in [(name, own[..]), ("No insurance", "No insurance")] {
+    exact = oploss(source, "year model.json {number} '{listed}'")
+    expect exact.stdout.contains("with {listed}.")
+    expect oploss(source, "year model.json {number} '{any_spelling(asked)}'") == exact
+  }
 }
