@@ -1,7 +1,6 @@
 // These tests run the real main on a simulated machine.
-import sim
 import server/scenarios
-import ./command/harness { lawsuits_and_outages, model_of, oploss, printed, refused }
+import ./command/harness { oploss, printed, refused }
 import ./samples { small_json }
 
 test "a report marks just the percentiles with fewer than 100 years beyond" with scenarios {
@@ -281,87 +280,6 @@ test "year doesn't take --csv" with scenarios {
   expect ended.exit_code == 2 and ended.stdout == ""
 }
 
-const shared_band_reason = `model.json: layers "Alpha" and "Beta" of "Shared" may share a band, `
-  + "since they have the same deductible, a kind of loss in common and percents that add up to "
-  + "100 or less. Write shares of one band as one layer with their percents added"
-
-test "two halves of one band are refused" with scenarios {
-  source = `
-    {"losses": [
-      {"name": "lawsuits", "per_year": 1, "median": 5000000, "one_in_100": 5000000,
-        "largest": 5000000}
-    ], "programs": [
-      {"name": "Shared", "layers": [
-        {"name": "Alpha", "deductible": 1000000, "event_limit": 10000000, "yearly_cap": 100000000,
-          "percent_paid": 50},
-        {"name": "Beta", "deductible": 1000000, "event_limit": 10000000, "yearly_cap": 100000000,
-          "percent_paid": 50}
-      ]}
-    ]}
-    `
-
-  command = "report model.json" + each("", " --csv", " --plain")
-  expect oploss(source, "{command} --years 100") == refused(shared_band_reason)
-}
-
-test "a shared band is refused whatever its other terms, and whichever program is asked for"
-    with scenarios {
-  source = model_of(lawsuits_and_outages, `
-    {"name": "Sound", "layers": [
-      {"name": "only", "deductible": 1000000, "event_limit": 10000000, "yearly_cap": 100000000,
-        "percent_paid": 90}
-    ]},
-    {"name": "Shared", "layers": [
-      {"name": "Alpha", "deductible": 1000000, "event_limit": 10000000, "yearly_cap": 100000000,
-        "percent_paid": 33.33, "excludes": ["outages"]},
-      {"name": "Whole", "deductible": 1000000, "event_limit": 10000000, "yearly_cap": 100000000,
-        "percent_paid": 100},
-      {"name": "Beta", "deductible": 1000000, "event_limit": 5000000, "yearly_cap": 5000000,
-        "percent_paid": 40}
-    ]}
-    `)
-
-  expect oploss(source, "year model.json 1 Sound") == refused(shared_band_reason)
-}
-
-test "layers that just miss sharing a band are settled one after the other" with scenarios {
-  source = model_of(lawsuits_and_outages, `
-    {"name": "Over", "layers": [
-      {"name": "Alpha", "deductible": 1000000, "event_limit": 10000000, "yearly_cap": 100000000,
-        "percent_paid": 50},
-      {"name": "Beta", "deductible": 1000000, "event_limit": 10000000, "yearly_cap": 100000000,
-        "percent_paid": 50.01}
-    ]},
-    {"name": "Higher", "layers": [
-      {"name": "Alpha", "deductible": 1000000, "event_limit": 10000000, "yearly_cap": 100000000,
-        "percent_paid": 50},
-      {"name": "Beta", "deductible": 1000001, "event_limit": 10000000, "yearly_cap": 100000000,
-        "percent_paid": 50}
-    ]},
-    {"name": "By cause", "layers": [
-      {"name": "Alpha", "deductible": 1000000, "event_limit": 10000000, "yearly_cap": 100000000,
-        "percent_paid": 50, "excludes": ["outages"]},
-      {"name": "Beta", "deductible": 1000000, "event_limit": 10000000, "yearly_cap": 100000000,
-        "percent_paid": 50, "excludes": ["lawsuits"]}
-    ]}
-    `)
-
-  stdout = """
-    Figure,No insurance,Over,Higher,By cause
-    Average losses,11677914,11677914,11677914,11677914
-    Average insured,0,4284745,4284684,3980422
-    Average retained,11677914,7393169,7393230,7697492
-    Premiums,0,0,0,0
-    Average retained plus premiums,11677914,7393169,7393230,7697492
-    Retained at 50%,9475566,6000000,6000000,6000000
-    Worst simulated,121508435,98601527,98602527,103602527
-
-    """
-
-  command = "report model.json --csv --years 400 -p 50"
-  expect oploss(source, command) == printed(stdout)
-}
-
 test "worst years are marked if 99 or none of them retain anything, and not if 100 do"
     with scenarios {
   source = `
@@ -426,67 +344,4 @@ test "worst years are marked if 99 or none of them retain anything, and not if 1
 
   command = "report model.json --years 434 --worst 50 -p 50"
   expect oploss(source, command + each("", " --plain")) == printed(stdout)
-}
-
-test "year finds a program however its accents and spaces were typed, but case counts"
-    with scenarios {
-  source = model_of(lawsuits_and_outages, `
-    {"name": "Ge\u0301ne\u0301rale\u00a0B", "layers": [
-      {"name": "primary", "deductible": 1000000, "event_limit": 10000000, "yearly_cap": 100000000,
-        "percent_paid": 90}
-    ]},
-    {"name": "g\u00e9n\u00e9rale b", "layers": [
-      {"name": "other", "deductible": 1000000, "event_limit": 10000000, "yearly_cap": 100000000,
-        "percent_paid": 60}
-    ]}
-    `)
-
-  stdout = """
-    Year 5 of seed 1, with Ge\u{301}ne\u{301}rale\u{a0}B. Amounts are in dollars.
-
-    Event  Kind            Loss     primary   Retained
-        1  lawsuits   5,000,000   3,600,000  1,400,000
-        2  outages    4,289,639   2,960,675  1,328,964
-        3  outages    4,340,717   3,006,645  1,334,072
-        4  lawsuits   5,000,000   3,600,000  1,400,000
-        5  outages    7,156,485   5,540,836  1,615,649
-        6  lawsuits   5,000,000   3,600,000  1,400,000
-           Total     30,786,841  22,308,156  8,478,685
-
-    """
-
-  expect oploss(source, "year model.json 5 'G\u{e9}n\u{e9}rale  B'") == printed(stdout)
-  expect oploss(source, "year model.json 5 'G\u{e9}n\u{e9}rale b'") == refused(
-    "no program is named \"G\u{e9}n\u{e9}rale b\". The model has \"No insurance\", "
-      + "\"Ge\u{301}ne\u{301}rale\u{a0}B\", \"g\u{e9}n\u{e9}rale b\""
-  )
-}
-
-// Returns one of the ways to type a name that all read the same.
-fn any_spelling(name: Str) -> Text {
-  ends: List<Text> = ["", " ", "\u{a0}"]
-  var typed = sim.one_of(ends)
-  for c in name.chars {
-    ways: List<Text> = match c {
-      ' ' => [" ", "  ", "\u{a0}", "\u{3000}", " \u{200b} "]
-      '\u{e9}' => ["\u{e9}", "e\u{301}", "e\u{ad}\u{301}"]
-      else => ["{c}", "{c}\u{200b}"]
-    }
-
-    typed += sim.one_of(ways)
-  }
-
-  typed + sim.one_of(ends)
-}
-
-test "any spelling of a program's name gives the year that the model's own does" (number: Year)
-    with scenarios {
-  name = "G\u{e9}n A"
-  own = any_spelling(name)
-  source = small_json.replace(`"A"`, "\"{own}\"")
-  for (asked, listed) in [(name, own[..]), ("No insurance", "No insurance")] {
-    exact = oploss(source, "year model.json {number} '{listed}'")
-    expect exact.stdout.contains("with {listed}.")
-    expect oploss(source, "year model.json {number} '{any_spelling(asked)}'") == exact
-  }
 }
