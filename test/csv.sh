@@ -1,5 +1,5 @@
 #!/bin/sh
-# Runs the cases of the ticket that added --csv which take a million years.
+# Pins the --csv tables of two models over a million years, which is too long for the other tests.
 set -eu
 here="$(dirname "$0")"
 

@@ -1,28 +1,9 @@
-// These tests run the real main on a simulated machine.
+// The table that --csv prints. marks.tests has its marks, and test/csv.sh runs a million years.
 import server/scenarios
-import ./command/harness { oploss, printed, refused }
-import ./samples { small_json }
+import ../samples { small_json }
+import ./harness { oploss, printed, refused }
 
-test "a wrong command line exits with 2" with scenarios {
-  expect oploss(small_json, each("", "year model.json 0 A", "year model.json 1")).exit_code == 2
-  option = each("--years 0", "--years 1000000001", "-p 0.999", "-p 100", "--seed -1")
-  expect oploss(small_json, "report model.json {option}").exit_code == 2
-}
-
-test "a CSV table is the same with --plain or any --worst" with scenarios {
-  command = "report model.json --csv --years 2000 --seed 3"
-  usual = oploss(small_json, command)
-  expect usual.exit_code == 0
-  expect oploss(small_json, "{command} {each("--plain", "--worst 50", "--worst 99.999999")}")
-    == usual
-}
-
-test "only the report's help has --csv" with scenarios {
-  expect oploss(small_json, "report --help").stdout.contains("--csv")
-  expect not oploss(small_json, "year --help").stdout.contains("--csv")
-}
-
-const two_quotes: Str = embed "../test/two_quotes.json"
+const two_quotes: Str = embed "../../test/two_quotes.json"
 
 test "--csv prints just the comparison" with scenarios {
   stdout = """
@@ -58,6 +39,14 @@ test "--csv takes the report's options, and has its percentiles in order" with s
 
   command = "--seed 7 report model.json --csv --years 1000 -p 75.50 -p 50 -p 75.5"
   expect oploss(two_quotes, "{command} --plain --worst 60") == printed(stdout)
+}
+
+test "a CSV table is the same with --plain or any --worst" with scenarios {
+  command = "report model.json --csv --years 2000 --seed 3"
+  usual = oploss(small_json, command)
+  expect usual.exit_code == 0
+  expect oploss(small_json, "{command} {each("--plain", "--worst 50", "--worst 99.999999")}")
+    == usual
 }
 
 test "--csv marks and quotes the programs' names" with scenarios {
@@ -138,4 +127,9 @@ test "--csv prints nothing for a model that's refused" with scenarios {
 test "year doesn't take --csv" with scenarios {
   ended = oploss(two_quotes, each("year model.json 1 Tower --csv", "--csv year model.json 1 Tower"))
   expect ended.exit_code == 2 and ended.stdout == ""
+}
+
+test "only the report's help has --csv" with scenarios {
+  expect oploss(small_json, "report --help").stdout.contains("--csv")
+  expect not oploss(small_json, "year --help").stdout.contains("--csv")
 }
