@@ -35,3 +35,16 @@ pub const lawsuits_and_outages = `
   {"name": "lawsuits", "per_year": 1, "median": 5000000, "one_in_100": 5000000, "largest": 5000000},
   {"name": "outages", "per_year": 2, "median": 2000000, "one_in_100": 30000000, "largest": 90000000}
   `
+
+// The first layer has a cap of 0, but keeps its yearly deductible.
+pub const zero_cap_json = `
+  {"losses": [
+    {"name": "outages", "per_year": 2, "median": 900, "one_in_100": 900, "largest": 900}
+  ], "programs": [
+    {"name": "Quote", "layers": [
+      {"name": "off", "deductible": 100, "event_limit": 500, "yearly_cap": 0,
+        "yearly_deductible": 700},
+      {"name": "live", "deductible": 100, "event_limit": 800, "yearly_cap": 1500}
+    ]}
+  ]}
+  `

@@ -1,7 +1,7 @@
 // When a percentile, or a program's worst years, are marked UNRELIABLE.
 import server/scenarios
 import ../samples { small_json }
-import ./harness { oploss, printed }
+import ./harness { oploss, printed, zero_cap_json }
 
 test "a report marks just the percentiles with fewer than 100 years beyond" with scenarios {
   marked = oploss(small_json, "report model.json --years 10000 --worst 99").stdout
@@ -96,4 +96,47 @@ test "worst years are marked if 99 or none of them retain anything, and not if 1
 
   command = "report model.json --years 434 --worst 50 -p 50"
   expect oploss(source, command + each("", " --plain")) == printed(stdout)
+}
+
+test "a run of one year has everything marked, and that year is its worst" with scenarios {
+  stdout = """
+    1 year simulated with seed 1. Amounts are in dollars.
+
+    An average year           No insurance  Quote
+      Losses                           900    900
+      Insured                            0    300
+      Retained                         900    600
+      Premiums                           0      0
+      Retained plus premiums           900    600
+
+    Retained in a bad year    No insurance  Quote
+      50% (1 in 2)                     900    600  UNRELIABLE
+      97% (about 1 in 33)              900    600  UNRELIABLE
+      Worst simulated                  900    600
+        in year                          1      1
+    UNRELIABLE: 50% has 0 years beyond it, and needs 100, which takes a run of 200.
+    UNRELIABLE: 97% has 0 years beyond it, and needs 100, which takes a run of 3,334.
+
+    No insurance: its worst 1 year (beyond 99.9%)  UNRELIABLE
+      Kind of loss  Average loss  Retained    Share  Years as the largest
+      outages                900       900  100.00%                     1
+      All                    900       900  100.00%                     1
+
+    Quote: its layers
+      Layer  Premium  Average paid  Years with cap used up
+      off          0             0             1 (100.00%)
+      live         0           300               0 (0.00%)
+
+    Quote: its yearly deductibles and sublimits
+      Term                    Amount  Years used up
+      off: yearly deductible     700      0 (0.00%)
+
+    Quote: its worst 1 year (beyond 99.9%)  UNRELIABLE
+      Kind of loss  Average loss  Retained    Share  Years as the largest
+      outages                900       600  100.00%                     1
+      All                    900       600  100.00%                     1
+
+    """
+
+  expect oploss(zero_cap_json, "report model.json --years 1 -p 97 -p 50") == printed(stdout)
 }

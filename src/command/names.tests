@@ -67,3 +67,14 @@ test "any spelling of a program's name gives the year that the model's own does"
     expect oploss(source, "year model.json {number} '{any_spelling(asked)}'") == exact
   }
 }
+
+test "no program can have a name that reads as No insurance" with scenarios {
+  source = `
+    {"losses": [
+      {"name": "outages", "per_year": 2, "median": 900, "one_in_100": 900, "largest": 900}
+    ], "programs": [{"name": "No  insurance", "layers": []}]}
+    `
+
+  expect oploss(source, "report model.json")
+    == refused(`model.json: two programs are named "No  insurance"`)
+}

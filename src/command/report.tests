@@ -113,3 +113,57 @@ test "a report has a table of yearly deductibles and sublimits, with or without 
   command = "report model.json --years 1000 --worst 90 -p 90 -p 99"
   expect oploss(source, command + each("", " --plain")) == printed(stdout)
 }
+
+test "of years that tie the earliest are the worst, and of kinds the first is the largest"
+    with scenarios {
+  source = `
+    {"losses": [
+      {"name": "outages", "per_year": 1, "median": 500, "one_in_100": 500, "largest": 500},
+      {"name": "lawsuits", "per_year": 1, "median": 500, "one_in_100": 500, "largest": 500}
+    ], "programs": [
+      {"name": "Stop-loss", "layers": [
+        {"name": "only", "deductible": 0, "event_limit": 1000000, "yearly_cap": 1000000,
+          "yearly_deductible": 1000}
+      ]}
+    ]}
+    `
+
+  stdout = """
+    3,000 years simulated with seed 1. Amounts are in dollars.
+
+    An average year           No insurance  Stop-loss
+      Losses                           984        984
+      Insured                            0        252
+      Retained                         984        732
+      Premiums                           0          0
+      Retained plus premiums           984        732
+
+    Retained in a bad year    No insurance  Stop-loss
+      90% (1 in 10)                  2,000      1,000
+      Worst simulated                4,000      1,000
+        in year                       1541          2
+
+    No insurance: its worst 150 years (beyond 95%)
+      Kind of loss  Average loss  Retained    Share  Years as the largest
+      outages              1,310     1,310   50.13%                    82
+      lawsuits             1,303     1,303   49.87%                    68
+      All                  2,613     2,613  100.00%                   150
+
+    Stop-loss: its layers
+      Layer  Premium  Average paid  Years with cap used up
+      only         0           252               0 (0.00%)
+
+    Stop-loss: its yearly deductibles and sublimits
+      Term                     Amount   Years used up
+      only: yearly deductible   1,000  1,788 (59.60%)
+
+    Stop-loss: its worst 150 years (beyond 95%)
+      Kind of loss  Average loss  Retained    Share  Years as the largest
+      outages                720       537   53.67%                   117
+      lawsuits               657       463   46.33%                    33
+      All                  1,377     1,000  100.00%                   150
+
+    """
+
+  expect oploss(source, "report model.json --years 3000 --worst 95 -p 90") == printed(stdout)
+}

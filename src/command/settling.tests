@@ -1,7 +1,7 @@
 // Who pays each loss, as `year` lists it.
 import server/scenarios
 import ../samples { small_json }
-import ./harness { model_of, oploss, printed, three_kinds }
+import ./harness { model_of, oploss, printed, three_kinds, zero_cap_json }
 
 test "a year is listed loss by loss" with scenarios {
   expect oploss(small_json, "year model.json 3 A --seed 7").stdout == """
@@ -157,4 +157,32 @@ test "the largest terms are exact" with scenarios {
     """
 
   expect oploss(source, "year model.json 8 Quote") == printed(stdout)
+}
+
+test "a year with no losses has only its total" with scenarios {
+  stdout = """
+    Year 7 of seed 1, with Quote. Amounts are in dollars.
+
+    Event  Kind   Loss  off  live  Retained
+           Total     0    0     0         0
+
+    """
+
+  expect oploss(zero_cap_json, "year model.json 7 Quote") == printed(stdout)
+}
+
+test "a layer with a cap of 0 still takes its yearly deductible from a later one" with scenarios {
+  stdout = """
+    Year 6 of seed 1, with Quote. Amounts are in dollars.
+
+    Event  Kind      Loss  off   live  Retained
+        1  outages    900    0    300       600
+        2  outages    900    0    600       300
+        3  outages    900    0    600       300
+        4  outages    900    0      0       900
+           Total    3,600    0  1,500     2,100
+
+    """
+
+  expect oploss(zero_cap_json, "year model.json 6 Quote") == printed(stdout)
 }
