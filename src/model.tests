@@ -2,6 +2,19 @@ import sim
 import ./frequencies { Counts }
 import ./samples { bank_json, small_json }
 
+// Returns why a model is refused.
+fn reason_for(source: Str) -> Text {
+  _ = parse(source) catch e { return e.reason }
+  "accepted"
+}
+
+// The same, for the small model after this edit.
+fn refusal(from: Str, to: Str) -> Text { reason_for(small_json.replace(from, to)) }
+
+fn decimal(hundredths: Int) -> Text { "{hundredths / 100}.{(hundredths % 100).zero_pad(2)}" }
+
+// A whole model.
+
 test "a model is read, with its layers in the order that they pay" {
   outage = Severity { shape: :lognormal, median: 10, one_in_100: 50, largest: 90 }
   suit = Severity { shape: :pareto, median: 40, one_in_100: 400, largest: 5000 }
@@ -24,12 +37,6 @@ test "layers with the same deductible stay as they were listed" {
   expect layers.map(layer => layer.name) == ["top", "low"]
 }
 
-// Returns why the small model is refused after this edit.
-fn refusal(from: Str, to: Str) -> Text {
-  _ = parse(small_json.replace(from, to)) catch e { return e.reason }
-  "accepted"
-}
-
 test "a mistake in a model is refused, with its place" {
   expect refusal(`"excludes"`, `"exclude"`)
     == `"programs[0].layers[0]": line 9: exclude isn't allowed here. Did you mean excludes?`
@@ -43,6 +50,52 @@ test "a mistake in a model is refused, with its place" {
   expect refusal("top", each(" ", `a\nb`, `a\u001bb`))
     == `"programs[0].layers[0].name": can't be blank or have control characters`
 }
+
+test "a damaged model is read or refused, and never panics" (position: u16, new_byte: u8?) {
+  var source = copy bank_json.bytes
+  at = Int(position) % source.size
+  if new_byte is some(byte) { source[at] = byte } else { source.truncate(at) }
+  _ = parse(source) catch _ { return }
+}
+
+// How often losses come.
+
+const bad_total = "the losses' per_year must add up to above 0, and at most 1,000,000"
+
+test "there have to be some losses, and not too many" {
+  expect parse(small_json.replace("0.5", "0").replace(": 2,", ": 0,")) fails Invalid {
+    reason: bad_total,
+  }
+
+  expect refusal("0.5", "999999") == bad_total
+  expect refusal("0.5", "999998") == "accepted"
+  expect parse(`{"losses": [], "programs": []}`) fails Invalid { reason: bad_total }
+}
+
+// Reads a model whose losses have these rates.
+fn with_rates(rates: [Text]) -> Model {
+  losses = List.filled_by(rates.size, i => {
+    `{"median": 1, "one_in_100": 1, "largest": 1, ` + "\"name\": \"{i}\", \"per_year\": {rates[i]}}"
+  })
+
+  parse(`{"programs": [], "losses": [` + losses.join(", ") + "]}")
+}
+
+test "rates that add up to exactly a million are accepted" {
+  expect with_rates(["999999.4", "0.3", "0.3"]) succeeds
+}
+
+test "any split of a million events a year can be run, and a hundredth more is refused" (
+  parts: [u16],
+) {
+  hundredths: List<Int> = parts.first_items(40).map(part => Int(part))
+  rest = 100_000_000 - hundredths.sum()
+  rates = ([rest] + hundredths).map(amount => decimal(amount))
+  expect Counts(with_rates(rates).events_per_year()).count(0.5) == 1_000_000
+  expect with_rates(rates + [decimal(1)]) fails Invalid { reason: bad_total }
+}
+
+// A layer's yearly deductible and percent.
 
 // The small model's layer "top" gets these fields.
 fn refusal_of_terms(fields: Str) -> Text { refusal(`"excludes"`, fields + `, "excludes"`) }
@@ -63,7 +116,7 @@ test "a yearly deductible is whole dollars, from 0 to a trillion" {
 
 test "every percent with two decimals is read exactly" {
   for units in 100..=10_000 {
-    expect top_with(`"percent_paid": ` + decimals([units])[0]).percent_paid.units == units
+    expect top_with(`"percent_paid": ` + decimal(units)).percent_paid.units == units
   }
 }
 
@@ -75,6 +128,8 @@ test "a percent that's out of range or too fine is refused" {
     `"percent_paid": ` + each("57.355", "99.999999999999999999", "null", "1e30")
   ).starts_with(field)
 }
+
+// Sublimits.
 
 fn sublimit(name: Str, losses: Str, yearly_cap: Str = "9") -> Text {
   "\{\"name\": \"{name}\", \"losses\": [{losses}], \"yearly_cap\": {yearly_cap}}"
@@ -119,6 +174,8 @@ test "a sublimit's loss has to be known, covered and listed once" {
     == `sublimit "b" of layer "top" lists "outage", which is already in "a"`
 }
 
+// Shared bands.
+
 // A layer's terms that decide whether it shares a band. `units` are hundredths of a percent.
 data Stake { name: Text, deductible: Int, units: Int, excludes: Text }
 
@@ -134,7 +191,7 @@ fn any_stake(name: Str) -> Stake {
 
 fn Stake.with_any_terms(self) -> Text {
   "\{\"name\": \"{@name}\", \"deductible\": {@deductible}, \"excludes\": [{@excludes}], "
-    + "\"percent_paid\": {decimals([@units])[0]}, \"event_limit\": {Sim.below(3)}, "
+    + "\"percent_paid\": {decimal(@units)}, \"event_limit\": {Sim.below(3)}, "
     + "\"yearly_cap\": {Sim.below(3)}, \"yearly_deductible\": {Sim.below(3)}}"
 }
 
@@ -163,6 +220,8 @@ test "a model is refused just when two layers share a band, and those are named"
   expect pairs == []
 }
 
+// Names.
+
 test "names have to be distinct, and an exclusion has to name a loss" {
   expect refusal(`["suit"]`, `["suits"]`)
     == `layer "top" excludes "suits", which isn't one of the losses`
@@ -175,17 +234,13 @@ test "a name that's repeated with a space after it is refused" {
   expect refusal(`"outage"`, `"suit "`) == `two losses are named "suit"`
 }
 
-// Returns why the small model is refused with these names for its losses, its layers or its
-// programs.
-fn refusal_of_pair(list: Str, first: Str, second: Str) -> Text {
-  source = match list {
+// Returns the small model, with these names for its losses, its layers or its programs.
+fn with_names(list: Str, first: Str, second: Str) -> Text {
+  match list {
     "losses" => small_json.replace("outage", first).replace("suit", second)
     "layers" => small_json.replace("top", first).replace("low", second)
     else => small_json.replace(`"A",`, "\"{first}\", \"layers\": [] }, \{ \"name\": \"{second}\",")
   }
-
-  _ = parse(source) catch e { return e.reason }
-  "accepted"
 }
 
 test "no two names in a list can read the same, however they were typed" {
@@ -202,11 +257,11 @@ test "no two names in a list can read the same, however they were typed" {
 
   for first in spellings {
     for second in spellings {
-      expect refusal_of_pair(list, first, second).starts_with("two {list}")
+      expect reason_for(with_names(list, first, second)).starts_with("two {list}")
     }
 
     for other in ["cafe fire", `caf\u00e9fire`, `Caf\u00e9 fire`] {
-      expect refusal_of_pair(list, first, other) == "accepted"
+      expect reason_for(with_names(list, first, other)) == "accepted"
     }
   }
 }
@@ -215,49 +270,4 @@ test "an exclusion or a sublimit has to spell its loss exactly" {
   typed = each(`"outage "`, `"out\u00adage"`)
   expect refusal(`["suit"]`, "[{typed}]").ends_with("which isn't one of the losses")
   expect refusal_of_sublimits([sublimit("a", typed)]).ends_with("which isn't one of the losses")
-}
-
-test "there have to be some losses, and not too many" {
-  expect parse(small_json.replace("0.5", "0").replace(": 2,", ": 0,")) fails Invalid {
-    reason: bad_total,
-  }
-
-  expect refusal("0.5", "999999") == bad_total
-  expect refusal("0.5", "999998") == "accepted"
-  expect parse(`{"losses": [], "programs": []}`) fails Invalid { reason: bad_total }
-}
-
-// Reads a model whose losses have these rates.
-fn with_rates(rates: [Text]) -> Model {
-  losses = List.filled_by(rates.size, i => {
-    `{"median": 1, "one_in_100": 1, "largest": 1, ` + "\"name\": \"{i}\", \"per_year\": {rates[i]}}"
-  })
-
-  parse(`{"programs": [], "losses": [` + losses.join(", ") + "]}")
-}
-
-test "rates that add up to exactly a million are accepted" {
-  expect with_rates(["999999.4", "0.3", "0.3"]) succeeds
-}
-
-test "any split of a million events a year can be run, and a hundredth more is refused" (
-  parts: [u16],
-) {
-  hundredths: List<Int> = parts.first_items(40).map(part => Int(part))
-  rest = 100_000_000 - hundredths.sum()
-  expect Counts(with_rates(decimals([rest] + hundredths)).events_per_year()).count(0.5) == 1_000_000
-  expect with_rates(decimals([rest] + hundredths + [1])) fails Invalid { reason: bad_total }
-}
-
-fn decimals(hundredths: [Int]) -> List<Text> {
-  hundredths.map(amount => "{amount / 100}.{(amount % 100).zero_pad(2)}")
-}
-
-const bad_total = "the losses' per_year must add up to above 0, and at most 1,000,000"
-
-test "a damaged model is read or refused, and never panics" (position: u16, new_byte: u8?) {
-  var source = copy bank_json.bytes
-  at = Int(position) % source.size
-  if new_byte is some(byte) { source[at] = byte } else { source.truncate(at) }
-  _ = parse(source) catch _ { return }
 }
