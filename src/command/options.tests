@@ -1,7 +1,7 @@
 // The command line.
 import server/scenarios
 import ../samples { small_json }
-import ./harness { oploss, refused, zero_cap_json }
+import ./harness { oploss, zero_cap_json }
 
 test "a wrong command line exits with 2" with scenarios {
   expect oploss(small_json, each("", "year model.json 0 A", "year model.json 1")).exit_code == 2
