@@ -301,12 +301,7 @@ pub spec fn insured(layers: [Layer], year: [Event], cause: Int) -> Int {
   insured(layers, before, cause) + if last.cause == cause { more } else { 0 }
 }
 
-// A loss that's within every deductible changes nothing.
-pub proof fn small_loss_is_unpaid(layers: [Layer], left: [Left], event: Event) {
-  require left.size == layers.size, every layer in layers { event.loss <= layer.deductible }
-  claim settled(layers, left, event) == left
-}
-
+// Losses that are within every deductible change nothing.
 pub proof fn small_losses_are_unpaid(layers: [Layer], year: [Event], floor: Int, cause: Int) {
   require every layer in layers { floor <= layer.deductible }
 

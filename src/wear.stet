@@ -124,11 +124,6 @@ pub proof fn finished_claim_is_unpaid(layers: [Terms], left: [Left], own: Claim)
   }
 }
 
-pub proof fn one_more(layers: [Terms], left: [Left], claims: [Claim], own: Claim) {
-  require left.size == layers.size
-  claim worn_by(layers, left, claims + [own]) == worn(layers, worn_by(layers, left, claims), own)
-}
-
 proof fn small_claims_are_unpaid(layers: [Terms], left: [Left], claims: [Claim], floor: Int) {
   require left.size == layers.size, layers.size > 0, floor <= layers[0].deductible
   claim worn_by(layers, left, above(claims, floor)) == worn_by(layers, left, claims)
@@ -228,11 +223,6 @@ pub proof fn thinning<R: Exact>(
   } by {
     thinning_a_lane(rows, keeps, row => claim_in(row, k), floor)
   }
-}
-
-pub proof fn no_claims_change_nothing(layers: [Terms], left: [Balances], lanes: [[Claim]]) {
-  require left.size == layers.size, lanes.size == width, every claims in lanes { claims.is_empty() }
-  claim is_worn(layers, left, left, lanes)
 }
 
 spec fn is_spent(left: Left) -> Bool { left.deductible == 0 and left.cap == 0 }
@@ -523,11 +513,6 @@ pub spec fn is_worn_up_to(
     }
 }
 
-pub proof fn before_the_first_layer(layers: [Terms], left: [Balances], all: [[Claim]]) {
-  require left.size == layers.size, all.size == width
-  claim is_worn_up_to(layers, left, left, 0, all, all)
-}
-
 pub proof fn one_more_layer(
   layers: [Terms],
   before: [Balances],
@@ -571,12 +556,6 @@ pub proof fn after_the_last_layer(
   require is_worn_up_to(layers, before, after, count, all, waiting)
   require count == layers.size or every claims in waiting { claims.is_empty() }
   claim is_worn(layers, before, after, all)
-}
-
-pub proof fn a_part_fits(claims: [Claim], i: Int, largest: Int) {
-  require fits(claims, largest), 0 <= i < claims.size
-  claim claims[i].loss >= 0, total(claims[..i + 1]) == total(claims[..i]) + claims[i].loss
-  claim 0 <= total(claims[..i]), total(claims[..i + 1]) <= largest
 }
 
 pub proof fn nothing_is_passed_yet(layers: [Terms], left: [Left]) {
