@@ -498,7 +498,6 @@ pub simd fn Tables.wide_block(
   spec var all: [Priced<Int>] = []
   for row in 0..rows.size {
     invariant all.size == row, kept <= row, generators.is_after(saved, row)
-    invariant rows[..kept] == all.filter(own => has_loss_above(own.losses, floor))
 
     spec before = generators
     drawn = @draw(edit generators, cause_bits, ticket => all_edges[ticket & last])

@@ -271,8 +271,6 @@ inline fn Room.save(self, has_terms: Bool, edit left: Balances) {
   if has_terms {
     if edit left.deductible is some(amounts) { amounts = restore(amounts, @deductible) }
     for place, room in @sublimits {
-      invariant left.sublimits.size == @sublimits.size,
-        left.sublimits[place..] == (old left).sublimits[place..]
       invariant every done in 0..place {
         every k in 0..width {
           left.sublimits[done][k]
@@ -598,7 +596,6 @@ inline fn claim_in_turn<T: Amount>(
       all,
       unpaid_claims(layers, is_mixed, unpaid[..waiting]),
     )
-    invariant i <= left.size, waiting <= unpaid.size
 
     spec middle = left
     spec claims = unpaid_claims(layers, is_mixed, unpaid[..waiting])

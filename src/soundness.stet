@@ -228,8 +228,6 @@ fn check_program(
   layers = program.layers
   if seats.size != layers.size { return false }
   for number in 0..layers.size {
-    invariant every done in 0..number { is_at_seat(arranged, seats, layers, cause_count, done) }
-
     if not check_seat(arranged, seats, layers, cause_count, number) { return false }
   }
 

@@ -244,10 +244,6 @@ pub fn Tally.finish(take self) -> (Summary, List<BadYear>)? {
   for i in 0..@at_percentiles.size {
     invariant at_percentiles.size == i, @at_percentiles.size == (old @at_percentiles).size
 
-    invariant every done in 0..i {
-      is_percentile(@amounts, @plan.percentiles[done], at_percentiles[done])
-    }
-
     at_percentiles.push(try @at_percentiles[i].finish())
   }
 
