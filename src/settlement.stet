@@ -1,7 +1,10 @@
 // The rules for settling losses, as definitions that only proofs use. The plain run, the lanes and
-// the check of the worst years are each proved to pay what these say.
+// the check of the worst years are each proved to pay what these say. The file ends with the
+// theorems that state the bank's rules.
 //
 // `left` has what's left of each layer's yearly terms.
+part proofs/settlement
+
 import ./coverage { Layer, Left, PercentPaid }
 import ./events { Event }
 
@@ -143,12 +146,6 @@ pub spec fn paid_for(covered: Int, percent: PercentPaid) -> Int {
   covered * percent.units / 10_000
 }
 
-// A layer never takes a payment back, or pays more for a loss than it covers of it.
-pub proof fn paying_for_more(before: Int, after: Int, percent: PercentPaid) {
-  require 0 <= before <= after
-  claim 0 <= paid_for(after, percent) - paid_for(before, percent) <= after - before
-}
-
 // What a layer has paid so far this year.
 pub spec fn paid(layer: Layer, left: Left) -> Int {
   paid_for(layer.yearly_cap - left.cap, layer.percent_paid)
@@ -179,6 +176,20 @@ pub spec fn payment(layers: [Layer], left: [Left], event: Event, i: Int) -> Int 
 pub spec fn retained(layers: [Layer], year: [Event]) -> Int {
   year.sum(event => Int(event.loss)) - paid_by_all(layers, left_after(layers, year))
 }
+
+// The part of a year's losses of one cause that the layers pay.
+pub spec fn insured(layers: [Layer], year: [Event], cause: Int) -> Int {
+  last = year.last() else return 0
+  before = year[..year.size - 1]
+  more =
+    paid_by_all(layers, left_after(layers, year)) - paid_by_all(layers, left_after(layers, before))
+  insured(layers, before, cause) + if last.cause == cause { more } else { 0 }
+}
+
+// The bank's rules.
+//
+// Each theorem below proves that the definitions above keep a rule that README.md promises. Nothing
+// calls them, since they're what the proofs are for, so they have to stay.
 
 // No layer pays past its cap, a sublimit or its limit, below its deductible, before its yearly
 // deductible is used up, or for a cause that it excludes.
@@ -242,16 +253,6 @@ pub proof fn pays_above_its_yearly_deductible(layers: [Layer], year: [Event], i:
   takes_within_reach(layers, year, i)
 }
 
-proof fn takes_within_reach(layers: [Layer], year: [Event], i: Int) {
-  require 0 <= i < layers.size
-
-  spec left = left_after(layers, year)[i]
-  claim layers[i].yearly_deductible - left.deductible + layers[i].yearly_cap - left.cap
-    <= year.sum(event => within_reach(layers[i], event))
-
-  if not year.is_empty() { takes_within_reach(layers, year[..year.size - 1], i) }
-}
-
 // No dollar is paid twice: each layer takes dollars of the loss that lie below all those that a
 // later layer takes.
 pub proof fn pays_no_dollar_twice(layers: [Layer], left: [Left], event: Event, i: Int, later: Int) {
@@ -263,54 +264,4 @@ pub proof fn pays_no_dollar_twice(layers: [Layer], left: [Left], event: Event, i
   }
 
   reached_rises(layers, left, event, i + 1, later)
-}
-
-pub proof fn one_layer_pays(layers: [Layer], before: [Left], after: [Left], i: Int, count: Int) {
-  require before.size == layers.size,
-    after.size == layers.size,
-    0 <= i < layers.size,
-    0 <= count <= layers.size
-  require every other in 0..layers.size { other == i or after[other] == before[other] }
-  claim paid_by_first(layers, after, count) - paid_by_first(layers, before, count)
-    == if i < count { paid(layers[i], after[i]) - paid(layers[i], before[i]) } else { 0 }
-}
-
-pub proof fn reached_rises(layers: [Layer], left: [Left], event: Event, from: Int, to: Int) {
-  require left.size == layers.size, 0 <= from <= to <= layers.size
-  claim reached(layers, left, event, from) <= reached(layers, left, event, to)
-}
-
-pub proof fn excluded_layers_are_skipped(
-  layers: [Layer],
-  left: [Left],
-  event: Event,
-  from: Int,
-  to: Int,
-) {
-  require left.size == layers.size, 0 <= from <= to <= layers.size
-  require every i in from..to { layers[i].excluded.has(event.cause) }
-  claim reached(layers, left, event, to) == reached(layers, left, event, from)
-}
-
-// The part of a year's losses of one cause that the layers pay.
-pub spec fn insured(layers: [Layer], year: [Event], cause: Int) -> Int {
-  last = year.last() else return 0
-  before = year[..year.size - 1]
-  more =
-    paid_by_all(layers, left_after(layers, year)) - paid_by_all(layers, left_after(layers, before))
-  insured(layers, before, cause) + if last.cause == cause { more } else { 0 }
-}
-
-// Losses that are within every deductible change nothing.
-pub proof fn small_losses_are_unpaid(layers: [Layer], year: [Event], floor: Int, cause: Int) {
-  require every layer in layers { floor <= layer.deductible }
-
-  spec large = year.filter(event => event.loss > floor)
-  claim left_after(layers, large) == left_after(layers, year)
-  claim insured(layers, large, cause) == insured(layers, year, cause)
-
-  if year.last() is some(last) {
-    before = year[..year.size - 1]
-    small_losses_are_unpaid(layers, before, floor, cause)
-  }
 }
