@@ -19,7 +19,7 @@ import ./wear { Claim, all_fit, applies, by_lane, is_worn, lane, masked, stand_f
 data Unpaid<T: Amount> { labels: Row, losses: [T; width], reached: [T; width] }
 
 // What each of a pile's layers has left.
-pub type Caps = List<Balances>
+pub type PileBalances = List<Balances>
 
 // Rows that wait to be settled, in order, with room to work on them. In each lane their losses have
 // to add up to an amount that fits in a T.
@@ -635,7 +635,7 @@ inline fn claim_in_turn<T: Amount>(
 }
 
 // Returns the first pile from this one on that isn't used up in every lane.
-inline fn next_pile(left: [Caps], from: Size) -> Size {
+inline fn next_pile(left: [PileBalances], from: Size) -> Size {
   require from <= left.size
   claim from <= result <= left.size, every i in from..result { wear.is_used_up(left[i]) }
 
@@ -705,8 +705,8 @@ inline fn claim_pile<T: Amount>(
 // Whether each of the first `count` piles has been worn down by these claims, and no other changed.
 pub spec fn are_worn(
   piles: [Pile],
-  before: [Caps],
-  after: [Caps],
+  before: [PileBalances],
+  after: [PileBalances],
   claims: [[Claim]],
   count: Int,
 ) -> Bool {
@@ -719,8 +719,8 @@ pub spec fn are_worn(
   }
 }
 
-// Whether there's a cap for each layer of each pile.
-pub spec fn has_caps(piles: [Pile], left: [Caps]) -> Bool {
+// Whether there are balances for each layer of each pile.
+pub spec fn has_balances(piles: [Pile], left: [PileBalances]) -> Bool {
   left.size == piles.size and every i in 0..piles.size { left[i].size == piles[i].layers.size }
 }
 
@@ -729,7 +729,7 @@ simd fn settle_tower<T: Amount>(
   tower: Tower,
   cover: Size,
   rows: [Priced<T>],
-  edit left: [Caps],
+  edit left: [PileBalances],
   edit queue: [[T; width]],
   edit room: List<Unpaid<T>>,
 ) {
@@ -737,7 +737,7 @@ simd fn settle_tower<T: Amount>(
   spec claims = priced_claims(layers, rows)
   proved require tower.cover == cover,
     not tower.has_sublimits,
-    has_caps(tower.piles, left),
+    has_balances(tower.piles, left),
     all_fit(claims, largest<T>())
   claim are_worn(tower.piles, old left, left, claims, left.size)
 
@@ -909,13 +909,15 @@ simd fn settle_labeled<T: Amount>(
   tower: Tower,
   cover: Size,
   rows: [Priced<T>],
-  edit left: [Caps],
+  edit left: [PileBalances],
   edit queue: [Priced<T>],
   edit room: List<Unpaid<T>>,
 ) {
   require left.size == tower.piles.size, queue.size == rows.size
   spec claims = priced_claims(layers, rows)
-  proved require tower.cover == cover, has_caps(tower.piles, left), all_fit(claims, largest<T>())
+  proved require tower.cover == cover,
+    has_balances(tower.piles, left),
+    all_fit(claims, largest<T>())
   claim are_worn(tower.piles, old left, left, claims, left.size)
 
   simd.enable_gathers()
@@ -970,10 +972,16 @@ inline fn fresh<T: Amount>(row: Priced<T>) -> Unpaid<T> {
 }
 
 // Settles the first `size` rows in one tower.
-fn Backlog.settle_in(edit self, layers: Arrangement, tower: Tower, size: Size, edit left: [Caps]) {
+fn Backlog.settle_in(
+  edit self,
+  layers: Arrangement,
+  tower: Tower,
+  size: Size,
+  edit left: [PileBalances],
+) {
   require size <= @rows.size
   spec claims = priced_claims(layers, (old @rows)[..size])
-  proved require has_caps(tower.piles, left), all_fit(claims, largest<T>())
+  proved require has_balances(tower.piles, left), all_fit(claims, largest<T>())
   claim @rows == old @rows, are_worn(tower.piles, old left, left, claims, left.size)
 
   if tower.cover is some(cover) and tower.has_sublimits {
@@ -1024,16 +1032,16 @@ simd fn keep_above<T: Amount>(edit rows: [Priced<T>], floor: T) -> Size {
 // it.
 const towers_worth_thinning_for = 3
 
-pub spec fn has_all_caps(layers: Arrangement, left: [List<Caps>]) -> Bool {
+pub spec fn has_all_balances(layers: Arrangement, left: [List<PileBalances>]) -> Bool {
   left.size == layers.towers.size
-    and every t, tower in layers.towers { has_caps(tower.piles, left[t]) }
+    and every t, tower in layers.towers { has_balances(tower.piles, left[t]) }
 }
 
 // Whether every pile has been worn down by these claims.
 pub spec fn is_settled(
   layers: Arrangement,
-  before: [List<Caps>],
-  after: [List<Caps>],
+  before: [List<PileBalances>],
+  after: [List<PileBalances>],
   claims: [[Claim]],
 ) -> Bool {
   before.size == layers.towers.size
@@ -1043,11 +1051,11 @@ pub spec fn is_settled(
     }
 }
 
-// Settles the first `size` rows. `left` has the caps of each pile of each tower.
-pub fn Backlog.settle(edit self, layers: Arrangement, size: Size, edit left: [List<Caps>]) {
+// Settles the first `size` rows. `left` has the balances of each pile of each tower.
+pub fn Backlog.settle(edit self, layers: Arrangement, size: Size, edit left: [List<PileBalances>]) {
   require size <= @rows.size
   spec claims = priced_claims(layers, (old @rows)[..size])
-  proved require has_all_caps(layers, left), all_fit(claims, largest<T>())
+  proved require has_all_balances(layers, left), all_fit(claims, largest<T>())
   claim is_settled(layers, old left, left, claims)
 
   var count = size, floor = layers.towers.first()?.deductible() else return

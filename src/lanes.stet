@@ -8,7 +8,7 @@ import ./coverage { Dollars, Layer, Left, Program, max_dollars, paid_for }
 import ./draws { Block, Priced, Tables }
 import ./events { Event, Source, State, Year, after_events, max_years }
 import ./generators { Generators }
-import ./lane_coverage { Backlog, Caps, has_all_caps, is_settled, priced_claims }
+import ./lane_coverage { Backlog, PileBalances, has_all_balances, is_settled, priced_claims }
 import ./plain { LayerUse, Outcome, year_at }
 import ./rows { Amount, Amounts, Balances, Row, any_lane, lanes_in, largest, narrow_limit, width }
 import ./settlement
@@ -55,7 +55,7 @@ pub fn Lanes.new(source: Source, programs: [Program]) -> Lanes {
 
 // One core's working state.
 data Scratch {
-  left: List<List<Caps>>,  // For each pile of each tower.
+  left: List<List<PileBalances>>,  // For each pile of each tower.
   narrow: Backlog<u32>,
   wide: Backlog<Int>,
   // If the last block was too large to be narrow, the next is likely to be.
@@ -85,9 +85,9 @@ inline fn make_whole(layer: Terms, edit left: Balances) {
 }
 
 // Makes every layer whole again.
-inline fn renew(layers: Arrangement, edit left: [List<Caps>]) {
-  proved require has_all_caps(layers, left)
-  claim has_all_caps(layers, left),
+inline fn renew(layers: Arrangement, edit left: [List<PileBalances>]) {
+  proved require has_all_balances(layers, left)
+  claim has_all_balances(layers, left),
     every t, tower in layers.towers {
       every p, pile in tower.piles { is_whole(pile.layers, left[t][p]) }
     }
@@ -95,8 +95,8 @@ inline fn renew(layers: Arrangement, edit left: [List<Caps>]) {
   for t, tower in layers.towers {
     edit piles = left[t]
     for p, pile in tower.piles {
-      edit caps = piles[p][..]
-      for i, layer in pile.layers { make_whole(layer, edit caps[i]) }
+      edit balances = piles[p][..]
+      for i, layer in pile.layers { make_whole(layer, edit balances[i]) }
     }
   }
 }
@@ -112,7 +112,7 @@ inline fn Lanes.run_block(
   edit scratch: Scratch,
 ) -> Totals {
   require 0 < size <= block_size
-  proved require has_labels(tables, @layers), has_all_caps(@layers, scratch.left)
+  proved require has_labels(tables, @layers), has_all_balances(@layers, scratch.left)
   spec coming = upcoming(tables.source, old lanes, live, size)
   claim lanes.is_after(old lanes, size), are_totals(result, coming)
   claim is_settled(@layers, old scratch.left, scratch.left, claims_for(@layers, coming))
@@ -165,9 +165,9 @@ simd fn Lanes.run_years(
   counts: Row,
   edit scratch: Scratch,
 ) -> Totals {
-  proved require has_labels(tables, @layers), has_all_caps(@layers, scratch.left)
+  proved require has_labels(tables, @layers), has_all_balances(@layers, scratch.left)
   spec years = upcoming(tables.source, old lanes, counts, u32.max_value())
-  claim has_all_caps(@layers, scratch.left), are_totals(result, years)
+  claim has_all_balances(@layers, scratch.left), are_totals(result, years)
   claim is_worn_from_whole(@layers, scratch.left, claims_for(@layers, years))
 
   simd512.enable()
@@ -179,10 +179,10 @@ simd fn Lanes.run_years(
   while done < longest {
     spec so_far = upcoming(tables.source, old lanes, counts, done)
 
-    // The generators, the totals and the caps are all as they'd be after `done` events.
+    // The generators, the totals and the balances are all as they'd be after `done` events.
     invariant done <= longest, lanes.is_after(old lanes, done), are_totals(totals, so_far)
     invariant every k in 0..width { live[k] == max(counts[k] - done, 0) }
-    invariant has_all_caps(@layers, scratch.left),
+    invariant has_all_balances(@layers, scratch.left),
       is_worn_from_whole(@layers, scratch.left, claims_for(@layers, so_far))
 
     size = min(longest - done, block_size)
@@ -302,7 +302,7 @@ inline fn Lanes.close_years(
   self,
   p: Size,
   first: Year,
-  left: [List<Caps>],
+  left: [List<PileBalances>],
   totals: Totals,
   places: [u32],
   edit outcome: Outcome,
@@ -389,11 +389,11 @@ simd fn Lanes.add_years(
   require 0 < places.size <= width
   proved require identical(tables.source, @source),
     has_labels(tables, @layers),
-    has_all_caps(@layers, scratch.left)
+    has_all_balances(@layers, scratch.left)
   proved require every place in places { first + place <= max_years }
   proved require outcomes.size == @programs.size,
     every p, outcome in outcomes { outcome.layers.size == @programs[p].layers.size }
-  claim has_all_caps(@layers, scratch.left)
+  claim has_all_balances(@layers, scratch.left)
   claim every p, outcome in outcomes {
     has_added(outcome, (old outcomes)[p], @source, @programs[p].layers, first, places)
   }
@@ -429,7 +429,9 @@ pub fn Lanes.simulate(self, first: Year, count: Size) -> List<Outcome> {
   some(tables) = @tables else return plain.simulate(@source, @programs, first, count)
   var scratch = Scratch {
     left: @layers.towers.map(
-      tower => tower.piles.map(pile => Caps.filled(pile.layers.size, Balances { cap: [0; width] }))
+      tower => tower.piles.map(pile => PileBalances.filled(pile.layers.size, Balances {
+        cap: [0; width],
+      }))
     ),
     narrow: Backlog(),
     wide: Backlog(),

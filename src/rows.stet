@@ -11,7 +11,8 @@ pub type Row = [u32; width]
 pub type Bits = [u64; width]
 pub type Amounts = [Dollars; width]
 
-// What a layer has left in each lane. Most have no yearly deductible, and spend no time on one.
+// What a layer has left of its cap, its yearly deductible and its sublimits, in each lane. Most
+// have no yearly deductible, and spend no time on one.
 pub data Balances { cap: Amounts, deductible: Amounts? = none, sublimits: List<Amounts> = [] }
 
 pub spec fn Balances.in_lane(self, k: Int) -> Left {

@@ -87,7 +87,7 @@ pub spec fn lane(left: [Balances], k: Int) -> [Left] {
   left.map(row => row.in_lane(k))
 }
 
-// Whether the caps went from `before` to `after` as each lane's claims wear them down.
+// Whether the balances went from `before` to `after` as each lane's claims wear them down.
 pub spec fn is_worn(
   layers: [Terms],
   before: [Balances],

@@ -330,13 +330,13 @@ proof fn clamping_is_harmless(
 // The piles from one on are settled already if they're used up, or if no claim reaches them.
 proof fn skipping_piles(
   piles: [Pile],
-  before: [Caps],
-  after: [Caps],
+  before: [PileBalances],
+  after: [PileBalances],
   claims: [[Claim]],
   from: Int,
   to: Int,
 ) {
-  require has_caps(piles, before),
+  require has_balances(piles, before),
     are_worn(piles, before, after, claims, from),
     0 <= from <= to <= piles.size
   require claims.size == width, every i in from..to { wear.is_used_up(after[i]) }
@@ -349,8 +349,8 @@ proof fn skipping_piles(
 
 proof fn running_out(
   tower: Tower,
-  before: [Caps],
-  after: [Caps],
+  before: [PileBalances],
+  after: [PileBalances],
   kept: [[Claim]],
   claims: [[Claim]],
   from: Int,
@@ -358,7 +358,7 @@ proof fn running_out(
 ) {
   spec piles = tower.piles
 
-  require has_caps(piles, before),
+  require has_balances(piles, before),
     are_worn(piles, before, after, claims, from),
     0 <= from < piles.size
   require stand_for(kept, claims, floor),
@@ -374,8 +374,8 @@ proof fn running_out(
 
 pub proof fn thinning_for_a_tower(
   tower: Tower,
-  before: [Caps],
-  after: [Caps],
+  before: [PileBalances],
+  after: [PileBalances],
   kept: [[Claim]],
   claims: [[Claim]],
   floor: Int,

@@ -98,8 +98,8 @@ proof fn block_has_the_claims<T: Amount>(
 
 proof fn kept_rows_settle_all(
   layers: Arrangement,
-  before: [List<Caps>],
-  after: [List<Caps>],
+  before: [List<PileBalances>],
+  after: [List<PileBalances>],
   kept: [[Claim]],
   all: [[Claim]],
   floor: Int,
@@ -132,9 +132,13 @@ spec fn is_pile_worn(pile: [Terms], left: [Balances], claims: [[Claim]]) -> Bool
   }
 }
 
-// Whether every cap was whole, and has been worn down by these claims.
-spec fn is_worn_from_whole(layers: Arrangement, left: [List<Caps>], claims: [[Claim]]) -> Bool {
-  has_all_caps(layers, left) and every t, tower in layers.towers {
+// Whether every layer was whole, and has been worn down by these claims.
+spec fn is_worn_from_whole(
+  layers: Arrangement,
+  left: [List<PileBalances>],
+  claims: [[Claim]],
+) -> Bool {
+  has_all_balances(layers, left) and every t, tower in layers.towers {
     every p, pile in tower.piles { is_pile_worn(pile.layers, left[t][p], claims) }
   }
 }
@@ -248,8 +252,8 @@ proof fn settling_a_pile(
 
 proof fn settling_a_block(
   layers: Arrangement,
-  before: [List<Caps>],
-  after: [List<Caps>],
+  before: [List<PileBalances>],
+  after: [List<PileBalances>],
   so_far: [[Event]],
   more: [[Event]],
   all: [[Event]],
@@ -337,7 +341,7 @@ proof fn seat_has_what_is_left(
   seats: [Seat],
   layers: [Layer],
   source: Source,
-  left: [List<Caps>],
+  left: [List<PileBalances>],
   first: Year,
   places: [u32],
   i: Int,
