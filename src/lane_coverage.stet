@@ -21,8 +21,8 @@ data Unpaid<T: Amount> { labels: Row, losses: [T; width], reached: [T; width] }
 // What each of a pile's layers has left.
 pub type PileBalances = List<Balances>
 
-// Rows that wait to be settled, in order, with room to work on them. In each lane their losses have
-// to add up to an amount that fits in a T.
+// Rows that wait to be settled, in order, with lists to work on them in. In each lane their losses
+// have to add up to an amount that fits in a T.
 pub type Backlog<T: Amount> {
   pub readonly rows: List<Priced<T>> = [],
   queue: List<[T; width]> = [],
@@ -33,8 +33,8 @@ pub type Backlog<T: Amount> {
 // Most runs need few of the lists, so each is only grown when it's used.
 pub fn Backlog.new<T: Amount>() -> Backlog<T> { Backlog {} }
 
-// Returns room for this many rows, for the caller to fill.
-pub fn Backlog.room(edit self, size: Size) -> edit [Priced<T>] {
+// Returns this many rows, for the caller to fill.
+pub fn Backlog.rows_to_fill(edit self, size: Size) -> edit [Priced<T>] {
   @rows.grow_to(size, Priced { labels: [0; width], losses: [T.at_most(0); width] })
   @rows[..size]
 }
@@ -219,48 +219,53 @@ inline fn has_only_a_cap(left: Balances) -> Bool {
 
 // What a layer has left, with each amount cut down to what a T can hold. Losses whose total fits in
 // one can't use up any more.
-data Room<T: Amount> { deductible: [T; width], cap: [T; width], sublimits: List<[T; width]> }
+data CutBalances<T: Amount> { deductible: [T; width], cap: [T; width], sublimits: List<[T; width]> }
 
 inline fn cut_down<T: Amount>(amounts: Amounts) -> [T; width] {
   claim every k in 0..width { result[k].dollars() == min(amounts[k], largest<T>()) }
 
-  var room = [T.at_most(0); width]
-  for k in 0..width { room[k] = T.at_most(amounts[k]) }
-  room
+  var cut = [T.at_most(0); width]
+  for k in 0..width { cut[k] = T.at_most(amounts[k]) }
+  cut
 }
 
-// Returns what's really left of amounts that were cut down, and then worn down to `room`.
-inline fn restore<T: Amount>(amounts: Amounts, room: [T; width]) -> Amounts {
-  proved require every k in 0..width { 0 <= room[k].dollars() <= min(amounts[k], largest<T>()) }
+// Returns what's really left of amounts that were cut down, and then worn down to `cut`.
+inline fn restore<T: Amount>(amounts: Amounts, cut: [T; width]) -> Amounts {
+  proved require every k in 0..width { 0 <= cut[k].dollars() <= min(amounts[k], largest<T>()) }
   claim every k in 0..width {
-    result[k] == restored(amounts[k], largest<T>(), room[k].dollars())
+    result[k] == restored(amounts[k], largest<T>(), cut[k].dollars())
   }
 
   before = cut_down<T>(amounts)
   var spent = [0; width], left: Amounts = [0; width]
-  for k in 0..width { spent[k] = before[k].minus(room[k]).dollars() }
+  for k in 0..width { spent[k] = before[k].minus(cut[k]).dollars() }
   for k in 0..width { left[k] = amounts[k] - spent[k] }
   left
 }
 
 // Here and below, only the cap is looked at unless the layer `has_terms`.
-inline fn Room.new<T: Amount>(has_terms: Bool, left: Balances) -> Room<T> {
+inline fn CutBalances.new<T: Amount>(has_terms: Bool, left: Balances) -> CutBalances<T> {
   proved require has_terms or has_only_a_cap(left)
   claim every k in 0..width {
     result.in_lane(k).mirrors(left.in_lane(k), left.in_lane(k), largest<T>(), 0)
   }
 
-  var room = Room { deductible: [T.at_most(0); width], cap: cut_down<T>(left.cap), sublimits: [] }
-  if has_terms {
-    if left.deductible is some(amounts) { room.deductible = cut_down<T>(amounts) }
-    room.sublimits = left.sublimits.map(amounts => cut_down<T>(amounts))
+  var cut = CutBalances {
+    deductible: [T.at_most(0); width],
+    cap: cut_down<T>(left.cap),
+    sublimits: [],
   }
 
-  room
+  if has_terms {
+    if left.deductible is some(amounts) { cut.deductible = cut_down<T>(amounts) }
+    cut.sublimits = left.sublimits.map(amounts => cut_down<T>(amounts))
+  }
+
+  cut
 }
 
-// Wears down what this room was made from, by as much as the room has been.
-inline fn Room.save(self, has_terms: Bool, edit left: Balances) {
+// Wears down the balances that these were cut down from, by as much as these have been.
+inline fn CutBalances.save(self, has_terms: Bool, edit left: Balances) {
   proved require has_terms or has_only_a_cap(left)
   proved require every k in 0..width { @in_lane(k).is_within(left.in_lane(k), largest<T>()) }
   claim every k in 0..width {
@@ -270,7 +275,7 @@ inline fn Room.save(self, has_terms: Bool, edit left: Balances) {
   left.cap = restore(left.cap, @cap)
   if has_terms {
     if edit left.deductible is some(amounts) { amounts = restore(amounts, @deductible) }
-    for place, room in @sublimits {
+    for place, cut in @sublimits {
       invariant every done in 0..place {
         every k in 0..width {
           left.sublimits[done][k]
@@ -278,7 +283,7 @@ inline fn Room.save(self, has_terms: Bool, edit left: Balances) {
         }
       }
 
-      left.sublimits[place] = restore(left.sublimits[place], room)
+      left.sublimits[place] = restore(left.sublimits[place], cut)
     }
   }
 }
@@ -307,26 +312,26 @@ inline fn claim_sublimits<T: Amount>(
   edit sublimits: [[T; width]],
 ) {
   proved require every k in 0..width {
-    amounts[k].dollars() >= 0 and every room in sublimits { room[k].dollars() >= 0 }
+    amounts[k].dollars() >= 0 and every left in sublimits { left[k].dollars() >= 0 }
   }
 
   claim are_limited(numbers, old amounts, amounts, old sublimits, sublimits, sublimits.size)
 
   for place in 0..sublimits.size {
     own = u32(place + 1)
-    var room = copy sublimits[place]
+    var left = copy sublimits[place]
     for k in 0..width {
-      amounts[k] = if numbers[k] == own { min(amounts[k], room[k]) } else { amounts[k] }
-      room[k] = if numbers[k] == own { room[k].minus(amounts[k]) } else { room[k] }
+      amounts[k] = if numbers[k] == own { min(amounts[k], left[k]) } else { amounts[k] }
+      left[k] = if numbers[k] == own { left[k].minus(amounts[k]) } else { left[k] }
     }
 
-    sublimits[place] = room
+    sublimits[place] = left
   }
 }
 
 // Claims a row of losses from a layer, and moves each one's `reached` up to where the next layer
 // can begin. `numbers` has the number of each one's sublimit.
-inline fn Room.claim_row(
+inline fn CutBalances.claim_row(
   edit self,
   has_terms: Bool,
   deductible: T,
@@ -406,17 +411,17 @@ inline fn claim_in_order<T: Amount>(
 
   deductible = T.at_most(layer.deductible)
   limit = T.at_most(layer.event_limit)
-  var room = Room.new<T>(true, left), count: Size = 0
+  var cut = CutBalances.new<T>(true, left), count: Size = 0
   for i in 0..queue.size {
     invariant count <= i, queue[i..] == (old queue)[i..]
     invariant every k in 0..width {
-      has_followed([layer], [left.in_lane(k)], largest<T>(), room.in_lane(k), all[k][..i])
+      has_followed([layer], [left.in_lane(k)], largest<T>(), cut.in_lane(k), all[k][..i])
     }
 
-    spec old_room = room
+    spec old_cut = cut
     row = copy queue[i]
     var reached = [T.at_most(0); width]
-    room.claim_row(
+    cut.claim_row(
       true,
       deductible,
       limit,
@@ -426,15 +431,15 @@ inline fn claim_in_order<T: Amount>(
       edit reached,
     )
     prove every k in 0..width {
-      has_followed([layer], [left.in_lane(k)], largest<T>(), room.in_lane(k), all[k][..i + 1])
+      has_followed([layer], [left.in_lane(k)], largest<T>(), cut.in_lane(k), all[k][..i + 1])
     } by {
       prove wear.fits(all[k], largest<T>()), all[k][i] == priced_claim(layers, row, k)
       following_one_more(
         [layer],
         [left.in_lane(k)],
         largest<T>(),
-        old_room.in_lane(k),
-        room.in_lane(k),
+        old_cut.in_lane(k),
+        cut.in_lane(k),
         all[k],
         i,
       )
@@ -444,7 +449,7 @@ inline fn claim_in_order<T: Amount>(
     count += Int(any_lane(k => row.losses[k] > next))
   }
 
-  room.save(true, edit left)
+  cut.save(true, edit left)
   count
 }
 
@@ -474,9 +479,9 @@ inline fn claim_first<T: Amount>(
   deductible = T.at_most(layer.deductible)
   limit = T.at_most(layer.event_limit)
   next = T.at_most(terms.get(1)?.deductible else Int.max_value())
-  var room = Room.new<T>(has_terms, left[0]), count: Size = 0
+  var cut = CutBalances.new<T>(has_terms, left[0]), count: Size = 0
   prove every k in 0..width {
-    is_partway(terms, lane(left, k), largest<T>(), room.in_lane(k), [], [])
+    is_partway(terms, lane(left, k), largest<T>(), cut.in_lane(k), [], [])
   } by {
     wear.nothing_is_passed_yet(terms, lane(left, k))
   }
@@ -486,12 +491,12 @@ inline fn claim_first<T: Amount>(
 
     invariant count <= i, unpaid[i..] == (old unpaid)[i..]
     invariant every k in 0..width {
-      is_partway(terms, lane(left, k), largest<T>(), room.in_lane(k), all[k][..i], passed[k])
+      is_partway(terms, lane(left, k), largest<T>(), cut.in_lane(k), all[k][..i], passed[k])
     }
 
     spec row = unpaid[i]
     spec kept = unpaid[..count]
-    spec old_room = room
+    spec old_cut = cut
     losses = copy unpaid[i].losses
     claimed = if is_mixed {
       covered(layers, layers.labels_are_bits(), layer.cover, unpaid[i].labels, losses)
@@ -506,8 +511,8 @@ inline fn claim_first<T: Amount>(
     }
 
     var reached = copy unpaid[i].reached
-    prove every k in 0..width { room.in_lane(k).is_possible(has_terms) }
-    room.claim_row(has_terms, deductible, limit, next, claimed, numbers, edit reached)
+    prove every k in 0..width { cut.in_lane(k).is_possible(has_terms) }
+    cut.claim_row(has_terms, deductible, limit, next, claimed, numbers, edit reached)
 
     if is_mixed { unpaid[count].labels = unpaid[i].labels }
     unpaid[count].losses = losses
@@ -522,7 +527,7 @@ inline fn claim_first<T: Amount>(
         terms,
         lane(left, k),
         largest<T>(),
-        room.in_lane(k),
+        cut.in_lane(k),
         all[k][..i + 1],
         unpaid_claims(layers, is_mixed, unpaid[..count])[k],
       )
@@ -536,8 +541,8 @@ inline fn claim_first<T: Amount>(
         terms,
         lane(left, k),
         largest<T>(),
-        old_room.in_lane(k),
-        room.in_lane(k),
+        old_cut.in_lane(k),
+        cut.in_lane(k),
         all[k],
         i,
         so_far,
@@ -548,7 +553,7 @@ inline fn claim_first<T: Amount>(
   }
 
   prove every k in 0..width { all[k][..unpaid.size] == all[k] }
-  room.save(has_terms, edit left[0])
+  cut.save(has_terms, edit left[0])
 
   prove every k in 0..width {
     wear.is_passed_on(
@@ -563,7 +568,7 @@ inline fn claim_first<T: Amount>(
       terms,
       lane(old left, k),
       largest<T>(),
-      room.in_lane(k),
+      cut.in_lane(k),
       all[k],
       left[0].in_lane(k),
     )
@@ -652,7 +657,7 @@ inline fn floor_of<T: Amount>(tower: Tower, pile: Size) -> T {
   T.at_most(if pile < tower.piles.size { tower.piles[pile].deductible() } else { Int.max_value() })
 }
 
-fn make_room<T: Amount>(edit unpaid: List<Unpaid<T>>, size: Size) {
+fn grow_unpaid<T: Amount>(edit unpaid: List<Unpaid<T>>, size: Size) {
   zeros = [T.at_most(0); width]
   unpaid.grow_to(size, Unpaid { labels: [0; width], losses: zeros, reached: zeros })
 }
@@ -664,7 +669,7 @@ inline fn claim_pile<T: Amount>(
   edit left: [Balances],
   edit queue: [[T; width]],
   next: T,
-  edit room: List<Unpaid<T>>,
+  edit spare: List<Unpaid<T>>,
 ) -> Size {
   require left.size == pile.layers.size
   spec all = queued_claims(old queue)
@@ -678,8 +683,8 @@ inline fn claim_pile<T: Amount>(
     return count
   }
 
-  make_room(edit room, queue.size)
-  edit unpaid = room[..queue.size]
+  grow_unpaid(edit spare, queue.size)
+  edit unpaid = spare[..queue.size]
   var count: Size = 0
   for row in 0..queue.size {
     invariant count <= row, queue[row..] == (old queue)[row..]
@@ -731,7 +736,7 @@ simd fn settle_tower<T: Amount>(
   rows: [Priced<T>],
   edit left: [PileBalances],
   edit queue: [[T; width]],
-  edit room: List<Unpaid<T>>,
+  edit spare: List<Unpaid<T>>,
 ) {
   require left.size == tower.piles.size, queue.size == rows.size
   spec claims = priced_claims(layers, rows)
@@ -767,7 +772,7 @@ simd fn settle_tower<T: Amount>(
     next = floor_of<T>(tower, following)
     spec waiting = queued_claims(queue[..count])
     spec low = floor_of<T>(tower, current).dollars()
-    count = claim_pile(layers, pile, edit left[current], edit queue[..count], next, edit room)
+    count = claim_pile(layers, pile, edit left[current], edit queue[..count], next, edit spare)
 
     proof {
       wear.thinning_is_harmless(pile.layers, (old left)[current], left[current], waiting, all, low)
@@ -800,7 +805,7 @@ simd fn settle_mixed<T: Amount>(
   pile: Pile,
   rows: [Priced<T>],
   edit left: [Balances],
-  edit room: List<Unpaid<T>>,
+  edit spare: List<Unpaid<T>>,
 ) {
   require left.size == pile.layers.size
   spec claims = priced_claims(layers, rows)
@@ -810,8 +815,8 @@ simd fn settle_mixed<T: Amount>(
   simd.enable_gathers()
   simd512.enable()
 
-  make_room(edit room, rows.size)
-  edit unpaid = room[..rows.size]
+  grow_unpaid(edit spare, rows.size)
+  edit unpaid = spare[..rows.size]
   floor = T.at_most(pile.deductible())
   var count: Size = 0
   for i, row in rows {
@@ -882,7 +887,7 @@ inline fn claim_labeled<T: Amount>(
   edit left: [Balances],
   edit queue: [Priced<T>],
   next: T,
-  edit room: List<Unpaid<T>>,
+  edit spare: List<Unpaid<T>>,
 ) -> Size {
   require left.size == pile.layers.size
   spec all = priced_claims(layers, old queue)
@@ -899,7 +904,7 @@ inline fn claim_labeled<T: Amount>(
     return count
   }
 
-  settle_mixed(layers, pile, queue, edit left, edit room)
+  settle_mixed(layers, pile, queue, edit left, edit spare)
   keep_above(edit queue, next)
 }
 
@@ -911,7 +916,7 @@ simd fn settle_labeled<T: Amount>(
   rows: [Priced<T>],
   edit left: [PileBalances],
   edit queue: [Priced<T>],
-  edit room: List<Unpaid<T>>,
+  edit spare: List<Unpaid<T>>,
 ) {
   require left.size == tower.piles.size, queue.size == rows.size
   spec claims = priced_claims(layers, rows)
@@ -939,7 +944,7 @@ simd fn settle_labeled<T: Amount>(
     spec waiting = priced_claims(layers, queue[..count])
     spec low = floor_of<T>(tower, current).dollars()
     count =
-      claim_labeled(layers, cover, pile, edit left[current], edit queue[..count], next, edit room)
+      claim_labeled(layers, cover, pile, edit left[current], edit queue[..count], next, edit spare)
 
     proof {
       wear.thinning_is_harmless(pile.layers, (old left)[current], left[current], waiting, all, low)

@@ -119,8 +119,12 @@ inline fn Lanes.run_block(
 
   narrow_floor = u32(min(@floor, narrow_limit))
   if not scratch.was_large
-      and tables.narrow_block(edit lanes, live, narrow_floor, edit scratch.narrow.room(size))
-        is some(block) {
+      and tables.narrow_block(
+        edit lanes,
+        live,
+        narrow_floor,
+        edit scratch.narrow.rows_to_fill(size),
+      ) is some(block) {
     spec rows = scratch.narrow.rows[..size]
     spec kept = priced_claims(@layers, rows[..block.kept])
     proof block_has_the_claims(tables, @layers, block, old lanes, live, narrow_floor, rows)
@@ -139,7 +143,7 @@ inline fn Lanes.run_block(
     return totals
   }
 
-  block = tables.wide_block(edit lanes, live, @floor, edit scratch.wide.room(size))
+  block = tables.wide_block(edit lanes, live, @floor, edit scratch.wide.rows_to_fill(size))
   spec rows = scratch.wide.rows[..size]
   spec kept = priced_claims(@layers, rows[..block.kept])
   proof block_has_the_claims(tables, @layers, block, old lanes, live, Int(@floor), rows)
@@ -216,12 +220,12 @@ simd fn Lanes.run_years(
 }
 
 // Returns what a layer has paid in each lane. It pays in full unless it `has_terms`.
-inline fn payments(has_terms: Bool, layer: Layer, room: Balances) -> Totals {
+inline fn payments(has_terms: Bool, layer: Layer, balances: Balances) -> Totals {
   proved require has_terms or layer.percent_paid == 100
-  claim every k in 0..width { result[k] == settlement.paid(layer, room.in_lane(k)) }
+  claim every k in 0..width { result[k] == settlement.paid(layer, balances.in_lane(k)) }
 
   var paid = [0; width]
-  for k in 0..width { paid[k] = layer.yearly_cap - room.cap[k] }
+  for k in 0..width { paid[k] = layer.yearly_cap - balances.cap[k] }
   if has_terms {
     for k in 0..width { paid[k] = paid_for(paid[k], layer.percent_paid) }
   }
@@ -230,12 +234,12 @@ inline fn payments(has_terms: Bool, layer: Layer, room: Balances) -> Totals {
 }
 
 // Returns how many of the first `count` lanes have nothing left.
-inline fn lanes_used_up(room: Amounts, count: Size) -> Size {
+inline fn lanes_used_up(amounts: Amounts, count: Size) -> Size {
   require count <= width
-  claim result == room[..count].count(left => left == 0)
+  claim result == amounts[..count].count(left => left == 0)
 
   in_use = u16((1 << count) - 1)
-  lanes_in(masks.bitmask_x16(k => room[k] == 0) & in_use, room[..count], left => left == 0)
+  lanes_in(masks.bitmask_x16(k => amounts[k] == 0) & in_use, amounts[..count], left => left == 0)
 }
 
 // Adds what a layer did in the first `count` lanes, and takes its payments off what's `retained`.
@@ -243,56 +247,56 @@ inline fn lanes_used_up(room: Amounts, count: Size) -> Size {
 inline fn add_use(
   has_terms: Bool,
   layer: Layer,
-  room: Balances,
+  balances: Balances,
   count: Size,
   edit used: LayerUse,
   edit retained: Totals,
 ) {
   require count <= width
-  proved require has_terms == layer.has_terms(), room.sublimits.size == layer.sublimits.size
-  proved require every k in count..width { room.cap[k] == layer.yearly_cap }
-  claim has_added_lanes(used, old used, layer, room, count)
+  proved require has_terms == layer.has_terms(), balances.sublimits.size == layer.sublimits.size
+  proved require every k in count..width { balances.cap[k] == layer.yearly_cap }
+  claim has_added_lanes(used, old used, layer, balances, count)
   claim every k in 0..width {
-    retained[k] == (old retained)[k] - settlement.paid(layer, room.in_lane(k))
+    retained[k] == (old retained)[k] - settlement.paid(layer, balances.in_lane(k))
   }
 
-  paid = payments(has_terms, layer, room)
+  paid = payments(has_terms, layer, balances)
   for k in 0..width { retained[k] -= paid[k] }
 
   var total = 0
   for k in 0..width {
     invariant total
-      == range_list(0, min(k, count)).sum(j => settlement.paid(layer, room.in_lane(j)))
+      == range_list(0, min(k, count)).sum(j => settlement.paid(layer, balances.in_lane(j)))
 
     total += paid[k]
   }
 
   used.paid += total
-  used.years_used_up += lanes_used_up(room.cap, count)
+  used.years_used_up += lanes_used_up(balances.cap, count)
   if not has_terms { return }
   if layer.yearly_deductible > 0 {
-    amounts = room.deductible else panic("the year began with a yearly deductible")
+    amounts = balances.deductible else panic("the year began with a yearly deductible")
     used.years_deductible_used_up += lanes_used_up(amounts, count)
     prove amounts[..count].count(left => left == 0)
-      == range_list(0, count).count(k => plain.has_used_deductible(layer, room.in_lane(k)))
+      == range_list(0, count).count(k => plain.has_used_deductible(layer, balances.in_lane(k)))
   }
 
   spec before = used
-  for s, amounts in room.sublimits {
+  for s, amounts in balances.sublimits {
     invariant used == LayerUse { ..before, years_sublimit_used_up: used.years_sublimit_used_up }
     invariant used.years_sublimit_used_up.size == before.years_sublimit_used_up.size
     invariant every at, years in used.years_sublimit_used_up {
       years
         == before.years_sublimit_used_up[at]
           + if at < s {
-            range_list(0, count).count(k => plain.has_used_sublimit(room.in_lane(k), at))
+            range_list(0, count).count(k => plain.has_used_sublimit(balances.in_lane(k), at))
           } else {
             0
           }
     }
 
     prove amounts[..count].count(left => left == 0)
-      == range_list(0, count).count(k => plain.has_used_sublimit(room.in_lane(k), s))
+      == range_list(0, count).count(k => plain.has_used_sublimit(balances.in_lane(k), s))
     used.years_sublimit_used_up[s] += lanes_used_up(amounts, count)
   }
 }
@@ -335,9 +339,9 @@ inline fn Lanes.close_years(
         == totals[k] - settlement.paid_by_first(layers, settlement.left_after(layers, years[k]), i)
     }
 
-    room = left[seat.tower][seat.pile][seat.position]
+    balances = left[seat.tower][seat.pile][seat.position]
     prove every k in 0..width {
-      room.in_lane(k) == settlement.left_after(layers, years[k])[i]
+      balances.in_lane(k) == settlement.left_after(layers, years[k])[i]
     } by {
       seat_has_what_is_left(@layers, @layers.seats[p], layers, @source, left, first, places, i, k)
     }
@@ -345,17 +349,17 @@ inline fn Lanes.close_years(
     // Vectors can't divide, so a layer with no more than a cap gets its own copy.
     layer = @programs[p].layers[i]
     spec before = outcome.layers[i]
-    prove room.sublimits.size == layer.sublimits.size by {
-      prove room.in_lane(0) == settlement.left_after(layers, years[0])[i]
+    prove balances.sublimits.size == layer.sublimits.size by {
+      prove balances.in_lane(0) == settlement.left_after(layers, years[0])[i]
     }
 
     if layer.has_terms() {
-      add_use(true, layer, room, places.size, edit outcome.layers[i], edit retained)
+      add_use(true, layer, balances, places.size, edit outcome.layers[i], edit retained)
     } else {
-      add_use(false, layer, room, places.size, edit outcome.layers[i], edit retained)
+      add_use(false, layer, balances, places.size, edit outcome.layers[i], edit retained)
     }
 
-    proof lanes_are_years(outcome.layers[i], before, room, @source, layers, first, places, i)
+    proof lanes_are_years(outcome.layers[i], before, balances, @source, layers, first, places, i)
   }
 
   prove every k in 0..places.size {

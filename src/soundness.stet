@@ -279,12 +279,12 @@ pub proof fn pays_as_in_its_program(
   claim wear.worn(pile, picked(pile, left), claim_for(arranged, event))
     == picked(pile, settlement.settled(layers, left, event))
 
-  rooms = picked(pile, left)
+  pile_left = picked(pile, left)
   first = claim_for(arranged, event)
   prove every j in 0..pile.size {
-    wear.worn(pile, rooms, first)[j] == picked(pile, settlement.settled(layers, left, event))[j]
+    wear.worn(pile, pile_left, first)[j] == picked(pile, settlement.settled(layers, left, event))[j]
   } by {
-    worn_at(pile, rooms, first, j)
+    worn_at(pile, pile_left, first, j)
     keeps_pace(pile, layers, left, event, first, pile[j].number, j)
     same_offer(pile, layers, left, event, first, j)
   }

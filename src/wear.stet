@@ -234,7 +234,7 @@ pub spec fn is_used_up(left: [Balances]) -> Bool {
 }
 
 proof fn nothing_left_for_one(layers: [Terms], left: [Left], own: Claim) {
-  require left.size == layers.size, every room in left { is_spent(room) }
+  require left.size == layers.size, every rest in left { is_spent(rest) }
   claim worn(layers, left, own) == left
 
   if not layers.is_empty() {
@@ -243,7 +243,7 @@ proof fn nothing_left_for_one(layers: [Terms], left: [Left], own: Claim) {
 }
 
 proof fn nothing_left(layers: [Terms], left: [Left], claims: [Claim]) {
-  require left.size == layers.size, every room in left { is_spent(room) }
+  require left.size == layers.size, every rest in left { is_spent(rest) }
   claim worn_by(layers, left, claims) == left
 
   if claims.last() is some(last) {
@@ -390,12 +390,13 @@ pub proof fn zeroed_claims_fit(lanes: [[Claim]], cover: Int, largest: Int) {
   claim all_fit(zeroed(lanes, cover), largest)
 }
 
-// The lanes settle a pile a layer at a time. This says that the first layer has `room` left after
-// the claims that are `done`, and has `passed` on all that the others need of them.
+// The lanes settle a pile a layer at a time. This says that the first layer is left with
+// `first_left` after the claims that are `done`, and has `passed` on all that the others need of
+// them.
 pub spec fn is_passed_on(
   layers: [Terms],
   left: [Left],
-  room: Left,
+  first_left: Left,
   done: [Claim],
   passed: [Claim],
 ) -> Bool {
@@ -403,7 +404,7 @@ pub spec fn is_passed_on(
 
   require layers.size == left.size, layers.size > 0
 
-  worn_by(layers, left, done) == [room] + worn_by(layers[1..], left[1..], passed)
+  worn_by(layers, left, done) == [first_left] + worn_by(layers[1..], left[1..], passed)
     and fits(passed, total(done))
 }
 
@@ -417,29 +418,32 @@ pub spec fn is_alike(layers: [Terms], a: Claim, b: Claim) -> Bool {
 pub proof fn passing_one_on(
   layers: [Terms],
   left: [Left],
-  room: Left,
+  first_left: Left,
   done: [Claim],
   passed: [Claim],
   own: Claim,
   rest: Claim,
   is_kept: Bool,
 ) {
-  require layers.size == left.size, layers.size > 0, is_passed_on(layers, left, room, done, passed)
+  require layers.size == left.size,
+    layers.size > 0,
+    is_passed_on(layers, left, first_left, done, passed)
   require own.loss >= 0,
-    is_alike(layers, rest, own.after(layers[0], room)),
+    is_alike(layers, rest, own.after(layers[0], first_left)),
     is_kept or rest.reached >= rest.loss
   claim is_passed_on(
     layers,
     left,
-    own.leaves(layers[0], room),
+    own.leaves(layers[0], first_left),
     done + [own],
     if is_kept { passed + [rest] } else { passed },
   )
 
   others = worn_by(layers[1..], left[1..], passed)
-  prove worn(layers[1..], others, own.after(layers[0], room)) == worn(layers[1..], others, rest)
+  prove worn(layers[1..], others, own.after(layers[0], first_left))
+    == worn(layers[1..], others, rest)
   prove worn_by(layers, left, done + [own])
-    == [own.leaves(layers[0], room)] + worn(layers[1..], others, rest)
+    == [own.leaves(layers[0], first_left)] + worn(layers[1..], others, rest)
   if not is_kept { finished_claim_is_unpaid(layers[1..], others, rest) }
 }
 
@@ -459,7 +463,7 @@ proof fn skipping_in_a_lane(layers: [Terms], left: [Left], claims: [Claim]) {
 pub spec fn are_passed_on(
   layers: [Terms],
   left: [Balances],
-  room: Balances,
+  first_left: Balances,
   done: [[Claim]],
   passed: [[Claim]],
 ) -> Bool {
@@ -469,7 +473,7 @@ pub spec fn are_passed_on(
     and done.size == width
     and passed.size == width
     and every k in 0..width {
-      is_passed_on(layers, lane(left, k), room.in_lane(k), done[k], passed[k])
+      is_passed_on(layers, lane(left, k), first_left.in_lane(k), done[k], passed[k])
     }
 }
 

@@ -112,29 +112,29 @@ spec fn are_limited<T: Amount>(
     }
 }
 
-// One lane of a Room.
-spec data Cut { deductible: Int, cap: Int, sublimits: List<Int> }
+// One lane of CutBalances, as a Left is of Balances.
+spec data CutLeft { deductible: Int, cap: Int, sublimits: List<Int> }
 
-spec fn Room.in_lane(self, k: Int) -> Cut {
+spec fn CutBalances.in_lane(self, k: Int) -> CutLeft {
   require 0 <= k < width
 
-  Cut {
+  CutLeft {
     deductible: @deductible[k].dollars(),
     cap: @cap[k].dollars(),
     sublimits: @sublimits.map(row => row[k].dollars()),
   }
 }
 
-spec fn Cut.is_possible(self, has_terms: Bool) -> Bool {
+spec fn CutLeft.is_possible(self, has_terms: Bool) -> Bool {
   @deductible >= 0
     and @cap >= 0
     and (every amount in @sublimits { amount >= 0 })
     and (has_terms or (@deductible == 0 and @sublimits.is_empty()))
 }
 
-spec fn Cut.borne(self, offered: Int) -> Int { min(offered, @deductible) }
+spec fn CutLeft.borne(self, offered: Int) -> Int { min(offered, @deductible) }
 
-spec fn Cut.covered(self, sublimit: Size?, offered: Int) -> Int {
+spec fn CutLeft.covered(self, sublimit: Size?, offered: Int) -> Int {
   wanted = min(offered - @borne(offered), @cap)
   if sublimit is some(place) and place < @sublimits.size {
     min(wanted, @sublimits[place])
@@ -143,12 +143,12 @@ spec fn Cut.covered(self, sublimit: Size?, offered: Int) -> Int {
   }
 }
 
-spec fn Cut.share(self, sublimit: Size?, offered: Int) -> Int {
+spec fn CutLeft.share(self, sublimit: Size?, offered: Int) -> Int {
   @borne(offered) + @covered(sublimit, offered)
 }
 
 // Whether this is what `before` becomes when it's offered this much.
-spec fn Cut.follows(self, before: Cut, sublimit: Size?, offered: Int) -> Bool {
+spec fn CutLeft.follows(self, before: CutLeft, sublimit: Size?, offered: Int) -> Bool {
   amount = before.covered(sublimit, offered)
   @deductible == before.deductible - before.borne(offered)
     and @cap == before.cap - amount
@@ -159,7 +159,7 @@ spec fn Cut.follows(self, before: Cut, sublimit: Size?, offered: Int) -> Bool {
 }
 
 // Whether it could have been worn down from `first`, once that was cut down to `most`.
-spec fn Cut.is_within(self, first: Left, most: Int) -> Bool {
+spec fn CutLeft.is_within(self, first: Left, most: Int) -> Bool {
   0 <= @deductible <= min(first.deductible, most)
     and 0 <= @cap <= min(first.cap, most)
     and @sublimits.size == first.sublimits.size
@@ -168,11 +168,11 @@ spec fn Cut.is_within(self, first: Left, most: Int) -> Bool {
     }
 }
 
-// What's really left of an amount, if it was cut down to `most` and then worn down to `room`.
-spec fn restored(amount: Int, most: Int, room: Int) -> Int { amount - (min(amount, most) - room) }
+// What's really left of an amount, if it was cut down to `most` and then worn down to `cut`.
+spec fn restored(amount: Int, most: Int, cut: Int) -> Int { amount - (min(amount, most) - cut) }
 
 // Whether `now` is what's really left.
-spec fn Cut.stands_for(self, first: Left, now: Left, most: Int) -> Bool {
+spec fn CutLeft.stands_for(self, first: Left, now: Left, most: Int) -> Bool {
   now.deductible == restored(first.deductible, most, @deductible)
     and now.cap == restored(first.cap, most, @cap)
     and @sublimits.size == first.sublimits.size
@@ -183,7 +183,7 @@ spec fn Cut.stands_for(self, first: Left, now: Left, most: Int) -> Bool {
 }
 
 // The same, where nothing has worn down by more than `total`.
-spec fn Cut.mirrors(self, first: Left, now: Left, most: Int, total: Int) -> Bool {
+spec fn CutLeft.mirrors(self, first: Left, now: Left, most: Int, total: Int) -> Bool {
   @is_within(first, most)
     and @stands_for(first, now, most)
     and first.deductible - now.deductible <= total
@@ -193,8 +193,8 @@ spec fn Cut.mirrors(self, first: Left, now: Left, most: Int, total: Int) -> Bool
 
 // Cutting a layer's terms down to `most` changes no payment, while the losses add up to no more.
 proof fn cutting_is_harmless(
-  room: Cut,
-  new_room: Cut,
+  cut: CutLeft,
+  new_cut: CutLeft,
   first: Left,
   now: Left,
   most: Int,
@@ -203,17 +203,17 @@ proof fn cutting_is_harmless(
   offered: Int,
   loss: Int,
 ) {
-  require room.mirrors(first, now, most, total), new_room.follows(room, sublimit, offered)
+  require cut.mirrors(first, now, most, total), new_cut.follows(cut, sublimit, offered)
   require 0 <= offered <= loss, total + loss <= most
-  claim room.share(sublimit, offered) == settlement.share(now, sublimit, offered)
-  claim new_room.mirrors(first, settlement.after(now, sublimit, offered), most, total + loss)
+  claim cut.share(sublimit, offered) == settlement.share(now, sublimit, offered)
+  claim new_cut.mirrors(first, settlement.after(now, sublimit, offered), most, total + loss)
 }
 
-// Whether the first layer has this `room` after the claims that are done.
-spec fn has_followed(terms: [Terms], left: [Left], most: Int, room: Cut, done: [Claim]) -> Bool {
+// Whether the first layer is left with `cut` after the claims that are done.
+spec fn has_followed(terms: [Terms], left: [Left], most: Int, cut: CutLeft, done: [Claim]) -> Bool {
   require terms.size == left.size, terms.size > 0
 
-  room.mirrors(left[0], wear.worn_by(terms, left, done)[0], most, wear.total(done))
+  cut.mirrors(left[0], wear.worn_by(terms, left, done)[0], most, wear.total(done))
 }
 
 // What the lanes offer a layer of a claim, if they begin at `start`.
@@ -226,29 +226,29 @@ proof fn following_one_more(
   terms: [Terms],
   left: [Left],
   most: Int,
-  room: Cut,
-  new_room: Cut,
+  cut: CutLeft,
+  new_cut: CutLeft,
   all: [Claim],
   i: Int,
 ) {
   require terms.size == left.size, terms.size > 0, 0 <= i < all.size, wear.fits(all, most)
-  require has_followed(terms, left, most, room, all[..i])
+  require has_followed(terms, left, most, cut, all[..i])
 
   spec offered =
     cut_offer(terms[0], most, all[i], max(all[i].reached, min(terms[0].deductible, most)))
   spec sublimit = wear.sublimit_in(all[i].covers, terms[0])
   spec now = wear.worn_by(terms, left, all[..i])[0]
 
-  require new_room.follows(room, sublimit, offered)
+  require new_cut.follows(cut, sublimit, offered)
 
-  claim has_followed(terms, left, most, new_room, all[..i + 1])
+  claim has_followed(terms, left, most, new_cut, all[..i + 1])
   claim offered == all[i].offer(terms[0]),
-    room.share(sublimit, offered) == settlement.share(now, sublimit, offered)
+    cut.share(sublimit, offered) == settlement.share(now, sublimit, offered)
   claim wear.worn_by(terms, left, all[..i + 1])[0] == all[i].leaves(terms[0], now)
 
   cutting_is_harmless(
-    room,
-    new_room,
+    cut,
+    new_cut,
     left[0],
     now,
     most,
@@ -263,12 +263,12 @@ proof fn saving_is_exact(
   terms: [Terms],
   left: [Left],
   most: Int,
-  room: Cut,
+  cut: CutLeft,
   all: [Claim],
   saved: Left,
 ) {
   require terms.size == left.size, terms.size > 0
-  require has_followed(terms, left, most, room, all), room.stands_for(left[0], saved, most)
+  require has_followed(terms, left, most, cut, all), cut.stands_for(left[0], saved, most)
   claim saved == wear.worn_by(terms, left, all)[0]
 }
 
@@ -277,13 +277,13 @@ spec fn is_partway(
   terms: [Terms],
   left: [Left],
   most: Int,
-  room: Cut,
+  cut: CutLeft,
   done: [Claim],
   passed: [Claim],
 ) -> Bool {
   require terms.size == left.size, terms.size > 0
 
-  has_followed(terms, left, most, room, done)
+  has_followed(terms, left, most, cut, done)
     and wear.is_passed_on(terms, left, wear.worn_by(terms, left, done)[0], done, passed)
 }
 
@@ -291,8 +291,8 @@ proof fn clamping_is_harmless(
   terms: [Terms],
   left: [Left],
   most: Int,
-  room: Cut,
-  new_room: Cut,
+  cut: CutLeft,
+  new_cut: CutLeft,
   all: [Claim],
   i: Int,
   passed: [Claim],
@@ -300,30 +300,30 @@ proof fn clamping_is_harmless(
   is_kept: Bool,
 ) {
   require terms.size == left.size, terms.size > 0, 0 <= i < all.size, wear.fits(all, most)
-  require is_partway(terms, left, most, room, all[..i], passed)
+  require is_partway(terms, left, most, cut, all[..i], passed)
 
   spec start = max(all[i].reached, min(terms[0].deductible, most))
   spec offered = cut_offer(terms[0], most, all[i], start)
   spec sublimit = wear.sublimit_in(all[i].covers, terms[0])
 
-  require new_room.follows(room, sublimit, offered),
+  require new_cut.follows(cut, sublimit, offered),
     rest.loss == all[i].loss,
     rest.covers == all[i].covers
   require terms.size == 1
-    or rest.reached == max(start + room.share(sublimit, offered), min(terms[1].deductible, most))
+    or rest.reached == max(start + cut.share(sublimit, offered), min(terms[1].deductible, most))
   require is_kept or rest.reached >= rest.loss
 
   claim is_partway(
     terms,
     left,
     most,
-    new_room,
+    new_cut,
     all[..i + 1],
     if is_kept { passed + [rest] } else { passed },
   )
 
   now = wear.worn_by(terms, left, all[..i])[0]
-  following_one_more(terms, left, most, room, new_room, all, i)
+  following_one_more(terms, left, most, cut, new_cut, all, i)
   wear.passing_one_on(terms, left, now, all[..i], passed, all[i], rest, is_kept)
 }
 

@@ -407,29 +407,29 @@ spec fn has_added_lanes(
   used: LayerUse,
   before: LayerUse,
   layer: Layer,
-  room: Balances,
+  balances: Balances,
   count: Int,
 ) -> Bool {
   require 0 <= count <= width
 
   in_use = range_list(0, count)
-  used.paid == before.paid + in_use.sum(k => settlement.paid(layer, room.in_lane(k)))
-    and used.years_used_up == before.years_used_up + in_use.count(k => room.in_lane(k).cap == 0)
+  used.paid == before.paid + in_use.sum(k => settlement.paid(layer, balances.in_lane(k)))
+    and used.years_used_up == before.years_used_up + in_use.count(k => balances.in_lane(k).cap == 0)
     and used.years_deductible_used_up
       == before.years_deductible_used_up
-        + in_use.count(k => plain.has_used_deductible(layer, room.in_lane(k)))
+        + in_use.count(k => plain.has_used_deductible(layer, balances.in_lane(k)))
     and used.years_sublimit_used_up.size == before.years_sublimit_used_up.size
     and every s, years in used.years_sublimit_used_up {
       years
         == before.years_sublimit_used_up[s]
-          + in_use.count(k => plain.has_used_sublimit(room.in_lane(k), s))
+          + in_use.count(k => plain.has_used_sublimit(balances.in_lane(k), s))
     }
 }
 
 proof fn lanes_are_years(
   used: LayerUse,
   before: LayerUse,
-  room: Balances,
+  balances: Balances,
   source: Source,
   layers: [Layer],
   first: Year,
@@ -438,14 +438,14 @@ proof fn lanes_are_years(
 ) {
   require 0 <= i < layers.size, places.size <= width
   require every k in 0..width {
-    room.in_lane(k) == settlement.left_after(layers, years_at(source, first, places)[k])[i]
+    balances.in_lane(k) == settlement.left_after(layers, years_at(source, first, places)[k])[i]
   }
 
-  require has_added_lanes(used, before, layers[i], room, places.size)
+  require has_added_lanes(used, before, layers[i], balances, places.size)
   claim has_added_use(used, before, source, layers, first, places, i)
 
   prove every k, place in places {
-    room.in_lane(k) == plain.left_at(source, layers, first, place, i)
+    balances.in_lane(k) == plain.left_at(source, layers, first, place, i)
   }
 }
 

@@ -32,31 +32,31 @@ proof fn checked_pile_is_sound(
 }
 
 // What's passed on to the layer at position `j` of a pile.
-spec fn claim_at(pile: [Terms], rooms: [Left], first: Claim, j: Int) -> Claim {
-  require 0 <= j <= pile.size, rooms.size == pile.size
+spec fn claim_at(pile: [Terms], pile_left: [Left], first: Claim, j: Int) -> Claim {
+  require 0 <= j <= pile.size, pile_left.size == pile.size
   claim result.covers == first.covers, result.loss == first.loss
 
   if j == 0 {
     first
   } else {
-    claim_at(pile, rooms, first, j - 1).after(pile[j - 1], rooms[j - 1])
+    claim_at(pile, pile_left, first, j - 1).after(pile[j - 1], pile_left[j - 1])
   }
 }
 
-proof fn worn_from(pile: [Terms], rooms: [Left], first: Claim, j: Int) {
-  require 0 <= j <= pile.size, rooms.size == pile.size
-  claim wear.worn(pile, rooms, first)[j..]
-    == wear.worn(pile[j..], rooms[j..], claim_at(pile, rooms, first, j))
+proof fn worn_from(pile: [Terms], pile_left: [Left], first: Claim, j: Int) {
+  require 0 <= j <= pile.size, pile_left.size == pile.size
+  claim wear.worn(pile, pile_left, first)[j..]
+    == wear.worn(pile[j..], pile_left[j..], claim_at(pile, pile_left, first, j))
 
-  if j > 0 { worn_from(pile, rooms, first, j - 1) }
+  if j > 0 { worn_from(pile, pile_left, first, j - 1) }
 }
 
-proof fn worn_at(pile: [Terms], rooms: [Left], first: Claim, j: Int) {
-  require 0 <= j < pile.size, rooms.size == pile.size
-  claim wear.worn(pile, rooms, first)[j]
-    == claim_at(pile, rooms, first, j).leaves(pile[j], rooms[j])
+proof fn worn_at(pile: [Terms], pile_left: [Left], first: Claim, j: Int) {
+  require 0 <= j < pile.size, pile_left.size == pile.size
+  claim wear.worn(pile, pile_left, first)[j]
+    == claim_at(pile, pile_left, first, j).leaves(pile[j], pile_left[j])
 
-  worn_from(pile, rooms, first, j)
+  worn_from(pile, pile_left, first, j)
 }
 
 // What a sound pile says of one cause.
