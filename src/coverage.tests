@@ -82,7 +82,7 @@ test "kinds share a sublimit within the cap, and a later layer drops down to wha
 
 type Small = Int where 0 <= it <= 40
 
-data Terms {
+data Sample {
   deductible: Small,
   event_limit: Small,
   yearly_cap: Small,
@@ -104,14 +104,17 @@ data Account {
 
 // The model offers each dollar of a loss to the layers in turn, and the first that may take it
 // does.
-test "matches a model that pays a dollar at a time" (terms: List<Terms>, losses: [(Bool, Small)]) {
-  layers = terms.sorted_by(term => term.deductible).map(term => Layer {
-    ..layer(term.deductible, term.event_limit, term.yearly_cap),
-    excluded: if term.excludes_lawsuits { [lawsuit] } else { [] },
-    yearly_deductible: term.yearly_deductible else 0,
-    percent_paid: term.percent_paid else 100,
-    sublimits: term.sublimits.map(yearly_cap => Sublimit { name: "sublimit", yearly_cap }),
-    sublimit_by_cause: term.sublimit_by_cause.map(
+test "matches a model that pays a dollar at a time" (
+  samples: List<Sample>,
+  losses: [(Bool, Small)],
+) {
+  layers = samples.sorted_by(sample => sample.deductible).map(sample => Layer {
+    ..layer(sample.deductible, sample.event_limit, sample.yearly_cap),
+    excluded: if sample.excludes_lawsuits { [lawsuit] } else { [] },
+    yearly_deductible: sample.yearly_deductible else 0,
+    percent_paid: sample.percent_paid else 100,
+    sublimits: sample.sublimits.map(yearly_cap => Sublimit { name: "sublimit", yearly_cap }),
+    sublimit_by_cause: sample.sublimit_by_cause.map(
       own => own.map(is_second => Size(Int(is_second)))
     ),
   })

@@ -11,7 +11,7 @@ import ./coverage { Left }
 import ./draws { Priced }
 import ./rows { Amount, Amounts, Balances, Row, any_lane, has_loss_above, largest, width }
 import ./settlement
-import ./towers { Arrangement, Pile, Terms, Tower }
+import ./towers { Arrangement, Pile, PiledLayer, Tower }
 import ./wear { Claim, all_fit, applies, by_lane, is_worn, lane, masked, stand_for }
 
 // Losses that a pile hasn't finished with. Each dollar below `reached` has been taken, or is under
@@ -149,7 +149,7 @@ inline fn wear_down<T: Amount>(edit left: Balances, offered: [T; width]) {
 // what it pays. Moves the rows with a loss above `next` to the front, and returns how many there
 // are.
 inline fn claim_alone<T: Amount>(
-  layer: Terms,
+  layer: PiledLayer,
   edit left: Balances,
   edit queue: [[T; width]],
   next: T,
@@ -289,7 +289,7 @@ inline fn CutBalances.save(self, has_terms: Bool, edit left: Balances) {
 }
 
 // Returns the number of each loss's sublimit in a layer.
-inline fn sublimit_numbers(layers: Arrangement, layer: Terms, labels: Row) -> Row {
+inline fn sublimit_numbers(layers: Arrangement, layer: PiledLayer, labels: Row) -> Row {
   claim every k in 0..width {
     wear.named_sublimit(result[k]) == wear.sublimit_in(layers.covers_of(labels[k]), layer)
   }
@@ -398,7 +398,7 @@ inline fn CutBalances.claim_row(
 // of those they wear down before the cap runs out.
 inline fn claim_in_order<T: Amount>(
   layers: Arrangement,
-  layer: Terms,
+  layer: PiledLayer,
   edit left: Balances,
   edit queue: [Priced<T>],
   next: T,
@@ -459,31 +459,31 @@ inline fn claim_first<T: Amount>(
   layers: Arrangement,
   is_mixed: Bool,
   has_terms: Bool,
-  terms: [Terms],
+  remaining: [PiledLayer],
   edit left: [Balances],
   edit unpaid: [Unpaid<T>],
 ) -> Size {
-  require terms.size > 0, left.size == terms.size
+  require remaining.size > 0, left.size == remaining.size
   spec all = unpaid_claims(layers, is_mixed, old unpaid)
   proved require all_fit(all, largest<T>()), has_terms or has_only_a_cap(left[0])
   claim result <= unpaid.size, left[1..] == (old left)[1..]
   claim wear.are_passed_on(
-    terms,
+    remaining,
     old left,
     left[0],
     all,
     unpaid_claims(layers, is_mixed, unpaid[..result]),
   )
 
-  layer = terms[0]
+  layer = remaining[0]
   deductible = T.at_most(layer.deductible)
   limit = T.at_most(layer.event_limit)
-  next = T.at_most(terms.get(1)?.deductible else Int.max_value())
+  next = T.at_most(remaining.get(1)?.deductible else Int.max_value())
   var cut = CutBalances.new<T>(has_terms, left[0]), count: Size = 0
   prove every k in 0..width {
-    is_partway(terms, lane(left, k), largest<T>(), cut.in_lane(k), [], [])
+    is_partway(remaining, lane(left, k), largest<T>(), cut.in_lane(k), [], [])
   } by {
-    wear.nothing_is_passed_yet(terms, lane(left, k))
+    wear.nothing_is_passed_yet(remaining, lane(left, k))
   }
 
   for i in 0..unpaid.size {
@@ -491,7 +491,7 @@ inline fn claim_first<T: Amount>(
 
     invariant count <= i, unpaid[i..] == (old unpaid)[i..]
     invariant every k in 0..width {
-      is_partway(terms, lane(left, k), largest<T>(), cut.in_lane(k), all[k][..i], passed[k])
+      is_partway(remaining, lane(left, k), largest<T>(), cut.in_lane(k), all[k][..i], passed[k])
     }
 
     spec row = unpaid[i]
@@ -524,7 +524,7 @@ inline fn claim_first<T: Amount>(
     prove unpaid[..count] == if is_kept { kept + [rest] } else { kept }
     prove every k in 0..width {
       is_partway(
-        terms,
+        remaining,
         lane(left, k),
         largest<T>(),
         cut.in_lane(k),
@@ -538,7 +538,7 @@ inline fn claim_first<T: Amount>(
       prove unpaid_claims(layers, is_mixed, unpaid[..count])[k]
         == if is_kept { so_far + [more] } else { so_far }
       clamping_is_harmless(
-        terms,
+        remaining,
         lane(left, k),
         largest<T>(),
         old_cut.in_lane(k),
@@ -557,7 +557,7 @@ inline fn claim_first<T: Amount>(
 
   prove every k in 0..width {
     wear.is_passed_on(
-      terms,
+      remaining,
       lane(old left, k),
       left[0].in_lane(k),
       all[k],
@@ -565,7 +565,7 @@ inline fn claim_first<T: Amount>(
     )
   } by {
     saving_is_exact(
-      terms,
+      remaining,
       lane(old left, k),
       largest<T>(),
       cut.in_lane(k),
@@ -604,15 +604,17 @@ inline fn claim_in_turn<T: Amount>(
 
     spec middle = left
     spec claims = unpaid_claims(layers, is_mixed, unpaid[..waiting])
-    terms = pile.layers[i..]
+    remaining = pile.layers[i..]
 
     // A layer with only a cap left gets its own copy of the loop.
     if not has_any_left(left[i]) {
-      proof wear.used_up_layer_passes_all_on(terms, left[i..], claims, largest<T>())
+      proof wear.used_up_layer_passes_all_on(remaining, left[i..], claims, largest<T>())
     } else if has_only_a_cap(left[i]) {
-      waiting = claim_first(layers, is_mixed, false, terms, edit left[i..], edit unpaid[..waiting])
+      waiting =
+        claim_first(layers, is_mixed, false, remaining, edit left[i..], edit unpaid[..waiting])
     } else {
-      waiting = claim_first(layers, is_mixed, true, terms, edit left[i..], edit unpaid[..waiting])
+      waiting =
+        claim_first(layers, is_mixed, true, remaining, edit left[i..], edit unpaid[..waiting])
     }
 
     proof wear.one_more_layer(

@@ -13,7 +13,7 @@ import ./plain { LayerUse, Outcome, year_at }
 import ./rows { Amount, Amounts, Balances, Row, any_lane, lanes_in, largest, narrow_limit, width }
 import ./settlement
 import ./soundness { claim_for, picked }
-import ./towers { Arrangement, Seat, Terms }
+import ./towers { Arrangement, Seat, PiledLayer }
 import ./wear { Claim }
 
 // Events are drawn and then settled this many at a time in each lane.
@@ -69,7 +69,7 @@ inline fn in_every_lane(amount: Dollars) -> Amounts {
   row
 }
 
-inline fn make_whole(layer: Terms, edit left: Balances) {
+inline fn make_whole(layer: PiledLayer, edit left: Balances) {
   claim every k in 0..width { left.in_lane(k) == whole_of(layer) }
 
   left.cap = in_every_lane(layer.yearly_cap)

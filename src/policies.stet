@@ -4,7 +4,8 @@ import ./coverage { Cause, Dollars, Layer, Left, PercentPaid, Program, max_dolla
 import ./events { Event }
 import ./settlement
 
-data Terms {
+// What a policy needs of a layer that covers some cause, which is at `number` in its program.
+data CoveringLayer {
   number: Size,
   deductible: Dollars,
   event_limit: Dollars,
@@ -13,10 +14,10 @@ data Terms {
   sublimit: Size?,
 }
 
-// Whether these are the terms of just the layers that cover a cause, of the first `count`.
-spec fn lists_covering(terms: [Terms], layers: [Layer], cause: Int, count: Int) -> Bool {
+// Whether these are just the layers that cover a cause, of the first `count`.
+spec fn lists_covering(covering: [CoveringLayer], layers: [Layer], cause: Int, count: Int) -> Bool {
   count <= layers.size
-    and (every own in terms {
+    and (every own in covering {
       own.number < count
         and own.deductible == layers[own.number].deductible
         and own.event_limit == layers[own.number].event_limit
@@ -25,9 +26,9 @@ spec fn lists_covering(terms: [Terms], layers: [Layer], cause: Int, count: Int) 
         and own.sublimit == layers[own.number].sublimit_for(cause)
         and not layers[own.number].excluded.has(cause)
     })
-    and every j in 0..terms.size + 1 {
-      from = if j == 0 { 0 } else { terms[j - 1].number + 1 }
-      to = if j == terms.size { count } else { terms[j].number }
+    and every j in 0..covering.size + 1 {
+      from = if j == 0 { 0 } else { covering[j - 1].number + 1 }
+      to = if j == covering.size { count } else { covering[j].number }
       from <= to and every i in from..to { layers[i].excluded.has(cause) }
     }
 }
@@ -36,17 +37,19 @@ spec fn lists_covering(terms: [Terms], layers: [Layer], cause: Int, count: Int) 
 pub type Policy {
   pub readonly floor: Dollars,
   whole: List<Left>,
-  by_cause: List<List<Terms>>,
+  by_cause: List<List<CoveringLayer>>,
   pub readonly layers: ProofOnly<List<Layer>>,
 }
   claim settlement.is_in_order(@layers), every layer in @layers { @floor <= layer.deductible }
   claim @whole == settlement.left_after(@layers, [])
-  claim every cause, terms in @by_cause { lists_covering(terms, @layers, cause, @layers.size) }
+  claim every cause, covering in @by_cause {
+    lists_covering(covering, @layers, cause, @layers.size)
+  }
 
 pub fn Policy.new(program: Program, cause_count: Size) -> Policy {
   claim result.layers == program.layers
 
-  var by_cause = List.filled(cause_count, List<Terms>())
+  var by_cause = List.filled(cause_count, List<CoveringLayer>())
   for number, layer in program.layers {
     add_layer(edit by_cause, program.layers, number, layer.cover(cause_count))
   }
@@ -59,19 +62,22 @@ pub fn Policy.new(program: Program, cause_count: Size) -> Policy {
   }
 }
 
-fn add_layer(edit by_cause: [List<Terms>], layers: [Layer], number: Size, cover: [Bool]) {
+fn add_layer(edit by_cause: [List<CoveringLayer>], layers: [Layer], number: Size, cover: [Bool]) {
   require number < layers.size, cover.size == by_cause.size
   proved require every cause, is_covered in cover {
     is_covered == not layers[number].excluded.has(cause)
   }
 
-  proved require every cause, terms in by_cause { lists_covering(terms, layers, cause, number) }
-  claim every cause, terms in by_cause { lists_covering(terms, layers, cause, number + 1) }
+  proved require every cause, covering in by_cause {
+    lists_covering(covering, layers, cause, number)
+  }
+
+  claim every cause, covering in by_cause { lists_covering(covering, layers, cause, number + 1) }
 
   Layer { deductible, event_limit, yearly_cap, percent_paid, .. } = layers[number]
   for cause, is_covered in cover {
     sublimit = layers[number].sublimit_for(cause)
-    own = Terms { number, deductible, event_limit, yearly_cap, percent_paid, sublimit }
+    own = CoveringLayer { number, deductible, event_limit, yearly_cap, percent_paid, sublimit }
     if is_covered { by_cause[cause].push(own) }
   }
 }

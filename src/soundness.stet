@@ -5,7 +5,7 @@ part proofs/soundness
 import ./coverage { Cause, Layer, Left, Program }
 import ./events { Event }
 import ./settlement
-import ./towers { Arrangement, Seat, Terms }
+import ./towers { Arrangement, Seat, PiledLayer }
 import ./wear { Claim, applies, sublimit_in }
 
 // How far up a loss of this cause the first `count` layers could take.
@@ -38,8 +38,13 @@ spec fn overlaps(layers: [Layer], cause: Cause, number: Int) -> Bool {
   not layers[number].excluded.has(cause) and top(layers, cause, number) > layers[number].deductible
 }
 
-// Whether these are the terms of one of the layers.
-spec fn is_copy(arranged: Arrangement, own: Terms, layers: [Layer], cause_count: Size) -> Bool {
+// Whether this is a true copy of one of the layers.
+spec fn is_copy(
+  arranged: Arrangement,
+  own: PiledLayer,
+  layers: [Layer],
+  cause_count: Size,
+) -> Bool {
   own.number < layers.size
     and own.deductible == layers[own.number].deductible
     and own.event_limit == layers[own.number].event_limit
@@ -55,7 +60,7 @@ spec fn is_copy(arranged: Arrangement, own: Terms, layers: [Layer], cause_count:
 // Whether a pile has some of these layers in order, and with each, any that it overlaps from above.
 pub spec fn is_sound_pile(
   arranged: Arrangement,
-  pile: [Terms],
+  pile: [PiledLayer],
   layers: [Layer],
   cause_count: Size,
 ) -> Bool {
@@ -74,7 +79,7 @@ pub spec fn is_sound_pile(
     }
 }
 
-spec fn has_layer(pile: [Terms], number: Int) -> Bool {
+spec fn has_layer(pile: [PiledLayer], number: Int) -> Bool {
   any own in pile { own.number == number }
 }
 
@@ -84,7 +89,7 @@ pub spec fn is_seat(arranged: Arrangement, seat: Seat) -> Bool {
     and seat.position < arranged.towers[seat.tower].piles[seat.pile].layers.size
 }
 
-pub spec fn pile_at(arranged: Arrangement, seat: Seat) -> [Terms] {
+pub spec fn pile_at(arranged: Arrangement, seat: Seat) -> [PiledLayer] {
   require is_seat(arranged, seat)
 
   arranged.towers[seat.tower].piles[seat.pile].layers
@@ -117,7 +122,7 @@ fn is_covered(arranged: Arrangement, cover: Size, cause: Cause) -> Bool {
   (arranged.cover_bits[word][cause] >> (cover % 32)) & 1 == 1
 }
 
-fn sublimit_of(arranged: Arrangement, own: Terms, cause: Cause) -> Size? {
+fn sublimit_of(arranged: Arrangement, own: PiledLayer, cause: Cause) -> Size? {
   claim result == sublimit_in(arranged.covers_for(cause), own)
 
   field = try own.sublimit_field
@@ -257,7 +262,7 @@ pub fn check(arranged: Arrangement, programs: [Program], cause_count: Size) -> B
 }
 
 // What a pile's layers have left, picked from those of its whole program.
-pub spec fn picked(pile: [Terms], left: [Left]) -> [Left] {
+pub spec fn picked(pile: [PiledLayer], left: [Left]) -> [Left] {
   pile.map(own => left.get(own.number) else Left { deductible: 0, cap: 0 })
 }
 
@@ -268,7 +273,7 @@ pub spec fn claim_for(arranged: Arrangement, event: Event) -> Claim {
 // A sound pile pays the same by itself as in its program.
 pub proof fn pays_as_in_its_program(
   arranged: Arrangement,
-  pile: [Terms],
+  pile: [PiledLayer],
   layers: [Layer],
   cause_count: Size,
   left: [Left],

@@ -13,7 +13,9 @@ fn apart(program: Program) -> Arrangement {
   piles = List.filled_by(2, number => {
     Layer { deductible, event_limit, yearly_cap, .. } = program.layers[number]
     Pile {
-      layers: [Terms { program: 0, number, deductible, event_limit, yearly_cap, cover: number }],
+      layers: [
+        PiledLayer { program: 0, number, deductible, event_limit, yearly_cap, cover: number },
+      ],
     }
   })
 

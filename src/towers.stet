@@ -9,8 +9,8 @@ type Cover = List<Bool>
 // if it has none.
 pub data Field { word: Size, shift: Int where 0 <= it < 32, mask: u32 }
 
-// The terms of a program's layer, which is at `number` in its list.
-pub data Terms {
+// What the lanes need of a program's layer, which is at `number` in its list.
+pub data PiledLayer {
   program: Size,
   number: Size,
   deductible: Dollars,
@@ -24,7 +24,7 @@ pub data Terms {
 
 // Layers of one program that could take the same dollar, and so have to be settled in turn. What
 // they pay doesn't depend on any other layer. Most often there's just one.
-pub data Pile { layers: List<Terms> }
+pub data Pile { layers: List<PiledLayer> }
   where layers.size > 0, layers.is_sorted_by(layer => layer.deductible)
 
 pub fn Pile.deductible(self) -> Dollars { @layers[0].deductible }
@@ -71,7 +71,7 @@ fn bits_by_cause(covers: [Cover], cause_count: Size) -> List<u32> {
 data Reach { top: Int = 0, layer: Size = 0 }
 
 // Splits one program's layers into piles.
-fn piles(layers: [Terms], covers: [Cover], cause_count: Size) -> List<Pile> {
+fn piles(layers: [PiledLayer], covers: [Cover], cause_count: Size) -> List<Pile> {
   var pile_of: List<Size> = List.filled_by(layers.size, i => i)
   var reaches = List.filled(cause_count, Reach {})
   for i, layer in layers {
@@ -90,7 +90,7 @@ fn piles(layers: [Terms], covers: [Cover], cause_count: Size) -> List<Pile> {
     }
   }
 
-  var members = Map<Size, List<Terms>>()
+  var members = Map<Size, List<PiledLayer>>()
   for i, layer in layers { members.get_or_insert(pile_of[i], []).push(layer) }
   members.map((_, found) => Pile { layers: found })
 }
@@ -124,7 +124,7 @@ fn add_field(edit covers: List<Cover>, numbers: [Int], size: Size) -> Field {
 
 // Gives a field to each layer that has sublimits. Those that group the causes alike share one.
 fn add_fields(
-  edit terms: [List<Terms>],
+  edit piled: [List<PiledLayer>],
   edit covers: List<Cover>,
   programs: [Program],
   cause_count: Size,
@@ -138,17 +138,17 @@ fn add_fields(
         cause => layer.sublimit_for(cause).map(place => place + 1) else 0,
       )
       size = 64 - layer.sublimits.size.leading_zeros()
-      terms[p][number].sublimit_field =
+      piled[p][number].sublimit_field =
         fields.get_or_insert_by(numbers, () => add_field(edit covers, numbers, size))
     }
   }
 }
 
 pub fn arrange(programs: [Program], cause_count: Size) -> Arrangement {
-  var places = Map<Cover, Size>(), terms = List.filled(programs.size, List<Terms>())
+  var places = Map<Cover, Size>(), piled = List.filled(programs.size, List<PiledLayer>())
   for p, program in programs {
     for number, layer in program.layers {
-      terms[p].push(Terms {
+      piled[p].push(PiledLayer {
         program: p,
         number,
         deductible: layer.deductible,
@@ -162,8 +162,8 @@ pub fn arrange(programs: [Program], cause_count: Size) -> Arrangement {
   }
 
   var covers = places.keys()
-  add_fields(edit terms, edit covers, programs, cause_count)
-  all = terms.flat_map(layers => piles(layers, covers, cause_count))
+  add_fields(edit piled, edit covers, programs, cause_count)
+  all = piled.flat_map(layers => piles(layers, covers, cause_count))
   towers = all
     .sorted_by(pile => pile.deductible())
     .group_by(pile => (pile.cover(), pile.has_sublimits()))

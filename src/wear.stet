@@ -4,7 +4,7 @@
 import ./coverage { Left }
 import ./rows { Balances, width }
 import ./settlement
-import ./towers { Terms }
+import ./towers { PiledLayer }
 
 // A loss on its way up a pile. `covers` has its cause's words, and is empty if every cover applies
 // and no sublimit does. Each dollar below `reached` has been taken, or is under a deductible.
@@ -15,7 +15,7 @@ pub spec fn applies(covers: [u32], cover: Int) -> Bool {
   not (0 <= word < covers.size) or has_bit(covers[word], cover % 32)
 }
 
-pub spec fn sublimit_in(covers: [u32], layer: Terms) -> Size? {
+pub spec fn sublimit_in(covers: [u32], layer: PiledLayer) -> Size? {
   field = try layer.sublimit_field
   named_sublimit(((try covers.get(field.word)) >> field.shift) & field.mask)
 }
@@ -24,9 +24,11 @@ pub spec fn named_sublimit(number: u32) -> Size? {
   if number == 0 { none } else { number - 1 }
 }
 
-pub spec fn Claim.start(self, layer: Terms) -> Int { min(max(@reached, layer.deductible), @loss) }
+pub spec fn Claim.start(self, layer: PiledLayer) -> Int {
+  min(max(@reached, layer.deductible), @loss)
+}
 
-pub spec fn Claim.offer(self, layer: Terms) -> Int {
+pub spec fn Claim.offer(self, layer: PiledLayer) -> Int {
   if applies(@covers, layer.cover) {
     settlement.offer(@loss, @start(layer), layer.event_limit)
   } else {
@@ -35,12 +37,12 @@ pub spec fn Claim.offer(self, layer: Terms) -> Int {
 }
 
 // What a layer has left afterward.
-pub spec fn Claim.leaves(self, layer: Terms, left: Left) -> Left {
+pub spec fn Claim.leaves(self, layer: PiledLayer, left: Left) -> Left {
   settlement.after(left, sublimit_in(@covers, layer), @offer(layer))
 }
 
 // What a layer passes on to the next.
-pub spec fn Claim.after(self, layer: Terms, left: Left) -> Claim {
+pub spec fn Claim.after(self, layer: PiledLayer, left: Left) -> Claim {
   Claim {
     ..self,
     reached: @start(layer) + settlement.share(left, sublimit_in(@covers, layer), @offer(layer)),
@@ -48,7 +50,7 @@ pub spec fn Claim.after(self, layer: Terms, left: Left) -> Claim {
 }
 
 // What these layers have left after one loss.
-pub spec fn worn(layers: [Terms], left: [Left], own: Claim) -> [Left] {
+pub spec fn worn(layers: [PiledLayer], left: [Left], own: Claim) -> [Left] {
   require left.size == layers.size
   claim result.size == layers.size
 
@@ -57,7 +59,7 @@ pub spec fn worn(layers: [Terms], left: [Left], own: Claim) -> [Left] {
 }
 
 // The same, after some losses in turn.
-pub spec fn worn_by(layers: [Terms], left: [Left], claims: [Claim]) -> [Left] {
+pub spec fn worn_by(layers: [PiledLayer], left: [Left], claims: [Claim]) -> [Left] {
   require left.size == layers.size
   claim result.size == layers.size
 
@@ -89,7 +91,7 @@ pub spec fn lane(left: [Balances], k: Int) -> [Left] {
 
 // Whether the balances went from `before` to `after` as each lane's claims wear them down.
 pub spec fn is_worn(
-  layers: [Terms],
+  layers: [PiledLayer],
   before: [Balances],
   after: [Balances],
   lanes: [[Claim]],
@@ -115,7 +117,7 @@ pub spec fn stand_for(kept: [[Claim]], all: [[Claim]], floor: Int) -> Bool {
 }
 
 // A claim that's been paid as far as the first deductible lets it go changes nothing.
-pub proof fn finished_claim_is_unpaid(layers: [Terms], left: [Left], own: Claim) {
+pub proof fn finished_claim_is_unpaid(layers: [PiledLayer], left: [Left], own: Claim) {
   require left.size == layers.size, layers.is_empty() or own.start(layers[0]) == own.loss
   claim worn(layers, left, own) == left
 
@@ -124,7 +126,7 @@ pub proof fn finished_claim_is_unpaid(layers: [Terms], left: [Left], own: Claim)
   }
 }
 
-proof fn small_claims_are_unpaid(layers: [Terms], left: [Left], claims: [Claim], floor: Int) {
+proof fn small_claims_are_unpaid(layers: [PiledLayer], left: [Left], claims: [Claim], floor: Int) {
   require left.size == layers.size, layers.size > 0, floor <= layers[0].deductible
   claim worn_by(layers, left, above(claims, floor)) == worn_by(layers, left, claims)
 
@@ -139,7 +141,7 @@ proof fn small_claims_are_unpaid(layers: [Terms], left: [Left], claims: [Claim],
 
 // The rows that were dropped would have changed nothing.
 pub proof fn thinning_is_harmless(
-  layers: [Terms],
+  layers: [PiledLayer],
   before: [Balances],
   after: [Balances],
   kept: [[Claim]],
@@ -233,7 +235,7 @@ pub spec fn is_used_up(left: [Balances]) -> Bool {
   }
 }
 
-proof fn nothing_left_for_one(layers: [Terms], left: [Left], own: Claim) {
+proof fn nothing_left_for_one(layers: [PiledLayer], left: [Left], own: Claim) {
   require left.size == layers.size, every rest in left { is_spent(rest) }
   claim worn(layers, left, own) == left
 
@@ -242,7 +244,7 @@ proof fn nothing_left_for_one(layers: [Terms], left: [Left], own: Claim) {
   }
 }
 
-proof fn nothing_left(layers: [Terms], left: [Left], claims: [Claim]) {
+proof fn nothing_left(layers: [PiledLayer], left: [Left], claims: [Claim]) {
   require left.size == layers.size, every rest in left { is_spent(rest) }
   claim worn_by(layers, left, claims) == left
 
@@ -252,7 +254,7 @@ proof fn nothing_left(layers: [Terms], left: [Left], claims: [Claim]) {
   }
 }
 
-pub proof fn used_up_pile_stays_so(layers: [Terms], left: [Balances], lanes: [[Claim]]) {
+pub proof fn used_up_pile_stays_so(layers: [PiledLayer], left: [Balances], lanes: [[Claim]]) {
   require left.size == layers.size, lanes.size == width, is_used_up(left)
   claim is_worn(layers, left, left, lanes)
 
@@ -262,13 +264,13 @@ pub proof fn used_up_pile_stays_so(layers: [Terms], left: [Balances], lanes: [[C
 }
 
 // What a layer is offered of these claims, if it has no layer below it.
-pub spec fn uncapped(layer: Terms, claims: [Claim]) -> Int {
+pub spec fn uncapped(layer: PiledLayer, claims: [Claim]) -> Int {
   claim result >= 0
 
   claims.sum(own => min(max(own.loss - layer.deductible, 0), layer.event_limit))
 }
 
-pub proof fn lone_layer_pays_a_sum(layer: Terms, left: Left, claims: [Claim]) {
+pub proof fn lone_layer_pays_a_sum(layer: PiledLayer, left: Left, claims: [Claim]) {
   require every own in claims { own.covers.is_empty() and own.reached == 0 }
   claim worn_by([layer], [left], claims) == [settlement.after(left, none, uncapped(layer, claims))]
 
@@ -288,7 +290,7 @@ pub spec fn Claim.masked(self, cover: Int) -> Claim {
   Claim { loss: if applies(@covers, cover) { @loss } else { 0 }, reached: @reached }
 }
 
-proof fn masking_one(layers: [Terms], left: [Left], own: Claim, cover: Int) {
+proof fn masking_one(layers: [PiledLayer], left: [Left], own: Claim, cover: Int) {
   require left.size == layers.size,
     every layer in layers { layer.cover == cover and layer.sublimit_field is none }
   claim if applies(own.covers, cover) {
@@ -302,7 +304,7 @@ proof fn masking_one(layers: [Terms], left: [Left], own: Claim, cover: Int) {
   }
 }
 
-proof fn masking_a_lane(layers: [Terms], left: [Left], claims: [Claim], cover: Int) {
+proof fn masking_a_lane(layers: [PiledLayer], left: [Left], claims: [Claim], cover: Int) {
   require left.size == layers.size,
     every layer in layers { layer.cover == cover and layer.sublimit_field is none }
   claim worn_by(layers, left, claims.map(own => own.masked(cover))) == worn_by(layers, left, claims)
@@ -318,7 +320,7 @@ proof fn masking_a_lane(layers: [Terms], left: [Left], claims: [Claim], cover: I
 }
 
 pub proof fn masking_is_harmless(
-  layers: [Terms],
+  layers: [PiledLayer],
   before: [Balances],
   after: [Balances],
   lanes: [[Claim]],
@@ -347,7 +349,7 @@ pub spec fn Claim.zeroed(self, cover: Int) -> Claim {
   Claim { ..self, loss: if applies(@covers, cover) { @loss } else { 0 } }
 }
 
-proof fn excluded_claim_is_unpaid(layers: [Terms], left: [Left], own: Claim) {
+proof fn excluded_claim_is_unpaid(layers: [PiledLayer], left: [Left], own: Claim) {
   require left.size == layers.size, every layer in layers { not applies(own.covers, layer.cover) }
   claim worn(layers, left, own) == left
 
@@ -356,7 +358,7 @@ proof fn excluded_claim_is_unpaid(layers: [Terms], left: [Left], own: Claim) {
   }
 }
 
-proof fn zeroing_a_lane(layers: [Terms], left: [Left], claims: [Claim], cover: Int) {
+proof fn zeroing_a_lane(layers: [PiledLayer], left: [Left], claims: [Claim], cover: Int) {
   require left.size == layers.size, every layer in layers { layer.cover == cover }
   claim worn_by(layers, left, claims.map(own => own.zeroed(cover))) == worn_by(layers, left, claims)
 
@@ -370,7 +372,7 @@ proof fn zeroing_a_lane(layers: [Terms], left: [Left], claims: [Claim], cover: I
 }
 
 pub proof fn zeroing_is_harmless(
-  layers: [Terms],
+  layers: [PiledLayer],
   before: [Balances],
   after: [Balances],
   lanes: [[Claim]],
@@ -394,7 +396,7 @@ pub proof fn zeroed_claims_fit(lanes: [[Claim]], cover: Int, largest: Int) {
 // `first_left` after the claims that are `done`, and has `passed` on all that the others need of
 // them.
 pub spec fn is_passed_on(
-  layers: [Terms],
+  layers: [PiledLayer],
   left: [Left],
   first_left: Left,
   done: [Claim],
@@ -409,14 +411,14 @@ pub spec fn is_passed_on(
 }
 
 // Whether the layers above the first would treat these two claims alike.
-pub spec fn is_alike(layers: [Terms], a: Claim, b: Claim) -> Bool {
+pub spec fn is_alike(layers: [PiledLayer], a: Claim, b: Claim) -> Bool {
   a.loss == b.loss
     and a.covers == b.covers
     and (layers.size < 2 or a.start(layers[1]) == b.start(layers[1]))
 }
 
 pub proof fn passing_one_on(
-  layers: [Terms],
+  layers: [PiledLayer],
   left: [Left],
   first_left: Left,
   done: [Claim],
@@ -447,7 +449,7 @@ pub proof fn passing_one_on(
   if not is_kept { finished_claim_is_unpaid(layers[1..], others, rest) }
 }
 
-proof fn skipping_in_a_lane(layers: [Terms], left: [Left], claims: [Claim]) {
+proof fn skipping_in_a_lane(layers: [PiledLayer], left: [Left], claims: [Claim]) {
   require layers.size == left.size, layers.size > 0, is_spent(left[0])
   require layers.size == 1 or layers[0].deductible <= layers[1].deductible
   require every own in claims { own.loss >= 0 }
@@ -461,7 +463,7 @@ proof fn skipping_in_a_lane(layers: [Terms], left: [Left], claims: [Claim]) {
 
 // The same in every lane.
 pub spec fn are_passed_on(
-  layers: [Terms],
+  layers: [PiledLayer],
   left: [Balances],
   first_left: Balances,
   done: [[Claim]],
@@ -478,7 +480,7 @@ pub spec fn are_passed_on(
 }
 
 pub proof fn used_up_layer_passes_all_on(
-  layers: [Terms],
+  layers: [PiledLayer],
   left: [Balances],
   lanes: [[Claim]],
   largest: Int,
@@ -498,7 +500,7 @@ pub proof fn used_up_layer_passes_all_on(
 // Whether the first `count` layers have settled `all` the claims, and left `waiting` for the
 // others.
 pub spec fn is_worn_up_to(
-  layers: [Terms],
+  layers: [PiledLayer],
   before: [Balances],
   after: [Balances],
   count: Int,
@@ -518,7 +520,7 @@ pub spec fn is_worn_up_to(
 }
 
 pub proof fn one_more_layer(
-  layers: [Terms],
+  layers: [PiledLayer],
   before: [Balances],
   middle: [Balances],
   after: [Balances],
@@ -550,7 +552,7 @@ pub proof fn one_more_layer(
 }
 
 pub proof fn after_the_last_layer(
-  layers: [Terms],
+  layers: [PiledLayer],
   before: [Balances],
   after: [Balances],
   count: Int,
@@ -562,12 +564,12 @@ pub proof fn after_the_last_layer(
   claim is_worn(layers, before, after, all)
 }
 
-pub proof fn nothing_is_passed_yet(layers: [Terms], left: [Left]) {
+pub proof fn nothing_is_passed_yet(layers: [PiledLayer], left: [Left]) {
   require layers.size == left.size, layers.size > 0
   claim is_passed_on(layers, left, left[0], [], [])
 }
 
-pub proof fn uncapped_part_fits(layer: Terms, claims: [Claim], i: Int, largest: Int) {
+pub proof fn uncapped_part_fits(layer: PiledLayer, claims: [Claim], i: Int, largest: Int) {
   require fits(claims, largest), 0 <= i < claims.size
   claim 0 <= claims[i].loss <= largest, uncapped(layer, claims[..i + 1]) <= largest
   claim uncapped(layer, claims[..i + 1])

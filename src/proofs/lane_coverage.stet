@@ -210,20 +210,26 @@ proof fn cutting_is_harmless(
 }
 
 // Whether the first layer is left with `cut` after the claims that are done.
-spec fn has_followed(terms: [Terms], left: [Left], most: Int, cut: CutLeft, done: [Claim]) -> Bool {
-  require terms.size == left.size, terms.size > 0
+spec fn has_followed(
+  remaining: [PiledLayer],
+  left: [Left],
+  most: Int,
+  cut: CutLeft,
+  done: [Claim],
+) -> Bool {
+  require remaining.size == left.size, remaining.size > 0
 
-  cut.mirrors(left[0], wear.worn_by(terms, left, done)[0], most, wear.total(done))
+  cut.mirrors(left[0], wear.worn_by(remaining, left, done)[0], most, wear.total(done))
 }
 
 // What the lanes offer a layer of a claim, if they begin at `start`.
-spec fn cut_offer(layer: Terms, most: Int, own: Claim, start: Int) -> Int {
+spec fn cut_offer(layer: PiledLayer, most: Int, own: Claim, start: Int) -> Int {
   claimed = if applies(own.covers, layer.cover) { own.loss } else { 0 }
   settlement.offer(claimed, start, min(layer.event_limit, most))
 }
 
 proof fn following_one_more(
-  terms: [Terms],
+  remaining: [PiledLayer],
   left: [Left],
   most: Int,
   cut: CutLeft,
@@ -231,20 +237,20 @@ proof fn following_one_more(
   all: [Claim],
   i: Int,
 ) {
-  require terms.size == left.size, terms.size > 0, 0 <= i < all.size, wear.fits(all, most)
-  require has_followed(terms, left, most, cut, all[..i])
+  require remaining.size == left.size, remaining.size > 0, 0 <= i < all.size, wear.fits(all, most)
+  require has_followed(remaining, left, most, cut, all[..i])
 
   spec offered =
-    cut_offer(terms[0], most, all[i], max(all[i].reached, min(terms[0].deductible, most)))
-  spec sublimit = wear.sublimit_in(all[i].covers, terms[0])
-  spec now = wear.worn_by(terms, left, all[..i])[0]
+    cut_offer(remaining[0], most, all[i], max(all[i].reached, min(remaining[0].deductible, most)))
+  spec sublimit = wear.sublimit_in(all[i].covers, remaining[0])
+  spec now = wear.worn_by(remaining, left, all[..i])[0]
 
   require new_cut.follows(cut, sublimit, offered)
 
-  claim has_followed(terms, left, most, new_cut, all[..i + 1])
-  claim offered == all[i].offer(terms[0]),
+  claim has_followed(remaining, left, most, new_cut, all[..i + 1])
+  claim offered == all[i].offer(remaining[0]),
     cut.share(sublimit, offered) == settlement.share(now, sublimit, offered)
-  claim wear.worn_by(terms, left, all[..i + 1])[0] == all[i].leaves(terms[0], now)
+  claim wear.worn_by(remaining, left, all[..i + 1])[0] == all[i].leaves(remaining[0], now)
 
   cutting_is_harmless(
     cut,
@@ -260,35 +266,35 @@ proof fn following_one_more(
 }
 
 proof fn saving_is_exact(
-  terms: [Terms],
+  remaining: [PiledLayer],
   left: [Left],
   most: Int,
   cut: CutLeft,
   all: [Claim],
   saved: Left,
 ) {
-  require terms.size == left.size, terms.size > 0
-  require has_followed(terms, left, most, cut, all), cut.stands_for(left[0], saved, most)
-  claim saved == wear.worn_by(terms, left, all)[0]
+  require remaining.size == left.size, remaining.size > 0
+  require has_followed(remaining, left, most, cut, all), cut.stands_for(left[0], saved, most)
+  claim saved == wear.worn_by(remaining, left, all)[0]
 }
 
 // Whether it has also passed them on.
 spec fn is_partway(
-  terms: [Terms],
+  remaining: [PiledLayer],
   left: [Left],
   most: Int,
   cut: CutLeft,
   done: [Claim],
   passed: [Claim],
 ) -> Bool {
-  require terms.size == left.size, terms.size > 0
+  require remaining.size == left.size, remaining.size > 0
 
-  has_followed(terms, left, most, cut, done)
-    and wear.is_passed_on(terms, left, wear.worn_by(terms, left, done)[0], done, passed)
+  has_followed(remaining, left, most, cut, done)
+    and wear.is_passed_on(remaining, left, wear.worn_by(remaining, left, done)[0], done, passed)
 }
 
 proof fn clamping_is_harmless(
-  terms: [Terms],
+  remaining: [PiledLayer],
   left: [Left],
   most: Int,
   cut: CutLeft,
@@ -299,22 +305,22 @@ proof fn clamping_is_harmless(
   rest: Claim,
   is_kept: Bool,
 ) {
-  require terms.size == left.size, terms.size > 0, 0 <= i < all.size, wear.fits(all, most)
-  require is_partway(terms, left, most, cut, all[..i], passed)
+  require remaining.size == left.size, remaining.size > 0, 0 <= i < all.size, wear.fits(all, most)
+  require is_partway(remaining, left, most, cut, all[..i], passed)
 
-  spec start = max(all[i].reached, min(terms[0].deductible, most))
-  spec offered = cut_offer(terms[0], most, all[i], start)
-  spec sublimit = wear.sublimit_in(all[i].covers, terms[0])
+  spec start = max(all[i].reached, min(remaining[0].deductible, most))
+  spec offered = cut_offer(remaining[0], most, all[i], start)
+  spec sublimit = wear.sublimit_in(all[i].covers, remaining[0])
 
   require new_cut.follows(cut, sublimit, offered),
     rest.loss == all[i].loss,
     rest.covers == all[i].covers
-  require terms.size == 1
-    or rest.reached == max(start + cut.share(sublimit, offered), min(terms[1].deductible, most))
+  require remaining.size == 1
+    or rest.reached == max(start + cut.share(sublimit, offered), min(remaining[1].deductible, most))
   require is_kept or rest.reached >= rest.loss
 
   claim is_partway(
-    terms,
+    remaining,
     left,
     most,
     new_cut,
@@ -322,9 +328,9 @@ proof fn clamping_is_harmless(
     if is_kept { passed + [rest] } else { passed },
   )
 
-  now = wear.worn_by(terms, left, all[..i])[0]
-  following_one_more(terms, left, most, cut, new_cut, all, i)
-  wear.passing_one_on(terms, left, now, all[..i], passed, all[i], rest, is_kept)
+  now = wear.worn_by(remaining, left, all[..i])[0]
+  following_one_more(remaining, left, most, cut, new_cut, all, i)
+  wear.passing_one_on(remaining, left, now, all[..i], passed, all[i], rest, is_kept)
 }
 
 // The piles from one on are settled already if they're used up, or if no claim reaches them.

@@ -115,17 +115,17 @@ proof fn kept_rows_settle_all(
   }
 }
 
-spec fn whole_of(own: Terms) -> Left {
+spec fn whole_of(own: PiledLayer) -> Left {
   Left { deductible: own.yearly_deductible, cap: own.yearly_cap, sublimits: own.sublimits }
 }
 
-spec fn whole(pile: [Terms]) -> [Left] { pile.map(own => whole_of(own)) }
+spec fn whole(pile: [PiledLayer]) -> [Left] { pile.map(own => whole_of(own)) }
 
-spec fn is_whole(pile: [Terms], left: [Balances]) -> Bool {
+spec fn is_whole(pile: [PiledLayer], left: [Balances]) -> Bool {
   left.size == pile.size and every k in 0..width { wear.lane(left, k) == whole(pile) }
 }
 
-spec fn is_pile_worn(pile: [Terms], left: [Balances], claims: [[Claim]]) -> Bool {
+spec fn is_pile_worn(pile: [PiledLayer], left: [Balances], claims: [[Claim]]) -> Bool {
   opaque
   left.size == pile.size and claims.size == width and every k in 0..width {
     wear.lane(left, k) == wear.worn_by(pile, whole(pile), claims[k])
@@ -218,7 +218,7 @@ proof fn adding_a_block(
   }
 }
 
-proof fn wearing_on(pile: [Terms], left: [Left], first: [Claim], second: [Claim]) {
+proof fn wearing_on(pile: [PiledLayer], left: [Left], first: [Claim], second: [Claim]) {
   require left.size == pile.size
   claim wear.worn_by(pile, wear.worn_by(pile, left, first), second)
     == wear.worn_by(pile, left, first + second)
@@ -231,7 +231,7 @@ proof fn wearing_on(pile: [Terms], left: [Left], first: [Claim], second: [Claim]
 
 proof fn settling_a_pile(
   layers: Arrangement,
-  pile: [Terms],
+  pile: [PiledLayer],
   before: [Balances],
   after: [Balances],
   so_far: [[Event]],
@@ -312,7 +312,7 @@ proof fn lanes_begin_their_years(
 // A sound pile pays the same over a year by itself as in its program.
 proof fn pile_follows_its_program(
   arranged: Arrangement,
-  pile: [Terms],
+  pile: [PiledLayer],
   layers: [Layer],
   cause_count: Size,
   year: [Event],

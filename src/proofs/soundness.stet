@@ -32,7 +32,7 @@ proof fn checked_pile_is_sound(
 }
 
 // What's passed on to the layer at position `j` of a pile.
-spec fn claim_at(pile: [Terms], pile_left: [Left], first: Claim, j: Int) -> Claim {
+spec fn claim_at(pile: [PiledLayer], pile_left: [Left], first: Claim, j: Int) -> Claim {
   require 0 <= j <= pile.size, pile_left.size == pile.size
   claim result.covers == first.covers, result.loss == first.loss
 
@@ -43,7 +43,7 @@ spec fn claim_at(pile: [Terms], pile_left: [Left], first: Claim, j: Int) -> Clai
   }
 }
 
-proof fn worn_from(pile: [Terms], pile_left: [Left], first: Claim, j: Int) {
+proof fn worn_from(pile: [PiledLayer], pile_left: [Left], first: Claim, j: Int) {
   require 0 <= j <= pile.size, pile_left.size == pile.size
   claim wear.worn(pile, pile_left, first)[j..]
     == wear.worn(pile[j..], pile_left[j..], claim_at(pile, pile_left, first, j))
@@ -51,7 +51,7 @@ proof fn worn_from(pile: [Terms], pile_left: [Left], first: Claim, j: Int) {
   if j > 0 { worn_from(pile, pile_left, first, j - 1) }
 }
 
-proof fn worn_at(pile: [Terms], pile_left: [Left], first: Claim, j: Int) {
+proof fn worn_at(pile: [PiledLayer], pile_left: [Left], first: Claim, j: Int) {
   require 0 <= j < pile.size, pile_left.size == pile.size
   claim wear.worn(pile, pile_left, first)[j]
     == claim_at(pile, pile_left, first, j).leaves(pile[j], pile_left[j])
@@ -60,7 +60,7 @@ proof fn worn_at(pile: [Terms], pile_left: [Left], first: Claim, j: Int) {
 }
 
 // What a sound pile says of one cause.
-spec fn follows(pile: [Terms], layers: [Layer], cause: Cause, covers: [u32]) -> Bool {
+spec fn follows(pile: [PiledLayer], layers: [Layer], cause: Cause, covers: [u32]) -> Bool {
   settlement.is_in_order(layers)
     and (every j in 0..pile.size {
       every i in 0..j { pile[i].number < pile[j].number }
@@ -84,7 +84,7 @@ proof fn reached_is_within_top(layers: [Layer], left: [Left], event: Event, coun
 // Whether a pile that has reached this far is in step with its program, just before layer `number`.
 // It's never ahead, and it's only behind if another pile's layer was the last to cover the cause.
 spec fn is_in_step(
-  pile: [Terms],
+  pile: [PiledLayer],
   layers: [Layer],
   left: [Left],
   event: Event,
@@ -100,7 +100,7 @@ spec fn is_in_step(
 }
 
 proof fn same_offer(
-  pile: [Terms],
+  pile: [PiledLayer],
   layers: [Layer],
   left: [Left],
   event: Event,
@@ -125,7 +125,7 @@ proof fn same_offer(
 
 // `j` of the pile's layers come before layer `number`.
 proof fn keeps_pace(
-  pile: [Terms],
+  pile: [PiledLayer],
   layers: [Layer],
   left: [Left],
   event: Event,
