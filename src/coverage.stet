@@ -40,9 +40,9 @@ pub data Layer {
     if own is some(place) { place < sublimits.size }
   }
 
-// Whether it has a yearly deductible or a sublimit, or pays less than 100%.
-pub fn Layer.has_terms(self) -> Bool {
-  @yearly_deductible > 0 or not @sublimits.is_empty() or @percent_paid != 100
+// Whether it pays 100%, and has no yearly deductible or sublimit.
+pub fn Layer.is_simple(self) -> Bool {
+  @yearly_deductible == 0 and @sublimits.is_empty() and @percent_paid == 100
 }
 
 pub fn Layer.sublimit_for(self, cause: Int) -> Size? {

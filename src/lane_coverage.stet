@@ -243,9 +243,9 @@ inline fn restore<T: Amount>(amounts: Amounts, cut: [T; width]) -> Amounts {
   left
 }
 
-// Here and below, only the cap is looked at unless the layer `has_terms`.
-inline fn CutBalances.new<T: Amount>(has_terms: Bool, left: Balances) -> CutBalances<T> {
-  proved require has_terms or has_only_a_cap(left)
+// Here and below, only the cap is looked at if the layer `is_cap_only`.
+inline fn CutBalances.new<T: Amount>(is_cap_only: Bool, left: Balances) -> CutBalances<T> {
+  proved require not is_cap_only or has_only_a_cap(left)
   claim every k in 0..width {
     result.in_lane(k).mirrors(left.in_lane(k), left.in_lane(k), largest<T>(), 0)
   }
@@ -256,7 +256,7 @@ inline fn CutBalances.new<T: Amount>(has_terms: Bool, left: Balances) -> CutBala
     sublimits: [],
   }
 
-  if has_terms {
+  if not is_cap_only {
     if left.deductible is some(amounts) { cut.deductible = cut_down<T>(amounts) }
     cut.sublimits = left.sublimits.map(amounts => cut_down<T>(amounts))
   }
@@ -265,15 +265,15 @@ inline fn CutBalances.new<T: Amount>(has_terms: Bool, left: Balances) -> CutBala
 }
 
 // Wears down the balances that these were cut down from, by as much as these have been.
-inline fn CutBalances.save(self, has_terms: Bool, edit left: Balances) {
-  proved require has_terms or has_only_a_cap(left)
+inline fn CutBalances.save(self, is_cap_only: Bool, edit left: Balances) {
+  proved require not is_cap_only or has_only_a_cap(left)
   proved require every k in 0..width { @in_lane(k).is_within(left.in_lane(k), largest<T>()) }
   claim every k in 0..width {
     @in_lane(k).stands_for((old left).in_lane(k), left.in_lane(k), largest<T>())
   }
 
   left.cap = restore(left.cap, @cap)
-  if has_terms {
+  if not is_cap_only {
     if edit left.deductible is some(amounts) { amounts = restore(amounts, @deductible) }
     for place, cut in @sublimits {
       invariant every done in 0..place {
@@ -333,7 +333,7 @@ inline fn claim_sublimits<T: Amount>(
 // can begin. `numbers` has the number of each one's sublimit.
 inline fn CutBalances.claim_row(
   edit self,
-  has_terms: Bool,
+  is_cap_only: Bool,
   deductible: T,
   limit: T,
   next: T,
@@ -342,7 +342,7 @@ inline fn CutBalances.claim_row(
   edit reached: [T; width],
 ) {
   proved require deductible.dollars() >= 0, limit.dollars() >= 0
-  proved require every k in 0..width { @in_lane(k).is_possible(has_terms) }
+  proved require every k in 0..width { @in_lane(k).is_possible(is_cap_only) }
   claim every k in 0..width {
     start = max((old reached)[k].dollars(), deductible.dollars())
     offered = settlement.offer(claimed[k].dollars(), start, limit.dollars())
@@ -351,7 +351,7 @@ inline fn CutBalances.claim_row(
       and reached[k].dollars() == max(start + before.share(sublimit, offered), next.dollars())
   }
 
-  prove has_terms or @sublimits.is_empty() by { prove @in_lane(0).is_possible(has_terms) }
+  prove not is_cap_only or @sublimits.is_empty() by { prove @in_lane(0).is_possible(is_cap_only) }
   var starts = copy reached, amounts = copy claimed
   for k in 0..width {
     starts[k] = max(reached[k], deductible)
@@ -365,7 +365,7 @@ inline fn CutBalances.claim_row(
         == settlement.offer(claimed[k].dollars(), starts[k].dollars(), limit.dollars())
   }
 
-  if has_terms {
+  if not is_cap_only {
     for k in 0..width {
       borne = min(amounts[k], @deductible[k])
       @deductible[k] = @deductible[k].minus(borne)
@@ -382,7 +382,7 @@ inline fn CutBalances.claim_row(
   }
 
   for k in 0..width { amounts[k] = min(amounts[k], @cap[k]) }
-  if has_terms { claim_sublimits(numbers, edit amounts, edit @sublimits) }
+  if not is_cap_only { claim_sublimits(numbers, edit amounts, edit @sublimits) }
   prove every k in 0..width {
     amounts[k].dollars()
       == (old self).in_lane(k).covered(wear.named_sublimit(numbers[k]), offers[k].dollars())
@@ -411,7 +411,7 @@ inline fn claim_in_order<T: Amount>(
 
   deductible = T.at_most(layer.deductible)
   limit = T.at_most(layer.event_limit)
-  var cut = CutBalances.new<T>(true, left), count: Size = 0
+  var cut = CutBalances.new<T>(false, left), count: Size = 0
   for i in 0..queue.size {
     invariant count <= i, queue[i..] == (old queue)[i..]
     invariant every k in 0..width {
@@ -422,7 +422,7 @@ inline fn claim_in_order<T: Amount>(
     row = copy queue[i]
     var reached = [T.at_most(0); width]
     cut.claim_row(
-      true,
+      false,
       deductible,
       limit,
       next,
@@ -449,7 +449,7 @@ inline fn claim_in_order<T: Amount>(
     count += Int(any_lane(k => row.losses[k] > next))
   }
 
-  cut.save(true, edit left)
+  cut.save(false, edit left)
   count
 }
 
@@ -458,14 +458,14 @@ inline fn claim_in_order<T: Amount>(
 inline fn claim_first<T: Amount>(
   layers: Arrangement,
   is_mixed: Bool,
-  has_terms: Bool,
+  is_cap_only: Bool,
   remaining: [PiledLayer],
   edit left: [Balances],
   edit unpaid: [Unpaid<T>],
 ) -> Size {
   require remaining.size > 0, left.size == remaining.size
   spec all = unpaid_claims(layers, is_mixed, old unpaid)
-  proved require all_fit(all, largest<T>()), has_terms or has_only_a_cap(left[0])
+  proved require all_fit(all, largest<T>()), not is_cap_only or has_only_a_cap(left[0])
   claim result <= unpaid.size, left[1..] == (old left)[1..]
   claim wear.are_passed_on(
     remaining,
@@ -479,7 +479,7 @@ inline fn claim_first<T: Amount>(
   deductible = T.at_most(layer.deductible)
   limit = T.at_most(layer.event_limit)
   next = T.at_most(remaining.get(1)?.deductible else Int.max_value())
-  var cut = CutBalances.new<T>(has_terms, left[0]), count: Size = 0
+  var cut = CutBalances.new<T>(is_cap_only, left[0]), count: Size = 0
   prove every k in 0..width {
     is_partway(remaining, lane(left, k), largest<T>(), cut.in_lane(k), [], [])
   } by {
@@ -504,15 +504,15 @@ inline fn claim_first<T: Amount>(
       losses
     }
 
-    numbers = if is_mixed and has_terms {
+    numbers = if is_mixed and not is_cap_only {
       sublimit_numbers(layers, layer, unpaid[i].labels)
     } else {
       [u32(0); width]
     }
 
     var reached = copy unpaid[i].reached
-    prove every k in 0..width { cut.in_lane(k).is_possible(has_terms) }
-    cut.claim_row(has_terms, deductible, limit, next, claimed, numbers, edit reached)
+    prove every k in 0..width { cut.in_lane(k).is_possible(is_cap_only) }
+    cut.claim_row(is_cap_only, deductible, limit, next, claimed, numbers, edit reached)
 
     if is_mixed { unpaid[count].labels = unpaid[i].labels }
     unpaid[count].losses = losses
@@ -553,7 +553,7 @@ inline fn claim_first<T: Amount>(
   }
 
   prove every k in 0..width { all[k][..unpaid.size] == all[k] }
-  cut.save(has_terms, edit left[0])
+  cut.save(is_cap_only, edit left[0])
 
   prove every k in 0..width {
     wear.is_passed_on(
@@ -611,10 +611,10 @@ inline fn claim_in_turn<T: Amount>(
       proof wear.used_up_layer_passes_all_on(remaining, left[i..], claims, largest<T>())
     } else if has_only_a_cap(left[i]) {
       waiting =
-        claim_first(layers, is_mixed, false, remaining, edit left[i..], edit unpaid[..waiting])
+        claim_first(layers, is_mixed, true, remaining, edit left[i..], edit unpaid[..waiting])
     } else {
       waiting =
-        claim_first(layers, is_mixed, true, remaining, edit left[i..], edit unpaid[..waiting])
+        claim_first(layers, is_mixed, false, remaining, edit left[i..], edit unpaid[..waiting])
     }
 
     proof wear.one_more_layer(

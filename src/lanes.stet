@@ -219,14 +219,14 @@ simd fn Lanes.run_years(
   totals
 }
 
-// Returns what a layer has paid in each lane. It pays in full unless it `has_terms`.
-inline fn payments(has_terms: Bool, layer: Layer, balances: Balances) -> Totals {
-  proved require has_terms or layer.percent_paid == 100
+// Returns what a layer has paid in each lane. It pays in full if it `is_simple`.
+inline fn payments(is_simple: Bool, layer: Layer, balances: Balances) -> Totals {
+  proved require not is_simple or layer.percent_paid == 100
   claim every k in 0..width { result[k] == settlement.paid(layer, balances.in_lane(k)) }
 
   var paid = [0; width]
   for k in 0..width { paid[k] = layer.yearly_cap - balances.cap[k] }
-  if has_terms {
+  if not is_simple {
     for k in 0..width { paid[k] = paid_for(paid[k], layer.percent_paid) }
   }
 
@@ -245,7 +245,7 @@ inline fn lanes_used_up(amounts: Amounts, count: Size) -> Size {
 // Adds what a layer did in the first `count` lanes, and takes its payments off what's `retained`.
 // The other lanes have paid nothing.
 inline fn add_use(
-  has_terms: Bool,
+  is_simple: Bool,
   layer: Layer,
   balances: Balances,
   count: Size,
@@ -253,14 +253,14 @@ inline fn add_use(
   edit retained: Totals,
 ) {
   require count <= width
-  proved require has_terms == layer.has_terms(), balances.sublimits.size == layer.sublimits.size
+  proved require is_simple == layer.is_simple(), balances.sublimits.size == layer.sublimits.size
   proved require every k in count..width { balances.cap[k] == layer.yearly_cap }
   claim has_added_lanes(used, old used, layer, balances, count)
   claim every k in 0..width {
     retained[k] == (old retained)[k] - settlement.paid(layer, balances.in_lane(k))
   }
 
-  paid = payments(has_terms, layer, balances)
+  paid = payments(is_simple, layer, balances)
   for k in 0..width { retained[k] -= paid[k] }
 
   var total = 0
@@ -273,7 +273,7 @@ inline fn add_use(
 
   used.paid += total
   used.years_used_up += lanes_used_up(balances.cap, count)
-  if not has_terms { return }
+  if is_simple { return }
   if layer.yearly_deductible > 0 {
     amounts = balances.deductible else panic("the year began with a yearly deductible")
     used.years_deductible_used_up += lanes_used_up(amounts, count)
@@ -346,14 +346,14 @@ inline fn Lanes.close_years(
       seat_has_what_is_left(@layers, @layers.seats[p], layers, @source, left, first, places, i, k)
     }
 
-    // Vectors can't divide, so a layer with no more than a cap gets its own copy.
+    // Vectors can't divide, so a simple layer gets its own copy.
     layer = @programs[p].layers[i]
     spec before = outcome.layers[i]
     prove balances.sublimits.size == layer.sublimits.size by {
       prove balances.in_lane(0) == settlement.left_after(layers, years[0])[i]
     }
 
-    if layer.has_terms() {
+    if layer.is_simple() {
       add_use(true, layer, balances, places.size, edit outcome.layers[i], edit retained)
     } else {
       add_use(false, layer, balances, places.size, edit outcome.layers[i], edit retained)

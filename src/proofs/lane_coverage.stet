@@ -125,11 +125,11 @@ spec fn CutBalances.in_lane(self, k: Int) -> CutLeft {
   }
 }
 
-spec fn CutLeft.is_possible(self, has_terms: Bool) -> Bool {
+spec fn CutLeft.is_possible(self, is_cap_only: Bool) -> Bool {
   @deductible >= 0
     and @cap >= 0
     and (every amount in @sublimits { amount >= 0 })
-    and (has_terms or (@deductible == 0 and @sublimits.is_empty()))
+    and (not is_cap_only or (@deductible == 0 and @sublimits.is_empty()))
 }
 
 spec fn CutLeft.borne(self, offered: Int) -> Int { min(offered, @deductible) }
