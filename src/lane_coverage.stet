@@ -65,12 +65,12 @@ inline fn covered<T: Amount>(
   proved require labels_are_bits == layers.labels_are_bits()
   claim every k in 0..width {
     result[k].dollars()
-      == if applies(layers.covers_of(labels[k]), cover) { losses[k].dollars() } else { 0 }
+      == if applies(layers.words_of(labels[k]), cover) { losses[k].dollars() } else { 0 }
   }
 
   var bits = copy labels
   if not labels_are_bits {
-    by_cause = layers.cover_bits[cover / 32][..]
+    by_cause = layers.cause_words[cover / 32][..]
     for k in 0..width { bits[k] = by_cause[labels[k]] }
   }
 
@@ -291,11 +291,11 @@ inline fn CutBalances.save(self, is_cap_only: Bool, edit left: Balances) {
 // Returns the number of each loss's sublimit in a layer.
 inline fn sublimit_numbers(layers: Arrangement, layer: PiledLayer, labels: Row) -> Row {
   claim every k in 0..width {
-    wear.named_sublimit(result[k]) == wear.sublimit_in(layers.covers_of(labels[k]), layer)
+    wear.named_sublimit(result[k]) == wear.sublimit_in(layers.words_of(labels[k]), layer)
   }
 
   field = layer.sublimit_field else return [0; width]
-  by_cause = layers.cover_bits[field.word][..]
+  by_cause = layers.cause_words[field.word][..]
   var bits = copy labels
   if not layers.labels_are_bits() {
     for k in 0..width { bits[k] = by_cause[labels[k]] }

@@ -33,7 +33,7 @@ test "large generated models reach the cases that the lanes treat apart" {
   models = List.filled_by(100, _ => any_large_model())
   arranged = models.map(given => towers.arrange(given.programs, given.kinds.size))
   expect models.count(given => given.events_per_year() > F64(2 * block_size)) >= 10
-  expect arranged.count(layers => layers.cover_bits.size > 1) >= 5
+  expect arranged.count(layers => layers.cause_words.size > 1) >= 5
   expect arranged.count(layers => layers.towers.any(tower => tower.cover is none)) >= 10
   expect arranged.count(layers => layers.towers.any(tower => tower.piles.size > 3)) >= 10
 

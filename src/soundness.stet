@@ -52,8 +52,8 @@ spec fn is_copy(
     and own.yearly_cap == layers[own.number].yearly_cap
     and own.sublimits == layers[own.number].sublimits.map(sublimit => sublimit.yearly_cap)
     and every cause in 0..cause_count {
-      applies(arranged.covers_for(cause), own.cover) == not layers[own.number].excluded.has(cause)
-        and sublimit_in(arranged.covers_for(cause), own) == layers[own.number].sublimit_for(cause)
+      applies(arranged.words_for(cause), own.cover) == not layers[own.number].excluded.has(cause)
+        and sublimit_in(arranged.words_for(cause), own) == layers[own.number].sublimit_for(cause)
     }
 }
 
@@ -116,17 +116,17 @@ pub spec fn is_sound(arranged: Arrangement, programs: [Program], cause_count: Si
 }
 
 fn is_covered(arranged: Arrangement, cover: Size, cause: Cause) -> Bool {
-  claim result == applies(arranged.covers_for(cause), cover)
+  claim result == applies(arranged.words_for(cause), cover)
 
   word = if arranged.labels_are_bits() { 0 } else { cover / 32 }
-  (arranged.cover_bits[word][cause] >> (cover % 32)) & 1 == 1
+  (arranged.cause_words[word][cause] >> (cover % 32)) & 1 == 1
 }
 
 fn sublimit_of(arranged: Arrangement, own: PiledLayer, cause: Cause) -> Size? {
-  claim result == sublimit_in(arranged.covers_for(cause), own)
+  claim result == sublimit_in(arranged.words_for(cause), own)
 
   field = try own.sublimit_field
-  number = (arranged.cover_bits[field.word][cause] >> field.shift) & field.mask
+  number = (arranged.cause_words[field.word][cause] >> field.shift) & field.mask
   if number == 0 { none } else { number - 1 }
 }
 
@@ -267,7 +267,7 @@ pub spec fn picked(pile: [PiledLayer], left: [Left]) -> [Left] {
 }
 
 pub spec fn claim_for(arranged: Arrangement, event: Event) -> Claim {
-  Claim { covers: arranged.covers_for(event.cause), loss: event.loss }
+  Claim { words: arranged.words_for(event.cause), loss: event.loss }
 }
 
 // A sound pile pays the same by itself as in its program.

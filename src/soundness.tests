@@ -20,7 +20,7 @@ fn apart(program: Program) -> Arrangement {
   })
 
   Arrangement {
-    cover_bits: [[0b11, 0b01]],
+    cause_words: [[0b11, 0b01]],
     towers: piles.map(pile => Tower { cover: pile.cover(), piles: [pile] }),
     seats: [[Seat {}, Seat { tower: 1 }]],
   }
@@ -49,7 +49,7 @@ test "an arrangement that differs from its program is refused" {
     :yearly_deductible => program.layers[1].yearly_deductible = 1
     :yearly_cap => program.layers[1].yearly_cap = 99
     :sublimit => program.layers[1].sublimits = [Sublimit { name: "sublimit", yearly_cap: 5 }]
-    :exclusion => arranged.cover_bits[0][1] = 0b11
+    :exclusion => arranged.cause_words[0][1] = 0b11
     :order => arranged.seats[0].reverse()
     :missing_layer => arranged.seats[0].truncate(1)
   }
@@ -65,6 +65,6 @@ test "an arrangement that puts a cause under the wrong sublimit is refused" {
 
   // The field comes after the bits of the two covers.
   number: u32 = each(0, 1, 2, 3)
-  arranged.cover_bits[0][1] = 0b01 | (number << 2)
+  arranged.cause_words[0][1] = 0b01 | (number << 2)
   expect check(arranged, [program], 2) == (number == 2)
 }

@@ -49,23 +49,14 @@ pub fn Tower.deductible(self) -> Dollars { @piles[0].deductible() }
 // Where a layer is in an arrangement.
 pub data Seat { tower: Size = 0, pile: Size = 0, position: Size = 0 }
 
-// `cover_bits[cover / 32][cause]` has the bit `cover % 32` if that cover applies to that cause.
-// The sublimits' fields come after the covers' bits.
+// Each cause has some words of 32 bits, and `cause_words[word][cause]` is one of them. They begin
+// with a bit for each cover, which is set if it applies to the cause. The fields that hold the
+// sublimits' numbers come after those.
 pub data Arrangement {
-  cover_bits: List<List<u32>>,
+  cause_words: List<List<u32>>,
   towers: List<Tower>,
   seats: List<List<Seat>>,  // For each layer of each program.
 } where towers.is_sorted_by(tower => tower.deductible())
-
-fn bits_by_cause(covers: [Cover], cause_count: Size) -> List<u32> {
-  require covers.size <= 32
-
-  List.filled_by(cause_count, cause => {
-    var bits: u32 = 0
-    for place, cover in covers { bits |= u32(Int(cover[cause])) << place }
-    bits
-  })
-}
 
 // How far up a loss of one cause the layers so far could take, and the last of them that covers it.
 data Reach { top: Int = 0, layer: Size = 0 }
@@ -108,15 +99,35 @@ fn seats(programs: [Program], towers: [Tower]) -> List<List<Seat>> {
   found
 }
 
-// Adds a field that holds these numbers, as a cover for each of its `size` binary digits.
-fn add_field(edit covers: List<Cover>, numbers: [Int], size: Size) -> Field {
-  if covers.size % 32 + size > 32 {
-    covers.grow_to(covers.size.round_up(32), numbers.map(_ => false))
-  }
+fn bits_by_cause(covers: [Cover], cause_count: Size) -> List<u32> {
+  require covers.size <= 32
 
-  field = Field { word: covers.size / 32, shift: covers.size % 32, mask: u32((1 << size) - 1) }
-  for digit in 0..size {
-    covers.push(numbers.map(number => (number >> digit) & 1 == 1))
+  List.filled_by(cause_count, cause => {
+    var bits: u32 = 0
+    for place, cover in covers { bits |= u32(Int(cover[cause])) << place }
+    bits
+  })
+}
+
+// The causes' words as they're filled, with how many of each cause's bits are taken.
+data Packing { cause_words: List<List<u32>>, bits_taken: Size }
+
+fn Packing.new(covers: [Cover], cause_count: Size) -> Packing {
+  Packing {
+    cause_words: covers.chunks(32).map(some_covers => bits_by_cause(some_covers, cause_count)),
+    bits_taken: covers.size,
+  }
+}
+
+// Adds a field of `size` bits that holds each cause's number. It's never split between two words.
+fn Packing.add_field(edit self, numbers: [Int], size: Size) -> Field {
+  start = if @bits_taken % 32 + size > 32 { @bits_taken.round_up(32) } else { @bits_taken }
+  field = Field { word: start / 32, shift: start % 32, mask: u32((1 << size) - 1) }
+  @bits_taken = start + size
+
+  if field.word == @cause_words.size { @cause_words.push(List.filled(numbers.size, u32(0))) }
+  for cause, number in numbers {
+    @cause_words[field.word][cause] |= u32(number) << field.shift
   }
 
   field
@@ -125,7 +136,7 @@ fn add_field(edit covers: List<Cover>, numbers: [Int], size: Size) -> Field {
 // Gives a field to each layer that has sublimits. Those that group the causes alike share one.
 fn add_fields(
   edit piled: [List<PiledLayer>],
-  edit covers: List<Cover>,
+  edit packing: Packing,
   programs: [Program],
   cause_count: Size,
 ) {
@@ -139,7 +150,7 @@ fn add_fields(
       )
       size = 64 - layer.sublimits.size.leading_zeros()
       piled[p][number].sublimit_field =
-        fields.get_or_insert_by(numbers, () => add_field(edit covers, numbers, size))
+        fields.get_or_insert_by(numbers, () => packing.add_field(numbers, size))
     }
   }
 }
@@ -161,36 +172,33 @@ pub fn arrange(programs: [Program], cause_count: Size) -> Arrangement {
     }
   }
 
-  var covers = places.keys()
-  add_fields(edit piled, edit covers, programs, cause_count)
+  covers = places.keys()
+  var packing = Packing(covers, cause_count)
+  add_fields(edit piled, edit packing, programs, cause_count)
   all = piled.flat_map(layers => piles(layers, covers, cause_count))
   towers = all
     .sorted_by(pile => pile.deductible())
     .group_by(pile => (pile.cover(), pile.has_sublimits()))
     .map(((cover, has_sublimits), found) => Tower { cover, has_sublimits, piles: found })
 
-  Arrangement {
-    cover_bits: covers.chunks(32).map(some_covers => bits_by_cause(some_covers, cause_count)),
-    seats: seats(programs, towers),
-    towers,
-  }
+  Arrangement { cause_words: packing.cause_words, seats: seats(programs, towers), towers }
 }
 
-// A lane carries a label with each loss, which says who covers it. That's the bits of all the
-// covers and fields if they fit in one word, and otherwise just the cause.
-pub fn Arrangement.labels_are_bits(self) -> Bool { @cover_bits.size == 1 }
+// A lane carries a label with each loss, which says who covers it and under which sublimits. That's
+// its cause's word if there's only one, and otherwise just the cause.
+pub fn Arrangement.labels_are_bits(self) -> Bool { @cause_words.size == 1 }
 
-// The words of cover bits for a cause, and those that a label stands for.
-pub spec fn Arrangement.covers_for(self, cause: Int) -> [u32] {
-  @cover_bits.map(bits => bits.get(cause) else 0)
+// A cause's words, and those that a label stands for.
+pub spec fn Arrangement.words_for(self, cause: Int) -> [u32] {
+  @cause_words.map(bits => bits.get(cause) else 0)
 }
 
-pub spec fn Arrangement.covers_of(self, label: u32) -> [u32] {
-  if @cover_bits.size == 1 { [label] } else { @covers_for(label) }
+pub spec fn Arrangement.words_of(self, label: u32) -> [u32] {
+  if @cause_words.size == 1 { [label] } else { @words_for(label) }
 }
 
 pub fn Arrangement.label(self, cause: Cause) -> u32 {
-  claim @covers_of(result) == @covers_for(cause)
+  claim @words_of(result) == @words_for(cause)
 
-  if @labels_are_bits() { @cover_bits[0][cause] } else { u32(cause) }
+  if @labels_are_bits() { @cause_words[0][cause] } else { u32(cause) }
 }

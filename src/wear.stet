@@ -6,18 +6,18 @@ import ./rows { Balances, width }
 import ./settlement
 import ./towers { PiledLayer }
 
-// A loss on its way up a pile. `covers` has its cause's words, and is empty if every cover applies
+// A loss on its way up a pile. `words` are its cause's, and are empty if every cover applies
 // and no sublimit does. Each dollar below `reached` has been taken, or is under a deductible.
-pub spec data Claim { covers: List<u32> = [], loss: Int, reached: Int = 0 }
+pub spec data Claim { words: List<u32> = [], loss: Int, reached: Int = 0 }
 
-pub spec fn applies(covers: [u32], cover: Int) -> Bool {
-  word = if covers.size == 1 { 0 } else { cover / 32 }
-  not (0 <= word < covers.size) or has_bit(covers[word], cover % 32)
+pub spec fn applies(words: [u32], cover: Int) -> Bool {
+  word = if words.size == 1 { 0 } else { cover / 32 }
+  not (0 <= word < words.size) or has_bit(words[word], cover % 32)
 }
 
-pub spec fn sublimit_in(covers: [u32], layer: PiledLayer) -> Size? {
+pub spec fn sublimit_in(words: [u32], layer: PiledLayer) -> Size? {
   field = try layer.sublimit_field
-  named_sublimit(((try covers.get(field.word)) >> field.shift) & field.mask)
+  named_sublimit(((try words.get(field.word)) >> field.shift) & field.mask)
 }
 
 pub spec fn named_sublimit(number: u32) -> Size? {
@@ -29,7 +29,7 @@ pub spec fn Claim.start(self, layer: PiledLayer) -> Int {
 }
 
 pub spec fn Claim.offer(self, layer: PiledLayer) -> Int {
-  if applies(@covers, layer.cover) {
+  if applies(@words, layer.cover) {
     settlement.offer(@loss, @start(layer), layer.event_limit)
   } else {
     0
@@ -38,14 +38,14 @@ pub spec fn Claim.offer(self, layer: PiledLayer) -> Int {
 
 // What a layer has left afterward.
 pub spec fn Claim.leaves(self, layer: PiledLayer, left: Left) -> Left {
-  settlement.after(left, sublimit_in(@covers, layer), @offer(layer))
+  settlement.after(left, sublimit_in(@words, layer), @offer(layer))
 }
 
 // What a layer passes on to the next.
 pub spec fn Claim.after(self, layer: PiledLayer, left: Left) -> Claim {
   Claim {
     ..self,
-    reached: @start(layer) + settlement.share(left, sublimit_in(@covers, layer), @offer(layer)),
+    reached: @start(layer) + settlement.share(left, sublimit_in(@words, layer), @offer(layer)),
   }
 }
 
@@ -271,7 +271,7 @@ pub spec fn uncapped(layer: PiledLayer, claims: [Claim]) -> Int {
 }
 
 pub proof fn lone_layer_pays_a_sum(layer: PiledLayer, left: Left, claims: [Claim]) {
-  require every own in claims { own.covers.is_empty() and own.reached == 0 }
+  require every own in claims { own.words.is_empty() and own.reached == 0 }
   claim worn_by([layer], [left], claims) == [settlement.after(left, none, uncapped(layer, claims))]
 
   if claims.last() is some(last) {
@@ -287,13 +287,13 @@ pub spec fn masked(lanes: [[Claim]], cover: Int) -> [[Claim]] {
 }
 
 pub spec fn Claim.masked(self, cover: Int) -> Claim {
-  Claim { loss: if applies(@covers, cover) { @loss } else { 0 }, reached: @reached }
+  Claim { loss: if applies(@words, cover) { @loss } else { 0 }, reached: @reached }
 }
 
 proof fn masking_one(layers: [PiledLayer], left: [Left], own: Claim, cover: Int) {
   require left.size == layers.size,
     every layer in layers { layer.cover == cover and layer.sublimit_field is none }
-  claim if applies(own.covers, cover) {
+  claim if applies(own.words, cover) {
     worn(layers, left, own) == worn(layers, left, own.masked(cover))
   } else {
     worn(layers, left, own) == left
@@ -313,7 +313,7 @@ proof fn masking_a_lane(layers: [PiledLayer], left: [Left], claims: [Claim], cov
     before = claims[..claims.size - 1]
     masking_a_lane(layers, left, before, cover)
     masking_one(layers, worn_by(layers, left, before), last, cover)
-    if not applies(last.covers, cover) {
+    if not applies(last.words, cover) {
       finished_claim_is_unpaid(layers, worn_by(layers, left, before), last.masked(cover))
     }
   }
@@ -346,11 +346,11 @@ pub spec fn zeroed(lanes: [[Claim]], cover: Int) -> [[Claim]] {
 }
 
 pub spec fn Claim.zeroed(self, cover: Int) -> Claim {
-  Claim { ..self, loss: if applies(@covers, cover) { @loss } else { 0 } }
+  Claim { ..self, loss: if applies(@words, cover) { @loss } else { 0 } }
 }
 
 proof fn excluded_claim_is_unpaid(layers: [PiledLayer], left: [Left], own: Claim) {
-  require left.size == layers.size, every layer in layers { not applies(own.covers, layer.cover) }
+  require left.size == layers.size, every layer in layers { not applies(own.words, layer.cover) }
   claim worn(layers, left, own) == left
 
   if not layers.is_empty() {
@@ -365,7 +365,7 @@ proof fn zeroing_a_lane(layers: [PiledLayer], left: [Left], claims: [Claim], cov
   if claims.last() is some(last) {
     before = claims[..claims.size - 1]
     zeroing_a_lane(layers, left, before, cover)
-    if not applies(last.covers, cover) {
+    if not applies(last.words, cover) {
       excluded_claim_is_unpaid(layers, worn_by(layers, left, before), last)
     }
   }
@@ -413,7 +413,7 @@ pub spec fn is_passed_on(
 // Whether the layers above the first would treat these two claims alike.
 pub spec fn is_alike(layers: [PiledLayer], a: Claim, b: Claim) -> Bool {
   a.loss == b.loss
-    and a.covers == b.covers
+    and a.words == b.words
     and (layers.size < 2 or a.start(layers[1]) == b.start(layers[1]))
 }
 

@@ -4,7 +4,7 @@ part of lane_coverage
 // What proofs see in each kind of row.
 pub spec fn priced_claim<T: Amount>(layers: Arrangement, row: Priced<T>, k: Int) -> Claim {
   if not (0 <= k < width) { return Claim { loss: 0 } }
-  Claim { covers: layers.covers_of(row.labels[k]), loss: row.losses[k].dollars() }
+  Claim { words: layers.words_of(row.labels[k]), loss: row.losses[k].dollars() }
 }
 
 spec fn queued_claim<T: Amount>(row: [T; width], k: Int) -> Claim {
@@ -18,8 +18,8 @@ spec fn unpaid_claim<T: Amount>(
   k: Int,
 ) -> Claim {
   if not (0 <= k < width) { return Claim { loss: 0 } }
-  covers = if is_mixed { layers.covers_of(row.labels[k]) } else { [] }
-  Claim { covers, loss: row.losses[k].dollars(), reached: row.reached[k].dollars() }
+  words = if is_mixed { layers.words_of(row.labels[k]) } else { [] }
+  Claim { words, loss: row.losses[k].dollars(), reached: row.reached[k].dollars() }
 }
 
 pub spec fn priced_claims<T: Amount>(layers: Arrangement, rows: [Priced<T>]) -> [[Claim]] {
@@ -79,7 +79,7 @@ pub proof fn thinning_priced_rows<T: Amount>(layers: Arrangement, rows: [Priced<
 spec fn are_covered<T: Amount>(layers: Arrangement, rows: [Priced<T>], cover: Int) -> Bool {
   every row in rows {
     every k in 0..width {
-      row.losses[k].dollars() == 0 or applies(layers.covers_of(row.labels[k]), cover)
+      row.losses[k].dollars() == 0 or applies(layers.words_of(row.labels[k]), cover)
     }
   }
 }
@@ -224,7 +224,7 @@ spec fn has_followed(
 
 // What the lanes offer a layer of a claim, if they begin at `start`.
 spec fn cut_offer(layer: PiledLayer, most: Int, own: Claim, start: Int) -> Int {
-  claimed = if applies(own.covers, layer.cover) { own.loss } else { 0 }
+  claimed = if applies(own.words, layer.cover) { own.loss } else { 0 }
   settlement.offer(claimed, start, min(layer.event_limit, most))
 }
 
@@ -242,7 +242,7 @@ proof fn following_one_more(
 
   spec offered =
     cut_offer(remaining[0], most, all[i], max(all[i].reached, min(remaining[0].deductible, most)))
-  spec sublimit = wear.sublimit_in(all[i].covers, remaining[0])
+  spec sublimit = wear.sublimit_in(all[i].words, remaining[0])
   spec now = wear.worn_by(remaining, left, all[..i])[0]
 
   require new_cut.follows(cut, sublimit, offered)
@@ -310,11 +310,11 @@ proof fn clamping_is_harmless(
 
   spec start = max(all[i].reached, min(remaining[0].deductible, most))
   spec offered = cut_offer(remaining[0], most, all[i], start)
-  spec sublimit = wear.sublimit_in(all[i].covers, remaining[0])
+  spec sublimit = wear.sublimit_in(all[i].words, remaining[0])
 
   require new_cut.follows(cut, sublimit, offered),
     rest.loss == all[i].loss,
-    rest.covers == all[i].covers
+    rest.words == all[i].words
   require remaining.size == 1
     or rest.reached == max(start + cut.share(sublimit, offered), min(remaining[1].deductible, most))
   require is_kept or rest.reached >= rest.loss

@@ -3,7 +3,7 @@
 part of lanes
 
 spec fn has_labels(tables: Tables, layers: Arrangement) -> Bool {
-  every cause, label in tables.cause_labels { layers.covers_of(label) == layers.covers_for(cause) }
+  every cause, label in tables.cause_labels { layers.words_of(label) == layers.words_for(cause) }
 }
 
 // Each lane's next `size` events, or as many as it has left.
@@ -54,7 +54,7 @@ proof fn lane_has_the_claims<T: Amount>(
     unfold tables.is_priced(all[i], start, i, live)
     event = tables.source.event_at(after_events(start.state(k), i))
     prove all[i].labels[k] == tables.cause_labels[event.cause]
-    prove layers.covers_of(all[i].labels[k]) == layers.covers_for(event.cause)
+    prove layers.words_of(all[i].labels[k]) == layers.words_for(event.cause)
     prove padded[i] == lane_coverage.priced_claim(layers, all[i], k)
   }
 

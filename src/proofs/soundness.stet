@@ -34,7 +34,7 @@ proof fn checked_pile_is_sound(
 // What's passed on to the layer at position `j` of a pile.
 spec fn claim_at(pile: [PiledLayer], pile_left: [Left], first: Claim, j: Int) -> Claim {
   require 0 <= j <= pile.size, pile_left.size == pile.size
-  claim result.covers == first.covers, result.loss == first.loss
+  claim result.words == first.words, result.loss == first.loss
 
   if j == 0 {
     first
@@ -60,7 +60,7 @@ proof fn worn_at(pile: [PiledLayer], pile_left: [Left], first: Claim, j: Int) {
 }
 
 // What a sound pile says of one cause.
-spec fn follows(pile: [PiledLayer], layers: [Layer], cause: Cause, covers: [u32]) -> Bool {
+spec fn follows(pile: [PiledLayer], layers: [Layer], cause: Cause, words: [u32]) -> Bool {
   settlement.is_in_order(layers)
     and (every j in 0..pile.size {
       every i in 0..j { pile[i].number < pile[j].number }
@@ -69,8 +69,8 @@ spec fn follows(pile: [PiledLayer], layers: [Layer], cause: Cause, covers: [u32]
       own.number < layers.size
         and own.deductible == layers[own.number].deductible
         and own.event_limit == layers[own.number].event_limit
-        and applies(covers, own.cover) == not layers[own.number].excluded.has(cause)
-        and sublimit_in(covers, own) == layers[own.number].sublimit_for(cause)
+        and applies(words, own.cover) == not layers[own.number].excluded.has(cause)
+        and sublimit_in(words, own) == layers[own.number].sublimit_for(cause)
         and (not overlaps(layers, cause, own.number)
           or has_layer(pile, last_covering(layers, cause, own.number)))
     }
@@ -107,7 +107,7 @@ proof fn same_offer(
   first: Claim,
   j: Int,
 ) {
-  require follows(pile, layers, event.cause, first.covers), settlement.is_state(layers, left)
+  require follows(pile, layers, event.cause, first.words), settlement.is_state(layers, left)
   require 0 <= j < pile.size, first.loss == event.loss
 
   spec number = pile[j].number
@@ -133,7 +133,7 @@ proof fn keeps_pace(
   number: Int,
   j: Int,
 ) {
-  require follows(pile, layers, event.cause, first.covers), settlement.is_state(layers, left)
+  require follows(pile, layers, event.cause, first.words), settlement.is_state(layers, left)
   require first.loss == event.loss,
     first.reached == 0,
     0 <= number < layers.size,
