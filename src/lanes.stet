@@ -272,7 +272,7 @@ inline fn add_use(
   }
 
   used.paid += total
-  used.years_used_up += lanes_used_up(balances.cap, count)
+  used.years_cap_used_up += lanes_used_up(balances.cap, count)
   if is_simple { return }
   if layer.yearly_deductible > 0 {
     amounts = balances.deductible else panic("the year began with a yearly deductible")

@@ -7,7 +7,7 @@ import ./settlement
 // yearly deductible if it has one, and of each sublimit.
 pub data LayerUse {
   paid: i128 = 0,
-  years_used_up: Size = 0,
+  years_cap_used_up: Size = 0,
   years_deductible_used_up: Size = 0,
   years_sublimit_used_up: List<Size> = [],
 }
@@ -67,7 +67,7 @@ pub spec fn are_uses(
   uses.size == layers.size and every i, used in uses {
     used.paid
         == places.sum(place => settlement.paid(layers[i], left_at(source, layers, first, place, i)))
-      and used.years_used_up
+      and used.years_cap_used_up
         == places.count(place => left_at(source, layers, first, place, i).cap == 0)
       and used.years_deductible_used_up == places.count(
         place => has_used_deductible(layers[i], left_at(source, layers, first, place, i))
@@ -98,7 +98,7 @@ pub spec fn is_outcome(
 // Whether `used` is `before`, with one more year that ended with this much left.
 spec fn has_one_more(used: LayerUse, before: LayerUse, layer: Layer, left: Left) -> Bool {
   used.paid == before.paid + settlement.paid(layer, left)
-    and used.years_used_up == before.years_used_up + Int(left.cap == 0)
+    and used.years_cap_used_up == before.years_cap_used_up + Int(left.cap == 0)
     and used.years_deductible_used_up
       == before.years_deductible_used_up + Int(has_used_deductible(layer, left))
     and used.years_sublimit_used_up.size == before.years_sublimit_used_up.size
@@ -112,7 +112,7 @@ inline fn LayerUse.add(edit self, layer: Layer, paid: Dollars, left: Left) {
   claim has_one_more(self, old self, layer, left)
 
   @paid += paid
-  @years_used_up += Int(left.cap == 0)
+  @years_cap_used_up += Int(left.cap == 0)
   @years_deductible_used_up += Int(layer.yearly_deductible > 0 and left.deductible == 0)
   for s, amount in left.sublimits { @years_sublimit_used_up[s] += Int(amount == 0) }
 }

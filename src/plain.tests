@@ -39,7 +39,7 @@ test "a sublimit is used up only by what the cap lets through" {
   low.yearly_cap = cap
   expect simulate(Source(small(), 7), [program], 3, 1)[0].layers[0] == LayerUse {
     paid: min(cap, 15),
-    years_used_up: Int(cap <= 15),
+    years_cap_used_up: Int(cap <= 15),
     years_sublimit_used_up: [Int(cap >= 15)],
   }
 }

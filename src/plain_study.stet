@@ -24,7 +24,7 @@ fn join(batches: [Batch], position: Size, program: Program, years: Year) -> Outc
     whole.retained.extend(batch.outcomes[position].retained)
     for i, layer in batch.outcomes[position].layers {
       whole.layers[i].paid += layer.paid
-      whole.layers[i].years_used_up += layer.years_used_up
+      whole.layers[i].years_cap_used_up += layer.years_cap_used_up
       whole.layers[i].years_deductible_used_up += layer.years_deductible_used_up
       for s, count in layer.years_sublimit_used_up {
         whole.layers[i].years_sublimit_used_up[s] += count

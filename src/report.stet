@@ -120,7 +120,7 @@ fn layers_table(program: Program, summary: Summary, years: Year) -> Text {
     rows.push(row("  {layer.name}", [
       layer.premium.with_commas(),
       rounded(used.paid, years).with_commas(),
-      count_text(used.years_used_up, years),
+      count_text(used.years_cap_used_up, years),
     ]))
   }
 
@@ -185,11 +185,14 @@ fn blame_table(kinds: [Kind], totals: [Blame], years: Size) -> Text {
   aligned(rows, 4)
 }
 
+// With fewer years that have anything retained, the split by kind rests on too few losses.
+const enough_retaining_years = 100
+
 fn worst_heading(program: Program, plan: Plan, summary: Summary) -> Text {
   // The heading ends with a mark just when fewer than 100 of the years have anything retained.
   claim result.ends_with("UNRELIABLE\n") == (summary.retaining_count < 100)
 
-  has_enough = summary.retaining_count >= percentiles.enough_years_beyond
+  has_enough = summary.retaining_count >= enough_retaining_years
   mark = if has_enough { "" } else { "  {unreliable}" }
   "{program.name}: its worst {years_text(plan.worst_count())} "
     + "(beyond {percent_text(plan.worst_beyond)}){mark}\n"

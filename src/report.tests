@@ -25,7 +25,7 @@ test "a report sets the programs side by side" {
     worst_year: 1234,
     worst_retained: 11_900,
     retaining_count: 4,
-    layers: [LayerUse { paid: 280_800, years_used_up: 1001 }, LayerUse { paid: 120_000 }],
+    layers: [LayerUse { paid: 280_800, years_cap_used_up: 1001 }, LayerUse { paid: 120_000 }],
     blame: [
       Blame { losses: 400, retained: 80, years_led: 1 },
       Blame { losses: 39_600, retained: 39_440, years_led: 3 },

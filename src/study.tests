@@ -47,7 +47,7 @@ test "a study agrees with a model that can be solved by hand" {
   expect summaries[1].at_percentiles == [40, 200, 400]
 
   // The third loss uses up the cap, in 32.33% of years. The margin is four standard deviations.
-  expect (summaries[1].layers[0].years_used_up - 12_933).abs() < 375
+  expect (summaries[1].layers[0].years_cap_used_up - 12_933).abs() < 375
 }
 
 // With no reach at all, the brackets nearly always miss, and the years are run again.
@@ -91,7 +91,7 @@ test "an audit stops the run for any slip, even one that leaves the totals alone
       insured.layers[0].paid -= 1
       insured.layers[1].paid += 1
     }
-    :wrong_cap => insured.layers[1].years_used_up += 1
+    :wrong_cap => insured.layers[1].years_cap_used_up += 1
   }
 
   job = Job { first: 5, count: 16, is_audited: true }

@@ -151,7 +151,7 @@ pub fn Tally.add(edit self, first: Year, outcome: Outcome) {
   @total_retained += outcome.retained.sum(amount => i128(amount))
   for i, layer in outcome.layers {
     @layers[i].paid += layer.paid
-    @layers[i].years_used_up += layer.years_used_up
+    @layers[i].years_cap_used_up += layer.years_cap_used_up
     @layers[i].years_deductible_used_up += layer.years_deductible_used_up
     for s, count in layer.years_sublimit_used_up { @layers[i].years_sublimit_used_up[s] += count }
   }

@@ -383,8 +383,8 @@ spec fn has_added_use(
       == before.paid + places.sum(
         place => settlement.paid(layers[i], plain.left_at(source, layers, first, place, i))
       )
-    and used.years_used_up
-      == before.years_used_up
+    and used.years_cap_used_up
+      == before.years_cap_used_up
         + places.count(place => plain.left_at(source, layers, first, place, i).cap == 0)
     and used.years_deductible_used_up
       == before.years_deductible_used_up + places.count(
@@ -414,7 +414,8 @@ spec fn has_added_lanes(
 
   in_use = range_list(0, count)
   used.paid == before.paid + in_use.sum(k => settlement.paid(layer, balances.in_lane(k)))
-    and used.years_used_up == before.years_used_up + in_use.count(k => balances.in_lane(k).cap == 0)
+    and used.years_cap_used_up
+      == before.years_cap_used_up + in_use.count(k => balances.in_lane(k).cap == 0)
     and used.years_deductible_used_up
       == before.years_deductible_used_up
         + in_use.count(k => plain.has_used_deductible(layer, balances.in_lane(k)))
