@@ -93,7 +93,7 @@ inline fn sift<T: Amount>(
   claim result <= queue.size
   claim is_thinned(
     queued_claims(queue[..result]),
-    masked(priced_claims(layers, rows), cover),
+    masked(priced_claims(layers, rows), cover, false),
     floor,
   )
 
@@ -105,7 +105,7 @@ inline fn sift<T: Amount>(
       queue[..count] == all.filter(row => has_loss_above(row, floor))
     invariant every j in 0..i {
       every k in 0..width {
-        queued_claim(all[j], k) == priced_claim(layers, rows[j], k).masked(cover)
+        queued_claim(all[j], k) == priced_claim(layers, rows[j], k).masked(cover, false)
       }
     }
 
@@ -116,11 +116,11 @@ inline fn sift<T: Amount>(
   }
 
   prove every k in 0..width {
-    queued_claims(all)[k] == masked(priced_claims(layers, rows), cover)[k]
+    queued_claims(all)[k] == masked(priced_claims(layers, rows), cover, false)[k]
   }
 
-  prove queued_claims(all) == masked(priced_claims(layers, rows), cover)
-  proof wear.masked_claims_fit(priced_claims(layers, rows), cover, largest<T>())
+  prove queued_claims(all) == masked(priced_claims(layers, rows), cover, false)
+  proof wear.masked_claims_fit(priced_claims(layers, rows), cover, false, largest<T>())
   proof thinning_a_queue(all, floor)
   count
 }
@@ -763,7 +763,7 @@ simd fn settle_tower<T: Amount>(
     count = sift(layers, false, cover, rows, floor, edit queue)
   }
 
-  spec all = masked(claims, cover)
+  spec all = masked(claims, cover, false)
   while count > 0 and current < left.size {
     invariant count <= queue.size,
       current <= left.size,
@@ -798,7 +798,7 @@ simd fn settle_tower<T: Amount>(
   }
 
   prove every i, pile in tower.piles { is_worn(pile.layers, (old left)[i], left[i], claims) } by {
-    wear.masking_is_harmless(pile.layers, (old left)[i], left[i], claims, cover)
+    wear.masking_is_harmless(pile.layers, (old left)[i], left[i], claims, cover, false)
   }
 }
 
@@ -849,7 +849,7 @@ inline fn sift_labeled<T: Amount>(
   claim result <= queue.size, are_covered(layers, queue[..result], cover)
   claim is_thinned(
     priced_claims(layers, queue[..result]),
-    wear.zeroed(priced_claims(layers, rows), cover),
+    masked(priced_claims(layers, rows), cover, true),
     floor,
   )
 
@@ -860,7 +860,7 @@ inline fn sift_labeled<T: Amount>(
     invariant queue[..count] == all.filter(row => has_loss_above(row.losses, floor))
     invariant every j in 0..i {
       every k in 0..width {
-        priced_claim(layers, all[j], k) == priced_claim(layers, rows[j], k).zeroed(cover)
+        priced_claim(layers, all[j], k) == priced_claim(layers, rows[j], k).masked(cover, true)
       }
     }
 
@@ -872,11 +872,11 @@ inline fn sift_labeled<T: Amount>(
   }
 
   prove every k in 0..width {
-    priced_claims(layers, all)[k] == wear.zeroed(priced_claims(layers, rows), cover)[k]
+    priced_claims(layers, all)[k] == masked(priced_claims(layers, rows), cover, true)[k]
   }
 
-  prove priced_claims(layers, all) == wear.zeroed(priced_claims(layers, rows), cover)
-  proof wear.zeroed_claims_fit(priced_claims(layers, rows), cover, largest<T>())
+  prove priced_claims(layers, all) == masked(priced_claims(layers, rows), cover, true)
+  proof wear.masked_claims_fit(priced_claims(layers, rows), cover, true, largest<T>())
   proof thinning_priced_rows(layers, all, floor)
   count
 }
@@ -934,7 +934,7 @@ simd fn settle_labeled<T: Amount>(
   if current == left.size { return }
 
   var count = sift_labeled(layers, cover, rows, floor_of<T>(tower, current), edit queue)
-  spec all = wear.zeroed(claims, cover)
+  spec all = masked(claims, cover, true)
   while count > 0 and current < left.size {
     invariant count <= queue.size,
       current <= left.size,
@@ -970,7 +970,7 @@ simd fn settle_labeled<T: Amount>(
   }
 
   prove every i, pile in tower.piles { is_worn(pile.layers, (old left)[i], left[i], claims) } by {
-    wear.zeroing_is_harmless(pile.layers, (old left)[i], left[i], claims, cover)
+    wear.masking_is_harmless(pile.layers, (old left)[i], left[i], claims, cover, true)
   }
 }
 

@@ -281,40 +281,66 @@ pub proof fn lone_layer_pays_a_sum(layer: PiledLayer, left: Left, claims: [Claim
 }
 
 // The claims as layers with this cover see them, with a loss of 0 for those that it doesn't apply
-// to.
-pub spec fn masked(lanes: [[Claim]], cover: Int) -> [[Claim]] {
-  lanes.map(claims => claims.map(own => own.masked(cover)))
+// to. Only layers with sublimits still need each claim's words after that.
+pub spec fn masked(lanes: [[Claim]], cover: Int, keeps_words: Bool) -> [[Claim]] {
+  lanes.map(claims => claims.map(own => own.masked(cover, keeps_words)))
 }
 
-pub spec fn Claim.masked(self, cover: Int) -> Claim {
-  Claim { loss: if applies(@words, cover) { @loss } else { 0 }, reached: @reached }
+pub spec fn Claim.masked(self, cover: Int, keeps_words: Bool) -> Claim {
+  Claim {
+    words: if keeps_words { @words } else { [] },
+    loss: if applies(@words, cover) { @loss } else { 0 },
+    reached: @reached,
+  }
 }
 
-proof fn masking_one(layers: [PiledLayer], left: [Left], own: Claim, cover: Int) {
-  require left.size == layers.size,
-    every layer in layers { layer.cover == cover and layer.sublimit_field is none }
+// Whether masked claims tell these layers all that they need.
+spec fn can_mask(layers: [PiledLayer], cover: Int, keeps_words: Bool) -> Bool {
+  every layer in layers {
+    layer.cover == cover and (keeps_words or layer.sublimit_field is none)
+  }
+}
+
+proof fn masking_one(
+  layers: [PiledLayer],
+  left: [Left],
+  own: Claim,
+  cover: Int,
+  keeps_words: Bool,
+) {
+  require left.size == layers.size, can_mask(layers, cover, keeps_words)
   claim if applies(own.words, cover) {
-    worn(layers, left, own) == worn(layers, left, own.masked(cover))
+    worn(layers, left, own) == worn(layers, left, own.masked(cover, keeps_words))
   } else {
     worn(layers, left, own) == left
   }
 
   if not layers.is_empty() {
-    masking_one(layers[1..], left[1..], own.after(layers[0], left[0]), cover)
+    masking_one(layers[1..], left[1..], own.after(layers[0], left[0]), cover, keeps_words)
   }
 }
 
-proof fn masking_a_lane(layers: [PiledLayer], left: [Left], claims: [Claim], cover: Int) {
-  require left.size == layers.size,
-    every layer in layers { layer.cover == cover and layer.sublimit_field is none }
-  claim worn_by(layers, left, claims.map(own => own.masked(cover))) == worn_by(layers, left, claims)
+proof fn masking_a_lane(
+  layers: [PiledLayer],
+  left: [Left],
+  claims: [Claim],
+  cover: Int,
+  keeps_words: Bool,
+) {
+  require left.size == layers.size, can_mask(layers, cover, keeps_words)
+  claim worn_by(layers, left, claims.map(own => own.masked(cover, keeps_words)))
+    == worn_by(layers, left, claims)
 
   if claims.last() is some(last) {
     before = claims[..claims.size - 1]
-    masking_a_lane(layers, left, before, cover)
-    masking_one(layers, worn_by(layers, left, before), last, cover)
+    masking_a_lane(layers, left, before, cover, keeps_words)
+    masking_one(layers, worn_by(layers, left, before), last, cover, keeps_words)
     if not applies(last.words, cover) {
-      finished_claim_is_unpaid(layers, worn_by(layers, left, before), last.masked(cover))
+      finished_claim_is_unpaid(
+        layers,
+        worn_by(layers, left, before),
+        last.masked(cover, keeps_words),
+      )
     }
   }
 }
@@ -325,71 +351,20 @@ pub proof fn masking_is_harmless(
   after: [Balances],
   lanes: [[Claim]],
   cover: Int,
+  keeps_words: Bool,
 ) {
-  require is_worn(layers, before, after, masked(lanes, cover)),
-    every layer in layers { layer.cover == cover and layer.sublimit_field is none }
+  require is_worn(layers, before, after, masked(lanes, cover, keeps_words)),
+    can_mask(layers, cover, keeps_words)
   claim is_worn(layers, before, after, lanes)
 
   prove every k in 0..width { lane(after, k) == worn_by(layers, lane(before, k), lanes[k]) } by {
-    masking_a_lane(layers, lane(before, k), lanes[k], cover)
+    masking_a_lane(layers, lane(before, k), lanes[k], cover, keeps_words)
   }
 }
 
-pub proof fn masked_claims_fit(lanes: [[Claim]], cover: Int, largest: Int) {
+pub proof fn masked_claims_fit(lanes: [[Claim]], cover: Int, keeps_words: Bool, largest: Int) {
   require all_fit(lanes, largest)
-  claim all_fit(masked(lanes, cover), largest)
-}
-
-// The same for layers with sublimits, which still need each claim's words.
-pub spec fn zeroed(lanes: [[Claim]], cover: Int) -> [[Claim]] {
-  lanes.map(claims => claims.map(own => own.zeroed(cover)))
-}
-
-pub spec fn Claim.zeroed(self, cover: Int) -> Claim {
-  Claim { ..self, loss: if applies(@words, cover) { @loss } else { 0 } }
-}
-
-proof fn excluded_claim_is_unpaid(layers: [PiledLayer], left: [Left], own: Claim) {
-  require left.size == layers.size, every layer in layers { not applies(own.words, layer.cover) }
-  claim worn(layers, left, own) == left
-
-  if not layers.is_empty() {
-    excluded_claim_is_unpaid(layers[1..], left[1..], own.after(layers[0], left[0]))
-  }
-}
-
-proof fn zeroing_a_lane(layers: [PiledLayer], left: [Left], claims: [Claim], cover: Int) {
-  require left.size == layers.size, every layer in layers { layer.cover == cover }
-  claim worn_by(layers, left, claims.map(own => own.zeroed(cover))) == worn_by(layers, left, claims)
-
-  if claims.last() is some(last) {
-    before = claims[..claims.size - 1]
-    zeroing_a_lane(layers, left, before, cover)
-    if not applies(last.words, cover) {
-      excluded_claim_is_unpaid(layers, worn_by(layers, left, before), last)
-    }
-  }
-}
-
-pub proof fn zeroing_is_harmless(
-  layers: [PiledLayer],
-  before: [Balances],
-  after: [Balances],
-  lanes: [[Claim]],
-  cover: Int,
-) {
-  require is_worn(layers, before, after, zeroed(lanes, cover)),
-    every layer in layers { layer.cover == cover }
-  claim is_worn(layers, before, after, lanes)
-
-  prove every k in 0..width { lane(after, k) == worn_by(layers, lane(before, k), lanes[k]) } by {
-    zeroing_a_lane(layers, lane(before, k), lanes[k], cover)
-  }
-}
-
-pub proof fn zeroed_claims_fit(lanes: [[Claim]], cover: Int, largest: Int) {
-  require all_fit(lanes, largest)
-  claim all_fit(zeroed(lanes, cover), largest)
+  claim all_fit(masked(lanes, cover, keeps_words), largest)
 }
 
 // The lanes settle a pile a layer at a time. This says that the first layer is left with
