@@ -25,7 +25,7 @@ pub type PileBalances = List<Balances>
 // have to add up to an amount that fits in a T.
 pub type Backlog<T: Amount> {
   pub readonly rows: List<Priced<T>> = [],
-  queue: List<[T; width]> = [],
+  unlabeled: List<Unlabeled<T>> = [],
   labeled: List<Priced<T>> = [],
   unpaid: List<Unpaid<T>> = [],
 }
@@ -37,6 +37,40 @@ pub fn Backlog.new<T: Amount>() -> Backlog<T> { Backlog {} }
 pub fn Backlog.rows_to_fill(edit self, size: Size) -> edit [Priced<T>] {
   @rows.grow_to(size, Priced { labels: [0; width], losses: [T.at_most(0); width] })
   @rows[..size]
+}
+
+// A row of losses in a tower's queue. Only sublimits need their labels there, and carrying those
+// would slow the other towers down. So there are two kinds of row, and each gets its own copy of
+// the code that's generic in them.
+pub trait Queued: Plain {
+  type Loss: Amount
+  const has_labels: Bool
+  set(edit self, labels: Row, losses: [Self.Loss; width])  // A new row would go via the stack.
+  amounts(self) -> [Self.Loss; width]
+  label_row(self) -> Row
+}
+
+pub Priced<T> is Queued {
+  Loss = T
+  has_labels = true
+
+  inline fn set(edit self, labels: Row, losses: [T; width]) {
+    @labels = labels
+    @losses = losses
+  }
+
+  inline fn amounts(self) -> [T; width] { @losses }
+  inline fn label_row(self) -> Row { @labels }
+}
+
+data Unlabeled<T: Amount> { losses: [T; width] }
+
+Unlabeled<T> is Queued {
+  Loss = T
+  has_labels = false
+  inline fn set(edit self, _labels: Row, losses: [T; width]) { @losses = losses }
+  inline fn amounts(self) -> [T; width] { @losses }
+  inline fn label_row(self) -> Row { [0; width] }
 }
 
 // Returns the losses whose `bits` include a cover's, and 0 in the other lanes.
@@ -79,49 +113,42 @@ inline fn covered<T: Amount>(
 
 // Fills the front of `queue` with the covered losses of the rows that have one above `floor`, and
 // returns how many rows there are.
-inline fn sift<T: Amount>(
+inline fn sift<T: Amount, R: Queued of T>(
   layers: Arrangement,
   labels_are_bits: Bool,
   cover: Size,
   rows: [Priced<T>],
   floor: T,
-  edit queue: [[T; width]],
+  edit queue: [R],
 ) -> Size {
   require queue.size == rows.size
+  spec claims = masked(row_claims(layers, rows), cover, R.has_labels)
   proved require labels_are_bits == layers.labels_are_bits()
-  proved require all_fit(priced_claims(layers, rows), largest<T>())
-  claim result <= queue.size
-  claim is_thinned(
-    queued_claims(queue[..result]),
-    masked(priced_claims(layers, rows), cover, false),
-    floor,
-  )
+  proved require all_fit(row_claims(layers, rows), largest<T>())
+  claim result <= queue.size, are_covered(layers, queue[..result], cover)
+  claim is_thinned(row_claims(layers, queue[..result]), claims, floor)
 
   var count: Size = 0
-  spec var all: [[T; width]] = []
+  spec var all: [R] = []
   for i in 0..queue.size {
-    invariant count <= i,
-      all.size == i,
-      queue[..count] == all.filter(row => has_loss_above(row, floor))
+    invariant count <= i, all.size == i, are_covered(layers, all, cover)
+    invariant queue[..count] == all.filter(row => has_loss_above(row.amounts(), floor))
     invariant every j in 0..i {
       every k in 0..width {
-        queued_claim(all[j], k) == priced_claim(layers, rows[j], k).masked(cover, false)
+        row_claim(layers, all[j], k) == row_claim(layers, rows[j], k).masked(cover, R.has_labels)
       }
     }
 
     losses = covered(layers, labels_are_bits, cover, rows[i].labels, rows[i].losses)
-    queue[count] = losses
+    queue[count].set(rows[i].labels, losses)
+    spec all = all + [queue[count]]
     count += Int(any_lane(k => losses[k] > floor))
-    spec all = all + [losses]
   }
 
-  prove every k in 0..width {
-    queued_claims(all)[k] == masked(priced_claims(layers, rows), cover, false)[k]
-  }
-
-  prove queued_claims(all) == masked(priced_claims(layers, rows), cover, false)
-  proof wear.masked_claims_fit(priced_claims(layers, rows), cover, false, largest<T>())
-  proof thinning_a_queue(all, floor)
+  prove every k in 0..width { row_claims(layers, all)[k] == claims[k] }
+  prove row_claims(layers, all) == claims
+  proof wear.masked_claims_fit(row_claims(layers, rows), cover, R.has_labels, largest<T>())
+  proof thinning_rows(layers, all, floor)
   count
 }
 
@@ -148,16 +175,18 @@ inline fn wear_down<T: Amount>(edit left: Balances, offered: [T; width]) {
 // Claims these losses from a layer that overlaps no other, so their order makes no difference to
 // what it pays. Moves the rows with a loss above `next` to the front, and returns how many there
 // are.
-inline fn claim_alone<T: Amount>(
+inline fn claim_alone<T: Amount, R: Queued of T>(
+  layers: Arrangement,
   layer: PiledLayer,
   edit left: Balances,
-  edit queue: [[T; width]],
+  edit queue: [R],
   next: T,
 ) -> Size {
-  spec all = queued_claims(old queue)
-  proved require all_fit(all, largest<T>())
+  spec all = row_claims(layers, old queue)
+  proved require not R.has_labels, all_fit(all, largest<T>())
   claim is_worn([layer], [old left], [left], all)
-  claim result <= queue.size, is_thinned(queued_claims(queue[..result]), all, next)
+  claim result <= queue.size,
+    queue[..result] == (old queue).filter(own => has_loss_above(own.amounts(), next))
 
   bottom = T.at_most(layer.deductible)
   top = T.at_most(layer.deductible + layer.event_limit)
@@ -169,14 +198,16 @@ inline fn claim_alone<T: Amount>(
   spec var ahead = deductibles
   for row in 0..queue.size {
     invariant count <= row, queue[row..] == (old queue)[row..]
-    invariant queue[..count] == (old queue)[..row].filter(losses => has_loss_above(losses, next))
+    invariant queue[..count]
+      == (old queue)[..row].filter(own => has_loss_above(own.amounts(), next))
     invariant ahead == bottom.dollars() * (queue.size - row), 0 <= ahead <= deductibles
     invariant every k in 0..width {
       owed = wear.uncapped(layer, all[k][..row])
       owed <= largest<T>() and claims[k] == T.wrapped(owed - ahead)
     }
 
-    losses = copy queue[row]
+    queued = copy queue[row]
+    losses = queued.amounts()
     prove every k in 0..width {
       owed = wear.uncapped(layer, all[k][..row + 1])
       owed <= largest<T>()
@@ -188,7 +219,7 @@ inline fn claim_alone<T: Amount>(
     }
 
     for k in 0..width { claims[k] = claims[k].plus(min(max(losses[k], bottom), top)) }
-    queue[count] = losses
+    queue[count] = queued
     count += Int(any_lane(k => losses[k] > next))
     spec ahead -= bottom.dollars()
   }
@@ -203,7 +234,6 @@ inline fn claim_alone<T: Amount>(
     wear.lone_layer_pays_a_sum(layer, (old left).in_lane(k), all[k])
   }
 
-  proof thinning_a_queue(old queue, next)
   count
 }
 
@@ -396,18 +426,18 @@ inline fn CutBalances.claim_row(
 
 // Does what `claim_alone` does, for a layer with sublimits. The order of its losses decides which
 // of those they wear down before the cap runs out.
-inline fn claim_in_order<T: Amount>(
+inline fn claim_in_order<T: Amount, R: Queued of T>(
   layers: Arrangement,
   layer: PiledLayer,
   edit left: Balances,
-  edit queue: [Priced<T>],
+  edit queue: [R],
   next: T,
 ) -> Size {
-  spec all = priced_claims(layers, old queue)
-  proved require all_fit(all, largest<T>()), are_covered(layers, queue, layer.cover)
+  spec all = row_claims(layers, old queue)
+  proved require R.has_labels, all_fit(all, largest<T>()), are_covered(layers, queue, layer.cover)
   claim is_worn([layer], [old left], [left], all)
   claim result <= queue.size,
-    queue[..result] == (old queue).filter(row => has_loss_above(row.losses, next))
+    queue[..result] == (old queue).filter(row => has_loss_above(row.amounts(), next))
 
   deductible = T.at_most(layer.deductible)
   limit = T.at_most(layer.event_limit)
@@ -420,20 +450,21 @@ inline fn claim_in_order<T: Amount>(
 
     spec old_cut = cut
     row = copy queue[i]
+    losses = row.amounts()
     var reached = [T.at_most(0); width]
     cut.claim_row(
       false,
       deductible,
       limit,
       next,
-      row.losses,
-      sublimit_numbers(layers, layer, row.labels),
+      losses,
+      sublimit_numbers(layers, layer, row.label_row()),
       edit reached,
     )
     prove every k in 0..width {
       has_followed([layer], [left.in_lane(k)], largest<T>(), cut.in_lane(k), all[k][..i + 1])
     } by {
-      prove wear.fits(all[k], largest<T>()), all[k][i] == priced_claim(layers, row, k)
+      prove wear.fits(all[k], largest<T>()), all[k][i] == row_claim(layers, row, k)
       following_one_more(
         [layer],
         [left.in_lane(k)],
@@ -446,7 +477,7 @@ inline fn claim_in_order<T: Amount>(
     }
 
     queue[count] = row
-    count += Int(any_lane(k => row.losses[k] > next))
+    count += Int(any_lane(k => losses[k] > next))
   }
 
   cut.save(false, edit left)
@@ -454,17 +485,17 @@ inline fn claim_in_order<T: Amount>(
 }
 
 // Claims these losses from the first of the layers that remain of a pile. Moves the rows that have
-// more to pay to the front, and returns how many there are. Labels only matter if it `is_mixed`.
+// more to pay to the front, and returns how many there are. Labels only matter if it `has_labels`.
 inline fn claim_first<T: Amount>(
   layers: Arrangement,
-  is_mixed: Bool,
+  has_labels: Bool,
   is_cap_only: Bool,
   remaining: [PiledLayer],
   edit left: [Balances],
   edit unpaid: [Unpaid<T>],
 ) -> Size {
   require remaining.size > 0, left.size == remaining.size
-  spec all = unpaid_claims(layers, is_mixed, old unpaid)
+  spec all = unpaid_claims(layers, has_labels, old unpaid)
   proved require all_fit(all, largest<T>()), not is_cap_only or has_only_a_cap(left[0])
   claim result <= unpaid.size, left[1..] == (old left)[1..]
   claim wear.are_passed_on(
@@ -472,7 +503,7 @@ inline fn claim_first<T: Amount>(
     old left,
     left[0],
     all,
-    unpaid_claims(layers, is_mixed, unpaid[..result]),
+    unpaid_claims(layers, has_labels, unpaid[..result]),
   )
 
   layer = remaining[0]
@@ -487,7 +518,7 @@ inline fn claim_first<T: Amount>(
   }
 
   for i in 0..unpaid.size {
-    spec passed = unpaid_claims(layers, is_mixed, unpaid[..count])
+    spec passed = unpaid_claims(layers, has_labels, unpaid[..count])
 
     invariant count <= i, unpaid[i..] == (old unpaid)[i..]
     invariant every k in 0..width {
@@ -498,13 +529,13 @@ inline fn claim_first<T: Amount>(
     spec kept = unpaid[..count]
     spec old_cut = cut
     losses = copy unpaid[i].losses
-    claimed = if is_mixed {
+    claimed = if has_labels {
       covered(layers, layers.labels_are_bits(), layer.cover, unpaid[i].labels, losses)
     } else {
       losses
     }
 
-    numbers = if is_mixed and not is_cap_only {
+    numbers = if has_labels and not is_cap_only {
       sublimit_numbers(layers, layer, unpaid[i].labels)
     } else {
       [u32(0); width]
@@ -514,7 +545,7 @@ inline fn claim_first<T: Amount>(
     prove every k in 0..width { cut.in_lane(k).is_possible(is_cap_only) }
     cut.claim_row(is_cap_only, deductible, limit, next, claimed, numbers, edit reached)
 
-    if is_mixed { unpaid[count].labels = unpaid[i].labels }
+    if has_labels { unpaid[count].labels = unpaid[i].labels }
     unpaid[count].losses = losses
     unpaid[count].reached = reached
     spec rest = unpaid[count]
@@ -529,13 +560,13 @@ inline fn claim_first<T: Amount>(
         largest<T>(),
         cut.in_lane(k),
         all[k][..i + 1],
-        unpaid_claims(layers, is_mixed, unpaid[..count])[k],
+        unpaid_claims(layers, has_labels, unpaid[..count])[k],
       )
     } by {
-      so_far = unpaid_claims(layers, is_mixed, kept)[k]
-      more = unpaid_claim(layers, is_mixed, rest, k)
-      prove wear.fits(all[k], largest<T>()), all[k][i] == unpaid_claim(layers, is_mixed, row, k)
-      prove unpaid_claims(layers, is_mixed, unpaid[..count])[k]
+      so_far = unpaid_claims(layers, has_labels, kept)[k]
+      more = unpaid_claim(layers, has_labels, rest, k)
+      prove wear.fits(all[k], largest<T>()), all[k][i] == unpaid_claim(layers, has_labels, row, k)
+      prove unpaid_claims(layers, has_labels, unpaid[..count])[k]
         == if is_kept { so_far + [more] } else { so_far }
       clamping_is_harmless(
         remaining,
@@ -561,7 +592,7 @@ inline fn claim_first<T: Amount>(
       lane(old left, k),
       left[0].in_lane(k),
       all[k],
-      unpaid_claims(layers, is_mixed, unpaid[..count])[k],
+      unpaid_claims(layers, has_labels, unpaid[..count])[k],
     )
   } by {
     saving_is_exact(
@@ -580,13 +611,13 @@ inline fn claim_first<T: Amount>(
 // Claims these losses from each of a pile's layers in turn.
 inline fn claim_in_turn<T: Amount>(
   layers: Arrangement,
-  is_mixed: Bool,
+  has_labels: Bool,
   pile: Pile,
   edit left: [Balances],
   edit unpaid: [Unpaid<T>],
 ) {
   require left.size == pile.layers.size
-  spec all = unpaid_claims(layers, is_mixed, old unpaid)
+  spec all = unpaid_claims(layers, has_labels, old unpaid)
   proved require all_fit(all, largest<T>())
   claim is_worn(pile.layers, old left, left, all)
 
@@ -599,11 +630,11 @@ inline fn claim_in_turn<T: Amount>(
       left,
       i,
       all,
-      unpaid_claims(layers, is_mixed, unpaid[..waiting]),
+      unpaid_claims(layers, has_labels, unpaid[..waiting]),
     )
 
     spec middle = left
-    spec claims = unpaid_claims(layers, is_mixed, unpaid[..waiting])
+    spec claims = unpaid_claims(layers, has_labels, unpaid[..waiting])
     remaining = pile.layers[i..]
 
     // A layer with only a cap left gets its own copy of the loop.
@@ -611,10 +642,10 @@ inline fn claim_in_turn<T: Amount>(
       proof wear.used_up_layer_passes_all_on(remaining, left[i..], claims, largest<T>())
     } else if has_only_a_cap(left[i]) {
       waiting =
-        claim_first(layers, is_mixed, true, remaining, edit left[i..], edit unpaid[..waiting])
+        claim_first(layers, has_labels, true, remaining, edit left[i..], edit unpaid[..waiting])
     } else {
       waiting =
-        claim_first(layers, is_mixed, false, remaining, edit left[i..], edit unpaid[..waiting])
+        claim_first(layers, has_labels, false, remaining, edit left[i..], edit unpaid[..waiting])
     }
 
     proof wear.one_more_layer(
@@ -625,7 +656,7 @@ inline fn claim_in_turn<T: Amount>(
       i,
       all,
       claims,
-      unpaid_claims(layers, is_mixed, unpaid[..waiting]),
+      unpaid_claims(layers, has_labels, unpaid[..waiting]),
       largest<T>(),
     )
     i += 1
@@ -637,7 +668,7 @@ inline fn claim_in_turn<T: Amount>(
     left,
     i,
     all,
-    unpaid_claims(layers, is_mixed, unpaid[..waiting]),
+    unpaid_claims(layers, has_labels, unpaid[..waiting]),
   )
 }
 
@@ -664,23 +695,32 @@ fn grow_unpaid<T: Amount>(edit unpaid: List<Unpaid<T>>, size: Size) {
   unpaid.grow_to(size, Unpaid { labels: [0; width], losses: zeros, reached: zeros })
 }
 
-// Does for a pile of any size what `claim_alone` does for one layer.
-inline fn claim_pile<T: Amount>(
+// Claims these losses from one of a tower's piles. Moves the rows with a loss above `next` to the
+// front, and returns how many there are.
+inline fn claim_pile<T: Amount, R: Queued of T>(
   layers: Arrangement,
   pile: Pile,
   edit left: [Balances],
-  edit queue: [[T; width]],
+  edit queue: [R],
   next: T,
   edit spare: List<Unpaid<T>>,
 ) -> Size {
   require left.size == pile.layers.size
-  spec all = queued_claims(old queue)
-  proved require all_fit(all, largest<T>())
+  spec all = row_claims(layers, old queue)
+  spec cover = pile.layers[0].cover
+  proved require all_fit(all, largest<T>()), are_covered(layers, queue, cover)
   claim is_worn(pile.layers, old left, left, all)
-  claim result <= queue.size, is_thinned(queued_claims(queue[..result]), all, next)
+  claim result <= queue.size, are_covered(layers, queue[..result], cover)
+  claim is_thinned(row_claims(layers, queue[..result]), all, next)
 
+  proof thinning_rows(layers, queue, next)
   if pile.layers is [layer] {
-    count = claim_alone(layer, edit left[0], edit queue, next)
+    count = if R.has_labels {
+      claim_in_order(layers, layer, edit left[0], edit queue, next)
+    } else {
+      claim_alone(layers, layer, edit left[0], edit queue, next)
+    }
+
     prove pile.layers == [layer], old left == [(old left)[0]], left == [left[0]]
     return count
   }
@@ -688,24 +728,27 @@ inline fn claim_pile<T: Amount>(
   grow_unpaid(edit spare, queue.size)
   edit unpaid = spare[..queue.size]
   var count: Size = 0
-  for row in 0..queue.size {
-    invariant count <= row, queue[row..] == (old queue)[row..]
-    invariant queue[..count] == (old queue)[..row].filter(losses => has_loss_above(losses, next))
-    invariant every i in 0..row {
-      unpaid[i].losses == (old queue)[i] and unpaid[i].reached == [T.at_most(0); width]
+  for i in 0..queue.size {
+    invariant count <= i, queue[i..] == (old queue)[i..]
+    invariant queue[..count] == (old queue)[..i].filter(own => has_loss_above(own.amounts(), next))
+    invariant every j in 0..i {
+      unpaid[j].losses == (old queue)[j].amounts()
+        and unpaid[j].reached == [T.at_most(0); width]
+        and (not R.has_labels or unpaid[j].labels == (old queue)[j].label_row())
     }
 
-    losses = copy queue[row]
-    unpaid[row].losses = losses
-    unpaid[row].reached = [T.at_most(0); width]
-    queue[count] = losses
+    row = copy queue[i]
+    losses = row.amounts()
+    if R.has_labels { unpaid[i].labels = row.label_row() }
+    unpaid[i].losses = losses
+    unpaid[i].reached = [T.at_most(0); width]
+    queue[count] = row
     count += Int(any_lane(k => losses[k] > next))
   }
 
-  proof thinning_a_queue(old queue, next)
-  prove every k in 0..width { unpaid_claims(layers, false, unpaid)[k] == all[k] }
-  prove unpaid_claims(layers, false, unpaid) == all
-  claim_in_turn(layers, false, pile, edit left, edit unpaid)
+  prove every k in 0..width { unpaid_claims(layers, R.has_labels, unpaid)[k] == all[k] }
+  prove unpaid_claims(layers, R.has_labels, unpaid) == all
+  claim_in_turn(layers, R.has_labels, pile, edit left, edit unpaid)
   count
 }
 
@@ -731,19 +774,19 @@ pub spec fn has_balances(piles: [Pile], left: [PileBalances]) -> Bool {
   left.size == piles.size and every i in 0..piles.size { left[i].size == piles[i].layers.size }
 }
 
-simd fn settle_tower<T: Amount>(
+simd fn settle_tower<T: Amount, R: Queued of T>(
   layers: Arrangement,
   tower: Tower,
   cover: Size,
   rows: [Priced<T>],
   edit left: [PileBalances],
-  edit queue: [[T; width]],
+  edit queue: [R],
   edit spare: List<Unpaid<T>>,
 ) {
   require left.size == tower.piles.size, queue.size == rows.size
-  spec claims = priced_claims(layers, rows)
+  spec claims = row_claims(layers, rows)
   proved require tower.cover == cover,
-    not tower.has_sublimits,
+    R.has_labels == tower.has_sublimits,
     has_balances(tower.piles, left),
     all_fit(claims, largest<T>())
   claim are_worn(tower.piles, old left, left, claims, left.size)
@@ -763,7 +806,7 @@ simd fn settle_tower<T: Amount>(
     count = sift(layers, false, cover, rows, floor, edit queue)
   }
 
-  spec all = masked(claims, cover, false)
+  spec all = masked(claims, cover, R.has_labels)
   while count > 0 and current < left.size {
     invariant count <= queue.size,
       current <= left.size,
@@ -772,13 +815,13 @@ simd fn settle_tower<T: Amount>(
     pile = tower.piles[current]
     following = next_pile(left, current + 1)
     next = floor_of<T>(tower, following)
-    spec waiting = queued_claims(queue[..count])
+    spec waiting = row_claims(layers, queue[..count])
     spec low = floor_of<T>(tower, current).dollars()
     count = claim_pile(layers, pile, edit left[current], edit queue[..count], next, edit spare)
 
     proof {
       wear.thinning_is_harmless(pile.layers, (old left)[current], left[current], waiting, all, low)
-      wear.thinning_again(queued_claims(queue[..count]), waiting, all, low, next.dollars())
+      wear.thinning_again(row_claims(layers, queue[..count]), waiting, all, low, next.dollars())
       skipping_piles(tower.piles, old left, left, all, current + 1, following)
     }
 
@@ -790,7 +833,7 @@ simd fn settle_tower<T: Amount>(
       tower,
       old left,
       left,
-      queued_claims(queue[..count]),
+      row_claims(layers, queue[..count]),
       all,
       current,
       floor_of<T>(tower, current).dollars(),
@@ -798,7 +841,7 @@ simd fn settle_tower<T: Amount>(
   }
 
   prove every i, pile in tower.piles { is_worn(pile.layers, (old left)[i], left[i], claims) } by {
-    wear.masking_is_harmless(pile.layers, (old left)[i], left[i], claims, cover, false)
+    wear.masking_is_harmless(pile.layers, (old left)[i], left[i], claims, cover, R.has_labels)
   }
 }
 
@@ -810,7 +853,7 @@ simd fn settle_mixed<T: Amount>(
   edit spare: List<Unpaid<T>>,
 ) {
   require left.size == pile.layers.size
-  spec claims = priced_claims(layers, rows)
+  spec claims = row_claims(layers, rows)
   proved require all_fit(claims, largest<T>())
   claim is_worn(pile.layers, old left, left, claims)
 
@@ -829,149 +872,11 @@ simd fn settle_mixed<T: Amount>(
     count += Int(any_lane(k => row.losses[k] > floor))
   }
 
-  spec kept = priced_claims(layers, rows.filter(row => has_loss_above(row.losses, floor)))
-  proof thinning_priced_rows(layers, rows, floor)
+  spec kept = row_claims(layers, rows.filter(row => has_loss_above(row.losses, floor)))
+  proof thinning_rows(layers, rows, floor)
   prove every k in 0..width { unpaid_claims(layers, true, unpaid[..count])[k] == kept[k] }
   claim_in_turn(layers, true, pile, edit left, edit unpaid[..count])
   proof wear.thinning_is_harmless(pile.layers, old left, left, kept, claims, floor.dollars())
-}
-
-// Does what `sift` does, and keeps the labels.
-inline fn sift_labeled<T: Amount>(
-  layers: Arrangement,
-  cover: Size,
-  rows: [Priced<T>],
-  floor: T,
-  edit queue: [Priced<T>],
-) -> Size {
-  require queue.size == rows.size
-  proved require all_fit(priced_claims(layers, rows), largest<T>())
-  claim result <= queue.size, are_covered(layers, queue[..result], cover)
-  claim is_thinned(
-    priced_claims(layers, queue[..result]),
-    masked(priced_claims(layers, rows), cover, true),
-    floor,
-  )
-
-  var count: Size = 0
-  spec var all: [Priced<T>] = []
-  for i in 0..queue.size {
-    invariant count <= i, all.size == i, are_covered(layers, all, cover)
-    invariant queue[..count] == all.filter(row => has_loss_above(row.losses, floor))
-    invariant every j in 0..i {
-      every k in 0..width {
-        priced_claim(layers, all[j], k) == priced_claim(layers, rows[j], k).masked(cover, true)
-      }
-    }
-
-    losses = covered(layers, layers.labels_are_bits(), cover, rows[i].labels, rows[i].losses)
-    row = Priced { labels: rows[i].labels, losses }
-    queue[count] = row
-    count += Int(any_lane(k => losses[k] > floor))
-    spec all = all + [row]
-  }
-
-  prove every k in 0..width {
-    priced_claims(layers, all)[k] == masked(priced_claims(layers, rows), cover, true)[k]
-  }
-
-  prove priced_claims(layers, all) == masked(priced_claims(layers, rows), cover, true)
-  proof wear.masked_claims_fit(priced_claims(layers, rows), cover, true, largest<T>())
-  proof thinning_priced_rows(layers, all, floor)
-  count
-}
-
-// Does what `claim_pile` does, for a pile with sublimits.
-inline fn claim_labeled<T: Amount>(
-  layers: Arrangement,
-  cover: Size,
-  pile: Pile,
-  edit left: [Balances],
-  edit queue: [Priced<T>],
-  next: T,
-  edit spare: List<Unpaid<T>>,
-) -> Size {
-  require left.size == pile.layers.size
-  spec all = priced_claims(layers, old queue)
-  proved require all_fit(all, largest<T>()),
-    pile.cover() == cover,
-    are_covered(layers, queue, cover)
-  claim is_worn(pile.layers, old left, left, all)
-  claim result <= queue.size, are_covered(layers, queue[..result], cover)
-  claim is_thinned(priced_claims(layers, queue[..result]), all, next)
-
-  proof thinning_priced_rows(layers, queue, next)
-  if pile.layers is [layer] {
-    count = claim_in_order(layers, layer, edit left[0], edit queue, next)
-    return count
-  }
-
-  settle_mixed(layers, pile, queue, edit left, edit spare)
-  keep_above(edit queue, next)
-}
-
-// Does what `settle_tower` does, for a tower with sublimits. Its labels would slow the others down.
-simd fn settle_labeled<T: Amount>(
-  layers: Arrangement,
-  tower: Tower,
-  cover: Size,
-  rows: [Priced<T>],
-  edit left: [PileBalances],
-  edit queue: [Priced<T>],
-  edit spare: List<Unpaid<T>>,
-) {
-  require left.size == tower.piles.size, queue.size == rows.size
-  spec claims = priced_claims(layers, rows)
-  proved require tower.cover == cover,
-    has_balances(tower.piles, left),
-    all_fit(claims, largest<T>())
-  claim are_worn(tower.piles, old left, left, claims, left.size)
-
-  simd.enable_gathers()
-  simd512.enable()
-
-  var current = next_pile(left, 0)
-  if current == left.size { return }
-
-  var count = sift_labeled(layers, cover, rows, floor_of<T>(tower, current), edit queue)
-  spec all = masked(claims, cover, true)
-  while count > 0 and current < left.size {
-    invariant count <= queue.size,
-      current <= left.size,
-      are_worn(tower.piles, old left, left, all, current)
-
-    pile = tower.piles[current]
-    following = next_pile(left, current + 1)
-    next = floor_of<T>(tower, following)
-    spec waiting = priced_claims(layers, queue[..count])
-    spec low = floor_of<T>(tower, current).dollars()
-    count =
-      claim_labeled(layers, cover, pile, edit left[current], edit queue[..count], next, edit spare)
-
-    proof {
-      wear.thinning_is_harmless(pile.layers, (old left)[current], left[current], waiting, all, low)
-      wear.thinning_again(priced_claims(layers, queue[..count]), waiting, all, low, next.dollars())
-      skipping_piles(tower.piles, old left, left, all, current + 1, following)
-    }
-
-    current = following
-  }
-
-  proof if current < left.size {
-    running_out(
-      tower,
-      old left,
-      left,
-      priced_claims(layers, queue[..count]),
-      all,
-      current,
-      floor_of<T>(tower, current).dollars(),
-    )
-  }
-
-  prove every i, pile in tower.piles { is_worn(pile.layers, (old left)[i], left[i], claims) } by {
-    wear.masking_is_harmless(pile.layers, (old left)[i], left[i], claims, cover, true)
-  }
 }
 
 inline fn fresh<T: Amount>(row: Priced<T>) -> Unpaid<T> {
@@ -987,13 +892,13 @@ fn Backlog.settle_in(
   edit left: [PileBalances],
 ) {
   require size <= @rows.size
-  spec claims = priced_claims(layers, (old @rows)[..size])
+  spec claims = row_claims(layers, (old @rows)[..size])
   proved require has_balances(tower.piles, left), all_fit(claims, largest<T>())
   claim @rows == old @rows, are_worn(tower.piles, old left, left, claims, left.size)
 
   if tower.cover is some(cover) and tower.has_sublimits {
     @labeled.grow_to(size, Priced { labels: [0; width], losses: [T.at_most(0); width] })
-    settle_labeled(
+    settle_tower(
       layers,
       tower,
       cover,
@@ -1006,8 +911,16 @@ fn Backlog.settle_in(
   }
 
   if tower.cover is some(cover) {
-    @queue.grow_to(size, [T.at_most(0); width])
-    settle_tower(layers, tower, cover, @rows[..size], edit left, edit @queue[..size], edit @unpaid)
+    @unlabeled.grow_to(size, Unlabeled { losses: [T.at_most(0); width] })
+    settle_tower(
+      layers,
+      tower,
+      cover,
+      @rows[..size],
+      edit left,
+      edit @unlabeled[..size],
+      edit @unpaid,
+    )
     return
   }
 
@@ -1061,7 +974,7 @@ pub spec fn is_settled(
 // Settles the first `size` rows. `left` has the balances of each pile of each tower.
 pub fn Backlog.settle(edit self, layers: Arrangement, size: Size, edit left: [List<PileBalances>]) {
   require size <= @rows.size
-  spec claims = priced_claims(layers, (old @rows)[..size])
+  spec claims = row_claims(layers, (old @rows)[..size])
   proved require has_all_balances(layers, left), all_fit(claims, largest<T>())
   claim is_settled(layers, old left, left, claims)
 
@@ -1073,16 +986,16 @@ pub fn Backlog.settle(edit self, layers: Arrangement, size: Size, edit left: [Li
       floor <= layers.towers[later].deductible() and left[later] == (old left)[later]
     }
 
-    invariant stand_for(priced_claims(layers, @rows[..count]), claims, low)
+    invariant stand_for(row_claims(layers, @rows[..count]), claims, low)
 
     if tower.deductible() > 2 * floor and layers.towers.size - t >= towers_worth_thinning_for {
       floor = tower.deductible()
       spec rows = @rows[..count]
       count = keep_above(edit @rows[..count], T.at_most(floor))
-      proof thinning_priced_rows(layers, rows, T.at_most(floor))
+      proof thinning_rows(layers, rows, T.at_most(floor))
       proof wear.thinning_again(
-        priced_claims(layers, @rows[..count]),
-        priced_claims(layers, rows),
+        row_claims(layers, @rows[..count]),
+        row_claims(layers, rows),
         claims,
         low,
         T.at_most(floor).dollars(),
@@ -1090,7 +1003,7 @@ pub fn Backlog.settle(edit self, layers: Arrangement, size: Size, edit left: [Li
       spec low = T.at_most(floor).dollars()
     }
 
-    spec kept = priced_claims(layers, @rows[..count])
+    spec kept = row_claims(layers, @rows[..count])
     if count == 0 {
       prove every later in t..left.size {
         are_worn(

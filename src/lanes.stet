@@ -8,7 +8,7 @@ import ./coverage { Dollars, Layer, Left, Program, max_dollars, paid_for }
 import ./draws { Block, Priced, Tables }
 import ./events { Event, Source, State, Year, after_events, max_years }
 import ./generators { Generators }
-import ./lane_coverage { Backlog, PileBalances, has_all_balances, is_settled, priced_claims }
+import ./lane_coverage { Backlog, PileBalances, has_all_balances, is_settled, row_claims }
 import ./plain { LayerUse, Outcome, year_at }
 import ./rows { Amount, Amounts, Balances, Row, any_lane, lanes_in, largest, narrow_limit, width }
 import ./settlement
@@ -126,7 +126,7 @@ inline fn Lanes.run_block(
         edit scratch.narrow.rows_to_fill(size),
       ) is some(block) {
     spec rows = scratch.narrow.rows[..size]
-    spec kept = priced_claims(@layers, rows[..block.kept])
+    spec kept = row_claims(@layers, rows[..block.kept])
     proof block_has_the_claims(tables, @layers, block, old lanes, live, narrow_floor, rows)
     scratch.narrow.settle(@layers, block.kept, edit scratch.left)
     proof kept_rows_settle_all(
@@ -145,7 +145,7 @@ inline fn Lanes.run_block(
 
   block = tables.wide_block(edit lanes, live, @floor, edit scratch.wide.rows_to_fill(size))
   spec rows = scratch.wide.rows[..size]
-  spec kept = priced_claims(@layers, rows[..block.kept])
+  spec kept = row_claims(@layers, rows[..block.kept])
   proof block_has_the_claims(tables, @layers, block, old lanes, live, Int(@floor), rows)
   scratch.wide.settle(@layers, block.kept, edit scratch.left)
   proof kept_rows_settle_all(

@@ -2,40 +2,33 @@
 part of lane_coverage
 
 // What proofs see in each kind of row.
-pub spec fn priced_claim<T: Amount>(layers: Arrangement, row: Priced<T>, k: Int) -> Claim {
+pub spec fn row_claim<R: Queued>(layers: Arrangement, row: R, k: Int) -> Claim {
   if not (0 <= k < width) { return Claim { loss: 0 } }
-  Claim { words: layers.words_of(row.labels[k]), loss: row.losses[k].dollars() }
-}
-
-spec fn queued_claim<T: Amount>(row: [T; width], k: Int) -> Claim {
-  Claim { loss: if 0 <= k < width { row[k].dollars() } else { 0 } }
+  words = if R.has_labels { layers.words_of(row.label_row()[k]) } else { [] }
+  Claim { words, loss: row.amounts()[k].dollars() }
 }
 
 spec fn unpaid_claim<T: Amount>(
   layers: Arrangement,
-  is_mixed: Bool,
+  has_labels: Bool,
   row: Unpaid<T>,
   k: Int,
 ) -> Claim {
   if not (0 <= k < width) { return Claim { loss: 0 } }
-  words = if is_mixed { layers.words_of(row.labels[k]) } else { [] }
+  words = if has_labels { layers.words_of(row.labels[k]) } else { [] }
   Claim { words, loss: row.losses[k].dollars(), reached: row.reached[k].dollars() }
 }
 
-pub spec fn priced_claims<T: Amount>(layers: Arrangement, rows: [Priced<T>]) -> [[Claim]] {
-  by_lane(rows, (row, k) => priced_claim(layers, row, k))
-}
-
-spec fn queued_claims<T: Amount>(rows: [[T; width]]) -> [[Claim]] {
-  by_lane(rows, (row, k) => queued_claim(row, k))
+pub spec fn row_claims<R: Queued>(layers: Arrangement, rows: [R]) -> [[Claim]] {
+  by_lane(rows, (row, k) => row_claim(layers, row, k))
 }
 
 spec fn unpaid_claims<T: Amount>(
   layers: Arrangement,
-  is_mixed: Bool,
+  has_labels: Bool,
   rows: [Unpaid<T>],
 ) -> [[Claim]] {
-  by_lane(rows, (row, k) => unpaid_claim(layers, is_mixed, row, k))
+  by_lane(rows, (row, k) => unpaid_claim(layers, has_labels, row, k))
 }
 
 // Whether `kept` has all the claims that are above `floor`, and they still fit in a T.
@@ -43,43 +36,27 @@ spec fn is_thinned<T: Amount>(kept: [[Claim]], all: [[Claim]], floor: T) -> Bool
   stand_for(kept, all, floor.dollars()) and all_fit(kept, largest<T>())
 }
 
-proof fn thinning_a_queue<T: Amount>(rows: [[T; width]], floor: T) {
-  require all_fit(queued_claims(rows), largest<T>())
-  claim is_thinned(
-    queued_claims(rows.filter(row => has_loss_above(row, floor))),
-    queued_claims(rows),
-    floor,
-  )
+pub proof fn thinning_rows<T: Amount, R: Queued of T>(layers: Arrangement, rows: [R], floor: T) {
+  require all_fit(row_claims(layers, rows), largest<T>())
+
+  spec kept = rows.filter(row => has_loss_above(row.amounts(), floor))
+  claim is_thinned(row_claims(layers, kept), row_claims(layers, rows), floor)
 
   wear.thinning(
     rows,
-    row => has_loss_above(row, floor),
-    (row, k) => queued_claim(row, k),
-    floor.dollars(),
-    largest<T>(),
-  )
-}
-
-pub proof fn thinning_priced_rows<T: Amount>(layers: Arrangement, rows: [Priced<T>], floor: T) {
-  require all_fit(priced_claims(layers, rows), largest<T>())
-
-  spec kept = rows.filter(row => has_loss_above(row.losses, floor))
-  claim is_thinned(priced_claims(layers, kept), priced_claims(layers, rows), floor)
-
-  wear.thinning(
-    rows,
-    row => has_loss_above(row.losses, floor),
-    (row, k) => priced_claim(layers, row, k),
+    row => has_loss_above(row.amounts(), floor),
+    (row, k) => row_claim(layers, row, k),
     floor.dollars(),
     largest<T>(),
   )
 }
 
 // Whether these rows have no loss that a cover leaves out.
-spec fn are_covered<T: Amount>(layers: Arrangement, rows: [Priced<T>], cover: Int) -> Bool {
+spec fn are_covered<R: Queued>(layers: Arrangement, rows: [R], cover: Int) -> Bool {
   every row in rows {
     every k in 0..width {
-      row.losses[k].dollars() == 0 or applies(layers.words_of(row.labels[k]), cover)
+      own = row_claim(layers, row, k)
+      own.loss == 0 or applies(own.words, cover)
     }
   }
 }

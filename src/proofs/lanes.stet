@@ -42,7 +42,7 @@ proof fn lane_has_the_claims<T: Amount>(
 
   spec year = upcoming(tables.source, start, live, all.size)[k]
   spec claims = year.map(event => claim_for(layers, event))
-  spec padded = priced_claims(layers, all)[k]
+  spec padded = row_claims(layers, all)[k]
   claim wear.above(padded, floor) == wear.above(claims, floor),
     wear.fits(padded, draws.lane_total(all, k))
   claim draws.lane_total(all, k) == year.sum(event => Int(event.loss))
@@ -55,7 +55,7 @@ proof fn lane_has_the_claims<T: Amount>(
     event = tables.source.event_at(after_events(start.state(k), i))
     prove all[i].labels[k] == tables.cause_labels[event.cause]
     prove layers.words_of(all[i].labels[k]) == layers.words_for(event.cause)
-    prove padded[i] == lane_coverage.priced_claim(layers, all[i], k)
+    prove padded[i] == lane_coverage.row_claim(layers, all[i], k)
   }
 
   padding_is_harmless(padded, claims, floor)
@@ -76,14 +76,14 @@ proof fn block_has_the_claims<T: Amount>(
     tables.is_block(block, start, live, floor, rows)
 
   spec coming = upcoming(tables.source, start, live, rows.size)
-  spec kept = priced_claims(layers, rows[..block.kept])
+  spec kept = row_claims(layers, rows[..block.kept])
   claim wear.all_fit(kept, largest<T>()),
     wear.stand_for(kept, claims_for(layers, coming), floor.dollars())
   claim every k in 0..width {
     block.totals[k].dollars() == coming[k].sum(event => Int(event.loss))
   }
 
-  all = priced_claims(layers, block.all)
+  all = row_claims(layers, block.all)
   prove every k in 0..width {
     wear.above(all[k], floor.dollars())
         == wear.above(claims_for(layers, coming)[k], floor.dollars())
@@ -93,7 +93,7 @@ proof fn block_has_the_claims<T: Amount>(
     lane_has_the_claims(tables, layers, block.all, start, live, floor.dollars(), k)
   }
 
-  lane_coverage.thinning_priced_rows(layers, block.all, floor)
+  lane_coverage.thinning_rows(layers, block.all, floor)
 }
 
 proof fn kept_rows_settle_all(
