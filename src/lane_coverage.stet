@@ -3,6 +3,8 @@
 // Rows of losses are settled a few hundred at a time. Each tower takes the rows in which it has a
 // loss above its lowest deductible, and each of its layers passes on only the rows that reach the
 // next. Most losses are small, so the rows soon run out.
+part lane_coverage/queues
+part lane_coverage/cut_balances
 part proofs/lane_coverage
 
 import cpu/simd
@@ -37,119 +39,6 @@ pub fn Backlog.new<T: Amount>() -> Backlog<T> { Backlog {} }
 pub fn Backlog.rows_to_fill(edit self, size: Size) -> edit [Priced<T>] {
   @rows.grow_to(size, Priced { labels: [0; width], losses: [T.at_most(0); width] })
   @rows[..size]
-}
-
-// A row of losses in a tower's queue. Only sublimits need their labels there, and carrying those
-// would slow the other towers down. So there are two kinds of row, and each gets its own copy of
-// the code that's generic in them.
-pub trait Queued: Plain {
-  type Loss: Amount
-  const has_labels: Bool
-  set(edit self, labels: Row, losses: [Self.Loss; width])  // A new row would go via the stack.
-  amounts(self) -> [Self.Loss; width]
-  label_row(self) -> Row
-}
-
-pub Priced<T> is Queued {
-  Loss = T
-  has_labels = true
-
-  inline fn set(edit self, labels: Row, losses: [T; width]) {
-    @labels = labels
-    @losses = losses
-  }
-
-  inline fn amounts(self) -> [T; width] { @losses }
-  inline fn label_row(self) -> Row { @labels }
-}
-
-data Unlabeled<T: Amount> { losses: [T; width] }
-
-Unlabeled<T> is Queued {
-  Loss = T
-  has_labels = false
-  inline fn set(edit self, _labels: Row, losses: [T; width]) { @losses = losses }
-  inline fn amounts(self) -> [T; width] { @losses }
-  inline fn label_row(self) -> Row { [0; width] }
-}
-
-// Returns the losses whose `bits` include a cover's, and 0 in the other lanes.
-inline fn only<T: Amount>(cover: Size, bits: Row, losses: [T; width]) -> [T; width] {
-  claim every k in 0..width {
-    result[k].dollars() == if has_bit(bits[k], cover % 32) { losses[k].dollars() } else { 0 }
-  }
-
-  bit = u32(1) << (cover % 32)
-  var kept = [T.at_most(0); width]
-  for k in 0..width {
-    kept[k] = if bits[k] & bit != 0 { losses[k] } else { T.at_most(0) }
-  }
-
-  kept
-}
-
-// Does the same for either kind of label.
-inline fn covered<T: Amount>(
-  layers: Arrangement,
-  labels_are_bits: Bool,
-  cover: Size,
-  labels: Row,
-  losses: [T; width],
-) -> [T; width] {
-  proved require labels_are_bits == layers.labels_are_bits()
-  claim every k in 0..width {
-    result[k].dollars()
-      == if applies(layers.words_of(labels[k]), cover) { losses[k].dollars() } else { 0 }
-  }
-
-  var bits = copy labels
-  if not labels_are_bits {
-    by_cause = layers.cause_words[cover / 32][..]
-    for k in 0..width { bits[k] = by_cause[labels[k]] }
-  }
-
-  only(cover, bits, losses)
-}
-
-// Fills the front of `queue` with the covered losses of the rows that have one above `floor`, and
-// returns how many rows there are.
-inline fn sift<T: Amount, R: Queued of T>(
-  layers: Arrangement,
-  labels_are_bits: Bool,
-  cover: Size,
-  rows: [Priced<T>],
-  floor: T,
-  edit queue: [R],
-) -> Size {
-  require queue.size == rows.size
-  spec claims = masked(row_claims(layers, rows), cover, R.has_labels)
-  proved require labels_are_bits == layers.labels_are_bits()
-  proved require all_fit(row_claims(layers, rows), largest<T>())
-  claim result <= queue.size, are_covered(layers, queue[..result], cover)
-  claim is_thinned(row_claims(layers, queue[..result]), claims, floor)
-
-  var count: Size = 0
-  spec var all: [R] = []
-  for i in 0..queue.size {
-    invariant count <= i, all.size == i, are_covered(layers, all, cover)
-    invariant queue[..count] == all.filter(row => has_loss_above(row.amounts(), floor))
-    invariant every j in 0..i {
-      every k in 0..width {
-        row_claim(layers, all[j], k) == row_claim(layers, rows[j], k).masked(cover, R.has_labels)
-      }
-    }
-
-    losses = covered(layers, labels_are_bits, cover, rows[i].labels, rows[i].losses)
-    queue[count].set(rows[i].labels, losses)
-    spec all = all + [queue[count]]
-    count += Int(any_lane(k => losses[k] > floor))
-  }
-
-  prove every k in 0..width { row_claims(layers, all)[k] == claims[k] }
-  prove row_claims(layers, all) == claims
-  proof wear.masked_claims_fit(row_claims(layers, rows), cover, R.has_labels, largest<T>())
-  proof thinning_rows(layers, all, floor)
-  count
 }
 
 // Takes what a layer is offered off its yearly deductible, and then off its cap.
@@ -241,187 +130,6 @@ inline fn has_any_left(left: Balances) -> Bool {
   claim result == not wear.is_used_up([left])
 
   any_lane(k => left.cap[k] > 0) or (left.deductible is some(own) and any_lane(k => own[k] > 0))
-}
-
-inline fn has_only_a_cap(left: Balances) -> Bool {
-  left.deductible is none and left.sublimits.is_empty()
-}
-
-// What a layer has left, with each amount cut down to what a T can hold. Losses whose total fits in
-// one can't use up any more.
-data CutBalances<T: Amount> { deductible: [T; width], cap: [T; width], sublimits: List<[T; width]> }
-
-inline fn cut_down<T: Amount>(amounts: Amounts) -> [T; width] {
-  claim every k in 0..width { result[k].dollars() == min(amounts[k], largest<T>()) }
-
-  var cut = [T.at_most(0); width]
-  for k in 0..width { cut[k] = T.at_most(amounts[k]) }
-  cut
-}
-
-// Returns what's really left of amounts that were cut down, and then worn down to `cut`.
-inline fn restore<T: Amount>(amounts: Amounts, cut: [T; width]) -> Amounts {
-  proved require every k in 0..width { 0 <= cut[k].dollars() <= min(amounts[k], largest<T>()) }
-  claim every k in 0..width {
-    result[k] == restored(amounts[k], largest<T>(), cut[k].dollars())
-  }
-
-  before = cut_down<T>(amounts)
-  var spent = [0; width], left: Amounts = [0; width]
-  for k in 0..width { spent[k] = before[k].minus(cut[k]).dollars() }
-  for k in 0..width { left[k] = amounts[k] - spent[k] }
-  left
-}
-
-// Here and below, only the cap is looked at if the layer `is_cap_only`.
-inline fn CutBalances.new<T: Amount>(is_cap_only: Bool, left: Balances) -> CutBalances<T> {
-  proved require not is_cap_only or has_only_a_cap(left)
-  claim every k in 0..width {
-    result.in_lane(k).mirrors(left.in_lane(k), left.in_lane(k), largest<T>(), 0)
-  }
-
-  var cut = CutBalances {
-    deductible: [T.at_most(0); width],
-    cap: cut_down<T>(left.cap),
-    sublimits: [],
-  }
-
-  if not is_cap_only {
-    if left.deductible is some(amounts) { cut.deductible = cut_down<T>(amounts) }
-    cut.sublimits = left.sublimits.map(amounts => cut_down<T>(amounts))
-  }
-
-  cut
-}
-
-// Wears down the balances that these were cut down from, by as much as these have been.
-inline fn CutBalances.save(self, is_cap_only: Bool, edit left: Balances) {
-  proved require not is_cap_only or has_only_a_cap(left)
-  proved require every k in 0..width { @in_lane(k).is_within(left.in_lane(k), largest<T>()) }
-  claim every k in 0..width {
-    @in_lane(k).stands_for((old left).in_lane(k), left.in_lane(k), largest<T>())
-  }
-
-  left.cap = restore(left.cap, @cap)
-  if not is_cap_only {
-    if edit left.deductible is some(amounts) { amounts = restore(amounts, @deductible) }
-    for place, cut in @sublimits {
-      invariant every done in 0..place {
-        every k in 0..width {
-          left.sublimits[done][k]
-            == restored((old left).sublimits[done][k], largest<T>(), @sublimits[done][k].dollars())
-        }
-      }
-
-      left.sublimits[place] = restore(left.sublimits[place], cut)
-    }
-  }
-}
-
-// Returns the number of each loss's sublimit in a layer.
-inline fn sublimit_numbers(layers: Arrangement, layer: PiledLayer, labels: Row) -> Row {
-  claim every k in 0..width {
-    wear.named_sublimit(result[k]) == wear.sublimit_in(layers.words_of(labels[k]), layer)
-  }
-
-  field = layer.sublimit_field else return [0; width]
-  by_cause = layers.cause_words[field.word][..]
-  var bits = copy labels
-  if not layers.labels_are_bits() {
-    for k in 0..width { bits[k] = by_cause[labels[k]] }
-  }
-
-  for k in 0..width { bits[k] = (bits[k] >> field.shift) & field.mask }
-  bits
-}
-
-// Holds each amount to what's left of the sublimit that has its number, and wears that down.
-inline fn claim_sublimits<T: Amount>(
-  numbers: Row,
-  edit amounts: [T; width],
-  edit sublimits: [[T; width]],
-) {
-  proved require every k in 0..width {
-    amounts[k].dollars() >= 0 and every left in sublimits { left[k].dollars() >= 0 }
-  }
-
-  claim are_limited(numbers, old amounts, amounts, old sublimits, sublimits, sublimits.size)
-
-  for place in 0..sublimits.size {
-    own = u32(place + 1)
-    var left = copy sublimits[place]
-    for k in 0..width {
-      amounts[k] = if numbers[k] == own { min(amounts[k], left[k]) } else { amounts[k] }
-      left[k] = if numbers[k] == own { left[k].minus(amounts[k]) } else { left[k] }
-    }
-
-    sublimits[place] = left
-  }
-}
-
-// Claims a row of losses from a layer, and moves each one's `reached` up to where the next layer
-// can begin. `numbers` has the number of each one's sublimit.
-inline fn CutBalances.claim_row(
-  edit self,
-  is_cap_only: Bool,
-  deductible: T,
-  limit: T,
-  next: T,
-  claimed: [T; width],
-  numbers: Row,
-  edit reached: [T; width],
-) {
-  proved require deductible.dollars() >= 0, limit.dollars() >= 0
-  proved require every k in 0..width { @in_lane(k).is_possible(is_cap_only) }
-  claim every k in 0..width {
-    start = max((old reached)[k].dollars(), deductible.dollars())
-    offered = settlement.offer(claimed[k].dollars(), start, limit.dollars())
-    (before, sublimit) = ((old self).in_lane(k), wear.named_sublimit(numbers[k]))
-    @in_lane(k).follows(before, sublimit, offered)
-      and reached[k].dollars() == max(start + before.share(sublimit, offered), next.dollars())
-  }
-
-  prove not is_cap_only or @sublimits.is_empty() by { prove @in_lane(0).is_possible(is_cap_only) }
-  var starts = copy reached, amounts = copy claimed
-  for k in 0..width {
-    starts[k] = max(reached[k], deductible)
-    amounts[k] = min(max(claimed[k], starts[k]).minus(starts[k]), limit)
-  }
-
-  spec (first_starts, offers) = (starts, amounts)
-  prove every k in 0..width {
-    starts[k].dollars() == max(reached[k].dollars(), deductible.dollars())
-      and offers[k].dollars()
-        == settlement.offer(claimed[k].dollars(), starts[k].dollars(), limit.dollars())
-  }
-
-  if not is_cap_only {
-    for k in 0..width {
-      borne = min(amounts[k], @deductible[k])
-      @deductible[k] = @deductible[k].minus(borne)
-      starts[k] = starts[k].plus(borne)
-      amounts[k] = amounts[k].minus(borne)
-    }
-  }
-
-  prove every k in 0..width {
-    borne = (old self).in_lane(k).borne(offers[k].dollars())
-    @deductible[k].dollars() == (old self).deductible[k].dollars() - borne
-      and starts[k].dollars() == first_starts[k].dollars() + borne
-      and amounts[k].dollars() == offers[k].dollars() - borne
-  }
-
-  for k in 0..width { amounts[k] = min(amounts[k], @cap[k]) }
-  if not is_cap_only { claim_sublimits(numbers, edit amounts, edit @sublimits) }
-  prove every k in 0..width {
-    amounts[k].dollars()
-      == (old self).in_lane(k).covered(wear.named_sublimit(numbers[k]), offers[k].dollars())
-  }
-
-  for k in 0..width {
-    @cap[k] = @cap[k].minus(amounts[k])
-    reached[k] = max(starts[k].plus(amounts[k]), next)
-  }
 }
 
 // Does what `claim_alone` does, for a layer with sublimits. The order of its losses decides which
