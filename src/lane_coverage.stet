@@ -5,6 +5,8 @@
 // next. Most losses are small, so the rows soon run out.
 part lane_coverage/queues
 part lane_coverage/cut_balances
+part lane_coverage/lone_layers
+part lane_coverage/overlaps
 part proofs/lane_coverage
 
 import cpu/simd
@@ -15,10 +17,6 @@ import ./rows { Amount, Amounts, Balances, Row, any_lane, has_loss_above, larges
 import ./settlement
 import ./towers { Arrangement, Pile, PiledLayer, Tower }
 import ./wear { Claim, all_fit, applies, by_lane, is_worn, lane, masked, stand_for }
-
-// Losses that a pile hasn't finished with. Each dollar below `reached` has been taken, or is under
-// the deductibles to come.
-data Unpaid<T: Amount> { labels: Row, losses: [T; width], reached: [T; width] }
 
 // What each of a pile's layers has left.
 pub type PileBalances = List<Balances>
@@ -41,343 +39,10 @@ pub fn Backlog.rows_to_fill(edit self, size: Size) -> edit [Priced<T>] {
   @rows[..size]
 }
 
-// Takes what a layer is offered off its yearly deductible, and then off its cap.
-inline fn wear_down<T: Amount>(edit left: Balances, offered: [T; width]) {
-  proved require every k in 0..width { offered[k].dollars() >= 0 }
-  claim every k in 0..width {
-    left.in_lane(k) == settlement.after((old left).in_lane(k), none, offered[k].dollars())
-  }
-
-  var rest = [0; width]
-  for k in 0..width { rest[k] = offered[k].dollars() }
-  if edit left.deductible is some(own) {
-    for k in 0..width {
-      borne = min(rest[k], own[k])
-      own[k] -= borne
-      rest[k] -= borne
-    }
-  }
-
-  for k in 0..width { left.cap[k] = max(left.cap[k] - rest[k], 0) }
-}
-
-// Claims these losses from a layer that overlaps no other, so their order makes no difference to
-// what it pays. Moves the rows with a loss above `next` to the front, and returns how many there
-// are.
-inline fn claim_alone<T: Amount, R: Queued of T>(
-  layers: Arrangement,
-  layer: PiledLayer,
-  edit left: Balances,
-  edit queue: [R],
-  next: T,
-) -> Size {
-  spec all = row_claims(layers, old queue)
-  proved require not R.has_labels, all_fit(all, largest<T>())
-  claim is_worn([layer], [old left], [left], all)
-  claim result <= queue.size,
-    queue[..result] == (old queue).filter(own => has_loss_above(own.amounts(), next))
-
-  bottom = T.at_most(layer.deductible)
-  top = T.at_most(layer.deductible + layer.event_limit)
-
-  // The deductibles are all taken off first. That may wrap, but the claims end up no larger than
-  // the losses' total, which fits.
-  deductibles = bottom.dollars() * queue.size
-  var claims = [T.wrapped(-deductibles); width], count: Size = 0
-  spec var ahead = deductibles
-  for row in 0..queue.size {
-    invariant count <= row, queue[row..] == (old queue)[row..]
-    invariant queue[..count]
-      == (old queue)[..row].filter(own => has_loss_above(own.amounts(), next))
-    invariant ahead == bottom.dollars() * (queue.size - row), 0 <= ahead <= deductibles
-    invariant every k in 0..width {
-      owed = wear.uncapped(layer, all[k][..row])
-      owed <= largest<T>() and claims[k] == T.wrapped(owed - ahead)
-    }
-
-    queued = copy queue[row]
-    losses = queued.amounts()
-    prove every k in 0..width {
-      owed = wear.uncapped(layer, all[k][..row + 1])
-      owed <= largest<T>()
-        and owed - wear.uncapped(layer, all[k][..row])
-          == min(max(losses[k], bottom), top).dollars() - bottom.dollars()
-    } by {
-      prove wear.fits(all[k], largest<T>()), all[k][row].loss == losses[k].dollars()
-      wear.uncapped_part_fits(layer, all[k], row, largest<T>())
-    }
-
-    for k in 0..width { claims[k] = claims[k].plus(min(max(losses[k], bottom), top)) }
-    queue[count] = queued
-    count += Int(any_lane(k => losses[k] > next))
-    spec ahead -= bottom.dollars()
-  }
-
-  prove every k in 0..width { claims[k].dollars() == wear.uncapped(layer, all[k]) }
-  wear_down(edit left, claims)
-
-  prove every k in 0..width {
-    lane([left], k) == wear.worn_by([layer], lane([old left], k), all[k])
-  } by {
-    prove lane([old left], k) == [(old left).in_lane(k)], lane([left], k) == [left.in_lane(k)]
-    wear.lone_layer_pays_a_sum(layer, (old left).in_lane(k), all[k])
-  }
-
-  count
-}
-
 inline fn has_any_left(left: Balances) -> Bool {
   claim result == not wear.is_used_up([left])
 
   any_lane(k => left.cap[k] > 0) or (left.deductible is some(own) and any_lane(k => own[k] > 0))
-}
-
-// Does what `claim_alone` does, for a layer with sublimits. The order of its losses decides which
-// of those they wear down before the cap runs out.
-inline fn claim_in_order<T: Amount, R: Queued of T>(
-  layers: Arrangement,
-  layer: PiledLayer,
-  edit left: Balances,
-  edit queue: [R],
-  next: T,
-) -> Size {
-  spec all = row_claims(layers, old queue)
-  proved require R.has_labels, all_fit(all, largest<T>()), are_covered(layers, queue, layer.cover)
-  claim is_worn([layer], [old left], [left], all)
-  claim result <= queue.size,
-    queue[..result] == (old queue).filter(row => has_loss_above(row.amounts(), next))
-
-  deductible = T.at_most(layer.deductible)
-  limit = T.at_most(layer.event_limit)
-  var cut = CutBalances.new<T>(false, left), count: Size = 0
-  for i in 0..queue.size {
-    invariant count <= i, queue[i..] == (old queue)[i..]
-    invariant every k in 0..width {
-      has_followed([layer], [left.in_lane(k)], largest<T>(), cut.in_lane(k), all[k][..i])
-    }
-
-    spec old_cut = cut
-    row = copy queue[i]
-    losses = row.amounts()
-    var reached = [T.at_most(0); width]
-    cut.claim_row(
-      false,
-      deductible,
-      limit,
-      next,
-      losses,
-      sublimit_numbers(layers, layer, row.label_row()),
-      edit reached,
-    )
-    prove every k in 0..width {
-      has_followed([layer], [left.in_lane(k)], largest<T>(), cut.in_lane(k), all[k][..i + 1])
-    } by {
-      prove wear.fits(all[k], largest<T>()), all[k][i] == row_claim(layers, row, k)
-      following_one_more(
-        [layer],
-        [left.in_lane(k)],
-        largest<T>(),
-        old_cut.in_lane(k),
-        cut.in_lane(k),
-        all[k],
-        i,
-      )
-    }
-
-    queue[count] = row
-    count += Int(any_lane(k => losses[k] > next))
-  }
-
-  cut.save(false, edit left)
-  count
-}
-
-// Claims these losses from the first of the layers that remain of a pile. Moves the rows that have
-// more to pay to the front, and returns how many there are. Labels only matter if it `has_labels`.
-inline fn claim_first<T: Amount>(
-  layers: Arrangement,
-  has_labels: Bool,
-  is_cap_only: Bool,
-  remaining: [PiledLayer],
-  edit left: [Balances],
-  edit unpaid: [Unpaid<T>],
-) -> Size {
-  require remaining.size > 0, left.size == remaining.size
-  spec all = unpaid_claims(layers, has_labels, old unpaid)
-  proved require all_fit(all, largest<T>()), not is_cap_only or has_only_a_cap(left[0])
-  claim result <= unpaid.size, left[1..] == (old left)[1..]
-  claim wear.are_passed_on(
-    remaining,
-    old left,
-    left[0],
-    all,
-    unpaid_claims(layers, has_labels, unpaid[..result]),
-  )
-
-  layer = remaining[0]
-  deductible = T.at_most(layer.deductible)
-  limit = T.at_most(layer.event_limit)
-  next = T.at_most(remaining.get(1)?.deductible else Int.max_value())
-  var cut = CutBalances.new<T>(is_cap_only, left[0]), count: Size = 0
-  prove every k in 0..width {
-    is_partway(remaining, lane(left, k), largest<T>(), cut.in_lane(k), [], [])
-  } by {
-    wear.nothing_is_passed_yet(remaining, lane(left, k))
-  }
-
-  for i in 0..unpaid.size {
-    spec passed = unpaid_claims(layers, has_labels, unpaid[..count])
-
-    invariant count <= i, unpaid[i..] == (old unpaid)[i..]
-    invariant every k in 0..width {
-      is_partway(remaining, lane(left, k), largest<T>(), cut.in_lane(k), all[k][..i], passed[k])
-    }
-
-    spec row = unpaid[i]
-    spec kept = unpaid[..count]
-    spec old_cut = cut
-    losses = copy unpaid[i].losses
-    claimed = if has_labels {
-      covered(layers, layers.labels_are_bits(), layer.cover, unpaid[i].labels, losses)
-    } else {
-      losses
-    }
-
-    numbers = if has_labels and not is_cap_only {
-      sublimit_numbers(layers, layer, unpaid[i].labels)
-    } else {
-      [u32(0); width]
-    }
-
-    var reached = copy unpaid[i].reached
-    prove every k in 0..width { cut.in_lane(k).is_possible(is_cap_only) }
-    cut.claim_row(is_cap_only, deductible, limit, next, claimed, numbers, edit reached)
-
-    if has_labels { unpaid[count].labels = unpaid[i].labels }
-    unpaid[count].losses = losses
-    unpaid[count].reached = reached
-    spec rest = unpaid[count]
-    is_kept = any_lane(k => losses[k] > reached[k])
-    count += Int(is_kept)
-
-    prove unpaid[..count] == if is_kept { kept + [rest] } else { kept }
-    prove every k in 0..width {
-      is_partway(
-        remaining,
-        lane(left, k),
-        largest<T>(),
-        cut.in_lane(k),
-        all[k][..i + 1],
-        unpaid_claims(layers, has_labels, unpaid[..count])[k],
-      )
-    } by {
-      so_far = unpaid_claims(layers, has_labels, kept)[k]
-      more = unpaid_claim(layers, has_labels, rest, k)
-      prove wear.fits(all[k], largest<T>()), all[k][i] == unpaid_claim(layers, has_labels, row, k)
-      prove unpaid_claims(layers, has_labels, unpaid[..count])[k]
-        == if is_kept { so_far + [more] } else { so_far }
-      clamping_is_harmless(
-        remaining,
-        lane(left, k),
-        largest<T>(),
-        old_cut.in_lane(k),
-        cut.in_lane(k),
-        all[k],
-        i,
-        so_far,
-        more,
-        is_kept,
-      )
-    }
-  }
-
-  prove every k in 0..width { all[k][..unpaid.size] == all[k] }
-  cut.save(is_cap_only, edit left[0])
-
-  prove every k in 0..width {
-    wear.is_passed_on(
-      remaining,
-      lane(old left, k),
-      left[0].in_lane(k),
-      all[k],
-      unpaid_claims(layers, has_labels, unpaid[..count])[k],
-    )
-  } by {
-    saving_is_exact(
-      remaining,
-      lane(old left, k),
-      largest<T>(),
-      cut.in_lane(k),
-      all[k],
-      left[0].in_lane(k),
-    )
-  }
-
-  count
-}
-
-// Claims these losses from each of a pile's layers in turn.
-inline fn claim_in_turn<T: Amount>(
-  layers: Arrangement,
-  has_labels: Bool,
-  pile: Pile,
-  edit left: [Balances],
-  edit unpaid: [Unpaid<T>],
-) {
-  require left.size == pile.layers.size
-  spec all = unpaid_claims(layers, has_labels, old unpaid)
-  proved require all_fit(all, largest<T>())
-  claim is_worn(pile.layers, old left, left, all)
-
-  var waiting = unpaid.size, i: Size = 0
-  while waiting > 0 and i < left.size {
-    // The first `i` layers are settled, and the others need only the rows that are waiting.
-    invariant wear.is_worn_up_to(
-      pile.layers,
-      old left,
-      left,
-      i,
-      all,
-      unpaid_claims(layers, has_labels, unpaid[..waiting]),
-    )
-
-    spec middle = left
-    spec claims = unpaid_claims(layers, has_labels, unpaid[..waiting])
-    remaining = pile.layers[i..]
-
-    // A layer with only a cap left gets its own copy of the loop.
-    if not has_any_left(left[i]) {
-      proof wear.used_up_layer_passes_all_on(remaining, left[i..], claims, largest<T>())
-    } else if has_only_a_cap(left[i]) {
-      waiting =
-        claim_first(layers, has_labels, true, remaining, edit left[i..], edit unpaid[..waiting])
-    } else {
-      waiting =
-        claim_first(layers, has_labels, false, remaining, edit left[i..], edit unpaid[..waiting])
-    }
-
-    proof wear.one_more_layer(
-      pile.layers,
-      old left,
-      middle,
-      left,
-      i,
-      all,
-      claims,
-      unpaid_claims(layers, has_labels, unpaid[..waiting]),
-      largest<T>(),
-    )
-    i += 1
-  }
-
-  proof wear.after_the_last_layer(
-    pile.layers,
-    old left,
-    left,
-    i,
-    all,
-    unpaid_claims(layers, has_labels, unpaid[..waiting]),
-  )
 }
 
 // Returns the first pile from this one on that isn't used up in every lane.
@@ -396,11 +61,6 @@ inline fn next_pile(left: [PileBalances], from: Size) -> Size {
 
 inline fn floor_of<T: Amount>(tower: Tower, pile: Size) -> T {
   T.at_most(if pile < tower.piles.size { tower.piles[pile].deductible() } else { Int.max_value() })
-}
-
-fn grow_unpaid<T: Amount>(edit unpaid: List<Unpaid<T>>, size: Size) {
-  zeros = [T.at_most(0); width]
-  unpaid.grow_to(size, Unpaid { labels: [0; width], losses: zeros, reached: zeros })
 }
 
 // Claims these losses from one of a tower's piles. Moves the rows with a loss above `next` to the
@@ -585,10 +245,6 @@ simd fn settle_mixed<T: Amount>(
   prove every k in 0..width { unpaid_claims(layers, true, unpaid[..count])[k] == kept[k] }
   claim_in_turn(layers, true, pile, edit left, edit unpaid[..count])
   proof wear.thinning_is_harmless(pile.layers, old left, left, kept, claims, floor.dollars())
-}
-
-inline fn fresh<T: Amount>(row: Priced<T>) -> Unpaid<T> {
-  Unpaid { labels: row.labels, losses: row.losses, reached: [T.at_most(0); width] }
 }
 
 // Settles the first `size` rows in one tower.
