@@ -6,8 +6,9 @@ import ./events { Source, Year }
 import ./ledger
 import ./model { Model }
 import ./percentiles { Percent }
+import ./plan { Plan }
 import ./report
-import ./study { Plan }
+import ./study
 
 // Simulates years of operational losses through layers of insurance.
 data Options {

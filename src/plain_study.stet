@@ -5,7 +5,8 @@ import ./coverage { Program }
 import ./events { Source, Year }
 import ./percentiles { Ranking }
 import ./plain { Outcome }
-import ./study { Batch, Plan, Summary }
+import ./plan { Batch, Plan }
+import ./summary { Summary }
 
 fn simulate(source: Source, programs: [Program], plan: Plan) -> List<Batch> {
   size = plan.batch_size()

@@ -5,7 +5,8 @@ import ./coverage { Dollars, Program }
 import ./events { Year }
 import ./model { Kind, Model }
 import ./percentiles { Percent, all_units }
-import ./study { Plan, Summary }
+import ./plan { Plan }
+import ./summary { Summary }
 
 const unreliable = "UNRELIABLE"
 

@@ -3,6 +3,7 @@ import ./coverage { Sublimit }
 import ./events { Source }
 import ./plain { LayerUse }
 import ./samples { small }
+import ./study
 
 test "a report sets the programs side by side" {
   plan = Plan { years: 4000, seed: 9, percentiles: [97, 99.9] }

@@ -5,7 +5,8 @@ import ./coverage { Program }
 import ./events { Year }
 import ./percentiles { Percent, is_percentile }
 import ./plain { LayerUse, Outcome }
-import ./study { Plan, Summary }
+import ./plan { Plan }
+import ./summary { Summary }
 
 // `cutoff` brackets the least that a worst year retains. `candidates` has years that reach its low
 // end, in order, and is pruned when that rises or when it has grown to `prune_at`.
