@@ -10,7 +10,7 @@ import ./plain { Outcome }
 import ./plan { Batch, Plan }
 import ./rows { width }
 import ./shared_blame { Worst }
-import ./summary { Summary }
+import ./summary { Figures, Summary }
 import ./tally { Tally }
 
 // Some years to simulate, and whether to check them against a plain run.
@@ -78,19 +78,19 @@ pub fn run(
   reach: Size = usual_reach,
 ) -> List<Summary> {
   fast = Lanes(source, programs)
-  var summaries = List<Summary>(), worst = List<Worst>()
+  var figures = List<Figures>(), worst = List<Worst>()
   for tally in take tally_years(fast, plan, reach) {
-    (summary, bad_years) = tally.finish() else return run(source, programs, plan, 4 * reach + 1)
-    summaries.push(summary)
+    (own, bad_years) = tally.finish() else return run(source, programs, plan, 4 * reach + 1)
+    figures.push(own)
     cutoff = bad_years.min_by(bad => bad.retained)?.retained else panic("there's a worst year")
     worst.push(Worst { years: bad_years, cutoff })
   }
 
   // Ordinary years seldom reach the top layers, so each program's very worst is audited too.
-  for year in Set.of(summaries.map(summary => summary.worst_year)) {
+  for year in Set.of(figures.map(own => own.worst_year)) {
     _ = Job { first: year, count: 1, is_audited: true }.run(fast)
   }
 
-  for p, totals in shared_blame.assign(source, programs, worst) { summaries[p].blame = totals }
-  summaries
+  blame = shared_blame.assign(source, programs, worst)
+  List.filled_by(programs.size, p => Summary { figures: figures[p], blame: blame[p] })
 }

@@ -6,7 +6,7 @@ import ./events { Source, Year }
 import ./percentiles { Ranking }
 import ./plain { Outcome }
 import ./plan { Batch, Plan }
-import ./summary { Summary }
+import ./summary { Figures, Summary }
 
 fn simulate(source: Source, programs: [Program], plan: Plan) -> List<Batch> {
   size = plan.batch_size()
@@ -64,15 +64,16 @@ fn summarize(
   ranking = Ranking(retained)
   bad_years = worst_years(batches, position, ranking, plan.worst_count())
   worst = bad_years.max_by(bad => bad.retained) else panic("there's at least one year")
-  Summary {
+  figures = Figures {
     total_retained: ranking.amounts.sum(amount => i128(amount)),
     at_percentiles: plan.percentiles.map(percent => ranking.at(percent)),
     worst_year: worst.year,
     worst_retained: worst.retained,
     retaining_count: bad_years.count(bad => bad.retained > 0),
     layers,
-    blame: blame.assign(source, program, bad_years),
   }
+
+  Summary { figures, blame: blame.assign(source, program, bad_years) }
 }
 
 pub fn run(source: Source, programs: [Program], plan: Plan) -> List<Summary> {

@@ -5,8 +5,9 @@ import ./coverage { Dollars, Program }
 import ./events { Year }
 import ./model { Kind, Model }
 import ./percentiles { Percent, all_units }
+import ./plain { LayerUse }
 import ./plan { Plan }
-import ./summary { Summary }
+import ./summary { Figures, Summary }
 
 const unreliable = "UNRELIABLE"
 
@@ -64,8 +65,8 @@ data Averages {
   costs: List<Int>,
 }
 
-fn Averages.new(programs: [Program], summaries: [Summary], years: Year) -> Averages {
-  retained = summaries.map(summary => rounded(summary.total_retained, years))
+fn Averages.new(programs: [Program], figures: [Figures], years: Year) -> Averages {
+  retained = figures.map(own => rounded(own.total_retained, years))
   premiums = programs.map(program => program.layers.sum(layer => Int(layer.premium)))
   costs = List.filled_by(programs.size, p => retained[p] + premiums[p])
 
@@ -76,8 +77,8 @@ fn Averages.new(programs: [Program], summaries: [Summary], years: Year) -> Avera
   Averages { losses: List.filled(programs.size, losses), insured, retained, premiums, costs }
 }
 
-fn average_rows(programs: [Program], summaries: [Summary], years: Year) -> List<List<Text>> {
-  averages = Averages(programs, summaries, years)
+fn average_rows(programs: [Program], figures: [Figures], years: Year) -> List<List<Text>> {
+  averages = Averages(programs, figures, years)
   [
     row("An average year", programs.map(program => program.name)),
     dollars_row("  Losses", averages.losses),
@@ -88,25 +89,25 @@ fn average_rows(programs: [Program], summaries: [Summary], years: Year) -> List<
   ]
 }
 
-fn percentile_row(plan: Plan, index: Size, summaries: [Summary]) -> List<Text> {
+fn percentile_row(plan: Plan, index: Size, figures: [Figures]) -> List<Text> {
   // The row has a mark after its amounts just when there are too few years beyond the percentile.
-  claim result[summaries.size + 1..]
+  claim result[figures.size + 1..]
     == if percentiles.is_reliable(plan.percentiles[index], plan.years) { [] } else { [unreliable] }
 
   percent = plan.percentiles[index]
   label = "  {percent_text(percent)} ({odds_text(percent)})"
-  var cells = dollars_row(label, summaries.map(summary => summary.at_percentiles[index]))
+  var cells = dollars_row(label, figures.map(own => own.at_percentiles[index]))
   if not percentiles.is_reliable(percent, plan.years) { cells.push(unreliable) }
   cells
 }
 
-fn comparison(programs: [Program], plan: Plan, summaries: [Summary]) -> Text {
-  var rows = average_rows(programs, summaries, plan.years)
+fn comparison(programs: [Program], plan: Plan, figures: [Figures]) -> Text {
+  var rows = average_rows(programs, figures, plan.years)
   rows.push([])
   rows.push(row("Retained in a bad year", programs.map(program => program.name)))
-  for index in 0..plan.percentiles.size { rows.push(percentile_row(plan, index, summaries)) }
-  rows.push(dollars_row("  Worst simulated", summaries.map(summary => summary.worst_retained)))
-  rows.push(row("    in year", summaries.map(summary => "{summary.worst_year}")))
+  for index in 0..plan.percentiles.size { rows.push(percentile_row(plan, index, figures)) }
+  rows.push(dollars_row("  Worst simulated", figures.map(own => own.worst_retained)))
+  rows.push(row("    in year", figures.map(summary => "{summary.worst_year}")))
 
   shaky = plan.percentiles.filter(percent => not percentiles.is_reliable(percent, plan.years))
   aligned(rows, programs.size) + shaky.map(percent => warning(percent, plan.years)).join("")
@@ -114,10 +115,10 @@ fn comparison(programs: [Program], plan: Plan, summaries: [Summary]) -> Text {
 
 fn count_text(count: Size, years: Year) -> Text { "{count.with_commas()} ({share(count, years)})" }
 
-fn layers_table(program: Program, summary: Summary, years: Year) -> Text {
+fn layers_table(program: Program, usage: [LayerUse], years: Year) -> Text {
   var rows: List<List<Text>> = [["  Layer", "Premium", "Average paid", "Years with cap used up"]]
   for i, layer in program.layers {
-    used = summary.layers[i]
+    used = usage[i]
     rows.push(row("  {layer.name}", [
       layer.premium.with_commas(),
       rounded(used.paid, years).with_commas(),
@@ -129,10 +130,10 @@ fn layers_table(program: Program, summary: Summary, years: Year) -> Text {
 }
 
 // Returns none if the program has no such terms.
-fn terms_table(program: Program, summary: Summary, years: Year) -> Text? {
+fn terms_table(program: Program, usage: [LayerUse], years: Year) -> Text? {
   var terms = List<(Text, Dollars, Size)>()
   for i, layer in program.layers {
-    used = summary.layers[i]
+    used = usage[i]
     if layer.yearly_deductible > 0 {
       terms.push(
         ("{layer.name}: yearly deductible", layer.yearly_deductible, used.years_deductible_used_up)
@@ -189,11 +190,11 @@ fn blame_table(kinds: [Kind], totals: [Blame], years: Size) -> Text {
 // With fewer years that have anything retained, the split by kind rests on too few losses.
 const enough_retaining_years = 100
 
-fn worst_heading(program: Program, plan: Plan, summary: Summary) -> Text {
+fn worst_heading(program: Program, plan: Plan, figures: Figures) -> Text {
   // The heading ends with a mark just when fewer than 100 of the years have anything retained.
-  claim result.ends_with("UNRELIABLE\n") == (summary.retaining_count < 100)
+  claim result.ends_with("UNRELIABLE\n") == (figures.retaining_count < 100)
 
-  has_enough = summary.retaining_count >= enough_retaining_years
+  has_enough = figures.retaining_count >= enough_retaining_years
   mark = if has_enough { "" } else { "  {unreliable}" }
   "{program.name}: its worst {years_text(plan.worst_count())} "
     + "(beyond {percent_text(plan.worst_beyond)}){mark}\n"
@@ -201,18 +202,19 @@ fn worst_heading(program: Program, plan: Plan, summary: Summary) -> Text {
 
 pub fn text(bank: Model, plan: Plan, summaries: [Summary]) -> Text {
   var out = "{years_text(plan.years)} simulated with seed {plan.seed}. Amounts are in dollars.\n\n"
-  out += comparison(bank.programs, plan, summaries)
+  out += comparison(bank.programs, plan, summaries.map(summary => summary.figures))
   for p, program in bank.programs {
+    Summary { figures, blame } = summaries[p]
     if not program.layers.is_empty() {
-      out += "\n{program.name}: its layers\n{layers_table(program, summaries[p], plan.years)}"
+      out += "\n{program.name}: its layers\n{layers_table(program, figures.layers, plan.years)}"
     }
 
-    if terms_table(program, summaries[p], plan.years) is some(terms) {
+    if terms_table(program, figures.layers, plan.years) is some(terms) {
       out += "\n{program.name}: its yearly deductibles and sublimits\n{terms}"
     }
 
-    out += "\n{worst_heading(program, plan, summaries[p])}"
-    out += blame_table(bank.kinds, summaries[p].blame, plan.worst_count())
+    out += "\n{worst_heading(program, plan, figures)}"
+    out += blame_table(bank.kinds, blame, plan.worst_count())
   }
 
   out
@@ -245,7 +247,8 @@ fn csv_percentile_label(percent: Percent, years: Year) -> Text {
 
 // Returns just the comparison at the top of the report, as comma-separated values.
 pub fn csv(programs: [Program], plan: Plan, summaries: [Summary]) -> Text {
-  averages = Averages(programs, summaries, plan.years)
+  figures = summaries.map(summary => summary.figures)
+  averages = Averages(programs, figures, plan.years)
   var out = csv_line("Figure", programs.map(program => csv_name(program.name)))
   out += csv_dollars("Average losses", averages.losses)
   out += csv_dollars("Average insured", averages.insured)
@@ -253,9 +256,9 @@ pub fn csv(programs: [Program], plan: Plan, summaries: [Summary]) -> Text {
   out += csv_dollars("Premiums", averages.premiums)
   out += csv_dollars("Average retained plus premiums", averages.costs)
   for index, percent in plan.percentiles {
-    amounts = summaries.map(summary => summary.at_percentiles[index])
+    amounts = figures.map(own => own.at_percentiles[index])
     out += csv_dollars(csv_percentile_label(percent, plan.years), amounts)
   }
 
-  out + csv_dollars("Worst simulated", summaries.map(summary => summary.worst_retained))
+  out + csv_dollars("Worst simulated", figures.map(own => own.worst_retained))
 }

@@ -1,19 +1,29 @@
 import csv as reader
 import ./coverage { Sublimit }
 import ./events { Source }
-import ./plain { LayerUse }
 import ./samples { small }
 import ./study
+
+const insured_figures = Figures {
+  total_retained: 4_401_600,
+  at_percentiles: [2900, 8865],
+  worst_year: 1234,
+  worst_retained: 11_900,
+  retaining_count: 4,
+  layers: [LayerUse { paid: 280_800, years_cap_used_up: 1001 }, LayerUse { paid: 120_000 }],
+}
 
 test "a report sets the programs side by side" {
   plan = Plan { years: 4000, seed: 9, percentiles: [97, 99.9] }
   uninsured = Summary {
-    total_retained: 4_802_400,
-    at_percentiles: [3000, 9000],
-    worst_year: 17,
-    worst_retained: 12_000,
-    retaining_count: 4,
-    layers: [],
+    figures: Figures {
+      total_retained: 4_802_400,
+      at_percentiles: [3000, 9000],
+      worst_year: 17,
+      worst_retained: 12_000,
+      retaining_count: 4,
+      layers: [],
+    },
     blame: [
       Blame { losses: 400, retained: 400 },
       Blame { losses: 39_600, retained: 39_600, years_led: 4 },
@@ -21,12 +31,7 @@ test "a report sets the programs side by side" {
   }
 
   insured = Summary {
-    total_retained: 4_401_600,
-    at_percentiles: [2900, 8865],
-    worst_year: 1234,
-    worst_retained: 11_900,
-    retaining_count: 4,
-    layers: [LayerUse { paid: 280_800, years_cap_used_up: 1001 }, LayerUse { paid: 120_000 }],
+    figures: insured_figures,
     blame: [
       Blame { losses: 400, retained: 80, years_led: 1 },
       Blame { losses: 39_600, retained: 39_440, years_led: 3 },
@@ -72,23 +77,15 @@ test "a report sets the programs side by side" {
 
 test "a program's yearly deductibles above 0 have a table, with its sublimits" {
   var program = copy small().programs[1]
-  summary = Summary {
-    total_retained: 0,
-    at_percentiles: [],
-    worst_year: 1,
-    worst_retained: 0,
-    retaining_count: 0,
-    layers: [
-      LayerUse { years_sublimit_used_up: [1] },
-      LayerUse { years_deductible_used_up: 25, years_sublimit_used_up: [0, 200] },
-    ],
-    blame: [],
-  }
+  usage = [
+    LayerUse { years_sublimit_used_up: [1] },
+    LayerUse { years_deductible_used_up: 25, years_sublimit_used_up: [0, 200] },
+  ]
 
-  expect terms_table(program, summary, 200) is none
+  expect terms_table(program, usage, 200) is none
 
   program.layers[1].yearly_deductible = 10_000_000
-  expect terms_table(program, summary, 200) == """
+  expect terms_table(program, usage, 200) == """
       Term                        Amount  Years used up
       top: yearly deductible  10,000,000    25 (12.50%)
 
@@ -97,7 +94,7 @@ test "a program's yearly deductibles above 0 have a table, with its sublimits" {
   cyber = Sublimit { name: "cyber", yearly_cap: 25 }
   program.layers[0].sublimits = [cyber]
   program.layers[1].sublimits = [Sublimit { name: "legal", yearly_cap: 3000 }, cyber]
-  expect terms_table(program, summary, 200) == """
+  expect terms_table(program, usage, 200) == """
       Term                        Amount  Years used up
       low: cyber sublimit             25      1 (0.50%)
       top: yearly deductible  10,000,000    25 (12.50%)
@@ -118,17 +115,8 @@ test "years in which nothing is retained have no shares" {
 }
 
 fn heading_for(years: Year, retaining_count: Size) -> Text {
-  summary = Summary {
-    total_retained: retaining_count,
-    at_percentiles: [],
-    worst_year: 1,
-    worst_retained: 1,
-    retaining_count,
-    layers: [],
-    blame: [],
-  }
-
-  worst_heading(small().programs[1], Plan { years, seed: 1, percentiles: [] }, summary)
+  figures = Figures { ..insured_figures, retaining_count }
+  worst_heading(small().programs[1], Plan { years, seed: 1, percentiles: [] }, figures)
 }
 
 test "worst years are marked only if fewer than 100 have anything retained" {

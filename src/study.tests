@@ -16,14 +16,15 @@ test "a study in batches sums up one plain run of all its years" {
   }
 
   for p, summary in run(bank, plan) {
+    figures = summary.figures
     retained = outcomes[p].retained
     rising = retained.sorted()
-    expect summary.total_retained == retained.sum()
-    expect summary.at_percentiles
+    expect figures.total_retained == retained.sum()
+    expect figures.at_percentiles
       == [rising[years.ceil_div(2) - 1], rising[(years * 99).ceil_div(100) - 1]]
-    expect summary.worst_retained == retained.max()
-    expect summary.worst_year - 1 == retained.find(summary.worst_retained)
-    expect summary.layers == outcomes[p].layers
+    expect figures.worst_retained == retained.max()
+    expect figures.worst_year - 1 == retained.find(figures.worst_retained)
+    expect figures.layers == outcomes[p].layers
 
     // Small amounts tie often, and a stable sort keeps the earliest years first.
     worst_first = List
@@ -43,9 +44,9 @@ test "a study agrees with a model that can be solved by hand" {
   ]))
 
   summaries = run(bank, Plan { years: 40_000, seed: 1, percentiles: [50, 90, 99] })
-  expect summaries[0].at_percentiles == [200, 400, 600]
-  expect summaries[1].at_percentiles == [40, 200, 400]
+  expect summaries[0].figures.at_percentiles == [200, 400, 600]
+  expect summaries[1].figures.at_percentiles == [40, 200, 400]
 
   // The third loss uses up the cap, in 32.33% of years. The margin is four standard deviations.
-  expect (summaries[1].layers[0].years_cap_used_up - 12_933).abs() < 375
+  expect (summaries[1].figures.layers[0].years_cap_used_up - 12_933).abs() < 375
 }

@@ -6,7 +6,7 @@ import ./events { Year }
 import ./percentiles { Percent, is_percentile }
 import ./plain { LayerUse, Outcome }
 import ./plan { Plan }
-import ./summary { Summary }
+import ./summary { Figures }
 
 // `cutoff` brackets the least that a worst year retains. `candidates` has years that reach its low
 // end, in order, and is pruned when that rises or when it has grown to `prune_at`.
@@ -206,21 +206,21 @@ proof fn is_the_largest(worst: [BadYear], amounts: [Int], top: BadYear) {
   }
 }
 
-// Returns a summary with no blame yet, and the worst years in order, or none if a bracket missed.
-pub fn Tally.finish(take self) -> (Summary, List<BadYear>)? {
+// Returns the figures and the worst years in order, or none if a bracket missed.
+pub fn Tally.finish(take self) -> (Figures, List<BadYear>)? {
   // Each percentile is right, by the same rule as the plain study's.
-  claim if result is some((summary, _)) {
+  claim if result is some((figures, _)) {
     @amounts.size == @plan.years
-      and summary.total_retained == @amounts.sum()
-      and summary.at_percentiles.size == @plan.percentiles.size
+      and figures.total_retained == @amounts.sum()
+      and figures.at_percentiles.size == @plan.percentiles.size
       and every i, percent in @plan.percentiles {
-        is_percentile(@amounts, percent, summary.at_percentiles[i])
+        is_percentile(@amounts, percent, figures.at_percentiles[i])
       }
   }
 
-  claim if result is some((summary, _)) {
-    @amounts.has(summary.worst_retained)
-      and every amount in @amounts { amount <= summary.worst_retained }
+  claim if result is some((figures, _)) {
+    @amounts.has(figures.worst_retained)
+      and every amount in @amounts { amount <= figures.worst_retained }
   }
 
   // The worst years have the largest amounts, so none that's worse is left out.
@@ -232,13 +232,13 @@ pub fn Tally.finish(take self) -> (Summary, List<BadYear>)? {
   }
 
   // The year that's named as the very worst is one of those, so it's checked along with them.
-  claim if result is some((summary, worst)) {
-    worst.has(BadYear { year: summary.worst_year, retained: summary.worst_retained })
+  claim if result is some((figures, worst)) {
+    worst.has(BadYear { year: figures.worst_year, retained: figures.worst_retained })
   }
 
   // Every year with anything retained is counted, up to the number of worst years.
-  claim if result is some((summary, _)) {
-    summary.retaining_count == min(@amounts.count(amount => amount > 0), @plan.worst_count())
+  claim if result is some((figures, _)) {
+    figures.retaining_count == min(@amounts.count(amount => amount > 0), @plan.worst_count())
   }
 
   var at_percentiles = List<Int>()
@@ -255,15 +255,14 @@ pub fn Tally.finish(take self) -> (Summary, List<BadYear>)? {
   worst = @candidates.max_by(bad => bad.retained) else panic("there's at least one year")
   proof is_the_largest(@candidates, @amounts, worst)
   proof same_count(@candidates, @amounts, @worst_count, Int.min_value(), 1)
-  summary = Summary {
+  figures = Figures {
     total_retained: @total_retained,
     at_percentiles,
     worst_year: worst.year,
     worst_retained: worst.retained,
     retaining_count: @candidates.count(bad => bad.retained > 0),
     layers: @layers,
-    blame: [],
   }
 
-  (summary, take @candidates)
+  (figures, take @candidates)
 }

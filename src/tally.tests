@@ -15,10 +15,10 @@ test "the order of the batches makes no difference" (seed: u64, size: u8, has_ti
     tally.add(start + 1, Outcome { retained: amounts[start..].first_items(7), layers: [] })
   }
 
-  (summary, worst) = tally.finish() else panic("a bracket missed")
-  expect summary.total_retained == amounts.sum()
-  expect summary.at_percentiles == [amounts.sorted()[amounts.size / 2]]
-  expect summary.worst_year - 1 == amounts.find_max_by(amount => amount)
+  (figures, worst) = tally.finish() else panic("a bracket missed")
+  expect figures.total_retained == amounts.sum()
+  expect figures.at_percentiles == [amounts.sorted()[amounts.size / 2]]
+  expect figures.worst_year - 1 == amounts.find_max_by(amount => amount)
 
   all = List.filled_by(amounts.size, i => BadYear { year: i + 1, retained: amounts[i] })
   expect worst
