@@ -1,12 +1,12 @@
 // The plain study, which keeps every year of every program and then sorts them.
 import parallel
-import ./blame { BadYear }
 import ./coverage { Program }
 import ./events { Source, Year }
 import ./percentiles { Ranking }
 import ./plain { Outcome }
+import ./plain_blame
 import ./plan { Batch, Plan }
-import ./summary { Figures, Summary }
+import ./summary { BadYear, Figures, Summary }
 
 fn simulate(source: Source, programs: [Program], plan: Plan) -> List<Batch> {
   size = plan.batch_size()
@@ -73,7 +73,7 @@ fn summarize(
     layers,
   }
 
-  Summary { figures, blame: blame.assign(source, program, bad_years) }
+  Summary { figures, blame: plain_blame.assign(source, program, bad_years) }
 }
 
 pub fn run(source: Source, programs: [Program], plan: Plan) -> List<Summary> {

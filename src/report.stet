@@ -1,13 +1,12 @@
 // The report for the committee.
 import unicode
-import ./blame { Blame }
 import ./coverage { Dollars, Program }
 import ./events { Year }
 import ./model { Kind, Model }
 import ./percentiles { Percent, all_units }
 import ./plain { LayerUse }
 import ./plan { Plan }
-import ./summary { Figures, Summary }
+import ./summary { Blame, Figures, Summary }
 
 const unreliable = "UNRELIABLE"
 

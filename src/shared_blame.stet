@@ -1,14 +1,16 @@
-// Blames the worst years of all the programs at once. Their worst years are mostly the same ones,
-// so each is drawn only once.
+// Finds which kinds of loss make up the worst years, for the default report. The lanes keep only
+// each year's total, so these few years are drawn again. The programs' worst years are mostly the
+// same ones, so each is drawn only once for them all.
 //
 // The years are drawn plainly and settled a loss at a time, with nothing from the lanes, so their
 // totals are a check on the fast run. Each is checked for every program, since a year that the
 // lanes understated for one is likely to be among another's worst.
 import parallel
-import ./blame { BadYear, Blame }
 import ./coverage { Program }
 import ./events { Source }
+import ./plain_blame
 import ./policies { Losses, Policy }
+import ./summary { BadYear, Blame }
 
 // A program's worst years, in order and once each. None of its others retains more than `cutoff`.
 pub data Worst { years: List<BadYear>, cutoff: Int }
@@ -66,7 +68,7 @@ fn part_of(years: [BadYear], part: Size, last: Int) -> [BadYear] {
 pub fn assign(source: Source, programs: [Program], worst: [Worst]) -> List<List<Blame>> {
   require source.suits(programs), worst.size == programs.size
   tested claim result
-    == List.filled_by(programs.size, p => blame.assign(source, programs[p], worst[p].years))
+    == List.filled_by(programs.size, p => plain_blame.assign(source, programs[p], worst[p].years))
 
   kinds = source.curves.size
   entries = List

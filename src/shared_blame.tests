@@ -26,7 +26,7 @@ fn expect_plain_blame(given: Model, seed: u64, count: Size, is_chosen: fn(Size, 
   worst =
     List.filled_by(programs.size, p => years_of(source, programs[p], count, i => is_chosen(p, i)))
   for p, totals in assign(source, programs, worst) {
-    expect totals == blame.assign(source, programs[p], worst[p].years)
+    expect totals == plain_blame.assign(source, programs[p], worst[p].years)
   }
 }
 

@@ -1,7 +1,8 @@
-import ./blame { BadYear }
 import ./events { Year }
 import ./plain
+import ./plain_blame
 import ./samples { small }
+import ./summary { BadYear }
 
 test "a study in batches sums up one plain run of all its years" {
   years: Year = each(1, 15, 16, 17, 1024, 1025, 3000)
@@ -31,7 +32,7 @@ test "a study in batches sums up one plain run of all its years" {
       .filled_by(years, i => BadYear { year: i + 1, retained: retained[i] })
       .sorted_by(bad => -bad.retained)
     worst = worst_first[..max(years / 2, 1)]
-    expect summary.blame == blame.assign(Source(bank, 5), bank.programs[p], worst)
+    expect summary.blame == plain_blame.assign(Source(bank, 5), bank.programs[p], worst)
   }
 }
 

@@ -1,5 +1,4 @@
 // What a study finds out about each program, for the report.
-import ./blame { Blame }
 import ./events { Year }
 import ./plain { LayerUse }
 
@@ -12,6 +11,13 @@ pub data Figures {
   retaining_count: Size,  // How many of the worst years have anything retained.
   layers: List<LayerUse>,
 }
+
+// One of a program's worst years.
+pub data BadYear { year: Year, retained: Int }
+
+// One kind of loss, added up over the bad years. It leads a year if the bank retains more of it
+// than of any other kind, or as much as a later kind.
+pub data Blame { losses: i128 = 0, retained: i128 = 0, years_led: Size = 0 }
 
 pub data Summary {
   figures: Figures,

@@ -1,12 +1,11 @@
 // Sums up one program's years as they come, in any order, and keeps only those that could matter.
-import ./blame { BadYear }
 import ./brackets { Bracket, is_at_rank }
 import ./coverage { Program }
 import ./events { Year }
 import ./percentiles { Percent, is_percentile }
 import ./plain { LayerUse, Outcome }
 import ./plan { Plan }
-import ./summary { Figures }
+import ./summary { BadYear, Figures }
 
 // `cutoff` brackets the least that a worst year retains. `candidates` has years that reach its low
 // end, in order, and is pruned when that rises or when it has grown to `prune_at`.

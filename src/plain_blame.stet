@@ -1,14 +1,11 @@
-// Which kinds of loss make up the worst years. The main run keeps only each year's total, so these
-// few years are drawn again and settled plainly.
+// Blames one program's worst years plainly, by drawing each again and settling it a loss at a time.
+//
+// Only `--plain` and the checks use this. The default report uses src/shared_blame.stet, which is
+// tested against it.
 import parallel
 import ./coverage { Coverage, Program }
-import ./events { Source, Year }
-
-pub data BadYear { year: Year, retained: Int }
-
-// One kind of loss, added up over the bad years. It leads a year if the bank retains more of it
-// than of any other kind, or as much as a later kind.
-pub data Blame { losses: i128 = 0, retained: i128 = 0, years_led: Size = 0 }
+import ./events { Source }
+import ./summary { BadYear, Blame }
 
 fn add_year(edit totals: [Blame], source: Source, program: Program, bad: BadYear) {
   var coverage = Coverage(program), retained = List.filled(totals.size, 0)
