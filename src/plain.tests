@@ -2,7 +2,7 @@ import ./coverage { Sublimit }
 import ./samples { small }
 
 test "a year's outcome is the total of its ledger" {
-  // This is the year that main.tests lists.
+  // This is the year that src/command/settling.tests lists loss by loss.
   expect simulate(Source(small(), 7), small().programs, 3, 1) == [
     Outcome { retained: [37], layers: [] },
     Outcome { retained: [18], layers: [LayerUse { paid: 19 }, LayerUse {}] },
