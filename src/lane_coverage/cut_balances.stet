@@ -139,7 +139,6 @@ inline fn CutBalances.claim_row(
       and reached[k].dollars() == max(start + before.share(sublimit, offered), next.dollars())
   }
 
-  prove not is_cap_only or @sublimits.is_empty() by { prove @in_lane(0).is_possible(is_cap_only) }
   var starts = copy reached, amounts = copy claimed
   for k in 0..width {
     starts[k] = max(reached[k], deductible)

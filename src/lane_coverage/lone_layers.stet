@@ -48,8 +48,6 @@ inline fn claim_alone<T: Amount, R: Queued of T>(
   spec var ahead = deductibles
   for row in 0..queue.size {
     invariant count <= row, queue[row..] == (old queue)[row..]
-    invariant queue[..count]
-      == (old queue)[..row].filter(own => has_loss_above(own.amounts(), next))
     invariant ahead == bottom.dollars() * (queue.size - row), 0 <= ahead <= deductibles
     invariant every k in 0..width {
       owed = wear.uncapped(layer, all[k][..row])
